@@ -1,0 +1,77 @@
+// Small volumes for tests, which are described in full and then written out. The encoder follows
+// the description at the top of volume.stet, and shares no code with the reader.
+
+import io
+import ./volume { FileKind, Volume }
+
+pub data File { kind: FileKind = :file, links: Int = 1, home: Int = 0 }
+pub data Extent { owner: Int, start: Int, length: Int }
+pub data Entry { folder: Int, name: Text, target: Int }
+
+pub data Sketch {
+  blocks: Int,
+  free: List<(Int, Int)> = [],
+  files: List<File>,
+  extents: List<Extent> = [],
+  entries: List<Entry> = [],
+}
+
+pub fn Sketch.image(self) -> List<u8> {
+  var words = List<u64>(), names = List<u8>()
+  for (start, end) in @free { words.extend([u64(start), u64(end)]) }
+  for file in @files {
+    words.extend([u64((Int(file.kind) << 32) + file.links), u64(file.home)])
+  }
+
+  for extent in @extents {
+    words.push((u64(extent.start) << 16) + u64(extent.length - 1))
+  }
+
+  for extent in @extents { words.push(u64(extent.owner)) }
+  for entry in @entries { words.push(u64(entry.target)) }
+  for entry in @entries {
+    words.extend([u64(entry.folder), u64(names.size * 256 + entry.name.size)])
+    names.extend(entry.name)
+  }
+
+  var image = copy "VOLUME1\n".bytes
+  for count in [@blocks, @files.size, @free.size, @extents.size, @entries.size, names.size] {
+    image.put_le64(u64(count))
+  }
+
+  for word in words { image.put_le64(word) }
+  image + names
+}
+
+pub fn open_image(image: [u8]) -> Volume {
+  io.save("test.vol", image, durable: false)
+  volume.open("test.vol")
+}
+
+pub fn Sketch.open(self) -> Volume { open_image(@image()) }
+
+// A volume with no faults: /m31/a.fits, which is also /latest, and /m31/b.fits.
+pub fn healthy() -> Sketch {
+  Sketch {
+    blocks: 100,
+    free: [(30, 40), (45, 100)],
+    files: [
+      File { kind: :folder, links: 0 },
+      File { kind: :folder, home: 0 },
+      File { links: 2, home: 1 },
+      File { home: 2 },
+      File { kind: :unused, links: 0 },
+    ],
+    extents: [
+      Extent { owner: 2, start: 10, length: 20 },
+      Extent { owner: 3, start: 40, length: 5 },
+      Extent { owner: 3, start: 0, length: 10 },
+    ],
+    entries: [
+      Entry { folder: 0, name: "m31", target: 1 },
+      Entry { folder: 1, name: "a.fits", target: 2 },
+      Entry { folder: 1, name: "b.fits", target: 3 },
+      Entry { folder: 0, name: "latest", target: 2 },
+    ],
+  }
+}
