@@ -1,0 +1,45 @@
+// Refuses a volume whose records break the format. This is done before any fault is printed, so
+// that how much of a report comes out never depends on the allowance. The survey validates the
+// extents and the targets, since it reads them anyway.
+
+import ./reader { Reader }
+import ./volume { Damage, FileKind, Volume, parse_file }
+
+pub fn validate(volume: Volume, edit first: Reader, edit second: Reader) {
+  validate_free_runs(volume, edit first)
+  validate_files_and_owners(volume, edit first, edit second)
+  validate_labels(volume, edit first)
+}
+
+fn validate_free_runs(volume: Volume, edit runs: Reader) {
+  var previous_end: Size = 0
+  runs.start(:free_runs)
+  for index in 0..volume.counts.free_runs {
+    previous_end = volume.counts.parse_free_run(index, runs.next_pair(volume), previous_end).end
+  }
+}
+
+// The owners are in order, so the files can be read alongside them.
+fn validate_files_and_owners(volume: Volume, edit files: Reader, edit owners: Reader) {
+  var latest_kind = FileKind.unused
+  files.start(:files)
+  owners.scan(volume, :owners, (index, word) => {
+    owner = volume.counts.parse_file_number(:owners, index, word)
+    while files.index <= owner { latest_kind = next_kind(volume, edit files) }
+    if owner != files.index - 1 or latest_kind == :unused { fail Damage.bad_record(:owners, index) }
+  })
+
+  while files.index < volume.counts.files { _ = next_kind(volume, edit files) }
+}
+
+fn next_kind(volume: Volume, edit files: Reader) -> FileKind {
+  number = files.index
+  parse_file(number, files.next_pair(volume)).kind
+}
+
+fn validate_labels(volume: Volume, edit labels: Reader) {
+  labels.start(:labels)
+  for index in 0..volume.counts.entries {
+    _ = volume.counts.parse_label(index, labels.next_pair(volume))
+  }
+}
