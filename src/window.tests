@@ -1,0 +1,26 @@
+import sim
+
+fn region(references: Size, size: Size) -> Region {
+  Region { references, occupied: Span { start: 500, end: 500 + size } }
+}
+
+test choose {
+  :blocks, region(0, 0), 10_000         => :empty
+  :blocks, region(1000, 4000), 10_000   => :bitmaps
+  :blocks, region(100, 4000), 10_000    => :run_list
+  :files, region(10, 4000), 10_000      => :run_list
+  :files, region(180, 4000), 10_000     => :counters(1)
+  :files, region(500, 4000), 10_000     => :counters(2)
+  :files, region(4000, 4000), 10_000    => :counters(4)
+  :files, region(1 << 40, 4000), 10_000 => :counters(32)
+}
+
+test "counters are wider when each of many windows would need room for the overflows" {
+  expect choose(:files, region(4000, 4000), 100) == :counters(8)
+  expect choose(:files, region(4000, 4000), min_table_words) == :counters(16)
+}
+
+test "the budget has a window's real size" {
+  var windows = List<Window>()
+  expect sim.bytes_allocated(() => windows.reserve_exact(64)) == 64 * budget.window_bytes
+}
