@@ -4,3 +4,9 @@ pub data Span { start: Size, end: Size }
 pub fn Span.size(self) -> Int { @end - @start }
 
 pub fn Span.has(self, number: Int) -> Bool { @start <= number < @end }
+
+// Returns the numbers that are in both spans, which may be none.
+pub fn Span.overlap(self, other: Span) -> Span {
+  start = max(@start, other.start)
+  Span { start, end: max(start, min(@end, other.end)) }
+}

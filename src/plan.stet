@@ -1,0 +1,168 @@
+// Divides block or file numbers into windows, and packs as many into each pass as its memory holds.
+// A window is a region of the survey, or a piece of one that's split between passes.
+//
+// The plan is made one pass at a time, since a list of all its windows might not fit the allowance.
+
+import ./budget { min_table_words }
+import ./span { Span }
+import ./survey { Region, Survey }
+import ./window { Kind, Window, choose, run_list_header }
+
+pub type Planner {
+  survey: read Survey,
+  pub readonly table_words: Int,
+  // those of the current pass, one for each of a row of regions
+  pub readonly windows: List<Window>,
+  pub readonly next: Size = 0,  // the first number that's in no window yet
+  listed: Size = 0,  // how many references of a split region are in its earlier run lists
+  earlier: ProofOnly<List<Window>> = proof_only([]),  // the windows of all the earlier passes
+}
+  // Each number below `next` is in exactly one window, and no other number is in any.
+  claim every number: Int {
+    owners(@earlier, number) + owners(@windows, number) == Int(0 <= number < @next)
+  }
+
+  claim @next <= @survey.total
+
+  // The tables of a pass fit in its memory, and don't overlap.
+  claim every window in @windows { window.table.start <= window.table.end <= @table_words }
+  claim every i in 0..@windows.size {
+    every j in 0..i { @windows[j].table.end <= @windows[i].table.start }
+  }
+
+  // The list of windows never outgrows its room.
+  claim @windows.size <= @survey.regions.size
+  claim @table_words >= min_table_words
+
+spec fn owners(windows: [Window], number: Int) -> Int {
+  windows.count(window => window.numbers.start <= number < window.numbers.end)
+}
+
+pub fn Planner.new(survey: Survey, table_words: Int) -> Planner {
+  proved require table_words >= min_table_words
+  claim result.table_words == table_words
+
+  var windows = List<Window>()
+  windows.reserve_exact(survey.regions.size)
+  Planner { survey, table_words, windows }
+}
+
+// Plans the next pass, and returns false if there's no need for one.
+pub fn Planner.plan_pass(edit self) -> Bool {
+  // Passes go on until every number is in a window, and each one makes progress.
+  claim result == (old @next < @survey.total)
+  claim if result { @next > old @next and @windows.size > 0 }
+
+  if @next == @survey.total { return false }
+  @earlier = proof_only(@earlier + @windows)
+  @windows.clear()
+
+  var used: Size = 0
+  for index in @next >> @survey.region_bits..@survey.regions.size {
+    region = @survey.regions[index]
+    rest = Span { start: @next, end: min((index + 1) << @survey.region_bits, @survey.total) }
+    if @next == index << @survey.region_bits { @listed = 0 }
+    kind = choose(@survey.subject, region, @table_words)
+    window = fit(kind, region, @listed, rest, used, @table_words) else break
+    @windows.push(window)
+    @next = window.numbers.end
+    used = window.table.end
+    if window.is_open { @listed += window.table.size() - run_list_header }
+    if window.is_open or @next < rest.end { break }
+  }
+
+  if @windows.is_empty() {
+    panic("the regions reach to the last number, and an empty pass has room")
+  }
+
+  true
+}
+
+// Ends the pass's last window early, when its run list turns out to reach only so far.
+pub fn Planner.cut_short(edit self, end: Size) {
+  require @windows.last() is some(last)
+    and last.numbers.start < end <= last.numbers.end
+    and last.numbers.end == @next
+  claim @next == end
+
+  @windows[@windows.size - 1].numbers.end = end
+  @next = end
+}
+
+// Returns a window for as much of the rest of a region as fits in the memory that a pass has left.
+fn fit(
+  kind: Kind,
+  region: Region,
+  listed: Size,
+  rest: Span,
+  used: Size,
+  table_words: Int,
+) -> Window? {
+  require rest.start < rest.end, used <= table_words
+  claim if result is some(window) {
+    window.numbers.start == rest.start
+      and rest.start < window.numbers.end <= rest.end
+      and window.table.start == used
+      and used <= window.table.end <= table_words
+  }
+
+  // A pass is only ended for want of room.
+  claim if kind.shape(region.references).steps_within(table_words - used) >= 1 {
+    result is not none
+  }
+
+  occupied = rest.overlap(region.occupied)
+  if kind is :empty {
+    return Window { numbers: rest, occupied, kind, table: Span { start: used, end: used } }
+  }
+
+  shape = kind.shape(region.references)
+  items = if kind is :run_list { region.references - listed } else { occupied.size() }
+  needed = max(items, 0).ceil_div(shape.step_items)
+  room = shape.steps_within(table_words - used)
+  if room < 1 { return none }
+
+  table = Span { start: used, end: used + shape.fixed_words + min(needed, room) * shape.step_words }
+  whole = Window { numbers: rest, occupied, kind, table }
+  if needed <= room { return whole }
+  if kind is :run_list { return Window { ..whole, is_open: true } }
+  end = occupied.start + room * shape.step_items
+  Window { ..whole, numbers: Span { ..rest, end }, occupied: Span { ..occupied, end } }
+}
+
+// What a whole plan comes to.
+pub data Outline {
+  passes: Size = 0,
+  run_lists: Size = 0,
+  bitmaps: Size = 0,
+  counters: Size = 0,
+  empty: Size = 0,
+  table_words: Size = 0,  // the most that any pass needs
+}
+
+// Works out the plan without reading the volume. A real check takes this many passes, or fewer if
+// many references to one number let a run list reach further than its size suggests.
+pub fn outline(survey: Survey, table_words: Int) -> Outline {
+  proved require table_words >= min_table_words
+
+  var planner = Planner(survey, table_words), totals = Outline {}
+  while planner.plan_pass() {
+    totals.passes += 1
+    for window in planner.windows {
+      match window.kind {
+        :run_list => totals.run_lists += 1
+        :bitmaps => totals.bitmaps += 1
+        :counters(_) => totals.counters += 1
+        :empty => totals.empty += 1
+      }
+    }
+
+    last = planner.windows[planner.windows.size - 1]
+    totals.table_words = max(totals.table_words, last.table.end)
+
+    // The size of the next run list doesn't depend on where this one ends, so assume the worst.
+    if last.is_open { planner.cut_short(last.numbers.start + 1) }
+  }
+
+  totals
+}

@@ -1,0 +1,54 @@
+import ./survey { Subject }
+
+fn survey_of(subject: Subject, total: Size, regions: Size, numbers: [Int]) -> Survey {
+  var survey = Survey(subject, total, regions)
+  for number in numbers { survey.add(number) }
+  survey
+}
+
+// Four regions of 4,096 blocks: one that's dense, one that's empty, one that's sparse, and one
+// that's dense in just a part.
+fn mixed_survey() -> Survey {
+  dense = List.filled_by(1024, i => 4 * i)
+  sparse = List.filled_by(10, i => 8192 + 400 * i)
+  cluster = List.filled_by(128, i => 14_000 + i)
+  survey_of(:blocks, 16_384, 4, dense + sparse + cluster)
+}
+
+test "windows of different kinds share a pass" {
+  expect outline(mixed_survey(), 1000)
+    == Outline { passes: 1, run_lists: 1, bitmaps: 2, empty: 1, table_words: 130 + 13 + 6 }
+}
+
+test "a pass is filled with a piece of a region that doesn't fit" {
+  survey = mixed_survey()
+  var planner = Planner(survey, 80)
+  expect planner.plan_pass()
+  expect planner.windows.map(window => window.numbers) == [Span { start: 0, end: 39 * 64 }]
+  expect planner.plan_pass()
+  expect planner.windows.map(window => window.numbers.end) == [4096, 8192, 12_288, 16_384]
+  expect not planner.plan_pass()
+}
+
+test "a vast and sparse region takes passes for its references, and not for its size" {
+  survey = survey_of(:blocks, 1 << 48, 1, List.filled_by(100, i => i << 40))
+  expect outline(survey, run_list_header + 25).passes == 4
+}
+
+test "the windows follow each other from the first number to the last" (
+  subject: Subject,
+  numbers: List<u16>,
+  regions: u8,
+  spare_words: u8,
+) {
+  survey = survey_of(subject, 65_539, Int(regions) + 1, numbers.map(number => Int(number)))
+  var planner = Planner(survey, min_table_words + spare_words), end = 0
+  while planner.plan_pass() {
+    for window in planner.windows {
+      expect window.numbers.start == end
+      end = window.numbers.end
+    }
+  }
+
+  expect end == 65_539
+}
