@@ -1,5 +1,5 @@
 // These tests run the real main on a simulated machine.
-import server/scenarios { CommandResult, read_file_bytes, run_command }
+import server/scenarios { CommandResult, read_file_bytes, run_command, write_file }
 
 fn with_tool(scene: fn()) { scenarios.run(main, autostart: false, scene) }
 
@@ -19,5 +19,40 @@ test "more faults than can be planted are refused" with scenarios {
     expect run_command("simulate a.vol --files 10 --faults 5")
       == CommandResult { exit_code: 2, stderr }
     expect read_file_bytes("a.vol") is none
+  })
+}
+
+test "a plan has fewer passes with more memory" with scenarios {
+  with_tool(() => {
+    _ = run_command("simulate a.vol --files 2000")
+    expect run_command("plan a.vol --memory 2K").stdout == """
+      memory: 2048 of 2048 bytes
+      134,480 blocks: at most 11 passes (windows: run lists 12, bitmaps 0, counters 0, empty 0)
+      2,961 files: at most 2 passes (windows: run lists 0, bitmaps 0, counters 3, empty 0)
+
+      """
+    expect run_command("plan a.vol --memory 32K").stdout.count("at most 1 pass ") == 2
+  })
+}
+
+test "an allowance that's too small is refused with the minimum, which works" with scenarios {
+  with_tool(() => {
+    _ = run_command("simulate a.vol --files 20")
+    for command in ["plan"] {
+      stderr = "volcheck: an allowance of 255 bytes is too small: the minimum is 256 bytes\n"
+      expect run_command("{command} a.vol --memory 255") == CommandResult { exit_code: 2, stderr }
+      expect run_command("{command} a.vol --memory 256").exit_code == 0
+      expect run_command("{command} a.vol --memory lots").exit_code == 2
+    }
+  })
+}
+
+test "a file that's missing or isn't a volume is refused" with scenarios {
+  with_tool(() => {
+    missing = "volcheck: \"a.vol\": no such file or folder\n"
+    expect run_command("plan a.vol") == CommandResult { exit_code: 3, stderr: missing }
+    write_file("a.vol", "hello")
+    stderr = "volcheck: can't check the volume: it doesn't begin with a volume's header\n"
+    expect run_command("plan a.vol") == CommandResult { exit_code: 3, stderr }
   })
 }

@@ -69,6 +69,8 @@ pub fn take_survey(
   max_regions: Size,
   edit reader: Reader,
 ) -> Survey {
+  claim if succeeds { result.regions.size <= max_regions }
+
   var survey = Survey(subject, subject.total(volume.counts), max_regions)
   reader.scan(volume, subject.references, (index, reference) => {
     survey.add(subject.parse(volume.counts, index, reference).start)

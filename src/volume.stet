@@ -37,7 +37,7 @@ pub data Counts {
   name_bytes: RecordCount,
 }
 
-pub table Section | record_bytes: Size | record_name: Str {
+pub table Section | record_bytes: Size | record_name: LogLine {
   free_runs       | 16                 | "free run"
   files           | 16                 | "file"
   extents         | 8                  | "extent"
@@ -56,7 +56,7 @@ pub data Label { folder: Size, name: Span }
 pub type Damage = not_a_volume | wrong_size(expected: Int, found: Int) | bad_record(Section, Int)
 
 Damage is Shown {
-  fn text(self) -> Text {
+  fn text(self) -> LogLine {
     match self {
       :not_a_volume => "it doesn't begin with a volume's header"
       :wrong_size(expected, found) => "it has {found} bytes, but its header calls for {expected}"

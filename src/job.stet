@@ -1,0 +1,58 @@
+// Gets a check ready: validates and surveys the volume, and settles the budget and the plan.
+
+import ./budget { Budget }
+import ./plan { Outline, outline }
+import ./reader { Reader }
+import ./survey { Survey, take_survey }
+import ./validate { validate }
+import ./volume { Counts, Volume }
+
+pub data Job {
+  budget: Budget,
+  blocks: Survey,
+  files: Survey,
+  references: Reader,  // for the extents or the targets, in each pass
+  records: Reader,     // for the free runs or the files, which are read once, as the windows go by
+}
+
+pub fn prepare(volume: Volume, budget: Budget) -> Job {
+  claim if succeeds { result.budget.allowance == budget.allowance }
+  claim if succeeds { result.blocks.regions.size <= result.budget.regions }
+  claim if succeeds { result.files.regions.size <= result.budget.regions }
+
+  var references = Reader(budget.buffer_bytes), records = Reader(budget.buffer_bytes)
+  validate(volume, edit references, edit records)
+  blocks = take_survey(volume, :blocks, budget.regions, edit references)
+  files = take_survey(volume, :files, budget.regions, edit references)
+  needed = max(words_needed(blocks, budget), words_needed(files, budget))
+  trimmed = budget.trimmed(needed, most_faults(volume.counts))
+  Job { budget: trimmed, blocks, files, references, records }
+}
+
+fn words_needed(survey: Survey, budget: Budget) -> Int {
+  plan = outline(survey, budget.table_words)
+  if plan.passes == 1 { plan.table_words } else { budget.table_words }
+}
+
+// A fault in the blocks begins at block 0, or at one end of an extent or a free run. Faults in the
+// files are printed after those, and there's at most one for each file.
+fn most_faults(counts: Counts) -> Int {
+  max(1 + 2 * (counts.extents + counts.free_runs), counts.files)
+}
+
+pub fn Job.describe(self) -> Text {
+  blocks = outline(@blocks, @budget.table_words)
+  files = outline(@files, @budget.table_words)
+  """
+    memory: {@budget.bytes()} of {@budget.allowance} bytes
+    {describe_subject(@blocks, blocks)}
+    {describe_subject(@files, files)}
+
+    """
+}
+
+fn describe_subject(survey: Survey, plan: Outline) -> Text {
+  numbers = survey.total.with_noun(survey.subject.noun, "{survey.subject.noun}s")
+  kinds = "run lists {plan.run_lists}, bitmaps {plan.bitmaps}, counters {plan.counters}"
+  "{numbers}: at most {plan.passes.with_noun("pass", "passes")} (windows: {kinds}, empty {plan.empty})"
+}
