@@ -4,9 +4,10 @@
 // The plan is made one pass at a time, since a list of all its windows might not fit the allowance.
 
 import ./budget { min_table_words }
+import ./run_list
 import ./span { Span }
 import ./survey { Region, Survey }
-import ./window { Kind, Window, choose, run_list_header }
+import ./window { Kind, Window, choose }
 
 pub type Planner {
   survey: read Survey,
@@ -67,7 +68,7 @@ pub fn Planner.plan_pass(edit self) -> Bool {
     @windows.push(window)
     @next = window.numbers.end
     used = window.table.end
-    if window.is_open { @listed += window.table.size() - run_list_header }
+    if window.is_open { @listed += window.table.size() - run_list.header_words }
     if window.is_open or @next < rest.end { break }
   }
 

@@ -17,7 +17,7 @@ fn mixed_survey() -> Survey {
 
 test "windows of different kinds share a pass" {
   expect outline(mixed_survey(), 1000)
-    == Outline { passes: 1, run_lists: 1, bitmaps: 2, empty: 1, table_words: 130 + 13 + 6 }
+    == Outline { passes: 1, run_lists: 1, bitmaps: 2, empty: 1, table_words: 130 + 14 + 6 }
 }
 
 test "a pass is filled with a piece of a region that doesn't fit" {
@@ -32,7 +32,7 @@ test "a pass is filled with a piece of a region that doesn't fit" {
 
 test "a vast and sparse region takes passes for its references, and not for its size" {
   survey = survey_of(:blocks, 1 << 48, 1, List.filled_by(100, i => i << 40))
-  expect outline(survey, run_list_header + 25).passes == 4
+  expect outline(survey, run_list.header_words + 25).passes == 4
 }
 
 test "the windows follow each other from the first number to the last" (

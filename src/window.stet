@@ -2,6 +2,7 @@
 // module says how large each kind of table is, and chooses among them.
 
 import ./budget { min_table_words }
+import ./run_list
 import ./span { Span }
 import ./survey { Region, Subject }
 
@@ -23,7 +24,6 @@ pub data Window {
   is_open: Bool = false,
 }
 
-pub const run_list_header = 3
 pub const bitmaps_header = 2
 pub const counters_header = 1
 
@@ -36,7 +36,7 @@ pub fn Kind.shape(self, references: Size) -> Shape {
 
   match self {
     :empty => Shape { fixed_words: 0, step_words: 1, step_items: 1 }
-    :run_list => Shape { fixed_words: run_list_header, step_words: 1, step_items: 1 }
+    :run_list => Shape { fixed_words: run_list.header_words, step_words: 1, step_items: 1 }
     :bitmaps => Shape { fixed_words: bitmaps_header, step_words: 2, step_items: 64 }
 
     // It takes 2^bits references to overflow a counter once, however they're spread.
