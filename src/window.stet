@@ -1,18 +1,18 @@
 // A window is a range of block or file numbers that's checked with one table, in one pass. This
 // module says how large each kind of table is, and chooses among them.
 
+import ./bitmaps
 import ./budget { min_table_words }
+import ./counters
 import ./run_list
 import ./span { Span }
 import ./survey { Region, Subject }
 
-pub type CounterBits = u8 where it is 1 | 2 | 4 | 8 | 16 | 32
-
 pub type Kind =
-  | empty                  // nothing refers to the window, so it needs no table
-  | run_list               // each reference, sorted
-  | bitmaps                // for each block, a bit for "claimed" and a bit for "claimed twice"
-  | counters(CounterBits)  // for each file, a count of its names, and a list of the overflows
+  | empty                    // nothing refers to the window, so it needs no table
+  | run_list                 // each reference, sorted
+  | bitmaps                  // for each block, a bit for "claimed" and a bit for "claimed twice"
+  | counters(counters.Bits)  // for each file, a count of its names, and a list of the overflows
 
 pub data Window {
   numbers: Span,
@@ -24,9 +24,6 @@ pub data Window {
   is_open: Bool = false,
 }
 
-pub const bitmaps_header = 2
-pub const counters_header = 1
-
 // A table has some fixed words, and grows in steps. Each step holds `step_items` more references if
 // it's a run list, and that many more numbers otherwise.
 pub data Shape { fixed_words: Int, step_words: Int, step_items: Int }
@@ -37,11 +34,11 @@ pub fn Kind.shape(self, references: Size) -> Shape {
   match self {
     :empty => Shape { fixed_words: 0, step_words: 1, step_items: 1 }
     :run_list => Shape { fixed_words: run_list.header_words, step_words: 1, step_items: 1 }
-    :bitmaps => Shape { fixed_words: bitmaps_header, step_words: 2, step_items: 64 }
+    :bitmaps => Shape { fixed_words: bitmaps.header_words, step_words: 2, step_items: 64 }
 
     // It takes 2^bits references to overflow a counter once, however they're spread.
     :counters(bits) => Shape {
-      fixed_words: counters_header + (references >> bits),
+      fixed_words: counters.header_words + (references >> bits),
       step_words: 1,
       step_items: 64 / bits,
     }
@@ -61,7 +58,7 @@ pub fn Kind.cost(self, region: Region, table_words: Int) -> Int? {
   steps * shape.step_words + steps.ceil_div(steps_per_pass) * shape.fixed_words
 }
 
-const counter_sizes: [CounterBits; 6] = [1, 2, 4, 8, 16, 32]
+const counter_sizes: [counters.Bits; 6] = [1, 2, 4, 8, 16, 32]
 
 // Returns the kind of table that takes the least memory for a region.
 pub fn choose(subject: Subject, region: Region, table_words: Int) -> Kind {
