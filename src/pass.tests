@@ -1,0 +1,43 @@
+import io
+import system { FakeDisk }
+import ./sketch { Extent, Sketch, healthy }
+import ./survey { take_survey }
+import ./volume { extent_word }
+
+with Fs, Disk, FileInfo, FileControl = FakeDisk.new()
+
+fn with_extents_at(starts: [Int]) -> Sketch {
+  extents = starts.map(start => Extent { owner: 2, start, length: 1 })
+  Sketch { ..healthy(), blocks: 1 << 20, extents }
+}
+
+test "an open window ends where its run list fills up" {
+  volume = with_extents_at([90_000, 500, 70_000, 500, 500, 30_000, 500]).open()
+  var reader = Reader(16), memory = [u64(0); run_list.header_words + 2], ends = List<Int>()
+  survey = take_survey(volume, :blocks, 1, edit reader)
+  var planner = Planner(survey, memory.size)
+  while planner.plan_pass() {
+    fill_tables(volume, survey, edit planner, edit memory, edit reader)
+    ends.push(planner.next)
+  }
+
+  expect ends == [500, 70_000, 1 << 20]
+}
+
+test "a reference that has moved since the survey is noticed" {
+  volume = with_extents_at([10, 20, 300_000, 400_000]).open()
+  var reader = Reader(16), memory = [u64(0); 100]
+  survey = take_survey(volume, :blocks, 4, edit reader)
+
+  // It moves outside a bitmap, into a run list that's full, or into an empty window.
+  start = each(21, 350_000, 900_000)
+  moved = extent_word(Span { start, end: start + 1 })
+  io.open_to_write("test.vol").write_at(volume.counts.place(:extents).start, moved.le_bytes())
+
+  var planner = Planner(survey, memory.size)
+  expect planner.plan_pass()
+  expect fill_tables(volume, survey, edit planner, edit memory, edit reader) fails io.Error {
+    reason: :changed,
+    ..,
+  }
+}
