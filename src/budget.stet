@@ -1,5 +1,5 @@
-// Divides the memory allowance among the working tables. Each is allocated once, at the size that's
-// given here, and never grows.
+// Divides the memory allowance among the working tables. Each is allocated at the size that's given
+// here, and never grows.
 
 import ./volume { word_bytes }
 
@@ -32,7 +32,7 @@ pub const max_faults = 1 << (64 - volume.record_bits)
 
 pub type Budget {
   pub readonly allowance: Int,
-  pub readonly buffer_bytes: Size,  // for each of two buffers
+  pub readonly buffer_bytes: Size,  // for each reader. At most two exist at once
   pub readonly regions: Size,
   pub readonly table_words: Int,  // for all the windows of one pass
   pub readonly faults: Size,

@@ -7,26 +7,20 @@ import ./survey { Survey, take_survey }
 import ./validate { validate }
 import ./volume { Counts, Volume }
 
-pub data Job {
-  budget: Budget,
-  blocks: Survey,
-  files: Survey,
-  references: Reader,  // for the extents or the targets, in each pass
-  records: Reader,     // for the free runs or the files, which are read once, as the windows go by
-}
+pub data Job { budget: Budget, blocks: Survey, files: Survey }
 
 pub fn prepare(volume: Volume, budget: Budget) -> Job {
   claim if succeeds { result.budget.allowance == budget.allowance }
   claim if succeeds { result.blocks.regions.size <= result.budget.regions }
   claim if succeeds { result.files.regions.size <= result.budget.regions }
 
-  var references = Reader(budget.buffer_bytes), records = Reader(budget.buffer_bytes)
-  validate(volume, edit references, edit records)
-  blocks = take_survey(volume, :blocks, budget.regions, edit references)
-  files = take_survey(volume, :files, budget.regions, edit references)
+  var first = Reader(budget.buffer_bytes), second = Reader(budget.buffer_bytes)
+  validate(volume, edit first, edit second)
+  blocks = take_survey(volume, :blocks, budget.regions, edit first)
+  files = take_survey(volume, :files, budget.regions, edit first)
   needed = max(words_needed(blocks, budget), words_needed(files, budget))
   trimmed = budget.trimmed(needed, most_faults(volume.counts))
-  Job { budget: trimmed, blocks, files, references, records }
+  Job { budget: trimmed, blocks, files }
 }
 
 fn words_needed(survey: Survey, budget: Budget) -> Int {

@@ -17,11 +17,11 @@ pub fn fill_tables(
   survey: Survey,
   edit planner: Planner,
   edit memory: [u64],
-  edit reader: Reader,
+  buffer_bytes: Size,
 ) {
   last = planner.windows[planner.windows.size - 1]
   memory[..last.table.end].fill(0)
-  add_references(volume, survey, planner.windows, edit memory, edit reader)
+  add_references(volume, survey, planner.windows, edit memory, buffer_bytes)
 
   var end = planner.next
   for window in planner.windows {
@@ -39,12 +39,13 @@ fn add_references(
   survey: Survey,
   windows: [Window],
   edit memory: [u64],
-  edit reader: Reader,
+  buffer_bytes: Size,
 ) {
   subject = survey.subject
   start = windows[0].numbers.start
   size = u64(windows[windows.size - 1].numbers.end - start)
   first_region = start >> survey.region_bits
+  var reader = Reader(buffer_bytes)
   reader.scan(volume, subject.references, (index, reference) => {
     // A number below the start wraps to a large one, so that one comparison tests both ends.
     if subject.number(reference) -% u64(start) >= size { return }

@@ -17,7 +17,7 @@ test "an open window ends where its run list fills up" {
   survey = take_survey(volume, :blocks, 1, edit reader)
   var planner = Planner(survey, memory.size)
   while planner.plan_pass() {
-    fill_tables(volume, survey, edit planner, edit memory, edit reader)
+    fill_tables(volume, survey, edit planner, edit memory, 16)
     ends.push(planner.next)
   }
 
@@ -36,7 +36,7 @@ test "a reference that has moved since the survey is noticed" {
 
   var planner = Planner(survey, memory.size)
   expect planner.plan_pass()
-  expect fill_tables(volume, survey, edit planner, edit memory, edit reader) fails io.Error {
+  expect fill_tables(volume, survey, edit planner, edit memory, 16) fails io.Error {
     reason: :changed,
     ..,
   }

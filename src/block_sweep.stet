@@ -1,0 +1,96 @@
+// Goes through the blocks in order, and compares what the extents claim with what's marked free.
+//
+// Each window gives the sweep its claims as runs, in order of their starts. The sweep knows nothing
+// else about windows, so a fault that crosses from one to the next is still found as one fault.
+
+import ./bitmaps
+import ./fault { BlockProblem, Fault, block_problem }
+import ./reader { Reader }
+import ./run_list
+import ./select { keep_two_highest }
+import ./span { Span }
+import ./volume { Volume, extent_blocks }
+import ./window { Window }
+
+pub type BlockSweep {
+  volume: read Volume,
+  free_runs: Reader,
+  free: Span = Span { start: 0, end: 0 },  // the latest free run to be read
+  next: Size = 0,                          // the first block that hasn't been judged
+
+  // The two highest ends of the runs so far. None of those runs starts after `next`, so these say
+  // whether a block from there on is claimed once, or twice.
+  ends: [u64; 2] = [0, 0],
+
+  // The problem of the blocks from `problem_start` up to `next`, which may go on further.
+  problem: BlockProblem? = none,
+  problem_start: Size = 0,
+}
+
+pub fn BlockSweep.new(volume: Volume, buffer_bytes: Size) -> BlockSweep {
+  var free_runs = Reader(buffer_bytes)
+  free_runs.start(:free_runs)
+  BlockSweep { volume, free_runs }
+}
+
+pub fn BlockSweep.add_window<E>(
+  edit self,
+  window: Window,
+  table: [u64],
+  report: fn(Fault) fails E,
+) {
+  match window.kind {
+    :empty => {}
+    :bitmaps => bitmaps.each_run(table, window.occupied, run => @add_run(run, report))
+    :run_list => {
+      for extent in run_list.first_number_highest(table) { @add_run(extent_blocks(extent), report) }
+      for extent in run_list.listed(table) {
+        run = extent_blocks(extent)
+        if run.start < window.numbers.end { @add_run(run, report) }
+      }
+    }
+    :counters(_) => panic("only files have counters")
+  }
+}
+
+// Judges the rest of the blocks, once every window has been added.
+pub fn BlockSweep.finish<E>(edit self, report: fn(Fault) fails E) {
+  @advance(@volume.counts.blocks, report)
+  @set_problem(none, report)
+}
+
+fn BlockSweep.add_run<E>(edit self, run: Span, report: fn(Fault) fails E) {
+  require run.start >= @next
+
+  @advance(run.start, report)
+  keep_two_highest(edit @ends, u64(run.end))
+}
+
+// Judges the blocks before `end`, taking together those that are alike.
+fn BlockSweep.advance<E>(edit self, end: Size, report: fn(Fault) fails E) {
+  while @next < end {
+    if @free.end <= @next { @free = @next_free_run() }
+    is_free = @free.start <= @next
+    claims = Int(@ends[0] > @next) + Int(@ends[1] > @next)
+    @set_problem(block_problem(claims, is_free), report)
+    @next = min(end, if is_free { @free.end } else { @free.start })
+    if claims > 0 { @next = min(@next, Int(@ends[claims - 1])) }
+  }
+}
+
+// After the last free run, this returns an empty one at the end of the volume.
+fn BlockSweep.next_free_run(edit self) -> Span {
+  counts = @volume.counts
+  index = @free_runs.index
+  if index == counts.free_runs { return Span { start: counts.blocks, end: counts.blocks } }
+  counts.parse_free_run(index, @free_runs.next_pair(@volume), @free.end)
+}
+
+fn BlockSweep.set_problem<E>(edit self, problem: BlockProblem?, report: fn(Fault) fails E) {
+  if problem == @problem { return }
+  if @problem is some(ended) {
+    report(:blocks(ended, Span { start: @problem_start, end: @next }))
+  }
+
+  (@problem, @problem_start) = (problem, @next)
+}

@@ -1,0 +1,112 @@
+// A slow and obvious checker, which has all the memory that it wants and no windows, and random
+// volumes to compare it on. It shares no code with the real checker.
+
+import random
+import ./sketch { Entry, Extent, File, Sketch }
+import ./volume
+
+fn range_words(start: Int, end: Int) -> Text {
+  if end == start + 1 { "block {start}" } else { "blocks {start}-{end - 1}" }
+}
+
+fn block_verdict(sketch: Sketch, block: Int) -> Text {
+  claims = sketch.extents.count(extent => extent.start <= block < extent.start + extent.length)
+  is_free = sketch.free.any(((start, end)) => start <= block < end)
+  if claims >= 2 {
+    return if is_free { "claimed twice and marked free" } else { "claimed twice" }
+  }
+
+  if claims == 1 and is_free { return "claimed but marked free" }
+  if claims == 0 and not is_free { "leaked" } else { "" }
+}
+
+// A verdict can only change where an extent or a free run begins or ends.
+fn block_lines(sketch: Sketch) -> List<Text> {
+  var edges: List<Int> = [0, sketch.blocks], lines = List<Text>()
+  for extent in sketch.extents { edges.extend([extent.start, extent.start + extent.length]) }
+  for (start, end) in sketch.free { edges.extend([start, end]) }
+  edges.sort()
+  edges.dedup()
+
+  var start = 0
+  for end in edges[1..] {
+    verdict = block_verdict(sketch, start)
+    if end < sketch.blocks and block_verdict(sketch, end) == verdict { continue }
+    if verdict != "" { lines.push("{range_words(start, end)}: {verdict}") }
+    start = end
+  }
+
+  lines
+}
+
+fn link_lines(sketch: Sketch) -> List<Text> {
+  var lines = List<Text>()
+  for number, file in sketch.files {
+    names = sketch.entries.filter(entry => entry.target == number)
+    found = if names.size == 1 { "1 name" } else { "{names.size} names" }
+    if file.kind == :unused {
+      if names.is_empty() { continue }
+      lines.push("file {number}: unused, but {found}")
+    } else if file.links != names.size {
+      lines.push("file {number}: link count {file.links}, but {found}")
+    } else if names.is_empty() and number != 0 {
+      lines.push("file {number}: in use, but {found}")
+    }
+  }
+
+  lines
+}
+
+pub fn fault_lines(sketch: Sketch) -> List<Text> { block_lines(sketch) + link_lines(sketch) }
+
+// Returns a volume with clusters of references, from a single number to very wide ones, so that it
+// has every kind of window and every kind of fault.
+pub fn random_sketch(seed: u32) -> Sketch {
+  var rng = random.new(seed)
+  blocks = pick(edit rng, [1, 70, 1000, 100_000, 1 << 48])
+  var files = List.filled_by(pick(edit rng, [1, 5, 70, 400]), _ => {
+    File { kind: pick(edit rng, [volume.FileKind.unused, :file, :folder]), links: 0 }
+  })
+
+  files[0].kind = :folder
+  in_use = List.filled_by(files.size, number => number).filter(n => files[n].kind != :unused)
+  extents = clustered(edit rng, blocks).map(start => {
+    length = 1 + rng.below(min(pick(edit rng, [1, 3, 3, 100, 65_536]), blocks - start))
+    Extent { owner: pick(edit rng, in_use), start, length }
+  })
+
+  var entries = List<Entry>()
+  for index, target in clustered(edit rng, files.size) {
+    folder = if rng.chance(0.3) { 0 } else { pick(edit rng, in_use) }
+    entries.push(Entry { folder, name: "n{index}", target })
+    files[target].links += 1
+    files[target].home = index
+  }
+
+  for edit file in files {
+    if rng.chance(0.1) {
+      file.links = pick(edit rng, [0, 1, file.links + 16, (1 << 32) - 1])
+    }
+
+    if rng.chance(0.1) { file.home = rng.below(entries.size + 2) }
+  }
+
+  var edges = clustered(edit rng, blocks + 1).sorted()
+  edges.dedup()
+  free = List.filled_by(edges.size / 2, i => (edges[2 * i], edges[2 * i + 1]))
+  Sketch { blocks, free, files, extents: extents.sorted_by(extent => extent.owner), entries }
+}
+
+fn pick<T: Copy>(edit rng: random.Rng, choices: [T]) -> T { choices[rng.below(choices.size)] }
+
+fn clustered(edit rng: random.Rng, limit: Int) -> List<Int> {
+  var numbers = List<Int>()
+  for _ in 0..rng.below(5) {
+    width = min(pick(edit rng, [1, 10, 300, 20_000, limit]), limit)
+    start = pick(edit rng, [0, rng.below(limit - width + 1), limit - width])
+    for _ in 0..rng.below(40) { numbers.push(start + rng.below(width)) }
+  }
+
+  rng.shuffle(edit numbers)
+  numbers
+}
