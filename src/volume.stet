@@ -170,3 +170,17 @@ pub fn Volume.read(self, section: Section, index: Int, edit into: [u8]) {
   // The size was right when the file was opened, so it can only end early if it has been cut since.
   if @file.read_at(at, edit into) < into.size { fail @file.error(:changed) }
 }
+
+// Reads one record of a section that has a word in each.
+pub fn Volume.word(self, section: Section, index: Int) -> u64 {
+  var bytes = [u8(0); word_bytes]
+  @read(section, index, edit bytes)
+  bytes.load_le64(0)
+}
+
+// Reads one record of a section that has two words in each.
+pub fn Volume.pair(self, section: Section, index: Int) -> [u64; 2] {
+  var bytes = [u8(0); 2 * word_bytes]
+  @read(section, index, edit bytes)
+  [bytes.load_le64(0), bytes.load_le64(word_bytes)]
+}

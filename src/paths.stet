@@ -1,0 +1,94 @@
+// Prints paths, by following each folder's home up to the root. A path of any depth is printed in
+// pieces, without being held in memory.
+//
+// If the way up is broken, the path begins with the file where it broke, as in `<file 7>/a.fits`.
+
+import io
+import ./span { Span }
+import ./volume { Label, Volume, parse_file, root }
+
+// Returns the label of a file's home, or none if that isn't an entry that names the file.
+fn home_of(volume: Volume, file: Int) -> Label? {
+  if file == root { return none }
+  home = parse_file(file, volume.pair(:files, file)).home
+  if home >= volume.counts.entries or volume.word(:targets, Int(home)) != file { return none }
+  label_of(volume, Int(home))
+}
+
+fn label_of(volume: Volume, entry: Int) -> Label {
+  volume.counts.parse_label(entry, volume.pair(:labels, entry))
+}
+
+pub fn print_file_path(volume: Volume, file: Int, print: fn([u8]) fails io.Error) {
+  match home_of(volume, file) {
+    some(label) => print_path(volume, label, print)
+    none => print(if file == root { "/" } else { "<file {file}>" })
+  }
+}
+
+pub fn print_entry_path(volume: Volume, entry: Int, print: fn([u8]) fails io.Error) {
+  print_path(volume, label_of(volume, entry), print)
+}
+
+fn print_path(volume: Volume, label: Label, print: fn([u8]) fails io.Error) {
+  (top, depth) = climb(volume, label)
+  if top != root { print("<file {top}>") }
+  print_names(volume, label, depth, print)
+}
+
+// Returns the folder that a path begins at, and how many names it has. If the folders go round in a
+// circle, the path is just the last name. Brent's method notices that, by remembering one folder.
+fn climb(volume: Volume, label: Label) -> (Int, Int) {
+  var folder = label.folder, remembered = label.folder, depth = 1
+  while home_of(volume, folder) is some(home) {
+    folder = home.folder
+    if folder == remembered { return (label.folder, 1) }
+    depth += 1
+    if depth.is_power_of_two() { remembered = folder }
+  }
+
+  (folder, depth)
+}
+
+// A longer path than this is printed in halves, so that the recursion stays shallow.
+const max_names_at_once = 16
+
+// Prints the last `count` names of the path that ends at a label.
+fn print_names(volume: Volume, label: Label, count: Int, print: fn([u8]) fails io.Error) {
+  if count == 1 { return print_name(volume, label.name, print) }
+  lower_count = if count > max_names_at_once { count / 2 } else { 1 }
+  var upper = label
+  for _ in 0..lower_count {
+    upper = home_of(volume, upper.folder) else fail volume.file.error(:changed)
+  }
+
+  print_names(volume, upper, count - lower_count, print)
+  print_names(volume, label, lower_count, print)
+}
+
+fn print_name(volume: Volume, name: Span, print: fn([u8]) fails io.Error) {
+  var bytes = [u8(0); 255]
+  volume.read(:names, name.start, edit bytes[..name.size()])
+  print("/")
+  print(escaped(bytes[..name.size()]))
+}
+
+// A name can hold any bytes, but mustn't be able to forge a line or a folder, or drive a terminal.
+fn escaped(name: [u8]) -> Text {
+  var text = "", at = 0
+  while at < name.size {
+    if name.decode_char(at) is some((char, size)) and is_plain(char) {
+      text.push_char(char)
+      at += size
+    } else {
+      text.add("\\x{name[at].hex(2)}")
+      at += 1
+    }
+  }
+
+  text
+}
+
+fn is_plain(char: Char) -> Bool {
+  char >= ' ' and char is not '/' | '\\' and not char.is_unsafe_to_print()
+}

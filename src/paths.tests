@@ -1,0 +1,50 @@
+import system { FakeDisk }
+import ./sketch { Entry, File, Sketch, healthy }
+
+with Fs, Disk, FileInfo, FileControl = FakeDisk.new()
+
+fn path_of(sketch: Sketch, file: Int) -> Text {
+  var path = List<u8>()
+  print_file_path(sketch.open(), file, bytes => path.extend(bytes))
+  path.utf8_lossy()
+}
+
+// Folder n is named "dn", and is in folder n - 1.
+fn nested(depth: Int) -> Sketch {
+  Sketch {
+    blocks: 1,
+    files: List.filled_by(depth + 1, n => File { kind: :folder, home: max(n - 1, 0) }),
+    entries: List.filled_by(depth, n => Entry { folder: n, name: "d{n + 1}", target: n + 1 }),
+  }
+}
+
+test path_of {
+  healthy(), 0 => "/"
+  healthy(), 1 => "/m31"
+  healthy(), 2 => "/m31/a.fits"
+  healthy(), 4 => "<file 4>"
+}
+
+test "a path of any depth is printed in full" {
+  depth = each(1, 16, 17, 33, 200)
+  expect path_of(nested(depth), depth) == List.filled_by(depth, n => "/d{n + 1}").join("")
+}
+
+test "a path begins where the way up is broken" {
+  var sketch = nested(4)
+  sketch.files[2].home = each(0, 4, 1 << 62)
+  expect path_of(sketch, 4) == "<file 2>/d3/d4"
+}
+
+test "folders that go round in a circle don't hang the check" {
+  var sketch = nested(20)
+  sketch.entries[2].folder = each(3..=20)
+  expect path_of(sketch, 20) == "<file 19>/d20"
+}
+
+test escaped {
+  "Méthone 7.fits"       => "Méthone 7.fits"
+  "a/b\\c"               => `a\x2fb\x5cc`
+  "a\nblock 1: leaked\t" => `a\x0ablock 1: leaked\x09`
+  [27, 127, 255, 0]      => `\x1b\x7f\xff\x00`
+}
