@@ -6,7 +6,7 @@ import ./volume { word_bytes }
 // The sizes of the records that are kept in lists. A test compares these with the real ones.
 pub const region_bytes = 24
 pub const window_bytes = 64
-pub const fault_bytes = 40
+pub const fault_bytes = 32
 
 // A region has a record in the survey of blocks, one in the survey of files, and a window.
 const bytes_per_region = 2 * region_bytes + window_bytes
@@ -104,7 +104,7 @@ pub fn Budget.bytes(self) -> Int {
 }
 
 test "the minimum is enough, and is all used" {
-  expect divide(minimum - 1) fails TooSmall { allowance: 255, minimum: 256 }
+  expect divide(minimum - 1) fails TooSmall { allowance: 247, minimum: 248 }
   expect divide(minimum).bytes() == minimum
 }
 

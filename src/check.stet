@@ -1,6 +1,6 @@
-// Finds a volume's faults, window by window. Each function reports them in order of their numbers,
-// and returns how many passes it made.
+// Finds a volume's faults, window by window, and prints them.
 
+import io
 import ./block_sweep { BlockSweep }
 import ./budget { Budget }
 import ./fault { Fault }
@@ -9,11 +9,24 @@ import ./link_sweep { sweep_links }
 import ./pass { fill_tables }
 import ./plan { Planner }
 import ./reader { Reader }
+import ./report { Report }
 import ./survey { Survey }
 import ./volume { Volume }
 import ./window { Window }
 
-pub fn find_block_faults<E>(volume: Volume, job: Job, report: fn(Fault) fails E) -> Int {
+pub data Outcome { faults: Int, block_passes: Int, file_passes: Int, path_passes: Int }
+
+pub fn print_faults(volume: Volume, job: Job, print: fn([u8]) fails io.Error) -> Outcome {
+  var report = Report(volume, job.budget)
+  block_passes = find_block_faults(volume, job, fault => report.add(fault, print))
+  report.flush(print)
+  file_passes = find_link_faults(volume, job, fault => report.add(fault, print))
+  report.flush(print)
+  Outcome { faults: report.faults, block_passes, file_passes, path_passes: report.passes }
+}
+
+// This and the next report faults in order of their numbers, and return how many passes they made.
+fn find_block_faults<E>(volume: Volume, job: Job, report: fn(Fault) fails E) -> Int {
   var sweep = BlockSweep(volume, job.budget.buffer_bytes)
   passes = each_window(volume, job.blocks, job.budget, (window, table) => {
     sweep.add_window(window, table, report)
@@ -23,7 +36,7 @@ pub fn find_block_faults<E>(volume: Volume, job: Job, report: fn(Fault) fails E)
   passes
 }
 
-pub fn find_link_faults<E>(volume: Volume, job: Job, report: fn(Fault) fails E) -> Int {
+fn find_link_faults<E>(volume: Volume, job: Job, report: fn(Fault) fails E) -> Int {
   var files = Reader(job.budget.buffer_bytes)
   files.start(:files)
   each_window(volume, job.files, job.budget, (window, table) => {

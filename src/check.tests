@@ -1,3 +1,4 @@
+import sim
 import system { FakeDisk }
 import ./archive { Archive }
 import ./job { prepare }
@@ -7,16 +8,19 @@ import ./sketch { Entry, Extent, healthy }
 
 with Fs, Disk, FileInfo, FileControl = FakeDisk.new()
 
-// Returns the faults, and expects the check to keep to its plan.
+// Returns the report's lines, and expects the check to keep to its plan and to count its faults.
 fn faults_of(volume: Volume, allowance: Int) -> List<Text> {
   job = prepare(volume, budget.divide(allowance))
-  var lines = List<Text>()
-  block_passes = find_block_faults(volume, job, fault => lines.push(fault.describe()))
-  file_passes = find_link_faults(volume, job, fault => lines.push(fault.describe()))
-  expect block_passes <= outline(job.blocks, job.budget.table_words).passes
-  expect file_passes <= outline(job.files, job.budget.table_words).passes
+  var printed = List<u8>()
+  outcome = print_faults(volume, job, bytes => printed.extend(bytes))
+  lines: List<Text> = printed.utf8_lossy().lines().map(line => copy line)
+  expect outcome.block_passes <= outline(job.blocks, job.budget.table_words).passes
+  expect outcome.file_passes <= outline(job.files, job.budget.table_words).passes
+  expect outcome.faults == lines.count(is_fault)
   lines
 }
+
+fn is_fault(line: Text) -> Bool { not line.starts_with(" ") }
 
 test "a healthy volume has no faults" {
   expect faults_of(healthy().open(), each(budget.minimum, 1 << 20)).is_empty()
@@ -32,11 +36,19 @@ test "each kind of fault is found" {
   expect faults_of(sketch.open(), each(budget.minimum, 1 << 20)) == [
     "blocks 0-4: leaked",
     "blocks 10-29: claimed twice",
+    "  file 2 has blocks 10-29: /m31/a.fits",
+    "  file 3 has blocks 10-29: <file 3>",
     "block 30: claimed but marked free",
+    "  file 3 has block 30: <file 3>",
     "block 31: claimed twice and marked free",
+    "  file 3 has block 31: <file 3>",
+    "  file 3 has block 31: <file 3>",
     "file 2: link count 1, but 2 names",
+    "  /m31/a.fits",
+    "  /latest",
     "file 3: in use, but 0 names",
     "file 4: unused, but 1 name",
+    "  /m31/ghost",
   ]
 }
 
@@ -53,5 +65,26 @@ test "every fault that's planted in a simulated archive is found" {
   items = each(1, 3, 250, 1001)
   planted = min(each(0, 5, 500), archive.max_faults(items))
   Archive(items, planted, 7).save("test.vol")
-  expect faults_of(volume.open("test.vol"), 8 << 10).size == planted
+  expect faults_of(volume.open("test.vol"), 8 << 10).count(is_fault) == planted
+}
+
+test "with room for everything, one pass finds all the blocks' paths, and one all the files'" {
+  Archive(1001, 500, 7).save("test.vol")
+  opened = volume.open("test.vol")
+  expect print_faults(opened, prepare(opened, budget.divide(64 << 10)), _ => {})
+    == Outcome { faults: 500, block_passes: 1, file_passes: 1, path_passes: 2 }
+}
+
+test "leaks and files with no name take no pass for paths" {
+  var sketch = healthy()
+  sketch.extents[0].length = 3
+  sketch.files[4].kind = :file
+  volume = sketch.open()
+  expect print_faults(volume, prepare(volume, budget.divide(4096)), _ => {})
+    == Outcome { faults: 2, block_passes: 1, file_passes: 1, path_passes: 0 }
+}
+
+test "the budget has a fault's real size" {
+  var faults = List<Fault>()
+  expect sim.bytes_allocated(() => faults.reserve_exact(64)) == 64 * budget.fault_bytes
 }

@@ -1,6 +1,7 @@
 // What counts as a fault, and how it's worded.
 
 import ./span { Span }
+import ./survey { Subject }
 import ./volume { FileRecord, root }
 
 pub table BlockProblem | wording: Str {
@@ -47,6 +48,28 @@ pub fn link_problem(file: Int, record: FileRecord, names: Size) -> LinkProblem? 
 
 // A fault in the blocks is as long as it can be, so the blocks on each side don't have its problem.
 pub type Fault = blocks(BlockProblem, Span) | links(LinkProblem, file: Size, names: Size)
+
+pub fn Fault.subject(self) -> Subject {
+  match self {
+    :blocks(_, _) => :blocks
+    :links(_, _, _) => :files
+  }
+}
+
+pub fn Fault.numbers(self) -> Span {
+  match self {
+    :blocks(_, blocks) => blocks
+    :links(_, file, _) => Span { start: file, end: file + 1 }
+  }
+}
+
+// Whether any extent claims its blocks, or any entry names its file.
+pub fn Fault.is_mentioned(self) -> Bool {
+  match self {
+    :blocks(problem, _) => problem != :leaked
+    :links(_, _, names) => names > 0
+  }
+}
 
 pub fn describe_blocks(blocks: Span) -> Text {
   if blocks.size() == 1 { "block {blocks.start}" } else { "blocks {blocks.start}-{blocks.end - 1}" }

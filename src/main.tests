@@ -27,7 +27,7 @@ test "a plan has fewer passes with more memory" with scenarios {
     _ = run_command("simulate a.vol --files 2000")
     expect run_command("plan a.vol --memory 2K").stdout == """
       memory: 2048 of 2048 bytes
-      134,480 blocks: at most 11 passes (windows: run lists 12, bitmaps 0, counters 0, empty 0)
+      134,480 blocks: at most 11 passes (windows: run lists 11, bitmaps 0, counters 0, empty 0)
       2,961 files: at most 2 passes (windows: run lists 0, bitmaps 0, counters 3, empty 0)
 
       """
@@ -39,9 +39,9 @@ test "an allowance that's too small is refused with the minimum, which works" wi
   with_tool(() => {
     _ = run_command("simulate a.vol --files 20")
     for command in ["plan"] {
-      stderr = "volcheck: an allowance of 255 bytes is too small: the minimum is 256 bytes\n"
-      expect run_command("{command} a.vol --memory 255") == CommandResult { exit_code: 2, stderr }
-      expect run_command("{command} a.vol --memory 256").exit_code == 0
+      stderr = "volcheck: an allowance of 247 bytes is too small: the minimum is 248 bytes\n"
+      expect run_command("{command} a.vol --memory 247") == CommandResult { exit_code: 2, stderr }
+      expect run_command("{command} a.vol --memory 248").exit_code == 0
       expect run_command("{command} a.vol --memory lots").exit_code == 2
     }
   })

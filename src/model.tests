@@ -9,6 +9,36 @@ fn range_words(start: Int, end: Int) -> Text {
   if end == start + 1 { "block {start}" } else { "blocks {start}-{end - 1}" }
 }
 
+fn home_entry(sketch: Sketch, file: Int) -> Entry? {
+  entry = try sketch.entries.get(sketch.files[file].home)
+  if file != 0 and entry.target == file { entry } else { none }
+}
+
+fn entry_path(sketch: Sketch, entry: Entry) -> Text {
+  var path = "/{entry.name}", folder = entry.folder, visited = Set<Int>()
+  while home_entry(sketch, folder) is some(home) {
+    if visited.has(folder) { return "<file {entry.folder}>/{entry.name}" }
+    visited.add(folder)
+    path = "/{home.name}{path}"
+    folder = home.folder
+  }
+
+  if folder == 0 { path } else { "<file {folder}>{path}" }
+}
+
+fn file_path(sketch: Sketch, file: Int) -> Text {
+  if file == 0 { return "/" }
+  if home_entry(sketch, file) is some(home) { entry_path(sketch, home) } else { "<file {file}>" }
+}
+
+fn claimant_lines(sketch: Sketch, start: Int, end: Int) -> List<Text> {
+  sketch.extents.filter_map(extent => {
+    (from, to) = (max(start, extent.start), min(end, extent.start + extent.length))
+    if from >= to { return none }
+    "  file {extent.owner} has {range_words(from, to)}: {file_path(sketch, extent.owner)}"
+  })
+}
+
 fn block_verdict(sketch: Sketch, block: Int) -> Text {
   claims = sketch.extents.count(extent => extent.start <= block < extent.start + extent.length)
   is_free = sketch.free.any(((start, end)) => start <= block < end)
@@ -32,7 +62,11 @@ fn block_lines(sketch: Sketch) -> List<Text> {
   for end in edges[1..] {
     verdict = block_verdict(sketch, start)
     if end < sketch.blocks and block_verdict(sketch, end) == verdict { continue }
-    if verdict != "" { lines.push("{range_words(start, end)}: {verdict}") }
+    if verdict != "" {
+      lines.push("{range_words(start, end)}: {verdict}")
+      lines.append(claimant_lines(sketch, start, end))
+    }
+
     start = end
   }
 
@@ -51,7 +85,11 @@ fn link_lines(sketch: Sketch) -> List<Text> {
       lines.push("file {number}: link count {file.links}, but {found}")
     } else if names.is_empty() and number != 0 {
       lines.push("file {number}: in use, but {found}")
+    } else {
+      continue
     }
+
+    for entry in names { lines.push("  {entry_path(sketch, entry)}") }
   }
 
   lines
