@@ -14,7 +14,16 @@ import ./survey { Survey }
 import ./volume { Volume }
 import ./window { Window }
 
-pub data Outcome { faults: Int, block_passes: Int, file_passes: Int, path_passes: Int }
+pub data Outcome {
+  faults: Int = 0,
+  block_passes: Int = 0,
+  file_passes: Int = 0,
+  path_passes: Int = 0,
+}
+
+pub fn Outcome.describe_passes(self) -> Text {
+  "passes made: {@block_passes} for blocks, {@file_passes} for files, {@path_passes} for paths"
+}
 
 pub fn print_faults(volume: Volume, job: Job, print: fn([u8]) fails io.Error) -> Outcome {
   var report = Report(volume, job.budget)

@@ -1,10 +1,11 @@
 import sim
 import system { FakeDisk }
+import tasks
 import ./archive { Archive }
 import ./job { prepare }
 import ./model { fault_lines, random_sketch }
 import ./plan { outline }
-import ./sketch { Entry, Extent, healthy }
+import ./sketch { Entry, Extent, healthy, open_image }
 
 with Fs, Disk, FileInfo, FileControl = FakeDisk.new()
 
@@ -87,4 +88,33 @@ test "leaks and files with no name take no pass for paths" {
 test "the budget has a fault's real size" {
   var faults = List<Fault>()
   expect sim.bytes_allocated(() => faults.reserve_exact(64)) == 64 * budget.fault_bytes
+}
+
+test "a damaged volume is refused, or has the same faults under any allowance" (
+  seed: u32,
+  position: u16,
+  byte: u8,
+) {
+  var image = random_sketch(seed).image()
+  image[Int(position) % image.size] = byte
+  [least, plenty] = [budget.minimum, 1 << 20].map(allowance => {
+    faults_of(open_image(image), allowance).join("\n") catch volume.Damage(damage) { "{damage}" }
+  }) else panic("there are two allowances")
+
+  expect least == plenty
+}
+
+// It takes 4 KB just to open a file on the fake disk and read a word. The rest is for the line
+// that's being printed, and for the heap's rounding of small blocks.
+const test_overhead = 4096 + 1024
+
+test "a whole check runs in a heap that's limited to its allowance" {
+  (items, allowance) = each((200, budget.minimum), (5000, 5000), (40_000, 40_000))
+  Archive(items, items / 20, 7).save("test.vol")
+  faults = tasks.isolated(limits: tasks.Limits { memory: allowance + test_overhead }, () => {
+    opened = volume.open("test.vol")
+    print_faults(opened, prepare(opened, budget.divide(allowance)), _ => {}).faults
+  })
+
+  expect faults == items / 20
 }

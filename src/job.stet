@@ -41,7 +41,6 @@ pub fn Job.describe(self) -> Text {
     memory: {@budget.bytes()} of {@budget.allowance} bytes
     {describe_subject(@blocks, blocks)}
     {describe_subject(@files, files)}
-
     """
 }
 

@@ -3,14 +3,17 @@ import io
 import settings
 import ./archive { Archive, ItemCount }
 import ./budget
+import ./check { Outcome, print_faults }
 import ./job
 import ./volume
 
+const exit_faults = u8(1)
 const exit_usage = u8(2)
 const exit_trouble = u8(3)
 
 // Checks a huge volume within a fixed allowance of memory.
 type Command =
+  | check(volume: cli.File, Options)      // print a volume's faults, with their paths
   | plan(volume: cli.File, Options)       // survey a volume, and print how it would be checked
   | simulate(volume: cli.File, Simulate)  // write a simulated archive's volume
 
@@ -46,11 +49,30 @@ Simulate is cli.Cli {
   files as "--files N", faults as "--faults N", seed as "--seed N"
 }
 
+// What depends on the allowance goes to standard error, so that standard output never does.
+fn check(path: Path, options: Options) -> u8 {
+  claim never uses files except [files.read]
+
+  allowed = budget.divide(options.memory.bytes)
+  opened = volume.open(path)
+  var outcome = Outcome {}
+  opened.file.fail_if_changed(() => {
+    prepared = job.prepare(opened, allowed)
+    io.print_error(prepared.describe())
+    io.with_stdout(print => outcome = print_faults(opened, prepared, print))
+  })
+
+  io.write_stdout("{outcome.faults.with_noun("fault", "faults")}\n")
+  io.print_error(outcome.describe_passes())
+  if outcome.faults > 0 { exit_faults } else { 0 }
+}
+
 fn plan(path: Path, options: Options) -> u8 {
   claim never uses files except [files.read]
 
   allowed = budget.divide(options.memory.bytes)
-  io.write_stdout(job.prepare(volume.open(path), allowed).describe())
+  prepared = job.prepare(volume.open(path), allowed)
+  io.write_stdout("{prepared.describe()}\n")
   0
 }
 
@@ -69,6 +91,7 @@ fn simulate(path: Path, options: Simulate) -> u8 {
 
 fn run(command: Command) -> u8 {
   match command {
+    :check(file, options) => check(file.path(), options)
     :plan(file, options) => plan(file.path(), options)
     :simulate(file, options) => simulate(file.path(), options)
   }

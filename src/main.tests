@@ -1,5 +1,6 @@
 // These tests run the real main on a simulated machine.
 import server/scenarios { CommandResult, read_file_bytes, run_command, write_file }
+import ./sketch { healthy }
 
 fn with_tool(scene: fn()) { scenarios.run(main, autostart: false, scene) }
 
@@ -38,7 +39,7 @@ test "a plan has fewer passes with more memory" with scenarios {
 test "an allowance that's too small is refused with the minimum, which works" with scenarios {
   with_tool(() => {
     _ = run_command("simulate a.vol --files 20")
-    for command in ["plan"] {
+    for command in ["plan", "check"] {
       stderr = "volcheck: an allowance of 247 bytes is too small: the minimum is 248 bytes\n"
       expect run_command("{command} a.vol --memory 247") == CommandResult { exit_code: 2, stderr }
       expect run_command("{command} a.vol --memory 248").exit_code == 0
@@ -54,5 +55,49 @@ test "a file that's missing or isn't a volume is refused" with scenarios {
     write_file("a.vol", "hello")
     stderr = "volcheck: can't check the volume: it doesn't begin with a volume's header\n"
     expect run_command("plan a.vol") == CommandResult { exit_code: 3, stderr }
+  })
+}
+
+test "a check prints the same faults under any allowance, and leaves the volume alone"
+    with scenarios {
+  with_tool(() => {
+    _ = run_command("simulate a.vol --files 120 --faults 5")
+    before = read_file_bytes("a.vol")
+    result = run_command("check a.vol --memory {each("248", "1K", "1G")}")
+    expect result.exit_code == 1
+    expect result.stdout == """
+      blocks 88-91: claimed twice
+        file 2 has blocks 88-91: /frame-01.fits
+        file 73 has blocks 88-91: /frame-72.fits
+      block 1207: leaked
+      block 2319: claimed but marked free
+        file 99 has block 2319: /frame-98.fits
+      file 92: link count 2, but 1 name
+        /frame-91.fits
+      file 115: link count 1, but 0 names
+      5 faults
+
+      """
+    expect read_file_bytes("a.vol") == before
+  })
+}
+
+test "a healthy volume passes, and the plan and the passes go to standard error" with scenarios {
+  with_tool(() => {
+    write_file("a.vol", healthy().image())
+    stderr =
+      "{run_command("plan a.vol").stdout}passes made: 1 for blocks, 1 for files, 0 for paths\n"
+    expect run_command("check a.vol") == CommandResult { stdout: "0 faults\n", stderr }
+  })
+}
+
+test "an impossible record is refused before any fault is printed" with scenarios {
+  with_tool(() => {
+    var sketch = healthy()
+    sketch.extents[0].length = 1
+    sketch.entries[3].target = 99
+    write_file("a.vol", sketch.image())
+    stderr = "volcheck: can't check the volume: the target of entry 3 is impossible\n"
+    expect run_command("check a.vol -m {each(248, 9999)}") == CommandResult { exit_code: 3, stderr }
   })
 }
