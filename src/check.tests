@@ -5,7 +5,7 @@ import ./archive { Archive }
 import ./job { prepare }
 import ./model { fault_lines, random_sketch }
 import ./plan { outline }
-import ./sketch { Entry, Extent, healthy, open_image }
+import ./sketch { Entry, Extent, File, healthy, open_image }
 
 with Fs, Disk, FileInfo, FileControl = FakeDisk.new()
 
@@ -60,6 +60,21 @@ test "the faults are the model's, under any allowance" (seed: u32, spare: u8) {
   for scale in [0, 1, 16, 4096] {
     expect faults_of(volume, budget.minimum + scale * spare) == expected
   }
+}
+
+test "names that are far apart are counted in run lists, even where those are cut short" {
+  var sketch = healthy()
+  sketch.files.grow_to(9000, File { kind: :unused, links: 0 })
+  sketch.files[5000] = File { links: 6 }
+  for target in [8999, 5000, 5000, 0, 5000, 4999, 5000, 5000, 5001, 5000, 8999] {
+    sketch.entries.push(Entry { folder: 1, name: "x", target })
+  }
+
+  volume = sketch.open()
+  allowance = budget.minimum + 8 * each(0, 1, 2, 3, 7, 20)
+  job = prepare(volume, budget.divide(allowance))
+  expect outline(job.files, job.budget.table_words).counters == 0
+  expect faults_of(volume, allowance) == fault_lines(sketch)
 }
 
 test "every fault that's planted in a simulated archive is found" {

@@ -102,8 +102,9 @@ pub fn fault_lines(sketch: Sketch) -> List<Text> { block_lines(sketch) + link_li
 pub fn random_sketch(seed: u32) -> Sketch {
   var rng = random.new(seed)
   blocks = pick(edit rng, [1, 70, 1000, 100_000, 1 << 48])
-  var files = List.filled_by(pick(edit rng, [1, 5, 70, 400]), _ => {
-    File { kind: pick(edit rng, [volume.FileKind.unused, :file, :folder]), links: 0 }
+  var files = List.filled_by(pick(edit rng, [1, 5, 70, 400, 3000]), _ => {
+    kind = pick(edit rng, [volume.FileKind.file, :folder])
+    File { kind: if rng.chance(0.7) { :unused } else { kind }, links: 0 }
   })
 
   files[0].kind = :folder
@@ -142,7 +143,7 @@ fn clustered(edit rng: random.Rng, limit: Int) -> List<Int> {
   for _ in 0..rng.below(5) {
     width = min(pick(edit rng, [1, 10, 300, 20_000, limit]), limit)
     start = pick(edit rng, [0, rng.below(limit - width + 1), limit - width])
-    for _ in 0..rng.below(40) { numbers.push(start + rng.below(width)) }
+    for _ in 0..rng.below(pick(edit rng, [5, 40])) { numbers.push(start + rng.below(width)) }
   }
 
   rng.shuffle(edit numbers)
