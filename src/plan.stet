@@ -72,10 +72,6 @@ pub fn Planner.plan_pass(edit self) -> Bool {
     if window.is_open or @next < rest.end { break }
   }
 
-  if @windows.is_empty() {
-    panic("the regions reach to the last number, and an empty pass has room")
-  }
-
   true
 }
 

@@ -41,7 +41,14 @@ pub data Region { references: Size = 0, occupied: Span = Span { start: 0, end: 0
 pub type RegionBits = Int where 0 <= it <= 48
 
 // Region i has the numbers that are i when their lowest `region_bits` bits are dropped.
-pub data Survey { subject: Subject, total: Size, region_bits: RegionBits, regions: List<Region> }
+pub type Survey {
+  pub readonly subject: Subject,
+  pub readonly total: Size,
+  pub readonly region_bits: RegionBits,
+  pub readonly regions: List<Region>,
+}
+  // The last number has a region.
+  claim (@total - 1) >> @region_bits < @regions.size
 
 // Returns a survey with no references yet, whose regions are as small as their count allows.
 pub fn Survey.new(subject: Subject, total: Size, max_regions: Size) -> Survey {
