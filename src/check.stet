@@ -26,18 +26,25 @@ pub fn Outcome.describe_passes(self) -> Text {
 }
 
 pub fn print_faults(volume: Volume, job: Job, print: fn([u8]) fails io.Error) -> Outcome {
+  // Blocks and files take turns in one allocation, as the heap might not reuse one that was freed.
+  var memory = List.filled(job.budget.table_words, u64(0))
   var report = Report(volume, job.budget)
-  block_passes = find_block_faults(volume, job, fault => report.add(fault, print))
+  block_passes = find_block_faults(volume, job, edit memory, fault => report.add(fault, print))
   report.flush(print)
-  file_passes = find_link_faults(volume, job, fault => report.add(fault, print))
+  file_passes = find_link_faults(volume, job, edit memory, fault => report.add(fault, print))
   report.flush(print)
   Outcome { faults: report.faults, block_passes, file_passes, path_passes: report.passes }
 }
 
 // This and the next report faults in order of their numbers, and return how many passes they made.
-fn find_block_faults<E>(volume: Volume, job: Job, report: fn(Fault) fails E) -> Int {
+fn find_block_faults<E>(
+  volume: Volume,
+  job: Job,
+  edit memory: [u64],
+  report: fn(Fault) fails E,
+) -> Int {
   var sweep = BlockSweep(volume, job.budget.buffer_bytes)
-  passes = each_window(volume, job.blocks, job.budget, (window, table) => {
+  passes = each_window(volume, job.blocks, job.budget, edit memory, (window, table) => {
     sweep.add_window(window, table, report)
   })
 
@@ -45,10 +52,15 @@ fn find_block_faults<E>(volume: Volume, job: Job, report: fn(Fault) fails E) -> 
   passes
 }
 
-fn find_link_faults<E>(volume: Volume, job: Job, report: fn(Fault) fails E) -> Int {
+fn find_link_faults<E>(
+  volume: Volume,
+  job: Job,
+  edit memory: [u64],
+  report: fn(Fault) fails E,
+) -> Int {
   var files = Reader(job.budget.buffer_bytes)
   files.start(:files)
-  each_window(volume, job.files, job.budget, (window, table) => {
+  each_window(volume, job.files, job.budget, edit memory, (window, table) => {
     sweep_links(volume, window, table, edit files, report)
   })
 }
@@ -58,10 +70,10 @@ fn each_window<E>(
   volume: Volume,
   survey: Survey,
   budget: Budget,
+  edit memory: [u64],
   visit: fn(Window, [u64]) fails E,
 ) -> Int {
-  var planner = Planner(survey, budget.table_words)
-  var memory = List.filled(budget.table_words, u64(0)), passes = 0
+  var planner = Planner(survey, budget.table_words), passes = 0
   while planner.plan_pass() {
     fill_tables(volume, survey, edit planner, edit memory, budget.buffer_bytes)
     passes += 1
