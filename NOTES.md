@@ -21,3 +21,17 @@
 7. Checking never changes my volume.
 
 ## Other rules
+- "Claimed twice" means twice or more, even by one file. Every extent that has those blocks is listed.
+- Neighboring blocks with the same problem are one fault. Faults in blocks come first, and then
+  those in files, each in order of their numbers.
+- A link count should be the number of entries that name the file. There's no `.` or `..`.
+- A file in use that has no name is a fault even if its link count is 0, unless it's the root. So is
+  an unused file that has a name. An unused file's link count is ignored.
+- A wrong link count is printed with all the file's names. An extent's owner is printed with one.
+- A path is found by following each file's home entry. Where a home is wrong, or folders go round in
+  a circle, the path begins with a number, as in `<file 7>/a.fits`. Neither is a fault in itself.
+- In a name, `/`, `\`, control characters and bytes that aren't UTF-8 are printed as `\xNN`.
+- K, M and G are powers of 1,024.
+- The last line, which counts the faults, is only printed if the check was complete.
+- `simulate` replaces a file that's already there. Each fault that it plants is reported as one, and
+  it can plant them in fewer than half of the files.
