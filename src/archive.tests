@@ -1,5 +1,5 @@
 import system { FakeDisk }
-import ./reader { Reader }
+import ./crew { Crew }
 import ./validate { validate }
 
 with Fs, Disk, FileInfo, FileControl = FakeDisk.new()
@@ -7,8 +7,8 @@ with Fs, Disk, FileInfo, FileControl = FakeDisk.new()
 test "a simulated volume keeps to the format" {
   items = each(1, 2, 3, 64, 101, 102, 700)
   Archive(items, each(0, max_faults(items)), 5).save("test.vol")
-  var first = Reader(4096), second = Reader(4096)
-  expect validate(volume.open("test.vol"), edit first, edit second) succeeds
+  opened = volume.open("test.vol")
+  expect validate(Crew(opened, 2), 4096) succeeds
 }
 
 test "each slot has one item" (size: u8, seed: u32) {

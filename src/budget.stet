@@ -23,8 +23,14 @@ pub const min_table_words = 5
 pub const minimum =
   2 * min_buffer_bytes + bytes_per_region + bytes_per_fault + min_table_words * word_bytes
 
+// Each worker after the first needs this much of the allowance, or its buffers would be too small.
+const bytes_per_worker = 8 << 10
+
+// A pass is limited by how fast memory can be read, which more cores than this wouldn't change.
+pub const max_workers = 8
+
 // Larger buffers, or more regions, would only fall out of the processor's cache.
-const max_buffer_bytes = 128 << 10
+const max_buffer_bytes = 256 << 10
 pub const max_regions = 4096
 
 // A fault's position has to fit in a word beside a record's.
@@ -32,17 +38,19 @@ pub const max_faults = 1 << (64 - volume.record_bits)
 
 pub type Budget {
   pub readonly allowance: Int,
-  pub readonly buffer_bytes: Size,  // for each reader. At most two exist at once
+  pub readonly workers: Size,
+  pub readonly buffer_bytes: Size,  // each worker has room for two buffers at once
   pub readonly regions: Size,
   pub readonly table_words: Int,  // for all the windows of one pass
   pub readonly faults: Size,
 }
-  claim 2 * @buffer_bytes
+  tested claim 2 * @workers * @buffer_bytes
       + @regions * bytes_per_region
       + @table_words * word_bytes
       + @faults * bytes_per_fault
     <= @allowance
   claim @buffer_bytes >= min_buffer_bytes and @buffer_bytes % min_buffer_bytes == 0
+  tested claim 1 <= @workers <= max_workers
   claim 1 <= @regions <= max_regions
   claim @table_words >= min_table_words
   claim 1 <= @faults <= max_faults
@@ -56,30 +64,53 @@ TooSmall is Shown {
 }
 
 pub fn divide(allowance: Int) -> Budget fails TooSmall {
-  claim if allowance < minimum {
+  tested claim if allowance < minimum {
     fails TooSmall(refusal) and refusal.minimum == minimum
   } else {
     succeeds and result.allowance == allowance
   }
 
-  // Most of the memory goes to the windows' tables, since they set the number of passes.
-  claim if succeeds {
-    result.table_words * word_bytes >= (allowance - minimum) / 32 * 27
-  }
-
   if allowance < minimum { fail TooSmall { allowance, minimum } }
+  apportion(allowance, 1)
+}
+
+// Divides the allowance again, for as many workers as it has room for, up to `most_workers`.
+pub fn Budget.shared_by(self, most_workers: Int) -> Budget {
+  require most_workers >= 1
+  tested claim result.allowance == @allowance
+
+  apportion(@allowance, most_workers)
+}
+
+fn apportion(allowance: Int, most_workers: Int) -> Budget {
+  require allowance >= minimum, most_workers >= 1
+  tested claim result.allowance == allowance
+
+  // Most of the memory goes to the windows' tables, since they set the number of passes.
+  tested claim result.table_words * word_bytes >= (allowance - minimum) / 32 * 22
+
   spare = allowance - minimum
-  buffer_bytes = min(min_buffer_bytes * (1 + spare / 64 / min_buffer_bytes), max_buffer_bytes)
+  workers = min(min(most_workers, max_workers), 1 + spare / bytes_per_worker)
+
+  // Each read has a fixed cost, so small buffers lose more time than the passes that they save.
+  buffer_steps = 1 + spare / buffer_share(workers) / min_buffer_bytes
+  buffer_bytes = min(min_buffer_bytes * buffer_steps, max_buffer_bytes)
   regions = min(1 + spare / 16 / bytes_per_region, max_regions)
   faults = min(1 + spare / 16 / bytes_per_fault, max_faults)
-  others = 2 * buffer_bytes + regions * bytes_per_region + faults * bytes_per_fault
+  others = 2 * workers * buffer_bytes + regions * bytes_per_region + faults * bytes_per_fault
   Budget {
     allowance,
+    workers,
     buffer_bytes,
     regions,
     table_words: (allowance - others) / word_bytes,
     faults,
   }
+}
+
+// Each buffer gets one part in this many. One worker's are large enough with a small share.
+fn buffer_share(workers: Int) -> Int {
+  if workers == 1 { 64 } else { 12 * workers }
 }
 
 // Once a volume has been surveyed, this gives the faults whatever the tables don't need, which
@@ -97,7 +128,7 @@ pub fn Budget.trimmed(self, table_words_needed: Int, most_faults: Int) -> Budget
 pub fn Budget.bytes(self) -> Int {
   claim result <= @allowance
 
-  2 * @buffer_bytes
+  2 * @workers * @buffer_bytes
     + @regions * bytes_per_region
     + @table_words * word_bytes
     + @faults * bytes_per_fault

@@ -1,26 +1,28 @@
 // Gets a check ready: validates and surveys the volume, and settles the budget and the plan.
 
 import ./budget { Budget }
+import ./crew { Crew }
 import ./plan { Outline, outline }
 import ./reader { Reader }
 import ./survey { Survey, take_survey }
 import ./validate { validate }
 import ./volume { Counts, Volume }
 
-pub data Job { budget: Budget, blocks: Survey, files: Survey }
+pub data Job { crew: Crew, budget: Budget, blocks: Survey, files: Survey }
 
 pub fn prepare(volume: Volume, budget: Budget) -> Job {
   claim if succeeds { result.budget.allowance == budget.allowance }
   claim if succeeds { result.blocks.regions.size <= result.budget.regions }
   claim if succeeds { result.files.regions.size <= result.budget.regions }
 
-  var first = Reader(budget.buffer_bytes), second = Reader(budget.buffer_bytes)
-  validate(volume, edit first, edit second)
+  crew = Crew(volume, budget.workers)
+  validate(crew, budget.buffer_bytes)
+  var first = Reader(budget.buffer_bytes)
   blocks = take_survey(volume, :blocks, budget.regions, edit first)
   files = take_survey(volume, :files, budget.regions, edit first)
   needed = max(words_needed(blocks, budget), words_needed(files, budget))
   trimmed = budget.trimmed(needed, most_faults(volume.counts))
-  Job { budget: trimmed, blocks, files }
+  Job { crew, budget: trimmed, blocks, files }
 }
 
 fn words_needed(survey: Survey, budget: Budget) -> Int {

@@ -1,11 +1,12 @@
 import cli
+import cores
 import io
 import settings
 import ./archive { Archive, ItemCount }
-import ./budget
+import ./budget { Budget }
 import ./check { Outcome, print_faults }
-import ./job
-import ./volume
+import ./job { Job }
+import ./volume { Volume }
 
 const exit_faults = u8(1)
 const exit_usage = u8(2)
@@ -49,6 +50,16 @@ Simulate is cli.Cli {
   files as "--files N", faults as "--faults N", seed as "--seed N"
 }
 
+// Another core only pays if there's this much of the volume, and of the allowance, for it.
+const volume_bytes_per_core = 2 << 20
+const allowance_per_core = 48 << 10
+
+fn prepare(opened: Volume, allowed: Budget) -> Job {
+  volume_bytes = opened.counts.place(:names).end
+  useful = min(volume_bytes / volume_bytes_per_core, allowed.allowance / allowance_per_core)
+  job.prepare(opened, allowed.shared_by(useful.clamp(1, cores.count())))
+}
+
 // What depends on the allowance goes to standard error, so that standard output never does.
 fn check(path: Path, options: Options) -> u8 {
   claim never uses files except [files.read]
@@ -57,7 +68,7 @@ fn check(path: Path, options: Options) -> u8 {
   opened = volume.open(path)
   var outcome = Outcome {}
   opened.file.fail_if_changed(() => {
-    prepared = job.prepare(opened, allowed)
+    prepared = prepare(opened, allowed)
     io.print_error(prepared.describe())
     io.with_stdout(print => outcome = print_faults(opened, prepared, print))
   })
@@ -71,7 +82,8 @@ fn plan(path: Path, options: Options) -> u8 {
   claim never uses files except [files.read]
 
   allowed = budget.divide(options.memory.bytes)
-  prepared = job.prepare(volume.open(path), allowed)
+  opened = volume.open(path)
+  prepared = prepare(opened, allowed)
   io.write_stdout("{prepared.describe()}\n")
   0
 }

@@ -1,5 +1,7 @@
 // Reads a section of a volume from start to end, through a buffer of a fixed size.
 
+import io
+import ./span { Span }
 import ./volume { Section, Volume, word_bytes }
 
 pub type Reader {
@@ -18,25 +20,53 @@ pub fn Reader.new(buffer_bytes: Size) -> Reader {
   Reader { buffer: List.filled(buffer_bytes, u8(0)) }
 }
 
-pub fn Reader.start(edit self, section: Section) {
+pub fn Reader.start(edit self, section: Section, index: Size = 0) {
   @section = section
-  (@index, @at, @filled) = (0, 0, 0)
+  (@index, @at, @filled) = (index, 0, 0)
 }
 
-fn Reader.refill(edit self, volume: Volume) {
-  records_left = volume.counts.records(@section) - @index
-  @filled = min(@buffer.size, records_left * @section.record_bytes)
+fn Reader.refill(edit self, volume: Volume, end: Size) {
+  @filled = min(@buffer.size, (end - @index) * @section.record_bytes)
   @at = 0
   volume.read(@section, @index, edit @buffer[..@filled])
 }
 
+// Returns the records that are in the buffer. If there are none, it first reads more, up to `end`.
+pub fn Reader.waiting(edit self, volume: Volume, end: Size) -> edit [u8] fails io.Error {
+  if @at == @filled { @refill(volume, end) }
+  @buffer[@at..@filled]
+}
+
+// Moves past some of the records that are waiting.
+pub fn Reader.skip(edit self, records: Size) {
+  @at += records * @section.record_bytes
+  @index += records
+}
+
 // Returns the next record of a section that has two words in each. There has to be one.
 pub fn Reader.next_pair(edit self, volume: Volume) -> [u64; 2] {
-  if @at == @filled { @refill(volume) }
+  if @at == @filled { @refill(volume, volume.counts.records(@section)) }
   pair = [@buffer.load_le64(@at), @buffer.load_le64(@at + word_bytes)]
   @at += pair_bytes
   @index += 1
   pair
+}
+
+// Visits some of a section's records, a buffer at a time, with the index of the first in each.
+pub inline fn Reader.each_chunk<E>(
+  edit self,
+  volume: Volume,
+  section: Section,
+  records: Span,
+  visit: fn(Size, edit [u8]) fails E,
+) {
+  @start(section)
+  step = @buffer.size / section.record_bytes
+  for first in records.start..records.end by step {
+    edit chunk = @buffer[..min(step, records.end - first) * section.record_bytes]
+    volume.read(section, first, edit chunk)
+    visit(first, edit chunk)
+  }
 }
 
 // Visits each record of a section that has one word in each, with its index.
@@ -46,12 +76,7 @@ pub inline fn Reader.scan<E>(
   section: Section,
   visit: fn(Int, u64) fails E,
 ) {
-  @start(section)
-  while @index < volume.counts.records(section) {
-    @refill(volume)
-    first = @index
-    chunk = @buffer[..@filled]
+  @each_chunk(volume, section, volume.counts.all(section), (first, edit chunk) => {
     for i in 0..chunk.size / word_bytes { visit(first + i, chunk.load_le64(i * word_bytes)) }
-    @index += @filled / word_bytes
-  }
+  })
 }

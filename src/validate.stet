@@ -2,10 +2,45 @@
 // that how much of a report comes out never depends on the allowance. The survey validates the
 // extents and the targets, since it reads them anyway.
 
+import ./crew { Crew, Dispenser, Tickets, part }
 import ./reader { Reader }
+import ./screen
 import ./volume { Damage, FileKind, Volume, parse_file }
 
-pub fn validate(volume: Volume, edit first: Reader, edit second: Reader) {
+// Each job of the screening has about this many buffers' worth of files.
+const buffers_per_job = 64
+
+// The workers screen the volume, and only if that fails is it read again to name the record.
+pub fn validate(crew: Crew, buffer_bytes: Size) {
+  if passes_screening(crew, buffer_bytes) { return }
+  var first = Reader(buffer_bytes), second = Reader(buffer_bytes)
+  plain_validate(crew.volume, edit first, edit second)
+  fail crew.volume.file.error(:changed)
+}
+
+fn passes_screening(crew: Crew, buffer_bytes: Size) -> Bool {
+  counts = crew.volume.counts
+  file_bytes = counts.place(:files).size()
+  jobs = crew.size * file_bytes.ceil_div(crew.size * buffers_per_job * buffer_bytes)
+  with Tickets = Dispenser() {
+    verdicts = crew.map((_, volume) => {
+      var first = Reader(buffer_bytes), second = Reader(buffer_bytes)
+      while Tickets.next(jobs) is some(job) {
+        is_sound = screen.free_runs(volume, part(counts.all(:free_runs), job, jobs), edit first)
+          and screen.files(volume, part(counts.all(:files), job, jobs), edit first, edit second)
+          and screen.labels(volume, part(counts.all(:labels), job, jobs), edit first)
+        if not is_sound { return false }
+      }
+
+      true
+    })
+
+    not verdicts.has(false)
+  }
+}
+
+// Reads one record at a time, and fails with the first that's impossible.
+fn plain_validate(volume: Volume, edit first: Reader, edit second: Reader) {
   validate_free_runs(volume, edit first)
   validate_files_and_owners(volume, edit first, edit second)
   validate_labels(volume, edit first)

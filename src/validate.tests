@@ -1,4 +1,5 @@
 import system { FakeDisk }
+import ./model { random_sketch }
 import ./sketch { healthy, open_image }
 import ./volume { Section }
 
@@ -6,9 +7,10 @@ with Fs, Disk, FileInfo, FileControl = FakeDisk.new()
 
 // Validates the healthy volume, with one word of a section replaced.
 fn validate_with(section: Section, position: Int, word: u64) {
-  var image = healthy().image(), first = Reader(16), second = Reader(32)
+  var image = healthy().image()
   image.store_le64(healthy().open().counts.place(section).start + 8 * position, word)
-  validate(open_image(image), edit first, edit second)
+  volume = open_image(image)
+  validate(Crew(volume, each(1, 3)), each(16, 32))
 }
 
 test "free runs have to be in order, and inside the volume" {
@@ -32,4 +34,32 @@ test "a label has a folder and a name that exist" {
   expect validate_with(:labels, 2, 5) fails :bad_record(:labels, 1)
   expect validate_with(:labels, 3, (20 << 8) + 1) succeeds
   expect validate_with(:labels, 3, each(0, (20 << 8) + 2)) fails :bad_record(:labels, 1)
+}
+
+test "screening passes exactly the volumes that are valid record by record" (
+  seed: u32,
+  section: Section,
+  position: u16,
+  word: u64,
+  buffer_size: u8,
+) {
+  sketch = random_sketch(seed)
+  var image = sketch.image(), first = Reader(4096), second = Reader(4096)
+  place = sketch.open().counts.place(section)
+  if place.size() >= 8 {
+    at = place.start + 8 * (Int(position) % (place.size() / 8))
+    nearby = image.load_le64(at) +% (word % 5) -% 2
+    image.store_le64(at, [word, nearby, (word % 4) << 32][seed % 3])
+  }
+
+  volume = open_image(image)
+  is_valid = {
+    plain_validate(volume, edit first, edit second)
+    true
+  } catch Damage(_) {
+    false
+  }
+
+  crew = Crew(volume, 1 + Int(buffer_size) % 3)
+  expect passes_screening(crew, 16 * (1 + Int(buffer_size))) == is_valid
 }

@@ -75,6 +75,8 @@ pub fn Counts.records(self, section: Section) -> RecordCount {
   }
 }
 
+pub fn Counts.all(self, section: Section) -> Span { Span { start: 0, end: @records(section) } }
+
 // Returns where a section is in the volume's file.
 pub fn Counts.place(self, section: Section) -> Span {
   var start = header_bytes
@@ -151,7 +153,7 @@ pub fn Counts.parse_label(self, index: Int, words: [u64; 2]) -> Label {
   Label { folder: Int(words[0]), name: Span { start, end } }
 }
 
-pub type Volume { pub readonly file: io.File, pub readonly counts: Counts }
+pub type Volume { pub readonly file: io.File, pub readonly counts: Counts, path: Path }
 
 pub fn open(path: Path) -> Volume {
   file = io.open(path)
@@ -160,7 +162,14 @@ pub fn open(path: Path) -> Volume {
   expected = counts.place(:names).end
   found = file.size()
   if found != expected { fail Damage.wrong_size(expected, found) }
-  Volume { file, counts }
+  Volume { file, counts, path }
+}
+
+// Returns another handle on the same file, or none if its path doesn't lead there any more.
+pub fn Volume.reopen(self) -> Volume? {
+  file = io.open(@path) catch _ { return none }
+  if not file.stat().is_same_file(@file.stat()) { return none }
+  Volume { file, counts: @counts, path: @path }
 }
 
 // Fills `into` from a section, beginning with the record at `index`.

@@ -1,0 +1,162 @@
+// Tests whether part of a section keeps to the format, a buffer at a time with vector code. These
+// accept what volume.stet's parsers do, but don't say which record is wrong.
+
+import ./reader { Reader, pair_bytes }
+import ./span { Span }
+import ./volume { Counts, FileKind, Volume, root, word_bytes }
+
+pub fn free_runs(volume: Volume, runs: Span, edit reader: Reader) -> Bool {
+  if runs.size() == 0 { return true }
+  var is_sound = true
+  var previous_end = if runs.start == 0 {
+    u64(0)
+  } else {
+    volume.pair(:free_runs, runs.start - 1)[1]
+  }
+
+  reader.each_chunk(volume, :free_runs, runs, (_, edit chunk) => {
+    is_sound &= previous_end <= chunk.load_le64(0) and is_rising(chunk) and has_no_empty_run(chunk)
+    previous_end = last_word(chunk)
+  })
+
+  is_sound and previous_end <= volume.counts.blocks
+}
+
+pub fn labels(volume: Volume, entries: Span, edit reader: Reader) -> Bool {
+  var is_sound = true
+  reader.each_chunk(volume, :labels, entries, (_, edit chunk) => {
+    is_sound &= are_labels_sound(chunk, volume.counts)
+  })
+
+  is_sound
+}
+
+// Screens some files, and the owners of their extents.
+pub fn files(volume: Volume, numbers: Span, edit records: Reader, edit owners: Reader) -> Bool {
+  if numbers.size() == 0 { return true }
+
+  // If the owners are out of order the searches may land anywhere. But the parts of the files still
+  // share out all the owners, so one of them fails.
+  extents = Span {
+    start: first_owned(volume, numbers.start),
+    end: first_owned(volume, numbers.end),
+  }
+
+  var is_sound = extents.start <= extents.end
+  owners.start(:owners, extents.start)
+  records.each_chunk(volume, :files, numbers, (first, edit chunk) => {
+    is_sound = is_sound and are_files_sound(volume, first, chunk, edit owners, extents.end)
+  })
+
+  is_sound and owners.index == extents.end
+}
+
+// Returns the first extent whose owner is `file` or a later one, if the owners are in order.
+fn first_owned(volume: Volume, file: Int) -> Size {
+  if file == root { return 0 }
+  if file == volume.counts.files { return volume.counts.extents }
+  var low: Size = 0, high: Size = volume.counts.extents
+  while low < high {
+    middle = (low + high) / 2
+    if volume.word(:owners, middle) < file { low = middle + 1 } else { high = middle }
+  }
+
+  low
+}
+
+// Screens a buffer of files, and reads past the owners that are among them, before `extents_end`.
+fn are_files_sound(
+  volume: Volume,
+  first: Size,
+  records: [u8],
+  edit owners: Reader,
+  extents_end: Size,
+) -> Bool {
+  (lowest, highest) = kinds_among(records)
+  if highest >= FileKind.all.size { return false }
+  if first == root and kind_of(records, 0) != Int(FileKind.folder) { return false }
+
+  var previous = u64(first)
+  while owners.index < extents_end {
+    waiting = owners.waiting(volume, extents_end)
+    words = waiting[..word_bytes * count_below(waiting, first + records.size / pair_bytes)]
+    if words.is_empty() { break }
+    if words.load_le64(0) < previous or not is_rising(words) { return false }
+    if lowest == Int(FileKind.unused) and not are_in_use(words, first, records) { return false }
+    previous = last_word(words)
+    owners.skip(words.size / word_bytes)
+  }
+
+  true
+}
+
+// Returns how many of some rising words are below a limit. Even if they don't rise, the last of
+// those that it counts is below the limit.
+fn count_below(words: [u8], limit: Int) -> Size {
+  var low: Size = 0, high: Size = words.size / word_bytes
+  while low < high {
+    middle = (low + high) / 2
+    if words.load_le64(middle * word_bytes) < limit { low = middle + 1 } else { high = middle }
+  }
+
+  low
+}
+
+fn last_word(words: [u8]) -> u64 { words.load_le64(words.size - word_bytes) }
+
+inline fn kind_of(records: [u8], position: Int) -> u64 {
+  records.load_le64(position * pair_bytes) >> 32
+}
+
+fn are_in_use(owners: [u8], first: Size, records: [u8]) -> Bool {
+  for i in 0..owners.size / word_bytes {
+    owner = Int(owners.load_le64(i * word_bytes))
+    if kind_of(records, owner - first) == Int(FileKind.unused) { return false }
+  }
+
+  true
+}
+
+// Returns the lowest and the highest of the records' kinds.
+simd fn kinds_among(records: [u8]) -> (u64, u64) {
+  var lowest = u64.max_value(), highest = u64(0)
+  for i in 0..records.size / pair_bytes {
+    lowest = min(lowest, kind_of(records, i))
+    highest = max(highest, kind_of(records, i))
+  }
+
+  (lowest, highest)
+}
+
+// Whether no word is below the one before it.
+simd fn is_rising(words: [u8]) -> Bool {
+  var falls = u64(0)
+  for i in 1..words.size / word_bytes {
+    falls |= u64(words.load_le64(i * word_bytes) < words.load_le64((i - 1) * word_bytes))
+  }
+
+  falls == 0
+}
+
+simd fn has_no_empty_run(runs: [u8]) -> Bool {
+  var empty = u64(0)
+  for i in 0..runs.size / pair_bytes {
+    empty |= u64(runs.load_le64(i * pair_bytes) == runs.load_le64(i * pair_bytes + word_bytes))
+  }
+
+  empty == 0
+}
+
+// Each difference has its top bit set if a limit is passed, which takes no comparison to find out.
+simd fn are_labels_sound(records: [u8], counts: Counts) -> Bool {
+  (last_file, name_bytes) = (u64(counts.files - 1), u64(counts.name_bytes))
+  var signs = u64(0)
+  for i in 0..records.size / pair_bytes {
+    folder = records.load_le64(i * pair_bytes)
+    name = records.load_le64(i * pair_bytes + word_bytes)
+    size = name & 255
+    signs |= folder | (last_file -% folder) | (size -% 1) | (name_bytes -% ((name >> 8) + size))
+  }
+
+  signs >> 63 == 0
+}
