@@ -5,14 +5,15 @@ import ./volume { word_bytes }
 
 // The sizes of the records that are kept in lists. A test compares these with the real ones.
 pub const region_bytes = 24
+pub const zone_bytes = 8
 pub const window_bytes = 64
 pub const fault_bytes = 32
 
-// A region has a record in the survey of blocks, one in the survey of files, and a window.
-const bytes_per_region = 2 * region_bytes + window_bytes
+// For each region there's a window, and a record and a zone in the surveys of blocks and of files.
+const bytes_per_region = 2 * (region_bytes + zone_bytes) + window_bytes
 
 // Each fault that waits to be printed has room for this many of the records that mention it.
-pub const mentions_per_fault = 4
+pub const mentions_per_fault = 2
 const bytes_per_fault = fault_bytes + mentions_per_fault * word_bytes
 
 // The least that a check can run with: a record of two words in each buffer, one region, one fault,
@@ -30,7 +31,7 @@ const bytes_per_worker = 8 << 10
 pub const max_workers = 8
 
 // Larger buffers, or more regions, would only fall out of the processor's cache.
-const max_buffer_bytes = 256 << 10
+const max_buffer_bytes = 128 << 10
 pub const max_regions = 4096
 
 // A fault's position has to fit in a word beside a record's.

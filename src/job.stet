@@ -3,7 +3,6 @@
 import ./budget { Budget }
 import ./crew { Crew }
 import ./plan { Outline, outline }
-import ./reader { Reader }
 import ./survey { Survey, take_survey }
 import ./validate { validate }
 import ./volume { Counts, Volume }
@@ -11,15 +10,14 @@ import ./volume { Counts, Volume }
 pub data Job { crew: Crew, budget: Budget, blocks: Survey, files: Survey }
 
 pub fn prepare(volume: Volume, budget: Budget) -> Job {
-  claim if succeeds { result.budget.allowance == budget.allowance }
-  claim if succeeds { result.blocks.regions.size <= result.budget.regions }
-  claim if succeeds { result.files.regions.size <= result.budget.regions }
+  tested claim if succeeds { result.budget.allowance == budget.allowance }
+  tested claim if succeeds { result.blocks.regions.size <= result.budget.regions }
+  tested claim if succeeds { result.files.regions.size <= result.budget.regions }
 
   crew = Crew(volume, budget.workers)
   validate(crew, budget.buffer_bytes)
-  var first = Reader(budget.buffer_bytes)
-  blocks = take_survey(volume, :blocks, budget.regions, edit first)
-  files = take_survey(volume, :files, budget.regions, edit first)
+  blocks = take_survey(crew, :blocks, budget.regions, budget.buffer_bytes)
+  files = take_survey(crew, :files, budget.regions, budget.buffer_bytes)
   needed = max(words_needed(blocks, budget), words_needed(files, budget))
   trimmed = budget.trimmed(needed, most_faults(volume.counts))
   Job { crew, budget: trimmed, blocks, files }

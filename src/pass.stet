@@ -42,19 +42,21 @@ fn add_references(
   buffer_bytes: Size,
 ) {
   subject = survey.subject
-  start = windows[0].numbers.start
-  size = u64(windows[windows.size - 1].numbers.end - start)
-  first_region = start >> survey.region_bits
+  wanted = Span { start: windows[0].numbers.start, end: windows[windows.size - 1].numbers.end }
+  first_region = wanted.start >> survey.region_bits
   var reader = Reader(buffer_bytes)
-  reader.scan(volume, subject.references, (index, reference) => {
-    // A number below the start wraps to a large one, so that one comparison tests both ends.
-    if subject.number(reference) -% u64(start) >= size { return }
-    numbers = subject.parse(volume.counts, index, reference)
-    window = windows[(numbers.start >> survey.region_bits) - first_region]
-    if not add(window, edit memory[window.table.start..window.table.end], reference, numbers) {
-      fail volume.file.error(:changed)
-    }
-  })
+  for zone in 0..survey.zones.size {
+    if not survey.zone_numbers(zone).meets(wanted) { continue }
+    reader.scan(volume, subject.references, survey.zone_records(zone), (index, reference) => {
+      // A number below the start wraps to a large one, so that one comparison tests both ends.
+      if subject.number(reference) -% u64(wanted.start) >= wanted.size() { return }
+      numbers = subject.parse(volume.counts, index, reference)
+      window = windows[(numbers.start >> survey.region_bits) - first_region]
+      if not add(window, edit memory[window.table.start..window.table.end], reference, numbers) {
+        fail volume.file.error(:changed)
+      }
+    })
+  }
 }
 
 // Returns false if the table has no place for the reference.

@@ -1,5 +1,6 @@
 import io
 import system { FakeDisk }
+import ./crew { Crew }
 import ./sketch { Extent, Sketch, healthy }
 import ./survey { take_survey }
 import ./volume { extent_word }
@@ -13,8 +14,8 @@ fn with_extents_at(starts: [Int]) -> Sketch {
 
 test "an open window ends where its run list fills up" {
   volume = with_extents_at([90_000, 500, 70_000, 500, 500, 30_000, 500]).open()
-  var reader = Reader(16), memory = [u64(0); run_list.header_words + 2], ends = List<Int>()
-  survey = take_survey(volume, :blocks, 1, edit reader)
+  var memory = [u64(0); run_list.header_words + 2], ends = List<Int>()
+  survey = take_survey(Crew(volume, 1), :blocks, 1, 16)
   var planner = Planner(survey, memory.size)
   while planner.plan_pass() {
     fill_tables(volume, survey, edit planner, edit memory, 16)
@@ -26,8 +27,8 @@ test "an open window ends where its run list fills up" {
 
 test "a reference that has moved since the survey is noticed" {
   volume = with_extents_at([10, 20, 300_000, 400_000]).open()
-  var reader = Reader(16), memory = [u64(0); 100]
-  survey = take_survey(volume, :blocks, 4, edit reader)
+  var memory = [u64(0); 100]
+  survey = take_survey(Crew(volume, 1), :blocks, 4, 16)
 
   // It moves outside a bitmap, into a run list that's full, or into an empty window.
   start = each(21, 350_000, 900_000)

@@ -2,7 +2,10 @@ import ./survey { Subject }
 
 fn survey_of(subject: Subject, total: Size, regions: Size, numbers: [Int]) -> Survey {
   var survey = Survey(subject, total, regions)
-  for number in numbers { survey.add(number) }
+  for number in numbers {
+    survey.add_each((u64(number) << subject.low_bits).le_bytes())
+  }
+
   survey
 }
 

@@ -69,14 +69,15 @@ pub inline fn Reader.each_chunk<E>(
   }
 }
 
-// Visits each record of a section that has one word in each, with its index.
+// Visits some records of a section that has one word in each, with their indexes.
 pub inline fn Reader.scan<E>(
   edit self,
   volume: Volume,
   section: Section,
+  records: Span,
   visit: fn(Int, u64) fails E,
 ) {
-  @each_chunk(volume, section, volume.counts.all(section), (first, edit chunk) => {
+  @each_chunk(volume, section, records, (first, edit chunk) => {
     for i in 0..chunk.size / word_bytes { visit(first + i, chunk.load_le64(i * word_bytes)) }
   })
 }

@@ -7,7 +7,12 @@ with Fs, Disk, FileInfo, FileControl = FakeDisk.new()
 test "every record is read once, in order, whatever the buffer's size" {
   volume = healthy().open()
   var reader = Reader(each(16, 32, 48, 4096)), seen = List<(Int, u64)>()
-  reader.scan(volume, :owners, (index, word) => seen.push((index, word)))
+  reader.scan(
+    volume,
+    :owners,
+    volume.counts.all(:owners),
+    (index, word) => seen.push((index, word)),
+  )
   expect seen == [(0, 2), (1, 3), (2, 3)]
 
   reader.start(:free_runs)
@@ -19,5 +24,8 @@ test "a volume that's cut short after it was opened isn't read as zeros" {
   volume = healthy().open()
   io.open_to_write("test.vol").resize(60)
   var reader = Reader(16)
-  expect reader.scan(volume, :owners, (_, _) => {}) fails io.Error { reason: :changed, .. }
+  expect reader.scan(volume, :owners, volume.counts.all(:owners), (_, _) => {}) fails io.Error {
+    reason: :changed,
+    ..,
+  }
 }

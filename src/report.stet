@@ -88,7 +88,8 @@ fn find_mentions(
   start = faults[0].numbers().start
   end = faults[faults.size - 1].numbers().end
   var reader = Reader(buffer_bytes), found: Size = 0
-  reader.scan(volume, subject.references, (index, reference) => {
+  records = volume.counts.all(subject.references)
+  reader.scan(volume, subject.references, records, (index, reference) => {
     numbers = subject.parse(volume.counts, index, reference)
     if numbers.end <= start or numbers.start >= end { return }
     for position in faults.partition_point(f => f.numbers().end <= numbers.start)..faults.size {

@@ -1,8 +1,11 @@
-// Finds where references are dense, by counting them in regions of equal size.
+// Finds where references are dense, by counting them in regions of equal size. It also notes which
+// numbers each zone of the section refers to, so that a pass can skip the zones that it doesn't
+// need.
 
+import ./crew { Crew, part }
 import ./reader { Reader }
 import ./span { Span }
-import ./volume { Counts, Damage, Section, Volume, extent_blocks, length_bits }
+import ./volume { Counts, Damage, Section, Volume, extent_blocks, length_bits, word_bytes }
 
 // The two sets of numbers that are checked. Each has a section with a word for each reference. The
 // word has the number above its low bits, and an extent's number is that of its first block.
@@ -38,6 +41,21 @@ pub fn Subject.parse(self, counts: Counts, index: Int, reference: u64) -> Span {
 // `occupied` reaches from the lowest number that's referred to, to the highest.
 pub data Region { references: Size = 0, occupied: Span = Span { start: 0, end: 0 } }
 
+fn Region.add(edit self, other: Region) {
+  if other.references == 0 { return }
+  start = if @references == 0 { other.occupied.start } else { @occupied.start }
+  @occupied = Span {
+    start: min(start, other.occupied.start),
+    end: max(@occupied.end, other.occupied.end),
+  }
+
+  @references += other.references
+}
+
+// The lowest and highest numbers that a stretch of references start at. If numbers need more than
+// 32 bits, these are their highest 32.
+pub data Zone { lowest: u32, highest: u32 }
+
 pub type RegionBits = Int where 0 <= it <= 48
 
 // Region i has the numbers that are i when their lowest `region_bits` bits are dropped.
@@ -46,6 +64,8 @@ pub type Survey {
   pub readonly total: Size,
   pub readonly region_bits: RegionBits,
   pub readonly regions: List<Region>,
+  pub readonly zones: List<Zone> = [],
+  references: Size = 0,
 }
   // The last number has a region.
   claim (@total - 1) >> @region_bits < @regions.size
@@ -61,27 +81,124 @@ pub fn Survey.new(subject: Subject, total: Size, max_regions: Size) -> Survey {
   Survey { subject, total, region_bits, regions: List.filled(count, Region {}) }
 }
 
-pub fn Survey.add(edit self, number: Size) {
-  claim never allocates
-
-  edit region = @regions[number >> @region_bits]
-  start = if region.references == 0 { number } else { min(region.occupied.start, number) }
-  region.occupied = Span { start, end: max(region.occupied.end, number + 1) }
-  region.references += 1
+// Returns which of the section's records a zone has.
+pub fn Survey.zone_records(self, zone: Int) -> Span {
+  part(Span { start: 0, end: @references }, zone, @zones.size)
 }
 
-pub fn take_survey(
-  volume: Volume,
-  subject: Subject,
-  max_regions: Size,
-  edit reader: Reader,
-) -> Survey {
-  claim if succeeds { result.regions.size <= max_regions }
+// Returns a span that every reference in a zone starts in.
+pub fn Survey.zone_numbers(self, zone: Int) -> Span {
+  Zone { lowest, highest } = @zones[zone]
+  dropped = zone_dropped_bits(@total)
+  Span { start: Int(lowest) << dropped, end: (Int(highest) + 1) << dropped }
+}
 
-  var survey = Survey(subject, subject.total(volume.counts), max_regions)
-  reader.scan(volume, subject.references, (index, reference) => {
-    survey.add(subject.parse(volume.counts, index, reference).start)
+fn zone_dropped_bits(total: Size) -> Int { max(total.bit_width() - 32, 0) }
+
+// What a buffer of references comes to. `last` is the highest number that any of them reaches.
+data Extremes { lowest: u64, highest: u64, last: u64 }
+
+simd fn extremes_of(references: [u8], subject: Subject) -> Extremes {
+  low_bits = subject.low_bits & 63
+  length_mask = (u64(1) << low_bits) - 1
+  var lowest = u64.max_value(), highest = u64(0), last = u64(0)
+  for i in 0..references.size / word_bytes {
+    reference = references.load_le64(i * word_bytes)
+    lowest = min(lowest, reference)
+    highest = max(highest, reference)
+    last = max(last, (reference >> low_bits) +% (reference & length_mask))
+  }
+
+  Extremes { lowest: subject.number(lowest), highest: subject.number(highest), last }
+}
+
+// Counts a buffer of references, and returns where they start.
+fn Survey.add_chunk(edit self, counts: Counts, first: Size, references: [u8]) -> Span {
+  count = references.size / word_bytes
+  found = extremes_of(references, @subject)
+  if found.last >= @total {
+    for i in 0..count {
+      _ = @subject.parse(counts, first + i, references.load_le64(i * word_bytes))
+    }
+  }
+
+  starts = Span { start: Int(found.lowest), end: Int(found.highest) + 1 }
+  if found.lowest >> @region_bits == found.highest >> @region_bits {
+    @regions[starts.start >> @region_bits].add(Region { references: count, occupied: starts })
+  } else {
+    @add_each(references)
+  }
+
+  starts
+}
+
+// Counts references that are known to be possible. A region's bounds seldom have to be changed.
+pub fn Survey.add_each(edit self, references: [u8]) {
+  (low_bits, region_bits) = (@subject.low_bits & 63, @region_bits)
+  edit regions = @regions[..]
+  for i in 0..references.size / word_bytes {
+    number = Int(references.load_le64(i * word_bytes) >> low_bits)
+    edit region = regions[number >> region_bits]
+    if region.occupied.has(number) {
+      region.references += 1
+    } else {
+      region.add(Region { references: 1, occupied: Span { start: number, end: number + 1 } })
+    }
+  }
+}
+
+// Counts the references in some records, and adds a zone for them.
+fn Survey.add_zone(edit self, volume: Volume, records: Span, edit reader: Reader) {
+  var lowest = @total - 1, highest = 0
+  reader.each_chunk(volume, @subject.references, records, (first, edit chunk) => {
+    starts = @add_chunk(volume.counts, first, chunk)
+    (lowest, highest) = (min(lowest, starts.start), max(highest, starts.end - 1))
   })
 
-  survey
+  dropped = zone_dropped_bits(@total)
+  @zones.push(Zone { lowest: u32(lowest >> dropped), highest: u32(highest >> dropped) })
+}
+
+// What one worker made of its share of the zones.
+type Share = surveyed(Survey) | damaged(Damage)
+
+// The workers' own surveys are made before there are any tables, and fit in the room for those.
+pub fn take_survey(crew: Crew, subject: Subject, max_regions: Size, buffer_bytes: Size) -> Survey {
+  tested claim if succeeds { result.regions.size <= max_regions }
+  tested claim if succeeds { result.zones.size <= max_regions }
+
+  records = crew.volume.counts.all(subject.references)
+  zones = min((records.size() * word_bytes).ceil_div(buffer_bytes), max_regions)
+
+  // Damage is returned as a value, since a failure would stop the search for an earlier record.
+  var shares = crew.map((worker, volume) => {
+    own = part(Span { start: 0, end: zones }, worker, crew.size)
+    var survey = Survey(subject, subject.total(volume.counts), max_regions)
+    var reader = Reader(buffer_bytes)
+    survey.zones.reserve_exact(if worker == 0 { zones } else { own.size() })
+    for zone in own.start..own.end {
+      survey.add_zone(volume, part(records, zone, zones), edit reader) catch Damage(damage) {
+        return Share.damaged(damage)
+      }
+    }
+
+    Share.surveyed(survey)
+  })
+
+  var whole = surveyed(shares.remove(0))
+  for share in take shares {
+    later = surveyed(share)
+    for index, region in later.regions { whole.regions[index].add(region) }
+    whole.zones.extend(later.zones)
+  }
+
+  whole.references = records.size()
+  whole
+}
+
+fn surveyed(take share: Share) -> Survey {
+  match take share {
+    :surveyed(survey) => survey
+    :damaged(damage) => fail damage
+  }
 }

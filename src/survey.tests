@@ -1,13 +1,14 @@
 import sim
 import system { FakeDisk }
 import ./budget
+import ./model { random_sketch }
 import ./sketch { Sketch, healthy }
 
 with Fs, Disk, FileInfo, FileControl = FakeDisk.new()
 
 fn survey_of(sketch: Sketch, subject: Subject) -> Survey {
-  var reader = Reader(16)
-  take_survey(sketch.open(), subject, 4, edit reader)
+  volume = sketch.open()
+  take_survey(Crew(volume, each(1, 3)), subject, 4, 16)
 }
 
 fn region(references: Size, start: Size, end: Size) -> Region {
@@ -34,7 +35,38 @@ test "a reference to a block or a file that doesn't exist is refused" {
   expect survey_of(sketch, :files) fails :bad_record(:targets, 3)
 }
 
-test "the budget has a region's real size" {
-  var regions = List<Region>()
+test "the first impossible reference is the one that's named, whichever worker finds it" {
+  var sketch = healthy()
+  for index in [1, 2, 3] { sketch.entries[index].target = 5 }
+  expect survey_of(sketch, :files) fails :bad_record(:targets, 1)
+}
+
+test "each reference is counted in its region, and starts among its zone's numbers" (
+  seed: u32,
+  size: u8,
+) {
+  sketch = random_sketch(seed)
+  volume = sketch.open()
+  survey = take_survey(Crew(volume, 1 + size % 3), :blocks, 1 + Int(size), 16 * (1 + size % 5))
+  starts = sketch.extents.map(extent => extent.start)
+  for index, found in survey.regions {
+    own = starts.filter(start => start >> survey.region_bits == index)
+    expect found == region(own.size, own.min() else 0, (own.max() else -1) + 1)
+  }
+
+  var end = 0
+  for zone in 0..survey.zones.size {
+    records = survey.zone_records(zone)
+    expect records.start == end
+    expect starts[end..records.end].all(start => survey.zone_numbers(zone).has(start))
+    end = records.end
+  }
+
+  expect end == starts.size
+}
+
+test "the budget has the real sizes of a region and a zone" {
+  var regions = List<Region>(), zones = List<Zone>()
   expect sim.bytes_allocated(() => regions.reserve_exact(64)) == 64 * budget.region_bytes
+  expect sim.bytes_allocated(() => zones.reserve_exact(64)) == 64 * budget.zone_bytes
 }

@@ -58,7 +58,7 @@ fn validate_free_runs(volume: Volume, edit runs: Reader) {
 fn validate_files_and_owners(volume: Volume, edit files: Reader, edit owners: Reader) {
   var latest_kind = FileKind.unused
   files.start(:files)
-  owners.scan(volume, :owners, (index, word) => {
+  owners.scan(volume, :owners, volume.counts.all(:owners), (index, word) => {
     owner = volume.counts.parse_file_number(:owners, index, word)
     while files.index <= owner { latest_kind = next_kind(volume, edit files) }
     if owner != files.index - 1 or latest_kind == :unused { fail Damage.bad_record(:owners, index) }
