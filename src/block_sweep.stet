@@ -12,9 +12,9 @@ import ./span { Span }
 import ./volume { Volume, extent_blocks }
 import ./window { Window }
 
-pub type BlockSweep {
-  volume: read Volume,
-  free_runs: Reader,
+// What the sweep keeps from one pass to the next, when the workers need the room for its buffer.
+pub data Progress {
+  free_runs_read: Size = 0,
   free: Span = Span { start: 0, end: 0 },  // the latest free run to be read
   next: Size = 0,                          // the first block that hasn't been judged
 
@@ -27,10 +27,16 @@ pub type BlockSweep {
   problem_start: Size = 0,
 }
 
-pub fn BlockSweep.new(volume: Volume, buffer_bytes: Size) -> BlockSweep {
+pub type BlockSweep { volume: read Volume, free_runs: Reader, at: Progress }
+
+pub fn BlockSweep.new(volume: Volume, buffer_bytes: Size, at: Progress) -> BlockSweep {
   var free_runs = Reader(buffer_bytes)
-  free_runs.start(:free_runs)
-  BlockSweep { volume, free_runs }
+  free_runs.start(:free_runs, at.free_runs_read)
+  BlockSweep { volume, free_runs, at }
+}
+
+pub fn BlockSweep.progress(self) -> Progress {
+  Progress { ..@at, free_runs_read: @free_runs.index }
 }
 
 pub fn BlockSweep.add_window<E>(
@@ -60,21 +66,21 @@ pub fn BlockSweep.finish<E>(edit self, report: fn(Fault) fails E) {
 }
 
 fn BlockSweep.add_run<E>(edit self, run: Span, report: fn(Fault) fails E) {
-  require run.start >= @next
+  require run.start >= @at.next
 
   @advance(run.start, report)
-  keep_two_highest(edit @ends, u64(run.end))
+  keep_two_highest(edit @at.ends, u64(run.end))
 }
 
 // Judges the blocks before `end`, taking together those that are alike.
 fn BlockSweep.advance<E>(edit self, end: Size, report: fn(Fault) fails E) {
-  while @next < end {
-    if @free.end <= @next { @free = @next_free_run() }
-    is_free = @free.start <= @next
-    claims = Int(@ends[0] > @next) + Int(@ends[1] > @next)
+  while @at.next < end {
+    if @at.free.end <= @at.next { @at.free = @next_free_run() }
+    is_free = @at.free.start <= @at.next
+    claims = Int(@at.ends[0] > @at.next) + Int(@at.ends[1] > @at.next)
     @set_problem(block_problem(claims, is_free), report)
-    @next = min(end, if is_free { @free.end } else { @free.start })
-    if claims > 0 { @next = min(@next, Int(@ends[claims - 1])) }
+    @at.next = min(end, if is_free { @at.free.end } else { @at.free.start })
+    if claims > 0 { @at.next = min(@at.next, Int(@at.ends[claims - 1])) }
   }
 }
 
@@ -83,14 +89,14 @@ fn BlockSweep.next_free_run(edit self) -> Span {
   counts = @volume.counts
   index = @free_runs.index
   if index == counts.free_runs { return Span { start: counts.blocks, end: counts.blocks } }
-  counts.parse_free_run(index, @free_runs.next_pair(@volume), @free.end)
+  counts.parse_free_run(index, @free_runs.next_pair(@volume), @at.free.end)
 }
 
 fn BlockSweep.set_problem<E>(edit self, problem: BlockProblem?, report: fn(Fault) fails E) {
-  if problem == @problem { return }
-  if @problem is some(ended) {
-    report(:blocks(ended, Span { start: @problem_start, end: @next }))
+  if problem == @at.problem { return }
+  if @at.problem is some(ended) {
+    report(:blocks(ended, Span { start: @at.problem_start, end: @at.next }))
   }
 
-  (@problem, @problem_start) = (problem, @next)
+  (@at.problem, @at.problem_start) = (problem, @at.next)
 }

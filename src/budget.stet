@@ -9,8 +9,8 @@ pub const zone_bytes = 8
 pub const window_bytes = 64
 pub const fault_bytes = 32
 
-// For each region there's a window, and a record and a zone in the surveys of blocks and of files.
-const bytes_per_region = 2 * (region_bytes + zone_bytes) + window_bytes
+// For each region there's a record and a zone, in the surveys of blocks and of files.
+const bytes_per_region = 2 * (region_bytes + zone_bytes)
 
 // Each fault that waits to be printed has room for this many of the records that mention it.
 pub const mentions_per_fault = 2
@@ -21,8 +21,11 @@ const bytes_per_fault = fault_bytes + mentions_per_fault * word_bytes
 const min_buffer_bytes = 16
 pub const min_table_words = 5
 
-pub const minimum =
-  2 * min_buffer_bytes + bytes_per_region + bytes_per_fault + min_table_words * word_bytes
+pub const minimum = 2 * min_buffer_bytes
+  + bytes_per_region
+  + window_bytes
+  + bytes_per_fault
+  + min_table_words * word_bytes
 
 // Each worker after the first needs this much of the allowance, or its buffers would be too small.
 const bytes_per_worker = 8 << 10
@@ -42,17 +45,20 @@ pub type Budget {
   pub readonly workers: Size,
   pub readonly buffer_bytes: Size,  // each worker has room for two buffers at once
   pub readonly regions: Size,
+  pub readonly windows: Size,     // in one pass
   pub readonly table_words: Int,  // for all the windows of one pass
   pub readonly faults: Size,
 }
   tested claim 2 * @workers * @buffer_bytes
       + @regions * bytes_per_region
+      + @windows * window_bytes
       + @table_words * word_bytes
       + @faults * bytes_per_fault
     <= @allowance
   claim @buffer_bytes >= min_buffer_bytes and @buffer_bytes % min_buffer_bytes == 0
   tested claim 1 <= @workers <= max_workers
   claim 1 <= @regions <= max_regions
+  tested claim @windows >= 1
   claim @table_words >= min_table_words
   claim 1 <= @faults <= max_faults
 
@@ -96,14 +102,19 @@ fn apportion(allowance: Int, most_workers: Int) -> Budget {
   // Each read has a fixed cost, so small buffers lose more time than the passes that they save.
   buffer_steps = 1 + spare / buffer_share(workers) / min_buffer_bytes
   buffer_bytes = min(min_buffer_bytes * buffer_steps, max_buffer_bytes)
-  regions = min(1 + spare / 16 / bytes_per_region, max_regions)
+  regions = min(1 + spare / 16 / (bytes_per_region + window_bytes), max_regions)
+  windows = regions + workers - 1
   faults = min(1 + spare / 16 / bytes_per_fault, max_faults)
-  others = 2 * workers * buffer_bytes + regions * bytes_per_region + faults * bytes_per_fault
+  others = 2 * workers * buffer_bytes
+    + regions * bytes_per_region
+    + windows * window_bytes
+    + faults * bytes_per_fault
   Budget {
     allowance,
     workers,
     buffer_bytes,
     regions,
+    windows,
     table_words: (allowance - others) / word_bytes,
     faults,
   }
@@ -112,6 +123,18 @@ fn apportion(allowance: Int, most_workers: Int) -> Budget {
 // Each buffer gets one part in this many. One worker's are large enough with a small share.
 fn buffer_share(workers: Int) -> Int {
   if workers == 1 { 64 } else { 12 * workers }
+}
+
+// Once a volume has been surveyed, this gives the tables the room for windows that no pass needs.
+pub fn Budget.with_windows(self, needed: Int) -> Budget {
+  tested claim result.allowance == @allowance
+
+  windows = needed.clamp(1, @windows)
+  Budget {
+    ..self,
+    windows,
+    table_words: @table_words + (@windows - windows) * window_bytes / word_bytes,
+  }
 }
 
 // Once a volume has been surveyed, this gives the faults whatever the tables don't need, which
@@ -131,6 +154,7 @@ pub fn Budget.bytes(self) -> Int {
 
   2 * @workers * @buffer_bytes
     + @regions * bytes_per_region
+    + @windows * window_bytes
     + @table_words * word_bytes
     + @faults * bytes_per_fault
 }

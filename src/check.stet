@@ -1,17 +1,14 @@
 // Finds a volume's faults, window by window, and prints them.
 
 import io
-import ./block_sweep { BlockSweep }
-import ./budget { Budget }
+import ./block_sweep { BlockSweep, Progress }
 import ./fault { Fault }
-import ./job { Job }
+import ./job { Course, Job }
 import ./link_sweep { sweep_links }
 import ./pass { fill_tables }
 import ./plan { Planner }
 import ./reader { Reader }
 import ./report { Report }
-import ./survey { Survey }
-import ./volume { Volume }
 import ./window { Window }
 
 pub data Outcome {
@@ -25,59 +22,52 @@ pub fn Outcome.describe_passes(self) -> Text {
   "passes made: {@block_passes} for blocks, {@file_passes} for files, {@path_passes} for paths"
 }
 
-pub fn print_faults(volume: Volume, job: Job, print: fn([u8]) fails io.Error) -> Outcome {
-  // Blocks and files take turns in one allocation, as the heap might not reuse one that was freed.
-  var memory = List.filled(job.budget.table_words, u64(0))
-  var report = Report(volume, job.budget)
-  block_passes = find_block_faults(volume, job, edit memory, fault => report.add(fault, print))
+pub fn print_faults(job: Job, print: fn([u8]) fails io.Error) -> Outcome {
+  // Blocks and files take turns on the same shelves, as the heap might not reuse ones that were
+  // freed.
+  shelf_words = max(job.blocks.room.shelf_words, job.files.room.shelf_words)
+  var memory = List.filled_by(job.blocks.room.shelves, _ => List.filled(shelf_words, u64(0)))
+  var report = Report(job.crew.volume, job.budget)
+  block_passes = find_block_faults(job, edit memory, fault => report.add(fault, print))
   report.flush(print)
-  file_passes = find_link_faults(volume, job, edit memory, fault => report.add(fault, print))
+  file_passes = find_link_faults(job, edit memory, fault => report.add(fault, print))
   report.flush(print)
   Outcome { faults: report.faults, block_passes, file_passes, path_passes: report.passes }
 }
 
 // This and the next report faults in order of their numbers, and return how many passes they made.
-fn find_block_faults<E>(
-  volume: Volume,
-  job: Job,
-  edit memory: [u64],
-  report: fn(Fault) fails E,
-) -> Int {
-  var sweep = BlockSweep(volume, job.budget.buffer_bytes)
-  passes = each_window(volume, job.blocks, job.budget, edit memory, (window, table) => {
-    sweep.add_window(window, table, report)
-  })
-
-  sweep.finish(report)
-  passes
-}
-
-fn find_link_faults<E>(
-  volume: Volume,
-  job: Job,
-  edit memory: [u64],
-  report: fn(Fault) fails E,
-) -> Int {
-  var files = Reader(job.budget.buffer_bytes)
-  files.start(:files)
-  each_window(volume, job.files, job.budget, edit memory, (window, table) => {
-    sweep_links(volume, window, table, edit files, report)
+fn find_block_faults<E>(job: Job, edit memory: [List<u64>], report: fn(Fault) fails E) -> Int {
+  var progress = Progress {}
+  each_pass(job, job.blocks, edit memory, (windows, shelves) => {
+    var sweep = BlockSweep(job.crew.volume, job.budget.buffer_bytes, progress)
+    for window in windows { sweep.add_window(window, window.table_in(shelves), report) }
+    if windows[windows.size - 1].numbers.end == job.blocks.survey.total { sweep.finish(report) }
+    progress = sweep.progress()
   })
 }
 
-// Makes the passes, and visits each window with its finished table.
-fn each_window<E>(
-  volume: Volume,
-  survey: Survey,
-  budget: Budget,
-  edit memory: [u64],
-  visit: fn(Window, [u64]) fails E,
+fn find_link_faults<E>(job: Job, edit memory: [List<u64>], report: fn(Fault) fails E) -> Int {
+  each_pass(job, job.files, edit memory, (windows, shelves) => {
+    var files = Reader(job.budget.buffer_bytes)
+    files.start(:files, windows[0].numbers.start)
+    for window in windows {
+      sweep_links(job.crew.volume, window, window.table_in(shelves), edit files, report)
+    }
+  })
+}
+
+// Makes the passes, and visits each one's windows with their finished tables.
+fn each_pass<E>(
+  job: Job,
+  course: Course,
+  edit memory: [List<u64>],
+  visit: fn([Window], [List<u64>]) fails E,
 ) -> Int {
-  var planner = Planner(survey, budget.table_words), passes = 0
+  var planner = Planner(course.survey, course.room), passes = 0
   while planner.plan_pass() {
-    fill_tables(volume, survey, edit planner, edit memory, budget.buffer_bytes)
+    fill_tables(job.crew, course.survey, edit planner, edit memory, job.budget.buffer_bytes)
     passes += 1
-    for window in planner.windows { visit(window, memory[window.table.start..window.table.end]) }
+    visit(planner.windows, memory)
   }
 
   passes

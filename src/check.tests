@@ -2,23 +2,28 @@ import sim
 import system { FakeDisk }
 import tasks
 import ./archive { Archive }
+import ./budget { Budget }
 import ./job { prepare }
 import ./model { fault_lines, random_sketch }
-import ./plan { outline }
 import ./sketch { Entry, Extent, File, healthy, open_image }
+import ./volume { Volume }
 
 with Fs, Disk, FileInfo, FileControl = FakeDisk.new()
 
 // Returns the report's lines, and expects the check to keep to its plan and to count its faults.
-fn faults_of(volume: Volume, allowance: Int) -> List<Text> {
-  job = prepare(volume, budget.divide(allowance))
+fn faults_under(volume: Volume, allowed: Budget) -> List<Text> {
+  job = prepare(volume, allowed)
   var printed = List<u8>()
-  outcome = print_faults(volume, job, bytes => printed.extend(bytes))
+  outcome = print_faults(job, bytes => printed.extend(bytes))
   lines: List<Text> = printed.utf8_lossy().lines().map(line => copy line)
-  expect outcome.block_passes <= outline(job.blocks, job.budget.table_words).passes
-  expect outcome.file_passes <= outline(job.files, job.budget.table_words).passes
+  expect outcome.block_passes <= job.blocks.outline.passes
+  expect outcome.file_passes <= job.files.outline.passes
   expect outcome.faults == lines.count(is_fault)
   lines
+}
+
+fn faults_of(volume: Volume, allowance: Int) -> List<Text> {
+  faults_under(volume, budget.divide(allowance))
 }
 
 fn is_fault(line: Text) -> Bool { not line.starts_with(" ") }
@@ -62,6 +67,26 @@ test "the faults are the model's, under any allowance" (seed: u32, spare: u8) {
   }
 }
 
+// Returns a budget for several workers, whose tables and queue are far smaller than it could
+// afford.
+fn crowded(workers: Int, table_words: Int, faults: Int) -> Budget {
+  budget.divide(workers * (8 << 10)).shared_by(workers).trimmed(table_words, faults)
+}
+
+test "the faults are the model's, with any number of workers" (seed: u32, words: u8, faults: u8) {
+  sketch = random_sketch(seed)
+  allowed = crowded(2 + seed % 7, Int(words), Int(faults))
+  expect allowed.workers == 2 + seed % 7
+  expect faults_under(sketch.open(), allowed) == fault_lines(sketch)
+}
+
+test "workers that fill each other's shelves lose nothing, in whatever order they run" {
+  Archive(600, 20, 7).save("test.vol")
+  opened = volume.open("test.vol")
+  expected = faults_of(opened, 1 << 20)
+  simulate(only: [], () => expect faults_under(opened, crowded(3, 100, 100)) == expected)
+}
+
 test "names that are far apart are counted in run lists, even where those are cut short" {
   var sketch = healthy()
   sketch.files.grow_to(9000, File { kind: :unused, links: 0 })
@@ -73,7 +98,7 @@ test "names that are far apart are counted in run lists, even where those are cu
   volume = sketch.open()
   allowance = budget.minimum + 8 * each(0, 1, 2, 3, 7, 20)
   job = prepare(volume, budget.divide(allowance))
-  expect outline(job.files, job.budget.table_words).counters == 0
+  expect job.files.outline.counters == 0
   expect faults_of(volume, allowance) == fault_lines(sketch)
 }
 
@@ -87,7 +112,7 @@ test "every fault that's planted in a simulated archive is found" {
 test "with room for everything, one pass finds all the blocks' paths, and one all the files'" {
   Archive(1001, 500, 7).save("test.vol")
   opened = volume.open("test.vol")
-  expect print_faults(opened, prepare(opened, budget.divide(64 << 10)), _ => {})
+  expect print_faults(prepare(opened, budget.divide(64 << 10)), _ => {})
     == Outcome { faults: 500, block_passes: 1, file_passes: 1, path_passes: 2 }
 }
 
@@ -96,7 +121,7 @@ test "leaks and files with no name take no pass for paths" {
   sketch.extents[0].length = 3
   sketch.files[4].kind = :file
   volume = sketch.open()
-  expect print_faults(volume, prepare(volume, budget.divide(4096)), _ => {})
+  expect print_faults(prepare(volume, budget.divide(4096)), _ => {})
     == Outcome { faults: 2, block_passes: 1, file_passes: 1, path_passes: 0 }
 }
 
@@ -128,7 +153,7 @@ test "a whole check runs in a heap that's limited to its allowance" {
   Archive(items, items / 20, 7).save("test.vol")
   faults = tasks.isolated(limits: tasks.Limits { memory: allowance + test_overhead }, () => {
     opened = volume.open("test.vol")
-    print_faults(opened, prepare(opened, budget.divide(allowance)), _ => {}).faults
+    print_faults(prepare(opened, budget.divide(allowance)), _ => {}).faults
   })
 
   expect faults == items / 20

@@ -6,6 +6,7 @@
 //   the rest  for each overflow, its counter's position
 
 import ./select { sort_kept }
+import ./volume { word_bytes }
 
 pub const header_words = 1
 
@@ -18,7 +19,7 @@ fn Layout.overflows_start(self) -> Int { header_words + (@count * @bits + 63) / 
 fn Layout.mask(self) -> u64 { (u64(1) << @bits) - 1 }
 
 // Adds one to a counter. Returns false if it overflows and the list of overflows is full.
-pub fn Layout.add(self, edit table: [u64], position: Size) -> Bool {
+inline fn Layout.add(self, edit table: [u64], position: Size) -> Bool {
   claim never allocates
 
   at = header_words + ((position * @bits) >> 6)
@@ -34,6 +35,21 @@ pub fn Layout.add(self, edit table: [u64], position: Size) -> Bool {
   table[overflow_at] = u64(position)
   table[0] += 1
   true
+}
+
+// Adds to the counters of a row of targets, up to the first that has none here. `first` is the file
+// of the first counter. Returns how many it added, or none if the list of overflows is full.
+pub fn Layout.add_row(self, edit table: [u64], first: Size, targets: [u8]) -> Size? {
+  claim never allocates
+
+  for i in 0..targets.size / word_bytes {
+    // A number below the first wraps to a large one, so that one comparison tests both ends.
+    position = targets.load_le64(i * word_bytes) -% u64(first)
+    if position >= @count { return i }
+    if not @add(edit table, Int(position)) { return none }
+  }
+
+  targets.size / word_bytes
 }
 
 pub fn Layout.finish(self, edit table: [u64]) {

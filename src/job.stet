@@ -1,31 +1,94 @@
 // Gets a check ready: validates and surveys the volume, and settles the budget and the plan.
 
-import ./budget { Budget }
+import ./budget { Budget, min_table_words }
 import ./crew { Crew }
-import ./plan { Outline, outline }
+import ./plan { Outline, Room, outline }
 import ./survey { Survey, take_survey }
 import ./validate { validate }
 import ./volume { Counts, Volume }
 
-pub data Job { crew: Crew, budget: Budget, blocks: Survey, files: Survey }
+// How the blocks, or the files, will be checked.
+pub data Course { survey: Survey, room: Room, outline: Outline }
 
-pub fn prepare(volume: Volume, budget: Budget) -> Job {
-  tested claim if succeeds { result.budget.allowance == budget.allowance }
-  tested claim if succeeds { result.blocks.regions.size <= result.budget.regions }
-  tested claim if succeeds { result.files.regions.size <= result.budget.regions }
+pub data Job { crew: Crew, budget: Budget, blocks: Course, files: Course }
 
-  crew = Crew(volume, budget.workers)
-  validate(crew, budget.buffer_bytes)
-  blocks = take_survey(crew, :blocks, budget.regions, budget.buffer_bytes)
-  files = take_survey(crew, :files, budget.regions, budget.buffer_bytes)
-  needed = max(words_needed(blocks, budget), words_needed(files, budget))
-  trimmed = budget.trimmed(needed, most_faults(volume.counts))
-  Job { crew, budget: trimmed, blocks, files }
+pub fn prepare(volume: Volume, allowed: Budget) -> Job {
+  tested claim if succeeds { result.budget.allowance == allowed.allowance }
+  tested claim if succeeds { result.blocks.survey.regions.size <= result.budget.regions }
+  tested claim if succeeds { result.files.survey.regions.size <= result.budget.regions }
+  tested claim if succeeds {
+    fits(result.blocks.room, result.budget) and fits(result.files.room, result.budget)
+  }
+
+  crew = Crew(volume, allowed.workers)
+  validate(crew, allowed.buffer_bytes)
+  block_survey = take_survey(crew, :blocks, allowed.regions, allowed.buffer_bytes)
+  file_survey = take_survey(crew, :files, allowed.regions, allowed.buffer_bytes)
+  (budget, shelves) = arrange(allowed, block_survey, file_survey)
+  blocks = settle(block_survey, room_in(budget, shelves))
+  files = settle(file_survey, room_in(budget, shelves))
+  needed = shelves * max(blocks.room.shelf_words, files.room.shelf_words)
+  Job { crew, budget: budget.trimmed(needed, most_faults(volume.counts)), blocks, files }
 }
 
-fn words_needed(survey: Survey, budget: Budget) -> Int {
-  plan = outline(survey, budget.table_words)
-  if plan.passes == 1 { plan.table_words } else { budget.table_words }
+spec fn fits(room: Room, budget: Budget) -> Bool {
+  room.shelves * room.shelf_words <= budget.table_words and room.windows <= budget.windows
+}
+
+fn room_in(budget: Budget, shelves: Int) -> Room {
+  Room { shelves, shelf_words: budget.table_words / shelves, windows: budget.windows }
+}
+
+// What the plans for blocks and files come to together.
+data Estimate { passes: Int, most_windows: Int, has_open_window: Bool }
+
+fn estimate(room: Room, blocks: Survey, files: Survey) -> Estimate {
+  (first, second) = (outline(blocks, room), outline(files, room))
+  Estimate {
+    passes: first.passes + second.passes,
+    most_windows: max(first.most_windows, second.most_windows),
+    has_open_window: first.open + second.open > 0,
+  }
+}
+
+// Returns the budget with no more room for windows than it needs, and how many shelves to have.
+fn arrange(budget: Budget, blocks: Survey, files: Survey) -> (Budget, Int) {
+  var shelves = min(budget.workers, budget.table_words / min_table_words)
+  var best = estimate(room_in(budget, shelves), blocks, files)
+
+  // A run list has to fit one shelf, so long ones can leave the others unused.
+  if shelves > 1 and best.has_open_window {
+    single = estimate(room_in(budget, 1), blocks, files)
+    if 3 * single.passes < 2 * best.passes { (shelves, best) = (1, single) }
+  }
+
+  // With larger tables, a pass has more windows.
+  leaner = budget.with_windows(best.most_windows + best.most_windows / 4 + shelves)
+  if leaner != budget and estimate(room_in(leaner, shelves), blocks, files).passes <= best.passes {
+    return (leaner, shelves)
+  }
+
+  (budget, shelves)
+}
+
+// With more passes than this, the last one's spare room is too little to be worth sharing out.
+const max_passes_to_level = 16
+
+// Makes the shelves as small as they can be without another pass, give or take a few percent. That
+// saves memory, and shares the work evenly among them.
+fn settle(take survey: Survey, room: Room) -> Course {
+  widest = outline(survey, room)
+  if widest.passes <= max_passes_to_level {
+    var shelf_words = max(widest.words / (widest.passes * room.shelves), min_table_words)
+    while shelf_words + 1 + shelf_words / 32 < room.shelf_words {
+      shelf_words += 1 + shelf_words / 32
+      smaller = Room { ..room, shelf_words }
+      level = outline(survey, smaller)
+      if level.passes <= widest.passes { return Course { survey, room: smaller, outline: level } }
+    }
+  }
+
+  Course { survey, room, outline: widest }
 }
 
 // A fault in the blocks begins at block 0, or at one end of an extent or a free run. Faults in the
@@ -35,16 +98,15 @@ fn most_faults(counts: Counts) -> Int {
 }
 
 pub fn Job.describe(self) -> Text {
-  blocks = outline(@blocks, @budget.table_words)
-  files = outline(@files, @budget.table_words)
   """
     memory: {@budget.bytes()} of {@budget.allowance} bytes
-    {describe_subject(@blocks, blocks)}
-    {describe_subject(@files, files)}
+    {@blocks.describe()}
+    {@files.describe()}
     """
 }
 
-fn describe_subject(survey: Survey, plan: Outline) -> Text {
+fn Course.describe(self) -> Text {
+  Course { survey, outline: plan, .. } = self
   numbers = survey.total.with_noun(survey.subject.noun, "{survey.subject.noun}s")
   kinds = "run lists {plan.run_lists}, bitmaps {plan.bitmaps}, counters {plan.counters}"
   "{numbers}: at most {plan.passes.with_noun("pass", "passes")} (windows: {kinds}, empty {plan.empty})"

@@ -70,7 +70,7 @@ fn check(path: Path, options: Options) -> u8 {
   opened.file.fail_if_changed(() => {
     prepared = prepare(opened, allowed)
     io.print_error(prepared.describe())
-    io.with_stdout(print => outcome = print_faults(opened, prepared, print))
+    io.with_stdout(print => outcome = print_faults(prepared, print))
   })
 
   io.write_stdout("{outcome.faults.with_noun("fault", "faults")}\n")

@@ -1,91 +1,133 @@
 // One pass over a volume's extents or targets, which fills the tables of the planned windows.
+//
+// A narrow zone, whose references are close together, is read by the workers whose shelves they
+// belong on. The wide zones are dealt out among all the workers, who mail each other what they
+// find.
 
-import ./bitmaps
-import ./counters
+import ./crew { Crew, Dispenser, Tickets, part }
+import ./mail { Courier, Inbox, Inboxes, windows_on }
+import ./pick { Wanted, pick }
 import ./plan { Planner }
 import ./reader { Reader }
-import ./run_list
+import ./shelf { Finished, Shelf, Shelves }
 import ./span { Span }
 import ./survey { Survey }
 import ./volume { Volume }
 import ./window { Window }
 
+const jobs_per_worker = 64
+
+type Pass { survey: read Survey, windows: [Window], workers: Size, buffer_bytes: Size }
+
 // Fills the tables, and tells the planner where an open window turned out to end. The tables were
 // sized by the survey, so a reference that doesn't fit means that the volume has changed since.
 pub fn fill_tables(
-  volume: Volume,
+  crew: Crew,
   survey: Survey,
   edit planner: Planner,
-  edit memory: [u64],
+  edit memory: [List<u64>],
   buffer_bytes: Size,
 ) {
-  last = planner.windows[planner.windows.size - 1]
-  memory[..last.table.end].fill(0)
-  add_references(volume, survey, planner.windows, edit memory, buffer_bytes)
-
+  pass = Pass { survey, windows: planner.windows, workers: crew.size, buffer_bytes }
+  wide = pass.wide_zones()
+  shelves = List.filled_by(memory.size, shelf => Shelf(memory[shelf].take()))
+  inboxes = List.filled_by(memory.size, _ => Inbox(if wide.size() > 0 { buffer_bytes } else { 0 }))
   var end = planner.next
-  for window in planner.windows {
-    if finish(window, edit memory[window.table.start..window.table.end]) is some(highest) {
-      if not window.is_open { fail volume.file.error(:changed) }
-      end = Int(survey.subject.number(highest))
+  with Shelves = take shelves, Inboxes = take inboxes, Tickets = Dispenser() {
+    _ = crew.map((worker, volume) => {
+      var reader = Reader(buffer_bytes)
+      if wide.size() > 0 { pass.read_wide_zones(volume, worker, wide, edit reader) }
+      pass.read_narrow_zones(volume, worker, edit reader)
+      true
+    })
+
+    for finished in crew.map((worker, _) => pass.finish_shelf(worker, wide.size() > 0)) {
+      match finished {
+        :whole => {}
+        :cut_short(highest) => end = Int(survey.subject.number(highest))
+        :overflowed => fail crew.volume.file.error(:changed)
+      }
     }
+
+    for shelf, edit words in memory { words = Shelves.release(shelf) }
   }
 
   planner.cut_short(end)
 }
 
-fn add_references(
+fn numbers_of(windows: [Window]) -> Span {
+  Span { start: windows[0].numbers.start, end: windows[windows.size - 1].numbers.end }
+}
+
+fn Pass.is_wide(self, zone: Int) -> Bool {
+  (starts, numbers) = (@survey.zone_numbers(zone), numbers_of(@windows))
+  @workers > 1 and starts.meets(numbers) and starts.size() * @workers > numbers.size()
+}
+
+// Returns the zones from the first wide one to the last.
+fn Pass.wide_zones(self) -> Span {
+  var start: Size = 0, end = @survey.zones.size
+  while start < end and not @is_wide(start) { start += 1 }
+  while start < end and not @is_wide(end - 1) { end -= 1 }
+  Span { start, end }
+}
+
+fn Pass.read_wide_zones(self, volume: Volume, worker: Size, zones: Span, edit reader: Reader) {
+  var courier = Courier(@survey, @windows, worker, @buffer_bytes)
+  jobs = min(zones.size(), jobs_per_worker * @workers)
+  while Tickets.next(jobs) is some(job) {
+    own = part(zones, job, jobs)
+    @survey.each_stretch(
+      own,
+      zone => @is_wide(zone),
+      records => {
+        @read(volume, records, numbers_of(@windows), edit reader, found => courier.send(found))
+      },
+    )
+  }
+
+  courier.empty_outboxes()
+  if not courier.is_sound { fail volume.file.error(:changed) }
+}
+
+fn Pass.read_narrow_zones(self, volume: Volume, worker: Size, edit reader: Reader) {
+  own = windows_on(@windows, worker)
+  if own.is_empty() { return }
+  numbers = numbers_of(own)
+  @survey.each_stretch(
+    Span { start: 0, end: @survey.zones.size },
+    zone => @survey.zone_numbers(zone).meets(numbers) and not @is_wide(zone),
+    records => @read(volume, records, numbers, edit reader, found => {
+      if not Shelves.add(worker, @survey, own, found) { fail volume.file.error(:changed) }
+    }),
+  )
+}
+
+// Reads some records, and visits the references that start among `numbers`, a buffer at a time.
+inline fn Pass.read<E>(
+  self,
   volume: Volume,
-  survey: Survey,
-  windows: [Window],
-  edit memory: [u64],
-  buffer_bytes: Size,
+  records: Span,
+  numbers: Span,
+  edit reader: Reader,
+  visit: fn([u8]) fails E,
 ) {
-  subject = survey.subject
-  wanted = Span { start: windows[0].numbers.start, end: windows[windows.size - 1].numbers.end }
-  first_region = wanted.start >> survey.region_bits
-  var reader = Reader(buffer_bytes)
-  for zone in 0..survey.zones.size {
-    if not survey.zone_numbers(zone).meets(wanted) { continue }
-    reader.scan(volume, subject.references, survey.zone_records(zone), (index, reference) => {
-      // A number below the start wraps to a large one, so that one comparison tests both ends.
-      if subject.number(reference) -% u64(wanted.start) >= wanted.size() { return }
-      numbers = subject.parse(volume.counts, index, reference)
-      window = windows[(numbers.start >> survey.region_bits) - first_region]
-      if not add(window, edit memory[window.table.start..window.table.end], reference, numbers) {
-        fail volume.file.error(:changed)
-      }
-    })
-  }
+  wanted = Wanted(@survey.subject, numbers)
+  reader.each_chunk(volume, @survey.subject.references, records, (_, edit chunk) => {
+    size = pick(edit chunk, wanted)
+    if size > 0 { visit(chunk[..size]) }
+  })
 }
 
-// Returns false if the table has no place for the reference.
-inline fn add(window: Window, edit table: [u64], reference: u64, numbers: Span) -> Bool {
-  claim never allocates
-
-  if not window.occupied.has(numbers.start) { return false }
-  match window.kind {
-    :empty => return false
-    :run_list => run_list.add(edit table, reference, numbers.start == window.numbers.start)
-    :bitmaps => bitmaps.add(edit table, window.occupied, numbers)
-    :counters(bits) => {
-      layout = counters.Layout { bits, count: window.occupied.size() }
-      return layout.add(edit table, numbers.start - window.occupied.start)
-    }
+// Once everyone has stopped reading, this collects the last of the mail and sorts the tables.
+fn Pass.finish_shelf(self, worker: Size, has_mail: Bool) -> Finished {
+  own = windows_on(@windows, worker)
+  if own.is_empty() { return :whole }
+  if has_mail {
+    var courier = Courier(@survey, @windows, worker, @buffer_bytes)
+    courier.collect()
+    if not courier.is_sound { return :overflowed }
   }
 
-  true
-}
-
-// Puts a table in order. If it's a run list that overflowed, this returns its highest reference.
-fn finish(window: Window, edit table: [u64]) -> u64? {
-  claim never allocates
-
-  match window.kind {
-    :empty | :bitmaps => {}
-    :run_list => return run_list.finish(edit table)
-    :counters(bits) => counters.Layout { bits, count: window.occupied.size() }.finish(edit table)
-  }
-
-  none
+  Shelves.finish(worker, own)
 }

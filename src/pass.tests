@@ -1,6 +1,7 @@
 import io
 import system { FakeDisk }
-import ./crew { Crew }
+import ./plan { Room }
+import ./run_list
 import ./sketch { Extent, Sketch, healthy }
 import ./survey { take_survey }
 import ./volume { extent_word }
@@ -14,11 +15,12 @@ fn with_extents_at(starts: [Int]) -> Sketch {
 
 test "an open window ends where its run list fills up" {
   volume = with_extents_at([90_000, 500, 70_000, 500, 500, 30_000, 500]).open()
-  var memory = [u64(0); run_list.header_words + 2], ends = List<Int>()
+  var memory = [List.filled(run_list.header_words + 2, u64(0))], ends = List<Int>()
   survey = take_survey(Crew(volume, 1), :blocks, 1, 16)
-  var planner = Planner(survey, memory.size)
+  var planner = Planner(survey, Room { shelf_words: memory[0].size, windows: 4 })
+  crew = Crew(volume, each(1, 2))
   while planner.plan_pass() {
-    fill_tables(volume, survey, edit planner, edit memory, 16)
+    fill_tables(crew, survey, edit planner, edit memory, 64)
     ends.push(planner.next)
   }
 
@@ -27,7 +29,7 @@ test "an open window ends where its run list fills up" {
 
 test "a reference that has moved since the survey is noticed" {
   volume = with_extents_at([10, 20, 300_000, 400_000]).open()
-  var memory = [u64(0); 100]
+  var memory = [List.filled(100, u64(0))]
   survey = take_survey(Crew(volume, 1), :blocks, 4, 16)
 
   // It moves outside a bitmap, into a run list that's full, or into an empty window.
@@ -35,10 +37,13 @@ test "a reference that has moved since the survey is noticed" {
   moved = extent_word(Span { start, end: start + 1 })
   io.open_to_write("test.vol").write_at(volume.counts.place(:extents).start, moved.le_bytes())
 
-  var planner = Planner(survey, memory.size)
+  var planner = Planner(survey, Room { shelf_words: memory[0].size, windows: 4 })
   expect planner.plan_pass()
-  expect fill_tables(volume, survey, edit planner, edit memory, 16) fails io.Error {
-    reason: :changed,
-    ..,
-  }
+  expect fill_tables(
+    Crew(volume, each(1, 2)),
+    survey,
+    edit planner,
+    edit memory,
+    64,
+  ) fails io.Error { reason: :changed, .. }
 }

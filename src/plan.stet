@@ -1,18 +1,26 @@
 // Divides block or file numbers into windows, and packs as many into each pass as its memory holds.
-// A window is a region of the survey, or a piece of one that's split between passes.
+// That memory is in shelves, which different cores can fill at once. A window is a region of the
+// survey, or a piece of one that's split between shelves or passes.
 //
 // The plan is made one pass at a time, since a list of all its windows might not fit the allowance.
 
-import ./budget { min_table_words }
+import ./budget { max_workers, min_table_words }
 import ./run_list
 import ./span { Span }
 import ./survey { Region, Survey }
 import ./window { Kind, Window, choose }
 
+// What each pass has room for.
+pub data Room {
+  shelves: Int where 1 <= it <= max_workers = 1,
+  shelf_words: Int where it >= min_table_words,
+  windows: Int where it >= 1,
+}
+
 pub type Planner {
   survey: read Survey,
-  pub readonly table_words: Int,
-  // those of the current pass, one for each of a row of regions
+  pub readonly room: Room,
+  // those of the current pass. Each shelf has one for each of a row of regions
   pub readonly windows: List<Window>,
   pub readonly next: Size = 0,  // the first number that's in no window yet
   listed: Size = 0,  // how many references of a split region are in its earlier run lists
@@ -25,54 +33,69 @@ pub type Planner {
 
   claim @next <= @survey.total
 
-  // The tables of a pass fit in its memory, and don't overlap.
-  claim every window in @windows { window.table.start <= window.table.end <= @table_words }
-  claim every i in 0..@windows.size {
-    every j in 0..i { @windows[j].table.end <= @windows[i].table.start }
+  // The tables of a pass fit on its shelves, and don't overlap.
+  tested claim every window in @windows {
+    window.shelf < @room.shelves and window.table.start <= window.table.end <= @room.shelf_words
+  }
+
+  tested claim every i in 0..@windows.size {
+    every j in 0..i {
+      @windows[j].shelf < @windows[i].shelf
+        or (@windows[j].shelf == @windows[i].shelf
+          and @windows[j].table.end <= @windows[i].table.start)
+    }
   }
 
   // The list of windows never outgrows its room.
-  claim @windows.size <= @survey.regions.size
-  claim @table_words >= min_table_words
+  tested claim @windows.size <= @room.windows
 
 spec fn owners(windows: [Window], number: Int) -> Int {
   windows.count(window => window.numbers.start <= number < window.numbers.end)
 }
 
-pub fn Planner.new(survey: Survey, table_words: Int) -> Planner {
-  proved require table_words >= min_table_words
-  claim result.table_words == table_words
+pub fn Planner.new(survey: Survey, room: Room) -> Planner {
+  claim result.room == room
 
   var windows = List<Window>()
-  windows.reserve_exact(survey.regions.size)
-  Planner { survey, table_words, windows }
+  windows.reserve_exact(room.windows)
+  Planner { survey, room, windows }
 }
 
 // Plans the next pass, and returns false if there's no need for one.
 pub fn Planner.plan_pass(edit self) -> Bool {
   // Passes go on until every number is in a window, and each one makes progress.
-  claim result == (old @next < @survey.total)
-  claim if result { @next > old @next and @windows.size > 0 }
+  tested claim result == (old @next < @survey.total)
+  tested claim if result { @next > old @next and @windows.size > 0 }
 
   if @next == @survey.total { return false }
   @earlier = proof_only(@earlier + @windows)
   @windows.clear()
-
-  var used: Size = 0
-  for index in @next >> @survey.region_bits..@survey.regions.size {
-    region = @survey.regions[index]
-    rest = Span { start: @next, end: min((index + 1) << @survey.region_bits, @survey.total) }
-    if @next == index << @survey.region_bits { @listed = 0 }
-    kind = choose(@survey.subject, region, @table_words)
-    window = fit(kind, region, @listed, rest, used, @table_words) else break
-    @windows.push(window)
-    @next = window.numbers.end
-    used = window.table.end
-    if window.is_open { @listed += window.table.size() - run_list.header_words }
-    if window.is_open or @next < rest.end { break }
+  for shelf in 0..@room.shelves {
+    @fill_shelf(u8(shelf))
+    if @windows[@windows.size - 1].is_open { break }
   }
 
   true
+}
+
+fn Planner.fill_shelf(edit self, shelf: u8) {
+  var used: Size = 0
+  while @next < @survey.total and @windows.size < @room.windows {
+    index = @next >> @survey.region_bits
+    region = @survey.regions[index]
+    rest = Span { start: @next, end: min((index + 1) << @survey.region_bits, @survey.total) }
+    if @next == index << @survey.region_bits { @listed = 0 }
+    kind = choose(@survey.subject, region, @room.shelf_words)
+    window = fit(kind, region, @listed, rest, used, @room.shelf_words) else return
+
+    // An open window ends the pass, so a run list would rather have the next shelf.
+    if window.is_open and used > 0 and shelf + 1 < @room.shelves { return }
+    @windows.push(Window { ..window, shelf })
+    @next = window.numbers.end
+    used = window.table.end
+    if window.is_open { @listed += window.table.size() - run_list.header_words }
+    if window.is_open or @next < rest.end { return }
+  }
 }
 
 // Ends the pass's last window early, when its run list turns out to reach only so far.
@@ -86,7 +109,7 @@ pub fn Planner.cut_short(edit self, end: Size) {
   @next = end
 }
 
-// Returns a window for as much of the rest of a region as fits in the memory that a pass has left.
+// Returns a window for as much of the rest of a region as fits in the words that a shelf has left.
 fn fit(
   kind: Kind,
   region: Region,
@@ -103,7 +126,7 @@ fn fit(
       and used <= window.table.end <= table_words
   }
 
-  // A pass is only ended for want of room.
+  // A shelf is only left for want of room.
   claim if kind.shape(region.references).steps_within(table_words - used) >= 1 {
     result is not none
   }
@@ -134,18 +157,20 @@ pub data Outline {
   bitmaps: Size = 0,
   counters: Size = 0,
   empty: Size = 0,
-  table_words: Size = 0,  // the most that any pass needs
+  open: Size = 0,          // how many of the run lists are open
+  words: Size = 0,         // in all the tables together
+  most_windows: Size = 0,  // in any one pass
 }
 
 // Works out the plan without reading the volume. A real check takes this many passes, or fewer if
 // many references to one number let a run list reach further than its size suggests.
-pub fn outline(survey: Survey, table_words: Int) -> Outline {
-  proved require table_words >= min_table_words
-
-  var planner = Planner(survey, table_words), totals = Outline {}
+pub fn outline(survey: Survey, room: Room) -> Outline {
+  var planner = Planner(survey, room), totals = Outline {}
   while planner.plan_pass() {
     totals.passes += 1
+    totals.most_windows = max(totals.most_windows, planner.windows.size)
     for window in planner.windows {
+      totals.words += window.table.size()
       match window.kind {
         :run_list => totals.run_lists += 1
         :bitmaps => totals.bitmaps += 1
@@ -154,11 +179,12 @@ pub fn outline(survey: Survey, table_words: Int) -> Outline {
       }
     }
 
-    last = planner.windows[planner.windows.size - 1]
-    totals.table_words = max(totals.table_words, last.table.end)
-
     // The size of the next run list doesn't depend on where this one ends, so assume the worst.
-    if last.is_open { planner.cut_short(last.numbers.start + 1) }
+    last = planner.windows[planner.windows.size - 1]
+    if last.is_open {
+      totals.open += 1
+      planner.cut_short(last.numbers.start + 1)
+    }
   }
 
   totals

@@ -9,6 +9,8 @@ fn survey_of(subject: Subject, total: Size, regions: Size, numbers: [Int]) -> Su
   survey
 }
 
+fn one_shelf(words: Int) -> Room { Room { shelf_words: words, windows: 300 } }
+
 // Four regions of 4,096 blocks: one that's dense, one that's empty, one that's sparse, and one
 // that's dense in just a part.
 fn mixed_survey() -> Survey {
@@ -19,13 +21,19 @@ fn mixed_survey() -> Survey {
 }
 
 test "windows of different kinds share a pass" {
-  expect outline(mixed_survey(), 1000)
-    == Outline { passes: 1, run_lists: 1, bitmaps: 2, empty: 1, table_words: 130 + 14 + 6 }
+  expect outline(mixed_survey(), one_shelf(1000)) == Outline {
+    passes: 1,
+    run_lists: 1,
+    bitmaps: 2,
+    empty: 1,
+    words: 130 + 14 + 6,
+    most_windows: 4,
+  }
 }
 
 test "a pass is filled with a piece of a region that doesn't fit" {
   survey = mixed_survey()
-  var planner = Planner(survey, 80)
+  var planner = Planner(survey, one_shelf(80))
   expect planner.plan_pass()
   expect planner.windows.map(window => window.numbers) == [Span { start: 0, end: 39 * 64 }]
   expect planner.plan_pass()
@@ -33,9 +41,17 @@ test "a pass is filled with a piece of a region that doesn't fit" {
   expect not planner.plan_pass()
 }
 
+test "a region is split between shelves, but a run list that doesn't fit takes the next one" {
+  survey = mixed_survey()
+  var planner = Planner(survey, Room { shelves: 3, shelf_words: 70, windows: 9 })
+  expect planner.plan_pass()
+  expect planner.windows.map(window => (window.shelf, window.numbers.end))
+    == [(0, 34 * 64), (1, 4096), (1, 8192), (2, 12_288), (2, 16_384)]
+}
+
 test "a vast and sparse region takes passes for its references, and not for its size" {
   survey = survey_of(:blocks, 1 << 48, 1, List.filled_by(100, i => i << 40))
-  expect outline(survey, run_list.header_words + 25).passes == 4
+  expect outline(survey, one_shelf(run_list.header_words + 25)).passes == 4
 }
 
 test "the windows follow each other from the first number to the last" (
@@ -43,9 +59,17 @@ test "the windows follow each other from the first number to the last" (
   numbers: List<u16>,
   regions: u8,
   spare_words: u8,
+  shelves: u8,
+  windows: u8,
 ) {
   survey = survey_of(subject, 65_539, Int(regions) + 1, numbers.map(number => Int(number)))
-  var planner = Planner(survey, min_table_words + spare_words), end = 0
+  room = Room {
+    shelves: 1 + shelves % 8,
+    shelf_words: min_table_words + spare_words,
+    windows: 1 + Int(windows),
+  }
+
+  var planner = Planner(survey, room), end = 0
   while planner.plan_pass() {
     for window in planner.windows {
       expect window.numbers.start == end

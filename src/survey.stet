@@ -93,6 +93,25 @@ pub fn Survey.zone_numbers(self, zone: Int) -> Span {
   Span { start: Int(lowest) << dropped, end: (Int(highest) + 1) << dropped }
 }
 
+// Visits the records of the wanted zones among `zones`, taking neighbors together.
+pub inline fn Survey.each_stretch<E>(
+  self,
+  zones: Span,
+  is_wanted: fn(Int) -> Bool,
+  visit: fn(Span) fails E,
+) {
+  var zone = zones.start
+  while zone < zones.end {
+    first = zone
+    while zone < zones.end and is_wanted(zone) { zone += 1 }
+    if zone > first {
+      visit(Span { start: @zone_records(first).start, end: @zone_records(zone - 1).end })
+    }
+
+    zone += 1
+  }
+}
+
 fn zone_dropped_bits(total: Size) -> Int { max(total.bit_width() - 32, 0) }
 
 // What a buffer of references comes to. `last` is the highest number that any of them reaches.

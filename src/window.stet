@@ -18,10 +18,15 @@ pub data Window {
   numbers: Span,
   occupied: Span,  // the part of `numbers` in which the survey says that its references start
   kind: Kind,
-  table: Span,  // which words of the pass's memory it has
+  shelf: u8 = 0,
+  table: Span,  // which of its shelf's words it has
   // Whether it's a run list with too little room for the rest of its region. The pass then decides
   // where it ends, by keeping the lowest references.
   is_open: Bool = false,
+}
+
+pub fn Window.table_in(self, shelves: [List<u64>]) -> [u64] {
+  shelves[@shelf][@table.start..@table.end]
 }
 
 // A table has some fixed words, and grows in steps. Each step holds `step_items` more references if

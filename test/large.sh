@@ -22,6 +22,8 @@ if [ ! -x /usr/bin/time ]; then
   exit 0
 fi
 
+export STET_CORES=1
+
 # What the program takes for its code and stack varies a little from run to run.
 "$PROGRAM" simulate small.vol --files 100 --faults 5
 check small.vol 1
@@ -33,10 +35,22 @@ check large.vol 1000000
 grep -q "1 for blocks, 1 for files, 2 for paths" err || fail "too many passes: $(cat err)"
 mv out expected
 
-for allowance in 256 1024 4096; do
-  check large.vol "$allowance"
-  cmp expected out
-  [ "$peak" -le $((allowance + overhead)) ] || fail "it took ${peak}K when allowed ${allowance}K"
-done
+check_allowances() {
+  for allowance in 256 1024 4096; do
+    check large.vol "$allowance"
+    cmp expected out
+    [ "$peak" -le $((allowance + overhead)) ] ||
+      fail "it took ${peak}K on $STET_CORES cores when allowed ${allowance}K"
+  done
+}
 
-rm large.vol
+check_allowances
+
+# Each further core has a thread, with its own stack and heap. This allowance is enough for four.
+export STET_CORES=4
+"$PROGRAM" simulate medium.vol --files 200000 --faults 100
+check medium.vol 192
+overhead=$((peak - 192 + 512))
+check_allowances
+
+rm large.vol medium.vol

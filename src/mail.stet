@@ -1,0 +1,148 @@
+// Carries references from the worker that read them to the worker whose shelf they belong on.
+// That's several times faster than having each table's memory move from one core's cache to
+// another's.
+//
+// Nobody ever waits for another worker. If an inbox is full, the sender adds to the shelf itself.
+
+import ./budget { max_workers }
+import ./shelf { Shelves }
+import ./survey { Survey }
+import ./volume { word_bytes }
+import ./window { Window }
+
+// The first argument picks the inbox, which is that of the shelf with the same number.
+pub port Inboxes {
+  // Returns false if there's no room.
+  post(shelf: Int, references: [u8]) -> Bool
+
+  // Takes as many references as fit, and returns how many bytes that is.
+  collect(shelf: Int, edit into: [u8]) -> Size
+}
+
+pub locked type Inbox { bytes: List<u8>, used: Size = 0 }
+
+// A worker's second buffer is shared out: half is its inbox, a quarter is its outboxes, and a
+// quarter is for what it collects.
+pub fn Inbox.new(buffer_bytes: Size) -> Inbox {
+  Inbox { bytes: List.filled(buffer_bytes / 2, u8(0)) }
+}
+
+pub Inbox is Inboxes {
+  fn post(edit self, _shelf: Int, references: [u8]) -> Bool {
+    if references.size > @bytes.size - @used { return false }
+    @bytes[@used..][..references.size].copy_from(references)
+    @used += references.size
+    true
+  }
+
+  fn collect(edit self, _shelf: Int, edit into: [u8]) -> Size {
+    size = min(@used, into.size)
+    @used -= size
+    into[..size].copy_from(@bytes[@used..][..size])
+    size
+  }
+}
+
+// Returns the windows that are on one shelf.
+pub fn windows_on(windows: [Window], shelf: Int) -> [Window] {
+  windows[
+    windows.partition_point(w => w.shelf < shelf)..windows.partition_point(w => w.shelf <= shelf)
+  ]
+}
+
+// One worker's side of the mail.
+pub type Courier {
+  survey: read Survey,
+  worker: Size,
+  shelves: List<[Window]>,
+  last_references: [u64; max_workers],  // the highest that belongs on each shelf
+  outbox_bytes: Size,
+  outboxes: List<u8>,
+  ends: [Size; max_workers],  // where each outbox's references end
+  collected: List<u8>,
+  pub readonly is_sound: Bool = true,  // whether every reference has had a place
+}
+
+pub fn Courier.new(survey: Survey, windows: [Window], worker: Size, buffer_bytes: Size) -> Courier {
+  shelves = List.filled_by(windows[windows.size - 1].shelf + 1, shelf => windows_on(windows, shelf))
+  outbox_bytes = buffer_bytes / 4 / shelves.size / word_bytes * word_bytes
+  var last_references = [u64.max_value(); max_workers], ends: [Size; max_workers] = [0; max_workers]
+  for shelf in 1..shelves.size {
+    last_references[shelf - 1] =
+      (u64(shelves[shelf][0].numbers.start) << survey.subject.low_bits) - 1
+    ends[shelf] = shelf * outbox_bytes
+  }
+
+  Courier {
+    survey,
+    worker,
+    shelves,
+    last_references,
+    outbox_bytes,
+    outboxes: List.filled(shelves.size * outbox_bytes, u8(0)),
+    ends,
+    collected: List.filled(shelves.size * outbox_bytes, u8(0)),
+  }
+}
+
+// Sorts references into the outboxes, and sends those that fill up.
+pub fn Courier.send(edit self, references: [u8]) {
+  var rest = references
+  while not rest.is_empty() {
+    (sorted_bytes, full) =
+      sort_until_full(rest, @last_references, edit @outboxes, edit @ends, @outbox_bytes)
+    rest = rest[sorted_bytes..]
+    if full is some(shelf) { @empty_outbox(shelf) }
+  }
+}
+
+// Returns how many bytes it has sorted, and which outbox is full if that's why it stopped.
+simd fn sort_until_full(
+  references: [u8],
+  last_references: [u64; max_workers],
+  edit outboxes: [u8],
+  edit ends: [Size; max_workers],
+  outbox_bytes: Size,
+) -> (Size, Size?) {
+  for i in 0..references.size / word_bytes {
+    reference = references.load_le64(i * word_bytes)
+    var above = u8(0)
+    for k in 0..max_workers {
+      above |= if reference > last_references[k] { u8(1) << k } else { 0 }
+    }
+
+    shelf = above.count_ones()
+    end = ends[shelf]
+    outboxes.store_le64(end, reference)
+    ends[shelf] = end + word_bytes
+    if end + word_bytes == (shelf + 1) * outbox_bytes { return ((i + 1) * word_bytes, shelf) }
+  }
+
+  (references.size, none)
+}
+
+// The others' outboxes for this worker fill about as often as its own, so that's when it collects.
+fn Courier.empty_outbox(edit self, shelf: Size) {
+  start = shelf * @outbox_bytes
+  references = @outboxes[start..@ends[shelf]]
+  if shelf == @worker or not Inboxes.post(shelf, references) {
+    @is_sound &= Shelves.add(shelf, @survey, @shelves[shelf], references)
+  }
+
+  @ends[shelf] = start
+  if shelf == @worker { @collect() }
+}
+
+// Adds all that's in this worker's inbox to its shelf.
+pub fn Courier.collect(edit self) {
+  own = @shelves.get(@worker) else return
+  loop {
+    size = Inboxes.collect(@worker, edit @collected)
+    @is_sound &= Shelves.add(@worker, @survey, own, @collected[..size])
+    if size < @collected.size { return }
+  }
+}
+
+pub fn Courier.empty_outboxes(edit self) {
+  for shelf in 0..@shelves.size { @empty_outbox(shelf) }
+}
