@@ -1,83 +1,161 @@
-// A table with two bits for each block, for a window where extents are dense. Its words are:
+// A table with two bits for each cell of 2^grain blocks, for a window where extents are dense. The
+// lower says that the cell is claimed, and the higher that it's claimed again. The words are:
 //
-//   0, 1  the ends of the two extents that reach furthest past the blocks that have bits
-//   2…    for each 64 blocks, a word of those that are claimed, and one of those claimed again
+//   0, 1      the ends of the two extents that reach furthest past the blocks that have bits
+//   2         how many ragged extents there have been
+//   3…        the cells' bits, lowest first
+//   the rest  the ragged extents
 
-import ./select { keep_two_highest }
+import ./grain { Grain, is_ragged }
+import ./select { keep_two_highest, sort_kept }
 import ./span { Span }
+import ./volume { extent_blocks, max_extent_length }
 
-pub const header_words = 2
+pub const header_words = 3
+pub const cells_per_word = 32
+const ragged_count_at = 2
+const lower_bits = u64(0x5555_5555_5555_5555)
 
-// Records an extent that starts among the `mapped` blocks.
-pub fn add(edit table: [u64], mapped: Span, extent: Span) {
+// `mapped` is the blocks that have bits. It starts at the start of a cell.
+pub data Layout { grain: Grain, mapped: Span }
+
+fn Layout.ragged_start(self) -> Int {
+  header_words + @mapped.size().ceil_div(cells_per_word << @grain)
+}
+
+// Returns the word and the lower bits that an extent claims, if it's as simple as most are: it
+// keeps to the grain, and all its cells are mapped and in one word.
+pub inline fn Layout.simple_claim(self, extent: u64) -> (Size, u64)? {
+  blocks = extent_blocks(extent)
+  if blocks.start < @mapped.start or blocks.end > @mapped.end or is_ragged(extent, @grain) {
+    return none
+  }
+
+  cell = (blocks.start - @mapped.start) >> @grain
+  (first, more) = (cell & (cells_per_word - 1), Int(extent % max_extent_length) >> @grain)
+  if first + more >= cells_per_word { return none }
+  (header_words + (cell >> 5), cells_through(more) <<% (2 * first))
+}
+
+// Records an extent that starts among the mapped blocks. Returns false if it's ragged, and the list
+// of those is full.
+pub fn Layout.add(self, edit table: [u64], extent: u64) -> Bool {
   claim never allocates
 
-  if extent.end > mapped.end {
-    keep_two_highest(edit table[..header_words], u64(extent.end))
+  if is_ragged(extent, @grain) {
+    at = @ragged_start() + Int(table[ragged_count_at])
+    if at == table.size { return false }
+    table[at] = extent
+    table[ragged_count_at] += 1
+    return true
   }
 
-  last = min(extent.end, mapped.end) - 1 - mapped.start
-  first = extent.start - mapped.start
-  var mask = bits_from(first & 63)
-  for group in first >> 6..last >> 6 {
-    mark(edit table, group, mask)
-    mask = u64.max_value()
+  blocks = extent_blocks(extent)
+  if blocks.end > @mapped.end { keep_two_highest(edit table[..2], u64(blocks.end)) }
+  first = (blocks.start - @mapped.start) >> @grain
+  last = (min(blocks.end, @mapped.end) - 1 - @mapped.start) >> @grain
+  var cells = lower_bits <<% (2 * (first % cells_per_word))
+  for edit word in table[header_words..][first / cells_per_word..last / cells_per_word] {
+    mark(edit word, cells)
+    cells = lower_bits
   }
 
-  mark(edit table, last >> 6, mask & bits_through(last & 63))
+  mark(
+    edit table[header_words + last / cells_per_word],
+    cells & cells_through(last % cells_per_word),
+  )
+  true
 }
 
-fn bits_from(position: Int) -> u64 { u64.max_value() <<% position }
+inline fn cells_through(last: Int) -> u64 { lower_bits >> (62 - 2 * last) }
 
-fn bits_through(position: Int) -> u64 { u64.max_value() >> (63 - position) }
+// Claims the cells whose lower bits are given.
+pub inline fn mark(edit word: u64, cells: u64) { word |= cells | ((word & cells) <<% 1) }
 
-fn mark(edit table: [u64], group: Int, mask: u64) {
-  at = header_words + 2 * group
-  table[at + 1] |= table[at] & mask
-  table[at] |= mask
+pub fn Layout.finish(self, edit table: [u64]) {
+  claim never allocates
+
+  ragged = Int(table[ragged_count_at])
+  sort_kept(edit table[@ragged_start()..], ragged)
 }
 
-// Visits runs, in order of their starts, that claim the same blocks as the extents did. They claim
-// a block twice if the extents claimed it twice or more.
-pub fn each_run<E>(table: [u64], mapped: Span, visit: fn(Span) fails E) {
-  var start = mapped.start, claims = 0, last_once = u64(0), last_twice = u64(0)
-  for group in 0..mapped.size().ceil_div(64) {
-    (once, twice) = (table[header_words + 2 * group], table[header_words + 2 * group + 1])
+// Visits runs of a finished table, in order of their starts, that claim the same blocks as the
+// extents did. They claim a block twice or more exactly if the extents did.
+pub fn Layout.each_run<E>(self, table: [u64], visit: fn(Span) fails E) {
+  ragged = table[@ragged_start()..][..Int(table[ragged_count_at])]
+  var next = 0
+  @each_mapped_run(table, run => {
+    while next < ragged.size and extent_blocks(ragged[next]).start < run.start {
+      visit(extent_blocks(ragged[next]))
+      next += 1
+    }
 
-    // These are the blocks that differ from the block before them.
-    var edges = (once ^ ((once <<% 1) | last_once)) | (twice ^ ((twice <<% 1) | last_twice))
-    (last_once, last_twice) = (once >> 63, twice >> 63)
+    visit(run)
+  })
+
+  for extent in ragged[next..] { visit(extent_blocks(extent)) }
+}
+
+fn Layout.each_mapped_run<E>(self, table: [u64], visit: fn(Span) fails E) {
+  var start = @mapped.start, claims = 0, previous = u64(0)
+  for index, word in table[header_words..@ragged_start()] {
+    // These are the cells that differ from the cell before them.
+    changes = word ^ ((word <<% 2) | (previous >> 62))
+    var edges = (changes | (changes >> 1)) & lower_bits
+    previous = word
     while edges != 0 {
       position = edges.trailing_zeros()
       edges &= edges - 1
-      end = mapped.start + 64 * group + position
+      end = @mapped.start + ((cells_per_word * index + position / 2) << @grain)
       for _ in 0..claims { visit(Span { start, end }) }
       start = end
-      claims = Int((once >> position) & 1) + Int((twice >> position) & 1)
+      claims = ((word >> position) & 3).count_ones()
     }
   }
 
-  for _ in 0..claims { visit(Span { start, end: mapped.end }) }
-  for end in table[..header_words] {
-    if end > mapped.end { visit(Span { start: mapped.end, end: Int(end) }) }
+  for _ in 0..claims { visit(Span { start, end: @mapped.end }) }
+  for end in table[..2] {
+    if end > @mapped.end { visit(Span { start: @mapped.end, end: Int(end) }) }
   }
 }
 
 test "the runs claim each block as often as the extents did, up to twice" (draws: List<(u8, u8)>) {
-  mapped = Span { start: 1000, end: 1000 + each(1, 64, 65, 200) }
-  var table = List.filled(header_words + 2 * mapped.size().ceil_div(64), u64(0))
-  var expected = [0; 1500], found = [0; 1500], latest = 0
-  for (offset, extra) in draws {
-    start = mapped.start + Int(offset) % mapped.size()
-    add(edit table, mapped, Span { start, end: start + 1 + extra })
-    for block in start..=start + extra { expected[block] = min(expected[block] + 1, 2) }
+  grain = each(0, 1, 3)
+  layout = Layout {
+    grain,
+    mapped: Span { start: 1000, end: 1000 + (each(1, 32, 33, 200) << grain) },
   }
 
-  each_run(table, mapped, run => {
+  var table = List.filled(layout.ragged_start() + draws.size, u64(0))
+  var expected = [0; 1500], found = [0; 1500], latest = 0
+  for index, (offset, extra) in draws {
+    step = if index % 4 == 3 { 1 } else { 1 << grain }
+    start = layout.mapped.start + Int(offset) % layout.mapped.size() / step * step
+    blocks = Span { start, end: start + (Int(extra) + 1).round_up(step) }
+    extent = volume.extent_word(blocks)
+    if layout.simple_claim(extent) is some((at, cells)) {
+      mark(edit table[at], cells)
+    } else {
+      expect layout.add(edit table, extent)
+    }
+
+    for block in start..blocks.end { expected[block] = min(expected[block] + 1, 2) }
+  }
+
+  layout.finish(edit table)
+  layout.each_run(table, run => {
     expect latest <= run.start < run.end
     latest = run.start
-    for block in run.start..run.end { found[block] += 1 }
+    for block in run.start..run.end { found[block] = min(found[block] + 1, 2) }
   })
 
   expect found == expected
+}
+
+test "a ragged extent that there's no room for is refused" {
+  layout = Layout { grain: 2, mapped: Span { start: 0, end: 8 } }
+  var table = [u64(0); header_words + 2]
+  ragged = volume.extent_word(Span { start: 4, end: 7 })
+  expect layout.add(edit table, ragged)
+  expect not layout.add(edit table, ragged)
 }

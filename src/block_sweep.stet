@@ -47,7 +47,10 @@ pub fn BlockSweep.add_window<E>(
 ) {
   match window.kind {
     :empty => {}
-    :bitmaps => bitmaps.each_run(table, window.occupied, run => @add_run(run, report))
+    :bitmaps(grain) => {
+      layout = bitmaps.Layout { grain, mapped: window.occupied }
+      layout.each_run(table, run => @add_run(run, report))
+    }
     :run_list => {
       for extent in run_list.first_number_highest(table) { @add_run(extent_blocks(extent), report) }
       for extent in run_list.listed(table) {

@@ -4,10 +4,10 @@
 import ./volume { word_bytes }
 
 // The sizes of the records that are kept in lists. A test compares these with the real ones.
-pub const region_bytes = 24
+pub const region_bytes = 32
 pub const zone_bytes = 8
 pub const window_bytes = 64
-pub const fault_bytes = 32
+pub const fault_bytes = 16
 
 // For each region there's a record and a zone, in the surveys of blocks and of files.
 const bytes_per_region = 2 * (region_bytes + zone_bytes)

@@ -126,7 +126,7 @@ test "leaks and files with no name take no pass for paths" {
 }
 
 test "the budget has a fault's real size" {
-  var faults = List<Fault>()
+  var faults = List<fault.PackedFault>()
   expect sim.bytes_allocated(() => faults.reserve_exact(64)) == 64 * budget.fault_bytes
 }
 

@@ -56,19 +56,71 @@ pub fn Fault.subject(self) -> Subject {
   }
 }
 
-pub fn Fault.numbers(self) -> Span {
-  match self {
-    :blocks(_, blocks) => blocks
-    :links(_, file, _) => Span { start: file, end: file + 1 }
-  }
-}
-
 // Whether any extent claims its blocks, or any entry names its file.
 pub fn Fault.is_mentioned(self) -> Bool {
   match self {
     :blocks(problem, _) => problem != :leaked
     :links(_, _, names) => names > 0
   }
+}
+
+// A fault in two words, for the queue. The first has its first number above a tag of 16 bits.
+pub data PackedFault { head: u64, rest: u64 }
+
+const tag_bits = 16
+const first_link_tag = 4  // the tags before it are the block problems
+
+// A link fault's second word has the recorded count, and the lower half of the count of names. The
+// upper half is in the tag, above the three bits of the problem.
+pub fn Fault.packed(self) -> PackedFault {
+  match self {
+    :blocks(problem, blocks) => PackedFault {
+      head: (u64(blocks.start) << tag_bits) | u64(Int(problem)),
+      rest: u64(blocks.end),
+    }
+    :links(problem, file, names) => {
+      (tag, recorded) = match problem {
+        :wrong_count(recorded) => (first_link_tag, recorded)
+        :no_name => (first_link_tag + 1, 0)
+        :unused => (first_link_tag + 2, 0)
+      }
+
+      PackedFault {
+        head: (u64(file) << tag_bits) | u64(u16(((names >> 32) << 3) | tag)),
+        rest: (u64(recorded) << 32) | u64(u32.wrap(names)),
+      }
+    }
+  }
+}
+
+pub inline fn PackedFault.numbers(self) -> Span {
+  start = Int(@head >> tag_bits)
+  Span { start, end: if @head & 7 < first_link_tag { Int(@rest) } else { start + 1 } }
+}
+
+pub fn PackedFault.unpacked(self) -> Fault {
+  tag = Int(@head & 7)
+  if tag < first_link_tag { return :blocks(BlockProblem.all[tag], @numbers()) }
+  problem: LinkProblem = match tag - first_link_tag {
+    0 => :wrong_count(u32(@rest >> 32))
+    1 => :no_name
+    else => :unused
+  }
+
+  :links(problem, @numbers().start, (Int(u16.wrap(@head) >> 3) << 32) | Int(u32.wrap(@rest)))
+}
+
+test "a fault is unpacked as it was, at the limits of its numbers" (
+  in_blocks: BlockProblem,
+  in_links: LinkProblem,
+) {
+  start = each(0, (1 << 48) - 1)
+  names = each(0, 1, 1 << 32, 1 << 40)
+  faults: [Fault; 2] = [
+    :blocks(in_blocks, Span { start, end: 1 << 48 }),
+    :links(in_links, start >> 8, names),
+  ]
+  for fault in faults { expect fault.packed().unpacked() == fault }
 }
 
 pub fn describe_blocks(blocks: Span) -> Text {

@@ -46,6 +46,6 @@ inline fn each_count<E>(window: Window, table: [u64], visit: fn(Int, Int) fails 
       layout.each_count(table, (position, names) => visit(counted.start + position, names))
       for file in counted.end..end { visit(file, 0) }
     }
-    :bitmaps => panic("only blocks have bitmaps")
+    :bitmaps(_) => panic("only blocks have bitmaps")
   }
 }

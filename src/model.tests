@@ -109,9 +109,12 @@ pub fn random_sketch(seed: u32) -> Sketch {
 
   files[0].kind = :folder
   in_use = List.filled_by(files.size, number => number).filter(n => files[n].kind != :unused)
-  extents = clustered(edit rng, blocks).map(start => {
-    length = 1 + rng.below(min(pick(edit rng, [1, 3, 3, 100, 65_536]), blocks - start))
-    Extent { owner: pick(edit rng, in_use), start, length }
+  cluster = pick(edit rng, [1, 1, 4, 64])
+  extents = clustered(edit rng, blocks).map(near => {
+    step = if rng.chance(0.05) { 1 } else { cluster }
+    start = near / step * step
+    length = (1 + rng.below(pick(edit rng, [1, 3, 3, 100, 65_536]))).round_up(step)
+    Extent { owner: pick(edit rng, in_use), start, length: min(length, blocks - start) }
   })
 
   var entries = List<Entry>()

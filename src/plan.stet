@@ -85,7 +85,7 @@ fn Planner.fill_shelf(edit self, shelf: u8) {
     region = @survey.regions[index]
     rest = Span { start: @next, end: min((index + 1) << @survey.region_bits, @survey.total) }
     if @next == index << @survey.region_bits { @listed = 0 }
-    kind = choose(@survey.subject, region, @room.shelf_words)
+    kind = choose(@survey.subject, region, @room.shelf_words, @survey.grain)
     window = fit(kind, region, @listed, rest, used, @room.shelf_words) else return
 
     // An open window ends the pass, so a run list would rather have the next shelf.
@@ -119,7 +119,7 @@ fn fit(
   table_words: Int,
 ) -> Window? {
   require rest.start < rest.end, used <= table_words
-  claim if result is some(window) {
+  tested claim if result is some(window) {
     window.numbers.start == rest.start
       and rest.start < window.numbers.end <= rest.end
       and window.table.start == used
@@ -127,26 +127,24 @@ fn fit(
   }
 
   // A shelf is only left for want of room.
-  claim if kind.shape(region.references).steps_within(table_words - used) >= 1 {
-    result is not none
-  }
+  tested claim if kind.shape(region).fixed_words < table_words - used { result is not none }
 
-  occupied = rest.overlap(region.occupied)
+  occupied = rest.overlap(kind.covered(region))
   if kind is :empty {
     return Window { numbers: rest, occupied, kind, table: Span { start: used, end: used } }
   }
 
-  shape = kind.shape(region.references)
+  shape = kind.shape(region)
   items = if kind is :run_list { region.references - listed } else { occupied.size() }
-  needed = max(items, 0).ceil_div(shape.step_items)
-  room = shape.steps_within(table_words - used)
+  needed = max(items, 0).ceil_div(shape.word_items)
+  room = table_words - used - shape.fixed_words
   if room < 1 { return none }
 
-  table = Span { start: used, end: used + shape.fixed_words + min(needed, room) * shape.step_words }
+  table = Span { start: used, end: used + shape.fixed_words + min(needed, room) }
   whole = Window { numbers: rest, occupied, kind, table }
   if needed <= room { return whole }
   if kind is :run_list { return Window { ..whole, is_open: true } }
-  end = occupied.start + room * shape.step_items
+  end = occupied.start + room * shape.word_items
   Window { ..whole, numbers: Span { ..rest, end }, occupied: Span { ..occupied, end } }
 }
 
@@ -173,7 +171,7 @@ pub fn outline(survey: Survey, room: Room) -> Outline {
       totals.words += window.table.size()
       match window.kind {
         :run_list => totals.run_lists += 1
-        :bitmaps => totals.bitmaps += 1
+        :bitmaps(_) => totals.bitmaps += 1
         :counters(_) => totals.counters += 1
         :empty => totals.empty += 1
       }

@@ -26,7 +26,7 @@ test "windows of different kinds share a pass" {
     run_lists: 1,
     bitmaps: 2,
     empty: 1,
-    words: 130 + 14 + 6,
+    words: 131 + 14 + 7,
     most_windows: 4,
   }
 }
@@ -35,7 +35,7 @@ test "a pass is filled with a piece of a region that doesn't fit" {
   survey = mixed_survey()
   var planner = Planner(survey, one_shelf(80))
   expect planner.plan_pass()
-  expect planner.windows.map(window => window.numbers) == [Span { start: 0, end: 39 * 64 }]
+  expect planner.windows.map(window => window.numbers) == [Span { start: 0, end: 77 * 32 }]
   expect planner.plan_pass()
   expect planner.windows.map(window => window.numbers.end) == [4096, 8192, 12_288, 16_384]
   expect not planner.plan_pass()
@@ -46,7 +46,7 @@ test "a region is split between shelves, but a run list that doesn't fit takes t
   var planner = Planner(survey, Room { shelves: 3, shelf_words: 70, windows: 9 })
   expect planner.plan_pass()
   expect planner.windows.map(window => (window.shelf, window.numbers.end))
-    == [(0, 34 * 64), (1, 4096), (1, 8192), (2, 12_288), (2, 16_384)]
+    == [(0, 67 * 32), (1, 4096), (1, 8192), (2, 12_288), (2, 16_384)]
 }
 
 test "a vast and sparse region takes passes for its references, and not for its size" {

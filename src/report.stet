@@ -6,7 +6,7 @@
 
 import io
 import ./budget { Budget, mentions_per_fault }
-import ./fault { Fault, describe_blocks }
+import ./fault { Fault, PackedFault, describe_blocks }
 import ./paths { print_entry_path, print_file_path }
 import ./reader { Reader }
 import ./select { keep_lowest, sort_kept }
@@ -15,7 +15,7 @@ import ./volume { Volume, record_bits }
 pub type Report {
   volume: read Volume,
   budget: Budget,
-  queue: List<Fault>,  // all about blocks or all about files, in order of their numbers
+  queue: List<PackedFault>,  // all about blocks or all about files, in order of their numbers
 
   // Each is a fault's position in the queue << record_bits | a record's index, so that they sort
   // into the order in which they're printed.
@@ -28,7 +28,7 @@ pub type Report {
   claim @mentions.size <= @budget.faults * mentions_per_fault
 
 pub fn Report.new(volume: Volume, budget: Budget) -> Report {
-  var queue = List<Fault>()
+  var queue = List<PackedFault>()
   queue.reserve_exact(budget.faults)
   Report {
     volume,
@@ -45,7 +45,7 @@ pub fn Report.add(edit self, fault: Fault, print: fn([u8]) fails io.Error) {
   if @queue.is_empty() and not fault.is_mentioned() {
     print("{fault.describe()}\n")
   } else {
-    @queue.push(fault)
+    @queue.push(fault.packed())
   }
 }
 
@@ -62,16 +62,16 @@ pub fn Report.flush(edit self, print: fn([u8]) fails io.Error) {
     @passes += 1
     for mention in @mentions.first_items(found) {
       position = Int(mention >> record_bits)
-      for fault in @queue[described..=position] { print("{fault.describe()}\n") }
+      for fault in @queue[described..=position] { print("{fault.unpacked().describe()}\n") }
       described = position + 1
-      print_mention(@volume, @queue[position], Int(mention % (1 << record_bits)), print)
+      print_mention(@volume, @queue[position].unpacked(), Int(mention % (1 << record_bits)), print)
     }
 
     if found <= @mentions.size { break }
     lowest = @mentions[@mentions.size - 1] + 1
   }
 
-  for fault in @queue[described..] { print("{fault.describe()}\n") }
+  for fault in @queue[described..] { print("{fault.unpacked().describe()}\n") }
   @queue.clear()
 }
 
@@ -79,12 +79,12 @@ pub fn Report.flush(edit self, print: fn([u8]) fails io.Error) {
 // left in `mentions`, in order.
 fn find_mentions(
   volume: Volume,
-  faults: [Fault],
+  faults: [PackedFault],
   lowest: u64,
   edit mentions: [u64],
   buffer_bytes: Size,
 ) -> Size {
-  subject = faults[0].subject()
+  subject = faults[0].unpacked().subject()
   start = faults[0].numbers().start
   end = faults[faults.size - 1].numbers().end
   var reader = Reader(buffer_bytes), found: Size = 0

@@ -50,24 +50,51 @@ fn clear(edit words: [u64], windows: [Window]) {
   if windows.last() is some(last) { words[..last.table.end].fill(0) }
 }
 
+// The simple claims of this many extents are worked out, and their words fetched, before any is
+// made.
+const batch_size = 128
+
 fn add_extents(edit words: [u64], survey: Survey, windows: [Window], references: [u8]) -> Bool {
   claim never allocates
 
-  first_region = windows[0].numbers.start >> survey.region_bits
-  for i in 0..references.size / word_bytes {
-    reference = references.load_le64(i * word_bytes)
-    blocks = extent_blocks(reference)
-    window = windows.get((blocks.start >> survey.region_bits) - first_region) else return false
-    if not window.occupied.has(blocks.start) or blocks.end > survey.total { return false }
-    edit table = words[window.table.start..window.table.end]
-    match window.kind {
-      :bitmaps => bitmaps.add(edit table, window.occupied, blocks)
-      :run_list => run_list.add(edit table, reference, blocks.start == window.numbers.start)
-      :empty | :counters(_) => return false
+  region_bits = survey.region_bits
+  first_region = windows[0].numbers.start >> region_bits
+  var places: [Size; batch_size] = [0; batch_size], claims = [u64(0); batch_size]
+  for batch in references.chunks(batch_size * word_bytes) {
+    var count: Size = 0
+    for i in 0..batch.size / word_bytes {
+      extent = batch.load_le64(i * word_bytes)
+      region = extent_blocks(extent).start >> region_bits
+      window = windows.get(region - first_region) else return false
+      if window.kind is :bitmaps(grain)
+          and bitmaps.Layout { grain, mapped: window.occupied }.simple_claim(extent)
+            is some((at, cells)) {
+        (places[count], claims[count]) = (window.table.start + at, cells)
+        words.prefetch(window.table.start + at)
+        count += 1
+      } else if not add_extent(edit words, window, extent, survey.total) {
+        return false
+      }
     }
+
+    for i in 0..count { bitmaps.mark(edit words[places[i]], claims[i]) }
   }
 
   true
+}
+
+fn add_extent(edit words: [u64], window: Window, extent: u64, total: Size) -> Bool {
+  blocks = extent_blocks(extent)
+  if not window.occupied.has(blocks.start) or blocks.end > total { return false }
+  edit table = words[window.table.start..window.table.end]
+  match window.kind {
+    :bitmaps(grain) => bitmaps.Layout { grain, mapped: window.occupied }.add(edit table, extent)
+    :run_list => {
+      run_list.add(edit table, extent, blocks.start == window.numbers.start)
+      true
+    }
+    :empty | :counters(_) => false
+  }
 }
 
 fn add_targets(edit words: [u64], survey: Survey, windows: [Window], references: [u8]) -> Bool {
@@ -87,7 +114,7 @@ fn add_targets(edit words: [u64], survey: Survey, windows: [Window], references:
         added = layout.add_row(edit table, window.occupied.start, rest) else return false
       }
       :run_list => run_list.add(edit table, u64(file), file == window.numbers.start)
-      :empty | :bitmaps => return false
+      :empty | :bitmaps(_) => return false
     }
 
     rest = rest[added * word_bytes..]
@@ -101,7 +128,8 @@ fn finish_table(window: Window, edit table: [u64]) -> u64? {
   claim never allocates
 
   match window.kind {
-    :empty | :bitmaps => {}
+    :empty => {}
+    :bitmaps(grain) => bitmaps.Layout { grain, mapped: window.occupied }.finish(edit table)
     :run_list => return run_list.finish(edit table)
     :counters(bits) => counters.Layout { bits, count: window.occupied.size() }.finish(edit table)
   }

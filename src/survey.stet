@@ -2,7 +2,9 @@
 // numbers each zone of the section refers to, so that a pass can skip the zones that it doesn't
 // need.
 
+import hint
 import ./crew { Crew, part }
+import ./grain { Grain, is_ragged, usual_grain }
 import ./reader { Reader }
 import ./span { Span }
 import ./volume { Counts, Damage, Section, Volume, extent_blocks, length_bits, word_bytes }
@@ -39,7 +41,14 @@ pub fn Subject.parse(self, counts: Counts, index: Int, reference: u64) -> Span {
 }
 
 // `occupied` reaches from the lowest number that's referred to, to the highest.
-pub data Region { references: Size = 0, occupied: Span = Span { start: 0, end: 0 } }
+pub data Region {
+  references: Size = 0,
+  occupied: Span = Span { start: 0, end: 0 },
+  ragged: u32 = 0,   // how many extents don't keep to the grain. It stops at `too_ragged`
+  lengths: u16 = 0,  // every bit that's set in any extent's length - 1
+}
+
+pub const too_ragged = u32.max_value()
 
 fn Region.add(edit self, other: Region) {
   if other.references == 0 { return }
@@ -50,6 +59,8 @@ fn Region.add(edit self, other: Region) {
   }
 
   @references += other.references
+  @ragged = @ragged.saturating_add(other.ragged)
+  @lengths |= other.lengths
 }
 
 // The lowest and highest numbers that a stretch of references start at. If numbers need more than
@@ -63,6 +74,7 @@ pub type Survey {
   pub readonly subject: Subject,
   pub readonly total: Size,
   pub readonly region_bits: RegionBits,
+  pub readonly grain: Grain,
   pub readonly regions: List<Region>,
   pub readonly zones: List<Zone> = [],
   references: Size = 0,
@@ -71,14 +83,20 @@ pub type Survey {
   claim (@total - 1) >> @region_bits < @regions.size
 
 // Returns a survey with no references yet, whose regions are as small as their count allows.
-pub fn Survey.new(subject: Subject, total: Size, max_regions: Size) -> Survey {
+pub fn Survey.new(subject: Subject, total: Size, max_regions: Size, grain: Grain = 0) -> Survey {
   require 1 <= total <= 1 << 48, max_regions >= 1
   claim result.regions.size <= max_regions
 
   var region_bits = 0
   while (total - 1) >> region_bits >= max_regions { region_bits += 1 }
   count = ((total - 1) >> region_bits) + 1
-  Survey { subject, total, region_bits, regions: List.filled(count, Region {}) }
+  Survey {
+    subject,
+    total,
+    region_bits,
+    grain: min(grain, region_bits),
+    regions: List.filled(count, Region {}),
+  }
 }
 
 // Returns which of the section's records a zone has.
@@ -142,7 +160,7 @@ fn Survey.add_chunk(edit self, counts: Counts, first: Size, references: [u8]) ->
   }
 
   starts = Span { start: Int(found.lowest), end: Int(found.highest) + 1 }
-  if found.lowest >> @region_bits == found.highest >> @region_bits {
+  if @subject is :files and found.lowest >> @region_bits == found.highest >> @region_bits {
     @regions[starts.start >> @region_bits].add(Region { references: count, occupied: starts })
   } else {
     @add_each(references)
@@ -151,17 +169,41 @@ fn Survey.add_chunk(edit self, counts: Counts, first: Size, references: [u8]) ->
   starts
 }
 
-// Counts references that are known to be possible. A region's bounds seldom have to be changed.
+// Counts references that are known to be possible.
 pub fn Survey.add_each(edit self, references: [u8]) {
-  (low_bits, region_bits) = (@subject.low_bits & 63, @region_bits)
-  edit regions = @regions[..]
+  match @subject {
+    :blocks => count_in(edit @regions, references, length_bits, @region_bits, @grain)
+    :files => count_in(edit @regions, references, 0, @region_bits, 0)
+  }
+}
+
+inline fn count_in(
+  edit regions: [Region],
+  references: [u8],
+  low_bits: Int,
+  region_bits: RegionBits,
+  grain: Grain,
+) {
   for i in 0..references.size / word_bytes {
-    number = Int(references.load_le64(i * word_bytes) >> low_bits)
+    reference = references.load_le64(i * word_bytes)
+    number = Int(reference >> low_bits)
+    lengths = u16(reference & ((u64(1) << low_bits) - 1))
+    ragged = u32(is_ragged(reference, grain))
     edit region = regions[number >> region_bits]
-    if region.occupied.has(number) {
+
+    // A region's bounds seldom have to be changed.
+    if region.occupied.has(number) and region.ragged < too_ragged {
       region.references += 1
+      region.ragged += ragged
+      region.lengths |= lengths
     } else {
-      region.add(Region { references: 1, occupied: Span { start: number, end: number + 1 } })
+      hint.cold_path()
+      region.add(Region {
+        references: 1,
+        occupied: Span { start: number, end: number + 1 },
+        ragged,
+        lengths,
+      })
     }
   }
 }
@@ -188,11 +230,12 @@ pub fn take_survey(crew: Crew, subject: Subject, max_regions: Size, buffer_bytes
 
   records = crew.volume.counts.all(subject.references)
   zones = min((records.size() * word_bytes).ceil_div(buffer_bytes), max_regions)
+  grain = if subject is :blocks { usual_grain(crew.volume) } else { 0 }
 
   // Damage is returned as a value, since a failure would stop the search for an earlier record.
   var shares = crew.map((worker, volume) => {
     own = part(Span { start: 0, end: zones }, worker, crew.size)
-    var survey = Survey(subject, subject.total(volume.counts), max_regions)
+    var survey = Survey(subject, subject.total(volume.counts), max_regions, grain)
     var reader = Reader(buffer_bytes)
     survey.zones.reserve_exact(if worker == 0 { zones } else { own.size() })
     for zone in own.start..own.end {

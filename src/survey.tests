@@ -11,14 +11,14 @@ fn survey_of(sketch: Sketch, subject: Subject) -> Survey {
   take_survey(Crew(volume, each(1, 3)), subject, 4, 16)
 }
 
-fn region(references: Size, start: Size, end: Size) -> Region {
-  Region { references, occupied: Span { start, end } }
+fn region(references: Size, start: Size, end: Size, lengths: u16 = 0) -> Region {
+  Region { references, occupied: Span { start, end }, lengths }
 }
 
 test "an extent counts in the region where it starts" {
   survey = survey_of(healthy(), :blocks)
   expect survey.region_bits == 5
-  expect survey.regions == [region(2, 0, 11), region(1, 40, 41), Region {}, Region {}]
+  expect survey.regions == [region(2, 0, 11, 19 | 9), region(1, 40, 41, 4), Region {}, Region {}]
 }
 
 test "each name of a file counts" {
@@ -50,8 +50,15 @@ test "each reference is counted in its region, and starts among its zone's numbe
   survey = take_survey(Crew(volume, 1 + size % 3), :blocks, 1 + Int(size), 16 * (1 + size % 5))
   starts = sketch.extents.map(extent => extent.start)
   for index, found in survey.regions {
-    own = starts.filter(start => start >> survey.region_bits == index)
-    expect found == region(own.size, own.min() else 0, (own.max() else -1) + 1)
+    own = sketch.extents.filter(extent => extent.start >> survey.region_bits == index)
+    own_starts = own.map(extent => extent.start)
+    var expected = region(own.size, own_starts.min() else 0, (own_starts.max() else -1) + 1)
+    for extent in own {
+      expected.lengths |= u16(extent.length - 1)
+      expected.ragged += u32((extent.start | extent.length) % (1 << survey.grain) != 0)
+    }
+
+    expect found == expected
   }
 
   var end = 0

@@ -4,14 +4,17 @@
 import ./bitmaps
 import ./budget { min_table_words }
 import ./counters
+import ./grain { Grain, max_grain }
 import ./run_list
 import ./span { Span }
-import ./survey { Region, Subject }
+import ./survey { Region, Subject, too_ragged }
+
+pub type SmallGrain = u8 where it <= max_grain
 
 pub type Kind =
   | empty                    // nothing refers to the window, so it needs no table
   | run_list                 // each reference, sorted
-  | bitmaps                  // for each block, a bit for "claimed" and a bit for "claimed twice"
+  | bitmaps(SmallGrain)      // for each cell, a bit for "claimed" and a bit for "claimed twice"
   | counters(counters.Bits)  // for each file, a count of its names, and a list of the overflows
 
 pub data Window {
@@ -29,52 +32,63 @@ pub fn Window.table_in(self, shelves: [List<u64>]) -> [u64] {
   shelves[@shelf][@table.start..@table.end]
 }
 
-// A table has some fixed words, and grows in steps. Each step holds `step_items` more references if
-// it's a run list, and that many more numbers otherwise.
-pub data Shape { fixed_words: Int, step_words: Int, step_items: Int }
+// A table has some fixed words, and each further word holds `word_items` references if it's a run
+// list, and that many numbers otherwise.
+pub data Shape { fixed_words: Int, word_items: Int }
 
-pub fn Kind.shape(self, references: Size) -> Shape {
-  claim result.fixed_words >= 0 and 1 <= result.step_words <= 2 and 1 <= result.step_items <= 64
+pub fn Kind.shape(self, region: Region) -> Shape {
+  tested claim result.fixed_words >= 0 and 1 <= result.word_items <= 32 << max_grain
 
   match self {
-    :empty => Shape { fixed_words: 0, step_words: 1, step_items: 1 }
-    :run_list => Shape { fixed_words: run_list.header_words, step_words: 1, step_items: 1 }
-    :bitmaps => Shape { fixed_words: bitmaps.header_words, step_words: 2, step_items: 64 }
+    :empty => Shape { fixed_words: 0, word_items: 1 }
+    :run_list => Shape { fixed_words: run_list.header_words, word_items: 1 }
+    :bitmaps(grain) => Shape {
+      fixed_words: bitmaps.header_words + if grain == 0 { 0 } else { Int(region.ragged) },
+      word_items: bitmaps.cells_per_word << grain,
+    }
 
     // It takes 2^bits references to overflow a counter once, however they're spread.
     :counters(bits) => Shape {
-      fixed_words: counters.header_words + (references >> bits),
-      step_words: 1,
-      step_items: 64 / bits,
+      fixed_words: counters.header_words + (region.references >> bits),
+      word_items: 64 / bits,
     }
   }
 }
 
-pub fn Shape.steps_within(self, words: Int) -> Int { (words - @fixed_words) / @step_words }
+// Returns the numbers of a region that its table has to cover. A bitmap's are whole cells.
+pub fn Kind.covered(self, region: Region) -> Span {
+  :bitmaps(grain) = self else return region.occupied
+  Span { start, end } = region.occupied
+  Span { start: (start >> grain) << grain, end: end.round_up(1 << grain) }
+}
 
 // Returns the words that a region's tables would take in all, if it's split into as many windows as
-// it takes for each to fit a pass. Returns none if not even one step fits.
+// it takes for each to fit a shelf. Returns none if a shelf has only room for the fixed words.
 pub fn Kind.cost(self, region: Region, table_words: Int) -> Int? {
-  shape = @shape(region.references)
-  steps_per_pass = shape.steps_within(table_words)
-  if steps_per_pass < 1 { return none }
-  items = if self is :run_list { region.references } else { region.occupied.size() }
-  steps = items.ceil_div(shape.step_items)
-  steps * shape.step_words + steps.ceil_div(steps_per_pass) * shape.fixed_words
+  shape = @shape(region)
+  room = table_words - shape.fixed_words
+  if room < 1 { return none }
+  items = if self is :run_list { region.references } else { @covered(region).size() }
+  words = items.ceil_div(shape.word_items)
+  words + if words <= room { shape.fixed_words } else { words.ceil_div(room) * shape.fixed_words }
 }
 
 const counter_sizes: [counters.Bits; 6] = [1, 2, 4, 8, 16, 32]
 
 // Returns the kind of table that takes the least memory for a region.
-pub fn choose(subject: Subject, region: Region, table_words: Int) -> Kind {
+pub fn choose(subject: Subject, region: Region, table_words: Int, grain: Grain = 0) -> Kind {
   require table_words >= min_table_words
 
   // Each pass has room for some of the region, so a check always makes progress.
-  claim result.shape(region.references).steps_within(table_words) >= 1
+  tested claim result.shape(region).fixed_words < table_words
 
   if region.references == 0 { return :empty }
   match subject {
-    :blocks => cheaper(:run_list, :bitmaps, region, table_words)
+    :blocks => {
+      exact = cheaper(:run_list, :bitmaps(0), region, table_words)
+      if region.ragged == too_ragged { return exact }
+      cheaper(exact, :bitmaps(u8(grain)), region, table_words)
+    }
     :files => {
       var best = Kind.run_list
       for bits in counter_sizes { best = cheaper(best, :counters(bits), region, table_words) }

@@ -6,13 +6,20 @@ fn region(references: Size, size: Size) -> Region {
 
 test choose {
   :blocks, region(0, 0), 10_000         => :empty
-  :blocks, region(1000, 4000), 10_000   => :bitmaps
+  :blocks, region(1000, 4000), 10_000   => :bitmaps(0)
   :blocks, region(100, 4000), 10_000    => :run_list
   :files, region(10, 4000), 10_000      => :run_list
   :files, region(180, 4000), 10_000     => :counters(1)
   :files, region(500, 4000), 10_000     => :counters(2)
   :files, region(4000, 4000), 10_000    => :counters(4)
   :files, region(1 << 40, 4000), 10_000 => :counters(32)
+}
+
+test "a bitmap has a cell for each cluster, unless too many extents are ragged" {
+  dense = region(1000, 4000)
+  expect choose(:blocks, Region { ..dense, ragged: 90 }, 10_000, 2) == :bitmaps(2)
+  expect choose(:blocks, Region { ..dense, ragged: each(100, too_ragged) }, 10_000, 2)
+    == :bitmaps(0)
 }
 
 test "counters are wider when each of many windows would need room for the overflows" {
