@@ -5,6 +5,7 @@
 
 import ./bitmaps
 import ./fault { BlockProblem, Fault, block_problem }
+import ./packed_list
 import ./reader { Reader }
 import ./run_list
 import ./select { keep_two_highest }
@@ -53,10 +54,13 @@ pub fn BlockSweep.add_window<E>(
     }
     :run_list => {
       for extent in run_list.first_number_highest(table) { @add_run(extent_blocks(extent), report) }
-      for extent in run_list.listed(table) {
-        run = extent_blocks(extent)
-        if run.start < window.numbers.end { @add_run(run, report) }
-      }
+      listed = run_list.listed(table)
+      count = listed.partition_point(extent => extent_blocks(extent).start < window.numbers.end)
+      @add_runs(count, position => extent_blocks(listed[position]), report)
+    }
+    :packed_list(length_bits) => {
+      layout = packed_list.Layout { start: window.occupied.start, length_bits }
+      @add_runs(packed_list.count(table), position => layout.get(table, position), report)
     }
     :counters(_) => panic("only files have counters")
   }
@@ -66,6 +70,43 @@ pub fn BlockSweep.add_window<E>(
 pub fn BlockSweep.finish<E>(edit self, report: fn(Fault) fails E) {
   @advance(@volume.counts.blocks, report)
   @set_problem(none, report)
+}
+
+// Does what `add_run` would with each of a list's runs.
+inline fn BlockSweep.add_runs<E>(
+  edit self,
+  count: Size,
+  run_at: fn(Size) -> Span,
+  report: fn(Fault) fails E,
+) {
+  var position: Size = 0
+  while position < count {
+    @add_run(run_at(position), report)
+    position = @skip_sound_runs(position + 1, count, run_at)
+  }
+}
+
+// Moves past the runs that begin just where the last one ended, or after a free run that did. That
+// holds of nearly all, and leaves nothing to judge. Returns the position of the first other run.
+inline fn BlockSweep.skip_sound_runs(
+  edit self,
+  from: Size,
+  count: Size,
+  run_at: fn(Size) -> Span,
+) -> Size {
+  if @at.problem is not none or @at.ends[1] > @at.next { return from }
+  var position = from, last = Span { start: @at.next, end: Int(@at.ends[0]) }, free = @at.free
+  while position < count {
+    run = run_at(position)
+    if free.end <= last.start { free = @free_run_after(free) }
+    if free.start < last.end { break }
+    if run.start != (if free.start == last.end { free.end } else { last.end }) { break }
+    last = run
+    position += 1
+  }
+
+  (@at.free, @at.next, @at.ends[0]) = (free, last.start, u64(last.end))
+  position
 }
 
 fn BlockSweep.add_run<E>(edit self, run: Span, report: fn(Fault) fails E) {
@@ -78,7 +119,7 @@ fn BlockSweep.add_run<E>(edit self, run: Span, report: fn(Fault) fails E) {
 // Judges the blocks before `end`, taking together those that are alike.
 fn BlockSweep.advance<E>(edit self, end: Size, report: fn(Fault) fails E) {
   while @at.next < end {
-    if @at.free.end <= @at.next { @at.free = @next_free_run() }
+    if @at.free.end <= @at.next { @at.free = @free_run_after(@at.free) }
     is_free = @at.free.start <= @at.next
     claims = Int(@at.ends[0] > @at.next) + Int(@at.ends[1] > @at.next)
     @set_problem(block_problem(claims, is_free), report)
@@ -88,11 +129,11 @@ fn BlockSweep.advance<E>(edit self, end: Size, report: fn(Fault) fails E) {
 }
 
 // After the last free run, this returns an empty one at the end of the volume.
-fn BlockSweep.next_free_run(edit self) -> Span {
+inline fn BlockSweep.free_run_after(edit self, previous: Span) -> Span {
   counts = @volume.counts
   index = @free_runs.index
   if index == counts.free_runs { return Span { start: counts.blocks, end: counts.blocks } }
-  counts.parse_free_run(index, @free_runs.next_pair(@volume), @at.free.end)
+  counts.parse_free_run(index, @free_runs.next_pair(@volume), previous.end)
 }
 
 fn BlockSweep.set_problem<E>(edit self, problem: BlockProblem?, report: fn(Fault) fails E) {

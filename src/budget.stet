@@ -9,8 +9,8 @@ pub const zone_bytes = 8
 pub const window_bytes = 64
 pub const fault_bytes = 16
 
-// For each region there's a record and a zone, in the surveys of blocks and of files.
-const bytes_per_region = 2 * (region_bytes + zone_bytes)
+// For each region of blocks, there's also a zone in each of the two surveys.
+const bytes_per_region = region_bytes + 2 * zone_bytes
 
 // Each fault that waits to be printed has room for this many of the records that mention it.
 pub const mentions_per_fault = 2
@@ -23,6 +23,7 @@ pub const min_table_words = 5
 
 pub const minimum = 2 * min_buffer_bytes
   + bytes_per_region
+  + region_bytes
   + window_bytes
   + bytes_per_fault
   + min_table_words * word_bytes
@@ -44,20 +45,22 @@ pub type Budget {
   pub readonly allowance: Int,
   pub readonly workers: Size,
   pub readonly buffer_bytes: Size,  // each worker has room for two buffers at once
-  pub readonly regions: Size,
+  pub readonly regions: Size,       // of blocks, and the number of zones in each survey
+  pub readonly file_regions: Size,
   pub readonly windows: Size,     // in one pass
   pub readonly table_words: Int,  // for all the windows of one pass
   pub readonly faults: Size,
 }
   tested claim 2 * @workers * @buffer_bytes
       + @regions * bytes_per_region
+      + @file_regions * region_bytes
       + @windows * window_bytes
       + @table_words * word_bytes
       + @faults * bytes_per_fault
     <= @allowance
   claim @buffer_bytes >= min_buffer_bytes and @buffer_bytes % min_buffer_bytes == 0
   tested claim 1 <= @workers <= max_workers
-  claim 1 <= @regions <= max_regions
+  tested claim 1 <= @file_regions <= @regions <= max_regions
   tested claim @windows >= 1
   claim @table_words >= min_table_words
   claim 1 <= @faults <= max_faults
@@ -94,7 +97,7 @@ fn apportion(allowance: Int, most_workers: Int) -> Budget {
   tested claim result.allowance == allowance
 
   // Most of the memory goes to the windows' tables, since they set the number of passes.
-  tested claim result.table_words * word_bytes >= (allowance - minimum) / 32 * 22
+  tested claim result.table_words * word_bytes >= (allowance - minimum) / 32 * 20
 
   spare = allowance - minimum
   workers = min(min(most_workers, max_workers), 1 + spare / bytes_per_worker)
@@ -102,11 +105,15 @@ fn apportion(allowance: Int, most_workers: Int) -> Budget {
   // Each read has a fixed cost, so small buffers lose more time than the passes that they save.
   buffer_steps = 1 + spare / buffer_share(workers) / min_buffer_bytes
   buffer_bytes = min(min_buffer_bytes * buffer_steps, max_buffer_bytes)
-  regions = min(1 + spare / 16 / (bytes_per_region + window_bytes), max_regions)
+
+  // Small regions of blocks let their run lists be packed. Files have less to gain.
+  regions = min(1 + spare / 1024, max_regions)
+  file_regions = min(1 + spare / 4096, max_regions)
   windows = regions + workers - 1
   faults = min(1 + spare / 16 / bytes_per_fault, max_faults)
   others = 2 * workers * buffer_bytes
     + regions * bytes_per_region
+    + file_regions * region_bytes
     + windows * window_bytes
     + faults * bytes_per_fault
   Budget {
@@ -114,6 +121,7 @@ fn apportion(allowance: Int, most_workers: Int) -> Budget {
     workers,
     buffer_bytes,
     regions,
+    file_regions,
     windows,
     table_words: (allowance - others) / word_bytes,
     faults,
@@ -154,6 +162,7 @@ pub fn Budget.bytes(self) -> Int {
 
   2 * @workers * @buffer_bytes
     + @regions * bytes_per_region
+    + @file_regions * region_bytes
     + @windows * window_bytes
     + @table_words * word_bytes
     + @faults * bytes_per_fault

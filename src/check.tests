@@ -4,7 +4,7 @@ import tasks
 import ./archive { Archive }
 import ./budget { Budget }
 import ./job { prepare }
-import ./model { fault_lines, random_sketch }
+import ./model { fault_lines, nearly_sound_sketch, random_sketch }
 import ./sketch { Entry, Extent, File, healthy, open_image }
 import ./volume { Volume }
 
@@ -63,6 +63,15 @@ test "the faults are the model's, under any allowance" (seed: u32, spare: u8) {
   volume = sketch.open()
   expected = fault_lines(sketch)
   for scale in [0, 1, 16, 4096] {
+    expect faults_of(volume, budget.minimum + scale * spare) == expected
+  }
+}
+
+test "the faults are the model's, where nearly every block is sound" (seed: u32, spare: u8) {
+  sketch = nearly_sound_sketch(seed)
+  volume = sketch.open()
+  expected = fault_lines(sketch)
+  for scale in [1, 16, 4096] {
     expect faults_of(volume, budget.minimum + scale * spare) == expected
   }
 }

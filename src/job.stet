@@ -2,6 +2,7 @@
 
 import ./budget { Budget, min_table_words }
 import ./crew { Crew }
+import ./packed_list
 import ./plan { Outline, Room, outline }
 import ./survey { Survey, take_survey }
 import ./validate { validate }
@@ -15,15 +16,19 @@ pub data Job { crew: Crew, budget: Budget, blocks: Course, files: Course }
 pub fn prepare(volume: Volume, allowed: Budget) -> Job {
   tested claim if succeeds { result.budget.allowance == allowed.allowance }
   tested claim if succeeds { result.blocks.survey.regions.size <= result.budget.regions }
-  tested claim if succeeds { result.files.survey.regions.size <= result.budget.regions }
+  tested claim if succeeds {
+    result.files.survey.regions.size <= result.budget.file_regions
+  }
+
   tested claim if succeeds {
     fits(result.blocks.room, result.budget) and fits(result.files.room, result.budget)
   }
 
   crew = Crew(volume, allowed.workers)
   validate(crew, allowed.buffer_bytes)
-  block_survey = take_survey(crew, :blocks, allowed.regions, allowed.buffer_bytes)
-  file_survey = take_survey(crew, :files, allowed.regions, allowed.buffer_bytes)
+  block_survey = take_survey(crew, :blocks, allowed.regions, allowed.regions, allowed.buffer_bytes)
+  file_survey =
+    take_survey(crew, :files, allowed.file_regions, allowed.regions, allowed.buffer_bytes)
   (budget, shelves) = arrange(allowed, block_survey, file_survey)
   blocks = settle(block_survey, room_in(budget, shelves))
   files = settle(file_survey, room_in(budget, shelves))
@@ -36,7 +41,9 @@ spec fn fits(room: Room, budget: Budget) -> Bool {
 }
 
 fn room_in(budget: Budget, shelves: Int) -> Room {
-  Room { shelves, shelf_words: budget.table_words / shelves, windows: budget.windows }
+  // While a worker sorts, it needs nothing else but its inbox, which is half of one buffer.
+  sortable = (budget.buffer_bytes + budget.buffer_bytes / 2) / packed_list.sorting_bytes_per_entry
+  Room { shelves, shelf_words: budget.table_words / shelves, windows: budget.windows, sortable }
 }
 
 // What the plans for blocks and files come to together.

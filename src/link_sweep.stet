@@ -2,6 +2,7 @@
 
 import ./counters
 import ./fault { Fault, link_problem }
+import ./packed_list
 import ./reader { Reader }
 import ./run_list
 import ./span { Span }
@@ -36,6 +37,18 @@ inline fn each_count<E>(window: Window, table: [u64], visit: fn(Int, Int) fails 
       for file in start + 1..end {
         first = next
         while next < targets.size and targets[next] == file { next += 1 }
+        visit(file, next - first)
+      }
+    }
+    :packed_list(length_bits) => {
+      layout = packed_list.Layout { start: window.occupied.start, length_bits }
+      var next = 0
+      for file in start..end {
+        first = next
+        while next < packed_list.count(table) and layout.get(table, next).start == file {
+          next += 1
+        }
+
         visit(file, next - first)
       }
     }

@@ -139,6 +139,32 @@ pub fn random_sketch(seed: u32) -> Sketch {
   Sketch { blocks, free, files, extents: extents.sorted_by(extent => extent.owner), entries }
 }
 
+// Returns a volume whose blocks are each used once, but for a few slips. The sweep has a quick way
+// past such stretches, which the clusters above seldom take.
+pub fn nearly_sound_sketch(seed: u32) -> Sketch {
+  var rng = random.new(seed)
+  var sketch = Sketch { blocks: 0, files: [File { kind: :folder, links: 0 }] }
+  (cluster, longest) = (pick(edit rng, [1, 4]), pick(edit rng, [2, 40, 16_000]))
+  for _ in 0..1 + rng.below(150) {
+    (start, length) = (sketch.blocks, cluster * (1 + rng.below(longest)))
+    sketch.blocks += length
+    slip = if rng.chance(0.1) { rng.below(4) } else { -1 }
+    is_free = rng.chance(0.4)
+    if is_free or slip == 0 { sketch.free.push((start, start + length)) }
+    if not is_free {
+      early = if slip == 1 { min(start, 3) } else { 0 }
+      extent = Extent { owner: 0, start: start - early, length: length + early }
+      if slip != 2 { sketch.extents.push(extent) }
+      if slip == 3 {
+        sketch.extents.push(Extent { ..extent, length: 1 + rng.below(length) })
+      }
+    }
+  }
+
+  rng.shuffle(edit sketch.extents)
+  sketch
+}
+
 fn pick<T: Copy>(edit rng: random.Rng, choices: [T]) -> T { choices[rng.below(choices.size)] }
 
 fn clustered(edit rng: random.Rng, limit: Int) -> List<Int> {

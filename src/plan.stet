@@ -15,6 +15,7 @@ pub data Room {
   shelves: Int where 1 <= it <= max_workers = 1,
   shelf_words: Int where it >= min_table_words,
   windows: Int where it >= 1,
+  sortable: Size = 0,  // the most references in a packed list
 }
 
 pub type Planner {
@@ -85,7 +86,7 @@ fn Planner.fill_shelf(edit self, shelf: u8) {
     region = @survey.regions[index]
     rest = Span { start: @next, end: min((index + 1) << @survey.region_bits, @survey.total) }
     if @next == index << @survey.region_bits { @listed = 0 }
-    kind = choose(@survey.subject, region, @room.shelf_words, @survey.grain)
+    kind = choose(@survey.subject, region, @room.shelf_words, @survey.grain, @room.sortable)
     window = fit(kind, region, @listed, rest, used, @room.shelf_words) else return
 
     // An open window ends the pass, so a run list would rather have the next shelf.
@@ -135,7 +136,7 @@ fn fit(
   }
 
   shape = kind.shape(region)
-  items = if kind is :run_list { region.references - listed } else { occupied.size() }
+  items = kind.items(region.references - listed, occupied)
   needed = max(items, 0).ceil_div(shape.word_items)
   room = table_words - used - shape.fixed_words
   if room < 1 { return none }
@@ -170,7 +171,7 @@ pub fn outline(survey: Survey, room: Room) -> Outline {
     for window in planner.windows {
       totals.words += window.table.size()
       match window.kind {
-        :run_list => totals.run_lists += 1
+        :run_list | :packed_list(_) => totals.run_lists += 1
         :bitmaps(_) => totals.bitmaps += 1
         :counters(_) => totals.counters += 1
         :empty => totals.empty += 1

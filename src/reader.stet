@@ -44,7 +44,7 @@ pub fn Reader.skip(edit self, records: Size) {
 }
 
 // Returns the next record of a section that has two words in each. There has to be one.
-pub fn Reader.next_pair(edit self, volume: Volume) -> [u64; 2] {
+pub inline fn Reader.next_pair(edit self, volume: Volume) -> [u64; 2] {
   if @at == @filled { @refill(volume, volume.counts.records(@section)) }
   pair = [@buffer.load_le64(@at), @buffer.load_le64(@at + word_bytes)]
   @at += pair_bytes

@@ -3,7 +3,9 @@
 
 import ./bitmaps
 import ./counters
+import ./packed_list
 import ./run_list
+import ./span { Span }
 import ./survey { Survey }
 import ./volume { extent_blocks, word_bytes }
 import ./window { Window }
@@ -93,6 +95,8 @@ fn add_extent(edit words: [u64], window: Window, extent: u64, total: Size) -> Bo
       run_list.add(edit table, extent, blocks.start == window.numbers.start)
       true
     }
+    :packed_list(length_bits) =>
+      packed_list.Layout { start: window.occupied.start, length_bits }.add(edit table, blocks)
     :empty | :counters(_) => false
   }
 }
@@ -114,6 +118,10 @@ fn add_targets(edit words: [u64], survey: Survey, windows: [Window], references:
         added = layout.add_row(edit table, window.occupied.start, rest) else return false
       }
       :run_list => run_list.add(edit table, u64(file), file == window.numbers.start)
+      :packed_list(length_bits) => {
+        layout = packed_list.Layout { start: window.occupied.start, length_bits }
+        if not layout.add(edit table, Span { start: file, end: file + 1 }) { return false }
+      }
       :empty | :bitmaps(_) => return false
     }
 
@@ -125,10 +133,10 @@ fn add_targets(edit words: [u64], survey: Survey, windows: [Window], references:
 
 // Puts a table in order. If it's a run list that overflowed, this returns its highest reference.
 fn finish_table(window: Window, edit table: [u64]) -> u64? {
-  claim never allocates
-
   match window.kind {
     :empty => {}
+    :packed_list(length_bits) =>
+      packed_list.Layout { start: window.occupied.start, length_bits }.finish(edit table)
     :bitmaps(grain) => bitmaps.Layout { grain, mapped: window.occupied }.finish(edit table)
     :run_list => return run_list.finish(edit table)
     :counters(bits) => counters.Layout { bits, count: window.occupied.size() }.finish(edit table)

@@ -224,12 +224,18 @@ fn Survey.add_zone(edit self, volume: Volume, records: Span, edit reader: Reader
 type Share = surveyed(Survey) | damaged(Damage)
 
 // The workers' own surveys are made before there are any tables, and fit in the room for those.
-pub fn take_survey(crew: Crew, subject: Subject, max_regions: Size, buffer_bytes: Size) -> Survey {
+pub fn take_survey(
+  crew: Crew,
+  subject: Subject,
+  max_regions: Size,
+  max_zones: Size,
+  buffer_bytes: Size,
+) -> Survey {
   tested claim if succeeds { result.regions.size <= max_regions }
-  tested claim if succeeds { result.zones.size <= max_regions }
+  tested claim if succeeds { result.zones.size <= max_zones }
 
   records = crew.volume.counts.all(subject.references)
-  zones = min((records.size() * word_bytes).ceil_div(buffer_bytes), max_regions)
+  zones = min((records.size() * word_bytes).ceil_div(buffer_bytes), max_zones)
   grain = if subject is :blocks { usual_grain(crew.volume) } else { 0 }
 
   // Damage is returned as a value, since a failure would stop the search for an earlier record.

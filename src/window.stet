@@ -5,6 +5,7 @@ import ./bitmaps
 import ./budget { min_table_words }
 import ./counters
 import ./grain { Grain, max_grain }
+import ./packed_list
 import ./run_list
 import ./span { Span }
 import ./survey { Region, Subject, too_ragged }
@@ -12,9 +13,10 @@ import ./survey { Region, Subject, too_ragged }
 pub type SmallGrain = u8 where it <= max_grain
 
 pub type Kind =
-  | empty                    // nothing refers to the window, so it needs no table
-  | run_list                 // each reference, sorted
-  | bitmaps(SmallGrain)      // for each cell, a bit for "claimed" and a bit for "claimed twice"
+  | empty  // nothing refers to the window, so it needs no table
+  | run_list  // each reference, sorted
+  | packed_list(packed_list.LengthBits)  // the same, in half the room
+  | bitmaps(SmallGrain)  // for each cell, a bit for "claimed" and a bit for "claimed twice"
   | counters(counters.Bits)  // for each file, a count of its names, and a list of the overflows
 
 pub data Window {
@@ -42,6 +44,10 @@ pub fn Kind.shape(self, region: Region) -> Shape {
   match self {
     :empty => Shape { fixed_words: 0, word_items: 1 }
     :run_list => Shape { fixed_words: run_list.header_words, word_items: 1 }
+    :packed_list(_) => Shape {
+      fixed_words: packed_list.words_for(region.references),
+      word_items: 1,
+    }
     :bitmaps(grain) => Shape {
       fixed_words: bitmaps.header_words + if grain == 0 { 0 } else { Int(region.ragged) },
       word_items: bitmaps.cells_per_word << grain,
@@ -62,39 +68,60 @@ pub fn Kind.covered(self, region: Region) -> Span {
   Span { start: (start >> grain) << grain, end: end.round_up(1 << grain) }
 }
 
+// Returns how many items a table has to hold beyond its fixed words.
+pub fn Kind.items(self, references: Int, numbers: Span) -> Int {
+  match self {
+    :empty | :packed_list(_) => 0
+    :run_list => references
+    :bitmaps(_) | :counters(_) => numbers.size()
+  }
+}
+
 // Returns the words that a region's tables would take in all, if it's split into as many windows as
 // it takes for each to fit a shelf. Returns none if a shelf has only room for the fixed words.
 pub fn Kind.cost(self, region: Region, table_words: Int) -> Int? {
   shape = @shape(region)
   room = table_words - shape.fixed_words
   if room < 1 { return none }
-  items = if self is :run_list { region.references } else { @covered(region).size() }
-  words = items.ceil_div(shape.word_items)
+  words = @items(region.references, @covered(region)).ceil_div(shape.word_items)
   words + if words <= room { shape.fixed_words } else { words.ceil_div(room) * shape.fixed_words }
 }
 
 const counter_sizes: [counters.Bits; 6] = [1, 2, 4, 8, 16, 32]
 
-// Returns the kind of table that takes the least memory for a region.
-pub fn choose(subject: Subject, region: Region, table_words: Int, grain: Grain = 0) -> Kind {
+// Returns the kind of table that takes the least memory for a region. `sortable` is the most
+// references that a packed list may have.
+pub fn choose(
+  subject: Subject,
+  region: Region,
+  table_words: Int,
+  grain: Grain = 0,
+  sortable: Int = 0,
+) -> Kind {
   require table_words >= min_table_words
 
   // Each pass has room for some of the region, so a check always makes progress.
   tested claim result.shape(region).fixed_words < table_words
 
   if region.references == 0 { return :empty }
+  var best = Kind.run_list
+  if region.references <= sortable and packed_list.length_bits_for(region) is some(length_bits) {
+    best = cheaper(best, :packed_list(length_bits), region, table_words)
+  }
+
   match subject {
     :blocks => {
-      exact = cheaper(:run_list, :bitmaps(0), region, table_words)
-      if region.ragged == too_ragged { return exact }
-      cheaper(exact, :bitmaps(u8(grain)), region, table_words)
+      best = cheaper(best, :bitmaps(0), region, table_words)
+      if region.ragged < too_ragged {
+        best = cheaper(best, :bitmaps(u8(grain)), region, table_words)
+      }
     }
-    :files => {
-      var best = Kind.run_list
-      for bits in counter_sizes { best = cheaper(best, :counters(bits), region, table_words) }
-      best
+    :files => for bits in counter_sizes {
+      best = cheaper(best, :counters(bits), region, table_words)
     }
   }
+
+  best
 }
 
 // Returns `other` if it fits and costs no more than `best`. It wins a tie, as it needs no sorting.

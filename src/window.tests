@@ -22,6 +22,14 @@ test "a bitmap has a cell for each cluster, unless too many extents are ragged" 
     == :bitmaps(0)
 }
 
+test "a run list is packed if its references fit in half a word, and there's room to sort them" {
+  sparse = Region { ..region(100, 1 << 22), lengths: 1023 }
+  expect choose(:blocks, sparse, 10_000, sortable: 100) == :packed_list(10)
+  expect choose(:blocks, sparse, 10_000, sortable: 99) == :run_list
+  expect choose(:blocks, Region { ..sparse, lengths: 1024 }, 10_000, sortable: 100) == :run_list
+  expect choose(:blocks, sparse, 40, sortable: 100) == :run_list
+}
+
 test "counters are wider when each of many windows would need room for the overflows" {
   expect choose(:files, region(4000, 4000), 100) == :counters(8)
   expect choose(:files, region(4000, 4000), min_table_words) == :counters(16)
