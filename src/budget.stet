@@ -12,9 +12,14 @@ pub const fault_bytes = 16
 // For each region of blocks, there's also a zone in each of the two surveys.
 const bytes_per_region = region_bytes + 2 * zone_bytes
 
-// Each fault that waits to be printed has room for this many of the records that mention it.
-pub const mentions_per_fault = 2
-const bytes_per_fault = fault_bytes + mentions_per_fault * word_bytes
+// Each fault that waits to be printed has room for one and a quarter of the records that mention
+// it, which are a word each. Their total is rounded up to whole words.
+const mention_bytes_per_fault = 10
+const bytes_per_fault = fault_bytes + mention_bytes_per_fault
+const rounding_bytes = 6
+
+// A full queue costs a pass, so even a small allowance gives it an eighth, up to this much.
+const ample_queue_bytes = 128 << 10
 
 // The least that a check can run with: a record of two words in each buffer, one region, one fault,
 // and the smallest table of any kind that has room for something.
@@ -26,6 +31,7 @@ pub const minimum = 2 * min_buffer_bytes
   + region_bytes
   + window_bytes
   + bytes_per_fault
+  + rounding_bytes
   + min_table_words * word_bytes
 
 // Each worker after the first needs this much of the allowance, or its buffers would be too small.
@@ -57,6 +63,7 @@ pub type Budget {
       + @windows * window_bytes
       + @table_words * word_bytes
       + @faults * bytes_per_fault
+      + rounding_bytes
     <= @allowance
   claim @buffer_bytes >= min_buffer_bytes and @buffer_bytes % min_buffer_bytes == 0
   tested claim 1 <= @workers <= max_workers
@@ -97,7 +104,7 @@ fn apportion(allowance: Int, most_workers: Int) -> Budget {
   tested claim result.allowance == allowance
 
   // Most of the memory goes to the windows' tables, since they set the number of passes.
-  tested claim result.table_words * word_bytes >= (allowance - minimum) / 32 * 20
+  tested claim result.table_words * word_bytes >= (allowance - minimum) / 32 * 18
 
   spare = allowance - minimum
   workers = min(min(most_workers, max_workers), 1 + spare / bytes_per_worker)
@@ -110,12 +117,14 @@ fn apportion(allowance: Int, most_workers: Int) -> Budget {
   regions = min(1 + spare / 1024, max_regions)
   file_regions = min(1 + spare / 4096, max_regions)
   windows = regions + workers - 1
-  faults = min(1 + spare / 16 / bytes_per_fault, max_faults)
+  queue_bytes = max(min(spare / 8, ample_queue_bytes), spare / 32)
+  faults = min(1 + queue_bytes / bytes_per_fault, max_faults)
   others = 2 * workers * buffer_bytes
     + regions * bytes_per_region
     + file_regions * region_bytes
     + windows * window_bytes
     + faults * bytes_per_fault
+    + rounding_bytes
   Budget {
     allowance,
     workers,
@@ -165,8 +174,19 @@ pub fn Budget.bytes(self) -> Int {
     + @file_regions * region_bytes
     + @windows * window_bytes
     + @table_words * word_bytes
-    + @faults * bytes_per_fault
+    + @faults * fault_bytes
+    + @mentions() * word_bytes
 }
+
+pub fn Budget.mentions(self) -> Size { (@faults * mention_bytes_per_fault).ceil_div(word_bytes) }
+
+// While faults are being found and printed, a worker's second buffer is in two halves. One is for
+// the search that's under way, and the other is the worker's share of a sieve.
+pub fn Budget.half_buffer_bytes(self) -> Size {
+  max(@buffer_bytes / 2 / min_buffer_bytes, 1) * min_buffer_bytes
+}
+
+pub fn Budget.sieve_bytes(self) -> Size { @workers * (@buffer_bytes - @half_buffer_bytes()) }
 
 test "the minimum is enough, and is all used" {
   expect divide(minimum - 1) fails TooSmall { allowance: 247, minimum: 248 }
@@ -180,5 +200,5 @@ test "a small volume doesn't use all of a large allowance" {
 test "what the tables don't need goes to the faults" {
   budget = divide(1 << 20)
   expect budget.trimmed(1 << 30, 1 << 30) == budget
-  expect budget.trimmed(100, 1 << 30).faults > 10 * budget.faults
+  expect budget.trimmed(100, 1 << 30).faults > 5 * budget.faults
 }

@@ -27,7 +27,7 @@ pub fn print_faults(job: Job, print: fn([u8]) fails io.Error) -> Outcome {
   // freed.
   shelf_words = max(job.blocks.room.shelf_words, job.files.room.shelf_words)
   var memory = List.filled_by(job.blocks.room.shelves, _ => List.filled(shelf_words, u64(0)))
-  var report = Report(job.crew.volume, job.budget)
+  var report = Report(job)
   block_passes = find_block_faults(job, edit memory, fault => report.add(fault, print))
   report.flush(print)
   file_passes = find_link_faults(job, edit memory, fault => report.add(fault, print))
@@ -39,7 +39,7 @@ pub fn print_faults(job: Job, print: fn([u8]) fails io.Error) -> Outcome {
 fn find_block_faults<E>(job: Job, edit memory: [List<u64>], report: fn(Fault) fails E) -> Int {
   var progress = Progress {}
   each_pass(job, job.blocks, edit memory, (windows, shelves) => {
-    var sweep = BlockSweep(job.crew.volume, job.budget.buffer_bytes, progress)
+    var sweep = BlockSweep(job.crew.volume, job.budget.half_buffer_bytes(), progress)
     for window in windows { sweep.add_window(window, window.table_in(shelves), report) }
     if windows[windows.size - 1].numbers.end == job.blocks.survey.total { sweep.finish(report) }
     progress = sweep.progress()
@@ -48,7 +48,7 @@ fn find_block_faults<E>(job: Job, edit memory: [List<u64>], report: fn(Fault) fa
 
 fn find_link_faults<E>(job: Job, edit memory: [List<u64>], report: fn(Fault) fails E) -> Int {
   each_pass(job, job.files, edit memory, (windows, shelves) => {
-    var files = Reader(job.budget.buffer_bytes)
+    var files = Reader(job.budget.half_buffer_bytes())
     files.start(:files, windows[0].numbers.start)
     for window in windows {
       sweep_links(job.crew.volume, window, window.table_in(shelves), edit files, report)

@@ -125,6 +125,15 @@ test "with room for everything, one pass finds all the blocks' paths, and one al
     == Outcome { faults: 500, block_passes: 1, file_passes: 1, path_passes: 2 }
 }
 
+test "a fault with more mentions than the queue holds takes more passes, and loses none" {
+  var sketch = healthy()
+  for _ in 0..150 {
+    sketch.extents.push(Extent { owner: 3, start: 12, length: 2 })
+  }
+
+  expect faults_under(sketch.open(), crowded(each(1, 3), 100, 10)) == fault_lines(sketch)
+}
+
 test "leaks and files with no name take no pass for paths" {
   var sketch = healthy()
   sketch.extents[0].length = 3

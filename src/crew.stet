@@ -41,6 +41,11 @@ pub fn Dispenser.next(edit self, count: Int) -> Size? {
 
 pub locked port Tickets = Dispenser { next }
 
+const jobs_per_worker = 64
+
+// Returns how many jobs to make of some items: enough to share out evenly, but few to take.
+pub fn job_count(items: Int, workers: Int) -> Int { min(items, jobs_per_worker * workers) }
+
 // Returns one of `count` parts of a span, which follow each other and are nearly equal in size.
 pub fn part(whole: Span, number: Int, count: Int) -> Span {
   size = whole.size().ceil_div(count)

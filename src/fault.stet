@@ -56,11 +56,14 @@ pub fn Fault.subject(self) -> Subject {
   }
 }
 
-// Whether any extent claims its blocks, or any entry names its file.
-pub fn Fault.is_mentioned(self) -> Bool {
+// How many extents are sure to claim its blocks, or how many entries name its file. If this is 0,
+// there are none.
+pub fn Fault.least_mentions(self) -> Size {
   match self {
-    :blocks(problem, _) => problem != :leaked
-    :links(_, _, names) => names > 0
+    :blocks(:leaked, _) => 0
+    :blocks(:marked_free, _) => 1
+    :blocks(:claimed_twice | :claimed_twice_free, _) => 2
+    :links(_, _, names) => names
   }
 }
 

@@ -4,7 +4,7 @@ import ./budget { Budget, min_table_words }
 import ./crew { Crew }
 import ./packed_list
 import ./plan { Outline, Room, outline }
-import ./survey { Survey, take_survey }
+import ./survey { Subject, Survey, take_survey }
 import ./validate { validate }
 import ./volume { Counts, Volume }
 
@@ -34,6 +34,13 @@ pub fn prepare(volume: Volume, allowed: Budget) -> Job {
   files = settle(file_survey, room_in(budget, shelves))
   needed = shelves * max(blocks.room.shelf_words, files.room.shelf_words)
   Job { crew, budget: budget.trimmed(needed, most_faults(volume.counts)), blocks, files }
+}
+
+pub fn Job.survey_of(self, subject: Subject) -> read Survey {
+  match subject {
+    :blocks => @blocks.survey
+    :files => @files.survey
+  }
 }
 
 spec fn fits(room: Room, budget: Budget) -> Bool {

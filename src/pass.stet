@@ -4,7 +4,7 @@
 // belong on. The wide zones are dealt out among all the workers, who mail each other what they
 // find.
 
-import ./crew { Crew, Dispenser, Tickets, part }
+import ./crew { Crew, Dispenser, Tickets, job_count, part }
 import ./mail { Courier, Inbox, Inboxes, windows_on }
 import ./pick { Wanted, pick }
 import ./plan { Planner }
@@ -14,8 +14,6 @@ import ./span { Span }
 import ./survey { Survey }
 import ./volume { Volume }
 import ./window { Window }
-
-const jobs_per_worker = 64
 
 type Pass { survey: read Survey, windows: [Window], workers: Size, buffer_bytes: Size }
 
@@ -29,7 +27,7 @@ pub fn fill_tables(
   buffer_bytes: Size,
 ) {
   pass = Pass { survey, windows: planner.windows, workers: crew.size, buffer_bytes }
-  wide = pass.wide_zones()
+  wide = survey.zones_around(zone => pass.is_wide(zone))
   shelves = List.filled_by(memory.size, shelf => Shelf(memory[shelf].take()))
   inboxes = List.filled_by(memory.size, _ => Inbox(if wide.size() > 0 { buffer_bytes } else { 0 }))
   var end = planner.next
@@ -64,17 +62,9 @@ fn Pass.is_wide(self, zone: Int) -> Bool {
   @workers > 1 and starts.meets(numbers) and starts.size() * @workers > numbers.size()
 }
 
-// Returns the zones from the first wide one to the last.
-fn Pass.wide_zones(self) -> Span {
-  var start: Size = 0, end = @survey.zones.size
-  while start < end and not @is_wide(start) { start += 1 }
-  while start < end and not @is_wide(end - 1) { end -= 1 }
-  Span { start, end }
-}
-
 fn Pass.read_wide_zones(self, volume: Volume, worker: Size, zones: Span, edit reader: Reader) {
   var courier = Courier(@survey, @windows, worker, @buffer_bytes)
-  jobs = min(zones.size(), jobs_per_worker * @workers)
+  jobs = job_count(zones.size(), @workers)
   while Tickets.next(jobs) is some(job) {
     own = part(zones, job, jobs)
     @survey.each_stretch(

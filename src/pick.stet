@@ -11,10 +11,9 @@ pub data Wanted { first: u64, extra: u64 }
 pub fn Wanted.new(subject: Subject, numbers: Span) -> Wanted {
   require numbers.size() >= 1
 
-  low_mask = (u64(1) << subject.low_bits) - 1
   Wanted {
     first: u64(numbers.start) << subject.low_bits,
-    extra: (u64(numbers.size() - 1) << subject.low_bits) | low_mask,
+    extra: (u64(numbers.size() - 1) << subject.low_bits) | u64(subject.reach()),
   }
 }
 

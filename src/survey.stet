@@ -25,6 +25,9 @@ pub fn Subject.total(self, counts: Counts) -> Size {
 
 pub fn Subject.number(self, reference: u64) -> u64 { reference >> @low_bits }
 
+// The most numbers that a reference can have after its first.
+pub fn Subject.reach(self) -> Int { (1 << @low_bits) - 1 }
+
 // Returns all the numbers that a reference claims or names.
 pub fn Subject.parse(self, counts: Counts, index: Int, reference: u64) -> Span {
   match self {
@@ -109,6 +112,14 @@ pub fn Survey.zone_numbers(self, zone: Int) -> Span {
   Zone { lowest, highest } = @zones[zone]
   dropped = zone_dropped_bits(@total)
   Span { start: Int(lowest) << dropped, end: (Int(highest) + 1) << dropped }
+}
+
+// Returns the zones from the first that's wanted to the last.
+pub inline fn Survey.zones_around(self, is_wanted: fn(Int) -> Bool) -> Span {
+  var start: Size = 0, end = @zones.size
+  while start < end and not is_wanted(start) { start += 1 }
+  while start < end and not is_wanted(end - 1) { end -= 1 }
+  Span { start, end }
 }
 
 // Visits the records of the wanted zones among `zones`, taking neighbors together.
