@@ -4,12 +4,11 @@ import io
 import ./block_sweep { BlockSweep, Progress }
 import ./fault { Fault }
 import ./job { Course, Job }
-import ./link_sweep { sweep_links }
+import ./link_sweep { LinkSweep }
 import ./pass { fill_tables }
 import ./plan { Planner }
-import ./reader { Reader }
 import ./report { Report }
-import ./window { Window }
+import ./window { Window, numbers_of }
 
 pub data Outcome {
   faults: Int = 0,
@@ -41,19 +40,19 @@ fn find_block_faults<E>(job: Job, edit memory: [List<u64>], report: fn(Fault) fa
   each_pass(job, job.blocks, edit memory, (windows, shelves) => {
     var sweep = BlockSweep(job.crew.volume, job.budget.half_buffer_bytes(), progress)
     for window in windows { sweep.add_window(window, window.table_in(shelves), report) }
-    if windows[windows.size - 1].numbers.end == job.blocks.survey.total { sweep.finish(report) }
+    if numbers_of(windows).end == job.blocks.survey.total { sweep.finish(report) }
     progress = sweep.progress()
   })
 }
 
 fn find_link_faults<E>(job: Job, edit memory: [List<u64>], report: fn(Fault) fails E) -> Int {
-  each_pass(job, job.files, edit memory, (windows, shelves) => {
-    var files = Reader(job.budget.half_buffer_bytes())
-    files.start(:files, windows[0].numbers.start)
-    for window in windows {
-      sweep_links(job.crew.volume, window, window.table_in(shelves), edit files, report)
-    }
-  })
+  var sweep = LinkSweep(job)
+  each_pass(
+    job,
+    job.files,
+    edit memory,
+    (windows, shelves) => sweep.add_pass(windows, shelves, report),
+  )
 }
 
 // Makes the passes, and visits each one's windows with their finished tables.

@@ -111,6 +111,15 @@ test "names that are far apart are counted in run lists, even where those are cu
   expect faults_of(volume, allowance) == fault_lines(sketch)
 }
 
+test "workers that run out of room for faults go on from where they stopped" {
+  var sketch = healthy()
+  for number in 0..600 {
+    sketch.files.push(File { kind: if number % 150 < 70 { :file } else { :unused } })
+  }
+
+  expect faults_under(sketch.open(), crowded(each(1, 2, 3), 100, 10)) == fault_lines(sketch)
+}
+
 test "every fault that's planted in a simulated archive is found" {
   items = each(1, 3, 250, 1001)
   planted = min(each(0, 5, 500), archive.max_faults(items))

@@ -5,6 +5,7 @@
 //   1…        the counters, each of the same number of bits, lowest first
 //   the rest  for each overflow, its counter's position
 
+import arrays
 import ./select { sort_kept }
 import ./volume { word_bytes }
 
@@ -59,19 +60,31 @@ pub fn Layout.finish(self, edit table: [u64]) {
   sort_kept(edit table[@overflows_start()..], overflows)
 }
 
-// Visits each position of a finished table, in order, with its count.
-pub inline fn Layout.each_count<E>(self, table: [u64], visit: fn(Int, Int) fails E) {
-  overflows = table[@overflows_start()..][..Int(table[0])]
-  var next = 0
-  for position in 0..@count {
-    word = table[header_words + ((position * @bits) >> 6)]
-    var count = Int((word >> ((position * @bits) & 63)) & @mask())
-    while next < overflows.size and overflows[next] == position {
-      count += 1 << @bits
-      next += 1
-    }
+// A finished table's overflows are in order. Each adds 2^bits to the count at its position.
+pub fn overflow_count(table: [u64]) -> Size { Int(table[0]) }
 
-    visit(position, count)
+pub fn Layout.overflow(self, table: [u64], index: Size) -> Size {
+  Int(table[@overflows_start() + index])
+}
+
+// Fills `into` with the counters from a position on, without their overflows.
+pub simd fn Layout.read(self, table: [u64], first: Size, edit into: [u64]) {
+  words = table[header_words..@overflows_start()]
+  mask = @mask()
+  var done: Size = 0
+
+  // Eight counters of up to a byte each fit in one word, though they may come from two.
+  shifts = arrays.map([0, 1, 2, 3, 4, 5, 6, 7], k => u64(k * @bits) & 63)
+  while @bits <= 8 and done + 8 <= into.size and (((first + done) * @bits) >> 6) + 1 < words.size {
+    (at, shift) = (((first + done) * @bits) >> 6, ((first + done) * @bits) & 63)
+    eight = (words[at] >> shift) | ((words[at + 1] <<% 1) <<% (63 - shift))
+    edit row = into[done..done + 8]
+    for k in 0..8 { row[k] = (eight >> Int(shifts[k] & 63)) & mask }
+    done += 8
+  }
+
+  for i in done..into.size {
+    into[i] = (words[((first + i) * @bits) >> 6] >> (((first + i) * @bits) & 63)) & mask
   }
 }
 
@@ -79,14 +92,20 @@ test "counts are exact, however often they overflow" (draws: List<(u8, u8)>) {
   layout = Layout { bits: each(1, 2, 4, 8, 16, 32), count: 70 }
   total = draws.sum(((_, times)) => Int(times))
   var table = List.filled(layout.overflows_start() + (total >> layout.bits), u64(0))
-  var expected = [0; 70], found = [-1; 70]
+  var expected = [u64(0); 70], found = [u64(99); 70]
   for (draw, times) in draws {
     for _ in 0..times { expect layout.add(edit table, draw % 70) }
     expected[draw % 70] += times
   }
 
   layout.finish(edit table)
-  layout.each_count(table, (position, count) => found[position] = count)
+  cut = each(0, 3)
+  layout.read(table, 0, edit found[..cut])
+  layout.read(table, cut, edit found[cut..])
+  for index in 0..overflow_count(table) {
+    found[layout.overflow(table, index)] += u64(1) << layout.bits
+  }
+
   expect found == expected
 }
 

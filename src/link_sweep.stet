@@ -1,64 +1,220 @@
-// Goes through a window's files in order, and compares each one's record with its count of names.
+// Goes through a pass's files in order, and compares each one's record with its count of names.
+//
+// It goes in rounds, in which each worker takes a part of the files. A worker has room for only so
+// many faults. If it runs out, the next round begins where it stopped, with smaller parts.
 
+import ./budget { fault_bytes }
 import ./counters
-import ./fault { Fault, link_problem }
+import ./crew { part }
+import ./fault { Fault, PackedFault, link_problem }
+import ./job { Job }
 import ./packed_list
-import ./reader { Reader }
+import ./reader { Reader, eight_pairs, pair_bytes }
 import ./run_list
 import ./span { Span }
-import ./volume { Volume, parse_file }
-import ./window { Window }
+import ./volume { FileKind, Volume, parse_file, word_bytes }
+import ./window { Window, numbers_of }
 
-// `files` has to be at the window's first file, and is left at the next window's.
-pub fn sweep_links<E>(
-  volume: Volume,
-  window: Window,
-  table: [u64],
-  edit files: Reader,
+pub type LinkSweep { job: read Job, part_size: Size }
+
+pub fn LinkSweep.new(job: Job) -> LinkSweep { LinkSweep { job, part_size: job.files.survey.total } }
+
+// The faults in the files from the start of a part up to `end`.
+data Findings { faults: List<PackedFault>, end: Size }
+
+pub fn LinkSweep.add_pass<E>(
+  edit self,
+  windows: [Window],
+  shelves: [List<u64>],
   report: fn(Fault) fails E,
 ) {
-  require files.index == window.numbers.start
+  crew = @job.crew
+  buffer_bytes = @job.budget.buffer_bytes
+  room = @job.budget.half_buffer_bytes() / fault_bytes
+  var left = numbers_of(windows)
+  while left.size() > 0 {
+    round = Span { ..left, end: min(left.end, left.start + crew.size * @part_size) }
+    parts = crew.map((worker, volume) => {
+      var reader = Reader(buffer_bytes)
+      compare_part(volume, windows, shelves, part(round, worker, crew.size), room, edit reader)
+    })
 
-  each_count(window, table, (file, names) => {
-    record = parse_file(file, files.next_pair(volume))
-    if link_problem(file, record, names) is some(problem) { report(:links(problem, file, names)) }
-  })
+    if parts.all(findings => 2 * findings.faults.size <= room) {
+      @part_size = min(2 * @part_size, @job.files.survey.total)
+    }
+
+    for worker, findings in parts {
+      for fault in findings.faults { report(fault.unpacked()) }
+      own = part(round, worker, crew.size)
+      left.start = findings.end
+      if findings.end < own.end {
+        @part_size = (3 * (findings.end - own.start)).ceil_div(4)
+        break
+      }
+    }
+  }
 }
 
-// Visits each of a window's files, with how many names it has.
-inline fn each_count<E>(window: Window, table: [u64], visit: fn(Int, Int) fails E) {
-  Span { start, end } = window.numbers
-  match window.kind {
-    :empty => for file in start..end { visit(file, 0) }
-    :run_list => {
-      visit(start, run_list.first_number_count(table))
-      targets = run_list.listed(table)
-      var next = 0
-      for file in start + 1..end {
-        first = next
-        while next < targets.size and targets[next] == file { next += 1 }
-        visit(file, next - first)
-      }
-    }
-    :packed_list(length_bits) => {
-      layout = packed_list.Layout { start: window.occupied.start, length_bits }
-      var next = 0
-      for file in start..end {
-        first = next
-        while next < packed_list.count(table) and layout.get(table, next).start == file {
-          next += 1
-        }
+// The counts of this many files are worked out at a time.
+const row_size = 256
 
-        visit(file, next - first)
+fn compare_part(
+  volume: Volume,
+  windows: [Window],
+  shelves: [List<u64>],
+  files: Span,
+  room: Size,
+  edit reader: Reader,
+) -> Findings {
+  var faults = List<PackedFault>(), row = [u64(0); row_size]
+  faults.reserve_exact(room)
+  reader.start(:files, files.start)
+  for window in windows[windows.partition_point(w => w.numbers.end <= files.start)..] {
+    own = window.numbers.overlap(files)
+    if own.size() == 0 { break }
+    var names = Names(window, window.table_in(shelves), own.start)
+    while reader.index < own.end {
+      first = reader.index
+      records =
+        reader.waiting(volume, files.end).first_items(min(row_size, own.end - first) * pair_bytes)
+      count = records.size / pair_bytes
+      names.count_next(edit row[..count])
+      if compare_row(first, records, row[..count], edit faults, room) is some(end) {
+        return Findings { faults, end }
       }
+
+      reader.skip(count)
     }
-    :counters(bits) => {
-      counted = window.occupied
-      for file in start..counted.start { visit(file, 0) }
-      layout = counters.Layout { bits, count: counted.size() }
-      layout.each_count(table, (position, names) => visit(counted.start + position, names))
-      for file in counted.end..end { visit(file, 0) }
+  }
+
+  Findings { faults, end: files.end }
+}
+
+// Returns the file that it stopped at, if there was no room for its fault.
+fn compare_row(
+  first: Size,
+  records: [u8],
+  names: [u64],
+  edit faults: List<PackedFault>,
+  room: Size,
+) -> Size? {
+  for start in 0..names.size by group_size {
+    counts = names[start..].first_items(group_size)
+    group = records[start * pair_bytes..]
+    if counts.size == group_size and is_group_sound(group[..group_size * pair_bytes], counts) {
+      continue
     }
+
+    for k, count in counts {
+      record = group[k * pair_bytes..]
+      if doubt(record.load_le64(0), count) == 0 { continue }
+      fault = fault_of(first + start + k, record, Int(count)) else continue
+      if faults.size == room { return first + start + k }
+      faults.push(fault.packed())
+    }
+  }
+
+  none
+}
+
+const group_size = 64
+const unused_kind = u64(Int(FileKind.unused))
+const last_kind = u64(FileKind.all.size - 1)
+
+simd fn is_group_sound(records: [u8], names: [u64]) -> Bool {
+  require records.size == group_size * pair_bytes, names.size == group_size
+
+  var doubts = [u64(0); 8]
+  for at in 0..group_size by 8 {
+    (heads, _) = eight_pairs(records, at)
+    for k in 0..8 { doubts[k] |= doubt(heads[k], names[at + k]) }
+  }
+
+  var any = u64(0)
+  for k in 0..8 { any |= doubts[k] }
+  any == 0
+}
+
+// A quick test, from the first word of a file's record. It's 0 only if the file is sound, and is 0
+// for every sound file but the root.
+inline fn doubt(head: u64, names: u64) -> u64 {
+  (kind, links) = (head >> 32, head & 0xffff_ffff)
+
+  // A difference's top bit is set if there are no names, or no such kind. Vectors compare slowly.
+  if_in_use = (links ^ names) | (((names -% 1) | (last_kind -% kind)) >> 63)
+  if kind == unused_kind { names } else { if_in_use }
+}
+
+fn fault_of(file: Size, record: [u8], names: Size) -> Fault? {
+  parsed = parse_file(file, [record.load_le64(0), record.load_le64(word_bytes)])
+  :links(try link_problem(file, parsed, names), file, names)
+}
+
+// Reads a finished table's counts of names, file by file.
+type Names {
+  window: Window,
+  table: [u64],
+  next: Size,    // the first file that hasn't been counted
+  listed: Size,  // how much of the table's list is about earlier files
+}
+
+fn Names.new(window: Window, table: [u64], next: Size) -> Names {
+  var names = Names { window, table, next, listed: 0 }, high = names.list_size()
+  while names.listed < high {
+    middle = (names.listed + high) / 2
+    if names.listed_file(middle) < next { names.listed = middle + 1 } else { high = middle }
+  }
+
+  names
+}
+
+// Every kind of table has a sorted list of files. For counters, those are the overflows.
+fn Names.list_size(self) -> Size {
+  match @window.kind {
+    :empty => 0
+    :run_list => run_list.listed(@table).size
+    :packed_list(_) => packed_list.count(@table)
+    :counters(_) => counters.overflow_count(@table)
     :bitmaps(_) => panic("only blocks have bitmaps")
   }
+}
+
+inline fn Names.listed_file(self, position: Size) -> Int {
+  start = @window.occupied.start
+  match @window.kind {
+    :run_list => Int(run_list.listed(@table)[position])
+    :packed_list(length_bits) =>
+      packed_list.Layout { start, length_bits }.get(@table, position).start
+    :counters(bits) =>
+      start + counters.Layout { bits, count: @window.occupied.size() }.overflow(@table, position)
+    :empty | :bitmaps(_) => panic("its list is empty")
+  }
+}
+
+// Fills `counts` with those of the next files.
+fn Names.count_next(edit self, edit counts: [u64]) {
+  files = Span { start: @next, end: @next + counts.size }
+  counted = files.overlap(@window.occupied)
+  var weight = u64(1)
+  if @window.kind is not :counters(_) or counted != files { counts.fill(0) }
+  if @window.kind is :counters(bits) and counted.size() > 0 {
+    layout = counters.Layout { bits, count: @window.occupied.size() }
+    edit own = counts[counted.start - files.start..counted.end - files.start]
+    layout.read(@table, counted.start - @window.occupied.start, edit own)
+    weight <<= bits
+  }
+
+  if @window.kind is :run_list and files.start == @window.numbers.start {
+    counts[0] = u64(run_list.first_number_count(@table))
+  }
+
+  list_size = @list_size()
+  while @listed < list_size {
+    file = @listed_file(@listed)
+    if file >= files.end { break }
+    counts[file - files.start] += weight
+    @listed += 1
+  }
+
+  @next = files.end
 }

@@ -13,7 +13,7 @@ import ./shelf { Finished, Shelf, Shelves }
 import ./span { Span }
 import ./survey { Survey }
 import ./volume { Volume }
-import ./window { Window }
+import ./window { Window, numbers_of }
 
 type Pass { survey: read Survey, windows: [Window], workers: Size, buffer_bytes: Size }
 
@@ -51,10 +51,6 @@ pub fn fill_tables(
   }
 
   planner.cut_short(end)
-}
-
-fn numbers_of(windows: [Window]) -> Span {
-  Span { start: windows[0].numbers.start, end: windows[windows.size - 1].numbers.end }
 }
 
 fn Pass.is_wide(self, zone: Int) -> Bool {

@@ -81,3 +81,17 @@ pub inline fn Reader.scan<E>(
     for i in 0..chunk.size / word_bytes { visit(first + i, chunk.load_le64(i * word_bytes)) }
   })
 }
+
+// Returns the first words and the second words of eight records, as two vectors.
+pub inline fn eight_pairs(records: [u8], first: Size) -> ([u64; 8], [u64; 8]) {
+  require (first + 8) * pair_bytes <= records.size
+
+  var words = [u64(0); 16], firsts = [u64(0); 8], seconds = [u64(0); 8]
+  for k in 0..16 {
+    words[k] = records.load_le64(first * pair_bytes + k * word_bytes)
+  }
+
+  for k in 0..8 { firsts[k] = words[2 * k] }
+  for k in 0..8 { seconds[k] = words[2 * k + 1] }
+  (firsts, seconds)
+}

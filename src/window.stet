@@ -30,6 +30,11 @@ pub data Window {
   is_open: Bool = false,
 }
 
+// Returns all the numbers of a row of windows.
+pub fn numbers_of(windows: [Window]) -> Span {
+  Span { start: windows[0].numbers.start, end: windows[windows.size - 1].numbers.end }
+}
+
 pub fn Window.table_in(self, shelves: [List<u64>]) -> [u64] {
   shelves[@shelf][@table.start..@table.end]
 }
