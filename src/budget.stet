@@ -21,6 +21,10 @@ const rounding_bytes = 6
 // A full queue costs a pass, so even a small allowance gives it an eighth, up to this much.
 const ample_queue_bytes = 128 << 10
 
+// The first few thousand folders that are remembered save far more reads than the rest.
+const ample_memo_bytes = 48 << 10
+const max_memo_bytes = 128 << 10
+
 // The least that a check can run with: a record of two words in each buffer, one region, one fault,
 // and the smallest table of any kind that has room for something.
 const min_buffer_bytes = 16
@@ -56,6 +60,7 @@ pub type Budget {
   pub readonly windows: Size,     // in one pass
   pub readonly table_words: Int,  // for all the windows of one pass
   pub readonly faults: Size,
+  pub readonly memo_bytes: Size,
 }
   tested claim 2 * @workers * @buffer_bytes
       + @regions * bytes_per_region
@@ -64,6 +69,7 @@ pub type Budget {
       + @table_words * word_bytes
       + @faults * bytes_per_fault
       + rounding_bytes
+      + @memo_bytes
     <= @allowance
   claim @buffer_bytes >= min_buffer_bytes and @buffer_bytes % min_buffer_bytes == 0
   tested claim 1 <= @workers <= max_workers
@@ -104,7 +110,7 @@ fn apportion(allowance: Int, most_workers: Int) -> Budget {
   tested claim result.allowance == allowance
 
   // Most of the memory goes to the windows' tables, since they set the number of passes.
-  tested claim result.table_words * word_bytes >= (allowance - minimum) / 32 * 18
+  tested claim result.table_words * word_bytes >= (allowance - minimum) / 32 * 17
 
   spare = allowance - minimum
   workers = min(min(most_workers, max_workers), 1 + spare / bytes_per_worker)
@@ -119,12 +125,14 @@ fn apportion(allowance: Int, most_workers: Int) -> Budget {
   windows = regions + workers - 1
   queue_bytes = max(min(spare / 8, ample_queue_bytes), spare / 32)
   faults = min(1 + queue_bytes / bytes_per_fault, max_faults)
+  memo_bytes = max(min(spare / 24, ample_memo_bytes), min(spare / 256, max_memo_bytes))
   others = 2 * workers * buffer_bytes
     + regions * bytes_per_region
     + file_regions * region_bytes
     + windows * window_bytes
     + faults * bytes_per_fault
     + rounding_bytes
+    + memo_bytes
   Budget {
     allowance,
     workers,
@@ -134,6 +142,7 @@ fn apportion(allowance: Int, most_workers: Int) -> Budget {
     windows,
     table_words: (allowance - others) / word_bytes,
     faults,
+    memo_bytes,
   }
 }
 
@@ -176,12 +185,14 @@ pub fn Budget.bytes(self) -> Int {
     + @table_words * word_bytes
     + @faults * fault_bytes
     + @mentions() * word_bytes
+    + @memo_bytes
 }
 
 pub fn Budget.mentions(self) -> Size { (@faults * mention_bytes_per_fault).ceil_div(word_bytes) }
 
 // While faults are being found and printed, a worker's second buffer is in two halves. One is for
-// the search that's under way, and the other is the worker's share of a sieve.
+// the search that's under way, and the other is the worker's share of a sieve, or holds the homes
+// that it has found.
 pub fn Budget.half_buffer_bytes(self) -> Size {
   max(@buffer_bytes / 2 / min_buffer_bytes, 1) * min_buffer_bytes
 }

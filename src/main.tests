@@ -27,8 +27,8 @@ test "a plan has fewer passes with more memory" with scenarios {
   with_tool(() => {
     _ = run_command("simulate a.vol --files 2000")
     expect run_command("plan a.vol --memory 2K").stdout == """
-      memory: 2048 of 2048 bytes
-      134,480 blocks: at most 11 passes (windows: run lists 12, bitmaps 0, counters 0, empty 0)
+      memory: 2043 of 2048 bytes
+      134,480 blocks: at most 12 passes (windows: run lists 13, bitmaps 0, counters 0, empty 0)
       2,961 files: at most 3 passes (windows: run lists 0, bitmaps 0, counters 3, empty 0)
 
       """

@@ -3,7 +3,7 @@
 //
 // If the way up is broken, the path begins with the file where it broke, as in `<file 7>/a.fits`.
 
-import io
+import ./memo { Home, Memo }
 import ./span { Span }
 import ./volume { Label, Volume, parse_file, root }
 
@@ -19,18 +19,67 @@ fn label_of(volume: Volume, entry: Int) -> Label {
   volume.counts.parse_label(entry, volume.pair(:labels, entry))
 }
 
-pub fn print_file_path(volume: Volume, file: Int, print: fn([u8]) fails io.Error) {
-  match home_of(volume, file) {
-    some(label) => print_path(volume, label, print)
+// Finds paths with a memo's help, and notes homes that it could add to the memo, as far as it has
+// room.
+pub type Finder {
+  pub readonly volume: read Volume,
+  memo: read Memo,
+  learned: List<Home>,
+  room: Size,
+}
+
+pub fn Finder.new(volume: Volume, memo: Memo, room: Size) -> Finder {
+  var learned = List<Home>()
+  learned.reserve_exact(room)
+  Finder { volume, memo, learned, room }
+}
+
+pub fn Finder.into_learned(take self) -> List<Home> { take @learned }
+
+pub fn Finder.print_file_path<E>(edit self, file: Int, print: fn([u8]) fails E) {
+  match home_of(@volume, file) {
+    some(label) => @print_path(label, print)
     none => print(if file == root { "/" } else { "<file {file}>" })
   }
 }
 
-pub fn print_entry_path(volume: Volume, entry: Int, print: fn([u8]) fails io.Error) {
-  print_path(volume, label_of(volume, entry), print)
+pub fn Finder.print_entry_path<E>(edit self, entry: Int, print: fn([u8]) fails E) {
+  @print_path(label_of(@volume, entry), print)
 }
 
-fn print_path(volume: Volume, label: Label, print: fn([u8]) fails io.Error) {
+// A path that reaches its top within a few names has no circle in it, and is only climbed once.
+fn Finder.print_path<E>(edit self, label: Label, print: fn([u8]) fails E) {
+  var names = [label.name; max_names_at_once], folder = label.folder
+  for depth in 1..max_names_at_once {
+    home = @home_of(folder, is_high: depth > 1) else {
+      if folder != root { print("<file {folder}>") }
+      for name in reverse names[..depth] {
+        match @memo.name(name) {
+          some(bytes) => print_escaped(bytes, print)
+          none => print_name(@volume, name, print)
+        }
+      }
+
+      return
+    }
+
+    (names[depth], folder) = (home.name, home.folder)
+  }
+
+  print_any_path(@volume, label, print)
+}
+
+fn Finder.home_of(edit self, folder: Size, is_high: Bool) -> Label? {
+  if @memo.home_of(folder) is some(label) { return label }
+  label = try home_of(@volume, folder)
+  if @learned.size < @room and memo.home(folder, label, is_high) is some(home) {
+    @learned.push(home)
+  }
+
+  label
+}
+
+fn print_any_path<E>(volume: Volume, label: Label, print: fn([u8]) fails E) {
   (top, depth) = climb(volume, label)
   if top != root { print("<file {top}>") }
   print_names(volume, label, depth, print)
@@ -54,7 +103,7 @@ fn climb(volume: Volume, label: Label) -> (Int, Int) {
 const max_names_at_once = 16
 
 // Prints the last `count` names of the path that ends at a label.
-fn print_names(volume: Volume, label: Label, count: Int, print: fn([u8]) fails io.Error) {
+fn print_names<E>(volume: Volume, label: Label, count: Int, print: fn([u8]) fails E) {
   if count == 1 { return print_name(volume, label.name, print) }
   lower_count = if count > max_names_at_once { count / 2 } else { 1 }
   var upper = label
@@ -66,11 +115,17 @@ fn print_names(volume: Volume, label: Label, count: Int, print: fn([u8]) fails i
   print_names(volume, label, lower_count, print)
 }
 
-fn print_name(volume: Volume, name: Span, print: fn([u8]) fails io.Error) {
+fn print_name<E>(volume: Volume, name: Span, print: fn([u8]) fails E) {
   var bytes = [u8(0); 255]
   volume.read(:names, name.start, edit bytes[..name.size()])
+  print_escaped(bytes[..name.size()], print)
+}
+
+const plain_ascii = ascii_set_where(c => c is ' '..='~' and c is not '/' | '\\')
+
+fn print_escaped<E>(name: [u8], print: fn([u8]) fails E) {
   print("/")
-  print(escaped(bytes[..name.size()]))
+  if name.skip(0, plain_ascii) == name.size { print(name) } else { print(escaped(name)) }
 }
 
 // A name can hold any bytes, but mustn't be able to forge a line or a folder, or drive a terminal.

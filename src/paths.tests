@@ -1,12 +1,23 @@
+import sim
 import system { FakeDisk }
 import ./sketch { Entry, File, Sketch, healthy }
 
 with Fs, Disk, FileInfo, FileControl = FakeDisk.new()
 
+// Returns a file's path, and expects it to be the same once a memo has learned from finding it.
 fn path_of(sketch: Sketch, file: Int) -> Text {
-  var path = List<u8>()
-  print_file_path(sketch.open(), file, bytes => path.extend(bytes))
-  path.utf8_lossy()
+  volume = sketch.open()
+  var memo = Memo(volume, each(0, 32, 4096)), paths = List<Text>()
+  for _ in 0..2 {
+    var path = List<u8>(), finder = Finder(volume, memo, 9)
+    finder.print_file_path(file, bytes => path.extend(bytes))
+    paths.push(path.utf8_lossy())
+    learned = finder.into_learned()
+    for home in learned { memo.learn(home) }
+  }
+
+  expect paths[0] == paths[1]
+  paths[0]
 }
 
 // Folder n is named "dn", and is in folder n - 1.
@@ -26,7 +37,7 @@ test path_of {
 }
 
 test "a path of any depth is printed in full" {
-  depth = each(1, 16, 17, 33, 200)
+  depth = each(1, 15, 16, 17, 33, 200)
   expect path_of(nested(depth), depth) == List.filled_by(depth, n => "/d{n + 1}").join("")
 }
 
@@ -47,4 +58,16 @@ test escaped {
   "a/b\\c"               => `a\x2fb\x5cc`
   "a\nblock 1: leaked\t" => `a\x0ablock 1: leaked\x09`
   [27, 127, 255, 0]      => `\x1b\x7f\xff\x00`
+}
+
+test "a name that needs no escapes is printed as it would be with them" {
+  name = [u8(each(0..256)), 'a']
+  var printed = List<u8>()
+  print_escaped(name, bytes => printed.extend(bytes))
+  expect printed.utf8_lossy() == "/{escaped(name)}"
+}
+
+test "the memo has a home's real size" {
+  var homes = List<Home>()
+  expect sim.bytes_allocated(() => homes.reserve_exact(64)) == 64 * memo.home_bytes
 }

@@ -4,16 +4,17 @@
 // It takes another pass to find those, so faults wait in a queue, and one pass serves them all.
 
 import io
-import ./fault { Fault, PackedFault, describe_blocks }
+import ./fault { Fault, PackedFault }
 import ./job { Job }
+import ./listing { Listing, print_fault }
+import ./memo { Memo }
 import ./mentions { find_mentions }
-import ./paths { print_entry_path, print_file_path }
-import ./volume { Volume, record_bits }
 
 pub type Report {
   job: read Job,
   queue: List<PackedFault>,  // all about blocks or all about files, in order of their numbers
   mentions: List<u64>,
+  memo: Memo,
   expected_mentions: Size = 0,  // the queue's faults have at least this many
   pub readonly faults: Size = 0,
   pub readonly passes: Size = 0,
@@ -24,7 +25,12 @@ pub type Report {
 pub fn Report.new(job: Job) -> Report {
   var queue = List<PackedFault>()
   queue.reserve_exact(job.budget.faults)
-  Report { job, queue, mentions: List.filled(job.budget.mentions(), u64(0)) }
+  Report {
+    job,
+    queue,
+    mentions: List.filled(job.budget.mentions(), u64(0)),
+    memo: Memo(job.crew.volume, job.budget.memo_bytes),
+  }
 }
 
 // Takes the next fault. Call `flush` after the last one about blocks, and the last about files.
@@ -36,7 +42,7 @@ pub fn Report.add(edit self, fault: Fault, print: fn([u8]) fails io.Error) {
   }
 
   if @queue.is_empty() and fault.least_mentions() == 0 {
-    print("{fault.describe()}\n")
+    print_fault(fault, print)
   } else {
     @queue.push(fault.packed())
     @expected_mentions += fault.least_mentions()
@@ -55,40 +61,14 @@ pub fn Report.flush(edit self, print: fn([u8]) fails io.Error) {
   loop {
     found = find_mentions(job.crew, job.budget, survey, @queue, lowest, edit @mentions)
     @passes += 1
-    for mention in @mentions.first_items(found) {
-      position = Int(mention >> record_bits)
-      for fault in @queue[described..=position] { print("{fault.unpacked().describe()}\n") }
-      described = position + 1
-      print_mention(
-        job.crew.volume,
-        @queue[position].unpacked(),
-        Int(mention % (1 << record_bits)),
-        print,
-      )
-    }
-
+    listing = Listing { faults: @queue, described, mentions: @mentions.first_items(found) }
+    listing.print(job, edit @memo, print)
+    described = listing.described_after(listing.mentions.size)
     if found <= @mentions.size { break }
     lowest = @mentions[@mentions.size - 1] + 1
   }
 
-  for fault in @queue[described..] { print("{fault.unpacked().describe()}\n") }
+  for fault in @queue[described..] { print_fault(fault.unpacked(), print) }
   @queue.clear()
   @expected_mentions = 0
-}
-
-fn print_mention(volume: Volume, fault: Fault, index: Int, print: fn([u8]) fails io.Error) {
-  match fault {
-    :blocks(_, blocks) => {
-      extent = fault.subject().parse(volume.counts, index, volume.word(:extents, index))
-      owner = volume.counts.parse_file_number(:owners, index, volume.word(:owners, index))
-      print("  file {owner} has {describe_blocks(extent.overlap(blocks))}: ")
-      print_file_path(volume, owner, print)
-    }
-    :links(_, _, _) => {
-      print("  ")
-      print_entry_path(volume, index, print)
-    }
-  }
-
-  print("\n")
 }

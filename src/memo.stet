@@ -1,0 +1,54 @@
+// Remembers the homes of folders that many paths go through, and the names if there are few, since
+// each would otherwise take a read for every path.
+
+import ./span { Span }
+import ./volume { Label, Volume, root }
+
+// A folder's home. Numbers that need more than 32 bits aren't remembered, to save room.
+pub data Home { folder: u32, parent: u32, name_start: u32, name_size: u8, is_high: Bool }
+
+pub const home_bytes = 16
+
+// `is_high` says that the folder was above a path's last one, so more paths are likely to need it.
+pub fn home(folder: Size, label: Label, is_high: Bool) -> Home? {
+  Home {
+    folder: try u32.of(folder),
+    parent: try u32.of(label.folder),
+    name_start: try u32.of(label.name.start),
+    name_size: u8(label.name.size()),
+    is_high,
+  }
+}
+
+// The root has no home, so its number marks a slot that's empty.
+const no_home = Home { folder: root, parent: 0, name_start: 0, name_size: 0, is_high: false }
+
+pub type Memo { slots: List<Home> = [], names: List<u8> = [] }
+
+pub fn Memo.new(volume: Volume, bytes: Size) -> Memo {
+  var names = List.filled(
+    if volume.counts.name_bytes <= bytes / 4 { volume.counts.name_bytes } else { 0 },
+    u8(0),
+  )
+  volume.read(:names, 0, edit names)
+  Memo {
+    slots: List.filled(min((bytes - names.size) / home_bytes, volume.counts.files), no_home),
+    names,
+  }
+}
+
+pub fn Memo.name(self, place: Span) -> [u8]? { @names.slice(place.start, place.end) }
+
+pub fn Memo.home_of(self, folder: Size) -> Label? {
+  if @slots.is_empty() or folder == root { return none }
+  slot = @slots[folder % @slots.size]
+  if slot.folder != folder { return none }
+  start = Int(slot.name_start)
+  Label { folder: Int(slot.parent), name: Span { start, end: start + slot.name_size } }
+}
+
+pub fn Memo.learn(edit self, found: Home) {
+  if @slots.is_empty() { return }
+  edit slot = @slots[found.folder % @slots.size]
+  if found.is_high or slot.folder == root { slot = found }
+}
