@@ -1,8 +1,9 @@
 import system { FakeDisk }
+import ./buffers { Buffers, Pool }
 import ./crew { Crew }
 import ./validate { validate }
 
-with Fs, Disk, FileInfo, FileControl = FakeDisk.new()
+with Fs, Disk, FileInfo, FileControl = FakeDisk.new(), Buffers = Pool(2, 4096, 2048)
 
 test "a simulated volume keeps to the format" {
   items = each(1, 2, 3, 64, 101, 102, 700)

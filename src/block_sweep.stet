@@ -4,6 +4,7 @@
 // else about windows, so a fault that crosses from one to the next is still found as one fault.
 
 import ./bitmaps
+import ./buffers { Buffers }
 import ./fault { BlockProblem, Fault, block_problem }
 import ./packed_list
 import ./reader { Reader }
@@ -13,7 +14,7 @@ import ./span { Span }
 import ./volume { Volume, extent_blocks }
 import ./window { Window }
 
-// What the sweep keeps from one pass to the next, when the workers need the room for its buffer.
+// What the sweep keeps from one pass to the next, when the workers need its buffer.
 pub data Progress {
   free_runs_read: Size = 0,
   free: Span = Span { start: 0, end: 0 },  // the latest free run to be read
@@ -30,14 +31,16 @@ pub data Progress {
 
 pub type BlockSweep { volume: read Volume, free_runs: Reader, at: Progress }
 
-pub fn BlockSweep.new(volume: Volume, buffer_bytes: Size, at: Progress) -> BlockSweep {
-  var free_runs = Reader(buffer_bytes)
+pub fn BlockSweep.new(volume: Volume, at: Progress) -> BlockSweep {
+  var free_runs = Reader.over(Buffers.lend(0, :side))
   free_runs.start(:free_runs, at.free_runs_read)
   BlockSweep { volume, free_runs, at }
 }
 
-pub fn BlockSweep.progress(self) -> Progress {
-  Progress { ..@at, free_runs_read: @free_runs.index }
+pub fn BlockSweep.pause(take self) -> Progress {
+  progress = Progress { ..@at, free_runs_read: @free_runs.index }
+  Buffers.restore(0, :side, (take @free_runs).into_buffer())
+  progress
 }
 
 pub fn BlockSweep.add_window<E>(

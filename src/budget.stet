@@ -1,6 +1,7 @@
 // Divides the memory allowance among the working tables. Each is allocated at the size that's given
 // here, and never grows.
 
+import ./buffers { Pool }
 import ./volume { word_bytes }
 
 // The sizes of the records that are kept in lists. A test compares these with the real ones.
@@ -190,14 +191,17 @@ pub fn Budget.bytes(self) -> Int {
 
 pub fn Budget.mentions(self) -> Size { (@faults * mention_bytes_per_fault).ceil_div(word_bytes) }
 
-// While faults are being found and printed, a worker's second buffer is in two halves. One is for
-// the search that's under way, and the other is the worker's share of a sieve, or holds the homes
-// that it has found.
-pub fn Budget.half_buffer_bytes(self) -> Size {
+// A worker's second buffer is in two halves. One is its side buffer. The other is its inbox while
+// tables are filled, and its share of a sieve while mentions are looked for.
+pub fn Budget.side_bytes(self) -> Size {
   max(@buffer_bytes / 2 / min_buffer_bytes, 1) * min_buffer_bytes
 }
 
-pub fn Budget.sieve_bytes(self) -> Size { @workers * (@buffer_bytes - @half_buffer_bytes()) }
+pub fn Budget.inbox_bytes(self) -> Size { @buffer_bytes - @side_bytes() }
+
+pub fn Budget.sieve_bytes(self) -> Size { @workers * @inbox_bytes() }
+
+pub fn Budget.pool(self) -> Pool { Pool(@workers, @buffer_bytes, @side_bytes()) }
 
 test "the minimum is enough, and is all used" {
   expect divide(minimum - 1) fails TooSmall { allowance: 247, minimum: 248 }

@@ -2,6 +2,7 @@
 
 import io
 import ./block_sweep { BlockSweep, Progress }
+import ./buffers { Buffers }
 import ./fault { Fault }
 import ./job { Course, Job }
 import ./link_sweep { LinkSweep }
@@ -27,21 +28,23 @@ pub fn print_faults(job: Job, print: fn([u8]) fails io.Error) -> Outcome {
   shelf_words = max(job.blocks.room.shelf_words, job.files.room.shelf_words)
   var memory = List.filled_by(job.blocks.room.shelves, _ => List.filled(shelf_words, u64(0)))
   var report = Report(job)
-  block_passes = find_block_faults(job, edit memory, fault => report.add(fault, print))
-  report.flush(print)
-  file_passes = find_link_faults(job, edit memory, fault => report.add(fault, print))
-  report.flush(print)
-  Outcome { faults: report.faults, block_passes, file_passes, path_passes: report.passes }
+  with Buffers = job.budget.pool() {
+    block_passes = find_block_faults(job, edit memory, fault => report.add(fault, print))
+    report.flush(print)
+    file_passes = find_link_faults(job, edit memory, fault => report.add(fault, print))
+    report.flush(print)
+    Outcome { faults: report.faults, block_passes, file_passes, path_passes: report.passes }
+  }
 }
 
 // This and the next report faults in order of their numbers, and return how many passes they made.
 fn find_block_faults<E>(job: Job, edit memory: [List<u64>], report: fn(Fault) fails E) -> Int {
   var progress = Progress {}
   each_pass(job, job.blocks, edit memory, (windows, shelves) => {
-    var sweep = BlockSweep(job.crew.volume, job.budget.half_buffer_bytes(), progress)
+    var sweep = BlockSweep(job.crew.volume, progress)
     for window in windows { sweep.add_window(window, window.table_in(shelves), report) }
     if numbers_of(windows).end == job.blocks.survey.total { sweep.finish(report) }
-    progress = sweep.progress()
+    progress = sweep.pause()
   })
 }
 
@@ -64,7 +67,7 @@ fn each_pass<E>(
 ) -> Int {
   var planner = Planner(course.survey, course.room), passes = 0
   while planner.plan_pass() {
-    fill_tables(job.crew, course.survey, edit planner, edit memory, job.budget.buffer_bytes)
+    fill_tables(job.crew, course.survey, edit planner, edit memory, job.budget.inbox_bytes())
     passes += 1
     visit(planner.windows, memory)
   }

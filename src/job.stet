@@ -1,12 +1,13 @@
 // Gets a check ready: validates and surveys the volume, and settles the budget and the plan.
 
 import ./budget { Budget, min_table_words }
+import ./buffers { Buffers }
 import ./crew { Crew }
 import ./packed_list
 import ./plan { Outline, Room, outline }
 import ./survey { Subject, Survey, take_survey }
 import ./validate { validate }
-import ./volume { Counts, Volume }
+import ./volume { Counts, Volume, word_bytes }
 
 // How the blocks, or the files, will be checked.
 pub data Course { survey: Survey, room: Room, outline: Outline }
@@ -25,15 +26,24 @@ pub fn prepare(volume: Volume, allowed: Budget) -> Job {
   }
 
   crew = Crew(volume, allowed.workers)
-  validate(crew, allowed.buffer_bytes)
-  block_survey = take_survey(crew, :blocks, allowed.regions, allowed.regions, allowed.buffer_bytes)
-  file_survey =
-    take_survey(crew, :files, allowed.file_regions, allowed.regions, allowed.buffer_bytes)
+  (block_survey, file_survey) = with Buffers = allowed.pool() {
+    validate(crew, allowed.buffer_bytes)
+    (
+      take_survey(crew, :blocks, allowed.regions, zones_for(volume.counts.extents, allowed)),
+      take_survey(crew, :files, allowed.file_regions, zones_for(volume.counts.entries, allowed)),
+    )
+  }
+
   (budget, shelves) = arrange(allowed, block_survey, file_survey)
   blocks = settle(block_survey, room_in(budget, shelves))
   files = settle(file_survey, room_in(budget, shelves))
   needed = shelves * max(blocks.room.shelf_words, files.room.shelf_words)
   Job { crew, budget: budget.trimmed(needed, most_faults(volume.counts)), blocks, files }
+}
+
+// A zone that's smaller than a buffer would only make for more reads.
+fn zones_for(references: Int, budget: Budget) -> Size {
+  min((references * word_bytes).ceil_div(budget.buffer_bytes), budget.regions)
 }
 
 pub fn Job.survey_of(self, subject: Subject) -> read Survey {
@@ -48,8 +58,7 @@ spec fn fits(room: Room, budget: Budget) -> Bool {
 }
 
 fn room_in(budget: Budget, shelves: Int) -> Room {
-  // While a worker sorts, it needs nothing else but its inbox, which is half of one buffer.
-  sortable = (budget.buffer_bytes + budget.buffer_bytes / 2) / packed_list.sorting_bytes_per_entry
+  sortable = budget.buffer_bytes / packed_list.sorting_bytes_per_entry
   Room { shelves, shelf_words: budget.table_words / shelves, windows: budget.windows, sortable }
 }
 

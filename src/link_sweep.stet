@@ -4,6 +4,7 @@
 // many faults. If it runs out, the next round begins where it stopped, with smaller parts.
 
 import ./budget { fault_bytes }
+import ./buffers { with_buffer, with_reader }
 import ./counters
 import ./crew { part }
 import ./fault { Fault, PackedFault, link_problem }
@@ -19,8 +20,9 @@ pub type LinkSweep { job: read Job, part_size: Size }
 
 pub fn LinkSweep.new(job: Job) -> LinkSweep { LinkSweep { job, part_size: job.files.survey.total } }
 
-// The faults in the files from the start of a part up to `end`.
-data Findings { faults: List<PackedFault>, end: Size }
+// How many faults a worker has left in its side buffer, for the files from its part's start to
+// `end`.
+data Findings { faults: Size, end: Size }
 
 pub fn LinkSweep.add_pass<E>(
   edit self,
@@ -29,22 +31,28 @@ pub fn LinkSweep.add_pass<E>(
   report: fn(Fault) fails E,
 ) {
   crew = @job.crew
-  buffer_bytes = @job.budget.buffer_bytes
-  room = @job.budget.half_buffer_bytes() / fault_bytes
+  room = @job.budget.side_bytes() / fault_bytes
   var left = numbers_of(windows)
   while left.size() > 0 {
     round = Span { ..left, end: min(left.end, left.start + crew.size * @part_size) }
-    parts = crew.map((worker, volume) => {
-      var reader = Reader(buffer_bytes)
-      compare_part(volume, windows, shelves, part(round, worker, crew.size), room, edit reader)
-    })
+    parts = crew.map((worker, volume) => with_reader(worker, :main, (edit reader) => {
+      own = part(round, worker, crew.size)
+      with_buffer(
+        worker,
+        :side,
+        (edit found) => compare_part(volume, windows, shelves, own, edit reader, edit found),
+      )
+    }))
 
-    if parts.all(findings => 2 * findings.faults.size <= room) {
+    if parts.all(findings => 2 * findings.faults <= room) {
       @part_size = min(2 * @part_size, @job.files.survey.total)
     }
 
     for worker, findings in parts {
-      for fault in findings.faults { report(fault.unpacked()) }
+      with_buffer(worker, :side, (edit found) => {
+        for index in 0..findings.faults { report(load_fault(found, index)) }
+      })
+
       own = part(round, worker, crew.size)
       left.start = findings.end
       if findings.end < own.end {
@@ -55,6 +63,17 @@ pub fn LinkSweep.add_pass<E>(
   }
 }
 
+fn store_fault(edit found: [u8], index: Size, fault: Fault) {
+  PackedFault { head, rest } = fault.packed()
+  found.store_le64(index * fault_bytes, head)
+  found.store_le64(index * fault_bytes + word_bytes, rest)
+}
+
+fn load_fault(found: [u8], index: Size) -> Fault {
+  at = index * fault_bytes
+  PackedFault { head: found.load_le64(at), rest: found.load_le64(at + word_bytes) }.unpacked()
+}
+
 // The counts of this many files are worked out at a time.
 const row_size = 256
 
@@ -63,11 +82,10 @@ fn compare_part(
   windows: [Window],
   shelves: [List<u64>],
   files: Span,
-  room: Size,
   edit reader: Reader,
+  edit found: [u8],
 ) -> Findings {
-  var faults = List<PackedFault>(), row = [u64(0); row_size]
-  faults.reserve_exact(room)
+  var faults: Size = 0, row = [u64(0); row_size]
   reader.start(:files, files.start)
   for window in windows[windows.partition_point(w => w.numbers.end <= files.start)..] {
     own = window.numbers.overlap(files)
@@ -79,7 +97,7 @@ fn compare_part(
         reader.waiting(volume, files.end).first_items(min(row_size, own.end - first) * pair_bytes)
       count = records.size / pair_bytes
       names.count_next(edit row[..count])
-      if compare_row(first, records, row[..count], edit faults, room) is some(end) {
+      if compare_row(first, records, row[..count], edit found, edit faults) is some(end) {
         return Findings { faults, end }
       }
 
@@ -95,8 +113,8 @@ fn compare_row(
   first: Size,
   records: [u8],
   names: [u64],
-  edit faults: List<PackedFault>,
-  room: Size,
+  edit found: [u8],
+  edit faults: Size,
 ) -> Size? {
   for start in 0..names.size by group_size {
     counts = names[start..].first_items(group_size)
@@ -109,8 +127,9 @@ fn compare_row(
       record = group[k * pair_bytes..]
       if doubt(record.load_le64(0), count) == 0 { continue }
       fault = fault_of(first + start + k, record, Int(count)) else continue
-      if faults.size == room { return first + start + k }
-      faults.push(fault.packed())
+      if faults * fault_bytes == found.size { return first + start + k }
+      store_fault(edit found, faults, fault)
+      faults += 1
     }
   }
 

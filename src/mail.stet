@@ -5,6 +5,7 @@
 // Nobody ever waits for another worker. If an inbox is full, the sender adds to the shelf itself.
 
 import ./budget { max_workers }
+import ./buffers { Buffers }
 import ./shelf { Shelves }
 import ./survey { Survey }
 import ./volume { word_bytes }
@@ -21,11 +22,7 @@ pub port Inboxes {
 
 pub locked type Inbox { bytes: List<u8>, used: Size = 0 }
 
-// A worker's second buffer is shared out: half is its inbox, a quarter is its outboxes, and a
-// quarter is for what it collects.
-pub fn Inbox.new(buffer_bytes: Size) -> Inbox {
-  Inbox { bytes: List.filled(buffer_bytes / 2, u8(0)) }
-}
+pub fn Inbox.new(size: Size) -> Inbox { Inbox { bytes: List.filled(size, u8(0)) } }
 
 pub Inbox is Inboxes {
   fn post(edit self, _shelf: Int, references: [u8]) -> Bool {
@@ -57,15 +54,15 @@ pub type Courier {
   shelves: List<[Window]>,
   last_references: [u64; max_workers],  // the highest that belongs on each shelf
   outbox_bytes: Size,
-  outboxes: List<u8>,
+  boxes: List<u8>,  // the side buffer. Half is the outboxes, and half is for what it collects
   ends: [Size; max_workers],  // where each outbox's references end
-  collected: List<u8>,
-  pub readonly is_sound: Bool = true,  // whether every reference has had a place
+  is_sound: Bool = true,  // whether every reference has had a place
 }
 
-pub fn Courier.new(survey: Survey, windows: [Window], worker: Size, buffer_bytes: Size) -> Courier {
+pub fn Courier.new(survey: Survey, windows: [Window], worker: Size) -> Courier {
+  boxes = Buffers.lend(worker, :side)
   shelves = List.filled_by(windows[windows.size - 1].shelf + 1, shelf => windows_on(windows, shelf))
-  outbox_bytes = buffer_bytes / 4 / shelves.size / word_bytes * word_bytes
+  outbox_bytes = boxes.size / 2 / shelves.size / word_bytes * word_bytes
   var last_references = [u64.max_value(); max_workers], ends: [Size; max_workers] = [0; max_workers]
   for shelf in 1..shelves.size {
     last_references[shelf - 1] =
@@ -73,16 +70,13 @@ pub fn Courier.new(survey: Survey, windows: [Window], worker: Size, buffer_bytes
     ends[shelf] = shelf * outbox_bytes
   }
 
-  Courier {
-    survey,
-    worker,
-    shelves,
-    last_references,
-    outbox_bytes,
-    outboxes: List.filled(shelves.size * outbox_bytes, u8(0)),
-    ends,
-    collected: List.filled(shelves.size * outbox_bytes, u8(0)),
-  }
+  Courier { survey, worker, shelves, last_references, outbox_bytes, boxes, ends }
+}
+
+// Gives back its buffer, and returns whether every reference had a place.
+pub fn Courier.finish(take self) -> Bool {
+  Buffers.restore(@worker, :side, take @boxes)
+  @is_sound
 }
 
 // Sorts references into the outboxes, and sends those that fill up.
@@ -90,7 +84,7 @@ pub fn Courier.send(edit self, references: [u8]) {
   var rest = references
   while not rest.is_empty() {
     (sorted_bytes, full) =
-      sort_until_full(rest, @last_references, edit @outboxes, edit @ends, @outbox_bytes)
+      sort_until_full(rest, @last_references, edit @boxes, edit @ends, @outbox_bytes)
     rest = rest[sorted_bytes..]
     if full is some(shelf) { @empty_outbox(shelf) }
   }
@@ -124,7 +118,7 @@ simd fn sort_until_full(
 // The others' outboxes for this worker fill about as often as its own, so that's when it collects.
 fn Courier.empty_outbox(edit self, shelf: Size) {
   start = shelf * @outbox_bytes
-  references = @outboxes[start..@ends[shelf]]
+  references = @boxes[start..@ends[shelf]]
   if shelf == @worker or not Inboxes.post(shelf, references) {
     @is_sound &= Shelves.add(shelf, @survey, @shelves[shelf], references)
   }
@@ -136,10 +130,11 @@ fn Courier.empty_outbox(edit self, shelf: Size) {
 // Adds all that's in this worker's inbox to its shelf.
 pub fn Courier.collect(edit self) {
   own = @shelves.get(@worker) else return
+  edit collected = @boxes[@shelves.size * @outbox_bytes..]
   loop {
-    size = Inboxes.collect(@worker, edit @collected)
-    @is_sound &= Shelves.add(@worker, @survey, own, @collected[..size])
-    if size < @collected.size { return }
+    size = Inboxes.collect(@worker, edit collected)
+    @is_sound &= Shelves.add(@worker, @survey, own, collected[..size])
+    if size < collected.size { return }
   }
 }
 

@@ -20,6 +20,32 @@ pub fn home(folder: Size, label: Label, is_high: Bool) -> Home? {
   }
 }
 
+pub fn store_home(edit bytes: [u8], index: Size, found: Home) {
+  edit place = bytes.chunk(index, home_bytes)
+  for k, number in [found.folder, found.parent, found.name_start] {
+    place.store_le32(4 * k, number)
+  }
+
+  (place[12], place[13]) = (found.name_size, u8(found.is_high))
+}
+
+pub fn load_home(bytes: [u8], index: Size) -> Home {
+  place = bytes.chunk(index, home_bytes)
+  Home {
+    folder: place.load_le32(0),
+    parent: place.load_le32(4),
+    name_start: place.load_le32(8),
+    name_size: place[12],
+    is_high: place[13] == 1,
+  }
+}
+
+test "a home is loaded as it was stored" (found: Home) {
+  var bytes = [u8(0); 2 * home_bytes]
+  store_home(edit bytes, 1, found)
+  expect load_home(bytes, 1) == found
+}
+
 // The root has no home, so its number marks a slot that's empty.
 const no_home = Home { folder: root, parent: 0, name_start: 0, name_size: 0, is_high: false }
 

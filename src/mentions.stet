@@ -6,10 +6,10 @@
 
 import hint
 import ./budget { Budget }
+import ./buffers { with_reader }
 import ./crew { Crew, Dispenser, Tickets, job_count, part }
 import ./fault { PackedFault }
 import ./pick { Wanted, group_bytes }
-import ./reader { Reader }
 import ./select { keep_lowest, sort_kept }
 import ./sieve { Sieve }
 import ./span { Span }
@@ -49,8 +49,8 @@ pub fn find_mentions(
   zones = survey.zones_around(zone => survey.zone_numbers(zone).meets(starts))
   jobs = job_count(zones.size(), crew.size)
   with Found = Lowest { kept: mentions.take() }, Tickets = Dispenser() {
-    _ = crew.map((_, volume) => {
-      var reader = Reader(budget.buffer_bytes), batch = Batch {}
+    _ = crew.map((worker, volume) => with_reader(worker, :main, (edit reader) => {
+      var batch = Batch {}
       search = Search { survey, counts: volume.counts, faults, sieve, lowest }
       while Tickets.next(jobs) is some(job) {
         survey.each_stretch(
@@ -66,7 +66,7 @@ pub fn find_mentions(
 
       Found.offer(batch.mentions[..batch.size])
       true
-    })
+    }))
 
     (kept, seen) = Found.release()
     mentions = kept

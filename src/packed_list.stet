@@ -4,7 +4,6 @@
 //   0    how many references it has
 //   1…   two in each word, lowest first. Each is its offset in the window << length_bits | length - 1
 
-import sorted
 import ./span { Span }
 import ./survey { Region }
 
@@ -50,39 +49,55 @@ pub inline fn Layout.get(self, table: [u64], position: Size) -> Span {
 }
 
 // The entries are sorted by moving them between two copies.
-pub const sorting_bytes_per_entry = 2 * entry_bits / 8
+const entry_bytes = entry_bits / 8
+pub const sorting_bytes_per_entry = 2 * entry_bytes
 
-const digit_bits = 11
-const min_radix_entries = 200
+// Puts the entries in order of their starts, by a radix sort. The usual sorts would allocate.
+pub fn Layout.finish(self, edit table: [u64], edit scratch: [u8]) {
+  claim never allocates
 
-// Puts the entries in order of their starts. The usual sorts are slower, or need more memory.
-pub fn Layout.finish(self, edit table: [u64]) {
-  var entries = List.filled_by(count(table), position => entry_at(table, position))
-  if entries.size < min_radix_entries {
-    sorted.sort_unstable(edit entries, (a, b) => a < b)
-  } else {
-    var spare = List.filled(entries.size, u32(0))
-    for shift in Int(@length_bits)..entry_bits by digit_bits {
-      sort_by_digit(entries, shift, edit spare)
-      swap(edit entries, edit spare)
+  size = count(table) * entry_bytes
+  edit copies = scratch[..2 * size]
+  for position in 0..count(table) {
+    copies.store_le32(position * entry_bytes, entry_at(table, position))
+  }
+
+  // A short list isn't worth many buckets.
+  digit_bits = (count(table).bit_width() + 1).clamp(4, max_digit_bits)
+  var from = 0
+  for shift in Int(@length_bits)..entry_bits by digit_bits {
+    if from == 0 {
+      sort_by_digit(copies[..size], shift, digit_bits, edit copies[size..])
+    } else {
+      sort_by_digit(copies[size..], shift, digit_bits, edit copies[..size])
     }
+
+    from = size - from
   }
 
   table[header_words..].fill(0)
-  for position, entry in entries {
+  for position in 0..count(table) {
+    entry = copies.load_le32(from + position * entry_bytes)
     table[header_words + position / 2] |= u64(entry) << shift_of(position)
   }
 }
 
-fn sort_by_digit(entries: [u32], shift: Int, edit into: [u32]) {
-  require 0 <= shift < entry_bits
+const max_digit_bits = 11
 
-  var places = [u32(0); 1 << digit_bits], total = u32(0)
-  for entry in entries { places[(entry >> shift) % (1 << digit_bits)] += 1 }
-  for edit place in places { (place, total) = (total, total + place) }
-  for entry in entries {
-    edit place = places[(entry >> shift) % (1 << digit_bits)]
-    into[place] = entry
-    place += 1
+fn sort_by_digit(entries: [u8], shift: Int, digit_bits: Int, edit into: [u8]) {
+  require 0 <= shift < entry_bits, 1 <= digit_bits <= max_digit_bits
+
+  mask = (1 << digit_bits) - 1
+  var places = [u32(0); 1 << max_digit_bits], total = u32(0)
+  for at in 0..entries.size by entry_bytes {
+    places[Int(entries.load_le32(at) >> shift) & mask] += entry_bytes
+  }
+
+  for edit place in places[..=mask] { (place, total) = (total, total + place) }
+  for at in 0..entries.size by entry_bytes {
+    entry = entries.load_le32(at)
+    edit place = places[Int(entry >> shift) & mask]
+    into.store_le32(place, entry)
+    place += entry_bytes
   }
 }

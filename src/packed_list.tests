@@ -10,7 +10,8 @@ test "references come back in order, with all 32 bits in use" (seed: u32, size: 
 
   var table = List.filled(words_for(added.size), u64(0))
   for span in added { expect layout.add(edit table, span) }
-  layout.finish(edit table)
+  var scratch = List.filled(added.size * sorting_bytes_per_entry, u8(0))
+  layout.finish(edit table, edit scratch)
   found = List.filled_by(count(table), position => layout.get(table, position))
   expect found.is_sorted_by(span => span.start)
   expect found.sorted_by(span => (span.start, span.end))

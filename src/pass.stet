@@ -4,6 +4,7 @@
 // belong on. The wide zones are dealt out among all the workers, who mail each other what they
 // find.
 
+import ./buffers { with_buffer, with_reader }
 import ./crew { Crew, Dispenser, Tickets, job_count, part }
 import ./mail { Courier, Inbox, Inboxes, windows_on }
 import ./pick { Wanted, pick }
@@ -15,7 +16,7 @@ import ./survey { Survey }
 import ./volume { Volume }
 import ./window { Window, numbers_of }
 
-type Pass { survey: read Survey, windows: [Window], workers: Size, buffer_bytes: Size }
+type Pass { survey: read Survey, windows: [Window], workers: Size }
 
 // Fills the tables, and tells the planner where an open window turned out to end. The tables were
 // sized by the survey, so a reference that doesn't fit means that the volume has changed since.
@@ -24,20 +25,19 @@ pub fn fill_tables(
   survey: Survey,
   edit planner: Planner,
   edit memory: [List<u64>],
-  buffer_bytes: Size,
+  inbox_bytes: Size,
 ) {
-  pass = Pass { survey, windows: planner.windows, workers: crew.size, buffer_bytes }
+  pass = Pass { survey, windows: planner.windows, workers: crew.size }
   wide = survey.zones_around(zone => pass.is_wide(zone))
   shelves = List.filled_by(memory.size, shelf => Shelf(memory[shelf].take()))
-  inboxes = List.filled_by(memory.size, _ => Inbox(if wide.size() > 0 { buffer_bytes } else { 0 }))
+  inboxes = List.filled_by(memory.size, _ => Inbox(if wide.size() > 0 { inbox_bytes } else { 0 }))
   var end = planner.next
   with Shelves = take shelves, Inboxes = take inboxes, Tickets = Dispenser() {
-    _ = crew.map((worker, volume) => {
-      var reader = Reader(buffer_bytes)
+    _ = crew.map((worker, volume) => with_reader(worker, :main, (edit reader) => {
       if wide.size() > 0 { pass.read_wide_zones(volume, worker, wide, edit reader) }
       pass.read_narrow_zones(volume, worker, edit reader)
       true
-    })
+    }))
 
     for finished in crew.map((worker, _) => pass.finish_shelf(worker, wide.size() > 0)) {
       match finished {
@@ -59,7 +59,7 @@ fn Pass.is_wide(self, zone: Int) -> Bool {
 }
 
 fn Pass.read_wide_zones(self, volume: Volume, worker: Size, zones: Span, edit reader: Reader) {
-  var courier = Courier(@survey, @windows, worker, @buffer_bytes)
+  var courier = Courier(@survey, @windows, worker)
   jobs = job_count(zones.size(), @workers)
   while Tickets.next(jobs) is some(job) {
     own = part(zones, job, jobs)
@@ -73,7 +73,7 @@ fn Pass.read_wide_zones(self, volume: Volume, worker: Size, zones: Span, edit re
   }
 
   courier.empty_outboxes()
-  if not courier.is_sound { fail volume.file.error(:changed) }
+  if not courier.finish() { fail volume.file.error(:changed) }
 }
 
 fn Pass.read_narrow_zones(self, volume: Volume, worker: Size, edit reader: Reader) {
@@ -110,10 +110,10 @@ fn Pass.finish_shelf(self, worker: Size, has_mail: Bool) -> Finished {
   own = windows_on(@windows, worker)
   if own.is_empty() { return :whole }
   if has_mail {
-    var courier = Courier(@survey, @windows, worker, @buffer_bytes)
+    var courier = Courier(@survey, @windows, worker)
     courier.collect()
-    if not courier.is_sound { return :overflowed }
+    if not courier.finish() { return :overflowed }
   }
 
-  Shelves.finish(worker, own)
+  with_buffer(worker, :main, (edit scratch) => Shelves.finish(worker, own, edit scratch))
 }

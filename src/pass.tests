@@ -1,12 +1,13 @@
 import io
 import system { FakeDisk }
+import ./buffers { Buffers, Pool }
 import ./plan { Room }
 import ./run_list
 import ./sketch { Extent, Sketch, healthy }
 import ./survey { take_survey }
 import ./volume { extent_word }
 
-with Fs, Disk, FileInfo, FileControl = FakeDisk.new()
+with Fs, Disk, FileInfo, FileControl = FakeDisk.new(), Buffers = Pool(2, 64, 32)
 
 fn with_extents_at(starts: [Int]) -> Sketch {
   extents = starts.map(start => Extent { owner: 2, start, length: 1 })
@@ -16,11 +17,11 @@ fn with_extents_at(starts: [Int]) -> Sketch {
 test "an open window ends where its run list fills up" {
   volume = with_extents_at([90_000, 500, 70_000, 500, 500, 30_000, 500]).open()
   var memory = [List.filled(run_list.header_words + 2, u64(0))], ends = List<Int>()
-  survey = take_survey(Crew(volume, 1), :blocks, 1, 4, 16)
+  survey = take_survey(Crew(volume, 1), :blocks, 1, 4)
   var planner = Planner(survey, Room { shelf_words: memory[0].size, windows: 4 })
   crew = Crew(volume, each(1, 2))
   while planner.plan_pass() {
-    fill_tables(crew, survey, edit planner, edit memory, 64)
+    fill_tables(crew, survey, edit planner, edit memory, 32)
     ends.push(planner.next)
   }
 
@@ -30,7 +31,7 @@ test "an open window ends where its run list fills up" {
 test "a reference that has moved since the survey is noticed" {
   volume = with_extents_at([10, 20, 300_000, 400_000]).open()
   var memory = [List.filled(100, u64(0))]
-  survey = take_survey(Crew(volume, 1), :blocks, 4, 4, 16)
+  survey = take_survey(Crew(volume, 1), :blocks, 4, 4)
 
   // It moves outside a bitmap, into a run list that's full, or into an empty window.
   start = each(21, 350_000, 900_000)

@@ -19,39 +19,25 @@ fn label_of(volume: Volume, entry: Int) -> Label {
   volume.counts.parse_label(entry, volume.pair(:labels, entry))
 }
 
-// Finds paths with a memo's help, and notes homes that it could add to the memo, as far as it has
-// room.
-pub type Finder {
-  pub readonly volume: read Volume,
-  memo: read Memo,
-  learned: List<Home>,
-  room: Size,
-}
+// Finds paths with a memo's help. It passes each home that it had to read to `learn`.
+pub data Finder { volume: read Volume, memo: read Memo }
 
-pub fn Finder.new(volume: Volume, memo: Memo, room: Size) -> Finder {
-  var learned = List<Home>()
-  learned.reserve_exact(room)
-  Finder { volume, memo, learned, room }
-}
-
-pub fn Finder.into_learned(take self) -> List<Home> { take @learned }
-
-pub fn Finder.print_file_path<E>(edit self, file: Int, print: fn([u8]) fails E) {
+pub fn Finder.print_file_path<E>(self, file: Int, print: fn([u8]) fails E, learn: fn(Home)) {
   match home_of(@volume, file) {
-    some(label) => @print_path(label, print)
+    some(label) => @print_path(label, print, learn)
     none => print(if file == root { "/" } else { "<file {file}>" })
   }
 }
 
-pub fn Finder.print_entry_path<E>(edit self, entry: Int, print: fn([u8]) fails E) {
-  @print_path(label_of(@volume, entry), print)
+pub fn Finder.print_entry_path<E>(self, entry: Int, print: fn([u8]) fails E, learn: fn(Home)) {
+  @print_path(label_of(@volume, entry), print, learn)
 }
 
 // A path that reaches its top within a few names has no circle in it, and is only climbed once.
-fn Finder.print_path<E>(edit self, label: Label, print: fn([u8]) fails E) {
+fn Finder.print_path<E>(self, label: Label, print: fn([u8]) fails E, learn: fn(Home)) {
   var names = [label.name; max_names_at_once], folder = label.folder
   for depth in 1..max_names_at_once {
-    home = @home_of(folder, is_high: depth > 1) else {
+    home = @home_of(folder, is_high: depth > 1, learn: learn) else {
       if folder != root { print("<file {folder}>") }
       for name in reverse names[..depth] {
         match @memo.name(name) {
@@ -69,12 +55,10 @@ fn Finder.print_path<E>(edit self, label: Label, print: fn([u8]) fails E) {
   print_any_path(@volume, label, print)
 }
 
-fn Finder.home_of(edit self, folder: Size, is_high: Bool) -> Label? {
+fn Finder.home_of(self, folder: Size, is_high: Bool, learn: fn(Home)) -> Label? {
   if @memo.home_of(folder) is some(label) { return label }
   label = try home_of(@volume, folder)
-  if @learned.size < @room and memo.home(folder, label, is_high) is some(home) {
-    @learned.push(home)
-  }
+  if memo.home(folder, label, is_high) is some(home) { learn(home) }
 
   label
 }

@@ -9,10 +9,13 @@ fn path_of(sketch: Sketch, file: Int) -> Text {
   volume = sketch.open()
   var memo = Memo(volume, each(0, 32, 4096)), paths = List<Text>()
   for _ in 0..2 {
-    var path = List<u8>(), finder = Finder(volume, memo, 9)
-    finder.print_file_path(file, bytes => path.extend(bytes))
+    var path = List<u8>(), learned = List<Home>()
+    Finder { volume, memo }.print_file_path(
+      file,
+      bytes => path.extend(bytes),
+      home => learned.push(home),
+    )
     paths.push(path.utf8_lossy())
-    learned = finder.into_learned()
     for home in learned { memo.learn(home) }
   }
 

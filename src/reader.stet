@@ -14,11 +14,13 @@ pub type Reader {
 
 pub const pair_bytes = 2 * word_bytes
 
-pub fn Reader.new(buffer_bytes: Size) -> Reader {
-  require buffer_bytes >= pair_bytes, buffer_bytes % pair_bytes == 0
+pub fn Reader.over(take buffer: List<u8>) -> Reader {
+  require buffer.size >= pair_bytes, buffer.size % pair_bytes == 0
 
-  Reader { buffer: List.filled(buffer_bytes, u8(0)) }
+  Reader { buffer }
 }
+
+pub fn Reader.into_buffer(take self) -> List<u8> { take @buffer }
 
 pub fn Reader.start(edit self, section: Section, index: Size = 0) {
   @section = section

@@ -6,7 +6,7 @@ with Fs, Disk, FileInfo, FileControl = FakeDisk.new()
 
 test "every record is read once, in order, whatever the buffer's size" {
   volume = healthy().open()
-  var reader = Reader(each(16, 32, 48, 4096)), seen = List<(Int, u64)>()
+  var reader = Reader.over(List.filled(each(16, 32, 48, 4096), u8(0))), seen = List<(Int, u64)>()
   reader.scan(
     volume,
     :owners,
@@ -23,7 +23,7 @@ test "every record is read once, in order, whatever the buffer's size" {
 test "a volume that's cut short after it was opened isn't read as zeros" {
   volume = healthy().open()
   io.open_to_write("test.vol").resize(60)
-  var reader = Reader(16)
+  var reader = Reader.over(List.filled(16, u8(0)))
   expect reader.scan(volume, :owners, volume.counts.all(:owners), (_, _) => {}) fails io.Error {
     reason: :changed,
     ..,

@@ -14,7 +14,7 @@ import ./window { Window }
 pub port Shelves {
   // Returns false if a reference has no place in the tables.
   add(shelf: Int, survey: Survey, windows: [Window], references: [u8]) -> Bool
-  finish(shelf: Int, windows: [Window]) -> Finished
+  finish(shelf: Int, windows: [Window], edit scratch: [u8]) -> Finished
   release(shelf: Int) -> List<u64>
 }
 
@@ -34,10 +34,11 @@ pub Shelf is Shelves {
     }
   }
 
-  fn finish(edit self, _shelf: Int, windows: [Window]) -> Finished {
+  fn finish(edit self, _shelf: Int, windows: [Window], edit scratch: [u8]) -> Finished {
     if not replace(edit @is_cleared, true) { clear(edit @words, windows) }
     for window in windows {
-      if finish_table(window, edit @words[window.table.start..window.table.end]) is some(highest) {
+      if finish_table(window, edit @words[window.table.start..window.table.end], edit scratch)
+          is some(highest) {
         return if window.is_open { :cut_short(highest) } else { :overflowed }
       }
     }
@@ -132,11 +133,15 @@ fn add_targets(edit words: [u64], survey: Survey, windows: [Window], references:
 }
 
 // Puts a table in order. If it's a run list that overflowed, this returns its highest reference.
-fn finish_table(window: Window, edit table: [u64]) -> u64? {
+fn finish_table(window: Window, edit table: [u64], edit scratch: [u8]) -> u64? {
+  claim never allocates
+
   match window.kind {
     :empty => {}
-    :packed_list(length_bits) =>
-      packed_list.Layout { start: window.occupied.start, length_bits }.finish(edit table)
+    :packed_list(length_bits) => packed_list.Layout {
+      start: window.occupied.start,
+      length_bits,
+    }.finish(edit table, edit scratch)
     :bitmaps(grain) => bitmaps.Layout { grain, mapped: window.occupied }.finish(edit table)
     :run_list => return run_list.finish(edit table)
     :counters(bits) => counters.Layout { bits, count: window.occupied.size() }.finish(edit table)

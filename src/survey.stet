@@ -3,6 +3,7 @@
 // need.
 
 import hint
+import ./buffers { with_reader }
 import ./crew { Crew, part }
 import ./grain { Grain, is_ragged, usual_grain }
 import ./reader { Reader }
@@ -235,25 +236,18 @@ fn Survey.add_zone(edit self, volume: Volume, records: Span, edit reader: Reader
 type Share = surveyed(Survey) | damaged(Damage)
 
 // The workers' own surveys are made before there are any tables, and fit in the room for those.
-pub fn take_survey(
-  crew: Crew,
-  subject: Subject,
-  max_regions: Size,
-  max_zones: Size,
-  buffer_bytes: Size,
-) -> Survey {
+pub fn take_survey(crew: Crew, subject: Subject, max_regions: Size, max_zones: Size) -> Survey {
   tested claim if succeeds { result.regions.size <= max_regions }
   tested claim if succeeds { result.zones.size <= max_zones }
 
   records = crew.volume.counts.all(subject.references)
-  zones = min((records.size() * word_bytes).ceil_div(buffer_bytes), max_zones)
+  zones = min(records.size(), max_zones)
   grain = if subject is :blocks { usual_grain(crew.volume) } else { 0 }
 
   // Damage is returned as a value, since a failure would stop the search for an earlier record.
-  var shares = crew.map((worker, volume) => {
+  var shares = crew.map((worker, volume) => with_reader(worker, :main, (edit reader) => {
     own = part(Span { start: 0, end: zones }, worker, crew.size)
     var survey = Survey(subject, subject.total(volume.counts), max_regions, grain)
-    var reader = Reader(buffer_bytes)
     survey.zones.reserve_exact(if worker == 0 { zones } else { own.size() })
     for zone in own.start..own.end {
       survey.add_zone(volume, part(records, zone, zones), edit reader) catch Damage(damage) {
@@ -262,7 +256,7 @@ pub fn take_survey(
     }
 
     Share.surveyed(survey)
-  })
+  }))
 
   var whole = surveyed(shares.remove(0))
   for share in take shares {

@@ -1,14 +1,15 @@
 import sim
 import system { FakeDisk }
 import ./budget
+import ./buffers { Buffers, Pool }
 import ./model { random_sketch }
 import ./sketch { Sketch, healthy }
 
-with Fs, Disk, FileInfo, FileControl = FakeDisk.new()
+with Fs, Disk, FileInfo, FileControl = FakeDisk.new(), Buffers = Pool(3, 48, 16)
 
 fn survey_of(sketch: Sketch, subject: Subject) -> Survey {
   volume = sketch.open()
-  take_survey(Crew(volume, each(1, 3)), subject, 4, 4, 16)
+  take_survey(Crew(volume, each(1, 3)), subject, 4, 4)
 }
 
 fn region(references: Size, start: Size, end: Size, lengths: u16 = 0) -> Region {
@@ -47,13 +48,7 @@ test "each reference is counted in its region, and starts among its zone's numbe
 ) {
   sketch = random_sketch(seed)
   volume = sketch.open()
-  survey = take_survey(
-    Crew(volume, 1 + size % 3),
-    :blocks,
-    1 + Int(size),
-    1 + size % 40,
-    16 * (1 + size % 5),
-  )
+  survey = take_survey(Crew(volume, 1 + size % 3), :blocks, 1 + Int(size), 1 + size % 40)
   starts = sketch.extents.map(extent => extent.start)
   for index, found in survey.regions {
     own = sketch.extents.filter(extent => extent.start >> survey.region_bits == index)

@@ -2,6 +2,7 @@
 // that how much of a report comes out never depends on the allowance. The survey validates the
 // extents and the targets, since it reads them anyway.
 
+import ./buffers { with_reader }
 import ./crew { Crew, Dispenser, Tickets, part }
 import ./reader { Reader }
 import ./screen
@@ -13,8 +14,10 @@ const buffers_per_job = 64
 // The workers screen the volume, and only if that fails is it read again to name the record.
 pub fn validate(crew: Crew, buffer_bytes: Size) {
   if passes_screening(crew, buffer_bytes) { return }
-  var first = Reader(buffer_bytes), second = Reader(buffer_bytes)
-  plain_validate(crew.volume, edit first, edit second)
+  with_reader(0, :main, (edit first) => {
+    with_reader(0, :side, (edit second) => plain_validate(crew.volume, edit first, edit second))
+  })
+
   fail crew.volume.file.error(:changed)
 }
 
@@ -23,17 +26,18 @@ fn passes_screening(crew: Crew, buffer_bytes: Size) -> Bool {
   file_bytes = counts.place(:files).size()
   jobs = crew.size * file_bytes.ceil_div(crew.size * buffers_per_job * buffer_bytes)
   with Tickets = Dispenser() {
-    verdicts = crew.map((_, volume) => {
-      var first = Reader(buffer_bytes), second = Reader(buffer_bytes)
-      while Tickets.next(jobs) is some(job) {
-        is_sound = screen.free_runs(volume, part(counts.all(:free_runs), job, jobs), edit first)
-          and screen.files(volume, part(counts.all(:files), job, jobs), edit first, edit second)
-          and screen.labels(volume, part(counts.all(:labels), job, jobs), edit first)
-        if not is_sound { return false }
-      }
+    verdicts = crew.map((worker, volume) => with_reader(worker, :main, (edit first) => {
+      with_reader(worker, :side, (edit second) => {
+        while Tickets.next(jobs) is some(job) {
+          is_sound = screen.free_runs(volume, part(counts.all(:free_runs), job, jobs), edit first)
+            and screen.files(volume, part(counts.all(:files), job, jobs), edit first, edit second)
+            and screen.labels(volume, part(counts.all(:labels), job, jobs), edit first)
+          if not is_sound { return false }
+        }
 
-      true
-    })
+        true
+      })
+    }))
 
     not verdicts.has(false)
   }

@@ -1,4 +1,5 @@
 import system { FakeDisk }
+import ./buffers { Buffers, Pool }
 import ./model { random_sketch }
 import ./sketch { healthy, open_image }
 import ./volume { Section }
@@ -10,7 +11,8 @@ fn validate_with(section: Section, position: Int, word: u64) {
   var image = healthy().image()
   image.store_le64(healthy().open().counts.place(section).start + 8 * position, word)
   volume = open_image(image)
-  validate(Crew(volume, each(1, 3)), each(16, 32))
+  buffer_bytes = each(16, 32)
+  with Buffers = Pool(3, buffer_bytes, 16) { validate(Crew(volume, each(1, 3)), buffer_bytes) }
 }
 
 test "free runs have to be in order, and inside the volume" {
@@ -44,7 +46,9 @@ test "screening passes exactly the volumes that are valid record by record" (
   buffer_size: u8,
 ) {
   sketch = random_sketch(seed)
-  var image = sketch.image(), first = Reader(4096), second = Reader(4096)
+  var image = sketch.image()
+  var first = Reader.over(List.filled(4096, u8(0)))
+  var second = Reader.over(List.filled(4096, u8(0)))
   place = sketch.open().counts.place(section)
   if place.size() >= 8 {
     at = place.start + 8 * (Int(position) % (place.size() / 8))
@@ -61,5 +65,8 @@ test "screening passes exactly the volumes that are valid record by record" (
   }
 
   crew = Crew(volume, 1 + Int(buffer_size) % 3)
-  expect passes_screening(crew, 16 * (1 + Int(buffer_size))) == is_valid
+  buffer_bytes = 16 * (1 + Int(buffer_size))
+  with Buffers = Pool(3, buffer_bytes, 48) {
+    expect passes_screening(crew, buffer_bytes) == is_valid
+  }
 }
