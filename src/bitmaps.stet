@@ -6,13 +6,14 @@
 //   3…        the cells' bits, lowest first
 //   the rest  the ragged extents
 
-import ./grain { Grain, is_ragged }
+import ./grain { Grain, is_ragged, raggedness }
 import ./select { keep_two_highest, sort_kept }
 import ./span { Span }
-import ./volume { extent_blocks, max_extent_length }
+import ./volume { extent_blocks, length_bits, max_extent_length }
 
 pub const header_words = 3
-pub const cells_per_word = 32
+pub const cell_bits = 5
+pub const cells_per_word = 1 << cell_bits
 const ragged_count_at = 2
 const lower_bits = u64(0x5555_5555_5555_5555)
 
@@ -23,18 +24,14 @@ fn Layout.ragged_start(self) -> Int {
   header_words + @mapped.size().ceil_div(cells_per_word << @grain)
 }
 
-// Returns the word and the lower bits that an extent claims, if it's as simple as most are: it
-// keeps to the grain, and all its cells are mapped and in one word.
-pub inline fn Layout.simple_claim(self, extent: u64) -> (Size, u64)? {
-  blocks = extent_blocks(extent)
-  if blocks.start < @mapped.start or blocks.end > @mapped.end or is_ragged(extent, @grain) {
-    return none
-  }
-
-  cell = (blocks.start - @mapped.start) >> @grain
-  (first, more) = (cell & (cells_per_word - 1), Int(extent % max_extent_length) >> @grain)
-  if first + more >= cells_per_word { return none }
-  (header_words + (cell >> 5), cells_through(more) <<% (2 * first))
+// Returns the lower bits that an extent claims, if it's as simple as most are: it keeps to the
+// grain, and its cells are all in one word. Otherwise it returns 0. This is for a bitmap that
+// starts at a multiple of a word's blocks.
+pub inline fn simple_claim(extent: u64, grain: Grain) -> u64 {
+  first = (extent >> (length_bits + grain)) & (cells_per_word - 1)
+  more = (extent & (max_extent_length - 1)) >> grain
+  cells = (lower_bits >> Int((62 -% (more <<% 1)) & 63)) <<% Int((first <<% 1) & 63)
+  if ((first +% more) >> cell_bits) | raggedness(extent, grain) == 0 { cells } else { 0 }
 }
 
 // Records an extent that starts among the mapped blocks. Returns false if it's ragged, and the list
@@ -123,18 +120,21 @@ test "the runs claim each block as often as the extents did, up to twice" (draws
   grain = each(0, 1, 3)
   layout = Layout {
     grain,
-    mapped: Span { start: 1000, end: 1000 + (each(1, 32, 33, 200) << grain) },
+    mapped: Span { start: 1024, end: 1024 + (each(1, 32, 33, 200) << grain) },
   }
 
   var table = List.filled(layout.ragged_start() + draws.size, u64(0))
-  var expected = [0; 1500], found = [0; 1500], latest = 0
+  var expected = [0; 1600], found = [0; 1600], latest = 0
   for index, (offset, extra) in draws {
     step = if index % 4 == 3 { 1 } else { 1 << grain }
     start = layout.mapped.start + Int(offset) % layout.mapped.size() / step * step
     blocks = Span { start, end: start + (Int(extra) + 1).round_up(step) }
     extent = volume.extent_word(blocks)
-    if layout.simple_claim(extent) is some((at, cells)) {
-      mark(edit table[at], cells)
+    if simple_claim(extent, grain) != 0 and blocks.end <= layout.mapped.end {
+      mark(
+        edit table[header_words + ((start - 1024) >> (cell_bits + grain))],
+        simple_claim(extent, grain),
+      )
     } else {
       expect layout.add(edit table, extent)
     }

@@ -111,6 +111,13 @@ test "names that are far apart are counted in run lists, even where those are cu
   expect faults_of(volume, allowance) == fault_lines(sketch)
 }
 
+test "extents that come in large groups are added as they would be one by one" (seed: u32) {
+  sketch = nearly_sound_sketch(seed, 700)
+  volume = sketch.open()
+  expect faults_under(volume, budget.divide(1 << 20).shared_by(1 + seed % 2))
+    == faults_of(volume, 8 << 10)
+}
+
 test "workers that run out of room for faults go on from where they stopped" {
   var sketch = healthy()
   for number in 0..600 {

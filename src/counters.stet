@@ -6,6 +6,7 @@
 //   the rest  for each overflow, its counter's position
 
 import arrays
+import hint
 import ./select { sort_kept }
 import ./volume { word_bytes }
 
@@ -43,14 +44,44 @@ inline fn Layout.add(self, edit table: [u64], position: Size) -> Bool {
 pub fn Layout.add_row(self, edit table: [u64], first: Size, targets: [u8]) -> Size? {
   claim never allocates
 
-  for i in 0..targets.size / word_bytes {
-    // A number below the first wraps to a large one, so that one comparison tests both ends.
-    position = targets.load_le64(i * word_bytes) -% u64(first)
-    if position >= @count { return i }
+  var added: Size = 0
+  loop {
+    added += @add_until_stopped(
+      edit table[header_words..],
+      u64(first),
+      targets[added * word_bytes..],
+    )
+    position = (targets.le64(added * word_bytes) else return added) -% u64(first)
+    if position >= @count { return added }
     if not @add(edit table, Int(position)) { return none }
+    added += 1
+  }
+}
+
+// Returns how many targets it added before one that has no counter, or would overflow it. Neighbors
+// often share a word, so that's kept in a register until another is needed.
+simd fn Layout.add_until_stopped(self, edit words: [u64], first: u64, targets: [u8]) -> Size {
+  hint.no_inline()
+  (count, mask, width_bits) = (u64(@count), @mask(), @bits.trailing_zeros())
+  var at = u64(0), word = words[0], added: Size = 0
+  while added < targets.size / word_bytes {
+    // A number below the first wraps to a large one, so that one comparison tests both ends.
+    position = targets.load_le64(added * word_bytes) -% first
+    if position >= count { break }
+    bit = position << width_bits
+    if bit >> 6 != at {
+      words[at] = word
+      at = bit >> 6
+      word = words[at]
+    }
+
+    if (word >> Int(bit & 63)) & mask == mask { break }
+    word += u64(1) << Int(bit & 63)
+    added += 1
   }
 
-  targets.size / word_bytes
+  words[at] = word
+  added
 }
 
 pub fn Layout.finish(self, edit table: [u64]) {
@@ -114,4 +145,16 @@ test "an overflow that there's no room for is refused" {
   var table = [u64(0); 2]
   expect layout.add(edit table, 0)
   expect not layout.add(edit table, 0)
+}
+
+test "a row is added up to its first target that has no counter" {
+  (layout, size) = (Layout { bits: 4, count: 50 }, each(0, 63, 64, 200))
+  var table = List.filled(layout.overflows_start(), u64(0))
+  var targets = List<u8>()
+  var found = [u64(0); 50]
+  targets.put_le64s(List.filled_by(size, i => 100 + i / 4) + [each(99, 150)], file => u64(file))
+  targets.put_le64s([u64(100); 70], file => file)
+  expect layout.add_row(edit table, 100, targets) == size
+  layout.read(table, 0, edit found)
+  for position, count in found { expect count == (size - 4 * position).clamp(0, 4) }
 }

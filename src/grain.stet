@@ -12,9 +12,12 @@ pub type Grain = Int where 0 <= it <= max_grain
 // are.
 inline fn alignment(extent: u64) -> u64 { (extent >> length_bits) | (extent +% 1) }
 
-pub inline fn is_ragged(extent: u64, grain: Grain) -> Bool {
-  alignment(extent) & ((u64(1) << grain) - 1) != 0
+// Returns 0 for an extent that keeps to the grain.
+pub inline fn raggedness(extent: u64, grain: Grain) -> u64 {
+  alignment(extent) & ((u64(1) << grain) - 1)
 }
+
+pub inline fn is_ragged(extent: u64, grain: Grain) -> Bool { raggedness(extent, grain) != 0 }
 
 const sample_places = 16
 const sample_bytes = 32 * word_bytes

@@ -6,6 +6,7 @@
 
 import ./budget { max_workers }
 import ./buffers { Buffers }
+import ./pick { group_bytes }
 import ./shelf { Shelves }
 import ./survey { Survey }
 import ./volume { word_bytes }
@@ -83,8 +84,13 @@ pub fn Courier.finish(take self) -> Bool {
 pub fn Courier.send(edit self, references: [u8]) {
   var rest = references
   while not rest.is_empty() {
-    (sorted_bytes, full) =
-      sort_until_full(rest, @last_references, edit @boxes, edit @ends, @outbox_bytes)
+    (sorted_bytes, full) = sort_until_full(
+      rest,
+      @last_references[..@shelves.size - 1],
+      edit @boxes,
+      edit @ends,
+      @outbox_bytes,
+    )
     rest = rest[sorted_bytes..]
     if full is some(shelf) { @empty_outbox(shelf) }
   }
@@ -93,26 +99,55 @@ pub fn Courier.send(edit self, references: [u8]) {
 // Returns how many bytes it has sorted, and which outbox is full if that's why it stopped.
 simd fn sort_until_full(
   references: [u8],
-  last_references: [u64; max_workers],
+  last_references: [u64],
   edit outboxes: [u8],
   edit ends: [Size; max_workers],
   outbox_bytes: Size,
 ) -> (Size, Size?) {
-  for i in 0..references.size / word_bytes {
-    reference = references.load_le64(i * word_bytes)
-    var above = u8(0)
-    for k in 0..max_workers {
-      above |= if reference > last_references[k] { u8(1) << k } else { 0 }
+  var limits = [0; max_workers]
+  for shelf in 0..max_workers { limits[shelf] = (shelf + 1) * outbox_bytes }
+  var at: Size = 0
+  while at < references.size {
+    group = references[at..].first_items(group_bytes)
+    shelves = shelves_of(group, last_references)
+    for k in 0..group.size / word_bytes {
+      shelf = Int(shelves[k] % max_workers)
+      end = ends[shelf]
+      outboxes.store_le64(end, group.load_le64(k * word_bytes))
+      ends[shelf] = end + word_bytes
+      if end + word_bytes == limits[shelf] { return (at + (k + 1) * word_bytes, shelf) }
     }
 
-    shelf = above.count_ones()
-    end = ends[shelf]
-    outboxes.store_le64(end, reference)
-    ends[shelf] = end + word_bytes
-    if end + word_bytes == (shelf + 1) * outbox_bytes { return ((i + 1) * word_bytes, shelf) }
+    at += group.size
   }
 
   (references.size, none)
+}
+
+// Returns the shelf of each of up to 64 references.
+inline fn shelves_of(group: [u8], last_references: [u64]) -> [u64; 64] {
+  var shelves = [u64(0); 64]
+  if group.size < group_bytes {
+    for k in 0..group.size / word_bytes {
+      shelves[k] = u64(last_references.count(last => group.load_le64(k * word_bytes) > last))
+    }
+
+    return shelves
+  }
+
+  for first in 0..64 by 8 {
+    var row = [u64(0); 8], above = [u64(0); 8]
+    for k in 0..8 { row[k] = group.load_le64((first + k) * word_bytes) }
+    for last in last_references {
+      for k in 0..8 {
+        above[k] +%= if row[k] > last { 1 } else { 0 }
+      }
+    }
+
+    for k in 0..8 { shelves[first + k] = above[k] }
+  }
+
+  shelves
 }
 
 // The others' outboxes for this worker fill about as often as its own, so that's when it collects.

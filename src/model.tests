@@ -141,11 +141,11 @@ pub fn random_sketch(seed: u32) -> Sketch {
 
 // Returns a volume whose blocks are each used once, but for a few slips. The sweep has a quick way
 // past such stretches, which the clusters above seldom take.
-pub fn nearly_sound_sketch(seed: u32) -> Sketch {
+pub fn nearly_sound_sketch(seed: u32, most_runs: Int = 150) -> Sketch {
   var rng = random.new(seed)
   var sketch = Sketch { blocks: 0, files: [File { kind: :folder, links: 0 }] }
   (cluster, longest) = (pick(edit rng, [1, 4]), pick(edit rng, [2, 40, 16_000]))
-  for _ in 0..1 + rng.below(150) {
+  for _ in 0..1 + rng.below(most_runs) {
     (start, length) = (sketch.blocks, cluster * (1 + rng.below(longest)))
     sketch.blocks += length
     slip = if rng.chance(0.1) { rng.below(4) } else { -1 }

@@ -1,7 +1,7 @@
 // A run list with half a word for each reference, for a window that's narrow enough and whose
 // extents are short enough. It's never split, so it has room for all its region's references.
 //
-//   0    how many references it has
+//   0    how many references it has, and above that a copy of the latest
 //   1…   two in each word, lowest first. Each is its offset in the window << length_bits | length - 1
 
 import ./span { Span }
@@ -24,15 +24,22 @@ pub fn length_bits_for(region: Region) -> LengthBits? {
 
 pub fn words_for(references: Size) -> Size { header_words + references.ceil_div(2) }
 
-pub fn count(table: [u64]) -> Size { Int(table[0]) }
+pub fn count(table: [u64]) -> Size { Int(u32.wrap(table[0])) }
 
 // Adds a reference that starts in the window. Returns false if it's too long or the list is full.
 pub inline fn Layout.add(self, edit table: [u64], numbers: Span) -> Bool {
   (position, extra) = (count(table), numbers.size() - 1)
   if extra >> @length_bits != 0 or header_words + position / 2 == table.size { return false }
   entry = u32(((numbers.start - @start) << @length_bits) | extra)
-  table[header_words + position / 2] |= u64(entry) << shift_of(position)
-  table[0] += 1
+
+  // Writing whole words means that nothing has to wait for the list's end to be fetched.
+  table[header_words + position / 2] = if position % 2 == 0 {
+    u64(entry)
+  } else {
+    (u64(entry) << entry_bits) | (table[0] >> entry_bits)
+  }
+
+  table[0] = (u64(entry) << entry_bits) | u64(u32(position + 1))
   true
 }
 

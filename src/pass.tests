@@ -34,7 +34,7 @@ test "a reference that has moved since the survey is noticed" {
   survey = take_survey(Crew(volume, 1), :blocks, 4, 4)
 
   // It moves outside a bitmap, into a run list that's full, or into an empty window.
-  start = each(21, 350_000, 900_000)
+  start = each(32, 350_000, 900_000)
   moved = extent_word(Span { start, end: start + 1 })
   io.open_to_write("test.vol").write_at(volume.counts.place(:extents).start, moved.le_bytes())
 

@@ -1,6 +1,5 @@
 // Picks out the references that start among some numbers, with vector code.
 
-import masks
 import ./span { Span }
 import ./survey { Subject }
 import ./volume { word_bytes }
@@ -26,7 +25,17 @@ pub const group_bytes = 64 * word_bytes
 pub inline fn Wanted.among(self, group: [u8]) -> u64 {
   require group.size == group_bytes
 
-  masks.bitmask_x64(k => @has(group.load_le64(k * word_bytes)))
+  var found = u64(0)
+  for first in 0..64 by 8 {
+    var eight = u8(0)
+    for k in 0..8 {
+      eight |= if @has(group.load_le64((first + k) * word_bytes)) { u8(1) << k } else { 0 }
+    }
+
+    found |= u64(eight) << first
+  }
+
+  found
 }
 
 // Moves the wanted references to the front, in order, and returns how many bytes they take.
@@ -36,6 +45,7 @@ pub simd fn pick(edit references: [u8], wanted: Wanted) -> Size {
     var found = wanted.among(references[at..at + group_bytes])
     var to = kept
     kept += found.count_ones() * word_bytes
+    if kept == at + group_bytes { found = 0 }  // They're all wanted, and all in place.
 
     // Moving eight at a time saves guessing how many there are. Any extra ones land past `kept`.
     while found != 0 {

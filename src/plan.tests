@@ -26,7 +26,7 @@ test "windows of different kinds share a pass" {
     run_lists: 1,
     bitmaps: 2,
     empty: 1,
-    words: 131 + 14 + 7,
+    words: 131 + 14 + 8,
     most_windows: 4,
   }
 }

@@ -66,11 +66,12 @@ pub fn Kind.shape(self, region: Region) -> Shape {
   }
 }
 
-// Returns the numbers of a region that its table has to cover. A bitmap's are whole cells.
+// Returns the numbers of a region that its table has to cover. A bitmap's are whole words.
 pub fn Kind.covered(self, region: Region) -> Span {
   :bitmaps(grain) = self else return region.occupied
   Span { start, end } = region.occupied
-  Span { start: (start >> grain) << grain, end: end.round_up(1 << grain) }
+  word_bits = bitmaps.cell_bits + grain
+  Span { start: (start >> word_bits) << word_bits, end: end.round_up(1 << word_bits) }
 }
 
 // Returns how many items a table has to hold beyond its fixed words.
