@@ -97,3 +97,30 @@ pub inline fn eight_pairs(records: [u8], first: Size) -> ([u64; 8], [u64; 8]) {
   for k in 0..8 { seconds[k] = words[2 * k + 1] }
   (firsts, seconds)
 }
+
+// Visits records of one word each, eight at a time. Each of the last few fills a whole
+// vector, so this suits a search for extremes or for an exception, but not a count.
+pub inline fn each_eight_words(records: [u8], visit: fn([u64; 8])) {
+  var at: Size = 0, words = [u64(0); 8]
+  while at + 8 * word_bytes <= records.size {
+    for k in 0..8 { words[k] = records.load_le64(at + k * word_bytes) }
+    visit(words)
+    at += 8 * word_bytes
+  }
+
+  for rest in at..records.size by word_bytes { visit([records.load_le64(rest); 8]) }
+}
+
+// The same, for the first and second words of records that have two.
+pub inline fn each_eight_pairs(records: [u8], visit: fn([u64; 8], [u64; 8])) {
+  var at: Size = 0
+  while at + 8 * pair_bytes <= records.size {
+    (firsts, seconds) = eight_pairs(records[at..at + 8 * pair_bytes], 0)
+    visit(firsts, seconds)
+    at += 8 * pair_bytes
+  }
+
+  for rest in at..records.size by pair_bytes {
+    visit([records.load_le64(rest); 8], [records.load_le64(rest + word_bytes); 8])
+  }
+}

@@ -1,7 +1,7 @@
 // Tests whether part of a section keeps to the format, a buffer at a time with vector code. These
 // accept what volume.stet's parsers do, but don't say which record is wrong.
 
-import ./reader { Reader, pair_bytes }
+import ./reader { Reader, each_eight_pairs, pair_bytes }
 import ./span { Span }
 import ./volume { Counts, FileKind, Volume, root, word_bytes }
 
@@ -119,13 +119,19 @@ fn are_in_use(owners: [u8], first: Size, records: [u8]) -> Bool {
 
 // Returns the lowest and the highest of the records' kinds.
 simd fn kinds_among(records: [u8]) -> (u64, u64) {
-  var lowest = u64.max_value(), highest = u64(0)
-  for i in 0..records.size / pair_bytes {
-    lowest = min(lowest, kind_of(records, i))
-    highest = max(highest, kind_of(records, i))
+  var lowest = [u64.max_value(); 8], highest = [u64(0); 8]
+  each_eight_pairs(records, (heads, _) => {
+    for k in 0..8 {
+      (lowest[k], highest[k]) = (min(lowest[k], heads[k]), max(highest[k], heads[k]))
+    }
+  })
+
+  var least = u64.max_value(), most = u64(0)
+  for k in 0..8 {
+    (least, most) = (min(least, lowest[k]), max(most, highest[k]))
   }
 
-  (lowest, highest)
+  (least >> 32, most >> 32)
 }
 
 // Whether no word is below the one before it.
@@ -150,13 +156,18 @@ simd fn has_no_empty_run(runs: [u8]) -> Bool {
 // Each difference has its top bit set if a limit is passed, which takes no comparison to find out.
 simd fn are_labels_sound(records: [u8], counts: Counts) -> Bool {
   (last_file, name_bytes) = (u64(counts.files - 1), u64(counts.name_bytes))
-  var signs = u64(0)
-  for i in 0..records.size / pair_bytes {
-    folder = records.load_le64(i * pair_bytes)
-    name = records.load_le64(i * pair_bytes + word_bytes)
-    size = name & 255
-    signs |= folder | (last_file -% folder) | (size -% 1) | (name_bytes -% ((name >> 8) + size))
-  }
+  var signs = [u64(0); 8]
+  each_eight_pairs(records, (folders, names) => {
+    for k in 0..8 {
+      size = names[k] & 255
+      signs[k] |= folders[k]
+        | (last_file -% folders[k])
+        | (size -% 1)
+        | (name_bytes -% ((names[k] >> 8) +% size))
+    }
+  })
 
-  signs >> 63 == 0
+  var any = u64(0)
+  for k in 0..8 { any |= signs[k] }
+  any >> 63 == 0
 }

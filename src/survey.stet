@@ -6,7 +6,7 @@ import hint
 import ./buffers { with_reader }
 import ./crew { Crew, part }
 import ./grain { Grain, is_ragged, usual_grain }
-import ./reader { Reader }
+import ./reader { Reader, each_eight_words }
 import ./span { Span }
 import ./volume { Counts, Damage, Section, Volume, extent_blocks, length_bits, word_bytes }
 
@@ -147,18 +147,27 @@ fn zone_dropped_bits(total: Size) -> Int { max(total.bit_width() - 32, 0) }
 // What a buffer of references comes to. `last` is the highest number that any of them reaches.
 data Extremes { lowest: u64, highest: u64, last: u64 }
 
+fn Extremes.starts(self) -> Span { Span { start: Int(@lowest), end: Int(@highest) + 1 } }
+
 simd fn extremes_of(references: [u8], subject: Subject) -> Extremes {
-  low_bits = subject.low_bits & 63
-  length_mask = (u64(1) << low_bits) - 1
-  var lowest = u64.max_value(), highest = u64(0), last = u64(0)
-  for i in 0..references.size / word_bytes {
-    reference = references.load_le64(i * word_bytes)
-    lowest = min(lowest, reference)
-    highest = max(highest, reference)
-    last = max(last, (reference >> low_bits) +% (reference & length_mask))
+  (low_bits, length_mask) = (subject.low_bits & 63, u64(subject.reach()))
+  var lowest = [u64.max_value(); 8], highest = [u64(0); 8], last = [u64(0); 8]
+  each_eight_words(references, row => {
+    for k in 0..8 {
+      lowest[k] = min(lowest[k], row[k])
+      highest[k] = max(highest[k], row[k])
+      last[k] = max(last[k], (row[k] >> low_bits) +% (row[k] & length_mask))
+    }
+  })
+
+  var found = Extremes { lowest: u64.max_value(), highest: 0, last: 0 }
+  for k in 0..8 {
+    found.lowest = min(found.lowest, lowest[k] >> low_bits)
+    found.highest = max(found.highest, highest[k] >> low_bits)
+    found.last = max(found.last, last[k])
   }
 
-  Extremes { lowest: subject.number(lowest), highest: subject.number(highest), last }
+  found
 }
 
 // Counts a buffer of references, and returns where they start.
@@ -171,53 +180,81 @@ fn Survey.add_chunk(edit self, counts: Counts, first: Size, references: [u8]) ->
     }
   }
 
-  starts = Span { start: Int(found.lowest), end: Int(found.highest) + 1 }
-  if @subject is :files and found.lowest >> @region_bits == found.highest >> @region_bits {
-    @regions[starts.start >> @region_bits].add(Region { references: count, occupied: starts })
-  } else {
+  if @subject is :blocks {
     @add_each(references)
+  } else if not @add_at_once(found, count) {
+    for piece in references.chunks(piece_bytes) {
+      if not @add_at_once(extremes_of(piece, @subject), piece.size / word_bytes) {
+        @add_each(piece)
+      }
+    }
   }
 
-  starts
+  found.starts()
+}
+
+const piece_bytes = 256 * word_bytes
+
+// Counts some targets together if they're all in one region, as a folder's often are.
+fn Survey.add_at_once(edit self, found: Extremes, count: Size) -> Bool {
+  if found.lowest >> @region_bits != found.highest >> @region_bits { return false }
+  @regions[found.lowest >> @region_bits].add(Region { references: count, occupied: found.starts() })
+  true
 }
 
 // Counts references that are known to be possible.
 pub fn Survey.add_each(edit self, references: [u8]) {
-  match @subject {
-    :blocks => count_in(edit @regions, references, length_bits, @region_bits, @grain)
-    :files => count_in(edit @regions, references, 0, @region_bits, 0)
+  var at: Size = 0
+  loop {
+    at += word_bytes * match @subject {
+      :blocks => count_extents(edit @regions, references[at..], @region_bits, @grain)
+      :files => count_targets(edit @regions, references[at..], @region_bits)
+    }
+
+    reference = references.le64(at) else return
+    number = Int(@subject.number(reference))
+    @regions[number >> @region_bits].add(Region {
+      references: 1,
+      occupied: Span { start: number, end: number + 1 },
+      ragged: u32(is_ragged(reference, @grain)),
+      lengths: u16(reference & u64(@subject.reach())),
+    })
+
+    at += word_bytes
   }
 }
 
-inline fn count_in(
+// This and the next stop at a reference that changes more of its region than the counts, which is
+// seldom. They return how many they've counted.
+simd fn count_extents(
   edit regions: [Region],
-  references: [u8],
-  low_bits: Int,
+  extents: [u8],
   region_bits: RegionBits,
   grain: Grain,
-) {
-  for i in 0..references.size / word_bytes {
-    reference = references.load_le64(i * word_bytes)
-    number = Int(reference >> low_bits)
-    lengths = u16(reference & ((u64(1) << low_bits) - 1))
-    ragged = u32(is_ragged(reference, grain))
-    edit region = regions[number >> region_bits]
-
-    // A region's bounds seldom have to be changed.
-    if region.occupied.has(number) and region.ragged < too_ragged {
-      region.references += 1
-      region.ragged += ragged
-      region.lengths |= lengths
-    } else {
-      hint.cold_path()
-      region.add(Region {
-        references: 1,
-        occupied: Span { start: number, end: number + 1 },
-        ragged,
-        lengths,
-      })
-    }
+) -> Size {
+  hint.no_inline()
+  for i in 0..extents.size / word_bytes {
+    extent = extents.load_le64(i * word_bytes)
+    start = Int(extent >> length_bits)
+    edit region = regions[start >> region_bits]
+    if not region.occupied.has(start) or u16.wrap(extent) & ~region.lengths != 0 { return i }
+    if is_ragged(extent, grain) { region.ragged = region.ragged.saturating_add(1) }
+    region.references += 1
   }
+
+  extents.size / word_bytes
+}
+
+simd fn count_targets(edit regions: [Region], targets: [u8], region_bits: RegionBits) -> Size {
+  hint.no_inline()
+  for i in 0..targets.size / word_bytes {
+    file = Int(targets.load_le64(i * word_bytes))
+    edit region = regions[file >> region_bits]
+    if not region.occupied.has(file) { return i }
+    region.references += 1
+  }
+
+  targets.size / word_bytes
 }
 
 // Counts the references in some records, and adds a zone for them.

@@ -3,7 +3,7 @@ import system { FakeDisk }
 import ./budget
 import ./buffers { Buffers, Pool }
 import ./model { random_sketch }
-import ./sketch { Sketch, healthy }
+import ./sketch { Entry, Sketch, healthy }
 
 with Fs, Disk, FileInfo, FileControl = FakeDisk.new(), Buffers = Pool(3, 48, 16)
 
@@ -71,6 +71,20 @@ test "each reference is counted in its region, and starts among its zone's numbe
   }
 
   expect end == starts.size
+}
+
+test "targets are counted alike, whether or not their neighbors are in the same region" {
+  var sketch = healthy()
+  sketch.files.grow_to(1000, sketch.files[4])
+  targets = List.filled_by(900, i => if i < 700 { 100 + i } else { i * 37 % 1000 })
+  sketch.entries = targets.map(target => Entry { folder: 0, name: "x", target })
+  volume = sketch.open()
+  with Buffers = Pool(1, 8192, 16) {
+    for index, found in take_survey(Crew(volume, 1), :files, 2, 1).regions {
+      own = targets.filter(target => target / 512 == index).sorted()
+      expect found == region(own.size, own[0], own[own.size - 1] + 1)
+    }
+  }
 }
 
 test "the budget has the real sizes of a region and a zone" {
