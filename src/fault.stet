@@ -96,8 +96,10 @@ pub fn Fault.packed(self) -> PackedFault {
   }
 }
 
+pub inline fn PackedFault.start(self) -> Size { Int(@head >> tag_bits) }
+
 pub inline fn PackedFault.numbers(self) -> Span {
-  start = Int(@head >> tag_bits)
+  start = @start()
   Span { start, end: if @head & 7 < first_link_tag { Int(@rest) } else { start + 1 } }
 }
 

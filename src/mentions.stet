@@ -4,7 +4,6 @@
 // A mention is a fault's position << record_bits | a record's index, so that mentions sort into the
 // order in which they're printed.
 
-import hint
 import ./budget { Budget }
 import ./buffers { with_reader }
 import ./crew { Crew, Dispenser, Tickets, job_count, part }
@@ -64,7 +63,7 @@ pub fn find_mentions(
         )
       }
 
-      Found.offer(batch.mentions[..batch.size])
+      search.look_up(edit batch)
       true
     }))
 
@@ -83,8 +82,14 @@ type Search {
   lowest: u64,
 }
 
-// A worker hands over its mentions this many at a time.
-type Batch { mentions: [u64; 64] = [0; 64], size: Size = 0 }
+// References that may mention a fault. They're looked up together, so that the waits overlap.
+type Batch {
+  references: [u64; batch_size] = [0; batch_size],
+  indexes: [Int; batch_size] = [0; batch_size],
+  size: Size = 0,
+}
+
+const batch_size = 64
 
 // Returns the position of the first fault that ends after a number.
 fn Search.first_after(self, number: Int) -> Size {
@@ -104,43 +109,57 @@ simd fn Search.look_through(
   wanted: Wanted,
   edit batch: Batch,
 ) {
-  low_bits = @survey.subject.low_bits & 63
-  var at: Size = 0
-  while at + group_bytes <= references.size {
-    group = references[at..at + group_bytes]
-    var found = wanted.among(group)
-    while found != 0 {
-      position = found.trailing_zeros() & 63
-      found &= found - 1
-      reference = group.load_le64(position * word_bytes)
-      if @sieve.lets_through(Int(reference >> low_bits)) {
-        @look_up(first + at / word_bytes + position, reference, edit batch)
-      }
+  for at in 0..references.size by group_bytes {
+    group = references[at..].first_items(group_bytes)
+    var found = if group.size == group_bytes {
+      wanted.among(group)
+    } else {
+      wanted.among_few(group)
     }
 
-    at += group_bytes
-  }
-
-  for i in at / word_bytes..references.size / word_bytes {
-    reference = references.load_le64(i * word_bytes)
-    if wanted.has(reference) and @sieve.lets_through(Int(reference >> low_bits)) {
-      @look_up(first + i, reference, edit batch)
+    if found != 0 { found = @sieve.sift(group, found) }
+    while found != 0 {
+      position = found.trailing_zeros()
+      found &= found - 1
+      batch.references[batch.size] = group.load_le64(position * word_bytes)
+      batch.indexes[batch.size] = first + at / word_bytes + position
+      batch.size += 1
+      if batch.size == batch_size { @look_up(edit batch) }
     }
   }
 }
 
-fn Search.look_up(self, index: Size, reference: u64, edit batch: Batch) {
-  hint.no_inline()
-  numbers = @survey.subject.parse(@counts, index, reference)
-  for position in @first_after(numbers.start)..@faults.size {
-    if @faults[position].numbers().start >= numbers.end { break }
-    mention = (u64(position) << record_bits) | u64(index)
-    if mention < @lowest { continue }
-    batch.mentions[batch.size] = mention
-    batch.size += 1
-    if batch.size == batch.mentions.size {
-      Found.offer(batch.mentions)
-      batch.size = 0
+// Offers the batch's mentions, and empties it.
+fn Search.look_up(self, edit batch: Batch) {
+  size = replace(edit batch.size, 0)
+  var spans = [Span { start: 0, end: 0 }; batch_size], latest = [0; batch_size]
+  for k in 0..size {
+    spans[k] = @survey.subject.parse(@counts, batch.indexes[k], batch.references[k])
+  }
+
+  // A binary search for each, in step, finds the last fault that starts before its end, if any
+  // does.
+  var width = @faults.size
+  while width > 1 {
+    half = width / 2
+    for k in 0..size {
+      latest[k] += half * Int(@faults[latest[k] + half].start() < spans[k].end)
+    }
+
+    width -= half
+  }
+
+  var mentions = [u64(0); batch_size], count: Size = 0
+  for k in 0..size {
+    for position in reverse 0..=latest[k] {
+      if not @faults[position].numbers().meets(spans[k]) { break }
+      mention = (u64(position) << record_bits) | u64(batch.indexes[k])
+      if mention < @lowest { break }
+      if count == batch_size { Found.offer(mentions[..replace(edit count, 0)]) }
+      mentions[count] = mention
+      count += 1
     }
   }
+
+  Found.offer(mentions[..count])
 }

@@ -5,21 +5,16 @@
 //   1…   two in each word, lowest first. Each is its offset in the window << length_bits | length - 1
 
 import ./span { Span }
-import ./survey { Region }
+import ./survey { LengthBits, Region }
 
 const header_words = 1
 const entry_bits = 32
 
-pub type LengthBits = u8 where it <= 16
-
 // `start` is the number that offsets are counted from.
 pub data Layout { start: Size, length_bits: LengthBits }
 
-// Returns the bits that a region's lengths need, or none if its references can't be packed.
-pub fn length_bits_for(region: Region) -> LengthBits? {
-  length_bits = region.lengths.bit_width()
-  if max(region.occupied.size() - 1, 0).bit_width() + length_bits > entry_bits { return none }
-  u8(length_bits)
+pub fn can_hold(region: Region) -> Bool {
+  region.occupied.size() <= 1 << (entry_bits - region.length_bits)
 }
 
 pub fn words_for(references: Size) -> Size { header_words + references.ceil_div(2) }

@@ -38,6 +38,16 @@ pub inline fn Wanted.among(self, group: [u8]) -> u64 {
   found
 }
 
+// The same, for fewer than 64.
+pub fn Wanted.among_few(self, references: [u8]) -> u64 {
+  var found = u64(0)
+  for k in 0..references.size / word_bytes {
+    found |= u64(@has(references.load_le64(k * word_bytes))) << k
+  }
+
+  found
+}
+
 // Moves the wanted references to the front, in order, and returns how many bytes they take.
 pub simd fn pick(edit references: [u8], wanted: Wanted) -> Size {
   var at: Size = 0, kept: Size = 0

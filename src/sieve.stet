@@ -3,9 +3,10 @@
 // Each region is divided into cells as long as its longest reference, so a fault marks only the few
 // cells where a reference to it could start. A cell has two bits, and the first is quick to find.
 
+import hint
 import ./fault { PackedFault }
 import ./span { Span }
-import ./survey { Survey }
+import ./survey { Region, RegionBits, Survey }
 import ./volume { word_bytes }
 
 pub type Sieve { survey: read Survey, words: List<u64> }  // With no words, it rules nothing out.
@@ -39,9 +40,12 @@ inline fn each_row_of_cells(survey: Survey, numbers: Span, visit: fn(Span)) {
   for region in survey.regions[
     earliest >> survey.region_bits..=(numbers.end - 1) >> survey.region_bits
   ] {
-    starts =
-      region.occupied.overlap(Span { ..numbers, start: max(numbers.start - region.lengths, 0) })
-    cell_bits = region.lengths.bit_width()
+    starts = region.occupied.overlap(Span {
+      ..numbers,
+      start: max(numbers.start - ((1 << region.length_bits) - 1), 0),
+    })
+
+    cell_bits = region.length_bits
     if starts.size() > 0 {
       visit(Span { start: starts.start >> cell_bits, end: ((starts.end - 1) >> cell_bits) + 1 })
     }
@@ -50,19 +54,96 @@ inline fn each_row_of_cells(survey: Survey, numbers: Span, visit: fn(Span)) {
 
 fn scattered(cell: u64) -> u64 { (cell *% 0x9e37_79b9_7f4a_7c15) >> 32 }
 
-inline fn Sieve.word_of(self, bit: u64) -> Size { Int(bit >> 6) & (@words.size - 1) }
+inline fn word_of(words: [u64], bit: u64) -> Size { Int(bit >> 6) & (words.size - 1) }
 
 fn Sieve.mark(edit self, cell: u64) {
-  for bit in [cell, scattered(cell)] { @words[@word_of(bit)] |= u64(1) << Int(bit & 63) }
+  for bit in [cell, scattered(cell)] { @words[word_of(@words, bit)] |= u64(1) << Int(bit & 63) }
 }
 
-inline fn Sieve.has_bit(self, bit: u64) -> Bool {
-  (@words[@word_of(bit)] >> Int(bit & 63)) & 1 == 1
+// `chosen` has a bit for some of up to 64 references. This returns it without most of those that
+// mention none of the faults.
+pub simd fn Sieve.sift(self, references: [u8], chosen: u64) -> u64 {
+  hint.no_inline()
+  words = @words[..]
+  regions = @survey.regions[..]
+  if words.is_empty() { return chosen }
+  (low_bits, region_bits) = (@survey.subject.low_bits & 63, @survey.region_bits)
+  likely = if references.size == 64 * word_bytes and chosen.count_ones() >= min_dense {
+    chosen & @first_bits(references)
+  } else {
+    with_bit(chosen, words, position => {
+      cell_of(regions, region_bits, references.load_le64(position * word_bytes) >> low_bits)
+    })
+  }
+
+  with_bit(likely, words, position => {
+    scattered(
+      cell_of(regions, region_bits, references.load_le64(position * word_bytes) >> low_bits)
+    )
+  })
 }
 
-// Returns false only if no reference that starts at `number` mentions any of the faults.
-pub inline fn Sieve.lets_through(self, number: Size) -> Bool {
-  if @words.is_empty() { return true }
-  cell = u64(number >> @survey.regions[number >> @survey.region_bits].lengths.bit_width())
-  @has_bit(cell) and @has_bit(scattered(cell))
+// With this many chosen, it's quicker to look up all 64.
+const min_dense = 24
+
+// Returns the first bit of each of 64 references' cells. Only the two lookups go one at a time.
+simd fn Sieve.first_bits(self, group: [u8]) -> u64 {
+  require group.size == 64 * word_bytes
+
+  words = @words[..]
+  regions = @survey.regions[..]
+  (low_bits, region_bits) = (@survey.subject.low_bits & 63, @survey.region_bits)
+  (last_region, word_mask) = (u64(regions.size - 1), u64(words.size - 1))
+  var numbers = [u64(0); 64], places = [u64(0); 64], found = [u64(0); 64], bits = u64(0)
+  for first in 0..64 by 8 {
+    for k in 0..8 {
+      numbers[first + k] = group.load_le64((first + k) * word_bytes) >> low_bits
+    }
+
+    for k in 0..8 {
+      places[first + k] = min(numbers[first + k] >> region_bits, last_region)
+    }
+  }
+
+  for k in 0..64 { found[k] = u64(regions[places[k]].length_bits) }
+  for first in 0..64 by 8 {
+    for k in 0..8 { numbers[first + k] >>= Int(found[first + k] & 63) }
+    for k in 0..8 { places[first + k] = (numbers[first + k] >> 6) & word_mask }
+  }
+
+  for k in 0..64 { found[k] = words[places[k]] }
+  for first in 0..64 by 8 {
+    var eight = u8(0)
+    for k in 0..8 {
+      eight |= if (found[first + k] >> Int(numbers[first + k] & 63)) & 1 == 1 {
+        u8(1) << k
+      } else {
+        0
+      }
+    }
+
+    bits |= u64(eight) << first
+  }
+
+  bits
+}
+
+// Returns those of the chosen positions whose bit in the sieve is set.
+inline fn with_bit(chosen: u64, words: [u64], bit_for: fn(Int) -> u64) -> u64 {
+  var left = chosen, passed = u64(0)
+  while left != 0 {
+    position = left.trailing_zeros() & 63
+    left &= left - 1
+    passed |= bit_at(words, bit_for(position)) << position
+  }
+
+  passed
+}
+
+inline fn bit_at(words: [u64], bit: u64) -> u64 {
+  (words[word_of(words, bit)] >> Int(bit & 63)) & 1
+}
+
+inline fn cell_of(regions: [Region], region_bits: RegionBits, number: u64) -> u64 {
+  number >> regions[number >> region_bits].length_bits
 }

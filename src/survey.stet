@@ -44,12 +44,14 @@ pub fn Subject.parse(self, counts: Counts, index: Int, reference: u64) -> Span {
   }
 }
 
+pub type LengthBits = u8 where it <= 16
+
 // `occupied` reaches from the lowest number that's referred to, to the highest.
 pub data Region {
   references: Size = 0,
   occupied: Span = Span { start: 0, end: 0 },
-  ragged: u32 = 0,   // how many extents don't keep to the grain. It stops at `too_ragged`
-  lengths: u16 = 0,  // every bit that's set in any extent's length - 1
+  ragged: u32 = 0,  // how many extents don't keep to the grain. It stops at `too_ragged`
+  length_bits: LengthBits = 0,  // enough for any extent's length - 1
 }
 
 pub const too_ragged = u32.max_value()
@@ -64,7 +66,7 @@ fn Region.add(edit self, other: Region) {
 
   @references += other.references
   @ragged = @ragged.saturating_add(other.ragged)
-  @lengths |= other.lengths
+  @length_bits = max(@length_bits, other.length_bits)
 }
 
 // The lowest and highest numbers that a stretch of references start at. If numbers need more than
@@ -217,7 +219,7 @@ pub fn Survey.add_each(edit self, references: [u8]) {
       references: 1,
       occupied: Span { start: number, end: number + 1 },
       ragged: u32(is_ragged(reference, @grain)),
-      lengths: u16(reference & u64(@subject.reach())),
+      length_bits: u8((reference & u64(@subject.reach())).bit_width()),
     })
 
     at += word_bytes
@@ -237,7 +239,7 @@ simd fn count_extents(
     extent = extents.load_le64(i * word_bytes)
     start = Int(extent >> length_bits)
     edit region = regions[start >> region_bits]
-    if not region.occupied.has(start) or u16.wrap(extent) & ~region.lengths != 0 { return i }
+    if not region.occupied.has(start) or (extent & 0xffff) >> region.length_bits != 0 { return i }
     if is_ragged(extent, grain) { region.ragged = region.ragged.saturating_add(1) }
     region.references += 1
   }

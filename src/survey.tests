@@ -12,14 +12,14 @@ fn survey_of(sketch: Sketch, subject: Subject) -> Survey {
   take_survey(Crew(volume, each(1, 3)), subject, 4, 4)
 }
 
-fn region(references: Size, start: Size, end: Size, lengths: u16 = 0) -> Region {
-  Region { references, occupied: Span { start, end }, lengths }
+fn region(references: Size, start: Size, end: Size, bits: u8 = 0) -> Region {
+  Region { references, occupied: Span { start, end }, length_bits: bits }
 }
 
 test "an extent counts in the region where it starts" {
   survey = survey_of(healthy(), :blocks)
   expect survey.region_bits == 5
-  expect survey.regions == [region(2, 0, 11, 19 | 9), region(1, 40, 41, 4), Region {}, Region {}]
+  expect survey.regions == [region(2, 0, 11, 5), region(1, 40, 41, 3), Region {}, Region {}]
 }
 
 test "each name of a file counts" {
@@ -55,7 +55,7 @@ test "each reference is counted in its region, and starts among its zone's numbe
     own_starts = own.map(extent => extent.start)
     var expected = region(own.size, own_starts.min() else 0, (own_starts.max() else -1) + 1)
     for extent in own {
-      expected.lengths |= u16(extent.length - 1)
+      expected.length_bits = max(expected.length_bits, u8((extent.length - 1).bit_width()))
       expected.ragged += u32((extent.start | extent.length) % (1 << survey.grain) != 0)
     }
 

@@ -8,15 +8,15 @@ import ./grain { Grain, max_grain }
 import ./packed_list
 import ./run_list
 import ./span { Span }
-import ./survey { Region, Subject, too_ragged }
+import ./survey { LengthBits, Region, Subject, too_ragged }
 
 pub type SmallGrain = u8 where it <= max_grain
 
 pub type Kind =
-  | empty  // nothing refers to the window, so it needs no table
-  | run_list  // each reference, sorted
-  | packed_list(packed_list.LengthBits)  // the same, in half the room
-  | bitmaps(SmallGrain)  // for each cell, a bit for "claimed" and a bit for "claimed twice"
+  | empty                    // nothing refers to the window, so it needs no table
+  | run_list                 // each reference, sorted
+  | packed_list(LengthBits)  // the same, in half the room
+  | bitmaps(SmallGrain)      // for each cell, a bit for "claimed" and a bit for "claimed twice"
   | counters(counters.Bits)  // for each file, a count of its names, and a list of the overflows
 
 pub data Window {
@@ -111,8 +111,8 @@ pub fn choose(
 
   if region.references == 0 { return :empty }
   var best = Kind.run_list
-  if region.references <= sortable and packed_list.length_bits_for(region) is some(length_bits) {
-    best = cheaper(best, :packed_list(length_bits), region, table_words)
+  if region.references <= sortable and packed_list.can_hold(region) {
+    best = cheaper(best, :packed_list(region.length_bits), region, table_words)
   }
 
   match subject {

@@ -23,10 +23,10 @@ test "a bitmap has a cell for each cluster, unless too many extents are ragged" 
 }
 
 test "a run list is packed if its references fit in half a word, and there's room to sort them" {
-  sparse = Region { ..region(100, 1 << 22), lengths: 1023 }
+  sparse = Region { ..region(100, 1 << 22), length_bits: 10 }
   expect choose(:blocks, sparse, 10_000, sortable: 100) == :packed_list(10)
   expect choose(:blocks, sparse, 10_000, sortable: 99) == :run_list
-  expect choose(:blocks, Region { ..sparse, lengths: 1024 }, 10_000, sortable: 100) == :run_list
+  expect choose(:blocks, Region { ..sparse, length_bits: 11 }, 10_000, sortable: 100) == :run_list
   expect choose(:blocks, sparse, 40, sortable: 100) == :run_list
 }
 
