@@ -1,15 +1,14 @@
 import system { FakeDisk }
-import ./buffers { Buffers, Pool }
-import ./crew { Crew }
-import ./validate { validate }
+import ./budget
+import ./job { prepare }
 
-with Fs, Disk, FileInfo, FileControl = FakeDisk.new(), Buffers = Pool(2, 4096, 2048)
+with Fs, Disk, FileInfo, FileControl = FakeDisk.new()
 
 test "a simulated volume keeps to the format" {
   items = each(1, 2, 3, 64, 101, 102, 700)
   Archive(items, each(0, max_faults(items)), 5).save("test.vol")
   opened = volume.open("test.vol")
-  expect validate(Crew(opened, 2), 4096) succeeds
+  expect prepare(opened, budget.divide(1 << 18)).validate_files() succeeds
 }
 
 test "each slot has one item" (size: u8, seed: u32) {

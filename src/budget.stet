@@ -199,6 +199,10 @@ pub fn Budget.side_bytes(self) -> Size {
 
 pub fn Budget.inbox_bytes(self) -> Size { @buffer_bytes - @side_bytes() }
 
+// Owners are read in the same room, while files are screened. If there's none, that has to be done
+// before the tables are allocated.
+pub fn Budget.owner_buffer_bytes(self) -> Size { max(@inbox_bytes(), min_buffer_bytes) }
+
 pub fn Budget.sieve_bytes(self) -> Size { @workers * @inbox_bytes() }
 
 pub fn Budget.pool(self) -> Pool { Pool(@workers, @buffer_bytes, @side_bytes()) }

@@ -9,6 +9,7 @@ import ./link_sweep { LinkSweep }
 import ./pass { fill_tables }
 import ./plan { Planner }
 import ./report { Report }
+import ./validate { naming_first_damage }
 import ./window { Window, numbers_of }
 
 pub data Outcome {
@@ -22,19 +23,35 @@ pub fn Outcome.describe_passes(self) -> Text {
   "passes made: {@block_passes} for blocks, {@file_passes} for files, {@path_passes} for paths"
 }
 
-pub fn print_faults(job: Job, print: fn([u8]) fails io.Error) -> Outcome {
-  // Blocks and files take turns on the same shelves, as the heap might not reuse ones that were
-  // freed.
-  shelf_words = max(job.blocks.room.shelf_words, job.files.room.shelf_words)
-  var memory = List.filled_by(job.blocks.room.shelves, _ => List.filled(shelf_words, u64(0)))
-  var report = Report(job)
-  with Buffers = job.budget.pool() {
-    block_passes = find_block_faults(job, edit memory, fault => report.add(fault, print))
-    report.flush(print)
-    file_passes = find_link_faults(job, edit memory, fault => report.add(fault, print))
+// With more passes than this, one more read of the files matters less than an early refusal.
+const max_passes_before_validation = 64
+
+// Calls `on_valid` once the whole volume is known to keep to the format, and prints nothing before.
+// While the faults fit the queue, that waits for the sweep of the files, which saves reading them
+// twice.
+pub fn print_faults(job: Job, on_valid: fn(), print: fn([u8]) fails io.Error) -> Outcome {
+  is_valid =
+    job.blocks.outline.passes > max_passes_before_validation or job.budget.inbox_bytes() == 0
+  if is_valid {
+    job.validate_files()
+    on_valid()
+  }
+
+  naming_first_damage(job.crew.volume, job.budget, () => with Buffers = job.budget.pool() {
+    // Blocks and files take turns on the same shelves, as the heap might not reuse ones that were
+    // freed.
+    shelf_words = max(job.blocks.room.shelf_words, job.files.room.shelf_words)
+    var memory = List.filled_by(job.blocks.room.shelves, _ => List.filled(shelf_words, u64(0)))
+    var report = Report(job, is_valid)
+    block_passes = find_block_faults(job, edit memory, fault => report.add(fault, on_valid, print))
+    if report.is_valid { report.flush(print) }
+    is_screening = not report.is_valid
+    file_passes =
+      find_link_faults(job, is_screening, edit memory, fault => report.add(fault, on_valid, print))
+    report.set_valid(on_valid)
     report.flush(print)
     Outcome { faults: report.faults, block_passes, file_passes, path_passes: report.passes }
-  }
+  })
 }
 
 // This and the next report faults in order of their numbers, and return how many passes they made.
@@ -48,8 +65,13 @@ fn find_block_faults<E>(job: Job, edit memory: [List<u64>], report: fn(Fault) fa
   })
 }
 
-fn find_link_faults<E>(job: Job, edit memory: [List<u64>], report: fn(Fault) fails E) -> Int {
-  var sweep = LinkSweep(job)
+fn find_link_faults<E>(
+  job: Job,
+  is_screening: Bool,
+  edit memory: [List<u64>],
+  report: fn(Fault) fails E,
+) -> Int {
+  var sweep = LinkSweep(job, is_screening)
   each_pass(
     job,
     job.files,

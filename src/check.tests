@@ -14,7 +14,7 @@ with Fs, Disk, FileInfo, FileControl = FakeDisk.new()
 fn faults_under(volume: Volume, allowed: Budget) -> List<Text> {
   job = prepare(volume, allowed)
   var printed = List<u8>()
-  outcome = print_faults(job, bytes => printed.extend(bytes))
+  outcome = print_faults(job, () => {}, bytes => printed.extend(bytes))
   lines: List<Text> = printed.utf8_lossy().lines().map(line => copy line)
   expect outcome.block_passes <= job.blocks.outline.passes
   expect outcome.file_passes <= job.files.outline.passes
@@ -137,7 +137,7 @@ test "every fault that's planted in a simulated archive is found" {
 test "with room for everything, one pass finds all the blocks' paths, and one all the files'" {
   Archive(1001, 500, 7).save("test.vol")
   opened = volume.open("test.vol")
-  expect print_faults(prepare(opened, budget.divide(64 << 10)), _ => {})
+  expect print_faults(prepare(opened, budget.divide(64 << 10)), () => {}, _ => {})
     == Outcome { faults: 500, block_passes: 1, file_passes: 1, path_passes: 2 }
 }
 
@@ -155,7 +155,7 @@ test "leaks and files with no name take no pass for paths" {
   sketch.extents[0].length = 3
   sketch.files[4].kind = :file
   volume = sketch.open()
-  expect print_faults(prepare(volume, budget.divide(4096)), _ => {})
+  expect print_faults(prepare(volume, budget.divide(4096)), () => {}, _ => {})
     == Outcome { faults: 2, block_passes: 1, file_passes: 1, path_passes: 0 }
 }
 
@@ -178,6 +178,30 @@ test "a damaged volume is refused, or has the same faults under any allowance" (
   expect least == plenty
 }
 
+test "an impossible file or owner is named before anything is printed, however full the queue gets" {
+  var sketch = healthy()
+  sketch.extents[0].length = 3
+  sketch.files.grow_to(300, File { links: 1 })
+  sketch.extents.push(Extent { owner: 299, start: 0, length: 1 })
+  (section, index, word) = each(
+    (volume.Section.files, 298, u64(3) << 32),
+    (:owners, 3, 4),
+    (:owners, 3, 2),
+    (:owners, 3, 300),
+  )
+  var image = sketch.image()
+  image.store_le64(sketch.open().counts.place(section).start + index * section.record_bytes, word)
+  opened = open_image(image)
+  job = prepare(opened, crowded(each(1, 3), 100, each(1, 50, 1000)))
+  var is_announced = false, is_printed = false
+  expect print_faults(
+    job,
+    () => is_announced = true,
+    _ => is_printed = true,
+  ) fails volume.Damage.bad_record(section, index)
+  expect not is_announced and not is_printed
+}
+
 // It takes 4 KB just to open a file on the fake disk and read a word. The rest is for the line
 // that's being printed, and for the heap's rounding of small blocks.
 const test_overhead = 4096 + 1024
@@ -187,7 +211,7 @@ test "a whole check runs in a heap that's limited to its allowance" {
   Archive(items, items / 20, 7).save("test.vol")
   faults = tasks.isolated(limits: tasks.Limits { memory: allowance + test_overhead }, () => {
     opened = volume.open("test.vol")
-    print_faults(prepare(opened, budget.divide(allowance)), _ => {}).faults
+    print_faults(prepare(opened, budget.divide(allowance)), () => {}, _ => {}).faults
   })
 
   expect faults == items / 20

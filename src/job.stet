@@ -6,7 +6,7 @@ import ./crew { Crew }
 import ./packed_list
 import ./plan { Outline, Room, outline }
 import ./survey { Subject, Survey, take_survey }
-import ./validate { validate }
+import ./validate { naming_first_damage, screen_files_and_owners, screen_free_runs_and_labels }
 import ./volume { Counts, Volume, word_bytes }
 
 // How the blocks, or the files, will be checked.
@@ -14,6 +14,7 @@ pub data Course { survey: Survey, room: Room, outline: Outline }
 
 pub data Job { crew: Crew, budget: Budget, blocks: Course, files: Course }
 
+// The files and the owners are left to validate, since a check can do that as it compares them.
 pub fn prepare(volume: Volume, allowed: Budget) -> Job {
   tested claim if succeeds { result.budget.allowance == allowed.allowance }
   tested claim if succeeds { result.blocks.survey.regions.size <= result.budget.regions }
@@ -26,19 +27,29 @@ pub fn prepare(volume: Volume, allowed: Budget) -> Job {
   }
 
   crew = Crew(volume, allowed.workers)
-  (block_survey, file_survey) = with Buffers = allowed.pool() {
-    validate(crew, allowed.buffer_bytes)
-    (
-      take_survey(crew, :blocks, allowed.regions, zones_for(volume.counts.extents, allowed)),
-      take_survey(crew, :files, allowed.file_regions, zones_for(volume.counts.entries, allowed)),
-    )
-  }
+  (block_survey, file_survey) = naming_first_damage(
+    volume,
+    allowed,
+    () => with Buffers = allowed.pool() {
+      screen_free_runs_and_labels(crew, allowed)
+      (
+        take_survey(crew, :blocks, allowed.regions, zones_for(volume.counts.extents, allowed)),
+        take_survey(crew, :files, allowed.file_regions, zones_for(volume.counts.entries, allowed)),
+      )
+    },
+  )
 
   (budget, shelves) = arrange(allowed, block_survey, file_survey)
   blocks = settle(block_survey, room_in(budget, shelves))
   files = settle(file_survey, room_in(budget, shelves))
   needed = shelves * max(blocks.room.shelf_words, files.room.shelf_words)
   Job { crew, budget: budget.trimmed(needed, most_faults(volume.counts)), blocks, files }
+}
+
+pub fn Job.validate_files(self) {
+  naming_first_damage(@crew.volume, @budget, () => with Buffers = @budget.pool() {
+    screen_files_and_owners(@crew, @budget)
+  })
 }
 
 // A zone that's smaller than a buffer would only make for more reads.
@@ -114,11 +125,9 @@ fn settle(take survey: Survey, room: Room) -> Course {
   Course { survey, room, outline: widest }
 }
 
-// A fault in the blocks begins at block 0, or at one end of an extent or a free run. Faults in the
-// files are printed after those, and there's at most one for each file.
-fn most_faults(counts: Counts) -> Int {
-  max(1 + 2 * (counts.extents + counts.free_runs), counts.files)
-}
+// A fault in the blocks begins at block 0, or at one end of an extent or a free run, and there's at
+// most one for each file.
+fn most_faults(counts: Counts) -> Int { 1 + 2 * (counts.extents + counts.free_runs) + counts.files }
 
 pub fn Job.describe(self) -> Text {
   """

@@ -12,13 +12,17 @@ import ./job { Job }
 import ./packed_list
 import ./reader { Reader, eight_pairs, pair_bytes }
 import ./run_list
+import ./screen { Owners }
 import ./span { Span }
 import ./volume { FileKind, Volume, parse_file, word_bytes }
 import ./window { Window, numbers_of }
 
-pub type LinkSweep { job: read Job, part_size: Size }
+// If `is_screening`, it also screens all the files and the owners.
+pub type LinkSweep { job: read Job, is_screening: Bool, part_size: Size }
 
-pub fn LinkSweep.new(job: Job) -> LinkSweep { LinkSweep { job, part_size: job.files.survey.total } }
+pub fn LinkSweep.new(job: Job, is_screening: Bool) -> LinkSweep {
+  LinkSweep { job, is_screening, part_size: job.files.survey.total }
+}
 
 // How many faults a worker has left in its side buffer, for the files from its part's start to
 // `end`.
@@ -32,16 +36,19 @@ pub fn LinkSweep.add_pass<E>(
 ) {
   crew = @job.crew
   room = @job.budget.side_bytes() / fault_bytes
+  (is_screening, owner_bytes) = (@is_screening, @job.budget.owner_buffer_bytes())
   var left = numbers_of(windows)
   while left.size() > 0 {
     round = Span { ..left, end: min(left.end, left.start + crew.size * @part_size) }
     parts = crew.map((worker, volume) => with_reader(worker, :main, (edit reader) => {
       own = part(round, worker, crew.size)
-      with_buffer(
-        worker,
-        :side,
-        (edit found) => compare_part(volume, windows, shelves, own, edit reader, edit found),
-      )
+      var owners: Owners? = if is_screening { Owners(volume, own, owner_bytes) } else { none }
+      findings = with_buffer(worker, :side, (edit found) => {
+        compare_part(volume, windows, shelves, own, edit reader, edit owners, edit found)
+      })
+
+      if owners is some(screened) { screened.end_at(findings.end) }
+      findings
     }))
 
     if parts.all(findings => 2 * findings.faults <= room) {
@@ -83,6 +90,7 @@ fn compare_part(
   shelves: [List<u64>],
   files: Span,
   edit reader: Reader,
+  edit owners: Owners?,
   edit found: [u8],
 ) -> Findings {
   var faults: Size = 0, row = [u64(0); row_size]
@@ -97,10 +105,12 @@ fn compare_part(
         reader.waiting(volume, files.end).first_items(min(row_size, own.end - first) * pair_bytes)
       count = records.size / pair_bytes
       names.count_next(edit row[..count])
-      if compare_row(first, records, row[..count], edit found, edit faults) is some(end) {
-        return Findings { faults, end }
+      stop = compare_row(first, records, row[..count], edit found, edit faults)
+      if edit owners is some(screening) {
+        screening.screen_files(first, records[..((stop else (first + count)) - first) * pair_bytes])
       }
 
+      if stop is some(end) { return Findings { faults, end } }
       reader.skip(count)
     }
   }

@@ -69,8 +69,9 @@ fn check(path: Path, options: Options) -> u8 {
   var outcome = Outcome {}
   opened.file.fail_if_changed(() => {
     prepared = prepare(opened, allowed)
-    io.print_error(prepared.describe())
-    io.with_stdout(print => outcome = print_faults(prepared, print))
+    io.with_stdout(print => {
+      outcome = print_faults(prepared, () => io.print_error(prepared.describe()), print)
+    })
   })
 
   io.write_stdout("{outcome.faults.with_noun("fault", "faults")}\n")
@@ -84,6 +85,7 @@ fn plan(path: Path, options: Options) -> u8 {
   allowed = budget.divide(options.memory.bytes)
   opened = volume.open(path)
   prepared = prepare(opened, allowed)
+  prepared.validate_files()
   io.write_stdout("{prepared.describe()}\n")
   0
 }

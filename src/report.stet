@@ -9,39 +9,50 @@ import ./job { Job }
 import ./listing { Listing, print_fault }
 import ./memo { Memo }
 import ./mentions { find_mentions }
+import ./span { Span }
+import ./validate { screen_files_and_owners }
 
 pub type Report {
   job: read Job,
-  queue: List<PackedFault>,  // all about blocks or all about files, in order of their numbers
+  queue: List<PackedFault>,  // those about blocks and then those about files, in order
   mentions: List<u64>,
   memo: Memo,
   expected_mentions: Size = 0,  // the queue's faults have at least this many
+  pub readonly is_valid: Bool,  // whether the volume is known to keep to the format
   pub readonly faults: Size = 0,
   pub readonly passes: Size = 0,
 }
   tested claim @queue.size <= @job.budget.faults
   tested claim @mentions.size <= @job.budget.mentions()
 
-pub fn Report.new(job: Job) -> Report {
+pub fn Report.new(job: Job, is_valid: Bool) -> Report {
   var queue = List<PackedFault>()
   queue.reserve_exact(job.budget.faults)
   Report {
     job,
+    is_valid,
     queue,
     mentions: List.filled(job.budget.mentions(), u64(0)),
     memo: Memo(job.crew.volume, job.budget.memo_bytes),
   }
 }
 
-// Takes the next fault. Call `flush` after the last one about blocks, and the last about files.
-pub fn Report.add(edit self, fault: Fault, print: fn([u8]) fails io.Error) {
+// Call this when the files and the owners have been screened, as all the other records have.
+pub fn Report.set_valid(edit self, on_valid: fn()) {
+  if not replace(edit @is_valid, true) { on_valid() }
+}
+
+// Takes the next fault. Call `flush` after the last one.
+pub fn Report.add(edit self, fault: Fault, on_valid: fn(), print: fn([u8]) fails io.Error) {
   @faults += 1
   if @queue.size == @job.budget.faults
       or @expected_mentions + fault.least_mentions() > @mentions.size {
+    if not @is_valid { screen_files_and_owners(@job.crew, @job.budget) }
+    @set_valid(on_valid)
     @flush(print)
   }
 
-  if @queue.is_empty() and fault.least_mentions() == 0 {
+  if @is_valid and @queue.is_empty() and fault.least_mentions() == 0 {
     print_fault(fault, print)
   } else {
     @queue.push(fault.packed())
@@ -49,26 +60,35 @@ pub fn Report.add(edit self, fault: Fault, print: fn([u8]) fails io.Error) {
   }
 }
 
-// Prints all the faults in the queue. If their mentions don't all fit, each pass finds the lowest
-// of those that are left.
+// Prints all the faults in the queue.
 pub fn Report.flush(edit self, print: fn([u8]) fails io.Error) {
+  require @is_valid
   tested claim if succeeds { @queue.is_empty() }
 
-  if @queue.is_empty() { return }
-  job = @job
-  survey = job.survey_of(@queue[0].unpacked().subject())
-  var described = 0, lowest = u64(0)
-  loop {
-    found = find_mentions(job.crew, job.budget, survey, @queue, lowest, edit @mentions)
-    @passes += 1
-    listing = Listing { faults: @queue, described, mentions: @mentions.first_items(found) }
-    listing.print(job, edit @memo, print)
-    described = listing.described_after(listing.mentions.size)
-    if found <= @mentions.size { break }
-    lowest = @mentions[@mentions.size - 1] + 1
-  }
-
-  for fault in @queue[described..] { print_fault(fault.unpacked(), print) }
+  middle = @queue.partition_point(fault => fault.unpacked().subject() is :blocks)
+  @print_part(Span { start: 0, end: middle }, print)
+  @print_part(Span { start: middle, end: @queue.size }, print)
   @queue.clear()
   @expected_mentions = 0
+}
+
+// Prints a part of the queue that's all about one subject. If the mentions don't all fit, each pass
+// finds the lowest of those that are left.
+fn Report.print_part(edit self, part: Span, print: fn([u8]) fails io.Error) {
+  job = @job
+  faults = @queue[part.start..part.end]
+  var described = 0, lowest = u64(0)
+  var has_more = faults.any(fault => fault.unpacked().least_mentions() > 0)
+  while has_more {
+    survey = job.survey_of(faults[0].unpacked().subject())
+    found = find_mentions(job.crew, job.budget, survey, faults, lowest, edit @mentions)
+    @passes += 1
+    listing = Listing { faults, described, mentions: @mentions.first_items(found) }
+    listing.print(job, edit @memo, print)
+    described = listing.described_after(listing.mentions.size)
+    has_more = found > @mentions.size
+    if has_more { lowest = @mentions[@mentions.size - 1] + 1 }
+  }
+
+  for fault in faults[described..] { print_fault(fault.unpacked(), print) }
 }

@@ -5,9 +5,11 @@ import ./reader { Reader, each_eight_pairs, pair_bytes }
 import ./span { Span }
 import ./volume { Counts, FileKind, Volume, root, word_bytes }
 
-pub fn free_runs(volume: Volume, runs: Span, edit reader: Reader) -> Bool {
-  if runs.size() == 0 { return true }
-  var is_sound = true
+// Some record is impossible.
+pub data Unsound {}
+
+pub fn free_runs(volume: Volume, runs: Span, edit reader: Reader) {
+  if runs.size() == 0 { return }
   var previous_end = if runs.start == 0 {
     u64(0)
   } else {
@@ -15,40 +17,56 @@ pub fn free_runs(volume: Volume, runs: Span, edit reader: Reader) -> Bool {
   }
 
   reader.each_chunk(volume, :free_runs, runs, (_, edit chunk) => {
-    is_sound &= previous_end <= chunk.load_le64(0) and is_rising(chunk) and has_no_empty_run(chunk)
+    if chunk.load_le64(0) < previous_end or not is_rising(chunk) or not has_no_empty_run(chunk) {
+      fail Unsound {}
+    }
+
     previous_end = last_word(chunk)
   })
 
-  is_sound and previous_end <= volume.counts.blocks
+  if previous_end > volume.counts.blocks { fail Unsound {} }
 }
 
-pub fn labels(volume: Volume, entries: Span, edit reader: Reader) -> Bool {
-  var is_sound = true
+pub fn labels(volume: Volume, entries: Span, edit reader: Reader) {
   reader.each_chunk(volume, :labels, entries, (_, edit chunk) => {
-    is_sound &= are_labels_sound(chunk, volume.counts)
+    if not are_labels_sound(chunk, volume.counts) { fail Unsound {} }
   })
-
-  is_sound
 }
 
-// Screens some files, and the owners of their extents.
-pub fn files(volume: Volume, numbers: Span, edit records: Reader, edit owners: Reader) -> Bool {
-  if numbers.size() == 0 { return true }
+// Screens some files, and reads the owners of their extents alongside them.
+//
+// If the owners are out of order, the searches for them may land anywhere. But each row of files
+// begins at the owner that the last one ended at, so all are read, and one of the rows fails.
+pub type Owners { volume: read Volume, reader: Reader, end: Size }
 
-  // If the owners are out of order the searches may land anywhere. But the parts of the files still
-  // share out all the owners, so one of them fails.
-  extents = Span {
-    start: first_owned(volume, numbers.start),
-    end: first_owned(volume, numbers.end),
+pub fn Owners.new(volume: Volume, files: Span, buffer_bytes: Size) -> Owners {
+  var reader = Reader.over(List.filled(buffer_bytes, u8(0)))
+  reader.start(:owners, first_owned(volume, files.start))
+  Owners { volume, reader, end: first_owned(volume, files.end) }
+}
+
+// Screens the next files' records, and the owners that are among them.
+pub fn Owners.screen_files(edit self, first: Size, records: [u8]) {
+  if records.is_empty() { return }
+  (lowest, highest) = kinds_among(records)
+  if highest >= FileKind.all.size { fail Unsound {} }
+  if first == root and kind_of(records, 0) != Int(FileKind.folder) { fail Unsound {} }
+
+  var previous = u64(first)
+  while @reader.index < @end {
+    waiting = @reader.waiting(@volume, @end)
+    words = waiting[..word_bytes * count_below(waiting, first + records.size / pair_bytes)]
+    if words.is_empty() { break }
+    if words.load_le64(0) < previous or not is_rising(words) { fail Unsound {} }
+    if lowest == Int(FileKind.unused) and not are_in_use(words, first, records) { fail Unsound {} }
+    previous = last_word(words)
+    @reader.skip(words.size / word_bytes)
   }
+}
 
-  var is_sound = extents.start <= extents.end
-  owners.start(:owners, extents.start)
-  records.each_chunk(volume, :files, numbers, (first, edit chunk) => {
-    is_sound = is_sound and are_files_sound(volume, first, chunk, edit owners, extents.end)
-  })
-
-  is_sound and owners.index == extents.end
+// Call this once the files before `file` have been screened, if no more will be.
+pub fn Owners.end_at(self, file: Size) {
+  if @reader.index != first_owned(@volume, file) { fail Unsound {} }
 }
 
 // Returns the first extent whose owner is `file` or a later one, if the owners are in order.
@@ -64,42 +82,17 @@ fn first_owned(volume: Volume, file: Int) -> Size {
   low
 }
 
-// Screens a buffer of files, and reads past the owners that are among them, before `extents_end`.
-fn are_files_sound(
-  volume: Volume,
-  first: Size,
-  records: [u8],
-  edit owners: Reader,
-  extents_end: Size,
-) -> Bool {
-  (lowest, highest) = kinds_among(records)
-  if highest >= FileKind.all.size { return false }
-  if first == root and kind_of(records, 0) != Int(FileKind.folder) { return false }
-
-  var previous = u64(first)
-  while owners.index < extents_end {
-    waiting = owners.waiting(volume, extents_end)
-    words = waiting[..word_bytes * count_below(waiting, first + records.size / pair_bytes)]
-    if words.is_empty() { break }
-    if words.load_le64(0) < previous or not is_rising(words) { return false }
-    if lowest == Int(FileKind.unused) and not are_in_use(words, first, records) { return false }
-    previous = last_word(words)
-    owners.skip(words.size / word_bytes)
-  }
-
-  true
-}
-
 // Returns how many of some rising words are below a limit. Even if they don't rise, the last of
 // those that it counts is below the limit.
 fn count_below(words: [u8], limit: Int) -> Size {
-  var low: Size = 0, high: Size = words.size / word_bytes
-  while low < high {
-    middle = (low + high) / 2
-    if words.load_le64(middle * word_bytes) < limit { low = middle + 1 } else { high = middle }
+  var count: Size = 0, width = words.size / word_bytes + 1
+  while width > 1 {
+    half = width / 2
+    count += half * Int(words.load_le64((count + half - 1) * word_bytes) < limit)
+    width -= half
   }
 
-  low
+  count
 }
 
 fn last_word(words: [u8]) -> u64 { words.load_le64(words.size - word_bytes) }

@@ -1,50 +1,80 @@
 // Refuses a volume whose records break the format. This is done before any fault is printed, so
 // that how much of a report comes out never depends on the allowance. The survey validates the
-// extents and the targets, since it reads them anyway.
+// extents and the targets, since it reads them anyway, and the sweep of the files may do the same.
+//
+// The workers only screen the records. If any is wrong, the volume is read again to name the first.
 
+import ./budget { Budget }
 import ./buffers { with_reader }
-import ./crew { Crew, Dispenser, Tickets, part }
+import ./crew { Crew, Dispenser, Tickets, job_count, part }
 import ./reader { Reader }
-import ./screen
-import ./volume { Damage, FileKind, Volume, parse_file }
+import ./screen { Unsound }
+import ./span { Span }
+import ./volume { Damage, FileKind, Section, Volume, parse_file }
 
-// Each job of the screening has about this many buffers' worth of files.
-const buffers_per_job = 64
-
-// The workers screen the volume, and only if that fails is it read again to name the record.
-pub fn validate(crew: Crew, buffer_bytes: Size) {
-  if passes_screening(crew, buffer_bytes) { return }
-  with_reader(0, :main, (edit first) => {
-    with_reader(0, :side, (edit second) => plain_validate(crew.volume, edit first, edit second))
-  })
-
-  fail crew.volume.file.error(:changed)
+// Runs some work that screens or parses records. If it comes on one that's impossible, this fails
+// with the volume's first, whatever the order in which the work read them.
+pub inline fn naming_first_damage<R: Owned, E>(
+  volume: Volume,
+  budget: Budget,
+  work: fn() -> R fails E | Unsound | Damage,
+) -> R {
+  (work() catch Damage(damage) {
+    plain_validate(volume, budget)
+    fail damage
+  }) catch Unsound(_) {
+    plain_validate(volume, budget)
+    fail volume.file.error(:changed)
+  }
 }
 
-fn passes_screening(crew: Crew, buffer_bytes: Size) -> Bool {
+pub fn screen_free_runs_and_labels(crew: Crew, budget: Budget) {
+  share_out(crew, budget, :free_runs, screen.free_runs)
+  share_out(crew, budget, :labels, screen.labels)
+}
+
+pub fn screen_files_and_owners(crew: Crew, budget: Budget) {
+  share_out(crew, budget, :files, (volume, files, edit reader) => {
+    var owners = screen.Owners(volume, files, budget.owner_buffer_bytes())
+    reader.each_chunk(
+      volume,
+      :files,
+      files,
+      (first, edit chunk) => owners.screen_files(first, chunk),
+    )
+    owners.end_at(files.end)
+  })
+}
+
+// A job begins with a search for its first owner, so it's only worth making of this many buffers.
+const buffers_per_job = 16
+
+fn share_out<E: Copy>(
+  crew: Crew,
+  budget: Budget,
+  section: Section,
+  work: concurrent fn(Volume, Span, edit Reader) fails E,
+) {
   counts = crew.volume.counts
-  file_bytes = counts.place(:files).size()
-  jobs = crew.size * file_bytes.ceil_div(crew.size * buffers_per_job * buffer_bytes)
+  jobs = job_count(
+    counts.place(section).size().ceil_div(buffers_per_job * budget.buffer_bytes),
+    crew.size,
+  )
   with Tickets = Dispenser() {
-    verdicts = crew.map((worker, volume) => with_reader(worker, :main, (edit first) => {
-      with_reader(worker, :side, (edit second) => {
-        while Tickets.next(jobs) is some(job) {
-          is_sound = screen.free_runs(volume, part(counts.all(:free_runs), job, jobs), edit first)
-            and screen.files(volume, part(counts.all(:files), job, jobs), edit first, edit second)
-            and screen.labels(volume, part(counts.all(:labels), job, jobs), edit first)
-          if not is_sound { return false }
-        }
+    _ = crew.map((worker, volume) => with_reader(worker, :main, (edit reader) => {
+      while Tickets.next(jobs) is some(job) {
+        work(volume, part(counts.all(section), job, jobs), edit reader)
+      }
 
-        true
-      })
+      true
     }))
-
-    not verdicts.has(false)
   }
 }
 
 // Reads one record at a time, and fails with the first that's impossible.
-fn plain_validate(volume: Volume, edit first: Reader, edit second: Reader) {
+fn plain_validate(volume: Volume, budget: Budget) {
+  var first = Reader.over(List.filled(budget.buffer_bytes, u8(0)))
+  var second = Reader.over(List.filled(budget.buffer_bytes, u8(0)))
   validate_free_runs(volume, edit first)
   validate_files_and_owners(volume, edit first, edit second)
   validate_labels(volume, edit first)

@@ -1,18 +1,25 @@
 import system { FakeDisk }
-import ./buffers { Buffers, Pool }
+import ./buffers { Buffers }
 import ./model { random_sketch }
 import ./sketch { healthy, open_image }
-import ./volume { Section }
 
 with Fs, Disk, FileInfo, FileControl = FakeDisk.new()
+
+fn screen_all(volume: Volume, allowed: Budget) {
+  crew = Crew(volume, allowed.workers)
+  with Buffers = allowed.pool() {
+    screen_free_runs_and_labels(crew, allowed)
+    screen_files_and_owners(crew, allowed)
+  }
+}
 
 // Validates the healthy volume, with one word of a section replaced.
 fn validate_with(section: Section, position: Int, word: u64) {
   var image = healthy().image()
   image.store_le64(healthy().open().counts.place(section).start + 8 * position, word)
   volume = open_image(image)
-  buffer_bytes = each(16, 32)
-  with Buffers = Pool(3, buffer_bytes, 16) { validate(Crew(volume, each(1, 3)), buffer_bytes) }
+  allowed = budget.divide(each(budget.minimum, 1500, 1 << 20)).shared_by(3)
+  naming_first_damage(volume, allowed, () => screen_all(volume, allowed))
 }
 
 test "free runs have to be in order, and inside the volume" {
@@ -47,8 +54,6 @@ test "screening passes exactly the volumes that are valid record by record" (
 ) {
   sketch = random_sketch(seed)
   var image = sketch.image()
-  var first = Reader.over(List.filled(4096, u8(0)))
-  var second = Reader.over(List.filled(4096, u8(0)))
   place = sketch.open().counts.place(section)
   if place.size() >= 8 {
     at = place.start + 8 * (Int(position) % (place.size() / 8))
@@ -58,15 +63,19 @@ test "screening passes exactly the volumes that are valid record by record" (
 
   volume = open_image(image)
   is_valid = {
-    plain_validate(volume, edit first, edit second)
+    plain_validate(volume, budget.divide(1 << 20))
     true
   } catch Damage(_) {
     false
   }
 
-  crew = Crew(volume, 1 + Int(buffer_size) % 3)
-  buffer_bytes = 16 * (1 + Int(buffer_size))
-  with Buffers = Pool(3, buffer_bytes, 48) {
-    expect passes_screening(crew, buffer_bytes) == is_valid
+  allowed = budget.divide(budget.minimum + 100 * Int(buffer_size)).shared_by(3)
+  passes = {
+    screen_all(volume, allowed)
+    true
+  } catch Unsound(_) {
+    false
   }
+
+  expect passes == is_valid
 }
