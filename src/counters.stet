@@ -3,17 +3,18 @@
 //
 //   0         how many overflows there have been
 //   1…        the counters, each of the same number of bits, lowest first
-//   the rest  for each overflow, its counter's position
+//   the rest  for each overflow, its counter's position, in half a word
 
 import arrays
 import hint
-import ./select { sort_kept }
+import ./halves
 import ./volume { word_bytes }
 
 pub const header_words = 1
 
 pub type Bits = u8 where it is 1 | 2 | 4 | 8 | 16 | 32
 
+// A position fits 32 bits, since an allowance with room for 2^32 counters has far smaller regions.
 pub data Layout { bits: Bits, count: Size }
 
 fn Layout.overflows_start(self) -> Int { header_words + (@count * @bits + 63) / 64 }
@@ -31,10 +32,10 @@ inline fn Layout.add(self, edit table: [u64], position: Size) -> Bool {
     return true
   }
 
-  overflow_at = @overflows_start() + Int(table[0])
-  if overflow_at == table.size { return false }
+  overflows = overflow_count(table)
+  if @overflows_start() + overflows / 2 == table.size { return false }
   table[at] &= ~(@mask() << shift)
-  table[overflow_at] = u64(position)
+  halves.set(edit table[@overflows_start()..], overflows, u32(position))
   table[0] += 1
   true
 }
@@ -87,15 +88,15 @@ simd fn Layout.add_until_stopped(self, edit words: [u64], first: u64, targets: [
 pub fn Layout.finish(self, edit table: [u64]) {
   claim never allocates
 
-  overflows = Int(table[0])
-  sort_kept(edit table[@overflows_start()..], overflows)
+  overflows = overflow_count(table)
+  halves.sort(edit table[@overflows_start()..], overflows)
 }
 
 // A finished table's overflows are in order. Each adds 2^bits to the count at its position.
 pub fn overflow_count(table: [u64]) -> Size { Int(table[0]) }
 
 pub fn Layout.overflow(self, table: [u64], index: Size) -> Size {
-  Int(table[@overflows_start() + index])
+  Int(halves.get(table[@overflows_start()..], index))
 }
 
 // Fills `into` with the counters from a position on, without their overflows.
@@ -122,7 +123,7 @@ pub simd fn Layout.read(self, table: [u64], first: Size, edit into: [u64]) {
 test "counts are exact, however often they overflow" (draws: List<(u8, u8)>) {
   layout = Layout { bits: each(1, 2, 4, 8, 16, 32), count: 70 }
   total = draws.sum(((_, times)) => Int(times))
-  var table = List.filled(layout.overflows_start() + (total >> layout.bits), u64(0))
+  var table = List.filled(layout.overflows_start() + (total >> layout.bits).ceil_div(2), u64(0))
   var expected = [u64(0); 70], found = [u64(99); 70]
   for (draw, times) in draws {
     for _ in 0..times { expect layout.add(edit table, draw % 70) }

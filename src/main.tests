@@ -29,7 +29,7 @@ test "a plan has fewer passes with more memory" with scenarios {
     expect run_command("plan a.vol --memory 2K").stdout == """
       memory: 2043 of 2048 bytes
       134,480 blocks: at most 12 passes (windows: run lists 13, bitmaps 0, counters 0, empty 0)
-      2,961 files: at most 3 passes (windows: run lists 0, bitmaps 0, counters 3, empty 0)
+      2,961 files: at most 2 passes (windows: run lists 0, bitmaps 0, counters 2, empty 0)
 
       """
     expect run_command("plan a.vol --memory 32K").stdout.count("at most 1 pass ") == 2

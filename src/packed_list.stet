@@ -4,6 +4,7 @@
 //   0    how many references it has, and above that a copy of the latest
 //   1…   two in each word, lowest first. Each is its offset in the window << length_bits | length - 1
 
+import ./halves
 import ./span { Span }
 import ./survey { LengthBits, Region }
 
@@ -38,10 +39,8 @@ pub inline fn Layout.add(self, edit table: [u64], numbers: Span) -> Bool {
   true
 }
 
-inline fn shift_of(position: Size) -> Int { entry_bits * (position % 2) }
-
 inline fn entry_at(table: [u64], position: Size) -> u32 {
-  u32.wrap(table[header_words + position / 2] >> shift_of(position))
+  halves.get(table[header_words..], position)
 }
 
 pub inline fn Layout.get(self, table: [u64], position: Size) -> Span {
@@ -77,10 +76,9 @@ pub fn Layout.finish(self, edit table: [u64], edit scratch: [u8]) {
     from = size - from
   }
 
-  table[header_words..].fill(0)
   for position in 0..count(table) {
     entry = copies.load_le32(from + position * entry_bytes)
-    table[header_words + position / 2] |= u64(entry) << shift_of(position)
+    halves.set(edit table[header_words..], position, entry)
   }
 }
 

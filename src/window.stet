@@ -60,7 +60,7 @@ pub fn Kind.shape(self, region: Region) -> Shape {
 
     // It takes 2^bits references to overflow a counter once, however they're spread.
     :counters(bits) => Shape {
-      fixed_words: counters.header_words + (region.references >> bits),
+      fixed_words: counters.header_words + (region.references >> bits).ceil_div(2),
       word_items: 64 / bits,
     }
   }
