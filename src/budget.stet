@@ -49,8 +49,8 @@ pub const max_workers = 8
 const max_buffer_bytes = 128 << 10
 pub const max_regions = 4096
 
-// A fault's position has to fit in a word beside a record's.
-pub const max_faults = 1 << (64 - volume.record_bits)
+// A fault's position has to fit in a word beside a record's, and a flag.
+pub const max_faults = 1 << (63 - volume.record_bits)
 
 pub type Budget {
   pub readonly allowance: Int,

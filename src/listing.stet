@@ -8,17 +8,17 @@ import ./crew { part }
 import ./fault { Fault, PackedFault, describe_blocks }
 import ./job { Job }
 import ./memo { Home, Memo, home_bytes, load_home, store_home }
+import ./mentions { Mention, mention_in }
 import ./paths { Finder }
 import ./span { Span }
 import ./survey { Subject }
-import ./volume { record_bits }
 
 // The faults before `described` have been printed already.
 pub data Listing { faults: [PackedFault], described: Size, mentions: [u64] }
 
 // Returns how many faults have been described once some of the mentions have been printed.
 pub fn Listing.described_after(self, count: Size) -> Size {
-  if count == 0 { @described } else { Int(@mentions[count - 1] >> record_bits) + 1 }
+  if count == 0 { @described } else { mention_in(@mentions[count - 1]).fault + 1 }
 }
 
 // A worker has left `line_bytes` of lines at the start of its main buffer, for the mentions from
@@ -116,11 +116,16 @@ fn Listing.print_one<E>(
     print_fault(fault.unpacked(), print)
   }
 
-  index = Int(@mentions[position] % (1 << record_bits))
+  Mention { record: index, is_whole, .. } = mention_in(@mentions[position])
   match @faults[described - 1].unpacked() {
     :blocks(_, blocks) => {
       volume = finder.volume
-      extent = Subject.blocks.parse(volume.counts, index, volume.word(:extents, index))
+      extent = if is_whole {
+        blocks
+      } else {
+        Subject.blocks.parse(volume.counts, index, volume.word(:extents, index))
+      }
+
       owner = volume.counts.parse_file_number(:owners, index, volume.word(:owners, index))
       print("  file {owner} has {describe_blocks(extent.overlap(blocks))}: ")
       finder.print_file_path(owner, print, learn)

@@ -1,8 +1,5 @@
 // Finds the records that mention some faults: the extents that claim their blocks, or the entries
 // that name their files. A window's table doesn't say which those are, so it takes another pass.
-//
-// A mention is a fault's position << record_bits | a record's index, so that mentions sort into the
-// order in which they're printed.
 
 import ./budget { Budget }
 import ./buffers { with_reader }
@@ -14,6 +11,33 @@ import ./sieve { Sieve }
 import ./span { Span }
 import ./survey { Survey }
 import ./volume { Counts, record_bits, word_bytes }
+
+// `fault` is a position in the queue. `is_whole` says that the record has all the fault's numbers,
+// as nearly all do, which saves reading it again.
+pub data Mention { fault: Size, record: Size, is_whole: Bool }
+
+// These words sort into the order in which the mentions are printed.
+fn Mention.word(self) -> u64 {
+  (((u64(@fault) << record_bits) | u64(@record)) << 1) | u64(@is_whole)
+}
+
+pub fn mention_in(word: u64) -> Mention {
+  Mention {
+    fault: Int(word >> (record_bits + 1)),
+    record: Int((word >> 1) % (1 << record_bits)),
+    is_whole: word & 1 == 1,
+  }
+}
+
+test "a mention is read as it was written, at the limits of its numbers" (is_whole: Bool) {
+  mention = Mention {
+    fault: each(0, budget.max_faults - 1),
+    record: each(0, (1 << record_bits) - 1),
+    is_whole,
+  }
+
+  expect mention_in(mention.word()) == mention
+}
 
 // The lowest of the mentions that the workers have found.
 type Lowest { kept: List<u64>, seen: Size = 0 }
@@ -152,8 +176,10 @@ fn Search.look_up(self, edit batch: Batch) {
   var mentions = [u64(0); batch_size], count: Size = 0
   for k in 0..size {
     for position in reverse 0..=latest[k] {
-      if not @faults[position].numbers().meets(spans[k]) { break }
-      mention = (u64(position) << record_bits) | u64(batch.indexes[k])
+      numbers = @faults[position].numbers()
+      if not numbers.meets(spans[k]) { break }
+      is_whole = spans[k].overlap(numbers) == numbers
+      mention = Mention { fault: position, record: batch.indexes[k], is_whole }.word()
       if mention < @lowest { break }
       if count == batch_size { Found.offer(mentions[..replace(edit count, 0)]) }
       mentions[count] = mention
