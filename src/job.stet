@@ -93,7 +93,7 @@ fn arrange(budget: Budget, blocks: Survey, files: Survey) -> (Budget, Int) {
   // A run list has to fit one shelf, so long ones can leave the others unused.
   if shelves > 1 and best.has_open_window {
     single = estimate(room_in(budget, 1), blocks, files)
-    if 3 * single.passes < 2 * best.passes { (shelves, best) = (1, single) }
+    if 5 * single.passes < 4 * best.passes { (shelves, best) = (1, single) }
   }
 
   // With larger tables, a pass has more windows.

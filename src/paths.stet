@@ -33,10 +33,12 @@ pub fn Finder.print_entry_path<E>(self, entry: Int, print: fn([u8]) fails E, lea
   @print_path(label_of(@volume, entry), print, learn)
 }
 
-// A path that reaches its top within a few names has no circle in it, and is only climbed once.
+const short_path_names = 64
+
+// A path that reaches its top within that many names has no circle in it, and is only climbed once.
 fn Finder.print_path<E>(self, label: Label, print: fn([u8]) fails E, learn: fn(Home)) {
-  var names = [label.name; max_names_at_once], folder = label.folder
-  for depth in 1..max_names_at_once {
+  var names = [label.name; short_path_names], folder = label.folder
+  for depth in 1..short_path_names {
     home = @home_of(folder, is_high: depth > 1, learn: learn) else {
       if folder != root { print("<file {folder}>") }
       for name in reverse names[..depth] {

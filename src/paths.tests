@@ -40,7 +40,7 @@ test path_of {
 }
 
 test "a path of any depth is printed in full" {
-  depth = each(1, 15, 16, 17, 33, 200)
+  depth = each(1, 16, 17, 33, 63, 64, 65, 200)
   expect path_of(nested(depth), depth) == List.filled_by(depth, n => "/d{n + 1}").join("")
 }
 
