@@ -63,7 +63,7 @@ pub type Budget {
   pub readonly faults: Size,
   pub readonly memo_bytes: Size,
 }
-  tested claim 2 * @workers * @buffer_bytes
+  claim 2 * @workers * @buffer_bytes
       + @regions * bytes_per_region
       + @file_regions * region_bytes
       + @windows * window_bytes
@@ -73,9 +73,9 @@ pub type Budget {
       + @memo_bytes
     <= @allowance
   claim @buffer_bytes >= min_buffer_bytes and @buffer_bytes % min_buffer_bytes == 0
-  tested claim 1 <= @workers <= max_workers
-  tested claim 1 <= @file_regions <= @regions <= max_regions
-  tested claim @windows >= 1
+  claim 1 <= @workers <= max_workers
+  claim 1 <= @file_regions <= @regions <= max_regions
+  claim @windows >= 1
   claim @table_words >= min_table_words
   claim 1 <= @faults <= max_faults
 
@@ -88,7 +88,7 @@ TooSmall is Shown {
 }
 
 pub fn divide(allowance: Int) -> Budget fails TooSmall {
-  tested claim if allowance < minimum {
+  claim if allowance < minimum {
     fails TooSmall(refusal) and refusal.minimum == minimum
   } else {
     succeeds and result.allowance == allowance
@@ -101,17 +101,17 @@ pub fn divide(allowance: Int) -> Budget fails TooSmall {
 // Divides the allowance again, for as many workers as it has room for, up to `most_workers`.
 pub fn Budget.shared_by(self, most_workers: Int) -> Budget {
   require most_workers >= 1
-  tested claim result.allowance == @allowance
+  claim result.allowance == @allowance
 
   apportion(@allowance, most_workers)
 }
 
 fn apportion(allowance: Int, most_workers: Int) -> Budget {
   require allowance >= minimum, most_workers >= 1
-  tested claim result.allowance == allowance
+  claim result.allowance == allowance
 
   // Most of the memory goes to the windows' tables, since they set the number of passes.
-  tested claim result.table_words * word_bytes >= (allowance - minimum) / 32 * 17
+  claim result.table_words * word_bytes >= (allowance - minimum) / 32 * 17
 
   spare = allowance - minimum
   workers = min(min(most_workers, max_workers), 1 + spare / bytes_per_worker)
@@ -154,7 +154,7 @@ fn buffer_share(workers: Int) -> Int {
 
 // Once a volume has been surveyed, this gives the tables the room for windows that no pass needs.
 pub fn Budget.with_windows(self, needed: Int) -> Budget {
-  tested claim result.allowance == @allowance
+  claim result.allowance == @allowance
 
   windows = needed.clamp(1, @windows)
   Budget {
@@ -187,6 +187,12 @@ pub fn Budget.bytes(self) -> Int {
     + @faults * fault_bytes
     + @mentions() * word_bytes
     + @memo_bytes
+}
+
+// A worker's buffers fit in the two that are counted for it.
+claim every budget: Budget {
+  budget.side_bytes() + budget.inbox_bytes() == budget.buffer_bytes
+    and budget.side_bytes() <= budget.buffer_bytes
 }
 
 pub fn Budget.mentions(self) -> Size { (@faults * mention_bytes_per_fault).ceil_div(word_bytes) }

@@ -16,13 +16,13 @@ pub data Job { crew: Crew, budget: Budget, blocks: Course, files: Course }
 
 // The files and the owners are left to validate, since a check can do that as it compares them.
 pub fn prepare(volume: Volume, allowed: Budget) -> Job {
-  tested claim if succeeds { result.budget.allowance == allowed.allowance }
-  tested claim if succeeds { result.blocks.survey.regions.size <= result.budget.regions }
-  tested claim if succeeds {
+  claim if succeeds { result.budget.allowance == allowed.allowance }
+  claim if succeeds { result.blocks.survey.regions.size <= result.budget.regions }
+  claim if succeeds {
     result.files.survey.regions.size <= result.budget.file_regions
   }
 
-  tested claim if succeeds {
+  claim if succeeds {
     fits(result.blocks.room, result.budget) and fits(result.files.room, result.budget)
   }
 

@@ -14,7 +14,7 @@ import ./reader { Reader, eight_pairs, pair_bytes }
 import ./run_list
 import ./screen { Owners }
 import ./span { Span }
-import ./volume { FileKind, Volume, parse_file, word_bytes }
+import ./volume { FileKind, FileRecord, Volume, parse_file, word_bytes }
 import ./window { Window, numbers_of }
 
 // If `is_screening`, it also screens all the files and the owners.
@@ -167,11 +167,24 @@ simd fn is_group_sound(records: [u8], names: [u64]) -> Bool {
 // A quick test, from the first word of a file's record. It's 0 only if the file is sound, and is 0
 // for every sound file but the root.
 inline fn doubt(head: u64, names: u64) -> u64 {
+  claim if result == 0 {
+    if head >> 32 == unused_kind {
+      names == 0
+    } else {
+      head >> 32 <= last_kind and head & 0xffff_ffff == names and names > 0
+    }
+  } by bits
+
   (kind, links) = (head >> 32, head & 0xffff_ffff)
 
   // A difference's top bit is set if there are no names, or no such kind. Vectors compare slowly.
   if_in_use = (links ^ names) | (((names -% 1) | (last_kind -% kind)) >> 63)
   if kind == unused_kind { names } else { if_in_use }
+}
+
+// No file that the quick test passes is at fault.
+claim every file: Size, record: FileRecord, names: Size {
+  if doubt(record.words()[0], u64(names)) == 0 { link_problem(file, record, names) is none }
 }
 
 fn fault_of(file: Size, record: [u8], names: Size) -> Fault? {

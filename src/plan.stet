@@ -35,11 +35,11 @@ pub type Planner {
   claim @next <= @survey.total
 
   // The tables of a pass fit on its shelves, and don't overlap.
-  tested claim every window in @windows {
+  claim every window in @windows {
     window.shelf < @room.shelves and window.table.start <= window.table.end <= @room.shelf_words
   }
 
-  tested claim every i in 0..@windows.size {
+  claim every i in 0..@windows.size {
     every j in 0..i {
       @windows[j].shelf < @windows[i].shelf
         or (@windows[j].shelf == @windows[i].shelf
@@ -48,7 +48,7 @@ pub type Planner {
   }
 
   // The list of windows never outgrows its room.
-  tested claim @windows.size <= @room.windows
+  claim @windows.size <= @room.windows
 
 spec fn owners(windows: [Window], number: Int) -> Int {
   windows.count(window => window.numbers.start <= number < window.numbers.end)
@@ -65,38 +65,45 @@ pub fn Planner.new(survey: Survey, room: Room) -> Planner {
 // Plans the next pass, and returns false if there's no need for one.
 pub fn Planner.plan_pass(edit self) -> Bool {
   // Passes go on until every number is in a window, and each one makes progress.
-  tested claim result == (old @next < @survey.total)
-  tested claim if result { @next > old @next and @windows.size > 0 }
+  claim result == (old @next < @survey.total)
+  claim if result { @next > old @next and @windows.size > 0 }
 
   if @next == @survey.total { return false }
   @earlier = proof_only(@earlier + @windows)
   @windows.clear()
-  for shelf in 0..@room.shelves {
-    @fill_shelf(u8(shelf))
-    if @windows[@windows.size - 1].is_open { break }
-  }
 
-  true
-}
+  var shelf = 0, used: Size = 0
+  while @next < @survey.total and @windows.size < @room.windows and shelf < @room.shelves {
+    invariant 0 <= shelf and used <= @room.shelf_words and @next >= old @next
+    invariant if @windows.is_empty() { shelf == 0 and used == 0 } else { @next > old @next }
+    invariant every placed in @windows {
+      placed.shelf < shelf or (placed.shelf == shelf and placed.table.end <= used)
+    }
 
-fn Planner.fill_shelf(edit self, shelf: u8) {
-  var used: Size = 0
-  while @next < @survey.total and @windows.size < @room.windows {
     index = @next >> @survey.region_bits
     region = @survey.regions[index]
     rest = Span { start: @next, end: min((index + 1) << @survey.region_bits, @survey.total) }
     if @next == index << @survey.region_bits { @listed = 0 }
     kind = choose(@survey.subject, region, @room.shelf_words, @survey.grain, @room.sortable)
-    window = fit(kind, region, @listed, rest, used, @room.shelf_words) else return
 
     // An open window ends the pass, so a run list would rather have the next shelf.
-    if window.is_open and used > 0 and shelf + 1 < @room.shelves { return }
-    @windows.push(Window { ..window, shelf })
-    @next = window.numbers.end
-    used = window.table.end
-    if window.is_open { @listed += window.table.size() - run_list.header_words }
-    if window.is_open or @next < rest.end { return }
+    if fit(kind, region, @listed, rest, used, @room.shelf_words) is some(window)
+        and (not window.is_open or used == 0 or shelf + 1 == @room.shelves) {
+      @windows.push(Window { ..window, shelf: u8(shelf) })
+      @next = window.numbers.end
+      used = window.table.end
+      if window.is_open {
+        @listed += window.table.size() - run_list.header_words
+        break
+      }
+
+      if @next == rest.end { continue }
+    }
+
+    (shelf, used) = (shelf + 1, 0)
   }
+
+  true
 }
 
 // Ends the pass's last window early, when its run list turns out to reach only so far.
@@ -120,7 +127,7 @@ fn fit(
   table_words: Int,
 ) -> Window? {
   require rest.start < rest.end, used <= table_words
-  tested claim if result is some(window) {
+  claim if result is some(window) {
     window.numbers.start == rest.start
       and rest.start < window.numbers.end <= rest.end
       and window.table.start == used
@@ -128,7 +135,7 @@ fn fit(
   }
 
   // A shelf is only left for want of room.
-  tested claim if kind.shape(region).fixed_words < table_words - used { result is not none }
+  claim if kind.shape(region).fixed_words < table_words - used { result is not none }
 
   occupied = rest.overlap(kind.covered(region))
   if kind is :empty {

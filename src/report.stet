@@ -22,7 +22,7 @@ pub type Report {
   pub readonly faults: Size = 0,
   pub readonly passes: Size = 0,
 }
-  tested claim @queue.size <= @job.budget.faults
+  claim @queue.size <= @job.budget.faults
   tested claim @mentions.size <= @job.budget.mentions()
 
 pub fn Report.new(job: Job, is_valid: Bool) -> Report {
@@ -63,7 +63,7 @@ pub fn Report.add(edit self, fault: Fault, on_valid: fn(), print: fn([u8]) fails
 // Prints all the faults in the queue.
 pub fn Report.flush(edit self, print: fn([u8]) fails io.Error) {
   require @is_valid
-  tested claim if succeeds { @queue.is_empty() }
+  claim if succeeds { @queue.is_empty() }
 
   middle = @queue.partition_point(fault => fault.unpacked().subject() is :blocks)
   @print_part(Span { start: 0, end: middle }, print)

@@ -276,7 +276,7 @@ type Share = surveyed(Survey) | damaged(Damage)
 
 // The workers' own surveys are made before there are any tables, and fit in the room for those.
 pub fn take_survey(crew: Crew, subject: Subject, max_regions: Size, max_zones: Size) -> Survey {
-  tested claim if succeeds { result.regions.size <= max_regions }
+  claim if succeeds { result.regions.size <= max_regions }
   tested claim if succeeds { result.zones.size <= max_zones }
 
   records = crew.volume.counts.all(subject.references)

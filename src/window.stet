@@ -44,7 +44,7 @@ pub fn Window.table_in(self, shelves: [List<u64>]) -> [u64] {
 pub data Shape { fixed_words: Int, word_items: Int }
 
 pub fn Kind.shape(self, region: Region) -> Shape {
-  tested claim result.fixed_words >= 0 and 1 <= result.word_items <= 32 << max_grain
+  claim result.fixed_words >= 0 and 1 <= result.word_items <= 32 << max_grain
 
   match self {
     :empty => Shape { fixed_words: 0, word_items: 1 }
@@ -107,7 +107,7 @@ pub fn choose(
   require table_words >= min_table_words
 
   // Each pass has room for some of the region, so a check always makes progress.
-  tested claim result.shape(region).fixed_words < table_words
+  claim result.shape(region).fixed_words < table_words
 
   if region.references == 0 { return :empty }
   var best = Kind.run_list
