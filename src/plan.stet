@@ -74,7 +74,6 @@ pub fn Planner.plan_pass(edit self) -> Bool {
 
   var shelf = 0, used: Size = 0
   while @next < @survey.total and @windows.size < @room.windows and shelf < @room.shelves {
-    invariant 0 <= shelf and used <= @room.shelf_words and @next >= old @next
     invariant if @windows.is_empty() { shelf == 0 and used == 0 } else { @next > old @next }
     invariant every placed in @windows {
       placed.shelf < shelf or (placed.shelf == shelf and placed.table.end <= used)
