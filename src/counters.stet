@@ -5,8 +5,6 @@
 //   1…        the counters, each of the same number of bits, lowest first
 //   the rest  for each overflow, its counter's position, in half a word
 
-import arrays
-import hint
 import ./halves
 import ./volume { word_bytes }
 
@@ -62,7 +60,6 @@ pub fn Layout.add_row(self, edit table: [u64], first: Size, targets: [u8]) -> Si
 // Returns how many targets it added before one that has no counter, or would overflow it. Neighbors
 // often share a word, so that's kept in a register until another is needed.
 simd fn Layout.add_until_stopped(self, edit words: [u64], first: u64, targets: [u8]) -> Size {
-  hint.no_inline()
   (count, mask, width_bits) = (u64(@count), @mask(), @bits.trailing_zeros())
   var at = u64(0), word = words[0], added: Size = 0
   while added < targets.size / word_bytes {
@@ -106,7 +103,8 @@ pub simd fn Layout.read(self, table: [u64], first: Size, edit into: [u64]) {
   var done: Size = 0
 
   // Eight counters of up to a byte each fit in one word, though they may come from two.
-  shifts = arrays.map([0, 1, 2, 3, 4, 5, 6, 7], k => u64(k * @bits) & 63)
+  var shifts = [u64(0); 8]
+  for k in 0..8 { shifts[k] = u64(k * @bits) }
   while @bits <= 8 and done + 8 <= into.size and (((first + done) * @bits) >> 6) + 1 < words.size {
     (at, shift) = (((first + done) * @bits) >> 6, ((first + done) * @bits) & 63)
     eight = (words[at] >> shift) | ((words[at + 1] <<% 1) <<% (63 - shift))

@@ -1,7 +1,6 @@
 // A shelf holds the tables of a row of windows. During a pass it's mostly used by one worker, so
 // that it stays in that core's cache, but any worker may add to it.
 
-import hint
 import ./bitmaps
 import ./counters
 import ./grain { Grain }
@@ -140,7 +139,6 @@ simd fn Claims.work_out(edit self, group: [u8], survey: Survey, windows: [Window
 // Finds the words of the simple claims that fall in bitmaps of the usual grain, and starts to fetch
 // them. Returns a bit for each of the other extents, which then claim nothing here.
 simd fn Claims.locate(edit self, words: [u64], windows: [Window], grain: Grain) -> u64 {
-  hint.no_inline()
   var others = u64(0)
   for k in 0..64 {
     window = windows[@windows[k]]

@@ -3,7 +3,6 @@
 // Each region is divided into cells as long as its longest reference, so a fault marks only the few
 // cells where a reference to it could start. A cell has two bits, and the first is quick to find.
 
-import hint
 import ./fault { PackedFault }
 import ./span { Span }
 import ./survey { Region, RegionBits, Survey }
@@ -63,7 +62,6 @@ fn Sieve.mark(edit self, cell: u64) {
 // `chosen` has a bit for some of up to 64 references. This returns it without most of those that
 // mention none of the faults.
 pub simd fn Sieve.sift(self, references: [u8], chosen: u64) -> u64 {
-  hint.no_inline()
   words = @words[..]
   regions = @survey.regions[..]
   if words.is_empty() { return chosen }

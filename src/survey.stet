@@ -2,7 +2,6 @@
 // numbers each zone of the section refers to, so that a pass can skip the zones that it doesn't
 // need.
 
-import hint
 import ./buffers { with_reader }
 import ./crew { Crew, part }
 import ./grain { Grain, is_ragged, usual_grain }
@@ -234,7 +233,6 @@ simd fn count_extents(
   region_bits: RegionBits,
   grain: Grain,
 ) -> Size {
-  hint.no_inline()
   for i in 0..extents.size / word_bytes {
     extent = extents.load_le64(i * word_bytes)
     start = Int(extent >> length_bits)
@@ -248,7 +246,6 @@ simd fn count_extents(
 }
 
 simd fn count_targets(edit regions: [Region], targets: [u8], region_bits: RegionBits) -> Size {
-  hint.no_inline()
   for i in 0..targets.size / word_bytes {
     file = Int(targets.load_le64(i * word_bytes))
     edit region = regions[file >> region_bits]
