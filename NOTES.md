@@ -3,7 +3,8 @@
 ## Open questions
 - **What does the allowance cover?** SPEC.md says "working tables". Here that's everything that the
   check keeps: read buffers, the survey, the plan, the windows' tables and the faults that wait for
-  their paths. It leaves out the program's code, stack and output buffer, which no volume affects.
+  their paths. It leaves out the program's code and output buffer, and each core's thread, with its
+  stack and the slack in its heap. Those don't grow with the volume.
 - **Is a record that can't be right a fault?** SPEC.md names three kinds of fault. A record that
   breaks the format, such as an extent past the last block, isn't listed among them: the volume is
   refused, and the record is named.
@@ -13,7 +14,8 @@
 ## Rules that must always hold
 1. I'm told of every block that's claimed twice, every leak and every wrong link count, and of
    nothing that isn't wrong.
-2. The faults that I'm shown are the same, byte for byte, under every workable allowance.
+2. The faults that I'm shown are the same, byte for byte, under every workable allowance, and on any
+   number of cores.
 3. The working tables never take more memory than I allowed.
 4. An allowance that's too small is refused, and the minimum that I'm told does work.
 5. Every block and file number belongs to exactly one window.
@@ -32,6 +34,10 @@
   a circle, the path begins with a number, as in `<file 7>/a.fits`. Neither is a fault in itself.
 - In a name, `/`, `\`, control characters and bytes that aren't UTF-8 are printed as `\xNN`.
 - K, M and G are powers of 1,024.
+- A check uses at most one core for each 48K of the allowance, and for each 2M of the volume.
+- `check` prints its plan, and then its faults, only once the whole volume is known to keep to the
+  format. With few passes and few faults, that's near the end, and so a file or an owner that can't
+  be right may be refused that late.
 - The last line, which counts the faults, is only printed if the check was complete.
 - `simulate` replaces a file that's already there. Each fault that it plants is reported as one, and
   it can plant them in fewer than half of the files.
