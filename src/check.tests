@@ -206,13 +206,42 @@ test "an impossible file or owner is named before anything is printed, however f
 // that's being printed, and for the heap's rounding of small blocks.
 const test_overhead = 4096 + 1024
 
+// `cores.map` takes 8K even if the workers do nothing, and 160 bytes for each. The heap also rounds
+// up each one's shelf and three buffers.
+fn crew_overhead(workers: Int) -> Int {
+  if workers == 1 { 0 } else { 8192 + 400 * workers }
+}
+
+// Returns how many faults a check finds, in a heap that's limited to the allowance. The workers
+// take turns in there, so what one has only while it works is counted once.
+fn count_in_limited_heap(allowance: Int, workers: Int) -> Int {
+  memory = allowance + test_overhead + crew_overhead(workers)
+  tasks.isolated(limits: tasks.Limits { memory }, () => {
+    opened = volume.open("test.vol")
+    job = prepare(opened, budget.divide(allowance).shared_by(workers))
+    expect job.crew.size == workers
+    print_faults(job, () => {}, _ => {}).faults
+  })
+}
+
 test "a whole check runs in a heap that's limited to its allowance" {
   (items, allowance) = each((200, budget.minimum), (5000, 5000), (40_000, 40_000))
   Archive(items, items / 20, 7).save("test.vol")
-  faults = tasks.isolated(limits: tasks.Limits { memory: allowance + test_overhead }, () => {
-    opened = volume.open("test.vol")
-    print_faults(prepare(opened, budget.divide(allowance)), () => {}, _ => {}).faults
-  })
+  expect count_in_limited_heap(allowance, 1) == items / 20
+}
 
-  expect faults == items / 20
+test "so does one with several workers, whether the tables or the faults need more" {
+  set_time_limit(120s)
+  workers = each(2, 3, 8)
+  (items, faults) = each((60_000, 20), (6000, 2500))
+  Archive(items, faults, 7).save("test.vol")
+  expect count_in_limited_heap(workers * (8 << 10), workers) == faults
+}
+
+test "so does a check of any volume, with any number of workers" (seed: u32) {
+  sketch = if seed % 2 == 0 { random_sketch(seed) } else { nearly_sound_sketch(seed, 700) }
+  _ = sketch.open()
+  workers = 1 + seed / 2 % 8
+  expect count_in_limited_heap(budget.minimum + (workers - 1) * (8 << 10), workers)
+    == fault_lines(sketch).count(is_fault)
 }
