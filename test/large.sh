@@ -1,7 +1,6 @@
 #!/bin/sh
-# Checks a volume of five million files with the built program, $PROGRAM, under allowances that are
-# far below what a counter for each file would take. Then it compares the program's peak memory
-# with each allowance.
+# Checks large volumes with the built program, $PROGRAM, under allowances that are far below what a
+# counter for each file would take, and compares the program's memory with each allowance.
 set -eu
 
 fail() {
@@ -17,8 +16,24 @@ check() {
   peak=$(cat peak)
 }
 
-if [ ! -x /usr/bin/time ]; then
-  echo "GNU time is needed to measure memory" > "$SKIP_FILE"
+# The same, but $peak is the most that its heaps and stacks were seen to have. The kernel's own peak
+# includes code, and is only right to within 128K for each CPU. This count is right to the page.
+watch_check() {
+  "$PROGRAM" check "$1" --memory "$2K" > out 2> err &
+  pid=$! peak=0 code=0
+  while kill -0 "$pid" 2> /dev/null; do
+    now=$(grep '^Anonymous:' "/proc/$pid/smaps_rollup" 2> /dev/null) || continue
+    now=${now#Anonymous:}
+    now=$((${now%kB}))
+    if [ "$now" -gt "$peak" ]; then peak=$now; fi
+  done
+
+  wait "$pid" || code=$?
+  [ "$code" = 1 ] || fail "$1 in $2K: expected exit code 1, but got $code: $(cat err)"
+}
+
+if [ ! -x /usr/bin/time ] || [ ! -r /proc/self/smaps_rollup ]; then
+  echo "GNU time and Linux's /proc are needed to measure memory" > "$SKIP_FILE"
   exit 0
 fi
 
@@ -29,28 +44,41 @@ export STET_CORES=1
 check small.vol 1
 overhead=$((peak + 512))
 
-"$PROGRAM" simulate large.vol --files 5000000 --faults 2000
-check large.vol 1000000
-[ "$(tail -n 1 out)" = "2,000 faults" ] || fail "2,000 were planted, but it says $(tail -n 1 out)"
-grep -q "1 for blocks, 1 for files, 2 for paths" err || fail "too many passes: $(cat err)"
-mv out expected
-
-check_allowances() {
-  for allowance in 256 1024 4096; do
-    check large.vol "$allowance"
-    cmp expected out
-    [ "$peak" -le $((allowance + overhead)) ] ||
-      fail "it took ${peak}K on $STET_CORES cores when allowed ${allowance}K"
-  done
+# Makes a volume, and leaves what a check with plenty of memory prints in $1.expected.
+simulate() {
+  "$PROGRAM" simulate "$1" --files "$2" --faults "$3"
+  check "$1" 1000000
+  [ "$(tail -n 1 out | tr -d ,)" = "$3 faults" ] ||
+    fail "$3 were planted, but it says $(tail -n 1 out)"
+  grep -q "1 for blocks, 1 for files, 2 for paths" err || fail "too many passes: $(cat err)"
+  mv out "$1.expected"
 }
 
-check_allowances
+# In the first the tables take most of the memory. The second fills the queue of faults.
+simulate large.vol 5000000 2000
+simulate damaged.vol 500000 50000
 
-# Each further core has a thread, with its own stack and heap. This allowance is enough for four.
-export STET_CORES=4
-"$PROGRAM" simulate medium.vol --files 200000 --faults 100
-check medium.vol 192
-overhead=$((peak - 192 + 512))
-check_allowances
+for volume in large.vol damaged.vol; do
+  for allowance in 256 1024 4096; do
+    check "$volume" "$allowance"
+    cmp "$volume.expected" out
+    [ "$peak" -le $((allowance + overhead)) ] ||
+      fail "$volume took ${peak}K on one core when allowed ${allowance}K"
+  done
+done
 
-rm large.vol medium.vol
+# The runtime has a stack and a heap for each core. An allowance of 384K is enough for eight.
+for cores in 1 2 4 8; do
+  export STET_CORES=$cores
+  overhead=$((cores == 1 ? 384 : 768 + 256 * cores))
+  for volume in large.vol damaged.vol; do
+    for allowance in 384 1024 4096; do
+      watch_check "$volume" "$allowance"
+      cmp "$volume.expected" out
+      [ "$peak" -le $((allowance + overhead)) ] ||
+        fail "$volume took ${peak}K on $cores cores when allowed ${allowance}K"
+    done
+  done
+done
+
+rm large.vol damaged.vol
