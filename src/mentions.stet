@@ -39,31 +39,50 @@ test "a mention is read as it was written, at the limits of its numbers" (is_who
   expect mention_in(mention.word()) == mention
 }
 
-// The lowest of the mentions that the workers have found.
-type Lowest { kept: List<u64>, seen: Size = 0 }
+// The lowest of the mentions that the workers have found in a pass. The list carries its budget, so
+// that the claim also holds while the workers share it, where a proof can't follow it.
+pub type Mentions { pub readonly budget: Budget, kept: List<u64>, seen: Size = 0 }
+  claim @kept.size <= @budget.mentions()
+  claim every method { @budget == old @budget }
 
-fn Lowest.offer(edit self, mentions: [u64]) {
+pub fn Mentions.new(budget: Budget) -> Mentions {
+  claim result.budget == budget
+
+  Mentions { budget, kept: List.filled(budget.mentions(), u64(0)) }
+}
+
+pub fn Mentions.room(self) -> Size { @kept.size }
+
+// Returns as many of the last pass's mentions as there was room for, in order.
+pub fn Mentions.found(self) -> [u64] { @kept.first_items(@seen) }
+
+pub fn Mentions.has_more(self) -> Bool { @seen > @kept.size }
+
+fn Mentions.offer(edit self, mentions: [u64]) {
   for mention in mentions {
     keep_lowest(edit @kept, @seen, mention)
     @seen += 1
   }
 }
 
-fn Lowest.release(edit self) -> (List<u64>, Size) { (@kept.take(), @seen) }
+fn Mentions.release(edit self) -> Mentions {
+  claim result.budget == @budget
 
-locked port Found = Lowest { offer, release }
+  Mentions { budget: @budget, kept: @kept.take(), seen: @seen }
+}
 
-// Makes one pass, and returns how many mentions there are from `lowest` up. The first of them are
-// left in `mentions`, in order. The faults have to be in order, and all of the survey's subject.
+locked port Found = Mentions { offer, release }
+
+// Makes one pass, to find the mentions from `lowest` up. The faults have to be in order, and all of
+// the survey's subject.
 pub fn find_mentions(
   crew: Crew,
-  budget: Budget,
   survey: Survey,
   faults: [PackedFault],
   lowest: u64,
-  edit mentions: List<u64>,
-) -> Size {
-  sieve = Sieve(survey, faults, budget.sieve_bytes())
+  edit mentions: Mentions,
+) {
+  sieve = Sieve(survey, faults, mentions.budget.sieve_bytes())
   starts = Span {
     start: max(faults[0].numbers().start - survey.subject.reach(), 0),
     end: faults[faults.size - 1].numbers().end,
@@ -71,7 +90,8 @@ pub fn find_mentions(
 
   zones = survey.zones_around(zone => survey.zone_numbers(zone).meets(starts))
   jobs = job_count(zones.size(), crew.size)
-  with Found = Lowest { kept: mentions.take() }, Tickets = Dispenser() {
+  mentions.seen = 0
+  with Found = mentions.release(), Tickets = Dispenser() {
     _ = crew.map((worker, volume) => with_reader(worker, :main, (edit reader) => {
       var batch = Batch {}
       search = Search { survey, counts: volume.counts, faults, sieve, lowest }
@@ -91,11 +111,10 @@ pub fn find_mentions(
       true
     }))
 
-    (kept, seen) = Found.release()
-    mentions = kept
-    sort_kept(edit mentions, seen)
-    seen
+    mentions = Found.release()
   }
+
+  sort_kept(edit mentions.kept, mentions.seen)
 }
 
 type Search {

@@ -8,14 +8,14 @@ import ./fault { Fault, PackedFault }
 import ./job { Job }
 import ./listing { Listing, print_fault }
 import ./memo { Memo }
-import ./mentions { find_mentions }
+import ./mentions { Mentions, find_mentions }
 import ./span { Span }
 import ./validate { screen_files_and_owners }
 
 pub type Report {
   job: read Job,
   queue: List<PackedFault>,  // those about blocks and then those about files, in order
-  mentions: List<u64>,
+  mentions: Mentions,
   memo: Memo,
   expected_mentions: Size = 0,  // the queue's faults have at least this many
   pub readonly is_valid: Bool,  // whether the volume is known to keep to the format
@@ -23,16 +23,17 @@ pub type Report {
   pub readonly passes: Size = 0,
 }
   claim @queue.size <= @job.budget.faults
-  tested claim @mentions.size <= @job.budget.mentions()
 
 pub fn Report.new(job: Job, is_valid: Bool) -> Report {
+  claim if succeeds { result.mentions.budget == job.budget }
+
   var queue = List<PackedFault>()
   queue.reserve_exact(job.budget.faults)
   Report {
     job,
     is_valid,
     queue,
-    mentions: List.filled(job.budget.mentions(), u64(0)),
+    mentions: Mentions(job.budget),
     memo: Memo(job.crew.volume, job.budget.memo_bytes),
   }
 }
@@ -46,7 +47,7 @@ pub fn Report.set_valid(edit self, on_valid: fn()) {
 pub fn Report.add(edit self, fault: Fault, on_valid: fn(), print: fn([u8]) fails io.Error) {
   @faults += 1
   if @queue.size == @job.budget.faults
-      or @expected_mentions + fault.least_mentions() > @mentions.size {
+      or @expected_mentions + fault.least_mentions() > @mentions.room() {
     if not @is_valid { screen_files_and_owners(@job.crew, @job.budget) }
     @set_valid(on_valid)
     @flush(print)
@@ -81,13 +82,13 @@ fn Report.print_part(edit self, part: Span, print: fn([u8]) fails io.Error) {
   var has_more = faults.any(fault => fault.unpacked().least_mentions() > 0)
   while has_more {
     survey = job.survey_of(faults[0].unpacked().subject())
-    found = find_mentions(job.crew, job.budget, survey, faults, lowest, edit @mentions)
+    find_mentions(job.crew, survey, faults, lowest, edit @mentions)
     @passes += 1
-    listing = Listing { faults, described, mentions: @mentions.first_items(found) }
+    listing = Listing { faults, described, mentions: @mentions.found() }
     listing.print(job, edit @memo, print)
     described = listing.described_after(listing.mentions.size)
-    has_more = found > @mentions.size
-    if has_more { lowest = @mentions[@mentions.size - 1] + 1 }
+    has_more = @mentions.has_more()
+    if has_more { lowest = listing.mentions[listing.mentions.size - 1] + 1 }
   }
 
   for fault in faults[described..] { print_fault(fault.unpacked(), print) }
