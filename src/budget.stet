@@ -113,6 +113,10 @@ fn apportion(allowance: Int, most_workers: Int) -> Budget {
   // Most of the memory goes to the windows' tables, since they set the number of passes.
   claim result.table_words * word_bytes >= (allowance - minimum) / 32 * 17
 
+  // Until there are tables, their room holds each worker's own survey.
+  claim result.regions * (result.workers * region_bytes + zone_bytes)
+    <= result.table_words * word_bytes
+
   spare = allowance - minimum
   workers = min(min(most_workers, max_workers), 1 + spare / bytes_per_worker)
 

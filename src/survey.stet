@@ -72,6 +72,8 @@ fn Region.add(edit self, other: Region) {
 // 32 bits, these are their highest 32.
 pub data Zone { lowest: u32, highest: u32 }
 
+const no_zone = Zone { lowest: u32.max_value(), highest: 0 }
+
 pub type RegionBits = Int where 0 <= it <= 48
 
 // Region i has the numbers that are i when their lowest `region_bits` bits are dropped.
@@ -256,8 +258,8 @@ simd fn count_targets(edit regions: [Region], targets: [u8], region_bits: Region
   targets.size / word_bytes
 }
 
-// Counts the references in some records, and adds a zone for them.
-fn Survey.add_zone(edit self, volume: Volume, records: Span, edit reader: Reader) {
+// Counts the references in some records, and returns their zone.
+fn Survey.add_zone(edit self, volume: Volume, records: Span, edit reader: Reader) -> Zone {
   var lowest = @total - 1, highest = 0
   reader.each_chunk(volume, @subject.references, records, (first, edit chunk) => {
     starts = @add_chunk(volume.counts, first, chunk)
@@ -265,49 +267,51 @@ fn Survey.add_zone(edit self, volume: Volume, records: Span, edit reader: Reader
   })
 
   dropped = zone_dropped_bits(@total)
-  @zones.push(Zone { lowest: u32(lowest >> dropped), highest: u32(highest >> dropped) })
+  Zone { lowest: u32(lowest >> dropped), highest: u32(highest >> dropped) }
 }
 
 // What one worker made of its share of the zones.
-type Share = surveyed(Survey) | damaged(Damage)
+type Share = surveyed(List<Region>, List<Zone>) | damaged(Damage)
 
 // The workers' own surveys are made before there are any tables, and fit in the room for those.
 pub fn take_survey(crew: Crew, subject: Subject, max_regions: Size, max_zones: Size) -> Survey {
   claim if succeeds { result.regions.size <= max_regions }
-  tested claim if succeeds { result.zones.size <= max_zones }
+  claim if succeeds { result.zones.size <= max_zones }
 
-  records = crew.volume.counts.all(subject.references)
-  zones = min(records.size(), max_zones)
+  (records, total) = (crew.volume.counts.all(subject.references), subject.total(crew.volume.counts))
+  zones = Span { start: 0, end: min(records.size(), max_zones) }
   grain = if subject is :blocks { usual_grain(crew.volume) } else { 0 }
 
   // Damage is returned as a value, since a failure would stop the search for an earlier record.
-  var shares = crew.map((worker, volume) => with_reader(worker, :main, (edit reader) => {
-    own = part(Span { start: 0, end: zones }, worker, crew.size)
-    var survey = Survey(subject, subject.total(volume.counts), max_regions, grain)
-    survey.zones.reserve_exact(if worker == 0 { zones } else { own.size() })
-    for zone in own.start..own.end {
-      survey.add_zone(volume, part(records, zone, zones), edit reader) catch Damage(damage) {
+  shares = crew.map((worker, volume) => with_reader(worker, :main, (edit reader) => {
+    own = part(zones, worker, crew.size)
+    var survey = Survey(subject, total, max_regions, grain)
+    var found = List.filled(own.size(), no_zone)
+    for index, edit zone in found {
+      own_records = part(records, own.start + index, zones.size())
+      zone = survey.add_zone(volume, own_records, edit reader) catch Damage(damage) {
         return Share.damaged(damage)
       }
     }
 
-    Share.surveyed(survey)
+    Share.surveyed(take survey.regions, found)
   }))
 
-  var whole = surveyed(shares.remove(0))
-  for share in take shares {
-    later = surveyed(share)
-    for index, region in later.regions { whole.regions[index].add(region) }
-    whole.zones.extend(later.zones)
+  var whole = Survey(subject, total, max_regions, grain)
+  (whole.zones, whole.references) = (List.filled(zones.size(), no_zone), records.size())
+  for worker, share in shares {
+    match share {
+      :surveyed(regions, found) => whole.add_share(regions, part(zones, worker, crew.size), found)
+      :damaged(damage) => fail damage
+    }
   }
 
-  whole.references = records.size()
   whole
 }
 
-fn surveyed(take share: Share) -> Survey {
-  match take share {
-    :surveyed(survey) => survey
-    :damaged(damage) => fail damage
-  }
+fn Survey.add_share(edit self, regions: [Region], own: Span, zones: [Zone]) {
+  claim @regions.size == old @regions.size and @zones.size == old @zones.size
+
+  for index, region in regions { @regions[index].add(region) }
+  @zones[own.start..own.end].copy_from(zones)
 }
