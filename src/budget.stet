@@ -215,7 +215,11 @@ pub fn Budget.owner_buffer_bytes(self) -> Size { max(@inbox_bytes(), min_buffer_
 
 pub fn Budget.sieve_bytes(self) -> Size { @workers * @inbox_bytes() }
 
-pub fn Budget.pool(self) -> Pool { Pool(@workers, @buffer_bytes, @side_bytes()) }
+pub fn Budget.pool(self) -> Pool {
+  claim result.bytes() + @sieve_bytes() == 2 * @workers * @buffer_bytes
+
+  Pool(@workers, @buffer_bytes, @side_bytes())
+}
 
 test "the minimum is enough, and is all used" {
   expect divide(minimum - 1) fails TooSmall { allowance: 247, minimum: 248 }

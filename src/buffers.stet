@@ -10,7 +10,11 @@ pub type Slot = main | side
 
 pub type Pool { buffers: List<[List<u8>; 2]> }
 
+pub spec fn Pool.bytes(self) -> Int { @buffers.sum(pair => pair[0].size + pair[1].size) }
+
 pub fn Pool.new(workers: Size, main_bytes: Size, side_bytes: Size) -> Pool {
+  claim result.bytes() == workers * (main_bytes + side_bytes)
+
   Pool {
     buffers: List.filled_by(workers, _ => [
       List.filled(main_bytes, u8(0)),

@@ -126,6 +126,8 @@ fn compare_row(
   edit found: [u8],
   edit faults: Size,
 ) -> Size? {
+  claim never allocates
+
   for start in 0..names.size by group_size {
     counts = names[start..].first_items(group_size)
     group = records[start * pair_bytes..]
@@ -235,6 +237,8 @@ inline fn Names.listed_file(self, position: Size) -> Int {
 
 // Fills `counts` with those of the next files.
 fn Names.count_next(edit self, edit counts: [u64]) {
+  claim never allocates
+
   files = Span { start: @next, end: @next + counts.size }
   counted = files.overlap(@window.occupied)
   var weight = u64(1)

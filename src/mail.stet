@@ -27,6 +27,8 @@ pub fn Inbox.new(size: Size) -> Inbox { Inbox { bytes: List.filled(size, u8(0)) 
 
 pub Inbox is Inboxes {
   fn post(edit self, _shelf: Int, references: [u8]) -> Bool {
+    claim never allocates
+
     if references.size > @bytes.size - @used { return false }
     @bytes[@used..][..references.size].copy_from(references)
     @used += references.size
@@ -34,6 +36,8 @@ pub Inbox is Inboxes {
   }
 
   fn collect(edit self, _shelf: Int, edit into: [u8]) -> Size {
+    claim never allocates
+
     size = min(@used, into.size)
     @used -= size
     into[..size].copy_from(@bytes[@used..][..size])
@@ -104,6 +108,8 @@ simd fn sort_until_full(
   edit ends: [Size; max_workers],
   outbox_bytes: Size,
 ) -> (Size, Size?) {
+  claim never allocates
+
   var limits = [0; max_workers]
   for shelf in 0..max_workers { limits[shelf] = (shelf + 1) * outbox_bytes }
   var at: Size = 0

@@ -50,8 +50,13 @@ test "a home is loaded as it was stored" (found: Home) {
 const no_home = Home { folder: root, parent: 0, name_start: 0, name_size: 0, is_high: false }
 
 pub type Memo { slots: List<Home> = [], names: List<u8> = [] }
+  claim every method { @bytes() == (old self).bytes() }
+
+spec fn Memo.bytes(self) -> Int { @slots.size * home_bytes + @names.size }
 
 pub fn Memo.new(volume: Volume, bytes: Size) -> Memo {
+  claim if succeeds { result.bytes() <= bytes }
+
   var names = List.filled(
     if volume.counts.name_bytes <= bytes / 4 { volume.counts.name_bytes } else { 0 },
     u8(0),

@@ -59,6 +59,8 @@ pub fn Mentions.found(self) -> [u64] { @kept.first_items(@seen) }
 pub fn Mentions.has_more(self) -> Bool { @seen > @kept.size }
 
 fn Mentions.offer(edit self, mentions: [u64]) {
+  claim never allocates
+
   for mention in mentions {
     keep_lowest(edit @kept, @seen, mention)
     @seen += 1

@@ -50,6 +50,8 @@ pub fn Wanted.among_few(self, references: [u8]) -> u64 {
 
 // Moves the wanted references to the front, in order, and returns how many bytes they take.
 pub simd fn pick(edit references: [u8], wanted: Wanted) -> Size {
+  claim never allocates
+
   var at: Size = 0, kept: Size = 0
   while at + group_bytes <= references.size {
     var found = wanted.among(references[at..at + group_bytes])

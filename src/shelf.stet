@@ -29,6 +29,8 @@ pub fn Shelf.new(take words: List<u64>) -> Shelf { Shelf { words } }
 
 pub Shelf is Shelves {
   fn add(edit self, _shelf: Int, survey: Survey, windows: [Window], references: [u8]) -> Bool {
+    claim never allocates
+
     if not replace(edit @is_cleared, true) { clear(edit @words, windows) }
     match survey.subject {
       :blocks => add_extents(edit @words, survey, windows, references)
@@ -37,6 +39,8 @@ pub Shelf is Shelves {
   }
 
   fn finish(edit self, _shelf: Int, windows: [Window], edit scratch: [u8]) -> Finished {
+    claim never allocates
+
     if not replace(edit @is_cleared, true) { clear(edit @words, windows) }
     for window in windows {
       if finish_table(window, edit @words[window.table.start..window.table.end], edit scratch)

@@ -14,6 +14,8 @@ pub type Sieve { survey: read Survey, words: List<u64> }  // With no words, it r
 const words_per_fault = 4
 
 pub fn Sieve.new(survey: Survey, faults: [PackedFault], max_bytes: Size) -> Sieve {
+  claim result.words.size * word_bytes <= max_bytes
+
   room = min(max_bytes / word_bytes, 2 * words_per_fault * faults.size)
   size = if room == 0 { 0 } else { 1 << (room.bit_width() - 1) }
   var sieve = Sieve { survey, words: List.filled(size, u64(0)) }
@@ -62,6 +64,8 @@ fn Sieve.mark(edit self, cell: u64) {
 // `chosen` has a bit for some of up to 64 references. This returns it without most of those that
 // mention none of the faults.
 pub simd fn Sieve.sift(self, references: [u8], chosen: u64) -> u64 {
+  claim never allocates
+
   words = @words[..]
   regions = @survey.regions[..]
   if words.is_empty() { return chosen }

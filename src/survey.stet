@@ -175,6 +175,8 @@ simd fn extremes_of(references: [u8], subject: Subject) -> Extremes {
 
 // Counts a buffer of references, and returns where they start.
 fn Survey.add_chunk(edit self, counts: Counts, first: Size, references: [u8]) -> Span {
+  claim never allocates
+
   count = references.size / word_bytes
   found = extremes_of(references, @subject)
   if found.last >= @total {
@@ -310,6 +312,7 @@ pub fn take_survey(crew: Crew, subject: Subject, max_regions: Size, max_zones: S
 }
 
 fn Survey.add_share(edit self, regions: [Region], own: Span, zones: [Zone]) {
+  claim never allocates
   claim @regions.size == old @regions.size and @zones.size == old @zones.size
 
   for index, region in regions { @regions[index].add(region) }
