@@ -30,6 +30,9 @@ const max_passes_before_validation = 64
 // While the faults fit the queue, that waits for the sweep of the files, which saves reading them
 // twice.
 pub fn print_faults(job: Job, on_valid: fn(), print: fn([u8]) fails io.Error) -> Outcome {
+  claim if succeeds { result.block_passes <= job.blocks.outline.passes }
+  claim if succeeds { result.file_passes <= job.files.outline.passes }
+
   is_valid =
     job.blocks.outline.passes > max_passes_before_validation or job.budget.inbox_bytes() == 0
   if is_valid {
@@ -87,12 +90,15 @@ fn each_pass<E>(
   edit memory: [List<u64>],
   visit: fn([Window], [List<u64>]) fails E,
 ) -> Int {
-  var planner = Planner(course.survey, course.room), passes = 0
+  claim if succeeds { result <= course.outline.passes }
+
+  var planner = Planner(course.survey, course.room)
   while planner.plan_pass() {
+    invariant planner.room == course.room and identical(planner.survey, course.survey)
+
     fill_tables(job.crew, course.survey, edit planner, edit memory, job.budget.inbox_bytes())
-    passes += 1
     visit(planner.windows, memory)
   }
 
-  passes
+  planner.passes
 }

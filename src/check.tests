@@ -4,7 +4,7 @@ import tasks
 import ./archive { Archive }
 import ./budget { Budget }
 import ./job { prepare }
-import ./model { fault_lines, nearly_sound_sketch, random_sketch }
+import ./model { fault_lines, nearly_sound_sketch, piled_sketch, random_sketch }
 import ./sketch { Entry, Extent, File, healthy, open_image }
 import ./volume { Volume }
 
@@ -86,6 +86,12 @@ test "the faults are the model's, with any number of workers" (seed: u32, words:
   sketch = random_sketch(seed)
   allowed = crowded(2 + seed % 7, Int(words), Int(faults))
   expect allowed.workers == 2 + seed % 7
+  expect faults_under(sketch.open(), allowed) == fault_lines(sketch)
+}
+
+test "the faults are the model's, where a check gets ahead of its plan" (seed: u32, words: u8) {
+  sketch = piled_sketch(seed)
+  allowed = crowded(1 + seed % 3, 10 + words % 40, 100)
   expect faults_under(sketch.open(), allowed) == fault_lines(sketch)
 }
 

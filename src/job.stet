@@ -4,13 +4,18 @@ import ./budget { Budget, min_table_words }
 import ./buffers { Buffers }
 import ./crew { Crew }
 import ./packed_list
-import ./plan { Outline, Room, outline }
+import ./plan { Outline, Room, outline, planned_passes }
 import ./survey { Subject, Survey, take_survey }
 import ./validate { naming_first_damage, screen_files_and_owners, screen_free_runs_and_labels }
 import ./volume { Counts, Volume, word_bytes }
 
 // How the blocks, or the files, will be checked.
-pub data Course { survey: Survey, room: Room, outline: Outline }
+pub type Course {
+  pub readonly survey: Survey,
+  pub readonly room: Room,
+  pub readonly outline: Outline,
+}
+  claim @outline.passes == planned_passes(@survey, @room)
 
 pub data Job { crew: Crew, budget: Budget, blocks: Course, files: Course }
 

@@ -165,6 +165,23 @@ pub fn nearly_sound_sketch(seed: u32, most_runs: Int = 150) -> Sketch {
   sketch
 }
 
+// Returns a vast volume with few extents, many of which are piled on the same blocks. A run list
+// gets past a pile sooner than the plan could foresee.
+pub fn piled_sketch(seed: u32) -> Sketch {
+  var rng = random.new(seed)
+  var sketch = Sketch { blocks: 1 << 48, files: [File { kind: :folder, links: 0 }] }
+  for sixteenth in 0..16 {
+    pile = Extent { owner: 0, start: sixteenth << 44, length: 1 + rng.below(3) }
+    if rng.chance(0.2) { sketch.extents.grow_by(rng.below(25), pile) }
+    for _ in 0..rng.below(8) {
+      sketch.extents.push(Extent { ..pile, start: pile.start + rng.below(1 << 43) })
+    }
+  }
+
+  rng.shuffle(edit sketch.extents)
+  sketch
+}
+
 fn pick<T: Copy>(edit rng: random.Rng, choices: [T]) -> T { choices[rng.below(choices.size)] }
 
 fn clustered(edit rng: random.Rng, limit: Int) -> List<Int> {

@@ -27,11 +27,14 @@ pub fn fill_tables(
   edit memory: [List<u64>],
   inbox_bytes: Size,
 ) {
+  claim planner.room == old planner.room and identical(planner.survey, old planner.survey)
+  claim planner.passes == old planner.passes
+
   pass = Pass { survey, windows: planner.windows, workers: crew.size }
   wide = survey.zones_around(zone => pass.is_wide(zone))
   shelves = List.filled_by(memory.size, shelf => Shelf(memory[shelf].take()))
   inboxes = List.filled_by(memory.size, _ => Inbox(if wide.size() > 0 { inbox_bytes } else { 0 }))
-  var end = planner.next
+  var cut: u64? = none
   with Shelves = take shelves, Inboxes = take inboxes, Tickets = Dispenser() {
     _ = crew.map((worker, volume) => with_reader(worker, :main, (edit reader) => {
       if wide.size() > 0 { pass.read_wide_zones(volume, worker, wide, edit reader) }
@@ -42,7 +45,7 @@ pub fn fill_tables(
     for finished in crew.map((worker, _) => pass.finish_shelf(worker, wide.size() > 0)) {
       match finished {
         :whole => {}
-        :cut_short(highest) => end = Int(survey.subject.number(highest))
+        :cut_short(highest) => cut = survey.subject.number(highest)
         :overflowed => fail crew.volume.file.error(:changed)
       }
     }
@@ -50,7 +53,7 @@ pub fn fill_tables(
     for shelf, edit words in memory { words = Shelves.release(shelf) }
   }
 
-  planner.cut_short(end)
+  if cut is some(end) { planner.cut_short(Int(end)) }
 }
 
 fn Pass.is_wide(self, zone: Int) -> Bool {

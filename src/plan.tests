@@ -79,3 +79,42 @@ test "the windows follow each other from the first number to the last" (
 
   expect end == 65_539
 }
+
+// Returns how many passes a check would make, with each open window ending where its list fills up.
+fn passes_made(survey: Survey, room: Room, sorted_numbers: [Int]) -> Int {
+  var planner = Planner(survey, room), passes = 0
+  while planner.plan_pass() {
+    passes += 1
+    last = planner.windows[planner.windows.size - 1]
+    if not last.is_open { continue }
+    offered = sorted_numbers.filter(number => last.numbers.start < number < last.numbers.end)
+    kept = last.table.size() - run_list.header_words
+    if offered.size > kept { planner.cut_short(offered[kept - 1]) }
+  }
+
+  passes
+}
+
+test "a run list that ends its region early doesn't put the later windows out of step" {
+  offsets: [List<Int>; 6] = [
+    [7, 19, 20],
+    [0, 0, 0, 0, 0, 999_999],
+    [5, 5, 12],
+    [22, 40, 58, 64, 68, 92, 101, 107, 127],
+    [],
+    [8, 23, 34, 36, 62],
+  ]
+  var numbers = List<Int>()
+  for region, own in offsets { numbers.append(own.map(offset => (region << 20) + offset)) }
+  survey = survey_of(:blocks, 6 << 20, 6, numbers)
+  room = Room { shelves: 3, shelf_words: 9, windows: 5 }
+  expect outline(survey, room).passes == 2
+  expect passes_made(survey, room, numbers) == 2
+}
+
+test "passes that a run list has made needless are skipped" {
+  numbers = List.filled(1000, 0) + [999_999]
+  survey = survey_of(:blocks, 1 << 20, 1, numbers)
+  expect outline(survey, one_shelf(run_list.header_words + 10)).passes == 101
+  expect passes_made(survey, one_shelf(run_list.header_words + 10), numbers) == 1
+}
