@@ -112,6 +112,11 @@ fn apportion(allowance: Int, most_workers: Int) -> Budget {
 
   // Most of the memory goes to the windows' tables, since they set the number of passes.
   claim result.table_words * word_bytes >= (allowance - minimum) / 32 * 17
+  claim if most_workers == 1 {
+    result.table_words * word_bytes >= (allowance - minimum) / 32 * 21
+  }
+
+  claim if allowance >= 16 << 20 { result.table_words * word_bytes >= allowance / 32 * 25 }
 
   // Until there are tables, their room holds each worker's own survey.
   claim result.regions * (result.workers * region_bytes + zone_bytes)

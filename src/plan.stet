@@ -232,6 +232,11 @@ fn fit(
   // A shelf is only left for want of room.
   claim if kind.shape(region).fixed_words < table_words - used { result is not none }
 
+  // A region is only split where that fills the shelf.
+  claim if result is some(window) and (window.is_open or window.numbers.end < rest.end) {
+    window.table.end == table_words
+  }
+
   occupied = rest.overlap(kind.covered(region))
   if kind is :empty {
     return Window { numbers: rest, occupied, kind, table: Span { start: used, end: used } }

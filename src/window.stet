@@ -95,6 +95,23 @@ pub fn Kind.cost(self, region: Region, table_words: Int) -> Int? {
 
 const counter_sizes: [counters.Bits; 6] = [1, 2, 4, 8, 16, 32]
 
+spec fn can_hold(kind: Kind, subject: Subject, region: Region, grain: Int, sortable: Int) -> Bool {
+  match kind {
+    :empty => region.references == 0
+    :run_list => true
+    :packed_list(bits) =>
+      bits == region.length_bits and region.references <= sortable and packed_list.can_hold(region)
+    :bitmaps(own) =>
+      subject is :blocks and (own == 0 or own == grain and region.ragged < too_ragged)
+    :counters(_) => subject is :files
+  }
+}
+
+spec fn is_no_dearer(kind: Kind, other: Kind, region: Region, table_words: Int) -> Bool {
+  other_cost = other.cost(region, table_words) else return true
+  kind.cost(region, table_words) is some(cost) and cost <= other_cost
+}
+
 // Returns the kind of table that takes the least memory for a region. `sortable` is the most
 // references that a packed list may have.
 pub fn choose(
@@ -108,6 +125,16 @@ pub fn choose(
 
   // Each pass has room for some of the region, so a check always makes progress.
   claim result.shape(region).fixed_words < table_words
+
+  // No kind that could hold the region would take fewer words.
+  claim (result is :empty) == (region.references == 0)
+  claim every kind: Kind {
+    if region.references > 0 and can_hold(kind, subject, region, grain, sortable) {
+      is_no_dearer(result, kind, region, table_words)
+    }
+  }
+
+  claim region.references == 0 or can_hold(result, subject, region, grain, sortable)
 
   if region.references == 0 { return :empty }
   var best = Kind.run_list
