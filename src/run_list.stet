@@ -8,13 +8,39 @@
 // If the list overflows, the window is cut short at the highest number in it. The first number's
 // references are kept apart, so that the window has at least one number however many they are.
 
-import ./select { keep_lowest, keep_two_highest, sort_kept }
+import ./select {
+  has_lowest, has_two_highest, is_keeping, keep_lowest, keep_two_highest, sort_kept,
+}
 
 pub const header_words = 4
+
+// Whether a table is right for the references that it has been given: those to its first number,
+// and the others.
+spec fn holds(table: [u64], firsts: [u64], others: [u64]) -> Bool {
+  table.size > header_words
+    and table[0] == others.size
+    and table[1] == firsts.size
+    and has_two_highest(table[2..header_words], firsts)
+    and is_keeping(table[header_words..], others)
+}
+
+pub proof fn starts_empty(table: [u64]) {
+  require table.size > header_words, every word in table { word == 0 }
+  claim holds(table, [], [])
+}
 
 pub fn add(edit table: [u64], reference: u64, is_first_number: Bool) {
   require table.size > header_words
   claim never allocates
+  claim every firsts: List<u64>, others: List<u64> {
+    if holds(old table, firsts, others) {
+      if is_first_number {
+        holds(table, firsts + [reference], others)
+      } else {
+        holds(table, firsts, others + [reference])
+      }
+    }
+  }
 
   if is_first_number {
     table[1] += 1
@@ -31,9 +57,27 @@ pub fn add(edit table: [u64], reference: u64, is_first_number: Bool) {
 pub fn finish(edit table: [u64]) -> u64? {
   require table.size > header_words
   claim never allocates
+  claim table[..header_words] == (old table)[..header_words]
+  claim (result is none) == (table[0] <= table.size - header_words)
+  claim every firsts: List<u64>, others: List<u64>, reference: u64 {
+    if holds(old table, firsts, others)
+        and (result is none or result is some(end) and reference < end) {
+      listed(table).count_of(reference) == others.count_of(reference)
+    }
+  }
 
   seen = Int(table[0])
   sort_kept(edit table[header_words..], seen)
+  prove every firsts: List<u64>, others: List<u64>, reference: u64 {
+    if holds(old table, firsts, others)
+        and (seen <= table.size - header_words or reference < table[table.size - 1]) {
+      listed(table).count_of(reference) == others.count_of(reference)
+    }
+  } by {
+    prove has_lowest(table[header_words..], others)
+    select.lowest_are_all_kept(table[header_words..], others, reference)
+  }
+
   if seen > table.size - header_words { table[table.size - 1] } else { none }
 }
 
