@@ -6,7 +6,9 @@
 //   the rest  for each overflow, its counter's position, in half a word
 
 import ./halves
-import ./volume { word_bytes }
+import ./volume { word_bytes, words_after, words_in }
+
+part proofs/counters
 
 pub const header_words = 1
 
@@ -19,40 +21,125 @@ fn Layout.overflows_start(self) -> Int { header_words + (@count * @bits + 63) / 
 
 fn Layout.mask(self) -> u64 { (u64(1) << @bits) - 1 }
 
+spec fn field(word: u64, shift: Int, bits: Bits) -> Int {
+  require 0 <= shift < 64
+
+  (word >> shift) & ((u64(1) << bits) - 1)
+}
+
+// `words` is a table without its header.
+spec fn Layout.counter(self, words: [u64], position: Int) -> Int {
+  opaque
+
+  require position >= 0
+
+  field(words.get(position * @bits / 64) else 0, position * @bits % 64, @bits)
+}
+
+// Whether a table has room for its counters, and for the overflows that it says it has.
+spec fn Layout.fits(self, table: [u64]) -> Bool {
+  @count <= 1 << 48
+    and @overflows_start() <= table.size
+    and table[0] <= 2 * (table.size - @overflows_start())
+}
+
+spec fn Layout.overflows(self, table: [u64]) -> [u64] {
+  require @fits(table)
+
+  halves.all(table[@overflows_start()..])[..table[0]]
+}
+
+// Returns the count that a table has for a position.
+spec fn Layout.total(self, table: [u64], position: Int) -> Int {
+  opaque
+
+  require @fits(table), 0 <= position < @count
+
+  @counter(table[header_words..], position) + (@overflows(table).count_of(u64(position)) << @bits)
+}
+
+pub proof fn counts_start_at_zero(layout: Layout, table: [u64]) {
+  require layout.fits(table), every word in table { word == 0 }
+  claim every position in 0..layout.count { layout.total(table, position) == 0 }
+}
+
 // Adds one to a counter. Returns false if it overflows and the list of overflows is full.
 inline fn Layout.add(self, edit table: [u64], position: Size) -> Bool {
   claim never allocates
+  claim if @fits(old table) and position < @count {
+    @fits(table) and every other in 0..@count {
+      @total(table, other) == @total(old table, other) + Int(result and other == position)
+    }
+  }
 
   at = header_words + ((position * @bits) >> 6)
   shift = (position * @bits) & 63
   if (table[at] >> shift) & @mask() != @mask() {
     table[at] += u64(1) << shift
+    proof raised(self, (old table)[header_words..], table[header_words..], position)
     return true
   }
 
   overflows = overflow_count(table)
   if @overflows_start() + overflows / 2 == table.size { return false }
   table[at] &= ~(@mask() << shift)
+  proof cleared(self, (old table)[header_words..], table[header_words..], position)
+  spec before = table
   halves.set(edit table[@overflows_start()..], overflows, u32(position))
   table[0] += 1
+  proof if @fits(old table) and position < @count {
+    unmoved(self, before[header_words..], table[header_words..])
+    prove before[@overflows_start()..] == (old table)[@overflows_start()..]
+    prove @overflows(table) == @overflows(old table) + [u64(position)]
+  }
+
   true
 }
+
+spec fn times(targets: [u64], file: Int) -> Int { targets.count(target => target == file) }
 
 // Adds to the counters of a row of targets, up to the first that has none here. `first` is the file
 // of the first counter. Returns how many it added, or none if the list of overflows is full.
 pub fn Layout.add_row(self, edit table: [u64], first: Size, targets: [u8]) -> Size? {
   claim never allocates
+  claim if @fits(old table) and result is some(added) {
+    @fits(table) and added <= words_in(targets).size and every position in 0..@count {
+      @total(table, position)
+        == @total(old table, position) + times(words_in(targets)[..added], first + position)
+    }
+  }
 
   var added: Size = 0
   loop {
+    invariant added <= words_in(targets).size
+    invariant if @fits(old table) {
+      @fits(table) and every position in 0..@count {
+        @total(table, position)
+          == @total(old table, position) + times(words_in(targets)[..added], first + position)
+      }
+    }
+
+    spec (before, done) = (table, added)
+    proof words_after(targets, added)
     added += @add_until_stopped(
       edit table[header_words..],
       u64(first),
       targets[added * word_bytes..],
     )
+    prove words_in(targets)[..added]
+      == words_in(targets)[..done] + words_in(targets)[done..][..added - done]
+    proof if @fits(old table) {
+      totals_follow(self, before, table)
+      prove every position in 0..@count {
+        @total(table, position)
+          == @total(old table, position) + times(words_in(targets)[..added], first + position)
+      }
+    }
+
     position = (targets.le64(added * word_bytes) else return added) -% u64(first)
     if position >= @count { return added }
     if not @add(edit table, Int(position)) { return none }
+    prove words_in(targets)[..added + 1] == words_in(targets)[..added] + [u64(first + position)]
     added += 1
   }
 }
@@ -60,21 +147,47 @@ pub fn Layout.add_row(self, edit table: [u64], first: Size, targets: [u8]) -> Si
 // Returns how many targets it added before one that has no counter, or would overflow it. Neighbors
 // often share a word, so that's kept in a register until another is needed.
 simd fn Layout.add_until_stopped(self, edit words: [u64], first: u64, targets: [u8]) -> Size {
+  proved require first <= 1 << 56
+  claim result <= words_in(targets).size
+  claim every i in @overflows_start() - header_words..words.size { words[i] == (old words)[i] }
+  claim every position in 0..@count {
+    @counter(words, position)
+      == @counter(old words, position) + times(words_in(targets)[..result], first + position)
+  }
+
   (count, mask, width_bits) = (u64(@count), @mask(), @bits.trailing_zeros())
   var at = u64(0), word = words[0], added: Size = 0
   while added < targets.size / word_bytes {
+    spec current = words.with_item_at(at, word)
+
+    invariant at < words.size and added <= words_in(targets).size
+    invariant every i in @overflows_start() - header_words..words.size {
+      current[i] == (old words)[i]
+    }
+
+    invariant every position in 0..@count {
+      @counter(current, position)
+        == @counter(old words, position) + times(words_in(targets)[..added], first + position)
+    }
+
+    spec before = words.with_item_at(at, word)
+
     // A number below the first wraps to a large one, so that one comparison tests both ends.
     position = targets.load_le64(added * word_bytes) -% first
     if position >= count { break }
     bit = position << width_bits
+    prove bit == position * @bits by { cases @bits }
     if bit >> 6 != at {
       words[at] = word
       at = bit >> 6
       word = words[at]
     }
 
+    prove words.with_item_at(at, word) == before
     if (word >> Int(bit & 63)) & mask == mask { break }
     word += u64(1) << Int(bit & 63)
+    proof raised(self, before, words.with_item_at(at, word), position)
+    prove words_in(targets)[added] == first + position
     added += 1
   }
 
@@ -84,20 +197,33 @@ simd fn Layout.add_until_stopped(self, edit words: [u64], first: u64, targets: [
 
 pub fn Layout.finish(self, edit table: [u64]) {
   claim never allocates
+  claim if @fits(old table) {
+    @fits(table)
+      and every position in 0..@count { @total(table, position) == @total(old table, position) }
+  }
+
+  claim if @fits(table) {
+    every i in 1..table[0] { @overflows(table)[i - 1] <= @overflows(table)[i] }
+  }
 
   overflows = overflow_count(table)
   halves.sort(edit table[@overflows_start()..], overflows)
+  proof unmoved(self, (old table)[header_words..], table[header_words..])
 }
 
 // A finished table's overflows are in order. Each adds 2^bits to the count at its position.
 pub fn overflow_count(table: [u64]) -> Size { Int(table[0]) }
 
 pub fn Layout.overflow(self, table: [u64], index: Size) -> Size {
+  claim if @fits(table) and index < table[0] { result == @overflows(table)[index] }
+
   Int(halves.get(table[@overflows_start()..], index))
 }
 
 // Fills `into` with the counters from a position on, without their overflows.
 pub simd fn Layout.read(self, table: [u64], first: Size, edit into: [u64]) {
+  claim every i in 0..into.size { into[i] == @counter(table[header_words..], first + i) }
+
   words = table[header_words..@overflows_start()]
   mask = @mask()
   var done: Size = 0
@@ -105,15 +231,28 @@ pub simd fn Layout.read(self, table: [u64], first: Size, edit into: [u64]) {
   // Eight counters of up to a byte each fit in one word, though they may come from two.
   var shifts = [u64(0); 8]
   for k in 0..8 { shifts[k] = u64(k * @bits) }
+  prove every k in 0..8 { shifts[k] == k * @bits }
   while @bits <= 8 and done + 8 <= into.size and (((first + done) * @bits) >> 6) + 1 < words.size {
+    invariant done <= into.size
+    invariant every i in 0..done { into[i] == @counter(table[header_words..], first + i) }
+
     (at, shift) = (((first + done) * @bits) >> 6, ((first + done) * @bits) & 63)
     eight = (words[at] >> shift) | ((words[at + 1] <<% 1) <<% (63 - shift))
+    prove every k in 0..8 {
+      (eight >> Int(shifts[k] & 63)) & mask == @counter(table[header_words..], first + done + k)
+    } by {
+      among_eight(self, table[header_words..], first + done, k)
+    }
+
     edit row = into[done..done + 8]
     for k in 0..8 { row[k] = (eight >> Int(shifts[k] & 63)) & mask }
     done += 8
   }
 
   for i in done..into.size {
+    invariant every j in 0..i { into[j] == @counter(table[header_words..], first + j) }
+
+    proof unfold @counter(table[header_words..], first + i)
     into[i] = (words[((first + i) * @bits) >> 6] >> (((first + i) * @bits) & 63)) & mask
   }
 }

@@ -24,6 +24,21 @@ pub const max_extent_length = 1 << length_bits
 pub const record_bits = 40
 pub const root = 0
 
+// Returns the words in a buffer of records.
+pub spec fn words_in(bytes: [u8]) -> [u64] {
+  opaque
+
+  claim result.size == bytes.size / word_bytes
+  claim every i in 0..result.size { result[i] == bytes.load_le64(i * word_bytes) }
+
+  range_list(0, bytes.size / word_bytes).map(i => bytes.load_le64(i * word_bytes))
+}
+
+pub proof fn words_after(bytes: [u8], count: Int) {
+  require 0 <= count, count * word_bytes <= bytes.size
+  claim words_in(bytes[count * word_bytes..]) == words_in(bytes)[count..]
+}
+
 pub type BlockCount = Int where 1 <= it <= 1 << 48
 pub type RecordCount = Int where 0 <= it <= 1 << record_bits
 pub type FileCount = Int where 1 <= it <= 1 << record_bits
