@@ -126,7 +126,13 @@ pub fn extent_word(blocks: Span) -> u64 {
   u64(blocks.start) * max_extent_length + u64(blocks.size() - 1)
 }
 
+pub spec fn has_block(extent: u64, block: Int) -> Bool {
+  extent >> length_bits <= block <= (extent >> length_bits) + (extent & (max_extent_length - 1))
+}
+
 pub fn extent_blocks(word: u64) -> Span {
+  claim every block: Int { result.has(block) == has_block(word, block) }
+
   start = Int(word / max_extent_length)
   Span { start, end: start + Int(word % max_extent_length) + 1 }
 }
