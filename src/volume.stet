@@ -39,6 +39,15 @@ pub proof fn words_after(bytes: [u8], count: Int) {
   claim words_in(bytes[count * word_bytes..]) == words_in(bytes)[count..]
 }
 
+pub inline fn store_word(edit bytes: [u8], at: Int, word: u64) {
+  require 0 <= at <= bytes.size - word_bytes
+  claim if at % word_bytes == 0 {
+    words_in(bytes) == words_in(old bytes).with_item_at(at / word_bytes, word)
+  }
+
+  bytes.store_le64(at, word)
+}
+
 pub type BlockCount = Int where 1 <= it <= 1 << 48
 pub type RecordCount = Int where 0 <= it <= 1 << record_bits
 pub type FileCount = Int where 1 <= it <= 1 << record_bits
