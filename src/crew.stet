@@ -53,6 +53,14 @@ pub fn part(whole: Span, number: Int, count: Int) -> Span {
   Span { start, end: min(start + size, whole.end) }
 }
 
+pub proof fn parts_follow_each_other(whole: Span, number: Size, count: Size) {
+  require whole.start <= whole.end, number < count
+  claim part(whole, 0, count).start == whole.start
+    and part(whole, count - 1, count).end == whole.end
+  claim part(whole, number, count).start <= part(whole, number, count).end
+  claim part(whole, number, count).end == part(whole, number + 1, count).start
+}
+
 test "the parts of a span follow each other from its start to its end" (size: u8, more: u8) {
   (whole, count) = (Span { start: 7, end: 7 + Int(size) }, Int(more) + 1)
   var end = whole.start

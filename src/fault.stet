@@ -96,9 +96,18 @@ pub fn Fault.packed(self) -> PackedFault {
   }
 }
 
+// This and the next say what `numbers` gives, for any two words.
+pub spec fn start_of(fault: PackedFault) -> Int { fault.head >> tag_bits }
+
+pub spec fn end_of(fault: PackedFault) -> Int {
+  if fault.head & 7 < first_link_tag { fault.rest } else { start_of(fault) + 1 }
+}
+
 pub inline fn PackedFault.start(self) -> Size { Int(@head >> tag_bits) }
 
 pub inline fn PackedFault.numbers(self) -> Span {
+  claim result.start == start_of(self) and result.end == end_of(self)
+
   start = @start()
   Span { start, end: if @head & 7 < first_link_tag { Int(@rest) } else { start + 1 } }
 }

@@ -4,12 +4,12 @@
 import ./budget { Budget }
 import ./buffers { with_reader }
 import ./crew { Crew, Dispenser, Tickets, job_count, part }
-import ./fault { PackedFault }
+import ./fault { PackedFault, end_of, start_of }
 import ./pick { Wanted, group_bytes }
 import ./select { keep_lowest, sort_kept }
 import ./sieve { Sieve }
 import ./span { Span }
-import ./survey { Survey }
+import ./survey { Subject, Survey }
 import ./volume { Counts, record_bits, word_bytes }
 
 // `fault` is a position in the queue. `is_whole` says that the record has all the fault's numbers,
@@ -85,11 +85,7 @@ pub fn find_mentions(
   edit mentions: Mentions,
 ) {
   sieve = Sieve(survey, faults, mentions.budget.sieve_bytes())
-  starts = Span {
-    start: max(faults[0].numbers().start - survey.subject.reach(), 0),
-    end: faults[faults.size - 1].numbers().end,
-  }
-
+  starts = starts_around(faults, survey.subject)
   zones = survey.zones_around(zone => survey.zone_numbers(zone).meets(starts))
   jobs = job_count(zones.size(), crew.size)
   mentions.seen = 0
@@ -119,6 +115,31 @@ pub fn find_mentions(
   sort_kept(edit mentions.kept, mentions.seen)
 }
 
+spec fn is_in_order(faults: [PackedFault]) -> Bool {
+  every j in 0..faults.size {
+    end_of(faults[j]) <= 1 << 48 and every i in 0..j {
+      start_of(faults[i]) <= start_of(faults[j]) and end_of(faults[i]) <= end_of(faults[j])
+    }
+  }
+}
+
+// Whether a reference that starts at a number could have any of a fault's.
+spec fn may_reach(number: Int, subject: Subject, fault: PackedFault) -> Bool {
+  start_of(fault) <= number + subject.reach() and number < end_of(fault)
+}
+
+// Returns the numbers that a mention of any of the faults could start at.
+fn starts_around(faults: [PackedFault], subject: Subject) -> Span {
+  claim every fault in faults, number: Size {
+    if is_in_order(faults) and may_reach(number, subject, fault) { result.has(number) }
+  }
+
+  Span {
+    start: max(faults[0].numbers().start - subject.reach(), 0),
+    end: faults[faults.size - 1].numbers().end,
+  }
+}
+
 type Search {
   survey: read Survey,
   counts: Counts,
@@ -138,10 +159,23 @@ const batch_size = 64
 
 // Returns the position of the first fault that ends after a number.
 fn Search.first_after(self, number: Int) -> Size {
+  claim result <= @faults.size
+  claim if is_in_order(@faults) {
+    every i in 0..@faults.size { (i < result) == (end_of(@faults[i]) <= number) }
+  }
+
   @faults.partition_point(fault => fault.numbers().end <= number)
 }
 
 fn Search.may_be_in(self, zone: Int) -> Bool {
+  claim every fault in @faults, number: Size {
+    if is_in_order(@faults)
+        and @survey.zone_numbers(zone).has(number)
+        and may_reach(number, @survey.subject, fault) {
+      result
+    }
+  }
+
   starts = @survey.zone_numbers(zone)
   @faults.get(@first_after(starts.start)) is some(fault)
     and fault.numbers().start < starts.end + @survey.subject.reach()

@@ -61,6 +61,16 @@ fn Pass.is_wide(self, zone: Int) -> Bool {
   @workers > 1 and starts.meets(numbers) and starts.size() * @workers > numbers.size()
 }
 
+// Whether the worker whose shelf has `numbers` reads a zone for itself.
+fn Pass.is_narrow(self, zone: Int, numbers: Span) -> Bool {
+  // A zone that may have a reference for the shelf is read in one way or the other, and not both.
+  claim every number: Size {
+    if numbers.has(number) and @survey.zone_numbers(zone).has(number) { result != @is_wide(zone) }
+  }
+
+  @survey.zone_numbers(zone).meets(numbers) and not @is_wide(zone)
+}
+
 fn Pass.read_wide_zones(self, volume: Volume, worker: Size, zones: Span, edit reader: Reader) {
   var courier = Courier(@survey, @windows, worker)
   jobs = job_count(zones.size(), @workers)
@@ -85,7 +95,7 @@ fn Pass.read_narrow_zones(self, volume: Volume, worker: Size, edit reader: Reade
   numbers = numbers_of(own)
   @survey.each_stretch(
     Span { start: 0, end: @survey.zones.size },
-    zone => @survey.zone_numbers(zone).meets(numbers) and not @is_wide(zone),
+    zone => @is_narrow(zone, numbers),
     records => @read(volume, records, numbers, edit reader, found => {
       if not Shelves.add(worker, @survey, own, found) { fail volume.file.error(:changed) }
     }),

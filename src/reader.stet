@@ -99,16 +99,33 @@ pub inline fn eight_pairs(records: [u8], first: Size) -> ([u64; 8], [u64; 8]) {
 }
 
 // Visits records of one word each, eight at a time. Each of the last few fills a whole
-// vector, so this suits a search for extremes or for an exception, but not a count.
-pub inline fn each_eight_words(records: [u8], visit: fn([u64; 8])) {
-  var at: Size = 0, words = [u64(0); 8]
-  while at + 8 * word_bytes <= records.size {
-    for k in 0..8 { words[k] = records.load_le64(at + k * word_bytes) }
-    visit(words)
-    at += 8 * word_bytes
+// vector, so this suits a search for extremes or for an exception, but not a count. `visit` is also
+// told how many records have been visited, for the sake of its proof.
+pub inline fn each_eight_words(records: [u8], visit: fn(Int, [u64; 8])) {
+  var done: Size = 0, words = [u64(0); 8]
+  while (done + 8) * word_bytes <= records.size {
+    for k in 0..8 { words[k] = records.load_le64((done + k) * word_bytes) }
+    visit(done, words)
+    done += 8
   }
 
-  for rest in at..records.size by word_bytes { visit([records.load_le64(rest); 8]) }
+  for rest in done..records.size / word_bytes {
+    visit(rest, [records.load_le64(rest * word_bytes); 8])
+  }
+}
+
+pub spec fn least_lane(lanes: [u64; 8]) -> u64 {
+  min(
+    min(min(lanes[0], lanes[1]), min(lanes[2], lanes[3])),
+    min(min(lanes[4], lanes[5]), min(lanes[6], lanes[7])),
+  )
+}
+
+pub spec fn greatest_lane(lanes: [u64; 8]) -> u64 {
+  max(
+    max(max(lanes[0], lanes[1]), max(lanes[2], lanes[3])),
+    max(max(lanes[4], lanes[5]), max(lanes[6], lanes[7])),
+  )
 }
 
 // The same, for the first and second words of records that have two.

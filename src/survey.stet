@@ -5,9 +5,11 @@
 import ./buffers { with_reader }
 import ./crew { Crew, part }
 import ./grain { Grain, is_ragged, usual_grain }
-import ./reader { Reader, each_eight_words }
+import ./reader { Reader, each_eight_words, greatest_lane, least_lane }
 import ./span { Span }
-import ./volume { Counts, Damage, Section, Volume, extent_blocks, length_bits, word_bytes }
+import ./volume {
+  Counts, Damage, Section, Volume, extent_blocks, length_bits, word_bytes, words_in,
+}
 
 // The two sets of numbers that are checked. Each has a section with a word for each reference. The
 // word has the number above its low bits, and an extent's number is that of its first block.
@@ -74,6 +76,20 @@ pub data Zone { lowest: u32, highest: u32 }
 
 const no_zone = Zone { lowest: u32.max_value(), highest: 0 }
 
+spec fn Zone.has(self, number: Int, total: Size) -> Bool {
+  @lowest <= number >> zone_dropped_bits(total) <= @highest
+}
+
+fn Zone.widen(edit self, starts: Span, total: Size) {
+  claim every number: Size {
+    if starts.has(number) or (old self).has(number, total) { @has(number, total) }
+  }
+
+  dropped = zone_dropped_bits(total)
+  @lowest = min(@lowest, u32(starts.start >> dropped))
+  @highest = max(@highest, u32((starts.end - 1) >> dropped))
+}
+
 pub type RegionBits = Int where 0 <= it <= 48
 
 // Region i has the numbers that are i when their lowest `region_bits` bits are dropped.
@@ -113,6 +129,8 @@ pub fn Survey.zone_records(self, zone: Int) -> Span {
 
 // Returns a span that every reference in a zone starts in.
 pub fn Survey.zone_numbers(self, zone: Int) -> Span {
+  claim every number: Size { result.has(number) == @zones[zone].has(number, @total) }
+
   Zone { lowest, highest } = @zones[zone]
   dropped = zone_dropped_bits(@total)
   Span { start: Int(lowest) << dropped, end: (Int(highest) + 1) << dropped }
@@ -120,9 +138,27 @@ pub fn Survey.zone_numbers(self, zone: Int) -> Span {
 
 // Returns the zones from the first that's wanted to the last.
 pub inline fn Survey.zones_around(self, is_wanted: fn(Int) -> Bool) -> Span {
+  claim every zone in 0..@zones.size { result.has(zone) or not is_wanted(zone) }
+
   var start: Size = 0, end = @zones.size
   while start < end and not is_wanted(start) { start += 1 }
   while start < end and not is_wanted(end - 1) { end -= 1 }
+  Span { start, end }
+}
+
+// Returns the first row of wanted zones among `zones`, if there is one.
+inline fn first_stretch(zones: Span, is_wanted: fn(Int) -> Bool) -> Span? {
+  claim match result {
+    none => every zone in zones.start..zones.end { not is_wanted(zone) }
+    some(found) => zones.start <= found.start < found.end <= zones.end
+      and every zone in zones.start..found.end { is_wanted(zone) == (zone >= found.start) }
+  }
+
+  var start = zones.start
+  while start < zones.end and not is_wanted(start) { start += 1 }
+  if start >= zones.end { return none }
+  var end = start + 1
+  while end < zones.end and is_wanted(end) { end += 1 }
   Span { start, end }
 }
 
@@ -133,15 +169,10 @@ pub inline fn Survey.each_stretch<E>(
   is_wanted: fn(Int) -> Bool,
   visit: fn(Span) fails E,
 ) {
-  var zone = zones.start
-  while zone < zones.end {
-    first = zone
-    while zone < zones.end and is_wanted(zone) { zone += 1 }
-    if zone > first {
-      visit(Span { start: @zone_records(first).start, end: @zone_records(zone - 1).end })
-    }
-
-    zone += 1
+  var left = zones
+  while first_stretch(left, is_wanted) is some(found) {
+    visit(Span { start: @zone_records(found.start).start, end: @zone_records(found.end - 1).end })
+    left.start = found.end
   }
 }
 
@@ -152,10 +183,24 @@ data Extremes { lowest: u64, highest: u64, last: u64 }
 
 fn Extremes.starts(self) -> Span { Span { start: Int(@lowest), end: Int(@highest) + 1 } }
 
+spec fn last_number(subject: Subject, reference: u64) -> Int {
+  (reference >> subject.low_bits) + (reference & u64(subject.reach()))
+}
+
 simd fn extremes_of(references: [u8], subject: Subject) -> Extremes {
+  claim every reference in words_in(references) {
+    result.lowest <= subject.number(reference) <= result.highest
+      and last_number(subject, reference) <= result.last
+  }
+
   (low_bits, length_mask) = (subject.low_bits & 63, u64(subject.reach()))
   var lowest = [u64.max_value(); 8], highest = [u64(0); 8], last = [u64(0); 8]
-  each_eight_words(references, row => {
+  each_eight_words(references, (done, row) => {
+    invariant every i in 0..min(done, words_in(references).size) {
+      least_lane(lowest) <= words_in(references)[i] <= greatest_lane(highest)
+        and last_number(subject, words_in(references)[i]) <= greatest_lane(last)
+    }
+
     for k in 0..8 {
       lowest[k] = min(lowest[k], row[k])
       highest[k] = max(highest[k], row[k])
@@ -173,14 +218,30 @@ simd fn extremes_of(references: [u8], subject: Subject) -> Extremes {
   found
 }
 
-// Counts a buffer of references, and returns where they start.
-fn Survey.add_chunk(edit self, counts: Counts, first: Size, references: [u8]) -> Span {
+// Counts a buffer of references, and widens their zone to where they start.
+fn Survey.add_chunk(edit self, edit zone: Zone, counts: Counts, first: Size, references: [u8]) {
   claim never allocates
+  claim if succeeds {
+    every reference in words_in(references) { zone.has(@subject.number(reference), @total) }
+  }
+
+  claim every number: Size {
+    if (old zone).has(number, @total) { zone.has(number, @total) }
+  }
+
+  // A reference to a block or a file that doesn't exist is refused.
+  claim if succeeds and @total == @subject.total(counts) {
+    every reference in words_in(references) { last_number(@subject, reference) < @total }
+  }
 
   count = references.size / word_bytes
   found = extremes_of(references, @subject)
   if found.last >= @total {
     for i in 0..count {
+      invariant every j in 0..i {
+        last_number(@subject, words_in(references)[j]) < @subject.total(counts)
+      }
+
       _ = @subject.parse(counts, first + i, references.load_le64(i * word_bytes))
     }
   }
@@ -195,7 +256,7 @@ fn Survey.add_chunk(edit self, counts: Counts, first: Size, references: [u8]) ->
     }
   }
 
-  found.starts()
+  zone.widen(found.starts(), @total)
 }
 
 const piece_bytes = 256 * word_bytes
@@ -262,14 +323,12 @@ simd fn count_targets(edit regions: [Region], targets: [u8], region_bits: Region
 
 // Counts the references in some records, and returns their zone.
 fn Survey.add_zone(edit self, volume: Volume, records: Span, edit reader: Reader) -> Zone {
-  var lowest = @total - 1, highest = 0
+  var zone = no_zone
   reader.each_chunk(volume, @subject.references, records, (first, edit chunk) => {
-    starts = @add_chunk(volume.counts, first, chunk)
-    (lowest, highest) = (min(lowest, starts.start), max(highest, starts.end - 1))
+    @add_chunk(edit zone, volume.counts, first, chunk)
   })
 
-  dropped = zone_dropped_bits(@total)
-  Zone { lowest: u32(lowest >> dropped), highest: u32(highest >> dropped) }
+  zone
 }
 
 // What one worker made of its share of the zones.
