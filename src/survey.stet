@@ -57,7 +57,28 @@ pub data Region {
 
 pub const too_ragged = u32.max_value()
 
+// Whether a region allows for a reference that starts at `number`, and has `extra` more after that.
+pub spec fn Region.allows(self, number: Int, extra: Int) -> Bool {
+  @references > 0 and @occupied.start <= number < @occupied.end and extra < 1 << @length_bits
+}
+
+// Whether a region allows for all that another does.
+spec fn Region.includes(self, other: Region) -> Bool {
+  other.references == 0
+    or @references > 0
+      and @occupied.start <= other.occupied.start
+      and other.occupied.end <= @occupied.end
+      and other.length_bits <= @length_bits
+}
+
+spec fn have_grown(before: [Region], after: [Region]) -> Bool {
+  after.size == before.size and every i in 0..after.size { after[i].includes(before[i]) }
+}
+
 fn Region.add(edit self, other: Region) {
+  claim @includes(old self) and @includes(other)
+  claim @references == old @references + other.references
+
   if other.references == 0 { return }
   start = if @references == 0 { other.occupied.start } else { @occupied.start }
   @occupied = Span {
@@ -104,6 +125,35 @@ pub type Survey {
 }
   // The last number has a region.
   claim (@total - 1) >> @region_bits < @regions.size
+
+pub spec fn is_allowed(
+  regions: [Region],
+  region_bits: RegionBits,
+  subject: Subject,
+  reference: u64,
+) -> Bool {
+  regions.get(subject.number(reference) >> region_bits) is some(region)
+    and region.allows(subject.number(reference), reference & u64(subject.reach()))
+}
+
+// Whether a reference's region allows for it, as the tables' sizes and the sieve rely on.
+pub spec fn Survey.allows(self, reference: u64) -> Bool {
+  is_allowed(@regions, @region_bits, @subject, reference)
+}
+
+proof fn stays_allowed(
+  before: [Region],
+  after: [Region],
+  region_bits: RegionBits,
+  subject: Subject,
+) {
+  require have_grown(before, after)
+  claim every reference: u64 {
+    if is_allowed(before, region_bits, subject, reference) {
+      is_allowed(after, region_bits, subject, reference)
+    }
+  }
+}
 
 // Returns a survey with no references yet, whose regions are as small as their count allows.
 pub fn Survey.new(subject: Subject, total: Size, max_regions: Size, grain: Grain = 0) -> Survey {
@@ -229,6 +279,11 @@ fn Survey.add_chunk(edit self, edit zone: Zone, counts: Counts, first: Size, ref
     if (old zone).has(number, @total) { zone.has(number, @total) }
   }
 
+  claim have_grown(old @regions, @regions)
+  claim if succeeds {
+    every reference in words_in(references) { @allows(reference) }
+  }
+
   // A reference to a block or a file that doesn't exist is refused.
   claim if succeeds and @total == @subject.total(counts) {
     every reference in words_in(references) { last_number(@subject, reference) < @total }
@@ -249,20 +304,35 @@ fn Survey.add_chunk(edit self, edit zone: Zone, counts: Counts, first: Size, ref
   if @subject is :blocks {
     @add_each(references)
   } else if not @add_at_once(found, count) {
-    for piece in references.chunks(piece_bytes) {
-      if not @add_at_once(extremes_of(piece, @subject), piece.size / word_bytes) {
-        @add_each(piece)
-      }
+    var done: Size = 0
+    while done < count {
+      invariant have_grown(old @regions, @regions) and done <= count
+      invariant every i in 0..done { @allows(words_in(references)[i]) }
+
+      end = min(done + piece_size, count)
+      piece = references[done * word_bytes..end * word_bytes]
+      spec before = @regions
+      if not @add_at_once(extremes_of(piece, @subject), end - done) { @add_each(piece) }
+      proof stays_allowed(before, @regions, @region_bits, @subject)
+      prove every i in done..end { words_in(references)[i] == words_in(piece)[i - done] }
+      done = end
     }
   }
 
   zone.widen(found.starts(), @total)
 }
 
-const piece_bytes = 256 * word_bytes
+const piece_size = 256
 
 // Counts some targets together if they're all in one region, as a folder's often are.
 fn Survey.add_at_once(edit self, found: Extremes, count: Size) -> Bool {
+  claim have_grown(old @regions, @regions)
+  claim every target: u64 {
+    if result and count > 0 and @subject is :files and found.lowest <= target <= found.highest {
+      @allows(target)
+    }
+  }
+
   if found.lowest >> @region_bits != found.highest >> @region_bits { return false }
   @regions[found.lowest >> @region_bits].add(Region { references: count, occupied: found.starts() })
   true
@@ -270,13 +340,29 @@ fn Survey.add_at_once(edit self, found: Extremes, count: Size) -> Bool {
 
 // Counts references that are known to be possible.
 pub fn Survey.add_each(edit self, references: [u8]) {
+  claim have_grown(old @regions, @regions)
+  claim every reference in words_in(references) { @allows(reference) }
+
   var at: Size = 0
   loop {
+    invariant have_grown(old @regions, @regions) and at % word_bytes == 0 and at <= references.size
+    invariant every i in 0..at / word_bytes { @allows(words_in(references)[i]) }
+
+    spec before = @regions
+    spec done = at / word_bytes
+    proof volume.words_after(references, done)
     at += word_bytes * match @subject {
       :blocks => count_extents(edit @regions, references[at..], @region_bits, @grain)
       :files => count_targets(edit @regions, references[at..], @region_bits)
     }
 
+    proof stays_allowed(before, @regions, @region_bits, @subject)
+    prove every i in done..at / word_bytes {
+      words_in(references)[i] == words_in(references)[done..][i - done]
+        and @allows(words_in(references)[i])
+    }
+
+    spec counted = @regions
     reference = references.le64(at) else return
     number = Int(@subject.number(reference))
     @regions[number >> @region_bits].add(Region {
@@ -286,6 +372,8 @@ pub fn Survey.add_each(edit self, references: [u8]) {
       length_bits: u8((reference & u64(@subject.reach())).bit_width()),
     })
 
+    proof stays_allowed(counted, @regions, @region_bits, @subject)
+    prove reference == words_in(references)[at / word_bytes] and @allows(reference)
     at += word_bytes
   }
 }
@@ -298,7 +386,17 @@ simd fn count_extents(
   region_bits: RegionBits,
   grain: Grain,
 ) -> Size {
+  claim have_grown(old regions, regions) and result <= words_in(extents).size
+  claim every i in 0..result {
+    is_allowed(regions, region_bits, :blocks, words_in(extents)[i])
+  }
+
   for i in 0..extents.size / word_bytes {
+    invariant have_grown(old regions, regions)
+    invariant every j in 0..i {
+      is_allowed(regions, region_bits, :blocks, words_in(extents)[j])
+    }
+
     extent = extents.load_le64(i * word_bytes)
     start = Int(extent >> length_bits)
     edit region = regions[start >> region_bits]
@@ -311,7 +409,17 @@ simd fn count_extents(
 }
 
 simd fn count_targets(edit regions: [Region], targets: [u8], region_bits: RegionBits) -> Size {
+  claim have_grown(old regions, regions) and result <= words_in(targets).size
+  claim every i in 0..result {
+    is_allowed(regions, region_bits, :files, words_in(targets)[i])
+  }
+
   for i in 0..targets.size / word_bytes {
+    invariant have_grown(old regions, regions)
+    invariant every j in 0..i {
+      is_allowed(regions, region_bits, :files, words_in(targets)[j])
+    }
+
     file = Int(targets.load_le64(i * word_bytes))
     edit region = regions[file >> region_bits]
     if not region.occupied.has(file) { return i }
@@ -373,6 +481,7 @@ pub fn take_survey(crew: Crew, subject: Subject, max_regions: Size, max_zones: S
 fn Survey.add_share(edit self, regions: [Region], own: Span, zones: [Zone]) {
   claim never allocates
   claim @regions.size == old @regions.size and @zones.size == old @zones.size
+  claim have_grown(old @regions, @regions) and have_grown(regions, @regions[..regions.size])
 
   for index, region in regions { @regions[index].add(region) }
   @zones[own.start..own.end].copy_from(zones)
