@@ -14,7 +14,7 @@ import ./reader { Reader, eight_pairs, pair_bytes }
 import ./run_list
 import ./screen { Owners }
 import ./span { Span }
-import ./volume { FileKind, FileRecord, Volume, parse_file, word_bytes }
+import ./volume { FileKind, FileRecord, Volume, parse_file, root, word_bytes, words_in }
 import ./window { Window, numbers_of }
 
 // If `is_screening`, it also screens all the files and the owners.
@@ -118,6 +118,22 @@ fn compare_part(
   Findings { faults, end: files.end }
 }
 
+// Whether a file is as it should be, given the first word of its record.
+spec fn is_sound(file: Int, head: u64, names: u64) -> Bool {
+  if head >> 32 == unused_kind { return names == 0 }
+  head & 0xffff_ffff == names and (names > 0 or file == root)
+}
+
+spec fn count_unsound(first: Int, records: [u8], names: [u64], count: Int) -> Int {
+  require 0 <= count <= names.size, names.size * pair_bytes <= records.size
+  decreases count
+
+  if count == 0 { return 0 }
+  last = count - 1
+  count_unsound(first, records, names, last)
+    + Int(not is_sound(first + last, words_in(records)[2 * last], names[last]))
+}
+
 // Returns the file that it stopped at, if there was no room for its fault.
 fn compare_row(
   first: Size,
@@ -126,23 +142,48 @@ fn compare_row(
   edit found: [u8],
   edit faults: Size,
 ) -> Size? {
+  require names.size * pair_bytes <= records.size
   claim never allocates
 
-  for start in 0..names.size by group_size {
-    counts = names[start..].first_items(group_size)
-    group = records[start * pair_bytes..]
-    if counts.size == group_size and is_group_sound(group[..group_size * pair_bytes], counts) {
-      continue
+  // There's a fault for each file that isn't sound, and no others.
+  claim if succeeds {
+    first <= (result else (first + names.size)) <= first + names.size
+      and faults
+        == old faults
+          + count_unsound(first, records, names, (result else (first + names.size)) - first)
+  }
+
+  var start: Size = 0
+  while start < names.size {
+    invariant start <= names.size
+      and faults == old faults + count_unsound(first, records, names, start)
+
+    end = min(start + group_size, names.size)
+    group = records[start * pair_bytes..end * pair_bytes]
+    prove every i in start..end { words_in(records)[2 * i] == words_in(group)[2 * (i - start)] }
+    if end - start == group_size and is_group_sound(group, names[start..end]) {
+      prove every i in start..end { is_sound(first + i, words_in(records)[2 * i], names[i]) } by {
+        prove names[start..end][i - start] == names[i]
+      }
+
+      prove every i in start..end + 1 {
+        count_unsound(first, records, names, i) == count_unsound(first, records, names, start)
+      }
+    } else {
+      for at in start..end {
+        invariant faults == old faults + count_unsound(first, records, names, at)
+
+        record = records[at * pair_bytes..]
+        prove record.load_le64(0) == words_in(records)[2 * at]
+        if doubt(record.load_le64(0), names[at]) == 0 { continue }
+        fault = fault_of(first + at, record, Int(names[at])) else continue
+        if faults * fault_bytes == found.size { return first + at }
+        store_fault(edit found, faults, fault)
+        faults += 1
+      }
     }
 
-    for k, count in counts {
-      record = group[k * pair_bytes..]
-      if doubt(record.load_le64(0), count) == 0 { continue }
-      fault = fault_of(first + start + k, record, Int(count)) else continue
-      if faults * fault_bytes == found.size { return first + start + k }
-      store_fault(edit found, faults, fault)
-      faults += 1
-    }
+    start = end
   }
 
   none
@@ -154,9 +195,16 @@ const last_kind = u64(FileKind.all.size - 1)
 
 simd fn is_group_sound(records: [u8], names: [u64]) -> Bool {
   require records.size == group_size * pair_bytes, names.size == group_size
+  claim if result {
+    every k in 0..group_size { doubt(words_in(records)[2 * k], names[k]) == 0 }
+  }
 
   var doubts = [u64(0); 8]
   for at in 0..group_size by 8 {
+    invariant if every k in 0..8 { doubts[k] == 0 } {
+      every i in 0..at { doubt(words_in(records)[2 * i], names[i]) == 0 }
+    }
+
     (heads, _) = eight_pairs(records, at)
     for k in 0..8 { doubts[k] |= doubt(heads[k], names[at + k]) }
   }
@@ -190,6 +238,11 @@ claim every file: Size, record: FileRecord, names: Size {
 }
 
 fn fault_of(file: Size, record: [u8], names: Size) -> Fault? {
+  require record.size >= pair_bytes
+  claim if succeeds {
+    (result is none) == is_sound(file, record.load_le64(0), u64(names))
+  }
+
   parsed = parse_file(file, [record.load_le64(0), record.load_le64(word_bytes)])
   :links(try link_problem(file, parsed, names), file, names)
 }

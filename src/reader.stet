@@ -2,7 +2,7 @@
 
 import io
 import ./span { Span }
-import ./volume { Section, Volume, word_bytes }
+import ./volume { Section, Volume, word_bytes, words_in }
 
 pub type Reader {
   buffer: List<u8>,
@@ -87,6 +87,10 @@ pub inline fn Reader.scan<E>(
 // Returns the first words and the second words of eight records, as two vectors.
 pub inline fn eight_pairs(records: [u8], first: Size) -> ([u64; 8], [u64; 8]) {
   require (first + 8) * pair_bytes <= records.size
+  claim every k in 0..8 {
+    result.0[k] == words_in(records)[2 * (first + k)]
+      and result.1[k] == words_in(records)[2 * (first + k) + 1]
+  }
 
   var words = [u64(0); 16], firsts = [u64(0); 8], seconds = [u64(0); 8]
   for k in 0..16 {
@@ -129,15 +133,16 @@ pub spec fn greatest_lane(lanes: [u64; 8]) -> u64 {
 }
 
 // The same, for the first and second words of records that have two.
-pub inline fn each_eight_pairs(records: [u8], visit: fn([u64; 8], [u64; 8])) {
-  var at: Size = 0
-  while at + 8 * pair_bytes <= records.size {
-    (firsts, seconds) = eight_pairs(records[at..at + 8 * pair_bytes], 0)
-    visit(firsts, seconds)
-    at += 8 * pair_bytes
+pub inline fn each_eight_pairs(records: [u8], visit: fn(Int, [u64; 8], [u64; 8])) {
+  var done: Size = 0
+  while (done + 8) * pair_bytes <= records.size {
+    (firsts, seconds) = eight_pairs(records, done)
+    visit(done, firsts, seconds)
+    done += 8
   }
 
-  for rest in at..records.size by pair_bytes {
-    visit([records.load_le64(rest); 8], [records.load_le64(rest + word_bytes); 8])
+  for rest in done..records.size / pair_bytes {
+    at = rest * pair_bytes
+    visit(rest, [records.load_le64(at); 8], [records.load_le64(at + word_bytes); 8])
   }
 }

@@ -1,9 +1,9 @@
 // Tests whether part of a section keeps to the format, a buffer at a time with vector code. These
 // accept what volume.stet's parsers do, but don't say which record is wrong.
 
-import ./reader { Reader, each_eight_pairs, pair_bytes }
+import ./reader { Reader, each_eight_pairs, greatest_lane, least_lane, pair_bytes }
 import ./span { Span }
-import ./volume { Counts, FileKind, Volume, root, word_bytes }
+import ./volume { Counts, FileKind, Volume, root, word_bytes, words_in }
 
 // Some record is impossible.
 pub data Unsound {}
@@ -17,14 +17,25 @@ pub fn free_runs(volume: Volume, runs: Span, edit reader: Reader) {
   }
 
   reader.each_chunk(volume, :free_runs, runs, (_, edit chunk) => {
-    if chunk.load_le64(0) < previous_end or not is_rising(chunk) or not has_no_empty_run(chunk) {
-      fail Unsound {}
-    }
-
+    if not are_runs_sound(chunk, previous_end) { fail Unsound {} }
     previous_end = last_word(chunk)
   })
 
   if previous_end > volume.counts.blocks { fail Unsound {} }
+}
+
+fn are_runs_sound(runs: [u8], previous_end: u64) -> Bool {
+  require runs.size >= pair_bytes, runs.size % pair_bytes == 0
+  spec words = words_in(runs)
+  claim result == every i in 0..runs.size / pair_bytes {
+    (if i == 0 { previous_end } else { words[2 * i - 1] }) <= words[2 * i] < words[2 * i + 1]
+  }
+
+  prove every i in 1..words.size {
+    i == 2 * (i / 2) or i == 2 * (i / 2) + 1 and words[2 * (i / 2)] == words[i - 1]
+  }
+
+  runs.load_le64(0) >= previous_end and is_rising(runs) and has_no_empty_run(runs)
 }
 
 pub fn labels(volume: Volume, entries: Span, edit reader: Reader) {
@@ -102,7 +113,17 @@ inline fn kind_of(records: [u8], position: Int) -> u64 {
 }
 
 fn are_in_use(owners: [u8], first: Size, records: [u8]) -> Bool {
+  claim result == every owner in words_in(owners) {
+    words_in(records).get(2 * (owner - first)) is some(head) and head >> 32 != Int(FileKind.unused)
+  }
+
   for i in 0..owners.size / word_bytes {
+    invariant every j in 0..i {
+      words_in(records).get(2 * (words_in(owners)[j] - first)) is some(head)
+        and head >> 32 != Int(FileKind.unused)
+    }
+
+    prove words_in(owners)[i] == owners.load_le64(i * word_bytes)
     owner = Int(owners.load_le64(i * word_bytes))
     if kind_of(records, owner - first) == Int(FileKind.unused) { return false }
   }
@@ -112,8 +133,16 @@ fn are_in_use(owners: [u8], first: Size, records: [u8]) -> Bool {
 
 // Returns the lowest and the highest of the records' kinds.
 simd fn kinds_among(records: [u8]) -> (u64, u64) {
+  claim every i in 0..records.size / pair_bytes {
+    result.0 <= words_in(records)[2 * i] >> 32 <= result.1
+  }
+
   var lowest = [u64.max_value(); 8], highest = [u64(0); 8]
-  each_eight_pairs(records, (heads, _) => {
+  each_eight_pairs(records, (done, heads, _) => {
+    invariant every i in 0..min(done, records.size / pair_bytes) {
+      least_lane(lowest) <= words_in(records)[2 * i] <= greatest_lane(highest)
+    }
+
     for k in 0..8 {
       (lowest[k], highest[k]) = (min(lowest[k], heads[k]), max(highest[k], heads[k]))
     }
@@ -129,8 +158,15 @@ simd fn kinds_among(records: [u8]) -> (u64, u64) {
 
 // Whether no word is below the one before it.
 simd fn is_rising(words: [u8]) -> Bool {
+  claim result
+    == every i in 1..words_in(words).size { words_in(words)[i - 1] <= words_in(words)[i] }
+
   var falls = u64(0)
   for i in 1..words.size / word_bytes {
+    invariant (falls == 0)
+      == every j in 1..min(i, words_in(words).size) { words_in(words)[j - 1] <= words_in(words)[j] }
+
+    prove words_in(words)[i - 1] == words.load_le64((i - 1) * word_bytes)
     falls |= u64(words.load_le64(i * word_bytes) < words.load_le64((i - 1) * word_bytes))
   }
 
@@ -138,29 +174,60 @@ simd fn is_rising(words: [u8]) -> Bool {
 }
 
 simd fn has_no_empty_run(runs: [u8]) -> Bool {
+  claim result
+    == every i in 0..runs.size / pair_bytes { words_in(runs)[2 * i] != words_in(runs)[2 * i + 1] }
+
   var empty = u64(0)
   for i in 0..runs.size / pair_bytes {
+    invariant (empty == 0) == every j in 0..i { words_in(runs)[2 * j] != words_in(runs)[2 * j + 1] }
+
     empty |= u64(runs.load_le64(i * pair_bytes) == runs.load_le64(i * pair_bytes + word_bytes))
   }
 
   empty == 0
 }
 
+spec fn is_label(folder: u64, name: u64, counts: Counts) -> Bool {
+  folder < counts.files and name & 255 > 0 and (name >> 8) + (name & 255) <= counts.name_bytes
+}
+
+// The test here is the parser's.
+claim every counts: Counts, words: [u64; 2] {
+  (counts.parse_label(0, words) succeeds) == is_label(words[0], words[1], counts)
+}
+
 // Each difference has its top bit set if a limit is passed, which takes no comparison to find out.
+inline fn label_sign(folder: u64, name: u64, counts: Counts) -> u64 {
+  claim (result >> 63 == 0) == is_label(folder, name, counts)
+
+  (last_file, name_bytes, size) = (u64(counts.files - 1), u64(counts.name_bytes), name & 255)
+  folder | (last_file -% folder) | (size -% 1) | (name_bytes -% ((name >> 8) +% size))
+}
+
 simd fn are_labels_sound(records: [u8], counts: Counts) -> Bool {
-  (last_file, name_bytes) = (u64(counts.files - 1), u64(counts.name_bytes))
+  spec words = words_in(records)
+  claim result
+    == every i in 0..records.size / pair_bytes { is_label(words[2 * i], words[2 * i + 1], counts) }
+
   var signs = [u64(0); 8]
-  each_eight_pairs(records, (folders, names) => {
-    for k in 0..8 {
-      size = names[k] & 255
-      signs[k] |= folders[k]
-        | (last_file -% folders[k])
-        | (size -% 1)
-        | (name_bytes -% ((names[k] >> 8) +% size))
-    }
+  each_eight_pairs(records, (done, folders, names) => {
+    invariant (every k in 0..8 { signs[k] >> 63 == 0 })
+      == every i in 0..min(done, records.size / pair_bytes) {
+        is_label(words[2 * i], words[2 * i + 1], counts)
+      }
+
+    add_signs(edit signs, folders, names, counts)
   })
 
   var any = u64(0)
   for k in 0..8 { any |= signs[k] }
   any >> 63 == 0
+}
+
+inline fn add_signs(edit signs: [u64; 8], folders: [u64; 8], names: [u64; 8], counts: Counts) {
+  claim every k in 0..8 {
+    (signs[k] >> 63 == 0) == ((old signs)[k] >> 63 == 0 and is_label(folders[k], names[k], counts))
+  }
+
+  for k in 0..8 { signs[k] |= label_sign(folders[k], names[k], counts) }
 }
