@@ -5,7 +5,7 @@ import ./archive { Archive }
 import ./budget { Budget }
 import ./job { prepare }
 import ./model { fault_lines, nearly_sound_sketch, piled_sketch, random_sketch }
-import ./sketch { Entry, Extent, File, healthy, open_image }
+import ./sketch { Entry, Extent, File, Sketch, healthy, open_image }
 import ./volume { Volume }
 
 with Fs, Disk, FileInfo, FileControl = FakeDisk.new()
@@ -145,6 +145,13 @@ test "with room for everything, one pass finds all the blocks' paths, and one al
   opened = volume.open("test.vol")
   expect print_faults(prepare(opened, budget.divide(64 << 10)), () => {}, _ => {})
     == Outcome { faults: 500, block_passes: 1, file_passes: 1, path_passes: 2 }
+}
+
+test "a run list that's longer than a shelf gets all the workers' room, to save passes" {
+  extents = List.filled_by(6000, i => Extent { owner: 0, start: i << 30, length: 1 })
+  volume = Sketch { blocks: 1 << 48, files: [File { kind: :folder, links: 0 }], extents }.open()
+  job = prepare(volume, budget.divide(32 << 10).shared_by(each(1, 2, 4)))
+  expect job.blocks.outline.passes <= 3
 }
 
 test "a fault with more mentions than the queue holds takes more passes, and loses none" {

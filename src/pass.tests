@@ -48,3 +48,23 @@ test "a reference that has moved since the survey is noticed" {
     64,
   ) fails io.Error { reason: :changed, .. }
 }
+
+test "so is one among many that are added together" {
+  volume = Sketch { ..with_extents_at(List.filled_by(200, i => 599 + i)), blocks: 799 }.open()
+  var memory = [List.filled(100, u64(0))]
+  survey = take_survey(Crew(volume, 1), :blocks, 1, 1)
+
+  // It moves to before its bitmap, or grows past the volume's last block.
+  moved = extent_word(each(Span { start: 500, end: 501 }, Span { start: 797, end: 800 }))
+  at = volume.counts.place(:extents).start + 8 * each(0, 63, 130, 199)
+  io.open_to_write("test.vol").write_at(at, moved.le_bytes())
+
+  var planner = Planner(survey, Room { shelf_words: memory[0].size, windows: 4 })
+  expect planner.plan_pass() and planner.windows[0].kind == :bitmaps(0)
+  with Buffers = Pool(1, 4096, 32) {
+    expect fill_tables(Crew(volume, 1), survey, edit planner, edit memory, 64) fails io.Error {
+      reason: :changed,
+      ..,
+    }
+  }
+}

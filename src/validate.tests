@@ -29,6 +29,18 @@ test "free runs have to be in order, and inside the volume" {
   expect validate_with(:free_runs, 3, each(101, u64.max_value())) fails :bad_record(:free_runs, 1)
 }
 
+test "two free runs can't overlap, even where one buffer or one worker's job ends" {
+  var sketch = healthy()
+  (sketch.blocks, sketch.free) = (1000, List.filled_by(70, i => (10 * i, 10 * i + 5)))
+  index = each(1..70)
+  sketch.free[index].0 -= 6
+  volume = sketch.open()
+  allowed = budget.divide(budget.minimum + each(0, 1024))
+  expect naming_first_damage(volume, allowed, () => screen_all(volume, allowed)) fails :bad_record(
+    :free_runs, index,
+  )
+}
+
 test "a file has a known kind, and the root is a folder" {
   expect validate_with(:files, 8, 3 << 32) fails :bad_record(:files, 4)
   expect validate_with(:files, 0, 1 << 32) fails :bad_record(:files, 0)
