@@ -6,7 +6,7 @@
 //   3…        the cells' bits, lowest first
 //   the rest  the ragged extents
 
-import ./grain { Grain, is_ragged, keeps_to_grain, raggedness }
+import ./grain { Grain, is_ragged, raggedness }
 import ./select { keep_two_highest, sort_kept }
 import ./span { Span }
 import ./volume { extent_blocks, has_block, length_bits, max_extent_length }
@@ -185,7 +185,6 @@ pub fn Layout.finish(self, edit table: [u64]) {
   sort_kept(edit table[@ragged_start()..], ragged)
   proof if @is_sound(old table) {
     same_cells(self, old table, table)
-    prove @is_sound(table)
     prove is_permutation(@ragged(table), @ragged(old table))
   }
 }

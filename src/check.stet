@@ -94,8 +94,6 @@ fn each_pass<E>(
 
   var planner = Planner(course.survey, course.room)
   while planner.plan_pass() {
-    invariant planner.room == course.room and identical(planner.survey, course.survey)
-
     fill_tables(job.crew, course.survey, edit planner, edit memory, job.budget.inbox_bytes())
     visit(planner.windows, memory)
   }

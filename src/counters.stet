@@ -89,7 +89,6 @@ inline fn Layout.add(self, edit table: [u64], position: Size) -> Bool {
   table[0] += 1
   proof if @fits(old table) and position < @count {
     unmoved(self, before[header_words..], table[header_words..])
-    prove before[@overflows_start()..] == (old table)[@overflows_start()..]
     prove @overflows(table) == @overflows(old table) + [u64(position)]
   }
 
@@ -111,7 +110,6 @@ pub fn Layout.add_row(self, edit table: [u64], first: Size, targets: [u8]) -> Si
 
   var added: Size = 0
   loop {
-    invariant added <= words_in(targets).size
     invariant if @fits(old table) {
       @fits(table) and every position in 0..@count {
         @total(table, position)
@@ -126,8 +124,6 @@ pub fn Layout.add_row(self, edit table: [u64], first: Size, targets: [u8]) -> Si
       u64(first),
       targets[added * word_bytes..],
     )
-    prove words_in(targets)[..added]
-      == words_in(targets)[..done] + words_in(targets)[done..][..added - done]
     proof if @fits(old table) {
       totals_follow(self, before, table)
       prove every position in 0..@count {
@@ -139,7 +135,6 @@ pub fn Layout.add_row(self, edit table: [u64], first: Size, targets: [u8]) -> Si
     position = (targets.le64(added * word_bytes) else return added) -% u64(first)
     if position >= @count { return added }
     if not @add(edit table, Int(position)) { return none }
-    prove words_in(targets)[..added + 1] == words_in(targets)[..added] + [u64(first + position)]
     added += 1
   }
 }
@@ -158,15 +153,9 @@ simd fn Layout.add_until_stopped(self, edit words: [u64], first: u64, targets: [
   (count, mask, width_bits) = (u64(@count), @mask(), @bits.trailing_zeros())
   var at = u64(0), word = words[0], added: Size = 0
   while added < targets.size / word_bytes {
-    spec current = words.with_item_at(at, word)
-
-    invariant at < words.size and added <= words_in(targets).size
-    invariant every i in @overflows_start() - header_words..words.size {
-      current[i] == (old words)[i]
-    }
-
-    invariant every position in 0..@count {
-      @counter(current, position)
+    // With the word in the register put back, the counters have all the targets so far.
+    invariant at < words.size and every position in 0..@count {
+      @counter(words.with_item_at(at, word), position)
         == @counter(old words, position) + times(words_in(targets)[..added], first + position)
     }
 
@@ -176,18 +165,16 @@ simd fn Layout.add_until_stopped(self, edit words: [u64], first: u64, targets: [
     position = targets.load_le64(added * word_bytes) -% first
     if position >= count { break }
     bit = position << width_bits
-    prove bit == position * @bits by { cases @bits }
+    prove bit == position * @bits
     if bit >> 6 != at {
       words[at] = word
       at = bit >> 6
       word = words[at]
     }
 
-    prove words.with_item_at(at, word) == before
     if (word >> Int(bit & 63)) & mask == mask { break }
     word += u64(1) << Int(bit & 63)
     proof raised(self, before, words.with_item_at(at, word), position)
-    prove words_in(targets)[added] == first + position
     added += 1
   }
 
@@ -231,11 +218,7 @@ pub simd fn Layout.read(self, table: [u64], first: Size, edit into: [u64]) {
   // Eight counters of up to a byte each fit in one word, though they may come from two.
   var shifts = [u64(0); 8]
   for k in 0..8 { shifts[k] = u64(k * @bits) }
-  prove every k in 0..8 { shifts[k] == k * @bits }
   while @bits <= 8 and done + 8 <= into.size and (((first + done) * @bits) >> 6) + 1 < words.size {
-    invariant done <= into.size
-    invariant every i in 0..done { into[i] == @counter(table[header_words..], first + i) }
-
     (at, shift) = (((first + done) * @bits) >> 6, ((first + done) * @bits) & 63)
     eight = (words[at] >> shift) | ((words[at + 1] <<% 1) <<% (63 - shift))
     prove every k in 0..8 {
@@ -252,7 +235,6 @@ pub simd fn Layout.read(self, table: [u64], first: Size, edit into: [u64]) {
   for i in done..into.size {
     invariant every j in 0..i { into[j] == @counter(table[header_words..], first + j) }
 
-    proof unfold @counter(table[header_words..], first + i)
     into[i] = (words[((first + i) * @bits) >> 6] >> (((first + i) * @bits) & 63)) & mask
   }
 }

@@ -19,12 +19,6 @@ pub inline fn raggedness(extent: u64, grain: Grain) -> u64 {
 
 pub inline fn is_ragged(extent: u64, grain: Grain) -> Bool { raggedness(extent, grain) != 0 }
 
-pub proof fn keeps_to_grain(extent: u64, grain: Grain) {
-  require not is_ragged(extent, grain)
-  claim (extent >> length_bits) % (1 << grain) == 0 by bits
-  claim ((extent & 0xffff) + 1) % (1 << grain) == 0 by bits
-}
-
 const sample_places = 16
 const sample_bytes = 32 * word_bytes
 

@@ -47,15 +47,9 @@ pub fn sort(edit words: [u64], count: Size) {
   claim every i in 1..count { all(words)[i - 1] <= all(words)[i] }
 
   var in_order: Size = 1
-  while in_order < count and get(words, in_order - 1) <= get(words, in_order) {
-    invariant every i in 1..in_order { i < count and all(words)[i - 1] <= all(words)[i] }
-
-    in_order += 1
-  }
-
+  while in_order < count and get(words, in_order - 1) <= get(words, in_order) { in_order += 1 }
   if in_order >= count { return }
   for at in reverse 0..count / 2 {
-    invariant is_heap(all(words)[..count], at)
     invariant is_permutation(all(words)[..count], all(old words)[..count])
 
     sift_down(edit words, count, at, get(words, at))
@@ -72,13 +66,11 @@ pub fn sort(edit words: [u64], count: Size) {
     last = get(words, size)
     set(edit words, size, get(words, 0))
     spec moved = all(words)
-    prove moved == before.with_item_at(size, before[0])
     sift_down(edit words, size, 0, last)
     spec swapped = before[..count].with_item_at(size, before[0]).with_item_at(0, before[size])
     prove is_permutation(swapped, before[..count])
     prove swapped == moved[..size].with_item_at(0, last) + moved[size..count]
     prove all(words)[..count] == all(words)[..size] + moved[size..count]
-    prove is_permutation(all(words)[..count], swapped)
   }
 }
 

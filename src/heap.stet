@@ -23,6 +23,4 @@ pub spec fn is_heap_around(words: [u64], start: Int, at: Int) -> Bool {
 pub proof fn top_is_highest(words: [u64]) {
   require is_heap(words, 0)
   claim every word in words { word <= words[0] }
-
-  prove every i in 0..words.size { words[i] <= words[0] }
 }

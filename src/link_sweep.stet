@@ -160,21 +160,11 @@ fn compare_row(
 
     end = min(start + group_size, names.size)
     group = records[start * pair_bytes..end * pair_bytes]
-    prove every i in start..end { words_in(records)[2 * i] == words_in(group)[2 * (i - start)] }
-    if end - start == group_size and is_group_sound(group, names[start..end]) {
-      prove every i in start..end { is_sound(first + i, words_in(records)[2 * i], names[i]) } by {
-        prove names[start..end][i - start] == names[i]
-      }
-
-      prove every i in start..end + 1 {
-        count_unsound(first, records, names, i) == count_unsound(first, records, names, start)
-      }
-    } else {
+    if end - start < group_size or not is_group_sound(group, names[start..end]) {
       for at in start..end {
         invariant faults == old faults + count_unsound(first, records, names, at)
 
         record = records[at * pair_bytes..]
-        prove record.load_le64(0) == words_in(records)[2 * at]
         if doubt(record.load_le64(0), names[at]) == 0 { continue }
         fault = fault_of(first + at, record, Int(names[at])) else continue
         if faults * fault_bytes == found.size { return first + at }

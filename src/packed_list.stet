@@ -70,7 +70,7 @@ pub inline fn Layout.add(self, edit table: [u64], numbers: Span) -> Bool {
   (position, extra) = (count(table), numbers.size() - 1)
   if extra >> @length_bits != 0 or header_words + position / 2 == table.size { return false }
   entry = u32(((numbers.start - @start) << @length_bits) | extra)
-  prove @means(entry, numbers) by { cases @length_bits }
+  prove @means(entry, numbers)
 
   // Writing whole words means that nothing has to wait for the list's end to be fetched.
   table[header_words + position / 2] = if position % 2 == 0 {
@@ -146,6 +146,8 @@ pub fn Layout.finish(self, edit table: [u64], edit scratch: [u8]) {
   while shift < entry_bits {
     invariant (from == 0 or from == size) and @length_bits <= shift <= entry_bits + max_digit_bits
     invariant is_permutation(entries_in(copies[from..from + size]), unsorted)
+
+    // They're in order of the digits so far, and each later digit keeps that order among its ties.
     invariant is_ordered(entries_in(copies[from..from + size]), @length_bits, shift)
 
     if from == 0 {
@@ -163,7 +165,6 @@ pub fn Layout.finish(self, edit table: [u64], edit scratch: [u8]) {
     invariant every i in 0..position { halves.all(table[header_words..]).get(i) == sorted[i] }
 
     entry = copies.load_le32(from + position * entry_bytes)
-    prove entry == sorted[position]
     halves.set(edit table[header_words..], position, entry)
   }
 
@@ -234,8 +235,6 @@ fn sort_by_digit(entries: [u8], shift: Int, digit_bits: Int, edit into: [u8]) {
       places[value]
         == entry_bytes * (digit.below(all, value) + digit.bucket(all[..position], value).size)
     }
-
-    invariant is_dealt(digit, all, position, entries_in(into))
 
     entry = entries.load_le32(position * entry_bytes)
     spec before = entries_in(into)

@@ -81,11 +81,10 @@ pub simd fn pick(edit references: [u8], wanted: Wanted) -> Size {
   spec all = words_in(references)
   var at: Size = 0, kept: Size = 0
   while at + group_bytes <= references.size {
-    invariant at % word_bytes == 0 and kept % word_bytes == 0 and at <= references.size
+    // The wanted ones before `at` are at the front, and those from there on haven't been touched.
     invariant is_picked(wanted, all, at / word_bytes, words_in(references), kept / word_bytes)
 
     found = wanted.among(references[at..at + group_bytes])
-    prove is_left(wanted, all, at / word_bytes, at / word_bytes, found)
     kept = move_group(edit references, at, found, kept, proof_only(wanted), proof_only(all))
     at += group_bytes
   }
@@ -95,14 +94,12 @@ pub simd fn pick(edit references: [u8], wanted: Wanted) -> Size {
     invariant is_picked(wanted, all, at / word_bytes, words_in(references), kept / word_bytes)
 
     reference = references.load_le64(at)
-    prove reference == words_in(references)[at / word_bytes]
     proof one_more(wanted, all, at / word_bytes)
     store_word(edit references, kept, reference)
     kept += Int(wanted.has(reference)) * word_bytes
     at += word_bytes
   }
 
-  prove all[..at / word_bytes] == all
   kept
 }
 

@@ -125,6 +125,8 @@ pub fn Planner.plan_pass(edit self) -> Bool {
     invariant at.next <= @next <= @survey.total and at.used <= @room.shelf_words
     invariant @windows.size <= at.windows <= @room.windows
     invariant if @windows.is_empty() { @next == old @next } else { @next > old @next }
+
+    // A pass with nothing left to do isn't made, so this can only fall.
     invariant @passes + passes_to_come(@survey, @room, at) <= planned_passes(@survey, @room)
     invariant every placed in @windows {
       placed.shelf < at.shelf or (placed.shelf == at.shelf and placed.table.end <= at.used)

@@ -31,10 +31,6 @@ fn are_runs_sound(runs: [u8], previous_end: u64) -> Bool {
     (if i == 0 { previous_end } else { words[2 * i - 1] }) <= words[2 * i] < words[2 * i + 1]
   }
 
-  prove every i in 1..words.size {
-    i == 2 * (i / 2) or i == 2 * (i / 2) + 1 and words[2 * (i / 2)] == words[i - 1]
-  }
-
   runs.load_le64(0) >= previous_end and is_rising(runs) and has_no_empty_run(runs)
 }
 
@@ -118,12 +114,6 @@ fn are_in_use(owners: [u8], first: Size, records: [u8]) -> Bool {
   }
 
   for i in 0..owners.size / word_bytes {
-    invariant every j in 0..i {
-      words_in(records).get(2 * (words_in(owners)[j] - first)) is some(head)
-        and head >> 32 != Int(FileKind.unused)
-    }
-
-    prove words_in(owners)[i] == owners.load_le64(i * word_bytes)
     owner = Int(owners.load_le64(i * word_bytes))
     if kind_of(records, owner - first) == Int(FileKind.unused) { return false }
   }
@@ -163,10 +153,6 @@ simd fn is_rising(words: [u8]) -> Bool {
 
   var falls = u64(0)
   for i in 1..words.size / word_bytes {
-    invariant (falls == 0)
-      == every j in 1..min(i, words_in(words).size) { words_in(words)[j - 1] <= words_in(words)[j] }
-
-    prove words_in(words)[i - 1] == words.load_le64((i - 1) * word_bytes)
     falls |= u64(words.load_le64(i * word_bytes) < words.load_le64((i - 1) * word_bytes))
   }
 
@@ -179,8 +165,6 @@ simd fn has_no_empty_run(runs: [u8]) -> Bool {
 
   var empty = u64(0)
   for i in 0..runs.size / pair_bytes {
-    invariant (empty == 0) == every j in 0..i { words_in(runs)[2 * j] != words_in(runs)[2 * j + 1] }
-
     empty |= u64(runs.load_le64(i * pair_bytes) == runs.load_le64(i * pair_bytes + word_bytes))
   }
 

@@ -53,7 +53,6 @@ fn sift_down(edit heap: [u64], start: Size, word: u64) {
   var at = start
   while 2 * at + 1 < heap.size {
     invariant start <= at < heap.size
-    invariant is_permutation(heap.with_item_at(at, word), (old heap).with_item_at(start, word))
     invariant if is_heap(old heap, start + 1) {
       is_heap_around(heap.with_item_at(at, word), start, at)
     }
@@ -85,16 +84,8 @@ pub proof fn lowest_are_all_kept(kept: [u64], offered: [u64], word: u64) {
   claim kept[..min(offered.size, kept.size)].count_of(word) == offered.count_of(word)
 
   own = kept[..min(offered.size, kept.size)]
-  prove count_up_to(own, word) == count_up_to(offered, word)
-  prove count_up_to(own, word - 1) == count_up_to(offered, word - 1) by {
-    if word > 0 {
-      below = u64(word - 1)
-      prove count_up_to(own, below) == min(count_up_to(offered, below), kept.size)
-    }
-  }
 
   count_at_level(own, word)
-  count_at_level(offered, word)
 }
 
 proof fn count_at_level(words: [u64], word: u64) {

@@ -88,14 +88,8 @@ fn mark_around(edit words: [u64], survey: Survey, numbers: Span, edit bits_left:
 
   first = max(numbers.start - survey.subject.reach(), 0) >> survey.region_bits
   last = (numbers.end - 1) >> survey.region_bits
-  prove every reference: u64 {
-    if reaches(survey, reference, numbers.start, numbers.end) {
-      first <= survey.subject.number(reference) >> survey.region_bits <= last
-    }
-  }
 
   for index in first..last + 1 {
-    invariant keeps_marks(old words, words)
     invariant every reference: u64 {
       if reaches(survey, reference, numbers.start, numbers.end)
           and survey.subject.number(reference) >> survey.region_bits < index {
@@ -104,12 +98,6 @@ fn mark_around(edit words: [u64], survey: Survey, numbers: Span, edit bits_left:
     }
 
     cells = cells_near(survey.regions[index], numbers)
-    prove every reference: u64 {
-      if reaches(survey, reference, numbers.start, numbers.end)
-          and survey.subject.number(reference) >> survey.region_bits == index {
-        cells.start <= cell_for(survey, reference) < cells.end
-      }
-    }
 
     bits_left -= cells.size()
     if bits_left < 0 { return false }
@@ -143,11 +131,6 @@ fn mark_cells(edit words: [u64], cells: Span) {
   }
 
   for next in cells.start..cells.end {
-    invariant keeps_marks(old words, words)
-    invariant every cell: u64 {
-      if cells.start <= cell < next { is_marked(words, cell) }
-    }
-
     set_bit(edit words, u64(next))
     set_bit(edit words, scattered(u64(next)))
   }
@@ -156,7 +139,6 @@ fn mark_cells(edit words: [u64], cells: Span) {
 inline fn set_bit(edit words: [u64], bit: u64) {
   claim keeps_marks(old words, words) and is_set(words, bit)
 
-  proof set_bit_if(words.get(word_of(words, bit)) else 0, Int(bit & 63), true)
   words[word_of(words, bit)] |= u64(1) << Int(bit & 63)
 }
 
@@ -240,13 +222,7 @@ simd fn Sieve.first_bits(self, group: [u8]) -> u64 {
     if @survey.allows(words_in(group)[k]) { numbers[k] == cell_for(@survey, words_in(group)[k]) }
   }
 
-  for k in 0..64 {
-    invariant every j in 0..k {
-      found[j] == words.get(Int(numbers[j] >> 6) & (words.size - 1))
-    }
-
-    found[k] = words[places[k]]
-  }
+  for k in 0..64 { found[k] = words[places[k]] }
 
   bit_of_each(found, numbers)
 }

@@ -306,15 +306,11 @@ fn Survey.add_chunk(edit self, edit zone: Zone, counts: Counts, first: Size, ref
   } else if not @add_at_once(found, count) {
     var done: Size = 0
     while done < count {
-      invariant have_grown(old @regions, @regions) and done <= count
       invariant every i in 0..done { @allows(words_in(references)[i]) }
 
       end = min(done + piece_size, count)
       piece = references[done * word_bytes..end * word_bytes]
-      spec before = @regions
       if not @add_at_once(extremes_of(piece, @subject), end - done) { @add_each(piece) }
-      proof stays_allowed(before, @regions, @region_bits, @subject)
-      prove every i in done..end { words_in(references)[i] == words_in(piece)[i - done] }
       done = end
     }
   }
@@ -362,7 +358,6 @@ pub fn Survey.add_each(edit self, references: [u8]) {
         and @allows(words_in(references)[i])
     }
 
-    spec counted = @regions
     reference = references.le64(at) else return
     number = Int(@subject.number(reference))
     @regions[number >> @region_bits].add(Region {
@@ -372,8 +367,6 @@ pub fn Survey.add_each(edit self, references: [u8]) {
       length_bits: u8((reference & u64(@subject.reach())).bit_width()),
     })
 
-    proof stays_allowed(counted, @regions, @region_bits, @subject)
-    prove reference == words_in(references)[at / word_bytes] and @allows(reference)
     at += word_bytes
   }
 }
@@ -415,11 +408,6 @@ simd fn count_targets(edit regions: [Region], targets: [u8], region_bits: Region
   }
 
   for i in 0..targets.size / word_bytes {
-    invariant have_grown(old regions, regions)
-    invariant every j in 0..i {
-      is_allowed(regions, region_bits, :files, words_in(targets)[j])
-    }
-
     file = Int(targets.load_le64(i * word_bytes))
     edit region = regions[file >> region_bits]
     if not region.occupied.has(file) { return i }

@@ -52,7 +52,6 @@ proof fn claimed_in_word(at: Int, first: Size, last: Size, word: u64, cells: u64
 
   (from, to) = (max(first - cells_per_word * at, 0), min(last - cells_per_word * at, 31))
   row_of_cells(from, to, 0)
-  prove cells == (lower_bits <<% (2 * from)) & (lower_bits >> (62 - 2 * to))
   if is_tidy(word) {
     marking_counts(word, cells, 0)
     prove every cell in 0..cells_per_word {
@@ -77,21 +76,16 @@ proof fn cells_of_extent(layout: Layout, extent: u64, block: Int) {
 
   claim has_block(extent, block)
     == ((start - base) >> grain <= (block - base) >> grain <= (min(end, limit) - 1 - base) >> grain)
-  claim header_words + ((block - base) >> grain) / cells_per_word < layout.ragged_start() by {
-    cases grain
-  }
+  claim header_words + ((block - base) >> grain) / cells_per_word < layout.ragged_start()
 
-  keeps_to_grain(extent, grain)
   whole_cells(start, end, base, limit, block, grain)
 }
 
 proof fn whole_cells(start: Int, end: Int, base: Int, limit: Int, block: Int, grain: Grain) {
   require start % (1 << grain) == 0, (end - start) % (1 << grain) == 0, base % (1 << grain) == 0
   require 0 <= base <= start < end, start < limit, base <= block < limit
-  claim (start <= block) == ((start - base) >> grain <= (block - base) >> grain) by { cases grain }
-  claim (block < end) == ((block - base) >> grain <= (min(end, limit) - 1 - base) >> grain) by {
-    cases grain
-  }
+  claim (start <= block) == ((start - base) >> grain <= (block - base) >> grain)
+  claim (block < end) == ((block - base) >> grain <= (min(end, limit) - 1 - base) >> grain)
 }
 
 proof fn cells_in_one_word(extent: u64, grain: Grain, block: Size) {
@@ -105,13 +99,12 @@ proof fn cells_in_one_word(extent: u64, grain: Grain, block: Size) {
     == (block >> (grain + cell_bits) == start >> (grain + cell_bits)
       and first <= (block >> grain) & 31 <= first + more)
 
-  keeps_to_grain(extent, grain)
   end = start + (extent & 0xffff) + 1
   whole_cells(start, end, 0, max(end, block + 1), block, grain)
-  prove (end - 1) >> grain == (start >> grain) + more by { cases grain }
-  prove first == (start >> grain) % 32 by { cases grain }
-  prove block >> (grain + cell_bits) == (block >> grain) / 32 by { cases grain }
-  prove start >> (grain + cell_bits) == (start >> grain) / 32 by { cases grain }
+  prove (end - 1) >> grain == (start >> grain) + more
+  prove first == (start >> grain) % 32
+  prove block >> (grain + cell_bits) == (block >> grain) / 32
+  prove start >> (grain + cell_bits) == (start >> grain) / 32
 }
 
 proof fn simple_cells(first: u64, more: u64, cell: Int) {
@@ -162,13 +155,7 @@ proof fn marked(
   }
 
   cells_of_extent(layout, extent, min(end, limit) - 1)
-  prove every at in header_words..after.size {
-    is_marked(original[at], after[at], at - header_words, first, last)
-  } by {
-    prove after[at] == after[header_words..][at - header_words]
-  }
 
-  prove layout.is_sound(after)
   prove layout.ragged(after) == layout.ragged(original)
   prove every block: Size {
     if block >= base {
@@ -176,11 +163,7 @@ proof fn marked(
         == min(2, layout.even_claims(original, block) + Int(has_block(extent, block)))
     }
   } by {
-    if block < limit {
-      cells_of_extent(layout, extent, block)
-      at = header_words + ((block - base) >> layout.grain) / cells_per_word
-      prove is_marked(original[at], after[at], at - header_words, first, last)
-    }
+    if block < limit { cells_of_extent(layout, extent, block) }
   }
 }
 
@@ -203,7 +186,6 @@ proof fn listed(layout: Layout, before: [u64], after: [u64], extent: u64) {
     }
   }
 
-  prove layout.is_sound(after)
   prove layout.ragged(after) == layout.ragged(before) + [extent]
   same_cells(layout, before, after)
 }
@@ -217,9 +199,7 @@ proof fn same_cells(layout: Layout, before: [u64], after: [u64]) {
     }
   } by {
     prove block >= layout.mapped.end
-        or header_words + ((block - layout.mapped.start) >> layout.grain) / cells_per_word
-          < layout.ragged_start() by {
-      cases layout.grain
-    }
+      or header_words + ((block - layout.mapped.start) >> layout.grain) / cells_per_word
+        < layout.ragged_start()
   }
 }

@@ -19,11 +19,6 @@ proof fn cleared_field(word: u64, bits: Bits, shift: Int, other: Int) {
     == (if other == shift { 0 } else { field(word, other, bits) }) by bits
 }
 
-proof fn is_aligned(bits: Bits, position: Int) {
-  require position >= 0
-  claim (position * bits % 64) & (bits - 1) == 0 by { cases bits }
-}
-
 proof fn raised(layout: Layout, before: [u64], after: [u64], position: Int) {
   spec at = position * layout.bits / 64
   spec shift = position * layout.bits % 64
@@ -35,12 +30,7 @@ proof fn raised(layout: Layout, before: [u64], after: [u64], position: Int) {
   claim every other in 0..layout.count {
     layout.counter(after, other) == layout.counter(before, other) + Int(other == position)
   } by {
-    is_aligned(layout.bits, position)
-    is_aligned(layout.bits, other)
     raised_field(before[at], layout.bits, shift, other * layout.bits % 64)
-    unfold layout.counter(after, other)
-    unfold layout.counter(before, other)
-    prove (other * layout.bits == position * layout.bits) == (other == position)
   }
 }
 
@@ -56,12 +46,7 @@ proof fn cleared(layout: Layout, before: [u64], after: [u64], position: Int) {
     layout.counter(after, other)
       == if other == position { 0 } else { layout.counter(before, other) }
   } by {
-    is_aligned(layout.bits, position)
-    is_aligned(layout.bits, other)
     cleared_field(before[at], layout.bits, shift, other * layout.bits % 64)
-    unfold layout.counter(after, other)
-    unfold layout.counter(before, other)
-    prove (other * layout.bits == position * layout.bits) == (other == position)
   }
 }
 
@@ -74,10 +59,6 @@ proof fn unmoved(layout: Layout, before: [u64], after: [u64]) {
 
   claim every position in 0..layout.count {
     layout.counter(after, position) == layout.counter(before, position)
-  } by {
-    prove position * layout.bits < layout.count * layout.bits
-    unfold layout.counter(after, position)
-    unfold layout.counter(before, position)
   }
 }
 
@@ -90,8 +71,6 @@ proof fn totals_follow(layout: Layout, before: [u64], after: [u64]) {
       == layout.counter(after[header_words..], position)
         - layout.counter(before[header_words..], position)
   }
-
-  prove after[layout.overflows_start()..] == before[layout.overflows_start()..]
 }
 
 // Counters of up to a byte can be read from a word that's made of the two that they may be in.
@@ -107,10 +86,7 @@ proof fn among_eight(layout: Layout, words: [u64], first: Int, k: Int) {
     layout.bits,
   )
 
-  is_aligned(layout.bits, first)
-  is_aligned(layout.bits, k)
   joined_field(words[at], words[at + 1], layout.bits, shift, k * layout.bits)
-  unfold layout.counter(words, first + k)
 }
 
 proof fn joined_field(low: u64, high: u64, bits: Bits, shift: Int, offset: Int) {

@@ -40,10 +40,6 @@ proof fn one_more(digit: Digit, entries: [u64], count: Int) {
     digit.bucket(entries[..count + 1], value)
       == digit.bucket(entries[..count], value)
         + if digit.of(entries[count]) == value { [entries[count]] } else { [] }
-  } by {
-    prove entries[..count + 1] == entries[..count] + [entries[count]]
-    unfold digit.bucket(entries[..count + 1], value)
-    unfold digit.bucket(entries[..count], value)
   }
 }
 
@@ -59,9 +55,6 @@ proof fn ends_before(digit: Digit, entries: [u64], count: Int, value: Int, highe
     <= digit.below(entries, higher)
 
   next_bucket(digit, entries, value)
-  prove entries == entries[..count] + entries[count..]
-  prove digit.bucket(entries[..count], value).size <= digit.bucket(entries, value).size
-  prove digit.below(entries, value + 1) <= digit.below(entries, higher)
 }
 
 proof fn deal_one(digit: Digit, entries: [u64], count: Int, before: [u64], after: [u64]) {
@@ -74,7 +67,6 @@ proof fn deal_one(digit: Digit, entries: [u64], count: Int, before: [u64], after
 
   claim is_dealt(digit, entries, count + 1, after)
 
-  one_more(digit, entries, count)
   prove every value in 0..1 << digit.bits {
     every k in 0..digit.bucket(entries[..count + 1], value).size {
       after.get(digit.below(entries, value) + k) == digit.bucket(entries[..count + 1], value)[k]
@@ -91,9 +83,6 @@ proof fn one_more_bucket(digit: Digit, entries: [u64], into: [u64], value: Int) 
     == into[..digit.below(entries, value)] + digit.bucket(entries, value)
 
   next_bucket(digit, entries, value)
-  prove entries[..entries.size] == entries
-  prove into[digit.below(entries, value)..digit.below(entries, value + 1)]
-    == digit.bucket(entries, value)
 }
 
 proof fn buckets_have_all(digit: Digit, entries: [u64], into: [u64], end: Int) {
@@ -107,10 +96,6 @@ proof fn buckets_have_all(digit: Digit, entries: [u64], into: [u64], end: Int) {
   if end > 0 {
     buckets_have_all(digit, entries, into, end - 1)
     one_more_bucket(digit, entries, into, end - 1)
-    prove every entry: u64 {
-      digit.bucket(entries, end - 1).count_of(entry)
-        == if digit.of(entry) == end - 1 { entries.count_of(entry) } else { 0 }
-    }
   }
 }
 
@@ -188,9 +173,4 @@ proof fn all_bits_are_ordered(entries: [u64], low: Int, high: Int) {
   require 0 <= low <= entry_bits <= high < 64, is_ordered(entries, low, high)
   require every entry in entries { entry < 1 << entry_bits }
   claim is_ordered(entries, low, entry_bits)
-
-  prove every entry in entries { bits_of(entry, low, high) == bits_of(entry, low, entry_bits) } by {
-    unfold bits_of(entry, low, high)
-    unfold bits_of(entry, low, entry_bits)
-  }
 }

@@ -41,11 +41,6 @@ proof fn one_more(wanted: Wanted, all: [u64], next: Int) {
   require 0 <= next < all.size
   claim wanted.only(all[..next + 1])
     == wanted.only(all[..next]) + if wanted.has(all[next]) { [all[next]] } else { [] }
-
-  prove all[..next + 1] == all[..next] + [all[next]]
-
-  unfold wanted.only(all[..next + 1])
-  unfold wanted.only(all[..next])
 }
 
 proof fn none_between(wanted: Wanted, all: [u64], from: Int, to: Int) {
@@ -53,10 +48,7 @@ proof fn none_between(wanted: Wanted, all: [u64], from: Int, to: Int) {
   decreases to - from
   claim wanted.only(all[..to]) == wanted.only(all[..from])
 
-  if from < to {
-    none_between(wanted, all, from, to - 1)
-    one_more(wanted, all, to - 1)
-  }
+  if from < to { none_between(wanted, all, from, to - 1) }
 }
 
 proof fn all_between(wanted: Wanted, all: [u64], from: Int, to: Int) {
@@ -64,10 +56,7 @@ proof fn all_between(wanted: Wanted, all: [u64], from: Int, to: Int) {
   decreases to - from
   claim wanted.only(all[..to]) == wanted.only(all[..from]) + all[from..to]
 
-  if from < to {
-    all_between(wanted, all, from, to - 1)
-    one_more(wanted, all, to - 1)
-  }
+  if from < to { all_between(wanted, all, from, to - 1) }
 }
 
 proof fn all_in_place(wanted: Wanted, all: [u64], first: Int, found: u64, words: [u64]) {
@@ -75,11 +64,7 @@ proof fn all_in_place(wanted: Wanted, all: [u64], first: Int, found: u64, words:
   require found.count_ones() == 64
   claim is_picked(wanted, all, first + 64, words, first + 64)
 
-  prove found == u64.max_value() by bits
-  prove every k in 0..64 { has_bit(found, k) }
-
   all_between(wanted, all, first, first + 64)
-  prove words[..first + 64] == words[..first] + all[first..first + 64]
 }
 
 proof fn lowest_bit(mask: u64) {
@@ -123,7 +108,5 @@ proof fn move_one(
     prove next <= from and wanted.has(all[from])
     none_between(wanted, all, next, from)
     one_more(wanted, all, from)
-    prove is_left(wanted, all, first, from + 1, left & (left -% 1))
-    prove words.with_item_at(to, words[from])[..to + 1] == words[..to] + [all[from]]
   }
 }
