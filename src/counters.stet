@@ -72,6 +72,8 @@ inline fn Layout.add(self, edit table: [u64], position: Size) -> Bool {
     }
   }
 
+  claim result or @overflows_start() + table[0] / 2 == table.size
+
   at = header_words + ((position * @bits) >> 6)
   shift = (position * @bits) & 63
   if (table[at] >> shift) & @mask() != @mask() {
@@ -106,6 +108,12 @@ pub fn Layout.add_row(self, edit table: [u64], first: Size, targets: [u8]) -> Si
       @total(table, position)
         == @total(old table, position) + times(words_in(targets)[..added], first + position)
     }
+  }
+
+  claim match result {
+    some(added) =>
+      words_in(targets).get(added) is none or words_in(targets)[added] -% u64(first) >= @count
+    none => @overflows_start() + table[0] / 2 == table.size
   }
 
   var added: Size = 0

@@ -153,6 +153,8 @@ fn compare_row(
           + count_unsound(first, records, names, (result else (first + names.size)) - first)
   }
 
+  claim if succeeds and result is not none { faults * fault_bytes == found.size }
+
   var start: Size = 0
   while start < names.size {
     invariant start <= names.size

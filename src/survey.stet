@@ -30,6 +30,14 @@ pub fn Subject.number(self, reference: u64) -> u64 { reference >> @low_bits }
 // The most numbers that a reference can have after its first.
 pub fn Subject.reach(self) -> Int { (1 << @low_bits) - 1 }
 
+// Those two agree with the format, since many claims are in their terms.
+claim every reference: u64, block: Size {
+  volume.has_block(reference, block)
+      == (Subject.blocks.number(reference) <= block <= last_number(:blocks, reference))
+    and Subject.files.number(reference) == reference
+    and last_number(:files, reference) == reference
+}
+
 // Returns all the numbers that a reference claims or names.
 pub fn Subject.parse(self, counts: Counts, index: Int, reference: u64) -> Span {
   match self {
