@@ -4,7 +4,9 @@
 - **What does the allowance cover?** SPEC.md says "working tables". Here that's everything that the
   check keeps: read buffers, the survey, the plan, the windows' tables and the faults that wait for
   their paths. It leaves out the program's code and output buffer, and each core's thread, with its
-  stack and the slack in its heap. Those don't grow with the volume.
+  stack and the slack in its heap. Those hardly grow with the volume. Nor does it cover address
+  space, of which even one core reserves about 65M. So the program can't run under a tight `ulimit
+  -v`.
 - **Is a record that can't be right a fault?** SPEC.md names three kinds of fault. A record that
   breaks the format, such as an extent past the last block, isn't listed among them: the volume is
   refused, and the record is named.
@@ -23,7 +25,8 @@
 7. Checking never changes my volume.
 
 ## Other rules
-- "Claimed twice" means twice or more, even by one file. Every extent that has those blocks is listed.
+- "Claimed twice" means twice or more, even by one file. Every extent that has those blocks is
+  listed.
 - Neighboring blocks with the same problem are one fault. Faults in blocks come first, and then
   those in files, each in order of their numbers.
 - A link count should be the number of entries that name the file. There's no `.` or `..`.

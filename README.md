@@ -21,9 +21,18 @@ twice, leaked space and wrong link counts, and prints them with their paths.
     5 faults
 
 `check` prints the faults on standard output, and its plan and the passes that it made on standard
-error. The allowance is 64M by default, and can be as little as 248 bytes. The exit code is 0 for no
-faults, 1 for some, 2 for a wrong option or too small an allowance, and 3 if the volume can't be
-checked or the output was lost. The volume's format is at the top of src/volume.stet.
+error. The allowance is 64M by default, and can be as little as 248 bytes. The volume's format is at
+the top of src/volume.stet.
+
+| Exit code | Meaning |
+|-|-|
+| 0 | There are no faults. |
+| 1 | There are some. |
+| 2 | An option is wrong, or the allowance is too small. |
+| 3 | The volume can't be checked, or the output was lost. |
+| 101 | The program has a bug, and panicked. |
+| 102 | The system wouldn't give it enough memory or address space (see Memory). |
+| 141 | The output was a pipe that was closed, as by `head`. |
 
 It uses up to 8 cores, or as many as `STET_CORES` says. The plan depends on how many, and the one
 above is for 4. The faults that are printed don't.
@@ -56,16 +65,70 @@ These are on 4 cores, with the volume cached:
 | 20 million files, 200,000 faults, 1.4 GB | 1M | 17, 34 and 40 | 0.55 s | 4.5M |
 | | 64M | 1, 1 and 2 | 0.32 s | 27M |
 
-The process's peak includes about 2M for its code, and 1M to 2M for those cores' threads, which the
-allowance doesn't cover.
+## Memory
+The allowance is for the working tables. The process also takes about 2.3M for its code, and its
+threads' stacks and the slack in their heaps take up to 0.3M on one core, 1M on two, 1.5M on four
+and 2.5M on eight.
+
+It reserves far more address space than it uses, even on one core, so `ulimit -v` is no way to hold
+it to its allowance. Under too low a limit it ends with exit code 102, perhaps partway through, and
+says "stopped: Memory" or "The program ran out of memory". These are about the lowest limits that
+worked on one machine, in KB as `ulimit -v` takes them. Others may need more. Where the limit can't
+be raised, `STET_CORES=1` needs the least.
+
+| Allowance | 1 core | 2 cores | 4 cores | 8 cores |
+|-|-|-|-|-|
+| 1M | 65,000 | 80,000 | 115,000 | 200,000 |
+| 64M | 135,000 | 155,000 | 190,000 | 260,000 |
 
 ## What's proved
+Each proof is about one part, given what that part is passed. None follows a reference all the way
+from the volume to a printed fault.
+
+**The plan**
 - The planner puts every block and file number in exactly one window, even when a window is cut
   short. Each pass makes progress, and it asks for passes until no number is left.
+- A check makes no more passes over the windows than its plan says, wherever its run lists end.
+- Each region gets the kind of table that takes the fewest words, by the planner's own reckoning. A
+  region is only split where that fills a shelf.
+
+**Memory**
+- An allowance is refused exactly when it's below the minimum, and the refusal holds that minimum.
 - The budget's parts add up to no more than the allowance, for any number of cores. The tables that
   are planned for a pass fit on their shelves and don't overlap, and the shelves fit in their part.
-  The survey's regions, the list of windows and the queue of faults keep to theirs.
-- An allowance is refused exactly when it's below the minimum, and the refusal holds that minimum.
+  The survey's regions and zones, the list of windows, the queue of faults and the records that are
+  found for them keep to theirs. The workers' buffers, the sieve and the remembered folders are made
+  no larger than they're told to be. These proofs count items, and not what the heap hands out.
+- Of what's allowed beyond the minimum, the tables are offered at least 17/32, or 21/32 on one core.
+  From 16M up, they're offered 25/32 of the allowance.
+- Counting a buffer for the survey, picking references, adding them to a shelf or an inbox,
+  finishing a shelf, sifting, and comparing a row of link counts never allocate.
+
+**The tables,** if each begins as zeros, is laid out as its module says, and is given references
+that start in its window
+- Counters count each file's names exactly, however often they overflow. Finishing them changes no
+  count and sorts the overflows, and each counter is read back as it is.
+- A bitmap has each block's number of claims, up to two, and finishing it changes none. That
+  includes ragged extents, and blocks past the window's end. The quick claim of one word has just
+  the extent's blocks.
+- A run list has each reference as often as it was added, up to where it says that it's cut short.
+  Of those to its first number, it has the count and the two highest.
+- A packed list has each reference that it accepts. Finishing it loses none, and puts them in order.
+
+**The shortcuts**
+- A zone has the start of each reference in the buffers that are counted for it, and each one's
+  region allows for its start and length. A zone that may have a reference for a shelf is chosen for
+  reading in exactly one way. One that may have a mention of a queued fault is chosen too, if the
+  queue is in order.
+- Picking keeps exactly the references that start among the wanted numbers, in order.
+- The sieve lets through every surveyed reference that meets a fault whose mentions are wanted.
+- A buffer of free runs or of labels passes the screen exactly when each record in it is valid, and
+  one of extents or targets only if each is. The vector tests of the files' kinds and of the owners'
+  order leave no record out.
+- Comparing a row of files with their counts of names gives as many faults as it has unsound files,
+  up to where there's no more room.
+
+**The rules**
 - Given the right counts, the rule for a block passes it exactly when it has one use: it's free, or
   in one extent, but not both. The rule for a file in use passes it only if its link count is its
   number of names, and an unused one exactly when it has no names. The quick test of a file's
@@ -73,16 +136,24 @@ allowance doesn't cover.
 - `check` and `plan` only read files.
 
 ## What's only tested
-- That the counts are right, that those rules are applied to every block and file that could fail
-  them, and so that the faults and their paths are right and are the same under every allowance.
-  Random volumes are compared with a plain checker that has no windows.
+- That those parts are put together rightly, and so that the faults and their paths are right and
+  are the same under every allowance. Random volumes are compared with a plain checker that has no
+  windows. This is all that covers:
+  - reading each chosen zone whole, and taking each reference to its window's table
+  - the order of a run list and of a bitmap's ragged extents, which a library sorts
+  - reading a bitmap back as runs, and adding a table's list to its counts of names
+  - the sweep of the blocks, with its quick way past sound ones
+  - looking up mentions, and finding paths
 - That the cores lose nothing, in whatever order they run.
-- That the survey's zones, the records that are found for the queue's faults, the buffers and the
-  remembered folders keep to their parts, and that what's really allocated is what the budget says.
-  Whole checks on one core are run in a limited heap, and a script measures the built program on
-  one core and on four.
-- That the smallest table is chosen, and that a check makes no more passes than its plan says. No
+- That screening passes exactly the volumes that are valid record by record, across the ends of
+  buffers and of the workers' jobs, and where owners are matched with their files.
+- That what's really allocated is what the budget says. Whole checks with 1 to 8 workers, who take
+  turns, are run in a heap that's limited to the allowance and a few K. test/large.sh measures the
+  built program on 1, 2, 4 and 8 cores. The limits on address space were only measured by hand.
+- That a change doesn't cost over 5% more passes, on simulated archives and 1, 2, 4 and 8 cores.
+  That's test/passes.sh, and slow/passes.sh does it for 50 million files when it's run by hand. No
   test or proof says that another way of dividing the numbers couldn't take fewer.
-- That screening in groups passes exactly the volumes that are valid record by record.
 
-That the volume keeps to its format, and doesn't change during a check, is checked at run time.
+## What's checked at run time
+That the volume keeps to its format and doesn't change during a check, that each reference that's
+picked has a place in its table, and that the sweep of the blocks gets its runs in order.
