@@ -5,8 +5,8 @@
   check keeps: read buffers, the survey, the plan, the windows' tables and the faults that wait for
   their paths. It leaves out the program's code and output buffer, and each core's thread, with its
   stack and the slack in its heap. Those hardly grow with the volume. Nor does it cover address
-  space, of which even one core reserves about 65M. So the program can't run under a tight `ulimit
-  -v`.
+  space, of which even one core reserves about 65M. So the program can't run under a tight
+  `ulimit -v`.
 - **Is a record that can't be right a fault?** SPEC.md names three kinds of fault. A record that
   breaks the format, such as an extent past the last block, isn't listed among them: the volume is
   refused, and the record is named.
