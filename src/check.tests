@@ -147,6 +147,13 @@ test "with room for everything, one pass finds all the blocks' paths, and one al
     == Outcome { faults: 500, block_passes: 1, file_passes: 1, path_passes: 2 }
 }
 
+test "one pass finds all the names of a file, however few other files there are" {
+  var sketch = healthy()
+  sketch.entries.grow_by(3000, Entry { folder: 1, name: "x", target: 3 })
+  opened = sketch.open()
+  expect print_faults(prepare(opened, budget.divide(64 << 20)), () => {}, _ => {}).path_passes == 1
+}
+
 test "a run list that's longer than a shelf gets all the workers' room, to save passes" {
   extents = List.filled_by(6000, i => Extent { owner: 0, start: i << 30, length: 1 })
   volume = Sketch { blocks: 1 << 48, files: [File { kind: :folder, links: 0 }], extents }.open()
