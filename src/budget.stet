@@ -52,6 +52,9 @@ pub const max_regions = 4096
 // A fault's position has to fit in a word beside a record's, and a flag.
 pub const max_faults = 1 << (63 - volume.record_bits)
 
+// A vast allowance mustn't set aside more than the machine has. This many take 80M.
+pub const max_mentions = max_faults * mention_bytes_per_fault / word_bytes
+
 pub type Budget {
   pub readonly allowance: Int,
   pub readonly workers: Size,
@@ -197,6 +200,8 @@ pub fn Budget.bytes(self) -> Int {
     + @mentions() * word_bytes
     + @memo_bytes
 }
+
+pub spec fn Budget.is_spent(self) -> Bool { @allowance - @bytes() < word_bytes }
 
 // A worker's buffers fit in the two that are counted for it.
 claim every budget: Budget {

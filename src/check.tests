@@ -147,6 +147,17 @@ test "with room for everything, one pass finds all the blocks' paths, and one al
     == Outcome { faults: 500, block_passes: 1, file_passes: 1, path_passes: 2 }
 }
 
+test "so it is for any volume, however many records mention each fault" (seed: u32, copies: u8) {
+  var sketch = if seed % 2 == 0 { random_sketch(seed) } else { nearly_sound_sketch(seed) }
+  sketch.entries = sketch.entries.repeat(1 + copies % 16)
+  cover = Extent { owner: 0, start: 0, length: min(sketch.blocks, volume.max_extent_length) }
+  sketch.extents = List.filled(copies / 16, cover) + sketch.extents
+  opened = sketch.open()
+  job = prepare(opened, budget.divide(4 << 20).shared_by(1 + seed / 2 % 3))
+  outcome = print_faults(job, () => {}, _ => {})
+  expect outcome.block_passes == 1 and outcome.file_passes == 1 and outcome.path_passes <= 2
+}
+
 test "one pass finds all the names of a file, however few other files there are" {
   var sketch = healthy()
   sketch.entries.grow_by(3000, Entry { folder: 1, name: "x", target: 3 })

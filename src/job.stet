@@ -31,6 +31,12 @@ pub fn prepare(volume: Volume, allowed: Budget) -> Job {
     fits(result.blocks.room, result.budget) and fits(result.files.room, result.budget)
   }
 
+  // No memory is left idle while there might be more names to print than one pass can find.
+  claim if succeeds {
+    result.budget.is_spent()
+      or result.budget.mentions() >= min(volume.counts.entries, budget.max_mentions)
+  }
+
   crew = Crew(volume, allowed.workers)
   (block_survey, file_survey) = naming_first_damage(
     volume,
