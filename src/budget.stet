@@ -13,8 +13,8 @@ pub const fault_bytes = 16
 // For each region of blocks, there's also a zone in each of the two surveys.
 const bytes_per_region = region_bytes + 2 * zone_bytes
 
-// Each fault that waits to be printed has room for one and a quarter of the records that mention
-// it, which are a word each. Their total is rounded up to whole words.
+// Each fault that waits to be printed comes with room for one and a quarter of the records that
+// mention it, which are a word each. Their total is rounded up to whole words.
 const mention_bytes_per_fault = 10
 const bytes_per_fault = fault_bytes + mention_bytes_per_fault
 const rounding_bytes = 6
@@ -64,6 +64,7 @@ pub type Budget {
   pub readonly windows: Size,     // in one pass
   pub readonly table_words: Int,  // for all the windows of one pass
   pub readonly faults: Size,
+  pub readonly mentions: Size,  // that one pass can find
   pub readonly memo_bytes: Size,
 }
   claim 2 * @workers * @buffer_bytes
@@ -71,8 +72,8 @@ pub type Budget {
       + @file_regions * region_bytes
       + @windows * window_bytes
       + @table_words * word_bytes
-      + @faults * bytes_per_fault
-      + rounding_bytes
+      + @faults * fault_bytes
+      + @mentions * word_bytes
       + @memo_bytes
     <= @allowance
   claim @buffer_bytes >= min_buffer_bytes and @buffer_bytes % min_buffer_bytes == 0
@@ -81,6 +82,7 @@ pub type Budget {
   claim @windows >= 1
   claim @table_words >= min_table_words
   claim 1 <= @faults <= max_faults
+  claim 1 <= @mentions <= max_mentions
 
 pub data TooSmall { allowance: Int, minimum: Int }
 
@@ -155,6 +157,7 @@ fn apportion(allowance: Int, most_workers: Int) -> Budget {
     windows,
     table_words: (allowance - others) / word_bytes,
     faults,
+    mentions: (faults * mention_bytes_per_fault).ceil_div(word_bytes),
     memo_bytes,
   }
 }
@@ -176,16 +179,27 @@ pub fn Budget.with_windows(self, needed: Int) -> Budget {
   }
 }
 
-// Once a volume has been surveyed, this gives the faults whatever the tables don't need, which
-// saves passes to look for their paths. Neither keeps more than it could use.
-pub fn Budget.trimmed(self, table_words_needed: Int, most_faults: Int) -> Budget {
+// Once a volume has been surveyed, this gives the faults whatever the tables don't need, and their
+// mentions the rest, which saves passes to look for paths. None keeps more than it could use.
+pub fn Budget.trimmed(
+  self,
+  table_words_needed: Int,
+  most_faults: Int,
+  most_mentions: Int,
+) -> Budget {
   claim result.allowance == @allowance
   claim result.buffer_bytes == @buffer_bytes and result.regions == @regions
   claim result.table_words >= min(@table_words, table_words_needed)
+  claim result.faults >= min(@faults, most_faults)
+  claim result.mentions >= min(@mentions, most_mentions)
+  claim result.is_spent() or result.mentions >= min(most_mentions, max_mentions)
 
   table_words = table_words_needed.clamp(min_table_words, @table_words)
   affordable = @faults + (@table_words - table_words) * word_bytes / bytes_per_fault
-  Budget { ..self, table_words, faults: most_faults.clamp(1, min(affordable, max_faults)) }
+  faults = most_faults.clamp(1, min(affordable, max_faults))
+  leaner = Budget { ..self, table_words, faults }
+  room = @mentions + (@allowance - leaner.bytes()) / word_bytes
+  Budget { ..leaner, mentions: most_mentions.clamp(1, min(room, max_mentions)) }
 }
 
 pub fn Budget.bytes(self) -> Int {
@@ -197,7 +211,7 @@ pub fn Budget.bytes(self) -> Int {
     + @windows * window_bytes
     + @table_words * word_bytes
     + @faults * fault_bytes
-    + @mentions() * word_bytes
+    + @mentions * word_bytes
     + @memo_bytes
 }
 
@@ -208,8 +222,6 @@ claim every budget: Budget {
   budget.side_bytes() + budget.inbox_bytes() == budget.buffer_bytes
     and budget.side_bytes() <= budget.buffer_bytes
 }
-
-pub fn Budget.mentions(self) -> Size { (@faults * mention_bytes_per_fault).ceil_div(word_bytes) }
 
 // A worker's second buffer is in two halves. One is its side buffer. The other is its inbox while
 // tables are filled, and its share of a sieve while mentions are looked for.
@@ -237,11 +249,16 @@ test "the minimum is enough, and is all used" {
 }
 
 test "a small volume doesn't use all of a large allowance" {
-  expect divide(Int.max_value()).trimmed(100, 10).bytes() < 1 << 20
+  expect divide(Int.max_value()).trimmed(100, 10, 10).bytes() < 1 << 20
 }
 
 test "what the tables don't need goes to the faults" {
   budget = divide(1 << 20)
-  expect budget.trimmed(1 << 30, 1 << 30) == budget
-  expect budget.trimmed(100, 1 << 30).faults > 5 * budget.faults
+  expect budget.trimmed(1 << 30, 1 << 30, budget.mentions) == budget
+  expect budget.trimmed(100, 1 << 30, 1 << 30).faults > 5 * budget.faults
+}
+
+test "what the faults don't need goes to their mentions, up to a limit" {
+  expect divide(1 << 20).trimmed(100, 10, 1 << 30).mentions * word_bytes > 750 << 10
+  expect divide(Int.max_value()).trimmed(100, 10, 1 << 56).bytes() < 81 << 20
 }

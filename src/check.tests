@@ -2,7 +2,7 @@ import sim
 import system { FakeDisk }
 import tasks
 import ./archive { Archive }
-import ./budget { Budget }
+import ./budget
 import ./job { prepare }
 import ./model { fault_lines, nearly_sound_sketch, piled_sketch, random_sketch }
 import ./sketch { Entry, Extent, File, Sketch, healthy, open_image }
@@ -11,8 +11,7 @@ import ./volume { Volume }
 with Fs, Disk, FileInfo, FileControl = FakeDisk.new()
 
 // Returns the report's lines, and expects the check to keep to its plan and to count its faults.
-fn faults_under(volume: Volume, allowed: Budget) -> List<Text> {
-  job = prepare(volume, allowed)
+fn faults_in(job: Job) -> List<Text> {
   var printed = List<u8>()
   outcome = print_faults(job, () => {}, bytes => printed.extend(bytes))
   lines: List<Text> = printed.utf8_lossy().lines().map(line => copy line)
@@ -23,7 +22,7 @@ fn faults_under(volume: Volume, allowed: Budget) -> List<Text> {
 }
 
 fn faults_of(volume: Volume, allowance: Int) -> List<Text> {
-  faults_under(volume, budget.divide(allowance))
+  faults_in(prepare(volume, budget.divide(allowance)))
 }
 
 fn is_fault(line: Text) -> Bool { not line.starts_with(" ") }
@@ -76,30 +75,34 @@ test "the faults are the model's, where nearly every block is sound" (seed: u32,
   }
 }
 
-// Returns a budget for several workers, whose tables and queue are far smaller than it could
+// Returns a job for several workers, whose tables, queue and mentions are far smaller than it could
 // afford.
-fn crowded(workers: Int, table_words: Int, faults: Int) -> Budget {
-  budget.divide(workers * (8 << 10)).shared_by(workers).trimmed(table_words, faults)
+fn crowded(volume: Volume, workers: Int, table_words: Int, faults: Int) -> Job {
+  allowed = budget.divide(workers * (8 << 10)).shared_by(workers)
+  job = prepare(volume, allowed.trimmed(table_words, faults, 1))
+  (words, queued) = (job.budget.table_words, job.budget.faults)
+  Job { ..job, budget: job.budget.trimmed(words, queued, queued + queued / 4) }
 }
 
 test "the faults are the model's, with any number of workers" (seed: u32, words: u8, faults: u8) {
   sketch = random_sketch(seed)
-  allowed = crowded(2 + seed % 7, Int(words), Int(faults))
-  expect allowed.workers == 2 + seed % 7
-  expect faults_under(sketch.open(), allowed) == fault_lines(sketch)
+  opened = sketch.open()
+  job = crowded(opened, 2 + seed % 7, Int(words), Int(faults))
+  expect job.crew.size == 2 + seed % 7
+  expect faults_in(job) == fault_lines(sketch)
 }
 
 test "the faults are the model's, where a check gets ahead of its plan" (seed: u32, words: u8) {
   sketch = piled_sketch(seed)
-  allowed = crowded(1 + seed % 3, 10 + words % 40, 100)
-  expect faults_under(sketch.open(), allowed) == fault_lines(sketch)
+  opened = sketch.open()
+  expect faults_in(crowded(opened, 1 + seed % 3, 10 + words % 40, 100)) == fault_lines(sketch)
 }
 
 test "workers that fill each other's shelves lose nothing, in whatever order they run" {
   Archive(600, 20, 7).save("test.vol")
   opened = volume.open("test.vol")
   expected = faults_of(opened, 1 << 20)
-  simulate(only: [], () => expect faults_under(opened, crowded(3, 100, 100)) == expected)
+  simulate(only: [], () => expect faults_in(crowded(opened, 3, 100, 100)) == expected)
 }
 
 test "names that are far apart are counted in run lists, even where those are cut short" {
@@ -120,7 +123,7 @@ test "names that are far apart are counted in run lists, even where those are cu
 test "extents that come in large groups are added as they would be one by one" (seed: u32) {
   sketch = nearly_sound_sketch(seed, 700)
   volume = sketch.open()
-  expect faults_under(volume, budget.divide(1 << 20).shared_by(1 + seed % 2))
+  expect faults_in(prepare(volume, budget.divide(1 << 20).shared_by(1 + seed % 2)))
     == faults_of(volume, 8 << 10)
 }
 
@@ -130,7 +133,8 @@ test "workers that run out of room for faults go on from where they stopped" {
     sketch.files.push(File { kind: if number % 150 < 70 { :file } else { :unused } })
   }
 
-  expect faults_under(sketch.open(), crowded(each(1, 2, 3), 100, 10)) == fault_lines(sketch)
+  opened = sketch.open()
+  expect faults_in(crowded(opened, each(1, 2, 3), 100, 10)) == fault_lines(sketch)
 }
 
 test "every fault that's planted in a simulated archive is found" {
@@ -178,7 +182,10 @@ test "a fault with more mentions than the queue holds takes more passes, and los
     sketch.extents.push(Extent { owner: 3, start: 12, length: 2 })
   }
 
-  expect faults_under(sketch.open(), crowded(each(1, 3), 100, 10)) == fault_lines(sketch)
+  opened = sketch.open()
+  job = crowded(opened, each(1, 3), 100, 10)
+  expect job.budget.mentions < 150
+  expect faults_in(job) == fault_lines(sketch)
 }
 
 test "leaks and files with no name take no pass for paths" {
@@ -223,7 +230,7 @@ test "an impossible file or owner is named before anything is printed, however f
   var image = sketch.image()
   image.store_le64(sketch.open().counts.place(section).start + index * section.record_bytes, word)
   opened = open_image(image)
-  job = prepare(opened, crowded(each(1, 3), 100, each(1, 50, 1000)))
+  job = crowded(opened, each(1, 3), 100, each(1, 50, 1000))
   var is_announced = false, is_printed = false
   expect print_faults(
     job,

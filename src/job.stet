@@ -7,7 +7,7 @@ import ./packed_list
 import ./plan { Outline, Room, outline, planned_passes }
 import ./survey { Subject, Survey, take_survey }
 import ./validate { naming_first_damage, screen_files_and_owners, screen_free_runs_and_labels }
-import ./volume { Counts, Volume, word_bytes }
+import ./volume { Counts, Volume, max_extent_length, word_bytes }
 
 // How the blocks, or the files, will be checked.
 pub type Course {
@@ -34,7 +34,7 @@ pub fn prepare(volume: Volume, allowed: Budget) -> Job {
   // No memory is left idle while there might be more names to print than one pass can find.
   claim if succeeds {
     result.budget.is_spent()
-      or result.budget.mentions() >= min(volume.counts.entries, budget.max_mentions)
+      or result.budget.mentions >= min(volume.counts.entries, budget.max_mentions)
   }
 
   crew = Crew(volume, allowed.workers)
@@ -54,7 +54,8 @@ pub fn prepare(volume: Volume, allowed: Budget) -> Job {
   blocks = settle(block_survey, room_in(budget, shelves))
   files = settle(file_survey, room_in(budget, shelves))
   needed = shelves * max(blocks.room.shelf_words, files.room.shelf_words)
-  Job { crew, budget: budget.trimmed(needed, most_faults(volume.counts)), blocks, files }
+  trimmed = budget.trimmed(needed, most_faults(volume.counts), most_mentions(volume.counts))
+  Job { crew, budget: trimmed, blocks, files }
 }
 
 pub fn Job.validate_files(self) {
@@ -136,9 +137,15 @@ fn settle(take survey: Survey, room: Room) -> Course {
   Course { survey, room, outline: widest }
 }
 
-// A fault in the blocks begins at block 0, or at one end of an extent or a free run, and there's at
-// most one for each file.
-fn most_faults(counts: Counts) -> Int { 1 + 2 * (counts.extents + counts.free_runs) + counts.files }
+// A fault in the blocks begins at block 0, or at one end of an extent or a free run.
+fn most_block_faults(counts: Counts) -> Int { 1 + 2 * (counts.extents + counts.free_runs) }
+
+fn most_faults(counts: Counts) -> Int { most_block_faults(counts) + counts.files }
+
+// An entry mentions one fault at most, but an extent may mention another with each of its blocks.
+fn most_mentions(counts: Counts) -> Int {
+  counts.entries + counts.extents * min(most_block_faults(counts), max_extent_length)
+}
 
 pub fn Job.describe(self) -> Text {
   """

@@ -42,13 +42,13 @@ test "a mention is read as it was written, at the limits of its numbers" (is_who
 // The lowest of the mentions that the workers have found in a pass. The list carries its budget, so
 // that the claim also holds while the workers share it, where a proof can't follow it.
 pub type Mentions { pub readonly budget: Budget, kept: List<u64>, seen: Size = 0 }
-  claim @kept.size <= @budget.mentions()
+  claim @kept.size <= @budget.mentions
   claim every method { @budget == old @budget }
 
 pub fn Mentions.new(budget: Budget) -> Mentions {
   claim result.budget == budget
 
-  Mentions { budget, kept: List.filled(budget.mentions(), u64(0)) }
+  Mentions { budget, kept: List.filled(budget.mentions, u64(0)) }
 }
 
 pub fn Mentions.room(self) -> Size { @kept.size }
