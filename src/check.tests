@@ -283,3 +283,36 @@ test "so does a check of any volume, with any number of workers" (seed: u32) {
   expect count_in_limited_heap(budget.minimum + (workers - 1) * (8 << 10), workers)
     == fault_lines(sketch).count(is_fault)
 }
+
+// Returns a chain of folders, whose lowest few hold files with wrong link counts. The first folder
+// is in `top`, which makes a circle unless it's the root.
+fn chain_sketch(depth: Int, top: Int, files: Int, lowest: Int = 1) -> Sketch {
+  var sketch = Sketch { blocks: 1, free: [(0, 1)], files: [File { kind: :folder, links: 0 }] }
+  for home in 0..depth {
+    sketch.files.push(File { kind: :folder, home })
+    sketch.entries.push(Entry {
+      folder: if home == 0 { top } else { home },
+      name: "d",
+      target: home + 1,
+    })
+  }
+
+  for home in depth..depth + files {
+    sketch.files.push(File { links: 2, home })
+    sketch.entries.push(Entry { folder: depth - home % lowest, name: "f", target: home + 1 })
+  }
+
+  sketch
+}
+
+// Returns how many times a check reads the volume, with room to remember every folder.
+fn reads_to_check(sketch: Sketch, workers: Int) -> Int {
+  opened = sketch.open()
+  before = Disk.read_at_yielding.calls.size
+  _ = print_faults(prepare(opened, budget.divide(8 << 20).shared_by(workers)), () => {}, _ => {})
+  Disk.read_at_yielding.calls.size - before
+}
+
+test "a deep folder, or one in a circle, isn't climbed on the disk again for each of its files" {
+  expect 500 < reads_to_check(chain_sketch(70, each(0, 70), 500), 1) < 20_000
+}
