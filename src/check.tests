@@ -316,3 +316,16 @@ fn reads_to_check(sketch: Sketch, workers: Int) -> Int {
 test "a deep folder, or one in a circle, isn't climbed on the disk again for each of its files" {
   expect 500 < reads_to_check(chain_sketch(70, each(0, 70), 500), 1) < 20_000
 }
+
+test "whatever the folders' shape, it takes a few reads for each path once they're remembered" (
+  more_depth: u8,
+  top: u8,
+  lowest: u8,
+  is_circle: Bool,
+) {
+  set_time_limit(120s)
+  (depth, files, workers) = (1 + Int(more_depth), 300, 1 + Int(top) % 2)
+  sketch =
+    chain_sketch(depth, if is_circle { 1 + top % depth } else { 0 }, files, 1 + lowest % depth)
+  expect files < reads_to_check(sketch, workers) < 5 * files + 10_000 * workers
+}
