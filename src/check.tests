@@ -329,3 +329,10 @@ test "whatever the folders' shape, it takes a few reads for each path once they'
     chain_sketch(depth, if is_circle { 1 + top % depth } else { 0 }, files, 1 + lowest % depth)
   expect files < reads_to_check(sketch, workers) < 5 * files + 10_000 * workers
 }
+
+test "workers that stop for the memo to learn go on from where they stopped" {
+  sketch = chain_sketch(100, each(0, 50), 60, 7)
+  opened = sketch.open()
+  allowed = budget.divide(each(24 << 10, 1 << 20)).shared_by(each(1, 3))
+  expect faults_in(prepare(opened, allowed)) == fault_lines(sketch)
+}

@@ -22,8 +22,12 @@ pub fn Listing.described_after(self, count: Size) -> Size {
 }
 
 // A worker has left `line_bytes` of lines at the start of its main buffer, for the mentions from
-// the start of its part up to `end`. The last eighth of that buffer has the homes that it found.
-data Draft { line_bytes: Size, end: Size, homes: Size }
+// the start of its part up to `end`. The last eighth of that buffer has the first `homes` of those
+// that it had to read.
+data Draft { line_bytes: Size, end: Size, homes: Size, homes_read: Size }
+
+// The memo only learns between rounds, so a draft stops once it has read this many homes.
+const max_homes_read = 1024
 
 fn line_room(buffer_bytes: Size) -> Size { buffer_bytes - buffer_bytes / 8 }
 
@@ -32,15 +36,18 @@ type BufferFull {}
 // What a line is taken to need until some have been written.
 const usual_line_bytes = 128
 
+// Returns how many mentions a draft can be expected to get through, going by what some have taken.
+fn part_size_after(mentions: Int, line_bytes: Int, homes_read: Int, room: Size) -> Int {
+  fitting = min(room * mentions / line_bytes, max_homes_read * mentions / max(homes_read, 1))
+  max(fitting * 7 / 8, 1)
+}
+
 pub fn Listing.print(self, job: Job, edit memo: Memo, print: fn([u8]) fails io.Error) {
   (workers, room) = (job.crew.size, line_room(job.budget.buffer_bytes))
-  var left = Span { start: 0, end: @mentions.size }, line_bytes = usual_line_bytes
+  var left = Span { start: 0, end: @mentions.size }
+  var part_size = part_size_after(1, usual_line_bytes, 0, room)
   while left.size() > 0 {
-    round = Span {
-      ..left,
-      end: min(left.end, left.start + workers * max(room / 8 * 7 / line_bytes, 1)),
-    }
-
+    round = Span { ..left, end: min(left.end, left.start + workers * part_size) }
     drafts = job.crew.map((worker, volume) => with_buffer(worker, :main, (edit buffer) => {
       @draft(
         Finder { volume, memo },
@@ -50,7 +57,7 @@ pub fn Listing.print(self, job: Job, edit memo: Memo, print: fn([u8]) fails io.E
       )
     }))
 
-    var printed_bytes = 0
+    var printed_bytes = 0, homes_read = 0
     for worker, draft in drafts {
       with_buffer(worker, :main, (edit buffer) => {
         for index in 0..draft.homes { memo.learn(load_home(buffer[room..], index)) }
@@ -58,12 +65,13 @@ pub fn Listing.print(self, job: Job, edit memo: Memo, print: fn([u8]) fails io.E
       })
 
       printed_bytes += draft.line_bytes
+      homes_read += draft.homes_read
       left.start = draft.end
       if draft.end < part(round, worker, workers).end { break }
     }
 
     if left.start > round.start {
-      line_bytes = printed_bytes.ceil_div(left.start - round.start)
+      part_size = part_size_after(left.start - round.start, printed_bytes, homes_read, room)
     } else {
       // This mention's lines don't fit a buffer, so they're printed as they're found.
       @print_one(Finder { volume: job.crew.volume, memo }, left.start, print, _ => {})
@@ -80,8 +88,9 @@ fn Listing.draft(
   edit lines: [u8],
   edit homes: [u8],
 ) -> Draft {
-  var line_bytes: Size = 0, home_count: Size = 0
-  for position in positions.start..positions.end {
+  var line_bytes: Size = 0, homes_read: Size = 0
+  var position = positions.start
+  while position < positions.end and homes_read < max_homes_read {
     complete = line_bytes
     @print_one(
       finder,
@@ -91,16 +100,19 @@ fn Listing.draft(
         lines[line_bytes..][..bytes.size].copy_from(bytes)
         line_bytes += bytes.size
       },
-      home => if home_count < homes.size / home_bytes {
-        store_home(edit homes, home_count, home)
-        home_count += 1
+      home => {
+        if homes_read < homes.size / home_bytes { store_home(edit homes, homes_read, home) }
+        homes_read += 1
       },
     ) catch BufferFull(_) {
-      return Draft { line_bytes: complete, end: position, homes: home_count }
+      line_bytes = complete
+      break
     }
+
+    position += 1
   }
 
-  Draft { line_bytes, end: positions.end, homes: home_count }
+  Draft { line_bytes, end: position, homes: min(homes_read, homes.size / home_bytes), homes_read }
 }
 
 // Prints a mention, after any faults that come between it and the one before.

@@ -41,20 +41,14 @@ fn Finder.print_path<E>(self, label: Label, print: fn([u8]) fails E, learn: fn(H
   for depth in 1..short_path_names {
     home = @home_of(folder, is_high: depth > 1, learn: learn) else {
       if folder != root { print("<file {folder}>") }
-      for name in reverse names[..depth] {
-        match @memo.name(name) {
-          some(bytes) => print_escaped(bytes, print)
-          none => print_name(@volume, name, print)
-        }
-      }
-
+      for name in reverse names[..depth] { @print_name(name, print) }
       return
     }
 
     (names[depth], folder) = (home.name, home.folder)
   }
 
-  print_any_path(@volume, label, print)
+  @print_any_path(label, print, learn)
 }
 
 fn Finder.home_of(self, folder: Size, is_high: Bool, learn: fn(Home)) -> Label? {
@@ -65,17 +59,17 @@ fn Finder.home_of(self, folder: Size, is_high: Bool, learn: fn(Home)) -> Label? 
   label
 }
 
-fn print_any_path<E>(volume: Volume, label: Label, print: fn([u8]) fails E) {
-  (top, depth) = climb(volume, label)
+fn Finder.print_any_path<E>(self, label: Label, print: fn([u8]) fails E, learn: fn(Home)) {
+  (top, depth) = @climb(label, learn)
   if top != root { print("<file {top}>") }
-  print_names(volume, label, depth, print)
+  @print_names(label, depth, print, learn)
 }
 
 // Returns the folder that a path begins at, and how many names it has. If the folders go round in a
 // circle, the path is just the last name. Brent's method notices that, by remembering one folder.
-fn climb(volume: Volume, label: Label) -> (Int, Int) {
+fn Finder.climb(self, label: Label, learn: fn(Home)) -> (Int, Int) {
   var folder = label.folder, remembered = label.folder, depth = 1
-  while home_of(volume, folder) is some(home) {
+  while @home_of(folder, is_high: depth > 1, learn: learn) is some(home) {
     folder = home.folder
     if folder == remembered { return (label.folder, 1) }
     depth += 1
@@ -89,21 +83,23 @@ fn climb(volume: Volume, label: Label) -> (Int, Int) {
 const max_names_at_once = 16
 
 // Prints the last `count` names of the path that ends at a label.
-fn print_names<E>(volume: Volume, label: Label, count: Int, print: fn([u8]) fails E) {
-  if count == 1 { return print_name(volume, label.name, print) }
+fn Finder.print_names<E>(self, label: Label, count: Int, print: fn([u8]) fails E, learn: fn(Home)) {
+  if count == 1 { return @print_name(label.name, print) }
   lower_count = if count > max_names_at_once { count / 2 } else { 1 }
   var upper = label
   for _ in 0..lower_count {
-    upper = home_of(volume, upper.folder) else fail volume.file.error(:changed)
+    upper =
+      @home_of(upper.folder, is_high: true, learn: learn) else fail @volume.file.error(:changed)
   }
 
-  print_names(volume, upper, count - lower_count, print)
-  print_names(volume, label, lower_count, print)
+  @print_names(upper, count - lower_count, print, learn)
+  @print_names(label, lower_count, print, learn)
 }
 
-fn print_name<E>(volume: Volume, name: Span, print: fn([u8]) fails E) {
+fn Finder.print_name<E>(self, name: Span, print: fn([u8]) fails E) {
+  if @memo.name(name) is some(known) { return print_escaped(known, print) }
   var bytes = [u8(0); 255]
-  volume.read(:names, name.start, edit bytes[..name.size()])
+  @volume.read(:names, name.start, edit bytes[..name.size()])
   print_escaped(bytes[..name.size()], print)
 }
 
