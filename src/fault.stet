@@ -29,7 +29,7 @@ claim every claims: Size, is_free: Bool {
 pub type LinkProblem = wrong_count(recorded: u32) | no_name | unused
 
 pub fn link_problem(file: Int, record: FileRecord, names: Size) -> LinkProblem? {
-  // A file that passes can be found by a name, and is freed just as its last name is removed.
+  // A file that passes has a name, and is freed just as its last name is removed.
   claim if result is none and record.kind != :unused {
     record.links == names and (names > 0 or file == root)
   }

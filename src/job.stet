@@ -27,6 +27,8 @@ pub fn prepare(volume: Volume, allowed: Budget) -> Job {
     result.files.survey.regions.size <= result.budget.file_regions
   }
 
+  claim if succeeds { result.blocks.survey.zones.size <= result.budget.regions }
+  claim if succeeds { result.files.survey.zones.size <= result.budget.regions }
   claim if succeeds {
     fits(result.blocks.room, result.budget) and fits(result.files.room, result.budget)
   }
