@@ -12,6 +12,16 @@
   refused, and the record is named.
 - **Is a claimed block that's marked free a fault?** SPEC.md doesn't name it. It's reported, since
   the next write would claim that block twice.
+- **Is a file that can't be reached from the root a fault?** SPEC.md doesn't name it. An entry
+  counts as a name even if it's in an unused file, a plain file or a circle of folders. So a volume
+  whose files are lost in those ways gets "0 faults", if its link counts agree.
+- **Do fewer passes matter more than time?** SPEC.md asks for as few as can be. More cores take up
+  to half again as many, which is quicker on a cached volume but may not be on a disk. And there's
+  only one survey, so one distant extent can make a dense region look sparse, and cost many times
+  the passes.
+- **Can a volume be in use while it's checked?** Here it can't, but nothing locks it. A change is
+  noticed by the volume's size and modification time, which a write through a memory mapping may
+  leave alone.
 
 ## Rules that must always hold
 1. I'm told of every block that's claimed twice, every leak and every wrong link count, and of

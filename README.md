@@ -5,7 +5,7 @@ twice, leaked space and wrong link counts, and prints them with their paths.
     $ stet build -o volcheck
     $ ./volcheck simulate sky.vol --files 1000000 --faults 5
     $ ./volcheck plan sky.vol --memory 512K
-    memory: 524259 of 524288 bytes
+    memory: 524283 of 524288 bytes
     67,750,000 blocks: at most 2 passes (windows: run lists 241, bitmaps 22, counters 0, empty 0)
     1,484,375 files: at most 3 passes (windows: run lists 30, bitmaps 0, counters 66, empty 0)
     $ ./volcheck check sky.vol --memory 512K 2> /dev/null
@@ -32,7 +32,7 @@ the top of src/volume.stet.
 | 3 | The volume can't be checked, or the output was lost. |
 | 101 | The program has a bug, and panicked. |
 | 102 | The system wouldn't give it enough memory or address space (see Memory). |
-| 141 | The output was a pipe that was closed, as by `head`. |
+| 141 | The output was a pipe that was closed among the faults, as by `head`. Elsewhere that's 3. |
 
 It uses up to 8 cores, or as many as `STET_CORES` says. The plan depends on how many, and the one
 above is for 4. The faults that are printed don't.
@@ -51,9 +51,10 @@ above is for 4. The faults that are printed don't.
    runs, or with the link counts. Records are screened in groups, by vector code, and only a group
    that's in doubt is looked at one by one.
 4. **Find paths.** Faults are queued, and one more pass finds the files behind a whole queue. The
-   queue has an eighth of a small allowance or a thirty-second of a large one, and whatever the
-   tables don't need. So with very many faults in little memory, most passes are for paths, and the
-   plan can't foresee those.
+   queue and the records that are found for it have an eighth of a small allowance or a
+   thirty-second of a large one, and whatever the tables don't need. So with very many faults or
+   names in little memory, most passes are for paths, and the plan can't foresee those. Up to about
+   8,000 folders are remembered. A path or a circle of more than that is read again for each file.
 
 These are on 4 cores, with the volume cached:
 
@@ -68,7 +69,8 @@ These are on 4 cores, with the volume cached:
 ## Memory
 The allowance is for the working tables. The process also takes about 2.3M for its code, and its
 threads' stacks and the slack in their heaps take up to 0.3M on one core, 1M on two, 1.5M on four
-and 2.5M on eight.
+and 2.5M on eight. The plan's first line says how much is set aside, which allows for the worst
+damage. A volume with few faults may touch little of it.
 
 It reserves far more address space than it uses, even on one core, so `ulimit -v` is no way to hold
 it to its allowance. Under too low a limit it ends with exit code 102, perhaps partway through, and
@@ -101,6 +103,8 @@ from the volume to a printed fault.
   no larger than they're told to be. These proofs count items, and not what the heap hands out.
 - Of what's allowed beyond the minimum, the tables are offered at least 17/32, or 21/32 on one core.
   From 16M up, they're offered 25/32 of the allowance.
+- Either the whole allowance is set aside, or a pass for paths has room for all the volume's names,
+  up to about ten million.
 - Counting a buffer for the survey, picking references, adding them to a shelf or an inbox,
   finishing a shelf, sifting, and comparing a row of link counts never allocate.
 
@@ -150,10 +154,15 @@ that start in its window
 - That what's really allocated is what the budget says. Whole checks with 1 to 8 workers, who take
   turns, are run in a heap that's limited to the allowance and a few K. test/large.sh measures the
   built program on 1, 2, 4 and 8 cores. The limits on address space were only measured by hand.
+- That with room for everything, one pass finds the blocks' paths and one the files', and that
+  remembered folders aren't read again for each path.
 - That a change doesn't cost over 5% more passes, on simulated archives and 1, 2, 4 and 8 cores.
   That's test/passes.sh, and slow/passes.sh does it for 50 million files when it's run by hand. No
   test or proof says that another way of dividing the numbers couldn't take fewer.
 
 ## What's checked at run time
-That the volume keeps to its format and doesn't change during a check, that each reference that's
-picked has a place in its table, and that the sweep of the blocks gets its runs in order.
+That the volume keeps to its format, that each reference that's picked has a place in its table, and
+that the sweep of the blocks gets its runs in order.
+
+A check fails if the volume's size or modification time changes while it runs. A write that changes
+neither, as one through a memory mapping may, can go unnoticed and make the report wrong.
