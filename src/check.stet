@@ -41,10 +41,8 @@ pub fn print_faults(job: Job, on_valid: fn(), print: fn([u8]) fails io.Error) ->
   }
 
   naming_first_damage(job.crew.volume, job.budget, () => with Buffers = job.budget.pool() {
-    // Blocks and files take turns on the same shelves, as the heap might not reuse ones that were
-    // freed.
-    shelf_words = max(job.blocks.room.shelf_words, job.files.room.shelf_words)
-    var memory = List.filled_by(job.blocks.room.shelves, _ => List.filled(shelf_words, u64(0)))
+    var memory =
+      List.filled_by(job.blocks.room.shelves, _ => List.filled(job.shelf_words(), u64(0)))
     var report = Report(job, is_valid)
     block_passes = find_block_faults(job, edit memory, fault => report.add(fault, on_valid, print))
     if report.is_valid { report.flush(print) }

@@ -6,6 +6,7 @@ import ./crew { Crew }
 import ./packed_list
 import ./plan { Outline, Room, outline, planned_passes }
 import ./survey { Subject, Survey, take_survey }
+import ./tree_plan { TreePlan }
 import ./validate { naming_first_damage, screen_files_and_owners, screen_free_runs_and_labels }
 import ./volume { Counts, Volume, max_extent_length, word_bytes }
 
@@ -17,10 +18,10 @@ pub type Course {
 }
   claim @outline.passes == planned_passes(@survey, @room)
 
-pub data Job { crew: Crew, budget: Budget, blocks: Course, files: Course }
+pub data Job { crew: Crew, budget: Budget, blocks: Course, files: Course, tree: TreePlan? }
 
 // The files and the owners are left to validate, since a check can do that as it compares them.
-pub fn prepare(volume: Volume, allowed: Budget) -> Job {
+pub fn prepare(volume: Volume, allowed: Budget, with_tree: Bool = false) -> Job {
   claim if succeeds { result.budget.allowance == allowed.allowance }
   claim if succeeds { result.blocks.survey.regions.size <= result.budget.regions }
   claim if succeeds {
@@ -31,6 +32,11 @@ pub fn prepare(volume: Volume, allowed: Budget) -> Job {
   claim if succeeds { result.files.survey.zones.size <= result.budget.regions }
   claim if succeeds {
     fits(result.blocks.room, result.budget) and fits(result.files.room, result.budget)
+  }
+
+  claim if succeeds { (result.tree is not none) == with_tree }
+  claim if succeeds {
+    result.blocks.room.shelves * result.shelf_words() <= result.budget.table_words
   }
 
   // No memory is left idle while there might be more names to print than one pass can find.
@@ -53,11 +59,25 @@ pub fn prepare(volume: Volume, allowed: Budget) -> Job {
   )
 
   (budget, shelves) = arrange(allowed, block_survey, file_survey)
-  blocks = settle(block_survey, room_in(budget, shelves))
-  files = settle(file_survey, room_in(budget, shelves))
-  needed = shelves * max(blocks.room.shelf_words, files.room.shelf_words)
-  trimmed = budget.trimmed(needed, most_faults(volume.counts), most_mentions(volume.counts))
-  Job { crew, budget: trimmed, blocks, files }
+  room = room_in(budget, shelves)
+  var job = Job {
+    crew,
+    budget,
+    blocks: settle(block_survey, room),
+    files: settle(file_survey, room),
+    tree: if with_tree { TreePlan(volume.counts, shelves * room.shelf_words) } else { none },
+  }
+
+  needed = shelves * job.shelf_words()
+  job.budget = budget.trimmed(needed, most_faults(volume.counts), most_mentions(volume.counts))
+  job
+}
+
+// Blocks, files and the tree take turns on the same shelves, as the heap might not reuse ones that
+// were freed.
+pub fn Job.shelf_words(self) -> Int {
+  tree_words = if @tree is some(plan) { plan.words().ceil_div(@blocks.room.shelves) } else { 0 }
+  max(max(@blocks.room.shelf_words, @files.room.shelf_words), tree_words)
 }
 
 pub fn Job.validate_files(self) {
@@ -150,11 +170,12 @@ fn most_mentions(counts: Counts) -> Int {
 }
 
 pub fn Job.describe(self) -> Text {
-  """
+  lines = """
     memory: {@budget.bytes()} of {@budget.allowance} bytes
     {@blocks.describe()}
     {@files.describe()}
     """
+  if @tree is some(plan) { "{lines}\n{plan.describe()}" } else { lines }
 }
 
 fn Course.describe(self) -> Text {
