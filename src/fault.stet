@@ -46,24 +46,34 @@ pub fn link_problem(file: Int, record: FileRecord, names: Size) -> LinkProblem? 
   if names == 0 and file != root { :no_name } else { none }
 }
 
+// One file's are printed in this order.
+pub type TreeProblem = not_a_folder | extra_names | wrong_home | circle
+
 // A fault in the blocks is as long as it can be, so the blocks on each side don't have its problem.
-pub type Fault = blocks(BlockProblem, Span) | links(LinkProblem, file: Size, names: Size)
+// One in the tree counts the names that its file holds or has, or the folders in its circle. A
+// wrong home's count isn't printed, and is 0.
+pub type Fault =
+  | blocks(BlockProblem, Span)
+  | links(LinkProblem, file: Size, names: Size)
+  | tree(TreeProblem, file: Size, count: Size)
 
 pub fn Fault.subject(self) -> Subject {
   match self {
     :blocks(_, _) => :blocks
-    :links(_, _, _) => :files
+    :links(_, _, _) | :tree(_, _, _) => :files
   }
 }
 
-// How many extents are sure to claim its blocks, or how many entries name its file. If this is 0,
-// there are none.
+// How many extents are sure to claim its blocks, or how many entries are sure to be listed under
+// it. If this is 0, there are none.
 pub fn Fault.least_mentions(self) -> Size {
   match self {
     :blocks(:leaked, _) => 0
     :blocks(:marked_free, _) => 1
     :blocks(:claimed_twice | :claimed_twice_free, _) => 2
-    :links(_, _, names) => names
+    :links(_, _, names) | :tree(:not_a_folder | :extra_names, _, names) => names
+    :tree(:wrong_home, _, _) => 1
+    :tree(:circle, _, _) => 0
   }
 }
 
@@ -72,9 +82,11 @@ pub data PackedFault { head: u64, rest: u64 }
 
 const tag_bits = 16
 const first_link_tag = 4  // the tags before it are the block problems
+const tree_tag = 7
 
 // A link fault's second word has the recorded count, and the lower half of the count of names. The
-// upper half is in the tag, above the three bits of the problem.
+// upper half is in the tag, above the three bits of the problem. A tree fault's second word has its
+// count above two bits for the problem.
 pub fn Fault.packed(self) -> PackedFault {
   match self {
     :blocks(problem, blocks) => PackedFault {
@@ -92,6 +104,10 @@ pub fn Fault.packed(self) -> PackedFault {
         head: (u64(file) << tag_bits) | u64(u16(((names >> 32) << 3) | tag)),
         rest: (u64(recorded) << 32) | u64(u32.wrap(names)),
       }
+    }
+    :tree(problem, file, count) => PackedFault {
+      head: (u64(file) << tag_bits) | tree_tag,
+      rest: (u64(count) << 2) | u64(Int(problem)),
     }
   }
 }
@@ -112,7 +128,20 @@ pub inline fn PackedFault.numbers(self) -> Span {
   Span { start, end: if @head & 7 < first_link_tag { Int(@rest) } else { start + 1 } }
 }
 
+inline fn PackedFault.tree_problem(self) -> TreeProblem? {
+  if @head & 7 == tree_tag { TreeProblem.all[@rest & 3] } else { none }
+}
+
+// Whether it's followed by the entries that are in its file.
+pub inline fn PackedFault.lists_contents(self) -> Bool { @tree_problem() is some(:not_a_folder) }
+
+// Whether it's followed by the extents that claim its blocks, or the entries that name its file.
+pub inline fn PackedFault.lists_references(self) -> Bool {
+  @tree_problem() is not some(:not_a_folder | :circle)
+}
+
 pub fn PackedFault.unpacked(self) -> Fault {
+  if @tree_problem() is some(problem) { return :tree(problem, @start(), Int(@rest >> 2)) }
   tag = Int(@head & 7)
   if tag < first_link_tag { return :blocks(BlockProblem.all[tag], @numbers()) }
   problem: LinkProblem = match tag - first_link_tag {
@@ -127,12 +156,14 @@ pub fn PackedFault.unpacked(self) -> Fault {
 test "a fault is unpacked as it was, at the limits of its numbers" (
   in_blocks: BlockProblem,
   in_links: LinkProblem,
+  in_tree: TreeProblem,
 ) {
   start = each(0, (1 << 48) - 1)
   names = each(0, 1, 1 << 32, 1 << 40)
-  faults: [Fault; 2] = [
+  faults: [Fault; 3] = [
     :blocks(in_blocks, Span { start, end: 1 << 48 }),
     :links(in_links, start >> 8, names),
+    :tree(in_tree, start >> 8, names),
   ]
   for fault in faults { expect fault.packed().unpacked() == fault }
 }
@@ -152,6 +183,12 @@ pub fn Fault.describe(self) -> Text {
       }
 
       "file {file}: {state}, but {names.with_noun("name", "names")}"
+    }
+    :tree(problem, file, count) => match problem {
+      :not_a_folder => "file {file}: not a folder, but holds {count.with_noun("name", "names")}"
+      :extra_names => "file {file}: folder, but {count.with_noun("name", "names")}"
+      :wrong_home => "file {file}: wrong home"
+      :circle => "file {file}: in a circle of {count.with_noun("folder", "folders")}"
     }
   }
 }

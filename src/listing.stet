@@ -142,7 +142,7 @@ fn Listing.print_one<E>(
       print("  file {owner} has {describe_blocks(extent.overlap(blocks))}: ")
       finder.print_file_path(owner, print, learn)
     }
-    :links(_, _, _) => {
+    :links(_, _, _) | :tree(_, _, _) => {
       print("  ")
       finder.print_entry_path(index, print, learn)
     }

@@ -1,16 +1,18 @@
 // Finds the records that mention some faults: the extents that claim their blocks, or the entries
-// that name their files. A window's table doesn't say which those are, so it takes another pass.
+// that name their files or are in them. A window's table doesn't say which those are, so it takes
+// another pass.
 
 import ./budget { Budget }
 import ./buffers { with_reader }
 import ./crew { Crew, Dispenser, Tickets, job_count, part }
 import ./fault { PackedFault, end_of, start_of }
 import ./pick { Wanted, group_bytes }
+import ./reader { Reader, pair_bytes }
 import ./select { keep_lowest, sort_kept }
 import ./sieve { Sieve }
 import ./span { Span }
 import ./survey { Subject, Survey }
-import ./volume { Counts, record_bits, word_bytes }
+import ./volume { Counts, Volume, record_bits, word_bytes }
 
 // `fault` is a position in the queue. `is_whole` says that the record has all the fault's numbers,
 // as nearly all do, which saves reading it again.
@@ -88,6 +90,7 @@ pub fn find_mentions(
   starts = starts_around(faults, survey.subject)
   zones = survey.zones_around(zone => survey.zone_numbers(zone).meets(starts))
   jobs = job_count(zones.size(), crew.size)
+  has_contents = faults.any(fault => fault.lists_contents())
   mentions.seen = 0
   with Found = mentions.release(), Tickets = Dispenser() {
     _ = crew.map((worker, volume) => with_reader(worker, :main, (edit reader) => {
@@ -106,6 +109,14 @@ pub fn find_mentions(
       }
 
       search.look_up(edit batch)
+      if has_contents {
+        search.find_contents(
+          volume,
+          part(volume.counts.all(:labels), worker, crew.size),
+          edit reader,
+        )
+      }
+
       true
     }))
 
@@ -233,6 +244,7 @@ fn Search.look_up(self, edit batch: Batch) {
     for position in reverse 0..=latest[k] {
       numbers = @faults[position].numbers()
       if not numbers.meets(spans[k]) { break }
+      if not @faults[position].lists_references() { continue }
       is_whole = spans[k].overlap(numbers) == numbers
       mention = Mention { fault: position, record: batch.indexes[k], is_whole }.word()
       if mention < @lowest { break }
@@ -243,4 +255,19 @@ fn Search.look_up(self, edit batch: Batch) {
   }
 
   Found.offer(mentions[..count])
+}
+
+// Offers the entries that are in a file that isn't a folder. That's the first of a file's faults.
+fn Search.find_contents(self, volume: Volume, entries: Span, edit reader: Reader) {
+  var folder: Int? = none, position: Size = 0
+  reader.each_chunk(volume, :labels, entries, (first, edit chunk) => {
+    for i in 0..chunk.size / pair_bytes {
+      next = @counts.parse_file_number(:labels, first + i, chunk.load_le64(i * pair_bytes))
+      if replace(edit folder, next) != next { position = @first_after(next) }
+      if @faults.get(position) is some(fault) and fault.start() == next and fault.lists_contents() {
+        mention = Mention { fault: position, record: first + i, is_whole: true }.word()
+        if mention >= @lowest { Found.offer([mention]) }
+      }
+    }
+  })
 }

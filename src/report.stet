@@ -1,5 +1,5 @@
 // Prints faults, each followed by the paths of the records that mention it: the extents that claim
-// its blocks, or the entries that name its file.
+// its blocks, or the entries that name its file or are in it.
 //
 // It takes another pass to find those, so faults wait in a queue, and one pass serves them all.
 
