@@ -9,6 +9,7 @@ import ./link_sweep { LinkSweep }
 import ./pass { fill_tables }
 import ./plan { Planner }
 import ./report { Report }
+import ./tree { Tree }
 import ./validate { naming_first_damage }
 import ./window { Window, numbers_of }
 
@@ -17,10 +18,14 @@ pub data Outcome {
   block_passes: Int = 0,
   file_passes: Int = 0,
   path_passes: Int = 0,
+  tree: TreeOutcome? = none,
 }
 
+pub data TreeOutcome { passes: Int }
+
 pub fn Outcome.describe_passes(self) -> Text {
-  "passes made: {@block_passes} for blocks, {@file_passes} for files, {@path_passes} for paths"
+  for_tree = if @tree is some(checked) { "{checked.passes} for the tree, " } else { "" }
+  "passes made: {@block_passes} for blocks, {@file_passes} for files, {for_tree}{@path_passes} for paths"
 }
 
 // With more passes than this, one more read of the files matters less than an early refusal.
@@ -32,6 +37,9 @@ const max_passes_before_validation = 64
 pub fn print_faults(job: Job, on_valid: fn(), print: fn([u8]) fails io.Error) -> Outcome {
   claim if succeeds { result.block_passes <= job.blocks.outline.passes }
   claim if succeeds { result.file_passes <= job.files.outline.passes }
+  claim if succeeds and job.tree is some(planned) {
+    result.tree is some(checked) and checked.passes <= planned.passes()
+  }
 
   is_valid =
     job.blocks.outline.passes > max_passes_before_validation or job.budget.inbox_bytes() == 0
@@ -51,8 +59,32 @@ pub fn print_faults(job: Job, on_valid: fn(), print: fn([u8]) fails io.Error) ->
       find_link_faults(job, is_screening, edit memory, fault => report.add(fault, on_valid, print))
     report.set_valid(on_valid)
     report.flush(print)
-    Outcome { faults: report.faults, block_passes, file_passes, path_passes: report.passes }
+    var checked: TreeOutcome? = none
+    if job.tree is some(planned) {
+      checked = check_tree(Tree(job, planned, memory), edit report, print)
+    }
+
+    Outcome {
+      faults: report.faults,
+      block_passes,
+      file_passes,
+      path_passes: report.passes,
+      tree: checked,
+    }
   })
+}
+
+// The report's queue has to be empty, since these faults' numbers begin again from 0.
+fn check_tree(
+  take folders: Tree,
+  edit report: Report,
+  print: fn([u8]) fails io.Error,
+) -> TreeOutcome {
+  claim if succeeds { result.passes <= (old folders).plan.passes() }
+
+  passes = folders.find_faults(fault => report.add(fault, () => {}, print))
+  report.flush(print)
+  TreeOutcome { passes }
 }
 
 // This and the next report faults in order of their numbers, and return how many passes they made.

@@ -4,7 +4,9 @@ import tasks
 import ./archive { Archive }
 import ./budget
 import ./job { prepare }
-import ./model { fault_lines, nearly_sound_sketch, piled_sketch, random_sketch }
+import ./model {
+  fault_lines, nearly_sound_sketch, piled_sketch, random_sketch, tangled_sketch, tree_lines,
+}
 import ./sketch { Entry, Extent, File, Sketch, healthy, open_image }
 import ./volume { Volume }
 
@@ -17,6 +19,7 @@ fn faults_in(job: Job) -> List<Text> {
   lines: List<Text> = printed.utf8_lossy().lines().map(line => copy line)
   expect outcome.block_passes <= job.blocks.outline.passes
   expect outcome.file_passes <= job.files.outline.passes
+  expect (outcome.tree?.passes else 0) <= (job.tree?.passes() else 0)
   expect outcome.faults == lines.count(is_fault)
   lines
 }
@@ -77,9 +80,15 @@ test "the faults are the model's, where nearly every block is sound" (seed: u32,
 
 // Returns a job for several workers, whose tables, queue and mentions are far smaller than it could
 // afford.
-fn crowded(volume: Volume, workers: Int, table_words: Int, faults: Int) -> Job {
+fn crowded(
+  volume: Volume,
+  workers: Int,
+  table_words: Int,
+  faults: Int,
+  with_tree: Bool = false,
+) -> Job {
   allowed = budget.divide(workers * (8 << 10)).shared_by(workers)
-  job = prepare(volume, allowed.trimmed(table_words, faults, 1))
+  job = prepare(volume, allowed.trimmed(table_words, faults, 1), with_tree)
   (words, queued) = (job.budget.table_words, job.budget.faults)
   Job { ..job, budget: job.budget.trimmed(words, queued, queued + queued / 4) }
 }
@@ -335,4 +344,30 @@ test "workers that stop for the memo to learn go on from where they stopped" {
   opened = sketch.open()
   allowed = budget.divide(each(24 << 10, 1 << 20)).shared_by(each(1, 3))
   expect faults_in(prepare(opened, allowed)) == fault_lines(sketch)
+}
+
+fn tree_report(volume: Volume, allowance: Int) -> List<Text> {
+  faults_in(prepare(volume, budget.divide(allowance), with_tree: true))
+}
+
+test "with the tree, the report is the model's, under any allowance" (seed: u32, spare: u8) {
+  set_time_limit(120s)
+  sketch = if seed % 8 == 0 { random_sketch(seed) } else { tangled_sketch(seed) }
+  volume = sketch.open()
+  expected = fault_lines(sketch) + tree_lines(sketch)
+  for scale in [0, 1, 16, 4096] {
+    expect tree_report(volume, budget.minimum + scale * spare) == expected
+  }
+}
+
+test "so it is with any number of workers, whose shelves the tree takes over" (
+  seed: u32,
+  words: u8,
+  faults: u8,
+) {
+  set_time_limit(120s)
+  sketch = tangled_sketch(seed)
+  opened = sketch.open()
+  job = crowded(opened, 2 + seed % 7, words % 64, Int(faults), with_tree: true)
+  expect faults_in(job) == fault_lines(sketch) + tree_lines(sketch)
 }

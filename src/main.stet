@@ -20,6 +20,7 @@ type Command =
 
 data Options {
   memory: Allowance = Allowance { bytes: 64 << 20 },  // the allowance, such as 4096, 64K or 2G
+  tree: Bool,                                         // also check the folder tree
 }
 
 data Allowance { bytes: Int }
@@ -54,10 +55,10 @@ Simulate is cli.Cli {
 const volume_bytes_per_core = 2 << 20
 const allowance_per_core = 48 << 10
 
-fn prepare(opened: Volume, allowed: Budget) -> Job {
+fn prepare(opened: Volume, allowed: Budget, with_tree: Bool) -> Job {
   volume_bytes = opened.counts.place(:names).end
   useful = min(volume_bytes / volume_bytes_per_core, allowed.allowance / allowance_per_core)
-  job.prepare(opened, allowed.shared_by(useful.clamp(1, cores.count())))
+  job.prepare(opened, allowed.shared_by(useful.clamp(1, cores.count())), with_tree)
 }
 
 // What depends on the allowance goes to standard error, so that standard output never does.
@@ -68,7 +69,7 @@ fn check(path: Path, options: Options) -> u8 {
   opened = volume.open(path)
   var outcome = Outcome {}
   opened.file.fail_if_changed(() => {
-    prepared = prepare(opened, allowed)
+    prepared = prepare(opened, allowed, options.tree)
     io.with_stdout(print => {
       outcome = print_faults(prepared, () => io.print_error(prepared.describe()), print)
     })
@@ -84,7 +85,7 @@ fn plan(path: Path, options: Options) -> u8 {
 
   allowed = budget.divide(options.memory.bytes)
   opened = volume.open(path)
-  prepared = prepare(opened, allowed)
+  prepared = prepare(opened, allowed, options.tree)
   prepared.validate_files()
   io.write_stdout("{prepared.describe()}\n")
   0

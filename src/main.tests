@@ -101,3 +101,14 @@ test "an impossible record is refused before any fault is printed" with scenario
     expect run_command("check a.vol -m {each(248, 9999)}") == CommandResult { exit_code: 3, stderr }
   })
 }
+
+test "the tree adds a line to the plan, and a count to the passes made" with scenarios {
+  with_tool(() => {
+    write_file("a.vol", healthy().image())
+    plan = run_command("plan a.vol --tree").stdout
+    expect plan.lines()[1..3] == run_command("plan a.vol").stdout.lines()[1..]
+    expect plan.lines()[3..] == ["tree: at most 2 passes"]
+    expect run_command("check a.vol --tree").stderr
+      == "{plan}passes made: 1 for blocks, 1 for files, 1 for the tree, 0 for paths\n"
+  })
+}

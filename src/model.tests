@@ -97,6 +97,37 @@ fn link_lines(sketch: Sketch) -> List<Text> {
 
 pub fn fault_lines(sketch: Sketch) -> List<Text> { block_lines(sketch) + link_lines(sketch) }
 
+fn counted(count: Int, noun: Str) -> Text {
+  if count == 1 { "1 {noun}" } else { "{count.with_commas()} {noun}s" }
+}
+
+pub fn tree_lines(sketch: Sketch) -> List<Text> {
+  var lines = List<Text>()
+  for number, file in sketch.files {
+    held = sketch.entries.filter(entry => entry.folder == number)
+    names = sketch.entries.filter(entry => entry.target == number)
+    if file.kind != :folder and held.size > 0 {
+      lines.push("file {number}: not a folder, but holds {counted(held.size, "name")}")
+      for entry in held { lines.push("  {entry_path(sketch, entry)}") }
+    }
+
+    if file.kind == :folder and (names.size > 1 or (number == 0 and names.size > 0)) {
+      lines.push("file {number}: folder, but {counted(names.size, "name")}")
+      for entry in names { lines.push("  {entry_path(sketch, entry)}") }
+    }
+
+    if file.kind != :unused
+        and number != 0
+        and names.size > 0
+        and home_entry(sketch, number) is none {
+      lines.push("file {number}: wrong home")
+      for entry in names { lines.push("  {entry_path(sketch, entry)}") }
+    }
+  }
+
+  lines
+}
+
 // Returns a volume with clusters of references, from a single number to very wide ones, so that it
 // has every kind of window and every kind of fault.
 pub fn random_sketch(seed: u32) -> Sketch {
@@ -180,6 +211,48 @@ pub fn piled_sketch(seed: u32) -> Sketch {
 
   rng.shuffle(edit sketch.extents)
   sketch
+}
+
+// Returns a sound tree, bushy or deep, with its files and entries in any order. Then some slips may
+// be made in it, which leave the link counts right.
+pub fn tangled_sketch(seed: u32) -> Sketch {
+  var rng = random.new(seed)
+  (size, reach) = (pick(edit rng, [2, 6, 30, 90]), pick(edit rng, [1, 3, 1000]))
+  var files = List.filled(size, File { kind: :unused, links: 0 }), entries = List<Entry>()
+  var numbers = List.filled_by(size - 1, n => n + 1), folders: List<Int> = [0]
+  if rng.chance(0.7) { rng.shuffle(edit numbers) }
+  files[0].kind = :folder
+  for target in numbers {
+    kind = pick(edit rng, [volume.FileKind.unused, :file, :file, :folder, :folder, :folder])
+    files[target].kind = kind
+    if kind == :unused { continue }
+    for nth in 0..(if kind == :file { 1 + rng.below(3) } else { 1 }) {
+      folder = pick(edit rng, folders.last_items(reach))
+      entries.push(Entry { folder, name: "n{target}-{nth}", target })
+    }
+
+    if kind == :folder { folders.push(target) }
+  }
+
+  slips = if entries.is_empty() { 0 } else { pick(edit rng, [0, 1, 1, 3, 12]) }
+  for _ in 0..slips {
+    (entry, file) = (rng.below(entries.size), rng.below(size))
+    match rng.below(6) {
+      0 => entries[entry].folder = file
+      1 => entries[entry].target = file
+      2 => entries.push(Entry { ..entries[entry], folder: pick(edit rng, folders), name: "again" })
+      else => entries[entry].folder = pick(edit rng, folders)
+    }
+  }
+
+  if rng.chance(0.7) { rng.shuffle(edit entries) }
+  for index, entry in entries {
+    files[entry.target].links += 1
+    files[entry.target].home = index
+  }
+
+  for _ in 0..rng.below(slips / 2 + 1) { files[rng.below(size)].home = rng.below(entries.size + 3) }
+  Sketch { blocks: 1, free: [(0, 1)], files, entries }
 }
 
 fn pick<T: Copy>(edit rng: random.Rng, choices: [T]) -> T { choices[rng.below(choices.size)] }

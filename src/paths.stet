@@ -8,7 +8,7 @@ import ./span { Span }
 import ./volume { Label, Volume, parse_file, root }
 
 // Returns the label of a file's home, or none if that isn't an entry that names the file.
-fn home_of(volume: Volume, file: Int) -> Label? {
+pub fn home_of(volume: Volume, file: Int) -> Label? {
   if file == root { return none }
   home = parse_file(file, volume.pair(:files, file)).home
   if home >= volume.counts.entries or volume.word(:targets, Int(home)) != file { return none }

@@ -1,0 +1,117 @@
+// Checks the folder tree, a window of files at a time. A pass reads the entries in order, on one
+// core, and tallies the names that each of the window's files has and holds.
+
+import ./buffers { with_buffer, with_reader }
+import ./fault { Fault }
+import ./job { Job }
+import ./paths { home_of }
+import ./reader { pair_bytes }
+import ./span { Span }
+import ./tally { Tally, tally_in }
+import ./tree_plan { TreePlan }
+import ./volume { FileRecord, Volume, parse_file, word_bytes }
+
+pub type Tree {
+  job: read Job,
+  pub readonly plan: TreePlan,
+  shelves: List<List<u64>>,
+  tallied: Span = Span { start: 0, end: 0 },  // the files that the shelves have tallies for
+}
+  claim every method { @plan == old @plan }
+
+pub fn Tree.new(job: Job, plan: TreePlan, take shelves: List<List<u64>>) -> Tree {
+  claim result.plan == plan
+
+  Tree { job, plan, shelves }
+}
+
+// Reports the faults in order, and returns how many passes it made.
+pub fn Tree.find_faults<E>(edit self, report: fn(Fault) fails E) -> Int {
+  claim if succeeds { result == @plan.windows(@plan.tallies) }
+
+  var passes = 0
+  for number in 0..@plan.windows(@plan.tallies) {
+    @tally_window(@plan.window(@plan.tallies, number))
+    passes += 1
+    for file in @tallied.start..@tallied.end {
+      tally = @tally(file)
+      if tally.count_fault(file) is some(fault) { report(fault) }
+      if tally.needs_home(file) and @parent(file, tally) is none {
+        report(:tree(:wrong_home, file, 0))
+      }
+    }
+  }
+
+  passes
+}
+
+inline fn Tree.tally(self, file: Size) -> Tally {
+  tally_in(@plan.tallies.get(@shelves, file - @tallied.start))
+}
+
+inline fn Tree.set_tally(edit self, file: Size, tally: Tally) {
+  @plan.tallies.set(edit @shelves, file - @tallied.start, tally.word())
+}
+
+// Returns the file that a file's home is in, or none if that entry doesn't name it.
+inline fn Tree.parent(self, file: Size, tally: Tally) -> Size? {
+  match tally.note {
+    :home(_) => none
+    :parent(folder) => folder
+    :count(_) => home_of(@job.crew.volume, file)?.folder
+  }
+}
+
+fn Tree.tally_window(edit self, files: Span) {
+  job = @job
+  volume = job.crew.volume
+  @tallied = files
+
+  // All the homes that are past the last entry are equally wrong.
+  each_file(volume, files, (file, record) => {
+    @set_tally(file, Tally(file, record.kind, Int(min(record.home, u64(volume.counts.entries)))))
+  })
+
+  each_entry(volume, volume.counts.all(:targets), (entry, target, folder) => {
+    if files.has(target) {
+      var tally = @tally(target)
+      tally.add_name(entry, folder)
+      @set_tally(target, tally)
+    }
+
+    if files.has(folder) {
+      var tally = @tally(folder)
+      tally.add_held()
+      @set_tally(folder, tally)
+    }
+  })
+}
+
+inline fn each_file<E>(volume: Volume, files: Span, visit: fn(Size, FileRecord) fails E) {
+  with_reader(0, :main, (edit reader) => {
+    reader.each_chunk(volume, :files, files, (first, edit chunk) => {
+      for i in 0..chunk.size / pair_bytes {
+        words = [chunk.load_le64(i * pair_bytes), chunk.load_le64(i * pair_bytes + word_bytes)]
+        visit(first + i, parse_file(first + i, words))
+      }
+    })
+  })
+}
+
+// Visits some entries, with the file that each names and the one that it's in.
+inline fn each_entry<E>(volume: Volume, entries: Span, visit: fn(Size, Size, Size) fails E) {
+  counts = volume.counts
+  with_buffer(0, :main, (edit labels) => with_buffer(0, :side, (edit targets) => {
+    step = min(labels.size / pair_bytes, targets.size / word_bytes)
+    for first in entries.start..entries.end by step {
+      size = min(step, entries.end - first)
+      volume.read(:targets, first, edit targets[..size * word_bytes])
+      volume.read(:labels, first, edit labels[..size * pair_bytes])
+      for i in 0..size {
+        target = counts.parse_file_number(:targets, first + i, targets.load_le64(i * word_bytes))
+        folder = counts.parse_file_number(:labels, first + i, labels.load_le64(i * pair_bytes))
+        visit(first + i, target, folder)
+      }
+    }
+  }))
+}
