@@ -5,7 +5,8 @@ import ./archive { Archive }
 import ./budget
 import ./job { prepare }
 import ./model {
-  fault_lines, nearly_sound_sketch, piled_sketch, random_sketch, tangled_sketch, tree_lines,
+  circling_sketch, fault_lines, nearly_sound_sketch, piled_sketch, random_sketch, tangled_sketch,
+  tree_lines,
 }
 import ./sketch { Entry, Extent, File, Sketch, healthy, open_image }
 import ./volume { Volume }
@@ -370,4 +371,13 @@ test "so it is with any number of workers, whose shelves the tree takes over" (
   opened = sketch.open()
   job = crowded(opened, 2 + seed % 7, words % 64, Int(faults), with_tree: true)
   expect faults_in(job) == fault_lines(sketch) + tree_lines(sketch)
+}
+
+test "each circle is reported once, whichever window first leads into it" (seed: u32, spare: u8) {
+  set_time_limit(120s)
+  sketch = circling_sketch(seed)
+  volume = sketch.open()
+  for scale in [0, 1, 4096] {
+    expect tree_report(volume, budget.minimum + scale * spare) == tree_lines(sketch)
+  }
 }

@@ -101,6 +101,18 @@ fn counted(count: Int, noun: Str) -> Text {
   if count == 1 { "1 {noun}" } else { "{count.with_commas()} {noun}s" }
 }
 
+// Returns the folders that homes lead through from one back to itself, or none at all.
+fn circle_from(sketch: Sketch, start: Int) -> List<Int> {
+  var circle = List<Int>(), folder = start
+  while sketch.files[folder].kind == :folder and not circle.has(folder) {
+    circle.push(folder)
+    folder = home_entry(sketch, folder)?.folder else break
+    if folder == start { return circle }
+  }
+
+  []
+}
+
 pub fn tree_lines(sketch: Sketch) -> List<Text> {
   var lines = List<Text>()
   for number, file in sketch.files {
@@ -122,6 +134,11 @@ pub fn tree_lines(sketch: Sketch) -> List<Text> {
         and home_entry(sketch, number) is none {
       lines.push("file {number}: wrong home")
       for entry in names { lines.push("  {entry_path(sketch, entry)}") }
+    }
+
+    circle = circle_from(sketch, number)
+    if circle.min() == number {
+      lines.push("file {number}: in a circle of {counted(circle.size, "folder")}")
     }
   }
 
@@ -210,6 +227,27 @@ pub fn piled_sketch(seed: u32) -> Sketch {
   }
 
   rng.shuffle(edit sketch.extents)
+  sketch
+}
+
+// Returns folders that are each inside any other, so that most are in or beneath a circle.
+pub fn circling_sketch(seed: u32) -> Sketch {
+  var rng = random.new(seed)
+  var sketch = Sketch { blocks: 1, free: [(0, 1)], files: [File { kind: :folder, links: 0 }] }
+  size = 2 + rng.below(70)
+  var parents = List.filled_by(size, n => n)
+  rng.shuffle(edit parents)
+  tails = pick(edit rng, [0.0, 0.3, 1.0])
+  for target in 1..size {
+    folder = if rng.chance(tails) { rng.below(size) } else { parents[target] }
+    sketch.files.push(File {
+      kind: if rng.chance(0.02) { :file } else { :folder },
+      home: target - 1,
+    })
+
+    sketch.entries.push(Entry { folder, name: "n{target}", target })
+  }
+
   sketch
 }
 

@@ -5,12 +5,17 @@
 
 import ./memo { Home, Memo }
 import ./span { Span }
-import ./volume { Label, Volume, parse_file, root }
+import ./volume { FileRecord, Label, Volume, parse_file, root }
 
 // Returns the label of a file's home, or none if that isn't an entry that names the file.
 pub fn home_of(volume: Volume, file: Int) -> Label? {
   if file == root { return none }
-  home = parse_file(file, volume.pair(:files, file)).home
+  home_in(volume, file, parse_file(file, volume.pair(:files, file)))
+}
+
+// The same, given the record of a file other than the root.
+pub fn home_in(volume: Volume, file: Int, record: FileRecord) -> Label? {
+  home = record.home
   if home >= volume.counts.entries or volume.word(:targets, Int(home)) != file { return none }
   label_of(volume, Int(home))
 }

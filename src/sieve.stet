@@ -142,7 +142,7 @@ inline fn set_bit(edit words: [u64], bit: u64) {
   words[word_of(words, bit)] |= u64(1) << Int(bit & 63)
 }
 
-fn scattered(cell: u64) -> u64 { (cell *% 0x9e37_79b9_7f4a_7c15) >> 32 }
+pub fn scattered(cell: u64) -> u64 { (cell *% 0x9e37_79b9_7f4a_7c15) >> 32 }
 
 inline fn word_of(words: [u64], bit: u64) -> Size { Int(bit >> 6) & (words.size - 1) }
 

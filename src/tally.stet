@@ -9,7 +9,12 @@ import ./volume { FileKind, RecordCount, root }
 
 pub type Note = home(RecordCount) | parent(RecordCount) | count(RecordCount)
 
-pub data Tally { kind: FileKind, note: Note, is_named: Bool = false }
+pub data Tally {
+  kind: FileKind,
+  note: Note,
+  is_named: Bool = false,
+  leads_circle: Bool = false,  // whether it's known to be the lowest number in a circle
+}
 
 // What the entries so far really come to. `parent` is where the home is, if it has named the file.
 spec data Truth { file: Int, home: Int, names: Int, held: Int, parent: Int? }
@@ -103,7 +108,8 @@ pub inline fn Tally.word(self) -> u64 {
     :count(count) => (2, count)
   }
 
-  u64((number << tally_flag_bits) + 16 * Int(@is_named) + 4 * tag + Int(@kind))
+  flags = 32 * Int(@leads_circle) + 16 * Int(@is_named) + 4 * tag + Int(@kind)
+  u64((number << tally_flag_bits) + flags)
 }
 
 pub inline fn tally_in(word: u64) -> Tally {
@@ -116,6 +122,7 @@ pub inline fn tally_in(word: u64) -> Tally {
       else => :count(number)
     },
     is_named: word / 16 % 2 == 1,
+    leads_circle: word / 32 % 2 == 1,
   }
 }
 

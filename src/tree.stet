@@ -4,24 +4,29 @@
 import ./buffers { with_buffer, with_reader }
 import ./fault { Fault }
 import ./job { Job }
-import ./paths { home_of }
+import ./paths { home_in, home_of }
 import ./reader { pair_bytes }
+import ./sieve { scattered }
 import ./span { Span }
 import ./tally { Tally, tally_in }
 import ./tree_plan { TreePlan }
-import ./volume { FileRecord, Volume, parse_file, word_bytes }
+import ./volume { FileRecord, Volume, parse_file, root, word_bytes }
+
+part climb
 
 pub type Tree {
   job: read Job,
   pub readonly plan: TreePlan,
   shelves: List<List<u64>>,
   tallied: Span = Span { start: 0, end: 0 },  // the files that the shelves have tallies for
+  has_later_circle: Bool = false,
 }
   claim every method { @plan == old @plan }
 
 pub fn Tree.new(job: Job, plan: TreePlan, take shelves: List<List<u64>>) -> Tree {
   claim result.plan == plan
 
+  plan.standings.clear(edit shelves)
   Tree { job, plan, shelves }
 }
 
@@ -33,16 +38,20 @@ pub fn Tree.find_faults<E>(edit self, report: fn(Fault) fails E) -> Int {
   for number in 0..@plan.windows(@plan.tallies) {
     @tally_window(@plan.window(@plan.tallies, number))
     passes += 1
-    for file in @tallied.start..@tallied.end {
-      tally = @tally(file)
-      if tally.count_fault(file) is some(fault) { report(fault) }
-      if tally.needs_home(file) and @parent(file, tally) is none {
-        report(:tree(:wrong_home, file, 0))
-      }
-    }
+    @forget_later_circles()
+    for file in @tallied.start..@tallied.end { @judge(file, report) }
   }
 
   passes
+}
+
+inline fn Tree.judge<E>(edit self, file: Size, report: fn(Fault) fails E) {
+  tally = @tally(file)
+  if tally.count_fault(file) is some(fault) { report(fault) }
+  if tally.needs_home(file) and @parent(file, tally) is none { report(:tree(:wrong_home, file, 0)) }
+  if tally.kind is :folder and @standing(file) is :circling and @tally(file).leads_circle {
+    report(:tree(:circle, file, @circle_size(file)))
+  }
 }
 
 inline fn Tree.tally(self, file: Size) -> Tally {
