@@ -21,7 +21,7 @@ pub data Outcome {
   tree: TreeOutcome? = none,
 }
 
-pub data TreeOutcome { passes: Int }
+pub data TreeOutcome { cut_off: Int, passes: Int }
 
 pub fn Outcome.describe_passes(self) -> Text {
   for_tree = if @tree is some(checked) { "{checked.passes} for the tree, " } else { "" }
@@ -82,9 +82,10 @@ fn check_tree(
 ) -> TreeOutcome {
   claim if succeeds { result.passes <= (old folders).plan.passes() }
 
-  passes = folders.find_faults(fault => report.add(fault, () => {}, print))
+  fault_passes = folders.find_faults(fault => report.add(fault, () => {}, print))
   report.flush(print)
-  TreeOutcome { passes }
+  listing_passes = folders.find_cut_off(files => report.add_cut_off(files, print))
+  TreeOutcome { cut_off: report.cut_off, passes: fault_passes + listing_passes }
 }
 
 // This and the next report faults in order of their numbers, and return how many passes they made.

@@ -22,6 +22,7 @@ fn faults_in(job: Job) -> List<Text> {
   expect outcome.file_passes <= job.files.outline.passes
   expect (outcome.tree?.passes else 0) <= (job.tree?.passes() else 0)
   expect outcome.faults == lines.count(is_fault)
+  expect (outcome.tree?.cut_off else 0) == lines.count(is_cut_off)
   lines
 }
 
@@ -29,7 +30,9 @@ fn faults_of(volume: Volume, allowance: Int) -> List<Text> {
   faults_in(prepare(volume, budget.divide(allowance)))
 }
 
-fn is_fault(line: Text) -> Bool { not line.starts_with(" ") }
+fn is_fault(line: Text) -> Bool { not line.starts_with(" ") and not is_cut_off(line) }
+
+fn is_cut_off(line: Text) -> Bool { line.starts_with("cut off: ") }
 
 test "a healthy volume has no faults" {
   expect faults_of(healthy().open(), each(budget.minimum, 1 << 20)).is_empty()
@@ -380,4 +383,39 @@ test "each circle is reported once, whichever window first leads into it" (seed:
   for scale in [0, 1, 4096] {
     expect tree_report(volume, budget.minimum + scale * spare) == tree_lines(sketch)
   }
+}
+
+// Goes down from the root by every name that's in a folder, and pays no attention to homes.
+fn reachable(sketch: Sketch) -> Set<Int> {
+  var reached = Set.of([0]), waiting: List<Int> = [0]
+  while waiting.pop() is some(folder) {
+    for entry in sketch.entries {
+      if entry.folder != folder or reached.has(entry.target) { continue }
+      reached.add(entry.target)
+      if sketch.files[entry.target].kind == :folder { waiting.push(entry.target) }
+    }
+  }
+
+  reached
+}
+
+test "a file in use that can't be reached is listed as cut off, and there's a fault" (
+  seed: u32,
+  spare: u8,
+) {
+  sketch = if seed % 4 == 0 { circling_sketch(seed) } else { tangled_sketch(seed) }
+  lines = tree_report(sketch.open(), budget.minimum + spare)
+  reached = reachable(sketch)
+  for number, file in sketch.files {
+    if file.kind == :unused or reached.has(number) { continue }
+    expect lines.any(line => line.starts_with("cut off: file {number}: ")) and lines.any(is_fault)
+  }
+}
+
+test "more files than a batch are listed, beneath a circle or a plain file" {
+  var sketch = chain_sketch(3, each(0, 2), 1100, 3)
+  if sketch.entries[0].folder == 0 { sketch.files[1].kind = :file }
+  opened = sketch.open()
+  job = prepare(opened, budget.divide(64 << 10).shared_by(each(1, 3)), with_tree: true)
+  expect faults_in(job) == fault_lines(sketch) + tree_lines(sketch)
 }

@@ -1,6 +1,6 @@
-// Prints the lines for a sorted list of mentions. Finding a path takes several small reads, so the
-// workers write parts of the list side by side, each into a buffer. Those are then printed in
-// order.
+// Prints the lines for a sorted list of mentions, or of files that are cut off. Finding a path
+// takes several small reads, so the workers write parts of the list side by side, each into a
+// buffer. Those are then printed in order.
 
 import io
 import ./buffers { with_buffer }
@@ -21,7 +21,19 @@ pub fn Listing.described_after(self, count: Size) -> Size {
   if count == 0 { @described } else { mention_in(@mentions[count - 1]).fault + 1 }
 }
 
-// A worker has left `line_bytes` of lines at the start of its main buffer, for the mentions from
+// `is_circling` says that its home, unless that's wrong, is known to lead into a circle.
+pub data CutOff { file: Size, is_circling: Bool }
+
+pub type Lines = mentions(Listing) | cut_off([CutOff])
+
+fn Lines.size(self) -> Size {
+  match self {
+    :mentions(listing) => listing.mentions.size
+    :cut_off(files) => files.size
+  }
+}
+
+// A worker has left `line_bytes` of lines at the start of its main buffer, for the items from
 // the start of its part up to `end`. The last eighth of that buffer has the first `homes` of those
 // that it had to read.
 data Draft { line_bytes: Size, end: Size, homes: Size, homes_read: Size }
@@ -36,15 +48,15 @@ type BufferFull {}
 // What a line is taken to need until some have been written.
 const usual_line_bytes = 128
 
-// Returns how many mentions a draft can be expected to get through, going by what some have taken.
-fn part_size_after(mentions: Int, line_bytes: Int, homes_read: Int, room: Size) -> Int {
-  fitting = min(room * mentions / line_bytes, max_homes_read * mentions / max(homes_read, 1))
+// Returns how many items a draft can be expected to get through, going by what some have taken.
+fn part_size_after(items: Int, line_bytes: Int, homes_read: Int, room: Size) -> Int {
+  fitting = min(room * items / line_bytes, max_homes_read * items / max(homes_read, 1))
   max(fitting * 7 / 8, 1)
 }
 
-pub fn Listing.print(self, job: Job, edit memo: Memo, print: fn([u8]) fails io.Error) {
+pub fn Lines.print(self, job: Job, edit memo: Memo, print: fn([u8]) fails io.Error) {
   (workers, room) = (job.crew.size, line_room(job.budget.buffer_bytes))
-  var left = Span { start: 0, end: @mentions.size }
+  var left = Span { start: 0, end: @size() }
   var part_size = part_size_after(1, usual_line_bytes, 0, room)
   while left.size() > 0 {
     round = Span { ..left, end: min(left.end, left.start + workers * part_size) }
@@ -73,21 +85,15 @@ pub fn Listing.print(self, job: Job, edit memo: Memo, print: fn([u8]) fails io.E
     if left.start > round.start {
       part_size = part_size_after(left.start - round.start, printed_bytes, homes_read, room)
     } else {
-      // This mention's lines don't fit a buffer, so they're printed as they're found.
+      // This item's lines don't fit a buffer, so they're printed as they're found.
       @print_one(Finder { volume: job.crew.volume, memo }, left.start, print, _ => {})
       left.start += 1
     }
   }
 }
 
-// Writes the lines for as many of some mentions as fit.
-fn Listing.draft(
-  self,
-  finder: Finder,
-  positions: Span,
-  edit lines: [u8],
-  edit homes: [u8],
-) -> Draft {
+// Writes the lines for as many of some items as fit.
+fn Lines.draft(self, finder: Finder, positions: Span, edit lines: [u8], edit homes: [u8]) -> Draft {
   var line_bytes: Size = 0, homes_read: Size = 0
   var position = positions.start
   while position < positions.end and homes_read < max_homes_read {
@@ -113,6 +119,30 @@ fn Listing.draft(
   }
 
   Draft { line_bytes, end: position, homes: min(homes_read, homes.size / home_bytes), homes_read }
+}
+
+fn Lines.print_one<E>(
+  self,
+  finder: Finder,
+  position: Size,
+  print: fn([u8]) fails E,
+  learn: fn(Home),
+) {
+  match self {
+    :mentions(listing) => listing.print_one(finder, position, print, learn)
+    :cut_off(files) => files[position].print(finder, print, learn)
+  }
+}
+
+fn CutOff.print<E>(self, finder: Finder, print: fn([u8]) fails E, learn: fn(Home)) {
+  print("cut off: file {@file}: ")
+  if @is_circling {
+    finder.print_circling_path(@file, print)
+  } else {
+    finder.print_file_path(@file, print, learn)
+  }
+
+  print("\n")
 }
 
 // Prints a mention, after any faults that come between it and the one before.

@@ -20,7 +20,7 @@ type Command =
 
 data Options {
   memory: Allowance = Allowance { bytes: 64 << 20 },  // the allowance, such as 4096, 64K or 2G
-  tree: Bool,                                         // also check the folder tree
+  tree: Bool,  // also check the folder tree, and list what's cut off
 }
 
 data Allowance { bytes: Int }
@@ -74,6 +74,10 @@ fn check(path: Path, options: Options) -> u8 {
       outcome = print_faults(prepared, () => io.print_error(prepared.describe()), print)
     })
   })
+
+  if outcome.tree is some(tree) {
+    io.write_stdout("{tree.cut_off.with_noun("file", "files")} cut off\n")
+  }
 
   io.write_stdout("{outcome.faults.with_noun("fault", "faults")}\n")
   io.print_error(outcome.describe_passes())

@@ -113,6 +113,27 @@ fn circle_from(sketch: Sketch, start: Int) -> List<Int> {
   []
 }
 
+fn is_attached(sketch: Sketch, start: Int) -> Bool {
+  var folder = start
+  for _ in sketch.files {
+    if folder == 0 { return true }
+    if sketch.files[folder].kind != :folder { return false }
+    folder = home_entry(sketch, folder)?.folder else return false
+  }
+
+  false
+}
+
+fn is_cut_off(sketch: Sketch, file: Int) -> Bool {
+  match sketch.files[file].kind {
+    :unused => false
+    :folder => not is_attached(sketch, file)
+    :file =>
+      not sketch.entries.any(entry => entry.target == file and is_attached(sketch, entry.folder))
+  }
+}
+
+// Returns the tree's faults, and then what's cut off.
 pub fn tree_lines(sketch: Sketch) -> List<Text> {
   var lines = List<Text>()
   for number, file in sketch.files {
@@ -139,6 +160,12 @@ pub fn tree_lines(sketch: Sketch) -> List<Text> {
     circle = circle_from(sketch, number)
     if circle.min() == number {
       lines.push("file {number}: in a circle of {counted(circle.size, "folder")}")
+    }
+  }
+
+  for file in 0..sketch.files.size {
+    if is_cut_off(sketch, file) {
+      lines.push("cut off: file {file}: {file_path(sketch, file)}")
     }
   }
 

@@ -34,6 +34,14 @@ pub fn Finder.print_file_path<E>(self, file: Int, print: fn([u8]) fails E, learn
   }
 }
 
+// The same, for a file whose home is wrong or is known to lead into a circle, which saves going
+// round it.
+pub fn Finder.print_circling_path<E>(self, file: Int, print: fn([u8]) fails E) {
+  label = home_of(@volume, file) else return print("<file {file}>")
+  print("<file {label.folder}>")
+  @print_name(label.name, print)
+}
+
 pub fn Finder.print_entry_path<E>(self, entry: Int, print: fn([u8]) fails E, learn: fn(Home)) {
   @print_path(label_of(@volume, entry), print, learn)
 }

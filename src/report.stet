@@ -6,7 +6,7 @@
 import io
 import ./fault { Fault, PackedFault }
 import ./job { Job }
-import ./listing { Listing, print_fault }
+import ./listing { CutOff, Lines, Listing, print_fault }
 import ./memo { Memo }
 import ./mentions { Mentions, find_mentions }
 import ./span { Span }
@@ -20,6 +20,7 @@ pub type Report {
   expected_mentions: Size = 0,  // the queue's faults have at least this many
   pub readonly is_valid: Bool,  // whether the volume is known to keep to the format
   pub readonly faults: Size = 0,
+  pub readonly cut_off: Size = 0,
   pub readonly passes: Size = 0,
 }
   claim @queue.size <= @job.budget.faults
@@ -73,6 +74,14 @@ pub fn Report.flush(edit self, print: fn([u8]) fails io.Error) {
   @expected_mentions = 0
 }
 
+// Prints the next files that are cut off. They come after all the faults.
+pub fn Report.add_cut_off(edit self, files: [CutOff], print: fn([u8]) fails io.Error) {
+  require @queue.is_empty()
+
+  @cut_off += files.size
+  Lines.cut_off(files).print(@job, edit @memo, print)
+}
+
 // Prints a part of the queue that's all about one subject. If the mentions don't all fit, each pass
 // finds the lowest of those that are left.
 fn Report.print_part(edit self, part: Span, print: fn([u8]) fails io.Error) {
@@ -85,7 +94,7 @@ fn Report.print_part(edit self, part: Span, print: fn([u8]) fails io.Error) {
     find_mentions(job.crew, survey, faults, lowest, edit @mentions)
     @passes += 1
     listing = Listing { faults, described, mentions: @mentions.found() }
-    listing.print(job, edit @memo, print)
+    Lines.mentions(listing).print(job, edit @memo, print)
     described = listing.described_after(listing.mentions.size)
     has_more = @mentions.has_more()
     if has_more { lowest = listing.mentions[listing.mentions.size - 1] + 1 }

@@ -4,6 +4,7 @@
 import ./buffers { with_buffer, with_reader }
 import ./fault { Fault }
 import ./job { Job }
+import ./listing { CutOff }
 import ./paths { home_in, home_of }
 import ./reader { pair_bytes }
 import ./sieve { scattered }
@@ -12,7 +13,7 @@ import ./tally { Tally, tally_in }
 import ./tree_plan { TreePlan }
 import ./volume { FileRecord, Volume, parse_file, root, word_bytes }
 
-part climb
+part climb, cut_off
 
 pub type Tree {
   job: read Job,
@@ -20,6 +21,7 @@ pub type Tree {
   shelves: List<List<u64>>,
   tallied: Span = Span { start: 0, end: 0 },  // the files that the shelves have tallies for
   has_later_circle: Bool = false,
+  may_have_cut_off: Bool = false,
 }
   claim every method { @plan == old @plan }
 
@@ -27,6 +29,7 @@ pub fn Tree.new(job: Job, plan: TreePlan, take shelves: List<List<u64>>) -> Tree
   claim result.plan == plan
 
   plan.standings.clear(edit shelves)
+  plan.doubts.clear(edit shelves)
   Tree { job, plan, shelves }
 }
 
@@ -49,8 +52,13 @@ inline fn Tree.judge<E>(edit self, file: Size, report: fn(Fault) fails E) {
   tally = @tally(file)
   if tally.count_fault(file) is some(fault) { report(fault) }
   if tally.needs_home(file) and @parent(file, tally) is none { report(:tree(:wrong_home, file, 0)) }
-  if tally.kind is :folder and @standing(file) is :circling and @tally(file).leads_circle {
-    report(:tree(:circle, file, @circle_size(file)))
+
+  if tally.kind is :file and not tally.is_named { @may_have_cut_off = true }
+  if tally.kind is not :folder {
+    if tally.note is :count(_) { @doubt(file) }
+  } else if @standing(file) is not :attached {
+    @doubt(file)
+    if @tally(file).leads_circle { report(:tree(:circle, file, @circle_size(file))) }
   }
 }
 

@@ -15,16 +15,18 @@ pub const standing_bits = 2
 
 pub type TreePlan {
   pub readonly files: Size,
-  pub readonly spacing: Size,   // the standing of one file in this many can be remembered
-  pub readonly standings: Row,  // those, each with a bit of doubt
+  pub readonly spacing: Size,  // the standing of one file in this many can be remembered
+  pub readonly standings: Row,
+  pub readonly doubts: Row,  // for each run of that many files, whether any may be cut off
 
   // Each of these has an item for each file in a window. They take turns in the same words.
   pub readonly tallies: Row,
   pub readonly verdicts: Row,
 }
   claim @spacing >= 1 and @standings.size * @spacing >= @files
+  claim @doubts.size == @standings.size
   claim @tallies.size >= 1 and @verdicts.size >= 1
-  claim @standings.end() <= @tallies.start == @verdicts.start
+  claim @standings.end() <= @doubts.start and @doubts.end() <= @tallies.start == @verdicts.start
 
 pub fn TreePlan.new(counts: Counts, words: Int) -> TreePlan {
   require words >= min_table_words
@@ -33,13 +35,15 @@ pub fn TreePlan.new(counts: Counts, words: Int) -> TreePlan {
 
   files = counts.files
   spacing = files.ceil_div(fitting(words / 4, standing_bits + 1, files))
-  standings = Row { start: 0, bits: standing_bits + 1, size: files.ceil_div(spacing) }
-  start = standings.end()
+  standings = Row { start: 0, bits: standing_bits, size: files.ceil_div(spacing) }
+  doubts = Row { start: standings.end(), bits: 1, size: standings.size }
+  start = doubts.end()
   bits = tally_flag_bits + max(files, counts.entries).bit_width()
   TreePlan {
     files,
     spacing,
     standings,
+    doubts,
     tallies: Row { start, bits, size: fitting(words - start, bits, files) },
     verdicts: Row {
       start,

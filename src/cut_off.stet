@@ -1,0 +1,69 @@
+// Lists the files that are cut off from the root. In a pass, each of a window's files gets a
+// verdict: a folder's is its own standing, and a plain file's is the best of its names' folders'.
+
+part of tree
+
+// Files are listed this many at a time, so that the workers can find their paths side by side.
+const batch_size = 512
+
+// Call this after `find_faults`. It lists them in order, and returns how many passes it made.
+pub fn Tree.find_cut_off<E>(edit self, list: fn([CutOff]) fails E) -> Int {
+  claim if succeeds { result <= @plan.windows(@plan.verdicts) }
+
+  if not @may_have_cut_off { return 0 }
+  @tallied = Span { start: 0, end: 0 }
+  var batch = [CutOff { file: 0, is_circling: false }; batch_size], size: Size = 0, passes = 0
+  for number in 0..@plan.windows(@plan.verdicts) {
+    files = @plan.window(@plan.verdicts, number)
+    @give_verdicts(files)
+    passes += 1
+    for file in files.start..files.end {
+      verdict = @verdict(file - files.start)
+      if verdict is :attached { continue }
+      if size == batch_size { list(batch[..replace(edit size, 0)]) }
+      batch[size] = CutOff { file, is_circling: verdict is :circling }
+      size += 1
+    }
+  }
+
+  list(batch[..size])
+  passes
+}
+
+// Notes a folder that's cut off, or any other file that holds names.
+fn Tree.doubt(edit self, file: Size) {
+  @may_have_cut_off = true
+  @plan.doubts.set(edit @shelves, file / @plan.spacing, 1)
+}
+
+// Returns the standing of a folder, or of a file that holds names. Few have to be climbed again.
+inline fn Tree.settled_standing(edit self, file: Size) -> Standing {
+  if @plan.doubts.get(@shelves, file / @plan.spacing) == 0 { :attached } else { @standing(file) }
+}
+
+inline fn Tree.verdict(self, index: Size) -> Standing {
+  Standing.all[@plan.verdicts.get(@shelves, index)]
+}
+
+inline fn Tree.set_verdict(edit self, index: Size, verdict: Standing) {
+  @plan.verdicts.set(edit @shelves, index, u64(Int(verdict)))
+}
+
+fn Tree.give_verdicts(edit self, files: Span) {
+  job = @job
+  volume = job.crew.volume
+  @plan.verdicts.clear(edit @shelves)
+  var latest: Size = root, standing = Standing.attached
+  each_entry(volume, volume.counts.all(:targets), (_, target, folder) => {
+    if not files.has(target) { return }
+    if folder != latest { (latest, standing) = (folder, @settled_standing(folder)) }
+    index = target - files.start
+    if Int(standing) > Int(@verdict(index)) { @set_verdict(index, standing) }
+  })
+
+  each_file(volume, files, (file, record) => match record.kind {
+    :unused => @set_verdict(file - files.start, :attached)
+    :folder => @set_verdict(file - files.start, @settled_standing(file))
+    :file => {}
+  })
+}
