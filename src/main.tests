@@ -1,6 +1,6 @@
 // These tests run the real main on a simulated machine.
 import server/scenarios { CommandResult, read_file_bytes, run_command, write_file }
-import ./sketch { healthy }
+import ./sketch { Entry, File, Sketch, healthy }
 
 fn with_tool(scene: fn()) { scenarios.run(main, autostart: false, scene) }
 
@@ -110,5 +110,160 @@ test "the tree adds a line to the plan, and a count to the passes made" with sce
     expect plan.lines()[3..] == ["tree: at most 2 passes"]
     expect run_command("check a.vol --tree").stderr
       == "{plan}passes made: 1 for blocks, 1 for files, 1 for the tree, 0 for paths\n"
+  })
+}
+
+// Writes a.vol from each file's kind, link count and home, and each entry's folder, name and
+// target.
+fn write_tree(files: [(volume.FileKind, Int, Int)], entries: [(Int, Str, Int)]) {
+  sketch = Sketch {
+    blocks: 8,
+    free: [(0, 8)],
+    files: files.map(((kind, links, home)) => File { kind, links, home }),
+    entries: entries.map(((folder, name, target)) => Entry { folder, name, target }),
+  }
+
+  write_file("a.vol", sketch.image())
+}
+
+// Returns the exit code and the report.
+fn check_tree() -> (Int, Text) {
+  result = run_command("check a.vol --tree --memory {each("248", "1K", "2K", "64M")}")
+  (result.exit_code, result.stdout)
+}
+
+test "a file that has lost its name is cut off, which isn't one more fault" with scenarios {
+  with_tool(() => {
+    _ = run_command("simulate a.vol --files 120 --faults 5")
+    faults = run_command("check a.vol").stdout
+    cut_off = "cut off: file 115: <file 115>\n1 file cut off\n"
+    expect check_tree() == (1, faults.replace("5 faults", "{cut_off}5 faults"))
+  })
+}
+
+test "names in a plain or unused file are only a fault with the tree" with scenarios {
+  with_tool(() => {
+    write_tree(
+      [
+        (:folder, 0, 0),
+        (:file, 1, 0),
+        (:unused, 0, 99),
+        (:file, 1, 1),
+        (:folder, 1, 2),
+        (:file, 2, 3),
+        (:file, 1, 5),
+      ],
+      [
+        (0, "a.fits", 1),
+        (1, "b.fits", 3),
+        (2, "night", 4),
+        (2, "c.fits", 5),
+        (0, "best.fits", 5),
+        (4, "d.fits", 6),
+      ],
+    )
+    plain = run_command("check a.vol")
+    expect plain.exit_code == 0 and plain.stdout == "0 faults\n"
+    report = """
+      file 1: not a folder, but holds 1 name
+        /a.fits/b.fits
+      file 2: not a folder, but holds 2 names
+        <file 2>/night
+        <file 2>/c.fits
+      cut off: file 3: /a.fits/b.fits
+      cut off: file 4: <file 2>/night
+      cut off: file 6: <file 2>/night/d.fits
+      3 files cut off
+      2 faults
+
+      """
+    expect check_tree() == (1, report)
+  })
+}
+
+test "a circle is reported for its lowest number, and cuts off all that's beneath it"
+    with scenarios {
+  with_tool(() => {
+    write_tree(
+      [
+        (:folder, 0, 0),
+        (:folder, 1, 0),
+        (:folder, 1, 1),
+        (:folder, 1, 2),
+        (:file, 1, 3),
+        (:folder, 1, 4),
+        (:file, 1, 5),
+      ],
+      [
+        (3, "sub", 1),
+        (3, "x", 2),
+        (2, "y", 3),
+        (1, "a.fits", 4),
+        (5, "self", 5),
+        (0, "ok.fits", 6),
+      ],
+    )
+    report = """
+      file 2: in a circle of 2 folders
+      file 5: in a circle of 1 folder
+      cut off: file 1: <file 3>/sub
+      cut off: file 2: <file 3>/x
+      cut off: file 3: <file 2>/y
+      cut off: file 4: <file 1>/a.fits
+      cut off: file 5: <file 5>/self
+      5 files cut off
+      2 faults
+
+      """
+    expect check_tree() == (1, report)
+  })
+}
+
+test "a wrong home cuts off a folder, but not a plain file" with scenarios {
+  with_tool(() => {
+    write_tree(
+      [(:folder, 1, 0), (:folder, 1, 1), (:folder, 1, 1), (:file, 1, 4), (:file, 1, 99)],
+      [
+        (1, "up", 0),
+        (0, "sky", 1),
+        (1, "old", 2),
+        (0, "new", 2),
+        (2, "a.fits", 3),
+        (1, "b.fits", 4),
+      ],
+    )
+    report = """
+      file 2: link count 1, but 2 names
+        /sky/old
+        /new
+      file 0: folder, but 1 name
+        /sky/up
+      file 2: folder, but 2 names
+        /sky/old
+        /new
+      file 2: wrong home
+        /sky/old
+        /new
+      file 4: wrong home
+        /sky/b.fits
+      cut off: file 2: <file 2>
+      cut off: file 3: <file 2>/a.fits
+      2 files cut off
+      5 faults
+
+      """
+    expect check_tree() == (1, report)
+  })
+}
+
+test "a sound tree has nothing cut off, and needs no larger allowance" with scenarios {
+  with_tool(() => {
+    write_tree(
+      [(:folder, 0, 0), (:folder, 1, 2), (:file, 2, 3), (:unused, 1, 0), (:folder, 1, 1)],
+      [(0, "best.fits", 2), (0, "sky", 4), (4, "night", 1), (1, "a.fits", 2)],
+    )
+    expect check_tree() == (0, "0 files cut off\n0 faults\n")
+    stderr = "volcheck: an allowance of 100 bytes is too small: the minimum is 248 bytes\n"
+    expect run_command("check a.vol --tree --memory 100") == CommandResult { exit_code: 2, stderr }
   })
 }
