@@ -28,6 +28,10 @@ pub type ItemCount = Int where 1 <= it <= 1 << 39
 // the others in an item.
 type Flaw = stray_extent | short_extent | early_free_run | high_link_count | lost_name
 
+// So does each of these, but only if the tree is checked. They're planted in what would be plain
+// files. The second and the last make an empty folder of one.
+type TreeFlaw = in_plain_file | second_folder_name | wrong_home | inside_itself
+
 table NameStyle | prefix: Str | suffix: Str {
   folder        | "field"     | ""
   frame         | "frame"     | ".fits"
@@ -36,18 +40,28 @@ table NameStyle | prefix: Str | suffix: Str {
 
 fn NameStyle.name_for(self, position: Int) -> Text { "{@prefix}-{position.zero_pad(2)}{@suffix}" }
 
-pub type Archive { items: ItemCount, faults: Size, seed: u32, slot_step: Int }
+pub type Archive { items: ItemCount, faults: Size, tree_faults: Size, seed: u32, slot_step: Int }
 
 // Faults are planted at least two apart, so that none hides or joins another.
 pub fn max_faults(items: ItemCount) -> Size { (items - 1) / 2 }
 
-pub fn Archive.new(items: ItemCount, faults: Size, seed: u32) -> Archive {
-  require faults <= max_faults(items)
+// The items from this one on have no others inside them.
+fn first_leaf(items: ItemCount) -> Int { max((items - 1).ceil_div(folder_size), 1) }
+
+// Each fault in the tree has a stretch of at least three leaves to itself.
+pub fn max_tree_faults(items: ItemCount) -> Size {
+  claim result >= items.ceil_div(1000) or items < 4
+
+  (items - first_leaf(items)) / 3
+}
+
+pub fn Archive.new(items: ItemCount, faults: Size, seed: u32, tree_faults: Size = 0) -> Archive {
+  require faults <= max_faults(items), tree_faults <= max_tree_faults(items)
 
   var rng = random.new(seed)
   var slot_step = items / 3 + rng.below(items / 3 + 1)
   while slot_step.gcd(items) != 1 { slot_step += 1 }
-  Archive { items, faults, seed, slot_step }
+  Archive { items, faults, tree_faults, seed, slot_step }
 }
 
 fn Archive.flaw_at(self, position: Int) -> Flaw? {
@@ -55,6 +69,17 @@ fn Archive.flaw_at(self, position: Int) -> Flaw? {
   spacing = (@items - 1) / @faults
   if position % spacing != 0 or not (1 <= position / spacing <= @faults) { return none }
   Flaw.all[(position / spacing - 1) % Flaw.all.size]
+}
+
+// It's in the second item of its stretch, or the third if the second has lost a name. So it has its
+// names, and the item before it is a plain file.
+fn Archive.tree_flaw_at(self, item: Int) -> TreeFlaw? {
+  if @tree_faults == 0 or item < first_leaf(@items) { return none }
+  spacing = (@items - first_leaf(@items)) / @tree_faults
+  stretch = (item - first_leaf(@items)) / spacing
+  second = first_leaf(@items) + stretch * spacing + 1
+  if stretch >= @tree_faults or item != second + Int(@flaw_at(second) == :lost_name) { return none }
+  TreeFlaw.all[stretch % TreeFlaw.all.size]
 }
 
 // The step has no factor in common with the count of items, so each slot has one item.
@@ -83,10 +108,22 @@ fn Archive.file_number(self, item: Int) -> Int {
   if item < packed { item } else { packed + (item - packed) * sparse_spacing }
 }
 
-fn Archive.is_folder(self, item: Int) -> Bool { item == root or item * folder_size + 1 < @items }
+fn Archive.is_folder(self, item: Int) -> Bool {
+  item < first_leaf(@items) or @tree_flaw_at(item) is some(:second_folder_name | :inside_itself)
+}
+
+// Returns the item that an item's entries are in.
+fn Archive.holder_of(self, item: Int) -> Int {
+  match @tree_flaw_at(item) {
+    some(:in_plain_file) => item - 1
+    some(:inside_itself) => item
+    some(:second_folder_name | :wrong_home) | none => (item - 1) / folder_size
+  }
+}
 
 fn Archive.names_given(self, item: Int) -> Int {
   if item == root { return 0 }
+  if @tree_flaw_at(item) == :second_folder_name { return 2 }
   if item % second_name_share == 0 and not @is_folder(item) { 2 } else { 1 }
 }
 
@@ -107,8 +144,10 @@ fn Archive.each_file<E>(self, visit: fn(FileRecord) fails E) {
   for item in 0..@items {
     links = @names_given(item) + Int(@flaw_at(item) == :high_link_count)
     kind: volume.FileKind = if @is_folder(item) { :folder } else { :file }
-    visit(FileRecord { kind, links: u32(links), home: u64(home) })
-    home += @names_left(item)
+    next_home = home + @names_left(item)
+    recorded = if @tree_flaw_at(item) == :wrong_home { next_home } else { home }
+    visit(FileRecord { kind, links: u32(links), home: u64(recorded) })
+    home = next_home
     for _ in @file_number(item) + 1..@file_number(item + 1) {
       visit(FileRecord { kind: :unused, links: 0, home: 0 })
     }
@@ -131,10 +170,10 @@ fn Archive.each_entry<E>(self, visit: fn(Int, Label) fails E) {
   name_sizes = NameStyle.all.map(style => style.name_for(0).size)
   for item in 1..@items {
     for nth in 0..@names_left(item) {
-      style: NameStyle = if @is_folder(item) { :folder } else if nth == 0 { :frame } else { :alias }
+      style: NameStyle = if nth > 0 { :alias } else if @is_folder(item) { :folder } else { :frame }
       start = (Int(style) * folder_size + (item - 1) % folder_size) * name_room
       name = Span { start, end: start + name_sizes[Int(style)] }
-      visit(@file_number(item), Label { folder: @file_number((item - 1) / folder_size), name })
+      visit(@file_number(item), Label { folder: @file_number(@holder_of(item)), name })
     }
   }
 }

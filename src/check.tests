@@ -419,3 +419,18 @@ test "more files than a batch are listed, beneath a circle or a plain file" {
   job = prepare(opened, budget.divide(64 << 10).shared_by(each(1, 3)), with_tree: true)
   expect faults_in(job) == fault_lines(sketch) + tree_lines(sketch)
 }
+
+test "each fault that's planted in the tree is one more with it, and none without" (
+  size: u8,
+  some_faults: u8,
+  more: u8,
+) {
+  set_time_limit(120s)
+  items = 1 + Int(size) * (1 + more % 3)
+  planted = min(some_faults, archive.max_faults(items))
+  in_tree = min(more / 3, archive.max_tree_faults(items))
+  Archive(items, planted, 7, in_tree).save("test.vol")
+  opened = volume.open("test.vol")
+  expect faults_of(opened, 64 << 10).count(is_fault) == planted
+  expect tree_report(opened, 64 << 10).count(is_fault) == planted + in_tree
+}

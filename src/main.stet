@@ -40,6 +40,7 @@ Allowance is FromText {
 data Simulate {
   files: ItemCount = 100_000,  // how many files and folders it has
   faults: Size = 0,            // how many faults to plant
+  tree_faults: Size = 0,       // how many more to plant, which only --tree finds
   seed: u32 = 1,               // chooses where the files' blocks are
 }
 
@@ -48,7 +49,7 @@ Command is cli.Cli
 Options is cli.Cli { memory as "-m --memory SIZE" }
 
 Simulate is cli.Cli {
-  files as "--files N", faults as "--faults N", seed as "--seed N"
+  files as "--files N", faults as "--faults N", tree_faults as "--tree-faults N", seed as "--seed N"
 }
 
 // Another core only pays if there's this much of the volume, and of the allowance, for it.
@@ -97,15 +98,18 @@ fn plan(path: Path, options: Options) -> u8 {
 
 fn simulate(path: Path, options: Simulate) -> u8 {
   most = archive.max_faults(options.files)
-  if options.faults > most {
-    return io.report(
-      exit_usage,
-      "volcheck: with --files {options.files}, --faults is at most {most}",
-    )
+  if options.faults > most { return refuse_faults(options.files, "--faults", most) }
+  most_in_tree = archive.max_tree_faults(options.files)
+  if options.tree_faults > most_in_tree {
+    return refuse_faults(options.files, "--tree-faults", most_in_tree)
   }
 
-  Archive(options.files, options.faults, options.seed).save(path)
+  Archive(options.files, options.faults, options.seed, options.tree_faults).save(path)
   0
+}
+
+fn refuse_faults(files: Int, option: LogLine, most: Int) -> u8 {
+  io.report(exit_usage, "volcheck: with --files {files}, {option} is at most {most}")
 }
 
 fn run(command: Command) -> u8 {

@@ -23,6 +23,36 @@ test "more faults than can be planted are refused" with scenarios {
   })
 }
 
+test "so are too many in the tree, and those that are allowed come each kind in turn"
+    with scenarios {
+  with_tool(() => {
+    stderr = "volcheck: with --files 16, --tree-faults is at most 5\n"
+    expect run_command("simulate a.vol --files 16 --tree-faults 6")
+      == CommandResult { exit_code: 2, stderr }
+    expect read_file_bytes("a.vol") is none
+    expect run_command("simulate a.vol --files 16 --tree-faults 5") == CommandResult {}
+    expect run_command("check a.vol --tree").stdout == """
+      file 1: not a folder, but holds 1 name
+        /frame-00.fits/frame-01.fits
+      file 5: folder, but 2 names
+        /field-04
+        /best-04.fits
+      file 8: wrong home
+        /frame-07.fits
+      file 11: in a circle of 1 folder
+      file 13: not a folder, but holds 2 names
+        /frame-12.fits/frame-13.fits
+        /frame-12.fits/best-13.fits
+      cut off: file 2: /frame-00.fits/frame-01.fits
+      cut off: file 11: <file 11>/field-10
+      cut off: file 14: /frame-12.fits/frame-13.fits
+      3 files cut off
+      5 faults
+
+      """
+  })
+}
+
 test "a plan has fewer passes with more memory" with scenarios {
   with_tool(() => {
     _ = run_command("simulate a.vol --files 2000")
