@@ -1,3 +1,4 @@
+import random
 import sim
 import system { FakeDisk }
 import tasks
@@ -433,4 +434,21 @@ test "each fault that's planted in the tree is one more with it, and none withou
   opened = volume.open("test.vol")
   expect faults_of(opened, 64 << 10).count(is_fault) == planted
   expect tree_report(opened, 64 << 10).count(is_fault) == planted + in_tree
+}
+
+test "the zones that a pass for the tree skips have nothing for its window" (seed: u32, spare: u8) {
+  set_time_limit(120s)
+  var rng = random.new(seed)
+  var sketch = chain_sketch(5, 0, 900, 5)
+  for edit file in sketch.files[6..] { file.links = 1 }
+  for _ in 0..3 { sketch.entries[rng.below(905)].folder = rng.below(906) }
+  sketch.entries[rng.below(905)].target = rng.below(906)
+  opened = sketch.open()
+  job = prepare(
+    opened,
+    budget.divide(3000 + Int(spare)).trimmed(50 + spare % 32, 10, 10),
+    with_tree: true,
+  )
+  expect job.tree is some(plan) and plan.zones.size >= 6 and plan.windows(plan.tallies) >= 4
+  expect faults_in(job) == fault_lines(sketch) + tree_lines(sketch)
 }

@@ -54,12 +54,16 @@ fn Tree.give_verdicts(edit self, files: Span) {
   volume = job.crew.volume
   @plan.verdicts.clear(edit @shelves)
   var latest: Size = root, standing = Standing.attached
-  each_entry(volume, volume.counts.all(:targets), (_, target, folder) => {
-    if not files.has(target) { return }
-    if folder != latest { (latest, standing) = (folder, @settled_standing(folder)) }
-    index = target - files.start
-    if Int(standing) > Int(@verdict(index)) { @set_verdict(index, standing) }
-  })
+  survey = job.files.survey
+  for zone in 0..survey.zones.size {
+    if not survey.zone_numbers(zone).meets(files) { continue }
+    each_entry(volume, survey.zone_records(zone), (_, target, folder) => {
+      if not files.has(target) { return }
+      if folder != latest { (latest, standing) = (folder, @settled_standing(folder)) }
+      index = target - files.start
+      if Int(standing) > Int(@verdict(index)) { @set_verdict(index, standing) }
+    })
+  }
 
   each_file(volume, files, (file, record) => match record.kind {
     :unused => @set_verdict(file - files.start, :attached)

@@ -60,12 +60,13 @@ pub fn prepare(volume: Volume, allowed: Budget, with_tree: Bool = false) -> Job 
 
   (budget, shelves) = arrange(allowed, block_survey, file_survey)
   room = room_in(budget, shelves)
+  zones = file_survey.zones.size
   var job = Job {
     crew,
     budget,
     blocks: settle(block_survey, room),
     files: settle(file_survey, room),
-    tree: if with_tree { TreePlan(volume.counts, shelves * room.shelf_words) } else { none },
+    tree: if with_tree { TreePlan(volume.counts, zones, shelves * room.shelf_words) } else { none },
   }
 
   needed = shelves * job.shelf_words()

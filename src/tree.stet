@@ -89,7 +89,33 @@ fn Tree.tally_window(edit self, files: Span) {
     @set_tally(file, Tally(file, record.kind, Int(min(record.home, u64(volume.counts.entries)))))
   })
 
-  each_entry(volume, volume.counts.all(:targets), (entry, target, folder) => {
+  survey = job.files.survey
+  for zone in 0..survey.zones.size {
+    if survey.zone_numbers(zone).meets(files) or @may_be_held(zone, files) {
+      folders = @tally_entries(survey.zone_records(zone))
+      if @plan.zones.size > 0 {
+        @plan.zones.set(edit @shelves, 2 * zone, u64(folders.start))
+        @plan.zones.set(edit @shelves, 2 * zone + 1, u64(folders.end))
+      }
+    }
+  }
+}
+
+// Whether any of a zone's entries may be in one of some files. The first pass reads every zone, and
+// notes that for the others.
+fn Tree.may_be_held(self, zone: Size, files: Span) -> Bool {
+  if files.start == root or @plan.zones.size == 0 { return true }
+  (start, end) = (@plan.zones.get(@shelves, 2 * zone), @plan.zones.get(@shelves, 2 * zone + 1))
+  files.meets(Span { start: Int(start), end: Int(end) })
+}
+
+// Returns a span of the files that the entries are in.
+fn Tree.tally_entries(edit self, entries: Span) -> Span {
+  job = @job
+  files = @tallied
+  var folders = Span { start: @plan.files, end: 0 }
+  each_entry(job.crew.volume, entries, (entry, target, folder) => {
+    folders = Span { start: min(folders.start, folder), end: max(folders.end, folder + 1) }
     if files.has(target) {
       var tally = @tally(target)
       tally.add_name(entry, folder)
@@ -102,6 +128,8 @@ fn Tree.tally_window(edit self, files: Span) {
       @set_tally(folder, tally)
     }
   })
+
+  folders
 }
 
 inline fn each_file<E>(volume: Volume, files: Span, visit: fn(Size, FileRecord) fails E) {

@@ -19,6 +19,10 @@ pub type TreePlan {
   pub readonly standings: Row,
   pub readonly doubts: Row,  // for each run of that many files, whether any may be cut off
 
+  // For each zone of the entries, the lowest folder that they're in and the one after the highest.
+  // It's empty if there's no room.
+  pub readonly zones: Row,
+
   // Each of these has an item for each file in a window. They take turns in the same words.
   pub readonly tallies: Row,
   pub readonly verdicts: Row,
@@ -26,9 +30,10 @@ pub type TreePlan {
   claim @spacing >= 1 and @standings.size * @spacing >= @files
   claim @doubts.size == @standings.size
   claim @tallies.size >= 1 and @verdicts.size >= 1
-  claim @standings.end() <= @doubts.start and @doubts.end() <= @tallies.start == @verdicts.start
+  claim @standings.end() <= @doubts.start and @doubts.end() <= @zones.start
+  claim @zones.end() <= @tallies.start == @verdicts.start
 
-pub fn TreePlan.new(counts: Counts, words: Int) -> TreePlan {
+pub fn TreePlan.new(counts: Counts, zone_count: Size, words: Int) -> TreePlan {
   require words >= min_table_words
   claim result.files == counts.files
   claim result.words() <= words
@@ -37,13 +42,16 @@ pub fn TreePlan.new(counts: Counts, words: Int) -> TreePlan {
   spacing = files.ceil_div(fitting(words / 4, standing_bits + 1, files))
   standings = Row { start: 0, bits: standing_bits, size: files.ceil_div(spacing) }
   doubts = Row { start: standings.end(), bits: 1, size: standings.size }
-  start = doubts.end()
+  zone_items = if 2 * zone_count <= words / 8 { 2 * zone_count } else { 0 }
+  zones = Row { start: doubts.end(), bits: files.bit_width(), size: zone_items }
+  start = zones.end()
   bits = tally_flag_bits + max(files, counts.entries).bit_width()
   TreePlan {
     files,
     spacing,
     standings,
     doubts,
+    zones,
     tallies: Row { start, bits, size: fitting(words - start, bits, files) },
     verdicts: Row {
       start,
