@@ -52,11 +52,11 @@ pub fn TreePlan.new(counts: Counts, zone_count: Size, words: Int) -> TreePlan {
     standings,
     doubts,
     zones,
-    tallies: Row { start, bits, size: fitting(words - start, bits, files) },
+    tallies: Row { start, bits, size: window_size(words - start, bits, files) },
     verdicts: Row {
       start,
       bits: standing_bits,
-      size: fitting(words - start, standing_bits, files),
+      size: window_size(words - start, standing_bits, files),
     },
   }
 }
@@ -67,6 +67,15 @@ fn fitting(words: Int, bits: Int, files: Size) -> Size {
   claim 1 <= result <= files and result * bits <= 64 * words
 
   Int(min(i128(words) * 64 / bits, files))
+}
+
+// Windows are as small as they can be without another pass, which leaves more room for the faults.
+fn window_size(words: Int, bits: Int, files: Size) -> Size {
+  require words >= 1, 1 <= bits <= 64, files >= 1
+  claim 1 <= result <= fitting(words, bits, files)
+  claim files.ceil_div(result) <= files.ceil_div(fitting(words, bits, files))
+
+  files.ceil_div(files.ceil_div(fitting(words, bits, files)))
 }
 
 pub fn TreePlan.words(self) -> Int { max(@tallies.end(), @verdicts.end()) }
