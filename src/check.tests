@@ -266,11 +266,11 @@ fn crew_overhead(workers: Int) -> Int {
 
 // Returns how many faults a check finds, in a heap that's limited to the allowance. The workers
 // take turns in there, so what one has only while it works is counted once.
-fn count_in_limited_heap(allowance: Int, workers: Int) -> Int {
+fn count_in_limited_heap(allowance: Int, workers: Int, with_tree: Bool = false) -> Int {
   memory = allowance + test_overhead + crew_overhead(workers)
   tasks.isolated(limits: tasks.Limits { memory }, () => {
     opened = volume.open("test.vol")
-    job = prepare(opened, budget.divide(allowance).shared_by(workers))
+    job = prepare(opened, budget.divide(allowance).shared_by(workers), with_tree)
     expect job.crew.size == workers
     print_faults(job, () => {}, _ => {}).faults
   })
@@ -451,4 +451,32 @@ test "the zones that a pass for the tree skips have nothing for its window" (see
   )
   expect job.tree is some(plan) and plan.zones.size >= 6 and plan.windows(plan.tallies) >= 4
   expect faults_in(job) == fault_lines(sketch) + tree_lines(sketch)
+}
+
+test "a check of the tree runs in a heap that's limited to its allowance, however many folders there are" {
+  set_time_limit(120s)
+  (workers, allowance) = each((1, 2000), (3, 24 << 10))
+  _ = chain_sketch(3000, 3000, 10).open()
+  expect count_in_limited_heap(allowance, workers, with_tree: true) == 11
+}
+
+test "so does one whose tables and queue are both full" {
+  set_time_limit(120s)
+  workers = each(1, 2, 8)
+  Archive(30_000, 100, 7, 900).save("test.vol")
+  expect count_in_limited_heap(workers * (8 << 10), workers, with_tree: true) == 1000
+}
+
+// With so little room, only a sample of the folders is remembered.
+test "a long chain or circle of folders isn't climbed again for each of them" {
+  set_time_limit(120s)
+  depth = 2000
+  var sketch = chain_sketch(depth, 0, 0)
+  for index, edit entry in sketch.entries { entry.folder = index + 2 }
+  sketch.entries[depth - 1].folder = each(0, 1, depth / 2)
+  opened = sketch.open()
+  job = prepare(opened, budget.divide(each(2000, 1 << 20)), with_tree: true)
+  before = Disk.read_at_yielding.calls.size
+  _ = print_faults(job, () => {}, _ => {})
+  expect depth / 1000 < Disk.read_at_yielding.calls.size - before < 60 * depth
 }

@@ -8,10 +8,12 @@ fail() {
   exit 1
 }
 
-# Checks a volume under an allowance in KB, and leaves its peak memory in KB in $peak.
+# Checks a volume under an allowance in KB, and leaves its peak memory in KB in $peak. It passes on
+# $options.
 check() {
   code=0
-  /usr/bin/time -q -f %M -o peak "$PROGRAM" check "$1" --memory "$2K" > out 2> err || code=$?
+  /usr/bin/time -q -f %M -o peak "$PROGRAM" check "$1" --memory "$2K" $options > out 2> err ||
+    code=$?
   [ "$code" = 1 ] || fail "$1 in $2K: expected exit code 1, but got $code: $(cat err)"
   peak=$(cat peak)
 }
@@ -19,7 +21,7 @@ check() {
 # The same, but $peak is the most that its heaps and stacks were seen to have. The kernel's own peak
 # includes code, and is only right to within 128K for each CPU. This count is right to the page.
 watch_check() {
-  "$PROGRAM" check "$1" --memory "$2K" > out 2> err &
+  "$PROGRAM" check "$1" --memory "$2K" $options > out 2> err &
   pid=$! peak=0 code=0
   while kill -0 "$pid" 2> /dev/null; do
     now=$(grep '^Anonymous:' "/proc/$pid/smaps_rollup" 2> /dev/null) || continue
@@ -38,6 +40,7 @@ if [ ! -x /usr/bin/time ] || [ ! -r /proc/self/smaps_rollup ]; then
 fi
 
 export STET_CORES=1
+options=
 
 # What the program takes for its code and stack varies a little from run to run.
 "$PROGRAM" simulate small.vol --files 100 --faults 5
@@ -68,17 +71,28 @@ for volume in large.vol damaged.vol; do
 done
 
 # The runtime has a stack and a heap for each core. An allowance of 384K is enough for eight.
-for cores in 1 2 4 8; do
-  export STET_CORES=$cores
-  overhead=$((cores == 1 ? 384 : 768 + 256 * cores))
-  for volume in large.vol damaged.vol; do
-    for allowance in 384 1024 4096; do
-      watch_check "$volume" "$allowance"
-      cmp "$volume.expected" out
-      [ "$peak" -le $((allowance + overhead)) ] ||
-        fail "$volume took ${peak}K on $cores cores when allowed ${allowance}K"
+check_on_each_crew() {
+  for cores in 1 2 4 8; do
+    export STET_CORES=$cores
+    overhead=$((cores == 1 ? 384 : 768 + 256 * cores))
+    for volume in "$@"; do
+      for allowance in 384 1024 4096; do
+        watch_check "$volume" "$allowance"
+        cmp "$volume.expected" out
+        [ "$peak" -le $((allowance + overhead)) ] ||
+          fail "$volume took ${peak}K on $cores cores when allowed ${allowance}K"
+      done
     done
   done
-done
+}
 
-rm large.vol damaged.vol
+check_on_each_crew large.vol damaged.vol
+
+options=--tree
+"$PROGRAM" simulate tree.vol --files 2000000 --faults 2000 --tree-faults 20000
+check tree.vol 1000000
+[ "$(tail -n 1 out)" = "22,000 faults" ] || fail "22,000 were planted, but it says $(tail -n 1 out)"
+mv out tree.vol.expected
+check_on_each_crew tree.vol
+
+rm large.vol damaged.vol tree.vol
