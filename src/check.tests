@@ -480,3 +480,25 @@ test "a long chain or circle of folders isn't climbed again for each of them" {
   _ = print_faults(job, () => {}, _ => {})
   expect depth / 1000 < Disk.read_at_yielding.calls.size - before < 60 * depth
 }
+
+test "a circle in the last window is reported, though a folder in the first leads into it" {
+  var sketch = chain_sketch(60, 60, 0)
+  lowest = each(2, 30, 45, 55)
+  sketch.entries[lowest - 1].folder = 60
+  lines = tree_report(sketch.open(), budget.minimum + each(0, 100))
+  expect lines.filter(is_fault) == ["file {lowest}: in a circle of {61 - lowest} folders"]
+}
+
+test "a plain file at either end of a window is found to hold a name, in a zone that's far off" {
+  var sketch = chain_sketch(1, 0, 900)
+  for edit file in sketch.files[2..] { file.links = 1 }
+  allowed = budget.divide(3000).trimmed(50, 10, 10)
+  sound = sketch.open()
+  plan = prepare(sound, allowed, with_tree: true).tree else panic("it was asked for")
+  expect plan.zones.size >= 6 and plan.windows(plan.tallies) >= 4
+  holder = plan.tallies.size - each(0, 1)
+  sketch.entries[900].folder = holder
+  opened = sketch.open()
+  expect faults_in(prepare(opened, allowed, with_tree: true)).filter(is_fault)
+    == ["file {holder}: not a folder, but holds 1 name"]
+}
