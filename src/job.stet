@@ -77,6 +77,9 @@ pub fn prepare(volume: Volume, allowed: Budget, with_tree: Bool = false) -> Job 
 // Blocks, files and the tree take turns on the same shelves, as the heap might not reuse ones that
 // were freed.
 pub fn Job.shelf_words(self) -> Int {
+  claim result >= @blocks.room.shelf_words and result >= @files.room.shelf_words
+  claim if @tree is some(plan) { @blocks.room.shelves * result >= plan.words() }
+
   tree_words = if @tree is some(plan) { plan.words().ceil_div(@blocks.room.shelves) } else { 0 }
   max(max(@blocks.room.shelf_words, @files.room.shelf_words), tree_words)
 }
