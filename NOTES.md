@@ -67,4 +67,5 @@ With `--tree`:
 - What's cut off is listed after the faults, in order of number, each with the path that it would
   have as an extent's owner. Its count comes just before the total, and adds nothing to that.
 - `simulate --tree-faults` plants the four kinds in turn. Each is reported as one fault with
-  `--tree`, and as none without. It allows at least one for each 1,000 files.
+  `--tree`, and as none without. It allows one for every three plain files, which is at least one
+  for each 1,000 files.

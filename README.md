@@ -1,6 +1,7 @@
 # volcheck
 Checks a huge simulated volume within a fixed allowance of memory. It finds blocks that are claimed
-twice, leaked space and wrong link counts, and prints them with their paths.
+twice, leaked space and wrong link counts, and prints them with their paths. With `--tree` it also
+checks the folder tree, and lists the files that are cut off from the root.
 
     $ stet build -o volcheck
     $ ./volcheck simulate sky.vol --files 1000000 --faults 5
@@ -37,6 +38,37 @@ the top of src/volume.stet.
 It uses up to 8 cores, or as many as `STET_CORES` says. The plan depends on how many, and the one
 above is for 4. The faults that are printed don't.
 
+## The folder tree
+Without `--tree`, a volume whose files can't be reached from the root has "0 faults" if its link
+counts agree. With it, `check` finds four more kinds of fault, and then lists the files to restore.
+`plan` takes it too, and the least allowance is the same.
+
+    $ ./volcheck simulate sky.vol --files 1000000 --tree-faults 4
+    $ ./volcheck check sky.vol --tree 2> /dev/null
+    file 10000: not a folder, but holds 1 name
+      /field-98/frame-99.fits/frame-00.fits
+    file 257501: folder, but 2 names
+      /field-24/field-74/field-00
+      /field-24/field-74/best-00.fits
+    file 505001: wrong home
+      /field-49/field-49/frame-00.fits
+      /field-49/field-49/best-00.fits
+    file 752501: in a circle of 1 folder
+    cut off: file 10001: /field-98/frame-99.fits/frame-00.fits
+    cut off: file 752501: <file 752501>/field-00
+    2 files cut off
+    4 faults
+
+The root is attached, and so is a folder whose home names it and is in an attached folder. Any other
+folder is cut off, and so is a plain file with no name in an attached folder. Being cut off isn't
+one more fault.
+
+**A folder is only attached by its home.** If that's wrong or is in a folder that's cut off, the
+folder is listed whatever other names it has, and so is everything that has no name outside it. So
+the list may have files that can still be reached by another name.
+
+`simulate --tree-faults` plants each kind in turn, in up to about a third of the files.
+
 ## How it works
 1. **Survey.** It reads all the references once, and counts them in each of up to 4,096 regions of
    block numbers, and of file numbers. It also notes which numbers each zone of the volume refers
@@ -55,6 +87,12 @@ above is for 4. The faults that are printed don't.
    thirty-second of a large one, and whatever the tables don't need. So with very many faults or
    names in little memory, most passes are for paths, and the plan can't foresee those. Up to about
    8,000 folders are remembered. A path or a circle of more than that is read again for each file.
+5. **Check the tree,** with `--tree`. This comes after the other faults, and uses the same shelves.
+   A pass reads the entries on one core, and keeps a tally of about 4 bytes for each file in a
+   window. Each folder's homes are then climbed, as far as one whose standing is remembered. That's
+   every folder if the allowance has about 2 bytes for each file number, and otherwise a sample, so
+   deep folders take longer in less. The single records that a climb reads aren't counted as passes.
+   If anything may be cut off, more passes find it, with 2 bits for each file.
 
 These are on 4 cores, with the volume cached:
 
@@ -66,11 +104,23 @@ These are on 4 cores, with the volume cached:
 | 20 million files, 200,000 faults, 1.4 GB | 1M | 17, 34 and 40 | 0.55 s | 4.5M |
 | | 64M | 1, 1 and 2 | 0.32 s | 27M |
 
+And these are with `--tree`, for 20 million files:
+
+| Volume | Allowance | Passes for the tree | Time |
+|-|-|-|-|
+| A simulated archive, healthy | 64M | 3 | 0.8 s |
+| The same with 2,000 faults, half of them in the tree | 64M | 4 | 1.8 s |
+| | 4M | 55 | 2.1 s |
+| Healthy, with its entries and numbers shuffled | 64M | 2 | 4 s |
+| The same, all folders, each in a random other | 64M | 2 | 13 s |
+| The same, as one chain 20 million deep | 64M | 2 | 41 s |
+
 ## Memory
 The allowance is for the working tables. The process also takes about 2.3M for its code, and its
 threads' stacks and the slack in their heaps take up to 0.3M on one core, 1M on two, 1.5M on four
-and 2.5M on eight. The plan's first line says how much is set aside, which allows for the worst
-damage. A volume with few faults may touch little of it.
+and 2.5M on eight. Where the system uses huge pages, it may also round each core's shelf up to a
+multiple of 2M. The plan's first line says how much is set aside, which allows for the worst damage.
+A volume with few faults may touch little of it.
 
 It reserves far more address space than it uses, even on one core, so `ulimit -v` is no way to hold
 it to its allowance. Under too low a limit it ends with exit code 102, perhaps partway through, and
@@ -132,6 +182,16 @@ that start in its window
 - Comparing a row of files with their counts of names gives as many faults as it has unsound files,
   up to where there's no more room.
 
+**The tree**
+- Every file is in exactly one of the windows for faults, and one of those for what's cut off. A
+  check goes through no more windows than its plan says that it will make passes.
+- The rows that are planned for the tree fit on the shelves, and the shelves in their part of the
+  budget. Rows that are in use together don't overlap.
+- If a file's tally is given each entry once, it knows whether the file has a name. It gives the
+  fault of a file that holds names and isn't a folder, or of a folder with too many, exactly when
+  there is one and with the right count. For a file with neither, it has the folder that its home is
+  in exactly when that entry names it. A tally is read from its word as it was written.
+
 **The rules**
 - Given the right counts, the rule for a block passes it exactly when it has one use: it's free, or
   in one extent, but not both. The rule for a file in use passes it only if its link count is its
@@ -148,6 +208,12 @@ that start in its window
   - reading a bitmap back as runs, and adding a table's list to its counts of names
   - the sweep of the blocks, with its quick way past sound ones
   - looking up mentions, and finding paths
+- That with `--tree`, "0 faults" means that every file in use can be reached from the root, and that
+  each one that can't is listed as cut off. Random trees are searched from the root to see. They're
+  also compared with the plain checker, which is all that covers packing the rows, skipping zones,
+  climbing, circles, and deciding what's cut off.
+- That a long chain or circle isn't climbed again for each of its folders, and that 20 million files
+  with scattered entries take under a minute in 64M, which is test/shuffled.stet.
 - That the cores lose nothing, in whatever order they run.
 - That screening passes exactly the volumes that are valid record by record, across the ends of
   buffers and of the workers' jobs, and where owners are matched with their files.
