@@ -1,10 +1,7 @@
 # Notes
 
 ## Open questions
-- **Is climbing a folder's homes a pass?** The ticket wants the tree's passes planned, however many
-  folders there are, but no survey can tell how deep they go. So a pass for the tree is one reading
-  of the entries. The single records that are read to climb from a folder aren't counted, just as
-  those for a path aren't.
+None.
 
 ## Rules that must always hold
 1. I'm told of every block that's claimed twice, every leak and every wrong link count, and of
@@ -19,6 +16,9 @@
 8. If `check --tree` says "0 faults", every file in use can be reached from the root through
    folders.
 9. With `--tree`, every file in use that can't be reached that way is listed as cut off.
+10. The report that `--report` saves is, byte for byte, the one that would have been printed,
+    however many faults it has.
+11. That file is never left holding part of a report.
 
 ## Other rules
 - The allowance covers everything that the check keeps: read buffers, the survey, the plan, the
@@ -66,6 +66,16 @@ With `--tree`:
   attached folder. An unused file is never cut off.
 - What's cut off is listed after the faults, in order of number, each with the path that it would
   have as an extent's owner. Its count comes just before the total, and adds nothing to that.
+- A pass for the tree is one reading of the entries. The single records that are read to climb a
+  folder's homes aren't passes, just as those for a path aren't.
 - `simulate --tree-faults` plants the four kinds in turn. Each is reported as one fault with
   `--tree`, and as none without. It allows one for every three plain files, which is at least one
   for each 1,000 files.
+
+With `--report FILE`:
+- Standard output has only the counts, once FILE has been saved.
+- A file that's already there is replaced, but only by a check that finishes. No folder is created,
+  and a check that ends by itself leaves no other file behind.
+- If the report can't be saved, the message names FILE, nothing goes to standard output, and the exit
+  code is 3. Where that can be known at the start, it's said before the survey.
+- FILE is refused in that way if it's the volume, under any name, since rule 7 comes first.
