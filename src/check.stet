@@ -23,6 +23,13 @@ pub data Outcome {
 
 pub data TreeOutcome { cut_off: Int, passes: Int }
 
+// Returns the report's last lines.
+pub fn Outcome.describe_counts(self) -> Text {
+  total = "{@faults.with_noun("fault", "faults")}\n"
+  checked = @tree else return total
+  "{checked.cut_off.with_noun("file", "files")} cut off\n{total}"
+}
+
 pub fn Outcome.describe_passes(self) -> Text {
   for_tree = if @tree is some(checked) { "{checked.passes} for the tree, " } else { "" }
   "passes made: {@block_passes} for blocks, {@file_passes} for files, {for_tree}{@path_passes} for paths"

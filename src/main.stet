@@ -14,13 +14,17 @@ const exit_trouble = u8(3)
 
 // Checks a huge volume within a fixed allowance of memory.
 type Command =
-  | check(volume: cli.File, Options)      // print a volume's faults, with their paths
-  | plan(volume: cli.File, Options)       // survey a volume, and print how it would be checked
-  | simulate(volume: cli.File, Simulate)  // write a simulated archive's volume
+  | check(volume: cli.File, Options, Output)  // print a volume's faults, with their paths
+  | plan(volume: cli.File, Options)           // survey a volume, and print how it would be checked
+  | simulate(volume: cli.File, Simulate)      // write a simulated archive's volume
 
 data Options {
   memory: Allowance = Allowance { bytes: 64 << 20 },  // the allowance, such as 4096, 64K or 2G
   tree: Bool,  // also check the folder tree, and list what's cut off
+}
+
+data Output {
+  report: cli.File?,  // save the report there, and print only its counts
 }
 
 data Allowance { bytes: Int }
@@ -48,6 +52,8 @@ Command is cli.Cli
 
 Options is cli.Cli { memory as "-m --memory SIZE" }
 
+Output is cli.Cli { report as "--report FILE" }
+
 Simulate is cli.Cli {
   files as "--files N", faults as "--faults N", tree_faults as "--tree-faults N", seed as "--seed N"
 }
@@ -62,27 +68,42 @@ fn prepare(opened: Volume, allowed: Budget, with_tree: Bool) -> Job {
   job.prepare(opened, allowed.shared_by(useful.clamp(1, cores.count())), with_tree)
 }
 
-// What depends on the allowance goes to standard error, so that standard output never does.
-fn check(path: Path, options: Options) -> u8 {
-  claim never uses files except [files.read]
+// What depends on the allowance goes to standard error, so that the report never does.
+fn check(path: Path, options: Options, report: Path?) -> u8 {
+  claim never uses files except [files.read, io.save_with]
+  claim if report is none { io.save_with never called }
 
   allowed = budget.divide(options.memory.bytes)
   opened = volume.open(path)
   var outcome = Outcome {}
-  opened.file.fail_if_changed(() => {
-    prepared = prepare(opened, allowed, options.tree)
-    io.with_stdout(print => {
-      outcome = print_faults(prepared, () => io.print_error(prepared.describe()), print)
+  if report is some(file) {
+    if io.is_same_file(file, path) { fail io.error(file, :invalid) }
+    io.save_with(file, add => {
+      outcome = examine(opened, allowed, options.tree, add)
+      add(outcome.describe_counts())
     })
-  })
-
-  if outcome.tree is some(tree) {
-    io.write_stdout("{tree.cut_off.with_noun("file", "files")} cut off\n")
+  } else {
+    io.with_stdout(print => { outcome = examine(opened, allowed, options.tree, print) })
   }
 
-  io.write_stdout("{outcome.faults.with_noun("fault", "faults")}\n")
+  io.write_stdout(outcome.describe_counts())
   io.print_error(outcome.describe_passes())
   if outcome.faults > 0 { exit_faults } else { 0 }
+}
+
+// Prints all of the report but its counts.
+fn examine(
+  opened: Volume,
+  allowed: Budget,
+  with_tree: Bool,
+  print: fn([u8]) fails io.Error,
+) -> Outcome {
+  claim never uses files except [files.read, print]
+
+  opened.file.fail_if_changed(() => {
+    prepared = prepare(opened, allowed, with_tree)
+    print_faults(prepared, () => io.print_error(prepared.describe()), print)
+  })
 }
 
 fn plan(path: Path, options: Options) -> u8 {
@@ -114,7 +135,7 @@ fn refuse_faults(files: Int, option: LogLine, most: Int) -> u8 {
 
 fn run(command: Command) -> u8 {
   match command {
-    :check(file, options) => check(file.path(), options)
+    :check(file, options, output) => check(file.path(), options, output.report?.path())
     :plan(file, options) => plan(file.path(), options)
     :simulate(file, options) => simulate(file.path(), options)
   }

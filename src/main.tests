@@ -1,5 +1,10 @@
 // These tests run the real main on a simulated machine.
-import server/scenarios { CommandResult, read_file_bytes, run_command, write_file }
+import file_details
+import io
+import server/scenarios {
+  CommandResult, main_host, read_file, read_file_bytes, run_command, write_file,
+}
+import ./model { random_sketch, tangled_sketch }
 import ./sketch { Entry, File, Sketch, healthy }
 
 fn with_tool(scene: fn()) { scenarios.run(main, autostart: false, scene) }
@@ -211,28 +216,25 @@ test "names in a plain or unused file are only a fault with the tree" with scena
   })
 }
 
+fn write_circles() {
+  write_tree(
+    [
+      (:folder, 0, 0),
+      (:folder, 1, 0),
+      (:folder, 1, 1),
+      (:folder, 1, 2),
+      (:file, 1, 3),
+      (:folder, 1, 4),
+      (:file, 1, 5),
+    ],
+    [(3, "sub", 1), (3, "x", 2), (2, "y", 3), (1, "a.fits", 4), (5, "self", 5), (0, "ok.fits", 6)],
+  )
+}
+
 test "a circle is reported for its lowest number, and cuts off all that's beneath it"
     with scenarios {
   with_tool(() => {
-    write_tree(
-      [
-        (:folder, 0, 0),
-        (:folder, 1, 0),
-        (:folder, 1, 1),
-        (:folder, 1, 2),
-        (:file, 1, 3),
-        (:folder, 1, 4),
-        (:file, 1, 5),
-      ],
-      [
-        (3, "sub", 1),
-        (3, "x", 2),
-        (2, "y", 3),
-        (1, "a.fits", 4),
-        (5, "self", 5),
-        (0, "ok.fits", 6),
-      ],
-    )
+    write_circles()
     report = """
       file 2: in a circle of 2 folders
       file 5: in a circle of 1 folder
@@ -286,14 +288,104 @@ test "a wrong home cuts off a folder, but not a plain file" with scenarios {
   })
 }
 
+fn write_sound_tree() {
+  write_tree(
+    [(:folder, 0, 0), (:folder, 1, 2), (:file, 2, 3), (:unused, 1, 0), (:folder, 1, 1)],
+    [(0, "best.fits", 2), (0, "sky", 4), (4, "night", 1), (1, "a.fits", 2)],
+  )
+}
+
 test "a sound tree has nothing cut off, and needs no larger allowance" with scenarios {
   with_tool(() => {
-    write_tree(
-      [(:folder, 0, 0), (:folder, 1, 2), (:file, 2, 3), (:unused, 1, 0), (:folder, 1, 1)],
-      [(0, "best.fits", 2), (0, "sky", 4), (4, "night", 1), (1, "a.fits", 2)],
-    )
+    write_sound_tree()
     expect check_tree() == (0, "0 files cut off\n0 faults\n")
     stderr = "volcheck: an allowance of 100 bytes is too small: the minimum is 248 bytes\n"
     expect run_command("check a.vol --tree --memory 100") == CommandResult { exit_code: 2, stderr }
+  })
+}
+
+// Checks a.vol with --report and without, which may only differ in where the report goes. Returns
+// the exit code and the standard output with it.
+fn check_and_save(options: Str, file: Str) -> (Int, Text) {
+  printing = run_command("check a.vol {options}")
+  saving = run_command("check a.vol {options} --report {file}")
+  expect read_file(file) == printing.stdout
+  expect saving.exit_code == printing.exit_code and saving.stderr == printing.stderr
+  (saving.exit_code, saving.stdout)
+}
+
+test "--report saves the whole report, and prints only its counts" with scenarios {
+  with_tool(() => {
+    _ = run_command("simulate a.vol --files 120 --faults 5")
+    names = io.list_names(".")
+    expect check_and_save("", "faults.txt") == (1, "5 faults\n")
+    expect check_and_save("--tree --memory 1K", "faults.txt") == (1, "1 file cut off\n5 faults\n")
+    write_circles()
+    expect check_and_save("--tree", "restore.txt") == (1, "5 files cut off\n2 faults\n")
+    expect io.list_names(".") == (names + ["faults.txt", "restore.txt"]).sorted()
+  })
+}
+
+test "a healthy volume's report replaces a longer one" with scenarios {
+  with_tool(() => {
+    write_sound_tree()
+    write_file("reports/last.txt", "block 1207: leaked\n1 fault\n")
+    expect check_and_save("", "reports/last.txt") == (0, "0 faults\n")
+    expect read_file("reports/last.txt") == "0 faults\n"
+  })
+}
+
+test "any volume's saved report is the one that would be printed" (seed: u32, with_tree: Bool)
+    with scenarios {
+  with_tool(() => {
+    write_file(
+      "a.vol",
+      (if with_tree { tangled_sketch(seed) } else { random_sketch(seed) }).image(),
+    )
+    options = "--memory {248 + seed % 4000} {if with_tree { "--tree" } else { "" }}"
+    (_, counts) = check_and_save(options, "faults.txt")
+    expect counts.lines().size == (if with_tree { 2 } else { 1 })
+    expect io.read_text("faults.txt").ends_with(counts)
+  })
+}
+
+test "a refused check leaves an earlier report as it was, and makes none" with scenarios {
+  with_tool(() => {
+    _ = run_command("simulate a.vol --files 120 --faults 5")
+    write_file("junk.vol", "not a volume\n")
+    var sketch = healthy()
+    sketch.entries[3].target = 99
+    write_file("damaged.vol", sketch.image())
+    write_file("last.txt", "0 faults\n")
+    names = io.list_names(".")
+    (arguments, exit_code) =
+      each(("a.vol --memory 100", 2), ("junk.vol", 3), ("damaged.vol", 3), ("missing.vol", 3))
+    stderr = run_command("check {arguments}").stderr
+    expect run_command("check {arguments} --report {each("last.txt", "new.txt")}")
+      == CommandResult { exit_code, stderr }
+    expect read_file("last.txt") == "0 faults\n"
+    expect io.list_names(".") == names
+  })
+}
+
+test "a report is never saved over the volume, under any of its names" with scenarios {
+  with_tool(() => {
+    write_file("a.vol", healthy().image())
+    file_details.make_symlink("a.vol", "link")
+    file_details.make_hard_link("a.vol", "twin")
+    result = run_command(
+      "check {each("a.vol", "link")} --report {each("a.vol", "./a.vol", "link", "twin")}"
+    )
+    expect result.exit_code == 3 and result.stdout == ""
+    expect io.read("a.vol") == healthy().image() and io.read("twin") == healthy().image()
+  })
+}
+
+test "only check takes --report" with scenarios {
+  with_tool(() => {
+    write_file("a.vol", healthy().image())
+    stderr = "volcheck: unknown option --report (see --help)\n"
+    expect run_command("{each("plan", "simulate")} a.vol --report faults.txt")
+      == CommandResult { exit_code: 2, stderr }
   })
 }
