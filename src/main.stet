@@ -6,6 +6,7 @@ import ./archive { Archive, ItemCount }
 import ./budget { Budget }
 import ./check { Outcome, print_faults }
 import ./job { Job }
+import ./report_file
 import ./volume { Volume }
 
 const exit_faults = u8(1)
@@ -77,8 +78,7 @@ fn check(path: Path, options: Options, report: Path?) -> u8 {
   opened = volume.open(path)
   var outcome = Outcome {}
   if report is some(file) {
-    if io.is_same_file(file, path) { fail io.error(file, :invalid) }
-    io.save_with(file, add => {
+    report_file.save(file, path, add => {
       outcome = examine(opened, allowed, options.tree, add)
       add(outcome.describe_counts())
     })
@@ -147,6 +147,8 @@ fn main() -> u8 {
     match e {
       budget.TooSmall(refusal) => io.report(exit_usage, "volcheck: {refusal}")
       volume.Damage(damage) => io.report(exit_trouble, "volcheck: can't check the volume: {damage}")
+      report_file.NotSaved(why) =>
+        io.report(exit_trouble, "volcheck: can't save the report to {why}")
       io.Error(error) => io.report(exit_trouble, "volcheck: {error}")
     }
   }

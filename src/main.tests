@@ -368,15 +368,60 @@ test "a refused check leaves an earlier report as it was, and makes none" with s
   })
 }
 
+const cant_save = "volcheck: can't save the report to"
+
+test "a place that can't take the report is named, before the volume is surveyed" with scenarios {
+  with_tool(() => {
+    // The survey would refuse this volume.
+    var sketch = healthy()
+    sketch.entries[3].target = 99
+    write_file("a.vol", sketch.image())
+    write_file("locked/last.txt", "0 faults\n")
+    file_details.chmod("locked", 0o555)
+    file_details.make_symlink("locked", "link")
+    names = io.list_names(".")
+    (file, why) = each(
+      ("nowhere/faults.txt", `"nowhere/faults.txt": no such file or folder`),
+      ("a.vol/faults.txt", `"a.vol/faults.txt": it isn't a folder`),
+      (
+        "locked/last.txt",
+        `"locked/last.txt (it's writable, but its replacement couldn't be created in the same folder)": access is denied`,
+      ),
+      ("locked", `"locked": it's a folder`),
+      ("link", `"link": "locked": it's a folder`),
+    )
+    expect run_command("check a.vol --report {file}")
+      == CommandResult { exit_code: 3, stderr: "{cant_save} {why}\n" }
+    expect read_file("locked/last.txt") == "0 faults\n"
+    expect io.list_names(".") == names
+  })
+}
+
+test "a disk that fills up keeps the earlier report, and gets no other file" with scenarios {
+  with_tool(() => {
+    // The larger report fails while it's being found, and the smaller only at the end.
+    _ = run_command("simulate a.vol --files 6000 --faults {each(5, 2500)}")
+    write_file("reports/last.txt", "0 faults\n")
+    main_host().edit_disk(disk => { disk.free_bytes = 100 })
+    stderr =
+      "{run_command("plan a.vol").stdout}{cant_save} \"reports/last.txt\": the disk is full\n"
+    expect run_command("check a.vol --report reports/last.txt")
+      == CommandResult { exit_code: 3, stderr }
+    expect read_file("reports/last.txt") == "0 faults\n"
+    expect io.list_names("reports") == ["last.txt"]
+  })
+}
+
 test "a report is never saved over the volume, under any of its names" with scenarios {
   with_tool(() => {
     write_file("a.vol", healthy().image())
     file_details.make_symlink("a.vol", "link")
     file_details.make_hard_link("a.vol", "twin")
-    result = run_command(
-      "check {each("a.vol", "link")} --report {each("a.vol", "./a.vol", "link", "twin")}"
-    )
+    file = each("a.vol", "./a.vol", "link", "twin")
+    result = run_command("check {each("a.vol", "link")} --report {file}")
     expect result.exit_code == 3 and result.stdout == ""
+    expect result.stderr.replace("\"", "")
+      == "{cant_save} {file}: it's the volume that's being checked\n"
     expect io.read("a.vol") == healthy().image() and io.read("twin") == healthy().image()
   })
 }

@@ -1,0 +1,42 @@
+// Saves a report to the file that --report names, whole or not at all.
+
+import io
+
+pub data NotSaved { file: Text, cause: Cause }
+pub type Cause = is_the_volume | failed(io.Error)
+
+NotSaved is Shown {
+  fn text(self) -> LogLine {
+    match @cause {
+      :is_the_volume => "{@file}: it's the volume that's being checked"
+      :failed(error) if error.path == @file or error.path.starts_with("{@file} (") => "{error}"
+      :failed(error) => "{@file}: {error}"  // A link's error only names where it leads.
+    }
+  }
+}
+
+// Replaces `file` with what `fill` adds, unless that fails. A place that can't take the report is
+// refused before `fill` is called.
+pub fn save<E>(file: Path, volume: Path, fill: fn(fn([u8]) fails io.Error) fails E | io.Error) {
+  // An io.Error that doesn't come from saving is about the volume, and is passed on as it is.
+  var is_about_volume = false
+  {
+    if io.is_same_file(file, volume) {
+      fail NotSaved { file: file.display(), cause: :is_the_volume }
+    }
+
+    io.save_with(file, add => {
+      var has_add_failed = false
+      fill(bytes => add(bytes) catch e {
+        has_add_failed = true
+        fail e
+      }) catch io.Error(error) {
+        is_about_volume = not has_add_failed
+        fail error
+      }
+    })
+  } catch io.Error(error) {
+    if is_about_volume { fail error }
+    fail NotSaved { file: file.display(), cause: :failed(error) }
+  }
+}
