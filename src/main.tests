@@ -2,7 +2,8 @@
 import file_details
 import io
 import server/scenarios {
-  CommandResult, main_host, read_file, read_file_bytes, run_command, write_file,
+  CommandResult, check_all_or_nothing, check_concurrent, main_host, read_file, read_file_bytes,
+  run_command, write_file,
 }
 import ./model { random_sketch, tangled_sketch }
 import ./sketch { Entry, File, Sketch, healthy }
@@ -432,5 +433,59 @@ test "only check takes --report" with scenarios {
     stderr = "volcheck: unknown option --report (see --help)\n"
     expect run_command("{each("plan", "simulate")} a.vol --report faults.txt")
       == CommandResult { exit_code: 2, stderr }
+  })
+}
+
+test "a kill, a power cut or a failing disk leaves the earlier report or all of the new one"
+    with scenarios {
+  with_tool(() => {
+    write_sound_tree()
+    if each(true, false) { write_file("last.txt", "block 1207: leaked\n1 fault\n") }
+    check_all_or_nothing("check a.vol --tree --report last.txt")
+  })
+}
+
+test "whichever call on the disk fails, the counts are only printed of a report that's saved"
+    with scenarios {
+  with_tool(() => {
+    _ = run_command("simulate a.vol --files 120 --faults 5")
+    (earlier, whole) = ("0 faults\n", run_command("check a.vol").stdout)
+    var messages = Set<Text>(), calls = 0
+    loop {
+      write_file("reports/last.txt", earlier)
+      main_host().edit_disk(disk => { disk.failing_calls = [calls] })
+      result = run_command("check a.vol --report reports/last.txt")
+      if not main_host().edit_disk(disk => replace(edit disk.failing_calls, []).is_empty()) {
+        break
+      }
+
+      calls += 1
+      saved = io.read_text("reports/last.txt")
+      expect io.list_names("reports") == ["last.txt"]
+      if result.exit_code == 1 {
+        expect result.stdout == "5 faults\n" and saved == whole
+        continue
+      }
+
+      // If it's the folder's sync that fails, the new report is already in place.
+      message = result.stderr.lines().last() else ""
+      expect result.exit_code == 3 and result.stdout == ""
+      expect saved == earlier or (saved == whole and message.starts_with(cant_save))
+      messages.add(message)
+    }
+
+    expect messages == Set.of([
+      `volcheck: "a.vol": the system reported an error`,
+      "{cant_save} \"reports/last.txt\": the system reported an error",
+      "{cant_save} \"reports/last.txt\": \"a.vol\": the system reported an error",
+    ])
+  })
+}
+
+test "two checks that save to one file at once leave one of their reports whole" with scenarios {
+  with_tool(() => {
+    _ = run_command("simulate b.vol --files 20 --faults 5")
+    write_circles()
+    check_concurrent("check a.vol --tree --report last.txt", "check b.vol --report last.txt")
   })
 }

@@ -37,6 +37,14 @@ pub fn save<E>(file: Path, volume: Path, fill: fn(fn([u8]) fails io.Error) fails
     })
   } catch io.Error(error) {
     if is_about_volume { fail error }
+    remove_leftovers(file)
     fail NotSaved { file: file.display(), cause: :failed(error) }
   }
+}
+
+type Abandoned {}
+
+// A disk's error can strand a save's hidden file. Beginning another save removes it.
+fn remove_leftovers(file: Path) {
+  io.save_with(file, _ => fail Abandoned {}) catch _ {}  // The first failure is the one to report.
 }
