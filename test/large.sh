@@ -70,6 +70,15 @@ for volume in large.vol damaged.vol; do
   done
 done
 
+# A report that's saved isn't kept in memory. Saving runs more code, so that's measured again.
+options="--report saved"
+check small.vol 1
+overhead=$((peak + 512))
+check damaged.vol 256
+cmp damaged.vol.expected saved
+[ "$peak" -le $((256 + overhead)) ] || fail "saving a report took ${peak}K when allowed 256K"
+options=
+
 # The runtime has a stack and a heap for each core. An allowance of 384K is enough for eight.
 check_on_each_crew() {
   for cores in 1 2 4 8; do
