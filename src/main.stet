@@ -74,6 +74,11 @@ fn check(path: Path, options: Options, report: Path?) -> u8 {
   claim never uses files except [files.read, io.save_with]
   claim if report is none { io.save_with never called }
 
+  // No report is saved over the volume, and nothing goes to standard output until it's saved.
+  claim before io.save_with(saved) { io.is_same_file(saved, path) returned false }
+  claim if report is not none { io.with_stdout never called }
+  claim before io.write_stdout(_) { report is none or report_file.save returned _ }
+
   allowed = budget.divide(options.memory.bytes)
   opened = volume.open(path)
   var outcome = Outcome {}

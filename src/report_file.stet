@@ -18,27 +18,30 @@ NotSaved is Shown {
 // Replaces `file` with what `fill` adds, unless that fails. A place that can't take the report is
 // refused before `fill` is called.
 pub fn save<E>(file: Path, volume: Path, fill: fn(fn([u8]) fails io.Error) fails E | io.Error) {
+  claim if succeeds { io.save_with(file) returned _ }
+
+  name = file.display()
+  is_volume = io.is_same_file(file, volume) catch e {
+    fail NotSaved { file: name, cause: :failed(e) }
+  }
+
+  if is_volume { fail NotSaved { file: name, cause: :is_the_volume } }
+
   // An io.Error that doesn't come from saving is about the volume, and is passed on as it is.
   var is_about_volume = false
-  {
-    if io.is_same_file(file, volume) {
-      fail NotSaved { file: file.display(), cause: :is_the_volume }
+  io.save_with(file, add => {
+    var has_add_failed = false
+    fill(bytes => add(bytes) catch e {
+      has_add_failed = true
+      fail e
+    }) catch io.Error(error) {
+      is_about_volume = not has_add_failed
+      fail error
     }
-
-    io.save_with(file, add => {
-      var has_add_failed = false
-      fill(bytes => add(bytes) catch e {
-        has_add_failed = true
-        fail e
-      }) catch io.Error(error) {
-        is_about_volume = not has_add_failed
-        fail error
-      }
-    })
-  } catch io.Error(error) {
+  }) catch io.Error(error) {
     if is_about_volume { fail error }
     remove_leftovers(file)
-    fail NotSaved { file: file.display(), cause: :failed(error) }
+    fail NotSaved { file: name, cause: :failed(error) }
   }
 }
 
