@@ -1,7 +1,9 @@
 # Notes
 
 ## Open questions
-None.
+- **Does a check that crashes "end by itself"?** It's taken not to. A panic or running out of memory
+  (exit codes 101 and 102) is like a kill: `--report`'s FILE stays as it was, but a hidden file may
+  be left beside it until the next check saves there.
 
 ## Rules that must always hold
 1. I'm told of every block that's claimed twice, every leak and every wrong link count, and of
@@ -76,6 +78,11 @@ With `--report FILE`:
 - Standard output has only the counts, once FILE has been saved.
 - A file that's already there is replaced, but only by a check that finishes. No folder is created,
   and a check that ends by itself leaves no other file behind.
-- If the report can't be saved, the message names FILE, nothing goes to standard output, and the exit
-  code is 3. Where that can be known at the start, it's said before the survey.
+- If the report can't be saved, the message names FILE, nothing goes to standard output, and the
+  exit code is 3. Where that can be known at the start, it's said before the survey.
 - FILE is refused in that way if it's the volume, under any name, since rule 7 comes first.
+- So is a pipe or a device, other than /dev/null, and a file in a folder that can't be written,
+  since those can't be replaced whole. A symbolic link stays, and the file that it leads to is
+  replaced.
+- Exit code 3 can come with the whole new report in FILE: if the counts can't be printed, or the
+  folder can't be synced once the file is in place.

@@ -30,13 +30,30 @@ the top of src/volume.stet.
 | 0 | There are no faults. |
 | 1 | There are some. |
 | 2 | An option is wrong, or the allowance is too small. |
-| 3 | The volume can't be checked, or the output was lost. |
+| 3 | The volume can't be checked, the report can't be saved, or the output was lost. |
 | 101 | The program has a bug, and panicked. |
 | 102 | The system wouldn't give it enough memory or address space (see Memory). |
 | 141 | The output was a pipe that was closed among the faults, as by `head`. Elsewhere that's 3. |
 
 It uses up to 8 cores, or as many as `STET_CORES` says. The plan depends on how many, and the one
 above is for 4. The faults that are printed don't.
+
+## Saving the report
+`check --report FILE` saves all that would have been printed on standard output, and then prints
+only the counts. Unlike `> FILE`, it keeps the earlier report until the new one is complete.
+
+    $ ./volcheck check sky.vol --report faults.txt 2> /dev/null
+    5 faults
+    $ tail -n 2 faults.txt
+    file 1484215: link count 1, but 0 names
+    5 faults
+    $ ./volcheck check sky.vol --report nowhere/faults.txt
+    volcheck: can't save the report to "nowhere/faults.txt": no such file or folder
+
+FILE is replaced without asking, unless it's the volume. A check that's refused or doesn't finish
+leaves it as it was. The new report is written to a hidden file beside it, so the folder has to be
+there, be writable and have room for both. A check that's killed or crashes (exit codes 101 and 102)
+may leave that hidden file, and the next one that saves to FILE removes it.
 
 ## The folder tree
 Without `--tree`, a volume whose files can't be reached from the root has "0 faults" if its link
@@ -197,7 +214,13 @@ that start in its window
   in one extent, but not both. The rule for a file in use passes it only if its link count is its
   number of names, and an unused one exactly when it has no names. The quick test of a file's
   record passes none that this rule wouldn't.
-- `check` and `plan` only read files.
+- `plan` only reads files, and so does `check` without `--report`.
+
+**Saving the report**
+- With `--report`, `check` only changes files by the library's all-or-nothing save, and only begins
+  one once it has found that the file isn't the volume.
+- It prints neither the report nor its counts until such a save of FILE has succeeded. What goes
+  into the file is only tested.
 
 ## What's only tested
 - That those parts are put together rightly, and so that the faults and their paths are right and
@@ -214,6 +237,10 @@ that start in its window
   climbing, circles, and deciding what's cut off.
 - That a long chain or circle isn't climbed again for each of its folders, and that 20 million files
   with scattered entries take under a minute in 64M, which is test/shuffled.stet.
+- That a saved report is the one that would be printed, and that FILE has either that or what it had
+  before. That's tried with refusals, kills, power cuts, a full or failing disk and two checks at
+  once. test/report.sh does it for a large report and a volume that changes.
+- That a bad place for the report is refused before the survey, and that no other file is left.
 - That the cores lose nothing, in whatever order they run.
 - That screening passes exactly the volumes that are valid record by record, across the ends of
   buffers and of the workers' jobs, and where owners are matched with their files.
