@@ -219,8 +219,8 @@ that start in its window
 **Saving the report**
 - With `--report`, `check` only changes files by the library's all-or-nothing save, and only begins
   one once it has found that the file isn't the volume.
-- It prints neither the report nor its counts until such a save of FILE has succeeded. What goes
-  into the file is only tested.
+- It prints nothing on standard output until such a save has succeeded. What goes into the file is
+  only tested.
 
 ## What's only tested
 - That those parts are put together rightly, and so that the faults and their paths are right and

@@ -78,6 +78,7 @@ fn check(path: Path, options: Options, report: Path?) -> u8 {
   claim before io.save_with(saved) { io.is_same_file(saved, path) returned false }
   claim if report is not none { io.with_stdout never called }
   claim before io.write_stdout(_) { report is none or report_file.save returned _ }
+  claim never uses Stdout except [io.with_stdout, io.write_stdout]
 
   allowed = budget.divide(options.memory.bytes)
   opened = volume.open(path)
