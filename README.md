@@ -151,83 +151,91 @@ be raised, `STET_CORES=1` needs the least.
 | 64M | 135,000 | 155,000 | 190,000 | 260,000 |
 
 ## What's proved
-Each proof is about one part, given what that part is passed. None follows a reference all the way
-from the volume to a printed fault.
+Each proof is about one part of the check, and assumes that the part is given the right input.
+**That the whole report is right is only tested.**
+
+A *reference* here is an extent, which claims blocks, or a folder's entry, which names a file.
+
+**Your volume and your report**
+- `plan` only reads files, and so does `check` without `--report`.
+- With `--report`, `check` only changes files by the library's all-or-nothing save. Before it begins
+  one, it finds that FILE isn't the volume. It doesn't look again at the end.
+- It then prints nothing on standard output until a save has succeeded. What goes into the file is
+  only tested.
+
+**What counts as a fault,** given the right counts
+- A block passes exactly when it has one use: it's free and in no extent, or in one and not free.
+- A file in use only passes if its link count is its number of names, and it has a name or is the
+  root. An unused file passes exactly when it has no names. The quick test that comes first passes
+  no file that these rules wouldn't.
+- Comparing files with their counts of names gives as many faults as there are files that break
+  those rules, up to where the buffer for faults is full.
 
 **The plan**
-- The planner puts every block and file number in exactly one window, even when a window is cut
-  short. Each pass makes progress, and it asks for passes until no number is left.
-- A check makes no more passes over the windows than its plan says, wherever its run lists end.
-- Each region gets the kind of table that takes the fewest words, by the planner's own reckoning. A
-  region is only split where that fills a shelf.
+- Every block and file number is in exactly one window, even when a window ends early. Each pass
+  makes progress, and passes are planned until no number is left.
+- A check makes no more passes over the windows than its plan says. That leaves out those for paths.
+- Each region gets the kind of table that the planner reckons is smallest. A region is only split
+  where that fills a shelf.
 
-**Memory**
-- An allowance is refused exactly when it's below the minimum, and the refusal holds that minimum.
-- The budget's parts add up to no more than the allowance, for any number of cores. The tables that
-  are planned for a pass fit on their shelves and don't overlap, and the shelves fit in their part.
-  The survey's regions and zones, the list of windows, the queue of faults and the records that are
-  found for them keep to theirs. The workers' buffers, the sieve and the remembered folders are made
-  no larger than they're told to be. These proofs count items, and not what the heap hands out.
-- Of what's allowed beyond the minimum, the tables are offered at least 17/32, or 21/32 on one core.
+**Memory.** These count what's planned and stored. What the process really takes is only tested.
+- An allowance is refused exactly when it's below the minimum, and the refusal has that minimum.
+- The shares that the allowance is divided into add up to no more than it, on any number of cores.
+- The tables that are planned for a pass, or for the tree, fit in their share, and those in use
+  together don't overlap.
+- The survey, the list of windows, the queue of faults and the records that are found for them keep
+  to their shares. The buffers, the filter for paths and the remembered folders are made no larger
+  than they're told to be.
+- The tables are offered at least 17/32 of what's allowed beyond the minimum, or 21/32 on one core.
   From 16M up, they're offered 25/32 of the allowance.
 - Either the whole allowance is set aside, or a pass for paths has room for all the volume's names,
   up to about ten million.
-- Counting a buffer for the survey, picking references, adding them to a shelf or an inbox,
-  finishing a shelf, sifting, and comparing a row of link counts never allocate.
+- No memory is allocated while a buffer of references is counted, filtered or added to the tables,
+  while the tables are sorted, or while link counts are compared.
 
-**The tables,** if each begins as zeros, is laid out as its module says, and is given references
-that start in its window
-- Counters count each file's names exactly, however often they overflow. Finishing them changes no
-  count and sorts the overflows, and each counter is read back as it is.
-- A bitmap has each block's number of claims, up to two, and finishing it changes none. That
-  includes ragged extents, and blocks past the window's end. The quick claim of one word has just
-  the extent's blocks.
-- A run list has each reference as often as it was added, up to where it says that it's cut short.
-  Of those to its first number, it has the count and the two highest.
-- A packed list has each reference that it accepts. Finishing it loses none, and puts them in order.
+**The tables,** if each begins empty, has enough room, and is given references that start in its
+window. That the planner leaves enough room is tested, and checked at run time.
+- Counters count each file's names exactly, however often they overflow. Sorting the overflows puts
+  them in order and changes no count, and each counter is read back as it is.
+- A bitmap has each block's number of claims, up to two, even where an extent doesn't keep to
+  clusters or runs past the window's end. But most extents take a shortcut. It's proved to choose
+  the right bits of a word, and only tested to choose the right word.
+- A run list has each reference as often as it was added, up to where it says that it ran out of
+  room. Of the references to its first number, it keeps only the count and the two longest.
+- A run list that's packed into half words has each reference that it accepts. Sorting it loses
+  none, and puts them in order.
 
-**The shortcuts**
-- A zone has the start of each reference in the buffers that are counted for it, and each one's
-  region allows for its start and length. A zone that may have a reference for a shelf is chosen for
-  reading in exactly one way. One that may have a mention of a queued fault is chosen too, if the
-  queue is in order.
-- Picking keeps exactly the references that start among the wanted numbers, in order.
-- The sieve lets through every surveyed reference that meets a fault whose mentions are wanted.
-- A buffer of free runs or of labels passes the screen exactly when each record in it is valid, and
-  one of extents or targets only if each is. The vector tests of the files' kinds and of the owners'
-  order leave no record out.
-- Comparing a row of files with their counts of names gives as many faults as it has unsound files,
-  up to where there's no more room.
+**Skipping what isn't needed**
+- The survey's notes on a zone and a region allow for each reference that's counted for them.
+- If a zone may have a reference for a shelf, it's chosen for reading in exactly one way. If it may
+  have one for a queued fault, it's chosen too, provided that the queue is in order.
+- Filtering a buffer for a pass keeps exactly the references that start among the pass's numbers, in
+  order.
+- The filter for paths lets through every surveyed reference to a fault whose paths are wanted.
+
+**Refusing a damaged volume,** one buffer of records at a time
+- Free runs pass exactly when they're in order, don't overlap and aren't empty. That they end within
+  the volume is only tested.
+- The entries' labels pass exactly when each is valid. Extents and the entries' targets only pass if
+  each is.
+- The tests of the files' kinds and of the owners' order leave no record out.
 
 **The tree**
 - Every file is in exactly one of the windows for faults, and one of those for what's cut off. A
-  check goes through no more windows than its plan says that it will make passes.
-- The rows that are planned for the tree fit on the shelves, and the shelves in their part of the
-  budget. Rows that are in use together don't overlap.
-- If a file's tally is given each entry once, it knows whether the file has a name. It gives the
-  fault of a file that holds names and isn't a folder, or of a folder with too many, exactly when
-  there is one and with the right count. For a file with neither, it has the folder that its home is
-  in exactly when that entry names it. A tally is read from its word as it was written.
-
-**The rules**
-- Given the right counts, the rule for a block passes it exactly when it has one use: it's free, or
-  in one extent, but not both. The rule for a file in use passes it only if its link count is its
-  number of names, and an unused one exactly when it has no names. The quick test of a file's
-  record passes none that this rule wouldn't.
-- `plan` only reads files, and so does `check` without `--report`.
-
-**Saving the report**
-- With `--report`, `check` only changes files by the library's all-or-nothing save, and only begins
-  one once it has found that the file isn't the volume.
-- It prints nothing on standard output until such a save has succeeded. What goes into the file is
-  only tested.
+  check goes through no more windows than its plan has passes.
+- If a file's tally is given each entry once, it knows whether the file has a name. It finds "not a
+  folder, but holds names" and "folder, but too many names" exactly when they're true, and with the
+  right count.
+- For a file with neither fault, other than the root, the tally has the folder that its home is in
+  exactly when that entry names it. A tally is read back as it was stored.
 
 ## What's only tested
 - That those parts are put together rightly, and so that the faults and their paths are right and
   are the same under every allowance. Random volumes are compared with a plain checker that has no
   windows. This is all that covers:
   - reading each chosen zone whole, and taking each reference to its window's table
-  - the order of a run list and of a bitmap's ragged extents, which a library sorts
+  - the order of a run list, and of a bitmap's extents that don't keep to clusters, which a library
+    sorts
   - reading a bitmap back as runs, and adding a table's list to its counts of names
   - the sweep of the blocks, with its quick way past sound ones
   - looking up mentions, and finding paths
