@@ -75,3 +75,66 @@ these parts are only tested:
 - refusing a free run that goes past the last block
 - which word of a bitmap an ordinary extent is marked in
 - that the planner leaves enough room for the counters' overflows
+
+## 2027-01-09, a second review, at 533aad6
+The code is as it was for the review above, so its bug and its questions stand. This one looked
+elsewhere, and found one more minor bug. No panic was seen, nor a wrong report.
+
+### Bug: the process takes more memory than README.md says, above all with `--report`
+    volcheck simulate d.vol --files 5000000 --faults 1000000
+    STET_CORES=8 /usr/bin/time -f %M volcheck check d.vol -m 512K --report r.txt
+
+- **Right answer:** a peak of about 5,430K at most. README.md's "Memory" gives the allowance, about
+  2.3M for code, and "up to" 2.5M for eight cores' stacks and slack. It adds nothing for `--report`.
+  Someone who sizes a small machine by those figures would be short.
+- **What it did:** 6,216K to 6,344K. The code is only a small part of the excess. Leaving that out
+  (`Anonymous` in /proc/PID/smaps_rollup), this is what the same check took beyond its allowance,
+  with no huge pages:
+
+  | Cores | README.md | Without `--report` | With it |
+  |-|-|-|-|
+  | 1 | up to 0.3M | 0.3M | 0.6M |
+  | 2 | up to 1M | 1.2M | 1.4M |
+  | 4 | up to 1.5M | 1.6M | 2.0M |
+  | 8 | up to 2.5M | 2.9M | 3.3M |
+
+  On two volumes, with allowances from 256K to 8M, it was never more than 1M over those figures,
+  huge pages aside. So it's no sign that the tables outgrow the allowance.
+
+### For the owner to decide
+Each was seen, and none is counted as a bug. The numbers go on from those above.
+
+8. **One damaged free list can make a check take far longer in little memory.** README.md says that
+   passes for paths can't be foreseen, but not how many they can be. Here a simulated volume's free
+   runs were replaced by one run of all its blocks, so every extent is listed.
+   - 100 million files take 3 minutes in 1G and 4 in 64M. In 2M it was stopped after 8 minutes, with
+     an eighth of the lines printed. The healthy volume takes 2 s in 2M, and has the same plan.
+   - 20 million files take 39 s in 64M, with 9 passes for paths, and 154 s in 1M, with 3,224.
+9. **A slow check overwrites a newer report.** While a check of a damaged volume was running, the
+   volume was replaced by a healthy one, and a second check saved "0 faults" to the same FILE. The
+   first then finished, and FILE said "100,000 faults". Neither gave a warning.
+10. **A `chmod` of FILE during a check is undone.** FILE was made private (600), and was readable by
+    all (644) again once the check ended. The report has the archive's paths in it.
+11. **Two kinds of FILE are refused that the documents don't name,** though the folder can be
+    written: one that's read-only, and the user's own file if it has a group that they aren't in.
+    It's said before the survey, with exit code 3, but a nightly check would fail until it's mended.
+12. **A folder named `..` isn't a fault, and isn't escaped.** A path was printed as
+    `/../etc/passwd`, and with right link counts `--tree` says "0 faults". A script that restores
+    from such a path would write outside its folder.
+
+### What else was tried, and held
+- Every allowance from 248 to 2,299 bytes on 41 small volumes (84,000 runs), and 4,400 runs from 96K
+  to 586K, on 2 to 8 cores, of 371 larger ones. They had hard links, many claims on one block, long
+  extents, a vast free tail and damaged trees. Each report was the same as in 1G, and no check went
+  over its plan. These were compared with each other, and not with another checker.
+- About 2,000 runs of `check` and `plan` while another process swapped, flipped or zeroed records in
+  each section but the names. None panicked. Four were stopped after 30 s, all on deep, damaged
+  trees. The two of those that were run again, left alone, took 19 to 49 s, and 6 to 8 s in 64M.
+- Extents that are sorted, reversed, interleaved or mostly equal. No order slowed the sorting. In a
+  sweep from 20K to 300M, more memory never cost over half again as many passes, as NOTES.md says.
+- Permissions, as root without its power to override them: folders that are read-only, write-only or
+  sticky, a colleague's FILE, and a volume that can't be read.
+- Failing reads, writes, syncs, locks and renames, and low limits on open files and file size. FILE
+  was always the old report or the whole new one, and no other file was left.
+- A slow reader on a non-blocking pipe, with the check stopped and continued. A volume from a pipe
+  or standard input, FILE as an open descriptor, and odd or huge values for `--memory`.
