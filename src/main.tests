@@ -489,3 +489,13 @@ test "two checks that save to one file at once leave one of their reports whole"
     check_concurrent("check a.vol --tree --report last.txt", "check b.vol --report last.txt")
   })
 }
+
+test "a volume that has the name of the report's hidden file is refused, and stays" with scenarios {
+  with_tool(() => {
+    name = ".last.txt.0e33f07bb0b0f03f.saving~"
+    expect run_command("simulate {name} --files 100") == CommandResult {}
+    stderr = "{cant_save} \"last.txt\": saving it would remove the volume that's being checked\n"
+    expect run_command("check {name} --report last.txt") == CommandResult { exit_code: 3, stderr }
+    expect run_command("check {name}").stdout == "0 faults\n"
+  })
+}

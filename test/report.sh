@@ -36,6 +36,14 @@ pause_partway() {
   kill -STOP "$pid"
 }
 
+# Resumes the check, which has to end with the exit code $1.
+resume() {
+  kill -CONT "$pid"
+  code=0
+  wait "$pid" || code=$?
+  [ "$code" = "$1" ] || fail "$2, but the exit code was $code: $(cat err)"
+}
+
 mkdir reports
 "$PROGRAM" simulate a.vol --files 500000 --faults 150000 --tree-faults 50000
 ends_with 1 "$PROGRAM" check a.vol --tree
@@ -69,16 +77,21 @@ expect_no_other_file "the volume was damaged"
 
 pause_partway
 touch -t 200001010000 a.vol
-kill -CONT "$pid"
-code=0
-wait "$pid" || code=$?
-[ "$code" = 3 ] || fail "the volume changed, but the exit code was $code"
+resume 3 "the volume changed"
 tail -n 1 err | grep -q '^volcheck: "a.vol": .*changed' || fail "$(cat err)"
 expect_earlier "the volume changed"
 expect_no_other_file "the volume changed"
+
+cp a.vol copy.vol
+pause_partway
+mv a.vol reports/last.txt
+resume 3 "the volume was moved to the report's place"
+cmp copy.vol reports/last.txt
+mv reports/last.txt a.vol
+cp earlier reports/last.txt
 
 # A pipe's reader could be left with part of a report.
 mkfifo pipe
 ends_with 3 "$PROGRAM" check a.vol --report pipe
 
-rm a.vol damaged.vol
+rm ./*.vol
