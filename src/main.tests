@@ -1,10 +1,13 @@
 // These tests run the real main on a simulated machine.
 import file_details
 import io
+import random
 import server/scenarios {
   CommandResult, check_all_or_nothing, check_concurrent, main_host, read_file, read_file_bytes,
   run_command, write_file,
 }
+import sim
+import system
 import ./model { random_sketch, tangled_sketch }
 import ./sketch { Entry, File, Sketch, healthy }
 
@@ -497,5 +500,132 @@ test "a volume that has the name of the report's hidden file is refused, and sta
     stderr = "{cant_save} \"last.txt\": saving it would remove the volume that's being checked\n"
     expect run_command("check {name} --report last.txt") == CommandResult { exit_code: 3, stderr }
     expect run_command("check {name}").stdout == "0 faults\n"
+  })
+}
+
+// Returns the names of the hidden files in reports/ while that many saves to a file are under way.
+fn hidden_names(file: Path, saves: Int) -> List<Text> {
+  if saves == 0 {
+    return io.list_names("reports").filter(name => name.ends_with("~"))
+  }
+
+  var names = List<Text>()
+  io.save_with(file, _ => { names = hidden_names(file, saves - 1) })
+  names
+}
+
+// Returns what to give --report for a file in reports/ whose name has any length, and may have
+// capitals and wide characters.
+fn any_report_file(seed: u32) -> Text {
+  var rng = random.new(seed)
+  var name = "r"
+  size = [1, 8, 210 + rng.below(20), 250][rng.below(4)]
+  while name.size < size {
+    name.add(["a", "Z", ".", "-2", "é", "É", "星"][rng.below(7)])
+  }
+
+  io.make_folders("reports")
+  if rng.chance(0.5) { return "reports/{name}" }
+  file_details.make_symlink(system.any_path("reports/{name}"), "latest")
+  "latest"
+}
+
+test "no file that a save could remove is the volume, whatever either is called" (
+  seed: u32,
+  number: u8,
+  is_listable: Bool,
+) with scenarios {
+  with_tool(() => {
+    file = any_report_file(seed)
+    hidden = hidden_names(system.any_path(file), 12)[number % 12]
+    write_file("reports/{hidden}", healthy().image())
+    match number / 12 % 3 {
+      0 => file_details.make_symlink(system.any_path("reports/{hidden}"), "a.vol")
+      1 => file_details.make_hard_link("reports/{hidden}", "a.vol")
+      else => {}
+    }
+
+    if not is_listable { file_details.chmod("reports", 0o333) }
+    given = if io.exists("a.vol") { "a.vol" } else { "reports/{hidden}" }
+    result = run_command("check {given} --report {file}")
+    expect io.read("reports/{hidden}") == healthy().image()
+    expect result.exit_code == 3 and result.stdout == "" and result.stderr.lines().size == 1
+    expect result.stderr.replace("\"", "").starts_with("{cant_save} {file}: ")
+  })
+}
+
+test "a volume that only looks like a hidden file is checked as usual, and stays" with scenarios {
+  with_tool(() => {
+    name = each(
+      ".other.txt.0e33f07bb0b0f03f.saving~",
+      ".last.txt.1e33f07bb0b0f03f.saving~",
+      ".last.txt.0e33f07bb0b0f03f-x.saving~",
+      "elsewhere/.last.txt.0e33f07bb0b0f03f.saving~",
+    )
+    write_file(name, healthy().image())
+    expect run_command("check {name} --report last.txt").stdout == "0 faults\n"
+    expect read_file_bytes(name) == healthy().image()
+  })
+}
+
+// Runs a command again and again, and has `meddle` interrupt it before each of its file operations
+// in turn. `judge` gets each run in which that returned true.
+fn at_each_moment(
+  set_up: fn(),
+  command: Str,
+  meddle: concurrent fn() -> Bool,
+  judge: fn(CommandResult),
+) {
+  var operation = 0, judged = 0
+  loop {
+    operation += 1
+    for name in io.list_names(".") { io.remove_tree("./{name}") }
+    set_up()
+    (result, has_meddled) =
+      sim.pause_at_file_operation(operation, 1m, () => run_command(command), _ => meddle())
+    if not (has_meddled else break) { continue }
+    judge(result)
+    judged += 1
+  }
+
+  expect judged >= 10
+}
+
+const earlier_report = "block 1207: leaked\n1 fault\n"
+
+fn write_volume_and_report() {
+  write_file("a.vol", healthy().image())
+  write_file("reports/last.txt", earlier_report)
+}
+
+// A report that's this short is only written once the check has taken its last look.
+fn is_before_last_look() -> Bool {
+  read_file("reports/last.txt") == earlier_report
+    and io.list("reports").all(entry => entry.name == "last.txt" or entry.stat.size == 0)
+}
+
+test "a volume that's moved into the report's way stays, whenever that is" with scenarios {
+  with_tool(() => {
+    (place, name_left) = (each("last.txt", "hidden"), each("none", "link", "twin"))
+    at_each_moment(
+      write_volume_and_report,
+      "check a.vol --report reports/last.txt",
+      () => {
+        hidden = io.list_names("reports").first_where(name => name != "last.txt")
+        name = if place == "hidden" { hidden else return false } else { place }
+        if not is_before_last_look() { return false }
+        io.rename("a.vol", "reports/{name}")
+        if name_left == "link" {
+          file_details.make_symlink(system.any_path("reports/{name}"), "a.vol")
+        }
+
+        if name_left == "twin" { file_details.make_hard_link("reports/{name}", "a.vol") }
+        true
+      },
+      result => {
+        expect io.list_names("reports").any(name => io.read("reports/{name}") == healthy().image())
+        expect result.exit_code == 3 and result.stdout == ""
+      },
+    )
   })
 }
