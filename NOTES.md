@@ -1,10 +1,5 @@
 # Notes
 
-## Open questions
-- **Does a check that crashes "end by itself"?** It's taken not to. A panic or running out of memory
-  (exit codes 101 and 102) is like a kill: `--report`'s FILE stays as it was, but a hidden file may
-  be left beside it until the next check saves there.
-
 ## Rules that must always hold
 1. I'm told of every block that's claimed twice, every leak and every wrong link count, and of
    nothing that isn't wrong.
@@ -14,7 +9,7 @@
 4. An allowance that's too small is refused, and the minimum that I'm told does work.
 5. Every block and file number belongs to exactly one window.
 6. A check makes no more passes over the windows, or for the tree, than its plan said.
-7. Checking never changes my volume.
+7. Checking never changes or removes my volume, whatever it's called.
 8. If `check --tree` says "0 faults", every file in use can be reached from the root through
    folders.
 9. With `--tree`, every file in use that can't be reached that way is listed as cut off.
@@ -80,7 +75,10 @@ With `--report FILE`:
   and a check that ends by itself leaves no other file behind.
 - If the report can't be saved, the message names FILE, nothing goes to standard output, and the
   exit code is 3. Where that can be known at the start, it's said before the survey.
-- FILE is refused in that way if it's the volume, under any name, since rule 7 comes first.
+- A crash (exit codes 101 and 102) is like a kill: FILE stays as it was, but a hidden file may be
+  left beside it.
+- FILE is refused in that way if it's the volume, or if one of its hidden files' names is, even by a
+  hard link. It's also refused at the end, if the volume has been moved or linked there meanwhile.
 - So is a pipe or a device, other than /dev/null, and a file in a folder that can't be written,
   since those can't be replaced whole. A symbolic link stays, and the file that it leads to is
   replaced.

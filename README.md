@@ -55,6 +55,10 @@ leaves it as it was. The new report is written to a hidden file beside it, so th
 there, be writable and have room for both. A check that's killed or crashes (exit codes 101 and 102)
 may leave that hidden file, and the next one that saves to FILE removes it.
 
+The hidden file's name is like `.faults.txt.HASH.saving~`, with `-2` or so after the hash if other
+checks are saving there too. If the volume has one of those names, FILE is refused. To look for
+them, the program lists FILE's folder, which is why package.stet lets it read anything.
+
 ## The folder tree
 Without `--tree`, a volume whose files can't be reached from the root has "0 faults" if its link
 counts agree. With it, `check` finds four more kinds of fault, and then lists the files to restore.
@@ -159,7 +163,9 @@ A *reference* here is an extent, which claims blocks, or a folder's entry, which
 **Your volume and your report**
 - `plan` only reads files, and so does `check` without `--report`.
 - With `--report`, `check` only changes files by the library's all-or-nothing save. Before it begins
-  one, it finds that FILE isn't the volume. It doesn't look again at the end.
+  one, it finds that FILE isn't the volume, and looks for the volume among FILE's hidden files. No
+  save succeeds without one more look at FILE. That those two looks find the volume, and that the
+  last comes at the end, is only tested.
 - It then prints nothing on standard output until a save has succeeded. What goes into the file is
   only tested.
 

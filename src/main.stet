@@ -5,6 +5,7 @@ import settings
 import ./archive { Archive, ItemCount }
 import ./budget { Budget }
 import ./check { Outcome, print_faults }
+import ./destination { Destination }
 import ./job { Job }
 import ./report_file
 import ./volume { Volume }
@@ -76,6 +77,10 @@ fn check(path: Path, options: Options, report: Path?) -> u8 {
 
   // No report is saved over the volume, and nothing goes to standard output until it's saved.
   claim before io.save_with(saved) { io.is_same_file(saved, path) returned false }
+  claim before io.save_with(_) {
+    destination.find returned none or last Destination.could_remove returned false
+  }
+
   claim if report is not none { io.with_stdout never called }
   claim before io.write_stdout(_) { report is none or report_file.save returned _ }
   claim never uses Stdout except [io.with_stdout, io.write_stdout]
@@ -84,7 +89,7 @@ fn check(path: Path, options: Options, report: Path?) -> u8 {
   opened = volume.open(path)
   var outcome = Outcome {}
   if report is some(file) {
-    report_file.save(file, path, add => {
+    report_file.save(file, opened, add => {
       outcome = examine(opened, allowed, options.tree, add)
       add(outcome.describe_counts())
     })

@@ -530,6 +530,17 @@ fn any_report_file(seed: u32) -> Text {
   "latest"
 }
 
+// Has a.vol lead to a file in reports/, by a symbolic "link" or as its "twin".
+fn leave_name(how: Str, name: Str) {
+  if how == "link" {
+    file_details.make_symlink(system.any_path("reports/{name}"), "a.vol")
+  }
+
+  if how == "twin" {
+    file_details.make_hard_link_in(io.Folder.open_to_edit("."), "reports/{name}", "a.vol")
+  }
+}
+
 test "no file that a save could remove is the volume, whatever either is called" (
   seed: u32,
   number: u8,
@@ -539,12 +550,7 @@ test "no file that a save could remove is the volume, whatever either is called"
     file = any_report_file(seed)
     hidden = hidden_names(system.any_path(file), 12)[number % 12]
     write_file("reports/{hidden}", healthy().image())
-    match number / 12 % 3 {
-      0 => file_details.make_symlink(system.any_path("reports/{hidden}"), "a.vol")
-      1 => file_details.make_hard_link("reports/{hidden}", "a.vol")
-      else => {}
-    }
-
+    leave_name(["none", "link", "twin"][number / 12 % 3], hidden)
     if not is_listable { file_details.chmod("reports", 0o333) }
     given = if io.exists("a.vol") { "a.vol" } else { "reports/{hidden}" }
     result = run_command("check {given} --report {file}")
@@ -569,26 +575,25 @@ test "a volume that only looks like a hidden file is checked as usual, and stays
 }
 
 // Runs a command again and again, and has `meddle` interrupt it before each of its file operations
-// in turn. `judge` gets each run in which that returned true.
+// in turn. Returns a verdict on each run in which that returned true.
 fn at_each_moment(
   set_up: fn(),
   command: Str,
   meddle: concurrent fn() -> Bool,
-  judge: fn(CommandResult),
-) {
-  var operation = 0, judged = 0
+  judge: fn(CommandResult) -> Bool,
+) -> List<Bool> {
+  var operation = 0, verdicts = List<Bool>()
   loop {
     operation += 1
     for name in io.list_names(".") { io.remove_tree("./{name}") }
     set_up()
     (result, has_meddled) =
       sim.pause_at_file_operation(operation, 1m, () => run_command(command), _ => meddle())
-    if not (has_meddled else break) { continue }
-    judge(result)
-    judged += 1
+    if has_meddled else break { verdicts.push(judge(result)) }
   }
 
-  expect judged >= 10
+  expect verdicts.size >= 10
+  verdicts
 }
 
 const earlier_report = "block 1207: leaked\n1 fault\n"
@@ -598,8 +603,8 @@ fn write_volume_and_report() {
   write_file("reports/last.txt", earlier_report)
 }
 
-// A report that's this short is only written once the check has taken its last look.
-fn is_before_last_look() -> Bool {
+// A report that's this short is written in one go, right after the check's last look.
+fn is_unwritten() -> Bool {
   read_file("reports/last.txt") == earlier_report
     and io.list("reports").all(entry => entry.name == "last.txt" or entry.stat.size == 0)
 }
@@ -607,25 +612,23 @@ fn is_before_last_look() -> Bool {
 test "a volume that's moved into the report's way stays, whenever that is" with scenarios {
   with_tool(() => {
     (place, name_left) = (each("last.txt", "hidden"), each("none", "link", "twin"))
-    at_each_moment(
+    verdicts = at_each_moment(
       write_volume_and_report,
       "check a.vol --report reports/last.txt",
       () => {
         hidden = io.list_names("reports").first_where(name => name != "last.txt")
         name = if place == "hidden" { hidden else return false } else { place }
-        if not is_before_last_look() { return false }
+        if not is_unwritten() { return false }
         io.rename("a.vol", "reports/{name}")
-        if name_left == "link" {
-          file_details.make_symlink(system.any_path("reports/{name}"), "a.vol")
-        }
-
-        if name_left == "twin" { file_details.make_hard_link("reports/{name}", "a.vol") }
+        leave_name(name_left, name)
         true
       },
-      result => {
-        expect io.list_names("reports").any(name => io.read("reports/{name}") == healthy().image())
-        expect result.exit_code == 3 and result.stdout == ""
-      },
+      result => result.exit_code == 3
+        and result.stdout == ""
+        and io.list_names("reports").any(name => io.read("reports/{name}") == healthy().image()),
     )
+
+    // The last moment is between the look and the write.
+    expect not verdicts[..verdicts.size - 1].has(false)
   })
 }

@@ -183,7 +183,7 @@ pub fn Counts.parse_label(self, index: Int, words: [u64; 2]) -> Label {
   Label { folder: Int(words[0]), name: Span { start, end } }
 }
 
-pub type Volume { pub readonly file: io.File, pub readonly counts: Counts, path: Path }
+pub type Volume { pub readonly file: io.File, pub readonly counts: Counts, pub readonly path: Path }
 
 pub fn open(path: Path) -> Volume {
   file = io.open(path)

@@ -1,0 +1,92 @@
+// Where a report is saved: the file that the library's save replaces, and the hidden files that it
+// writes beside that. A save takes the first of their names that no other is using, and removes any
+// file that it finds there. The library doesn't give those names, so tests compare these with it.
+
+import file_details
+import fnv
+import io
+import system { OpenFile }
+import unix { Metadata }
+
+// Like a save, this holds the folder open, and so keeps to it if it's renamed or a link is changed.
+// The runtime lets that handle reach only the file and its own hidden files.
+pub type Destination { path: Path, folder: OpenFile, name: List<u8> }
+
+// Returns none where a save would be denied too, since that can say more about why.
+pub fn find(file: Path) -> Destination? {
+  path = file_details.resolve_link(file) catch io.Error { reason: :denied, .. } { return none }
+  name = path.name() else fail io.error(path, :invalid)
+  match FileInfo.open_parent(path, :manage) {
+    :ok(folder) => Destination { path, folder, name: name.bytes }
+    :failed(:denied) => none
+    :failed(reason) => fail io.error(path, reason)
+  }
+}
+
+pub fn Destination.would_replace(self, file: Metadata) -> Bool { @holds(@name, file) }
+
+pub fn Destination.could_remove(self, file: Metadata) -> Bool {
+  for number in @hidden_numbers() {
+    if @holds(hidden_name(@name, number), file) { return true }
+  }
+
+  false
+}
+
+fn Destination.holds(self, name: [u8], file: Metadata) -> Bool {
+  match FileInfo.stat(@folder.entry(name), false) {
+    :ok(found) => found.is_same_file(file)
+    :failed(:missing) => false
+    :failed(reason) => fail io.error(@path, reason)
+  }
+}
+
+// This many names are tried in a folder that can be written but not listed.
+const max_unlisted_number = 1000
+
+// Returns the numbers that the hidden files may have. The folder's names aren't all held at once.
+fn Destination.hidden_numbers(self) -> Set<Int> {
+  listed = io.Folder.open_to_read(@path.parent() else ".") catch e {
+    if e.reason is :denied {
+      return Set.of(List.filled_by(max_unlisted_number, n => n + 1))
+    }
+
+    fail io.error(@path, e.reason)
+  }
+
+  var numbers = Set.of([1]), is_first = true
+  loop {
+    match FileInfo.read_names(listed.handle, replace(edit is_first, false)) {
+      :ok([]) => return numbers
+      :ok(entries) => numbers.extend(entries.filter_map(entry => number_in(entry.name)))
+      :failed(reason) => fail io.error(@path, reason)
+    }
+  }
+}
+
+const hidden_suffix = ".saving~"
+
+// A longer name is cut here, or at the start of a character that would be split.
+const max_stem_bytes = 222
+
+// The numbers begin at 1, which isn't written.
+fn hidden_name(name: [u8], number: Int) -> List<u8> {
+  var end = min(name.size, max_stem_bytes)
+  for _ in 0..3 {
+    if name.get(end) is some(0x80..=0xbf) { end -= 1 }
+  }
+
+  hash = fnv.hash_64(name.lower_ascii()).hex(16)
+  concat([".", name[..end], ".{hash}", if number == 1 { "" } else { "-{number}" }, hidden_suffix])
+}
+
+// Returns the number in the name of any file's hidden file.
+fn number_in(name: [u8]) -> Int? {
+  (_, digits) = (try name.lower_ascii().strip_suffix(hidden_suffix)).cut_last('-')
+  (try digits).parse_digits(10)
+}
+
+test hidden_name {
+  "last.txt", 1 => ".last.txt.0e33f07bb0b0f03f.saving~"
+  "R.txt", 2    => ".R.txt.0a93ef64a38202b3-2.saving~"
+}
