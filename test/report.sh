@@ -82,7 +82,16 @@ tail -n 1 err | grep -q '^volcheck: "a.vol": .*changed' || fail "$(cat err)"
 expect_earlier "the volume changed"
 expect_no_other_file "the volume changed"
 
+"$PROGRAM" simulate other.vol --files 100 --faults 5
 cp a.vol copy.vol
+pause_partway
+mv other.vol a.vol
+resume 3 "the volume was replaced"
+tail -n 1 err | grep -q '^volcheck: "a.vol": .*changed' || fail "$(cat err)"
+expect_earlier "the volume was replaced"
+expect_no_other_file "the volume was replaced"
+
+cp copy.vol a.vol
 pause_partway
 mv a.vol reports/last.txt
 resume 3 "the volume was moved to the report's place"
