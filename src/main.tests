@@ -8,7 +8,7 @@ import server/scenarios {
 }
 import sim
 import system
-import ./model { random_sketch, tangled_sketch }
+import ./model { circling_sketch, random_sketch, tangled_sketch }
 import ./sketch { Entry, File, Sketch, healthy }
 
 fn with_tool(scene: fn()) { scenarios.run(main, autostart: false, scene) }
@@ -630,5 +630,86 @@ test "a volume that's moved into the report's way stays, whenever that is" with 
 
     // The last moment is between the look and the write.
     expect not verdicts[..verdicts.size - 1].has(false)
+  })
+}
+
+test "a name that no longer leads to the volume gets no answer, whenever and however it changed"
+    with scenarios {
+  with_tool(() => {
+    (given, change) = each(
+      ("sky/a.vol", "replace"),
+      ("sky/a.vol", "move"),
+      ("sky/a.vol", "remove"),
+      ("sky/a.vol", "move its folder"),
+      ("link", "replace"),
+      ("link", "relink"),
+    )
+    options = each("", "--report reports/last.txt")
+    verdicts = at_each_moment(
+      () => {
+        write_file("sky/a.vol", healthy().image())
+        write_file("sky/b.vol", circling_sketch(1).image())
+        write_file("reports/last.txt", earlier_report)
+        file_details.make_symlink("sky/a.vol", "link")
+      },
+      "check {given} {options}",
+      () => {
+        if not is_unwritten() { return false }
+        match change {
+          "replace" => io.rename("sky/b.vol", "sky/a.vol")
+          "move" => io.rename("sky/a.vol", "sky/c.vol")
+          "remove" => io.remove("sky/a.vol")
+          "move its folder" => io.rename("sky", "old")
+          else => {
+            io.remove("link")
+            file_details.make_symlink("sky/b.vol", "link")
+          }
+        }
+
+        true
+      },
+      result => result.exit_code == 3
+        and result.stdout == ""
+        and result.stderr.contains("volcheck: \"{given}\": ")
+        and read_file("reports/last.txt") == earlier_report
+        and io.list_names("reports") == ["last.txt"],
+    )
+
+    // The first moment is before the volume is opened. After the last look at its name, a report
+    // has one more look at FILE, and then its write.
+    expect not verdicts[1..verdicts.size - (if options == "" { 0 } else { 2 })].has(false)
+  })
+}
+
+test "a volume that's moved away and back is checked as usual" with scenarios {
+  with_tool(() => {
+    verdicts = at_each_moment(
+      write_volume_and_report,
+      "check a.vol --report reports/last.txt",
+      () => {
+        io.rename("a.vol", "b.vol")
+        io.rename("b.vol", "a.vol")
+        true
+      },
+      result => result.stdout == "0 faults\n" and read_file("reports/last.txt") == "0 faults\n",
+    )
+    expect not verdicts.has(false)
+  })
+}
+
+test "a replaced volume isn't blamed for the old one's impossible record" with scenarios {
+  with_tool(() => {
+    var sketch = healthy()
+    sketch.entries[3].target = 99
+    verdicts = at_each_moment(
+      () => write_file("a.vol", sketch.image()),
+      "check a.vol",
+      () => {
+        io.save("a.vol", healthy().image())
+        true
+      },
+      result => result.exit_code == 3 and result.stderr.starts_with("volcheck: \"a.vol\": "),
+    )
+    expect not verdicts[1..].has(false)
   })
 }
