@@ -28,6 +28,8 @@
   one distant extent can make a dense region look sparse, and cost many times the passes.
 - A volume mustn't be in use while it's checked, but nothing locks it. A change is noticed by its
   size and modification time, which a write through a memory mapping may leave alone.
+- A volume also counts as changed if its name leads elsewhere, or nowhere, when the check ends. That
+  is said in place of an impossible record. One that's moved away and back hasn't changed.
 - "Claimed twice" means twice or more, even by one file. Every extent that has those blocks is
   listed.
 - Neighboring blocks with the same problem are one fault. Faults in blocks come first, and then

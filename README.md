@@ -168,6 +168,8 @@ A *reference* here is an extent, which claims blocks, or a folder's entry, which
   last comes at the end, is only tested.
 - It then prints nothing on standard output until a save has succeeded. What goes into the file is
   only tested.
+- The counts are only printed once the volume has been found under its name again. That this comes
+  after the check, and before the report is put in place, is only tested.
 
 **What counts as a fault,** given the right counts
 - A block passes exactly when it has one use: it's free and in no extent, or in one and not free.
@@ -273,3 +275,11 @@ that the sweep of the blocks gets its runs in order.
 
 A check fails if the volume's size or modification time changes while it runs. A write that changes
 neither, as one through a memory mapping may, can go unnoticed and make the report wrong.
+
+It fails in the same way if, at its end, the name that you gave no longer leads to the file that was
+checked. It names the volume, prints no counts, leaves `--report`'s FILE as it was, and exits with 3.
+
+**A change after the check's last look can't be noticed.** That look comes just before the counts
+are printed, or with `--report`, before the report is synced and put in place, which can take
+seconds. A volume that's replaced after it gets the old one's answer, and one that's moved onto FILE
+after it is lost.

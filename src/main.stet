@@ -85,6 +85,9 @@ fn check(path: Path, options: Options, report: Path?) -> u8 {
   claim before io.write_stdout(_) { report is none or report_file.save returned _ }
   claim never uses Stdout except [io.with_stdout, io.write_stdout]
 
+  // The counts are only printed once the volume has been found under its name again.
+  claim before io.write_stdout(_) { Volume.confirm_path returned _ }
+
   allowed = budget.divide(options.memory.bytes)
   opened = volume.open(path)
   var outcome = Outcome {}
@@ -92,9 +95,11 @@ fn check(path: Path, options: Options, report: Path?) -> u8 {
     report_file.save(file, opened, add => {
       outcome = examine(opened, allowed, options.tree, add)
       add(outcome.describe_counts())
+      opened.confirm_path()
     })
   } else {
     io.with_stdout(print => { outcome = examine(opened, allowed, options.tree, print) })
+    opened.confirm_path()
   }
 
   io.write_stdout(outcome.describe_counts())
@@ -114,7 +119,10 @@ fn examine(
   opened.file.fail_if_changed(() => {
     prepared = prepare(opened, allowed, with_tree)
     print_faults(prepared, () => io.print_error(prepared.describe()), print)
-  })
+  }) catch volume.Damage(damage) {
+    opened.confirm_path()
+    fail damage
+  }
 }
 
 fn plan(path: Path, options: Options) -> u8 {

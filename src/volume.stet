@@ -202,6 +202,13 @@ pub fn Volume.reopen(self) -> Volume? {
   Volume { file, counts: @counts, path: @path }
 }
 
+// Fails unless the path that it was opened by still leads to it.
+pub fn Volume.confirm_path(self) {
+  opened = @file.stat()
+  found = io.stat(@path) else fail @file.error(:changed)
+  if not found.is_same_file(opened) { fail @file.error(:changed) }
+}
+
 // Fills `into` from a section, beginning with the record at `index`.
 pub fn Volume.read(self, section: Section, index: Int, edit into: [u8]) {
   at = @counts.place(section).start + index * section.record_bytes
