@@ -9,7 +9,7 @@ import server/scenarios {
 import sim
 import system
 import ./model { circling_sketch, random_sketch, tangled_sketch }
-import ./sketch { Entry, File, Sketch, healthy }
+import ./sketch { Entry, Extent, File, Sketch, healthy }
 
 fn with_tool(scene: fn()) { scenarios.run(main, autostart: false, scene) }
 
@@ -152,17 +152,19 @@ test "the tree adds a line to the plan, and a count to the passes made" with sce
   })
 }
 
-// Writes a.vol from each file's kind, link count and home, and each entry's folder, name and
+// Makes a volume from each file's kind, link count and home, and each entry's folder, name and
 // target.
-fn write_tree(files: [(volume.FileKind, Int, Int)], entries: [(Int, Str, Int)]) {
-  sketch = Sketch {
+fn tree_sketch(files: [(volume.FileKind, Int, Int)], entries: [(Int, Str, Int)]) -> Sketch {
+  Sketch {
     blocks: 8,
     free: [(0, 8)],
     files: files.map(((kind, links, home)) => File { kind, links, home }),
     entries: entries.map(((folder, name, target)) => Entry { folder, name, target }),
   }
+}
 
-  write_file("a.vol", sketch.image())
+fn write_tree(files: [(volume.FileKind, Int, Int)], entries: [(Int, Str, Int)]) {
+  write_file("a.vol", tree_sketch(files, entries).image())
 }
 
 // Returns the exit code and the report.
@@ -305,6 +307,72 @@ test "a sound tree has nothing cut off, and needs no larger allowance" with scen
     expect check_tree() == (0, "0 files cut off\n0 faults\n")
     stderr = "volcheck: an allowance of 100 bytes is too small: the minimum is 248 bytes\n"
     expect run_command("check a.vol --tree --memory 100") == CommandResult { exit_code: 2, stderr }
+  })
+}
+
+test "a name that's . or .. is escaped in each path, and others with dots aren't" with scenarios {
+  with_tool(() => {
+    var sketch = tree_sketch(
+      [
+        (:folder, 0, 0),
+        (:folder, 1, 0),
+        (:folder, 1, 1),
+        (:file, 2, 2),
+        (:folder, 1, 3),
+        (:file, 1, 4),
+      ],
+      [(0, "..", 1), (1, "etc", 2), (2, "passwd", 3), (0, "...", 4), (4, ".", 5), (1, ".a", 5)],
+    )
+    sketch.free = [(6, 8)]
+    sketch.extents = [
+      Extent { owner: 3, start: 0, length: 4 },
+      Extent { owner: 5, start: 3, length: 3 },
+    ]
+    write_file("a.vol", sketch.image())
+    result = run_command("check a.vol --memory {each("248", "64M")}")
+    expect result.exit_code == 1
+    expect result.stdout == """
+      block 3: claimed twice
+        file 3 has block 3: /\\x2e\\x2e/etc/passwd
+        file 5 has block 3: /.../\\x2e
+      file 3: link count 2, but 1 name
+        /\\x2e\\x2e/etc/passwd
+      file 5: link count 1, but 2 names
+        /.../\\x2e
+        /\\x2e\\x2e/.a
+      3 faults
+
+      """
+  })
+}
+
+test "such a name is no fault" with scenarios {
+  with_tool(() => {
+    write_tree([(:folder, 0, 0), (:folder, 1, 0), (:file, 1, 1)], [(0, "..", 1), (1, ".", 2)])
+    expect check_tree() == (0, "0 files cut off\n0 faults\n")
+  })
+}
+
+test "it's escaped in a circle too" with scenarios {
+  with_tool(() => {
+    write_tree(
+      [(:folder, 0, 0), (:folder, 1, 0), (:folder, 1, 1), (:file, 1, 2), (:file, 2, 3)],
+      [(3, "..", 1), (1, "sky", 2), (2, "a..", 3), (2, ".", 4)],
+    )
+    report = """
+      file 4: link count 2, but 1 name
+        <file 2>/\\x2e
+      file 3: not a folder, but holds 1 name
+        <file 3>/\\x2e\\x2e
+      cut off: file 1: <file 3>/\\x2e\\x2e
+      cut off: file 2: <file 1>/sky
+      cut off: file 3: <file 2>/a..
+      cut off: file 4: <file 2>/\\x2e
+      4 files cut off
+      2 faults
+
+      """
+    expect check_tree() == (1, report)
   })
 }
 
