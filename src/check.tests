@@ -386,6 +386,14 @@ test "each circle is reported once, whichever window first leads into it" (seed:
   }
 }
 
+test "in any line of a report, only the names . and .. have their dots escaped" (seed: u32) {
+  var rng = random.new(seed)
+  var sketch = if seed % 2 == 0 { random_sketch(seed) } else { tangled_sketch(seed) }
+  for edit entry in sketch.entries { entry.name = [".", "..", "...", ".a", "a.."][rng.below(5)] }
+  lines = tree_report(sketch.open(), if seed % 3 == 0 { 1000 } else { 1 << 20 })
+  expect lines == fault_lines(sketch) + tree_lines(sketch)
+}
+
 // Goes down from the root by every name that's in a folder, and pays no attention to homes.
 fn reachable(sketch: Sketch) -> Set<Int> {
   var reached = Set.of([0]), waiting: List<Int> = [0]

@@ -14,12 +14,17 @@ fn home_entry(sketch: Sketch, file: Int) -> Entry? {
   if file != 0 and entry.target == file { entry } else { none }
 }
 
+// Of the names that need escapes, these are the only ones that the random volumes have.
+fn shown(name: Str) -> Text {
+  if name == "." or name == ".." { `\x2e`.repeat(name.size) } else { name }
+}
+
 fn entry_path(sketch: Sketch, entry: Entry) -> Text {
-  var path = "/{entry.name}", folder = entry.folder, visited = Set<Int>()
+  var path = "/{shown(entry.name)}", folder = entry.folder, visited = Set<Int>()
   while home_entry(sketch, folder) is some(home) {
-    if visited.has(folder) { return "<file {entry.folder}>/{entry.name}" }
+    if visited.has(folder) { return "<file {entry.folder}>/{shown(entry.name)}" }
     visited.add(folder)
-    path = "/{home.name}{path}"
+    path = "/{shown(home.name)}{path}"
     folder = home.folder
   }
 

@@ -1,3 +1,4 @@
+import random
 import sim
 import system { FakeDisk }
 import ./sketch { Entry, File, Sketch, healthy }
@@ -54,6 +55,34 @@ test "folders that go round in a circle don't hang the check" {
   var sketch = nested(20)
   sketch.entries[2].folder = each(3..=20)
   expect path_of(sketch, 20) == "<file 19>/d20"
+}
+
+// Reads a printed name as a script that restores from the report would.
+fn unescaped(name: Str) -> List<u8> {
+  pieces = name.split('\\').list()
+  var bytes = copy pieces[0].bytes
+  for piece in pieces[1..] {
+    bytes.push(u8(piece[1..3].parse_digits(16) else panic("an escape has two digits")))
+    bytes.extend(piece[3..])
+  }
+
+  bytes
+}
+
+test "a printed path goes down one folder for each name, and gives the names back" (
+  seed: u32,
+  more_depth: u8,
+) {
+  var rng = random.new(seed), sketch = nested(1 + more_depth % 100)
+  pieces = [".", ".", ".", "/", "\\", "x2e", "\n", "\0", " ", "é"]
+  for edit entry in sketch.entries {
+    entry.name = List.filled_by(1 + rng.below(3), _ => pieces[rng.below(pieces.size)]).join("")
+  }
+
+  path = path_of(sketch, sketch.entries.size)
+  names = path[1..].split('/').list()
+  expect not names.any(name => name is "" | "." | "..")
+  expect names.map(name => unescaped(name)) == sketch.entries.map(entry => copy entry.name.bytes)
 }
 
 test escaped {
