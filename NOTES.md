@@ -16,6 +16,7 @@
 10. The report that `--report` saves is, byte for byte, the one that would have been printed,
     however many faults it has.
 11. That file is never left holding part of a report.
+12. No printed path has `.` or `..` as one of its names.
 
 ## Other rules
 - The allowance covers everything that the check keeps: read buffers, the survey, the plan, the
@@ -34,14 +35,15 @@
   listed.
 - Neighboring blocks with the same problem are one fault. Faults in blocks come first, and then
   those in files, each in order of their numbers.
-- A link count should be the number of entries that name the file. There's no `.` or `..`. An
-  entry counts as a name wherever it is, even in an unused file, a plain file or a circle.
+- A link count should be the number of entries that name the file. None is added for `.` or `..`.
+  An entry counts as a name wherever it is, even in an unused file, a plain file or a circle.
 - A file in use that has no name is a fault even if its link count is 0, unless it's the root. So is
   an unused file that has a name. An unused file's link count is ignored.
 - A wrong link count is printed with all the file's names. An extent's owner is printed with one.
 - A path is found by following each file's home entry. Where a home is wrong, or folders go round in
   a circle, the path begins with a number, as in `<file 7>/a.fits`. Only `--tree` reports those.
-- In a name, `/`, `\`, control characters and bytes that aren't UTF-8 are printed as `\xNN`.
+- In a name, `/`, `\`, control characters and bytes that aren't UTF-8 are printed as `\xNN`. So are
+  the dots of a name that's exactly `.` or `..`, which is no fault.
 - K, M and G are powers of 1,024.
 - A check uses at most one core for each 48K of the allowance, and for each 2M of the volume.
 - `check` prints its plan, and then its faults, only once the whole volume is known to keep to the

@@ -251,6 +251,7 @@ window. That the planner leaves enough room is tested, and checked at run time.
   each one that can't is listed as cut off. Random trees are searched from the root to see. They're
   also compared with the plain checker, which is all that covers packing the rows, skipping zones,
   climbing, circles, and deciding what's cut off.
+- That no printed path has `.` or `..` as a name. Those are printed as `\x2e` and `\x2e\x2e`.
 - That a long chain or circle isn't climbed again for each of its folders, and that 20 million files
   with scattered entries take under a minute in 64M, which is test/shuffled.stet.
 - That a saved report is the one that would be printed, and that FILE has either that or what it had

@@ -120,7 +120,13 @@ const plain_ascii = ascii_set_where(c => c is ' '..='~' and c is not '/' | '\\')
 
 fn print_escaped<E>(name: [u8], print: fn([u8]) fails E) {
   print("/")
-  if name.skip(0, plain_ascii) == name.size { print(name) } else { print(escaped(name)) }
+  match name {
+    // In a path, these would mean the same folder and the one above it.
+    ['.'] => print(`\x2e`)
+    ['.', '.'] => print(`\x2e\x2e`)
+    _ if name.skip(0, plain_ascii) == name.size => print(name)
+    else => print(escaped(name))
+  }
 }
 
 // A name can hold any bytes, but mustn't be able to forge a line or a folder, or drive a terminal.
