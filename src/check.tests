@@ -5,9 +5,10 @@ import tasks
 import ./archive { Archive }
 import ./budget
 import ./job { prepare }
+import ./memo
 import ./model {
-  circling_sketch, fault_lines, nearly_sound_sketch, piled_sketch, random_sketch, tangled_sketch,
-  tree_lines,
+  circling_sketch, fault_lines, nearly_sound_sketch, piled_sketch, random_sketch, ringed_sketch,
+  tangled_sketch, tree_lines,
 }
 import ./sketch { Entry, Extent, File, Sketch, healthy, open_image }
 import ./volume { Volume }
@@ -487,6 +488,61 @@ test "a long chain or circle of folders isn't climbed again for each of them" {
   before = Disk.read_at_yielding.calls.size
   _ = print_faults(job, () => {}, _ => {})
   expect depth / 1000 < Disk.read_at_yielding.calls.size - before < 60 * depth
+}
+
+// Returns the report's lines, and how many reads it took.
+fn lines_and_reads(job: Job) -> (List<Text>, Int) {
+  before = Disk.read_at_yielding.calls.size
+  lines = faults_in(job)
+  (lines, Disk.read_at_yielding.calls.size - before)
+}
+
+test "a path into any circle takes a few reads, though most folders can't be remembered" (
+  seed: u32,
+  step: u8,
+) {
+  set_time_limit(120s)
+  sketch = ringed_sketch(seed, 120 + seed % 200, 1 + step % 4)
+  opened = sketch.open()
+  job = prepare(opened, budget.divide(32 << 10).shared_by(1 + seed % 3), with_tree: true)
+  expect job.budget.memo_bytes / memo.home_bytes < 100
+  (lines, reads) = lines_and_reads(job)
+  paths = lines.filter(line => line.contains("/"))
+  expect paths.size >= 240 and paths.all(line => line.count("/") == 1)
+  expect paths.size < reads < 40 * paths.size
+}
+
+test "the report on such circles is the model's, under any allowance" (seed: u32, step: u8) {
+  set_time_limit(120s)
+  sketch = ringed_sketch(seed, 2 + seed % 80, 1 + step % 40)
+  opened = sketch.open()
+  expected = fault_lines(sketch) + tree_lines(sketch)
+  for allowance in [9 << 10, 1 << 20] {
+    allowed = budget.divide(allowance).shared_by(1 + seed % 3)
+    expect faults_in(prepare(opened, allowed, with_tree: true)) == expected
+  }
+}
+
+test "folders are remembered however far apart their numbers are" {
+  set_time_limit(120s)
+  (depth, files, allowed) = (12, 300, budget.divide(128 << 10))
+  slots = allowed.memo_bytes / memo.home_bytes
+
+  // Some of the memo's room goes to the names.
+  step = each(slots - 24..slots + 1)
+  var sketch = chain_sketch(depth, 0, files)
+  spread = List.filled_by(depth + files + 1, n => min(n, depth) * step + max(n - depth, 0))
+  var records = List.filled(spread[depth + files] + 1, File { kind: :unused, links: 0 })
+  for number, file in sketch.files { records[spread[number]] = file }
+  sketch.files = records
+  for edit entry in sketch.entries {
+    (entry.folder, entry.target) = (spread[entry.folder], spread[entry.target])
+  }
+
+  opened = sketch.open()
+  (lines, reads) = lines_and_reads(prepare(opened, allowed))
+  expect lines.count(line => line == "  {"/d".repeat(depth)}/f") == files
+  expect files < reads < 15 * files
 }
 
 test "a circle in the last window is reported, though a folder in the first leads into it" {

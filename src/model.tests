@@ -283,6 +283,33 @@ pub fn circling_sketch(seed: u32) -> Sketch {
   sketch
 }
 
+// Returns that many folders, numbered `step` apart and in any order, that make one circle or
+// many, with or without a long tail. A few may be plain files. Then come files with wrong link
+// counts, in one folder or all over.
+pub fn ringed_sketch(seed: u32, size: Int, step: Int) -> Sketch {
+  var rng = random.new(seed)
+  var members = List.filled_by(size, n => 1 + n * step), entries = List<Entry>()
+  var files = List.filled(members[size - 1] + 1, File { kind: :unused, links: 0 })
+  files[0].kind = :folder
+  if rng.chance(0.3) { members.reverse() } else if rng.chance(0.5) { rng.shuffle(edit members) }
+  (ring, in_rings) = (pick(edit rng, [2, 40, size]), pick(edit rng, [size, size, size / 2]))
+  plain_share = pick(edit rng, [0.0, 0.02, 1.0])
+  for place, target in members {
+    is_first = place < in_rings and place % ring == 0
+    above = if is_first { min(place + ring, in_rings) - 1 } else { place - 1 }
+    files[target] = File { kind: if rng.chance(plain_share) { :file } else { :folder }, home: place }
+    entries.push(Entry { folder: members[above], name: "d", target })
+  }
+
+  holders = members.last_items(pick(edit rng, [1, size]))
+  for _ in 0..size / 2 {
+    entries.push(Entry { folder: pick(edit rng, holders), name: "f", target: files.size })
+    files.push(File { links: 2, home: entries.size - 1 })
+  }
+
+  Sketch { blocks: 1, free: [(0, 1)], files, entries }
+}
+
 // Returns a sound tree, bushy or deep, with its files and entries in any order. Then some slips may
 // be made in it, which leave the link counts right.
 pub fn tangled_sketch(seed: u32) -> Sketch {
