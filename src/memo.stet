@@ -1,6 +1,7 @@
 // Remembers the homes of folders that many paths go through, and the names if there are few, since
 // each would otherwise take a read for every path.
 
+import splitmix
 import ./span { Span }
 import ./volume { Label, Volume, root }
 
@@ -70,9 +71,15 @@ pub fn Memo.new(volume: Volume, bytes: Size) -> Memo {
 
 pub fn Memo.name(self, place: Span) -> [u8]? { @names.slice(place.start, place.end) }
 
+// Each run of numbers goes round the slots once, from a scattered start. So neighbors keep apart,
+// and so do most numbers that come at even steps.
+inline fn Memo.slot_of(self, folder: Size) -> Size {
+  (folder + Int(splitmix.mix(u64(folder / @slots.size)) >> 32)) % @slots.size
+}
+
 pub fn Memo.home_of(self, folder: Size) -> Label? {
   if @slots.is_empty() or folder == root { return none }
-  slot = @slots[folder % @slots.size]
+  slot = @slots[@slot_of(folder)]
   if slot.folder != folder { return none }
   start = Int(slot.name_start)
   Label { folder: Int(slot.parent), name: Span { start, end: start + slot.name_size } }
@@ -80,6 +87,6 @@ pub fn Memo.home_of(self, folder: Size) -> Label? {
 
 pub fn Memo.learn(edit self, found: Home) {
   if @slots.is_empty() { return }
-  edit slot = @slots[found.folder % @slots.size]
+  edit slot = @slots[@slot_of(Int(found.folder))]
   if found.is_high or slot.folder == root { slot = found }
 }
