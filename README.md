@@ -107,7 +107,8 @@ the list may have files that can still be reached by another name.
    queue and the records that are found for it have an eighth of a small allowance or a
    thirty-second of a large one, and whatever the tables don't need. So with very many faults or
    names in little memory, most passes are for paths, and the plan can't foresee those. Up to about
-   8,000 folders are remembered. A path or a circle of more than that is read again for each file.
+   8,000 folders are remembered, and a path of more than that is read again for each file. Circles
+   are remembered in another way (see Circles).
 5. **Check the tree,** with `--tree`. This comes after the other faults, and uses the same shelves.
    A pass reads the entries on one core, and keeps a tally of about 4 bytes for each file in a
    window. Each folder's homes are then climbed, as far as one whose standing is remembered. That's
@@ -135,6 +136,23 @@ And these are with `--tree`, for 20 million files:
 | Healthy, with its entries and numbers shuffled | 64M | 2 | 4 s |
 | The same, all folders, each in a random other | 64M | 2 | 13 s |
 | The same, as one chain 20 million deep | 64M | 2 | 41 s |
+
+## Circles
+A path that leads into a circle only shows its last name, but it takes a climb to find that out. So
+once a circle has been found, up to half of the room for remembered folders goes to marks, a bit
+each, on those that lead into one. A later climb stops at the first mark. A circle of 200,000
+folders then takes under a second, wherever the files are.
+
+If there are more file numbers than marks, only a sample of the folders is marked. **A check is
+slower when the volume has many times more file numbers than this,** and many paths into circles:
+
+| Allowance | 32M or more | 1M | 64K | Under 8K |
+|-|-|-|-|-|
+| Marks, at least | 390,000 | 130,000 | 8,000 | none |
+
+Each such path climbs about as many folders as there are file numbers to a mark. With 2 million
+numbers, 100,000 paths into a circle of 20,000 take 0.4 s in 64M, 1.4 s in 1M and 25 s in 64K. With
+20 million they take 6 s in 64M. With no marks, each path goes right round its circle.
 
 ## Memory
 The allowance is for the working tables. The process also takes about 2.3M for its code, and its
@@ -254,6 +272,8 @@ window. That the planner leaves enough room is tested, and checked at run time.
 - That no printed path has `.` or `..` as a name. Those are printed as `\x2e` and `\x2e\x2e`.
 - That a long chain or circle isn't climbed again for each of its folders, and that 20 million files
   with scattered entries take under a minute in 64M, which is test/shuffled.stet.
+- That a path into a circle takes a few reads, however large that is and however it's numbered.
+  test/circles.stet gives the built program circles of up to 200,000 folders.
 - That a saved report is the one that would be printed, and that FILE has either that or what it had
   before. That's tried with refusals, kills, power cuts, a full or failing disk and two checks at
   once. test/report.sh does it for a large report and a volume that changes.

@@ -505,7 +505,7 @@ test "a path into any circle takes a few reads, though most folders can't be rem
   sketch = ringed_sketch(seed, 120 + seed % 200, 1 + step % 4)
   opened = sketch.open()
   job = prepare(opened, budget.divide(32 << 10).shared_by(1 + seed % 3), with_tree: true)
-  expect job.budget.memo_bytes / memo.home_bytes < 100
+  expect job.budget.memo_bytes / memo.lesson_bytes < 100
   (lines, reads) = lines_and_reads(job)
   paths = lines.filter(line => line.contains("/"))
   expect paths.size >= 240 and paths.all(line => line.count("/") == 1)
@@ -526,7 +526,7 @@ test "the report on such circles is the model's, under any allowance" (seed: u32
 test "folders are remembered however far apart their numbers are" {
   set_time_limit(120s)
   (depth, files, allowed) = (12, 300, budget.divide(128 << 10))
-  slots = allowed.memo_bytes / memo.home_bytes
+  slots = allowed.memo_bytes / memo.lesson_bytes
 
   // Some of the memo's room goes to the names.
   step = each(slots - 24..slots + 1)

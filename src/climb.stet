@@ -20,13 +20,8 @@ fn Tree.above(self, file: Size) -> Size? {
   if record.kind is :folder { home_in(volume, file, record)?.folder } else { none }
 }
 
-// Returns where a file's standing is remembered, if it's in the sample. The sample is scattered,
-// since folders may well be numbered at even steps.
-inline fn Tree.slot_of(self, file: Size) -> Size? {
-  if @plan.spacing == 1 { return file }
-  slot = file / @plan.spacing
-  if file % @plan.spacing == Int(scattered(u64(slot))) % @plan.spacing { slot } else { none }
-}
+// Returns where a file's standing is remembered, if it's in the sample.
+inline fn Tree.slot_of(self, file: Size) -> Size? { place_in_sample(file, @plan.spacing) }
 
 inline fn Tree.remembered(self, slot: Size) -> Standing {
   Standing.all[@plan.standings.get(@shelves, slot)]

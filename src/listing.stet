@@ -7,9 +7,9 @@ import ./buffers { with_buffer }
 import ./crew { part }
 import ./fault { Fault, PackedFault, describe_blocks }
 import ./job { Job }
-import ./memo { Home, Memo, home_bytes, load_home, store_home }
+import ./memo { Lesson, Memo, lesson_bytes, load_lesson, store_lesson }
 import ./mentions { Mention, mention_in }
-import ./paths { Finder }
+import ./paths { Finder, teach }
 import ./span { Span }
 import ./survey { Subject }
 
@@ -34,11 +34,11 @@ fn Lines.size(self) -> Size {
 }
 
 // A worker has left `line_bytes` of lines at the start of its main buffer, for the items from
-// the start of its part up to `end`. The last eighth of that buffer has the first `homes` of those
-// that it had to read.
-data Draft { line_bytes: Size, end: Size, homes: Size, homes_read: Size }
+// the start of its part up to `end`. The last eighth of that buffer has `lessons` for the memo.
+data Draft { line_bytes: Size, end: Size, lessons: Size, homes_read: Size }
 
-// The memo only learns between rounds, so a draft stops once it has read this many homes.
+// The memo only learns between rounds, so a draft stops once it has read this many homes, or
+// climbed past that many that are to be marked.
 const max_homes_read = 1024
 
 fn line_room(buffer_bytes: Size) -> Size { buffer_bytes - buffer_bytes / 8 }
@@ -69,13 +69,18 @@ pub fn Lines.print(self, job: Job, edit memo: Memo, print: fn([u8]) fails io.Err
       )
     }))
 
-    var printed_bytes = 0, homes_read = 0
+    // Even a draft that won't be printed may have gone right round a circle.
     for worker, draft in drafts {
       with_buffer(worker, :main, (edit buffer) => {
-        for index in 0..draft.homes { memo.learn(load_home(buffer[room..], index)) }
-        print(buffer[..draft.line_bytes])
+        for index in 0..draft.lessons {
+          teach(edit memo, job.crew.volume, load_lesson(buffer[room..], index))
+        }
       })
+    }
 
+    var printed_bytes = 0, homes_read = 0
+    for worker, draft in drafts {
+      with_buffer(worker, :main, (edit buffer) => print(buffer[..draft.line_bytes]))
       printed_bytes += draft.line_bytes
       homes_read += draft.homes_read
       left.start = draft.end
@@ -93,8 +98,8 @@ pub fn Lines.print(self, job: Job, edit memo: Memo, print: fn([u8]) fails io.Err
 }
 
 // Writes the lines for as many of some items as fit.
-fn Lines.draft(self, finder: Finder, positions: Span, edit lines: [u8], edit homes: [u8]) -> Draft {
-  var line_bytes: Size = 0, homes_read: Size = 0
+fn Lines.draft(self, finder: Finder, positions: Span, edit lines: [u8], edit notes: [u8]) -> Draft {
+  var line_bytes: Size = 0, lessons: Size = 0, homes_read: Size = 0
   var position = positions.start
   while position < positions.end and homes_read < max_homes_read {
     complete = line_bytes
@@ -106,9 +111,11 @@ fn Lines.draft(self, finder: Finder, positions: Span, edit lines: [u8], edit hom
         lines[line_bytes..][..bytes.size].copy_from(bytes)
         line_bytes += bytes.size
       },
-      home => {
-        if homes_read < homes.size / home_bytes { store_home(edit homes, homes_read, home) }
-        homes_read += 1
+      lesson => {
+        // When there's no more room, the latest takes the last place, since a circle comes last.
+        lessons = min(lessons + 1, notes.size / lesson_bytes)
+        if lessons > 0 { store_lesson(edit notes, lessons - 1, lesson) }
+        homes_read += if lesson is :circle(_, reach) { reach } else { 1 }
       },
     ) catch BufferFull(_) {
       line_bytes = complete
@@ -118,7 +125,7 @@ fn Lines.draft(self, finder: Finder, positions: Span, edit lines: [u8], edit hom
     position += 1
   }
 
-  Draft { line_bytes, end: position, homes: min(homes_read, homes.size / home_bytes), homes_read }
+  Draft { line_bytes, end: position, lessons, homes_read }
 }
 
 fn Lines.print_one<E>(
@@ -126,7 +133,7 @@ fn Lines.print_one<E>(
   finder: Finder,
   position: Size,
   print: fn([u8]) fails E,
-  learn: fn(Home),
+  learn: fn(Lesson),
 ) {
   match self {
     :mentions(listing) => listing.print_one(finder, position, print, learn)
@@ -134,7 +141,7 @@ fn Lines.print_one<E>(
   }
 }
 
-fn CutOff.print<E>(self, finder: Finder, print: fn([u8]) fails E, learn: fn(Home)) {
+fn CutOff.print<E>(self, finder: Finder, print: fn([u8]) fails E, learn: fn(Lesson)) {
   print("cut off: file {@file}: ")
   if @is_circling {
     finder.print_circling_path(@file, print)
@@ -151,7 +158,7 @@ fn Listing.print_one<E>(
   finder: Finder,
   position: Size,
   print: fn([u8]) fails E,
-  learn: fn(Home),
+  learn: fn(Lesson),
 ) {
   described = @described_after(position + 1)
   for fault in @faults[@described_after(position)..described] {

@@ -297,7 +297,11 @@ pub fn ringed_sketch(seed: u32, size: Int, step: Int) -> Sketch {
   for place, target in members {
     is_first = place < in_rings and place % ring == 0
     above = if is_first { min(place + ring, in_rings) - 1 } else { place - 1 }
-    files[target] = File { kind: if rng.chance(plain_share) { :file } else { :folder }, home: place }
+    files[target] = File {
+      kind: if rng.chance(plain_share) { :file } else { :folder },
+      home: place,
+    }
+
     entries.push(Entry { folder: members[above], name: "d", target })
   }
 

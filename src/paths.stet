@@ -3,7 +3,7 @@
 //
 // If the way up is broken, the path begins with the file where it broke, as in `<file 7>/a.fits`.
 
-import ./memo { Home, Memo }
+import ./memo { Lesson, Memo }
 import ./span { Span }
 import ./volume { FileRecord, Label, Volume, parse_file, root }
 
@@ -24,10 +24,10 @@ fn label_of(volume: Volume, entry: Int) -> Label {
   volume.counts.parse_label(entry, volume.pair(:labels, entry))
 }
 
-// Finds paths with a memo's help. It passes each home that it had to read to `learn`.
+// Finds paths with a memo's help. It passes what it had to find out for itself to `learn`.
 pub data Finder { volume: read Volume, memo: read Memo }
 
-pub fn Finder.print_file_path<E>(self, file: Int, print: fn([u8]) fails E, learn: fn(Home)) {
+pub fn Finder.print_file_path<E>(self, file: Int, print: fn([u8]) fails E, learn: fn(Lesson)) {
   match home_of(@volume, file) {
     some(label) => @print_path(label, print, learn)
     none => print(if file == root { "/" } else { "<file {file}>" })
@@ -38,65 +38,86 @@ pub fn Finder.print_file_path<E>(self, file: Int, print: fn([u8]) fails E, learn
 // round it.
 pub fn Finder.print_circling_path<E>(self, file: Int, print: fn([u8]) fails E) {
   label = home_of(@volume, file) else return print("<file {file}>")
-  print("<file {label.folder}>")
-  @print_name(label.name, print)
+  @print_last_name(label, print)
 }
 
-pub fn Finder.print_entry_path<E>(self, entry: Int, print: fn([u8]) fails E, learn: fn(Home)) {
+pub fn Finder.print_entry_path<E>(self, entry: Int, print: fn([u8]) fails E, learn: fn(Lesson)) {
   @print_path(label_of(@volume, entry), print, learn)
 }
 
+// This many of a path's names are kept as it's climbed. A longer one has to be climbed again.
 const short_path_names = 64
 
-// A path that reaches its top within that many names has no circle in it, and is only climbed once.
-fn Finder.print_path<E>(self, label: Label, print: fn([u8]) fails E, learn: fn(Home)) {
-  var names = [label.name; short_path_names], folder = label.folder
-  for depth in 1..short_path_names {
+// If the folders go round in a circle, the path is just the last name. Brent's method notices that,
+// by coming back to a landmark that's moved less and less often.
+fn Finder.print_path<E>(self, label: Label, print: fn([u8]) fails E, learn: fn(Lesson)) {
+  var names = [label.name; short_path_names], folder = label.folder, landmark = label.folder
+  var depth: Size = 1, reach: Size = 0
+  loop {
+    if @memo.is_circling(folder) is some(is_known) {
+      if is_known { break }
+      reach = depth
+    }
+
     home = @home_of(folder, is_high: depth > 1, learn: learn) else {
       if folder != root { print("<file {folder}>") }
+      if depth > short_path_names { return @print_names(label, depth, print, learn) }
       for name in reverse names[..depth] { @print_name(name, print) }
       return
     }
 
-    (names[depth], folder) = (home.name, home.folder)
+    folder = home.folder
+    if folder == landmark { break }
+    if depth < short_path_names { names[depth] = home.name }
+    depth += 1
+    if depth.is_power_of_two() { landmark = folder }
   }
 
-  @print_any_path(label, print, learn)
+  if reach > 0 { learn(:circle(label.folder, reach)) }
+  @print_last_name(label, print)
 }
 
-fn Finder.home_of(self, folder: Size, is_high: Bool, learn: fn(Home)) -> Label? {
+fn Finder.print_last_name<E>(self, label: Label, print: fn([u8]) fails E) {
+  print("<file {label.folder}>")
+  @print_name(label.name, print)
+}
+
+fn Finder.home_of(self, folder: Size, is_high: Bool, learn: fn(Lesson)) -> Label? {
   if @memo.home_of(folder) is some(label) { return label }
   label = try home_of(@volume, folder)
-  if memo.home(folder, label, is_high) is some(home) { learn(home) }
+  if memo.home(folder, label, is_high) is some(home) { learn(:home(home)) }
 
   label
 }
 
-fn Finder.print_any_path<E>(self, label: Label, print: fn([u8]) fails E, learn: fn(Home)) {
-  (top, depth) = @climb(label, learn)
-  if top != root { print("<file {top}>") }
-  @print_names(label, depth, print, learn)
-}
-
-// Returns the folder that a path begins at, and how many names it has. If the folders go round in a
-// circle, the path is just the last name. Brent's method notices that, by remembering one folder.
-fn Finder.climb(self, label: Label, learn: fn(Home)) -> (Int, Int) {
-  var folder = label.folder, remembered = label.folder, depth = 1
-  while @home_of(folder, is_high: depth > 1, learn: learn) is some(home) {
-    folder = home.folder
-    if folder == remembered { return (label.folder, 1) }
-    depth += 1
-    if depth.is_power_of_two() { remembered = folder }
+// Has a memo learn what a Finder has found out.
+pub fn teach(edit taught: Memo, volume: Volume, lesson: Lesson) {
+  match lesson {
+    :home(home) => taught.learn_home(home)
+    :circle(start, reach) => {
+      var folder = start
+      for _ in 0..reach {
+        if taught.is_circling(folder) == true { break }  // Another climb has been this way.
+        taught.mark_circling(folder)
+        home = (taught.home_of(folder) else home_of(volume, folder))
+          else fail volume.file.error(:changed)
+        folder = home.folder
+      }
+    }
   }
-
-  (folder, depth)
 }
 
 // A longer path than this is printed in halves, so that the recursion stays shallow.
 const max_names_at_once = 16
 
 // Prints the last `count` names of the path that ends at a label.
-fn Finder.print_names<E>(self, label: Label, count: Int, print: fn([u8]) fails E, learn: fn(Home)) {
+fn Finder.print_names<E>(
+  self,
+  label: Label,
+  count: Int,
+  print: fn([u8]) fails E,
+  learn: fn(Lesson),
+) {
   if count == 1 { return @print_name(label.name, print) }
   lower_count = if count > max_names_at_once { count / 2 } else { 1 }
   var upper = label

@@ -1,5 +1,4 @@
 import random
-import sim
 import system { FakeDisk }
 import ./sketch { Entry, File, Sketch, healthy }
 
@@ -10,14 +9,14 @@ fn path_of(sketch: Sketch, file: Int) -> Text {
   volume = sketch.open()
   var memo = Memo(volume, each(0, 32, 4096)), paths = List<Text>()
   for _ in 0..2 {
-    var path = List<u8>(), learned = List<Home>()
+    var path = List<u8>(), learned = List<Lesson>()
     Finder { volume, memo }.print_file_path(
       file,
       bytes => path.extend(bytes),
-      home => learned.push(home),
+      lesson => learned.push(lesson),
     )
     paths.push(path.utf8_lossy())
-    for home in learned { memo.learn(home) }
+    for lesson in learned { teach(edit memo, volume, lesson) }
   }
 
   expect paths[0] == paths[1]
@@ -97,9 +96,4 @@ test "a name that needs no escapes is printed as it would be with them" {
   var printed = List<u8>()
   print_escaped(name, bytes => printed.extend(bytes))
   expect printed.utf8_lossy() == "/{escaped(name)}"
-}
-
-test "the memo has a home's real size" {
-  var homes = List<Home>()
-  expect sim.bytes_allocated(() => homes.reserve_exact(64)) == 64 * memo.home_bytes
 }

@@ -7,7 +7,7 @@ import ./job { Job }
 import ./listing { CutOff }
 import ./paths { home_in, home_of }
 import ./reader { pair_bytes }
-import ./sieve { scattered }
+import ./sample { place_in_sample }
 import ./span { Span }
 import ./tally { Tally, tally_in }
 import ./tree_plan { TreePlan }
