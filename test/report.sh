@@ -25,11 +25,12 @@ expect_no_other_file() {
   [ "$(ls -A reports)" = last.txt ] || fail "$1, and left $(ls -A reports)"
 }
 
-# Starts a slow check as $pid, and stops it once it has written part of its report.
+# Starts a slow check as $pid, and stops it once it has written part of its report. $1 may be a
+# pattern for its hidden file's name.
 pause_partway() {
   "$PROGRAM" check a.vol --tree --memory 64K --report reports/last.txt > out 2> err &
   pid=$!
-  until [ -n "$(find reports -type f ! -name last.txt -size +0)" ]; do
+  until [ -n "$(find reports -type f -name "${1:-.*~}" -size +0)" ]; do
     kill -0 "$pid" || fail "the check ended before it could be paused: $(cat err)"
   done
 
@@ -74,6 +75,18 @@ truncate -r a.vol damaged.vol
 ends_with 3 "$PROGRAM" check damaged.vol --report reports/last.txt
 expect_earlier "the volume was damaged"
 expect_no_other_file "the volume was damaged"
+
+# So it does if the killed one began while another was running.
+pause_partway
+first=$pid
+pause_partway '*-2.saving~'
+kill -KILL "$pid"
+wait "$pid" 2> /dev/null || true
+pid=$first
+resume 1 "a later check was killed"
+ends_with 1 "$PROGRAM" check a.vol --report reports/last.txt
+expect_no_other_file "a later check was killed"
+cp earlier reports/last.txt
 
 pause_partway
 touch -t 200001010000 a.vol
