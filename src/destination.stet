@@ -44,22 +44,22 @@ fn Destination.holds(self, name: [u8], file: Metadata) -> Bool {
 // This many names are tried in a folder that can be written but not listed.
 const max_unlisted_number = 1000
 
-// Returns the numbers that the hidden files may have. The folder's names aren't all held at once.
+// Returns the numbers that the hidden files may have.
 fn Destination.hidden_numbers(self) -> Set<Int> {
-  listed = io.Folder.open_to_read(@path.parent() else ".") catch e {
-    if e.reason is :denied {
-      return Set.of(List.filled_by(max_unlisted_number, n => n + 1))
-    }
-
-    fail io.error(@path, e.reason)
+  numbers_in(io.Folder.open_to_read(@path.parent() else ".")) catch e {
+    if e.reason is not :denied { fail io.error(@path, e.reason) }
+    Set.of(List.filled_by(max_unlisted_number, n => n + 1))
   }
+}
 
+// A folder can be vast, so its names are read a batch at a time.
+fn numbers_in(folder: io.Folder) -> Set<Int> {
   var numbers = Set.of([1]), is_first = true
   loop {
-    match FileInfo.read_names(listed.handle, replace(edit is_first, false)) {
+    match FileInfo.read_names(folder.handle, replace(edit is_first, false)) {
       :ok([]) => return numbers
       :ok(entries) => numbers.extend(entries.filter_map(entry => number_in(entry.name)))
-      :failed(reason) => fail io.error(@path, reason)
+      :failed(reason) => fail folder.error("", reason)
     }
   }
 }

@@ -623,8 +623,17 @@ test "no file that a save could remove is the volume, whatever either is called"
     given = if io.exists("a.vol") { "a.vol" } else { "reports/{hidden}" }
     result = run_command("check {given} --report {file}")
     expect io.read("reports/{hidden}") == healthy().image()
-    expect result.exit_code == 3 and result.stdout == "" and result.stderr.lines().size == 1
-    expect result.stderr.replace("\"", "").starts_with("{cant_save} {file}: ")
+    expect result.exit_code == 3 and result.stdout == ""
+    expect result.stderr.replace("\"", "")
+      == "{cant_save} {file}: saving it would remove the volume that's being checked\n"
+  })
+}
+
+test "a folder that can be written but not listed takes the report" with scenarios {
+  with_tool(() => {
+    write_volume_and_report()
+    file_details.chmod("reports", 0o333)
+    expect check_and_save("", "reports/last.txt") == (0, "0 faults\n")
   })
 }
 
