@@ -4,11 +4,12 @@ import io
 import random
 import server/scenarios {
   CommandResult, check_all_or_nothing, check_concurrent, main_host, read_file, read_file_bytes,
-  run_command, write_file,
+  run_command, start_command, write_file,
 }
 import sim
 import system
 import ./model { circling_sketch, random_sketch, tangled_sketch }
+import ./orders { in_every_order }
 import ./sketch { Entry, Extent, File, Sketch, healthy }
 
 fn with_tool(scene: fn()) { scenarios.run(main, autostart: false, scene) }
@@ -571,15 +572,17 @@ test "a volume that has the name of the report's hidden file is refused, and sta
   })
 }
 
-// Returns the names of the hidden files in reports/ while that many saves to a file are under way.
-fn hidden_names(file: Path, saves: Int) -> List<Text> {
-  if saves == 0 {
-    return io.list_names("reports").filter(name => name.ends_with("~"))
-  }
+// Calls `f` while that many saves to a file are under way. Each of those then has to succeed.
+fn during_saves(file: Path, saves: Int, f: fn()) {
+  if saves == 0 { return f() }
+  io.save_with(file, _ => during_saves(file, saves - 1, f))
+}
 
+// Returns the names of the hidden files in reports/ at such a time.
+fn hidden_names(file: Path, saves: Int) -> List<Text> {
   var names = List<Text>()
-  io.save_with(file, _ => { names = hidden_names(file, saves - 1) })
-  names
+  during_saves(file, saves, () => { names = io.list_names("reports") })
+  names.filter(name => name.ends_with("~"))
 }
 
 // Returns what to give --report for a file in reports/ whose name has any length, and may have
@@ -788,5 +791,56 @@ test "a replaced volume isn't blamed for the old one's impossible record" with s
       result => result.exit_code == 3 and result.stderr.starts_with("volcheck: \"a.vol\": "),
     )
     expect not verdicts[1..].has(false)
+  })
+}
+
+test "a save clears up after every killed check to its file, and leaves all else" (
+  seed: u32,
+  killed: List<u8>,
+  running: u8,
+  is_listable: Bool,
+) with scenarios {
+  with_tool(() => {
+    write_file("a.vol", healthy().image())
+    file = any_report_file(seed)
+    (ours, others) = (hidden_names(system.any_path(file), 20), hidden_names("reports/other", 2))
+    for name in others + ["notes-2.saving~"] { write_file("reports/{name}", "block 1") }
+    during_saves(system.any_path(file), running % 4, () => {
+      kept = io.list_names("reports")
+      for number in killed {
+        if not kept.has(ours[number % 20]) { write_file("reports/{ours[number % 20]}", "block 1") }
+      }
+
+      if not is_listable { file_details.chmod("reports", 0o333) }
+      expect run_command("check a.vol --report {file}").stdout == "0 faults\n"
+      file_details.chmod("reports", 0o755)
+      expect io.list_names("reports") == kept
+    })
+  })
+}
+
+test "so it does however many checks there once were at a time" with scenarios {
+  with_tool(() => {
+    write_volume_and_report()
+    write_file("reports/.last.txt.0e33f07bb0b0f03f-{each(2, 1001, 99_999)}.saving~", "block 1")
+    expect run_command("check a.vol --report reports/last.txt").stdout == "0 faults\n"
+    expect io.list_names("reports") == ["last.txt"]
+  })
+}
+
+test "checks that clear up at the same time all finish, and leave nothing" with scenarios {
+  with_tool(() => {
+    write_volume_and_report()
+    for number in [2, 3, 5] {
+      write_file("reports/.last.txt.0e33f07bb0b0f03f-{number}.saving~", "block 1")
+    }
+
+    in_every_order(() => {
+      checks = List.filled_by(3, _ => start_command("check a.vol --report reports/last.txt"))
+      for started in checks { expect started.wait_for_exit(1h) == 0 }
+    })
+
+    expect io.list_names("reports") == ["last.txt"]
+      and read_file("reports/last.txt") == "0 faults\n"
   })
 }

@@ -1,0 +1,3 @@
+// In main.tests, `simulate` is the command.
+
+pub fn in_every_order(work: fn()) { simulate(only: [], work) }
