@@ -1,5 +1,10 @@
 # Notes
 
+## Open questions
+- **Is "my volume" only the one that's being checked?** It's taken to be. Another volume that has
+  one of FILE's hidden names is removed as a killed check's file, just as one that's named FILE is
+  replaced.
+
 ## Rules that must always hold
 1. I'm told of every block that's claimed twice, every leak and every wrong link count, and of
    nothing that isn't wrong.
@@ -83,7 +88,10 @@ With `--report FILE`:
   left beside it.
 - FILE is refused in that way if it's the volume, or if one of its hidden files' names is, even by a
   hard link. It's also refused at the end, if the volume has been moved or linked there meanwhile.
-- So is a pipe or a device, other than /dev/null, and a file in a folder that can't be written,
+- Once FILE is saved, none of its hidden files is left from a check that was killed before this one
+  began. Those of other files stay. One that can't be removed stays too, and the check still
+  succeeds. In a folder that can't be listed, only the first 1,000 hidden names are tried.
+- Also refused are a pipe or a device, other than /dev/null, and a file in a folder that can't be written,
   since those can't be replaced whole. A symbolic link stays, and the file that it leads to is
   replaced.
 - Exit code 3 can come with the whole new report in FILE: if the counts can't be printed, or the

@@ -53,7 +53,8 @@ only the counts. Unlike `> FILE`, it keeps the earlier report until the new one 
 FILE is replaced without asking, unless it's the volume. A check that's refused or doesn't finish
 leaves it as it was. The new report is written to a hidden file beside it, so the folder has to be
 there, be writable and have room for both. A check that's killed or crashes (exit codes 101 and 102)
-may leave that hidden file, and the next one that saves to FILE removes it.
+may leave that hidden file. The next one that saves to FILE removes all such files, as far as its
+user may, and leaves those of checks that are still running.
 
 The hidden file's name is like `.faults.txt.HASH.saving~`, with `-2` or so after the hash if other
 checks are saving there too. If the volume has one of those names, FILE is refused. To look for
@@ -180,11 +181,14 @@ A *reference* here is an extent, which claims blocks, or a folder's entry, which
 
 **Your volume and your report**
 - `plan` only reads files, and so does `check` without `--report`.
-- With `--report`, `check` only changes files by the library's all-or-nothing save. Before it begins
-  one, it finds that FILE isn't the volume, and looks for the volume among FILE's hidden files. No
-  save succeeds without one more look at FILE. That those two looks find the volume, and that the
-  last comes at the end, is only tested.
-- It then prints nothing on standard output until a save has succeeded. What goes into the file is
+- With `--report`, `check` only changes files by the library's all-or-nothing save, and by clearing
+  up afterward. Before it begins a save, it finds that FILE isn't the volume, and looks for the
+  volume among FILE's hidden files. No save succeeds without one more look at FILE. That those two
+  looks find the volume, and that the last comes at the end, is only tested.
+- Clearing up only removes a name that was just found to lead to another file than the one that it's
+  told to spare, and only after it has found no other lock. That it's told to spare the volume, that
+  it asks about the right lock, and that the names are FILE's hidden ones, is only tested.
+- With `--report`, it prints nothing on standard output until a save has succeeded. What goes into the file is
   only tested.
 - The counts are only printed once the volume has been found under its name again. That this comes
   after the check, and before the report is put in place, is only tested.
@@ -277,7 +281,10 @@ window. That the planner leaves enough room is tested, and checked at run time.
 - That a saved report is the one that would be printed, and that FILE has either that or what it had
   before. That's tried with refusals, kills, power cuts, a full or failing disk and two checks at
   once. test/report.sh does it for a large report and a volume that changes.
-- That a bad place for the report is refused before the survey, and that no other file is left.
+- That a bad place for the report is refused before the survey, and that no other file is left,
+  whichever checks were killed or are running.
+- That the volume stays, under any of the hidden names or if it's moved during a check, and that a
+  replaced one gets no answer. The moves are tried before each of a check's file operations.
 - That the cores lose nothing, in whatever order they run.
 - That screening passes exactly the volumes that are valid record by record, across the ends of
   buffers and of the workers' jobs, and where owners are matched with their files.

@@ -5,7 +5,7 @@
 import file_details
 import fnv
 import io
-import system { OpenFile }
+import system { Lock, OpenFile, OpenMode }
 import unix { Metadata }
 
 // Like a save, this holds the folder open, and so keeps to it if it's renamed or a link is changed.
@@ -33,10 +33,54 @@ pub fn Destination.could_remove(self, file: Metadata) -> Bool {
   false
 }
 
+// Removes the hidden files that no save is using, as far as this user may, but never `spared`.
+pub fn Destination.remove_leftovers(self, spared: Metadata) {
+  claim never uses files except [files.read, Disk.open, Disk.lock, FileControl.remove_in]
+
+  // A name is only removed if it was just found to lead to another file, which nobody had locked.
+  claim before FileControl.remove_in(_, removed) {
+    last Disk.is_locked returned :unlocked
+      and last Destination.holds(_, name, held) returned true
+      and name == removed
+      and not held.is_same_file(spared)
+  }
+
+  for number in @hidden_numbers() {
+    name = hidden_name(@name, number)
+    found = @metadata(name) else continue
+    if found.kind is not :file or found.is_same_file(spared) { continue }
+    file = @lock(name) else continue
+
+    // Until it was locked, its save might have finished, and another taken its name.
+    if Disk.is_locked(file, in_use_byte, 1) is :unlocked
+        and file_details.metadata_of(file).is_same_file(found)
+        and @holds(name, found) {
+      _ = FileControl.remove_in(@folder, name)
+    }
+  }
+}
+
+// A save locks this byte of its hidden file for as long as it runs.
+const in_use_byte = 1 << 62
+
+// A file that this user may not write, such as a colleague's, can only take a shared lock.
+fn Destination.lock(self, name: [u8]) -> OpenFile? {
+  for (mode, lock) in [(OpenMode.write, Lock.exclusive), (:read, :shared)] {
+    :ok(file) = Disk.open(@folder.entry(name), mode, :default) else continue
+    return if Disk.lock(file, in_use_byte, 1, lock) is :done { file } else { none }
+  }
+
+  none
+}
+
 fn Destination.holds(self, name: [u8], file: Metadata) -> Bool {
+  @metadata(name) is some(found) and found.is_same_file(file)
+}
+
+fn Destination.metadata(self, name: [u8]) -> Metadata? {
   match FileInfo.stat(@folder.entry(name), false) {
-    :ok(found) => found.is_same_file(file)
-    :failed(:missing) => false
+    :ok(found) => found
+    :failed(:missing) => none
     :failed(reason) => fail io.error(@path, reason)
   }
 }

@@ -72,8 +72,10 @@ fn prepare(opened: Volume, allowed: Budget, with_tree: Bool) -> Job {
 
 // What depends on the allowance goes to standard error, so that the report never does.
 fn check(path: Path, options: Options, report: Path?) -> u8 {
-  claim never uses files except [files.read, io.save_with]
-  claim if report is none { io.save_with never called }
+  claim never uses files except [files.read, io.save_with, Destination.remove_leftovers]
+  claim if report is none {
+    io.save_with never called and Destination.remove_leftovers never called
+  }
 
   // No report is saved over the volume, and nothing goes to standard output until it's saved.
   claim before io.save_with(saved) { io.is_same_file(saved, path) returned false }

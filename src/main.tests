@@ -828,6 +828,35 @@ test "so it does however many checks there once were at a time" with scenarios {
   })
 }
 
+test "so it does if the leftover can't be written, as a colleague's can't" with scenarios {
+  with_tool(() => {
+    write_volume_and_report()
+    write_file("reports/.last.txt.0e33f07bb0b0f03f-2.saving~", "block 1")
+    folder = io.Folder.open_to_edit("reports")
+    file_details.set_metadata(folder, ".last.txt.0e33f07bb0b0f03f-2.saving~", mode: 0o444)
+    expect run_command("check a.vol --report reports/last.txt").stdout == "0 faults\n"
+    expect io.list_names("reports") == ["last.txt"]
+  })
+}
+
+test "a volume that gets a leftover's name during its check stays" with scenarios {
+  with_tool(() => {
+    hidden = "reports/.last.txt.0e33f07bb0b0f03f-2.saving~"
+    verdicts = at_each_moment(
+      write_volume_and_report,
+      "check a.vol --report reports/last.txt",
+      () => {
+        file_details.make_hard_link_in(io.Folder.open_to_edit("."), "a.vol", hidden)
+        io.remove("a.vol")
+        leave_name("link", hidden.trim_prefix("reports/"))
+        true
+      },
+      _ => read_file_bytes(hidden) == healthy().image(),
+    )
+    expect not verdicts.has(false)
+  })
+}
+
 test "checks that clear up at the same time all finish, and leave nothing" with scenarios {
   with_tool(() => {
     write_volume_and_report()

@@ -2,6 +2,7 @@
 
 import file_details
 import io
+import unix { Metadata }
 import ./destination { Destination }
 import ./volume { Volume }
 
@@ -48,9 +49,18 @@ pub fn save<E>(file: Path, volume: Volume, fill: fn(fn([u8]) fails io.Error) fai
     })
   }) catch io.Error(error) {
     if is_about_volume { fail error }
-    refuse_if(file, :would_remove_the_volume, () => place?.could_remove(identity) == true)
-    remove_leftovers(file)
+    clear_up(place, identity)  // A disk's error can strand this save's own hidden file.
     fail not_saved(file, :failed(error))
+  }
+
+  clear_up(place, identity)
+}
+
+// The library's save only removes a leftover that has the name that it wants. Whether the report
+// was saved is settled by now, so what can't be removed is left for the next check.
+fn clear_up(place: Destination?, volume: Metadata) {
+  if place is some(found) {
+    found.remove_leftovers(volume) catch _ {}
   }
 }
 
@@ -60,10 +70,3 @@ inline fn refuse_if(file: Path, cause: Cause, is_so: fn() -> Bool fails io.Error
 }
 
 fn not_saved(file: Path, cause: Cause) -> NotSaved { NotSaved { file: file.display(), cause } }
-
-type Abandoned {}
-
-// A disk's error can strand a save's hidden file. Beginning another save removes it.
-fn remove_leftovers(file: Path) {
-  io.save_with(file, _ => fail Abandoned {}) catch _ {}  // The first failure is the one to report.
-}
