@@ -90,19 +90,19 @@ const max_unlisted_number = 1000
 
 // Returns the numbers that the hidden files may have.
 fn Destination.hidden_numbers(self) -> Set<Int> {
-  numbers_in(io.Folder.open_to_read(@path.parent() else ".")) catch e {
+  numbers_in(io.Folder.open_to_read(@path.parent() else "."), hash_of(@name)) catch e {
     if e.reason is not :denied { fail io.error(@path, e.reason) }
     Set.of(List.filled_by(max_unlisted_number, n => n + 1))
   }
 }
 
 // A folder can be vast, so its names are read a batch at a time.
-fn numbers_in(folder: io.Folder) -> Set<Int> {
+fn numbers_in(folder: io.Folder, hash: Str) -> Set<Int> {
   var numbers = Set.of([1]), is_first = true
   loop {
     match FileInfo.read_names(folder.handle, replace(edit is_first, false)) {
       :ok([]) => return numbers
-      :ok(entries) => numbers.extend(entries.filter_map(entry => number_in(entry.name)))
+      :ok(entries) => numbers.extend(entries.filter_map(entry => number_in(entry.name, hash)))
       :failed(reason) => fail folder.error("", reason)
     }
   }
@@ -120,14 +120,16 @@ fn hidden_name(name: [u8], number: Int) -> List<u8> {
     if name.get(end) is some(0x80..=0xbf) { end -= 1 }
   }
 
-  hash = fnv.hash_64(name.lower_ascii()).hex(16)
-  concat([".", name[..end], ".{hash}", if number == 1 { "" } else { "-{number}" }, hidden_suffix])
+  numbered = if number == 1 { "" } else { "-{number}" }
+  concat([".", name[..end], ".{hash_of(name)}{numbered}{hidden_suffix}"])
 }
 
-// Returns the number in the name of any file's hidden file.
-fn number_in(name: [u8]) -> Int? {
-  (_, digits) = (try name.lower_ascii().strip_suffix(hidden_suffix)).cut_last('-')
-  (try digits).parse_digits(10)
+// Some disks take names that only differ in case for one.
+fn hash_of(name: [u8]) -> Text { fnv.hash_64(name.lower_ascii()).hex(16) }
+
+fn number_in(hidden: [u8], hash: Str) -> Int? {
+  (stem, digits) = (try hidden.lower_ascii().strip_suffix(hidden_suffix)).cut_last('-')
+  if stem.ends_with(hash) { (try digits).parse_digits(10) } else { none }
 }
 
 test hidden_name {

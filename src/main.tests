@@ -804,7 +804,10 @@ test "a save clears up after every killed check to its file, and leaves all else
     write_file("a.vol", healthy().image())
     file = any_report_file(seed)
     (ours, others) = (hidden_names(system.any_path(file), 20), hidden_names("reports/other", 2))
-    for name in others + ["notes-2.saving~"] { write_file("reports/{name}", "block 1") }
+    for name in others + ["notes-2.saving~", "notes-99999999.saving~"] {
+      write_file("reports/{name}", "block 1")
+    }
+
     during_saves(system.any_path(file), running % 4, () => {
       kept = io.list_names("reports")
       for number in killed {
