@@ -84,15 +84,15 @@ With `--report FILE`:
   and a check that ends by itself leaves no other file behind.
 - If the report can't be saved, the message names FILE, nothing goes to standard output, and the
   exit code is 3. Where that can be known at the start, it's said before the survey.
-- A crash (exit codes 101 and 102) is like a kill: FILE stays as it was, but a hidden file may be
-  left beside it.
 - FILE is refused in that way if it's the volume, or if one of its hidden files' names is, even by a
   hard link. It's also refused at the end, if the volume has been moved or linked there meanwhile.
+- A pipe or a device, other than /dev/null, is refused, as is a file in a folder that can't be
+  written, since those can't be replaced whole. A symbolic link stays, and the file that it leads to
+  is replaced.
+- A crash (exit codes 101 and 102) is like a kill: FILE stays as it was, but a hidden file may be
+  left beside it.
 - Once FILE is saved, none of its hidden files is left from a check that was killed before this one
   began. Those of other files stay. One that can't be removed stays too, and the check still
   succeeds. In a folder that can't be listed, only the first 1,000 hidden names are tried.
-- Also refused are a pipe or a device, other than /dev/null, and a file in a folder that can't be written,
-  since those can't be replaced whole. A symbolic link stays, and the file that it leads to is
-  replaced.
 - Exit code 3 can come with the whole new report in FILE: if the counts can't be printed, or the
   folder can't be synced once the file is in place.

@@ -57,8 +57,9 @@ may leave that hidden file. The next one that saves to FILE removes all such fil
 user may, and leaves those of checks that are still running.
 
 The hidden file's name is like `.faults.txt.HASH.saving~`, with `-2` or so after the hash if other
-checks are saving there too. If the volume has one of those names, FILE is refused. To look for
-them, the program lists FILE's folder, which is why package.stet lets it read anything.
+checks are saving there too. FILE is refused if the volume has one of those names, or is moved onto
+FILE before the check's last look (see the end of this page). To find the hidden files, the program
+lists FILE's folder, which is why package.stet lets it read anything.
 
 ## The folder tree
 Without `--tree`, a volume whose files can't be reached from the root has "0 faults" if its link
@@ -183,15 +184,16 @@ A *reference* here is an extent, which claims blocks, or a folder's entry, which
 - `plan` only reads files, and so does `check` without `--report`.
 - With `--report`, `check` only changes files by the library's all-or-nothing save, and by clearing
   up afterward. Before it begins a save, it finds that FILE isn't the volume, and looks for the
-  volume among FILE's hidden files. No save succeeds without one more look at FILE. That those two
-  looks find the volume, and that the last comes at the end, is only tested.
+  volume among FILE's hidden files, unless the place is denied to it. No save succeeds without one
+  more look at FILE. That those two looks find the volume, that the last comes at the end, and that
+  a denied place is denied to the save too, is only tested.
 - Clearing up only removes a name that was just found to lead to another file than the one that it's
   told to spare, and only after it has found no other lock. That it's told to spare the volume, that
   it asks about the right lock, and that the names are FILE's hidden ones, is only tested.
-- With `--report`, it prints nothing on standard output until a save has succeeded. What goes into the file is
-  only tested.
-- The counts are only printed once the volume has been found under its name again. That this comes
-  after the check, and before the report is put in place, is only tested.
+- With `--report`, it prints nothing on standard output until a save has succeeded. What goes into
+  the file is only tested.
+- The counts are only printed after another look for the volume under its name. That this notices
+  another file, and comes after the check but before the report is put in place, is only tested.
 
 **What counts as a fault,** given the right counts
 - A block passes exactly when it has one use: it's free and in no extent, or in one and not free.
@@ -305,7 +307,7 @@ A check fails if the volume's size or modification time changes while it runs. A
 neither, as one through a memory mapping may, can go unnoticed and make the report wrong.
 
 It fails in the same way if, at its end, the name that you gave no longer leads to the file that was
-checked. It names the volume, prints no counts, leaves `--report`'s FILE as it was, and exits with 3.
+checked. It names the volume, prints no counts, leaves the saved report as it was, and exits with 3.
 
 **A change after the check's last look can't be noticed.** That look comes just before the counts
 are printed, or with `--report`, before the report is synced and put in place, which can take
