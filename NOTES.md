@@ -1,27 +1,19 @@
 # Notes
 
-## Open questions
-- **Is "my volume" only the one that's being checked?** It's taken to be. Another volume that has
-  one of FILE's hidden names is removed as a killed check's file, just as one that's named FILE is
-  replaced.
-
 ## Rules that must always hold
 1. I'm told of every block that's claimed twice, every leak and every wrong link count, and of
    nothing that isn't wrong.
-2. The report that I'm shown is the same, byte for byte, under every workable allowance, and on any
-   number of cores, with `--tree` or without.
-3. The working tables never take more memory than I allowed, with `--tree` or without.
-4. An allowance that's too small is refused, and the minimum that I'm told does work.
+2. With `--tree`, every file in use that can't be reached from the root through folders is listed as
+   cut off, and the report then never says "0 faults".
+3. The report is the same, byte for byte, under every workable allowance, on any number of cores,
+   and whether it's printed or saved.
+4. The working tables never take more memory than I allowed. An allowance that's too small is
+   refused, and the minimum that I'm told does work.
 5. Every block and file number belongs to exactly one window.
 6. A check makes no more passes over the windows, or for the tree, than its plan said.
-7. Checking never changes or removes my volume, whatever it's called.
-8. If `check --tree` says "0 faults", every file in use can be reached from the root through
-   folders.
-9. With `--tree`, every file in use that can't be reached that way is listed as cut off.
-10. The report that `--report` saves is, byte for byte, the one that would have been printed,
-    however many faults it has.
-11. That file is never left holding part of a report.
-12. No printed path has `.` or `..` as one of its names.
+7. Checking never changes or removes the volume that's being checked, whatever it's called.
+8. The file that `--report` names is never left holding part of a report.
+9. No printed path has `.` or `..` as one of its names.
 
 ## Other rules
 - The allowance covers everything that the check keeps: read buffers, the survey, the plan, the

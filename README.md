@@ -61,6 +61,9 @@ checks are saving there too. FILE is refused if the volume has one of those name
 FILE before the check's last look (see the end of this page). To find the hidden files, the program
 lists FILE's folder, which is why package.stet lets it read anything.
 
+**Any other file with one of FILE's hidden names is taken for a leftover, and removed,** even if it's
+another volume. Only the volume that's being checked is protected.
+
 ## The folder tree
 Without `--tree`, a volume whose files can't be reached from the root has "0 faults" if its link
 counts agree. With it, `check` finds four more kinds of fault, and then lists the files to restore.
