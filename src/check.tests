@@ -6,9 +6,9 @@ import ./archive { Archive }
 import ./budget
 import ./job { prepare }
 import ./memo
-import ./model {
-  circling_sketch, fault_lines, nearly_sound_sketch, piled_sketch, random_sketch, ringed_sketch,
-  tangled_sketch, tree_lines,
+import ./model { fault_lines, tree_lines }
+import ./random_sketches {
+  circling_sketch, nearly_sound_sketch, piled_sketch, random_sketch, ringed_sketch, tangled_sketch,
 }
 import ./sketch { Entry, Extent, File, Sketch, healthy, open_image }
 import ./volume { Volume }

@@ -8,8 +8,8 @@ import server/scenarios {
 }
 import sim
 import system
-import ./model { circling_sketch, random_sketch, tangled_sketch }
 import ./orders { in_every_order }
+import ./random_sketches { circling_sketch, random_sketch, tangled_sketch }
 import ./sketch { Entry, Extent, File, Sketch, healthy }
 
 fn with_tool(scene: fn()) { scenarios.run(main, autostart: false, scene) }

@@ -2,7 +2,7 @@ import sim
 import system { FakeDisk }
 import ./budget
 import ./buffers { Buffers, Pool }
-import ./model { random_sketch }
+import ./random_sketches { random_sketch }
 import ./sketch { Entry, Sketch, healthy }
 
 with Fs, Disk, FileInfo, FileControl = FakeDisk.new(), Buffers = Pool(3, 48, 16)

@@ -1,6 +1,6 @@
 import system { FakeDisk }
 import ./buffers { Buffers }
-import ./model { random_sketch }
+import ./random_sketches { random_sketch }
 import ./sketch { healthy, open_image }
 
 with Fs, Disk, FileInfo, FileControl = FakeDisk.new()
