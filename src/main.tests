@@ -10,7 +10,7 @@ import sim
 import system
 import ./orders { in_every_order }
 import ./random_sketches { circling_sketch, random_sketch, tangled_sketch }
-import ./sketch { Entry, Extent, File, Sketch, healthy }
+import ./sketch { Extent, damaged, healthy, sound_tree, tree_sketch, two_circles }
 
 fn with_tool(scene: fn()) { scenarios.run(main, autostart: false, scene) }
 
@@ -133,9 +133,8 @@ test "a healthy volume passes, and the plan and the passes go to standard error"
 
 test "an impossible record is refused before any fault is printed" with scenarios {
   with_tool(() => {
-    var sketch = healthy()
+    var sketch = damaged()
     sketch.extents[0].length = 1
-    sketch.entries[3].target = 99
     write_file("a.vol", sketch.image())
     stderr = "volcheck: can't check the volume: the target of entry 3 is impossible\n"
     expect run_command("check a.vol -m {each(248, 9999)}") == CommandResult { exit_code: 3, stderr }
@@ -151,17 +150,6 @@ test "the tree adds a line to the plan, and a count to the passes made" with sce
     expect run_command("check a.vol --tree").stderr
       == "{plan}passes made: 1 for blocks, 1 for files, 1 for the tree, 0 for paths\n"
   })
-}
-
-// Makes a volume from each file's kind, link count and home, and each entry's folder, name and
-// target.
-fn tree_sketch(files: [(volume.FileKind, Int, Int)], entries: [(Int, Str, Int)]) -> Sketch {
-  Sketch {
-    blocks: 8,
-    free: [(0, 8)],
-    files: files.map(((kind, links, home)) => File { kind, links, home }),
-    entries: entries.map(((folder, name, target)) => Entry { folder, name, target }),
-  }
 }
 
 fn write_tree(files: [(volume.FileKind, Int, Int)], entries: [(Int, Str, Int)]) {
@@ -223,25 +211,10 @@ test "names in a plain or unused file are only a fault with the tree" with scena
   })
 }
 
-fn write_circles() {
-  write_tree(
-    [
-      (:folder, 0, 0),
-      (:folder, 1, 0),
-      (:folder, 1, 1),
-      (:folder, 1, 2),
-      (:file, 1, 3),
-      (:folder, 1, 4),
-      (:file, 1, 5),
-    ],
-    [(3, "sub", 1), (3, "x", 2), (2, "y", 3), (1, "a.fits", 4), (5, "self", 5), (0, "ok.fits", 6)],
-  )
-}
-
 test "a circle is reported for its lowest number, and cuts off all that's beneath it"
     with scenarios {
   with_tool(() => {
-    write_circles()
+    write_file("a.vol", two_circles().image())
     report = """
       file 2: in a circle of 2 folders
       file 5: in a circle of 1 folder
@@ -295,16 +268,9 @@ test "a wrong home cuts off a folder, but not a plain file" with scenarios {
   })
 }
 
-fn write_sound_tree() {
-  write_tree(
-    [(:folder, 0, 0), (:folder, 1, 2), (:file, 2, 3), (:unused, 1, 0), (:folder, 1, 1)],
-    [(0, "best.fits", 2), (0, "sky", 4), (4, "night", 1), (1, "a.fits", 2)],
-  )
-}
-
 test "a sound tree has nothing cut off, and needs no larger allowance" with scenarios {
   with_tool(() => {
-    write_sound_tree()
+    write_file("a.vol", sound_tree().image())
     expect check_tree() == (0, "0 files cut off\n0 faults\n")
     stderr = "volcheck: an allowance of 100 bytes is too small: the minimum is 248 bytes\n"
     expect run_command("check a.vol --tree --memory 100") == CommandResult { exit_code: 2, stderr }
@@ -377,6 +343,13 @@ test "it's escaped in a circle too" with scenarios {
   })
 }
 
+const earlier_report = "block 1207: leaked\n1 fault\n"
+
+fn write_volume_and_report() {
+  write_file("a.vol", healthy().image())
+  write_file("reports/last.txt", earlier_report)
+}
+
 // Checks a.vol with --report and without, which may only differ in where the report goes. Returns
 // the exit code and the standard output with it.
 fn check_and_save(options: Str, file: Str) -> (Int, Text) {
@@ -393,7 +366,7 @@ test "--report saves the whole report, and prints only its counts" with scenario
     names = io.list_names(".")
     expect check_and_save("", "faults.txt") == (1, "5 faults\n")
     expect check_and_save("--tree --memory 1K", "faults.txt") == (1, "1 file cut off\n5 faults\n")
-    write_circles()
+    write_file("a.vol", two_circles().image())
     expect check_and_save("--tree", "restore.txt") == (1, "5 files cut off\n2 faults\n")
     expect io.list_names(".") == (names + ["faults.txt", "restore.txt"]).sorted()
   })
@@ -401,8 +374,8 @@ test "--report saves the whole report, and prints only its counts" with scenario
 
 test "a healthy volume's report replaces a longer one" with scenarios {
   with_tool(() => {
-    write_sound_tree()
-    write_file("reports/last.txt", "block 1207: leaked\n1 fault\n")
+    write_file("a.vol", sound_tree().image())
+    write_file("reports/last.txt", earlier_report)
     expect check_and_save("", "reports/last.txt") == (0, "0 faults\n")
     expect read_file("reports/last.txt") == "0 faults\n"
   })
@@ -426,9 +399,7 @@ test "a refused check leaves an earlier report as it was, and makes none" with s
   with_tool(() => {
     _ = run_command("simulate a.vol --files 120 --faults 5")
     write_file("junk.vol", "not a volume\n")
-    var sketch = healthy()
-    sketch.entries[3].target = 99
-    write_file("damaged.vol", sketch.image())
+    write_file("damaged.vol", damaged().image())
     write_file("last.txt", "0 faults\n")
     names = io.list_names(".")
     (arguments, exit_code) =
@@ -445,10 +416,7 @@ const cant_save = "volcheck: can't save the report to"
 
 test "a place that can't take the report is named, before the volume is surveyed" with scenarios {
   with_tool(() => {
-    // The survey would refuse this volume.
-    var sketch = healthy()
-    sketch.entries[3].target = 99
-    write_file("a.vol", sketch.image())
+    write_file("a.vol", damaged().image())
     write_file("locked/last.txt", "0 faults\n")
     file_details.chmod("locked", 0o555)
     file_details.make_symlink("locked", "link")
@@ -511,8 +479,8 @@ test "only check takes --report" with scenarios {
 test "a kill, a power cut or a failing disk leaves the earlier report or all of the new one"
     with scenarios {
   with_tool(() => {
-    write_sound_tree()
-    if each(true, false) { write_file("last.txt", "block 1207: leaked\n1 fault\n") }
+    write_file("a.vol", sound_tree().image())
+    if each(true, false) { write_file("last.txt", earlier_report) }
     check_all_or_nothing("check a.vol --tree --report last.txt")
   })
 }
@@ -557,7 +525,7 @@ test "whichever call on the disk fails, the counts are only printed of a report 
 test "two checks that save to one file at once leave one of their reports whole" with scenarios {
   with_tool(() => {
     _ = run_command("simulate b.vol --files 20 --faults 5")
-    write_circles()
+    write_file("a.vol", two_circles().image())
     check_concurrent("check a.vol --tree --report last.txt", "check b.vol --report last.txt")
   })
 }
@@ -571,6 +539,9 @@ test "a volume that has the name of the report's hidden file is refused, and sta
     expect run_command("check {name}").stdout == "0 faults\n"
   })
 }
+
+// Returns one of last.txt's hidden names, from the second on.
+fn leftover_name(number: Int) -> Text { ".last.txt.0e33f07bb0b0f03f-{number}.saving~" }
 
 // Calls `f` while that many saves to a file are under way. Each of those then has to succeed.
 fn during_saves(file: Path, saves: Int, f: fn()) {
@@ -676,13 +647,6 @@ fn at_each_moment(
   verdicts
 }
 
-const earlier_report = "block 1207: leaked\n1 fault\n"
-
-fn write_volume_and_report() {
-  write_file("a.vol", healthy().image())
-  write_file("reports/last.txt", earlier_report)
-}
-
 // A report that's this short is written in one go, right after the check's last look.
 fn is_unwritten() -> Bool {
   read_file("reports/last.txt") == earlier_report
@@ -779,10 +743,8 @@ test "a volume that's moved away and back is checked as usual" with scenarios {
 
 test "a replaced volume isn't blamed for the old one's impossible record" with scenarios {
   with_tool(() => {
-    var sketch = healthy()
-    sketch.entries[3].target = 99
     verdicts = at_each_moment(
-      () => write_file("a.vol", sketch.image()),
+      () => write_file("a.vol", damaged().image()),
       "check a.vol",
       () => {
         io.save("a.vol", healthy().image())
@@ -825,7 +787,7 @@ test "a save clears up after every killed check to its file, and leaves all else
 test "so it does however many checks there once were at a time" with scenarios {
   with_tool(() => {
     write_volume_and_report()
-    write_file("reports/.last.txt.0e33f07bb0b0f03f-{each(2, 1001, 99_999)}.saving~", "block 1")
+    write_file("reports/{leftover_name(each(2, 1001, 99_999))}", "block 1")
     expect run_command("check a.vol --report reports/last.txt").stdout == "0 faults\n"
     expect io.list_names("reports") == ["last.txt"]
   })
@@ -834,9 +796,9 @@ test "so it does however many checks there once were at a time" with scenarios {
 test "so it does if the leftover can't be written, as a colleague's can't" with scenarios {
   with_tool(() => {
     write_volume_and_report()
-    write_file("reports/.last.txt.0e33f07bb0b0f03f-2.saving~", "block 1")
+    write_file("reports/{leftover_name(2)}", "block 1")
     folder = io.Folder.open_to_edit("reports")
-    file_details.set_metadata(folder, ".last.txt.0e33f07bb0b0f03f-2.saving~", mode: 0o444)
+    file_details.set_metadata(folder, leftover_name(2), mode: 0o444)
     expect run_command("check a.vol --report reports/last.txt").stdout == "0 faults\n"
     expect io.list_names("reports") == ["last.txt"]
   })
@@ -844,7 +806,7 @@ test "so it does if the leftover can't be written, as a colleague's can't" with 
 
 test "a volume that gets a leftover's name during its check stays" with scenarios {
   with_tool(() => {
-    hidden = "reports/.last.txt.0e33f07bb0b0f03f-2.saving~"
+    hidden = "reports/{leftover_name(2)}"
     verdicts = at_each_moment(
       write_volume_and_report,
       "check a.vol --report reports/last.txt",
@@ -863,9 +825,7 @@ test "a volume that gets a leftover's name during its check stays" with scenario
 test "checks that clear up at the same time all finish, and leave nothing" with scenarios {
   with_tool(() => {
     write_volume_and_report()
-    for number in [2, 3, 5] {
-      write_file("reports/.last.txt.0e33f07bb0b0f03f-{number}.saving~", "block 1")
-    }
+    for number in [2, 3, 5] { write_file("reports/{leftover_name(number)}", "block 1") }
 
     in_every_order(() => {
       checks = List.filled_by(3, _ => start_command("check a.vol --report reports/last.txt"))

@@ -75,3 +75,45 @@ pub fn healthy() -> Sketch {
     ],
   }
 }
+
+// The same, but the survey refuses it, since the target of entry 3 is impossible.
+pub fn damaged() -> Sketch {
+  var sketch = healthy()
+  sketch.entries[3].target = 99
+  sketch
+}
+
+// Makes a volume from each file's kind, link count and home, and each entry's folder, name and
+// target.
+pub fn tree_sketch(files: [(FileKind, Int, Int)], entries: [(Int, Str, Int)]) -> Sketch {
+  Sketch {
+    blocks: 8,
+    free: [(0, 8)],
+    files: files.map(((kind, links, home)) => File { kind, links, home }),
+    entries: entries.map(((folder, name, target)) => Entry { folder, name, target }),
+  }
+}
+
+// A tree with no faults, whose folders aren't numbered from the top down.
+pub fn sound_tree() -> Sketch {
+  tree_sketch(
+    [(:folder, 0, 0), (:folder, 1, 2), (:file, 2, 3), (:unused, 1, 0), (:folder, 1, 1)],
+    [(0, "best.fits", 2), (0, "sky", 4), (4, "night", 1), (1, "a.fits", 2)],
+  )
+}
+
+// Folders 2 and 3 are in each other, and folder 5 is in itself.
+pub fn two_circles() -> Sketch {
+  tree_sketch(
+    [
+      (:folder, 0, 0),
+      (:folder, 1, 0),
+      (:folder, 1, 1),
+      (:folder, 1, 2),
+      (:file, 1, 3),
+      (:folder, 1, 4),
+      (:file, 1, 5),
+    ],
+    [(3, "sub", 1), (3, "x", 2), (2, "y", 3), (1, "a.fits", 4), (5, "self", 5), (0, "ok.fits", 6)],
+  )
+}
