@@ -166,7 +166,10 @@ test "with room for everything, one pass finds all the blocks' paths, and one al
     == Outcome { faults: 500, block_passes: 1, file_passes: 1, path_passes: 2 }
 }
 
-test "so it is for any volume, however many records mention each fault" (seed: u32, copies: u8) {
+test "with room for everything, any volume's paths take two passes at most" (
+  seed: u32,
+  copies: u8,
+) {
   var sketch = if seed % 2 == 0 { random_sketch(seed) } else { nearly_sound_sketch(seed) }
   sketch.entries = sketch.entries.repeat(1 + copies % 16)
   cover = Extent { owner: 0, start: 0, length: min(sketch.blocks, volume.max_extent_length) }
@@ -283,7 +286,7 @@ test "a whole check runs in a heap that's limited to its allowance" {
   expect count_in_limited_heap(allowance, 1) == items / 20
 }
 
-test "so does one with several workers, whether the tables or the faults need more" {
+test "several workers keep to the allowance, whether the tables or the faults need more" {
   set_time_limit(120s)
   workers = each(2, 3, 8)
   (items, faults) = each((60_000, 20), (6000, 2500))
@@ -291,7 +294,7 @@ test "so does one with several workers, whether the tables or the faults need mo
   expect count_in_limited_heap(workers * (8 << 10), workers) == faults
 }
 
-test "so does a check of any volume, with any number of workers" (seed: u32) {
+test "a check of any volume keeps to its allowance, with any number of workers" (seed: u32) {
   sketch = if seed % 2 == 0 { random_sketch(seed) } else { nearly_sound_sketch(seed, 700) }
   _ = sketch.open()
   workers = 1 + seed / 2 % 8
@@ -366,7 +369,7 @@ test "with the tree, the report is the model's, under any allowance" (seed: u32,
   }
 }
 
-test "so it is with any number of workers, whose shelves the tree takes over" (
+test "the report is the model's when the tree takes over any number of workers' shelves" (
   seed: u32,
   words: u8,
   faults: u8,
@@ -469,7 +472,7 @@ test "a check of the tree runs in a heap that's limited to its allowance, howeve
   expect count_in_limited_heap(allowance, workers, with_tree: true) == 11
 }
 
-test "so does one whose tables and queue are both full" {
+test "a check of the tree keeps to its allowance when its tables and queue are both full" {
   set_time_limit(120s)
   workers = each(1, 2, 8)
   Archive(30_000, 100, 7, 900).save("test.vol")
@@ -512,7 +515,10 @@ test "a path into any circle takes a few reads, though most folders can't be rem
   expect paths.size < reads < 40 * paths.size
 }
 
-test "the report on such circles is the model's, under any allowance" (seed: u32, step: u8) {
+test "the report on circles of any size and spacing is the model's, under any allowance" (
+  seed: u32,
+  step: u8,
+) {
   set_time_limit(120s)
   sketch = ringed_sketch(seed, 2 + seed % 80, 1 + step % 40)
   opened = sketch.open()

@@ -33,8 +33,7 @@ test "more faults than can be planted are refused" with scenarios {
   })
 }
 
-test "so are too many in the tree, and those that are allowed come each kind in turn"
-    with scenarios {
+test "simulate refuses too many faults in the tree, and plants each kind in turn" with scenarios {
   with_tool(() => {
     stderr = "volcheck: with --files 16, --tree-faults is at most 5\n"
     expect run_command("simulate a.vol --files 16 --tree-faults 6")
@@ -313,14 +312,14 @@ test "a name that's . or .. is escaped in each path, and others with dots aren't
   })
 }
 
-test "such a name is no fault" with scenarios {
+test "a name that's . or .. is no fault" with scenarios {
   with_tool(() => {
     write_tree([(:folder, 0, 0), (:folder, 1, 0), (:file, 1, 1)], [(0, "..", 1), (1, ".", 2)])
     expect check_tree() == (0, "0 files cut off\n0 faults\n")
   })
 }
 
-test "it's escaped in a circle too" with scenarios {
+test "a name that's . or .. is escaped in a path that leads into a circle" with scenarios {
   with_tool(() => {
     write_tree(
       [(:folder, 0, 0), (:folder, 1, 0), (:folder, 1, 1), (:file, 1, 2), (:file, 2, 3)],
@@ -784,7 +783,7 @@ test "a save clears up after every killed check to its file, and leaves all else
   })
 }
 
-test "so it does however many checks there once were at a time" with scenarios {
+test "a save removes a leftover, however many checks there once were at a time" with scenarios {
   with_tool(() => {
     write_volume_and_report()
     write_file("reports/{leftover_name(each(2, 1001, 99_999))}", "block 1")
@@ -793,7 +792,7 @@ test "so it does however many checks there once were at a time" with scenarios {
   })
 }
 
-test "so it does if the leftover can't be written, as a colleague's can't" with scenarios {
+test "a save removes a leftover that can't be written, as a colleague's can't" with scenarios {
   with_tool(() => {
     write_volume_and_report()
     write_file("reports/{leftover_name(2)}", "block 1")

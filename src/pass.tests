@@ -49,7 +49,7 @@ test "a reference that has moved since the survey is noticed" {
   ) fails io.Error { reason: :changed, .. }
 }
 
-test "so is one among many that are added together" {
+test "a reference that has moved is noticed among many that are added together" {
   volume = Sketch { ..with_extents_at(List.filled_by(200, i => 599 + i)), blocks: 799 }.open()
   var memory = [List.filled(100, u64(0))]
   survey = take_survey(Crew(volume, 1), :blocks, 1, 1)
