@@ -32,6 +32,13 @@ fn faults_of(volume: Volume, allowance: Int) -> List<Text> {
   faults_in(prepare(volume, budget.divide(allowance)))
 }
 
+// Returns what `work` does, and how many times it read the volume.
+fn counting_reads<T: Owned, E>(work: fn() -> T fails E) -> (T, Int) {
+  before = Disk.read_at_yielding.calls.size
+  answer = work()
+  (answer, Disk.read_at_yielding.calls.size - before)
+}
+
 fn is_fault(line: Text) -> Bool { not line.starts_with(" ") and not is_cut_off(line) }
 
 fn is_cut_off(line: Text) -> Bool { line.starts_with("cut off: ") }
@@ -323,16 +330,15 @@ fn chain_sketch(depth: Int, top: Int, files: Int, lowest: Int = 1) -> Sketch {
   sketch
 }
 
-// Returns how many times a check reads the volume, with room to remember every folder.
-fn reads_to_check(sketch: Sketch, workers: Int) -> Int {
-  opened = sketch.open()
-  before = Disk.read_at_yielding.calls.size
-  _ = print_faults(prepare(opened, budget.divide(8 << 20).shared_by(workers)), () => {}, _ => {})
-  Disk.read_at_yielding.calls.size - before
+// Returns a job that has room to remember every folder.
+fn roomy(volume: Volume, workers: Int) -> Job {
+  prepare(volume, budget.divide(8 << 20).shared_by(workers))
 }
 
 test "a deep folder, or one in a circle, isn't climbed on the disk again for each of its files" {
-  expect 500 < reads_to_check(chain_sketch(70, each(0, 70), 500), 1) < 20_000
+  opened = chain_sketch(70, each(0, 70), 500).open()
+  (_, reads) = counting_reads(() => faults_in(roomy(opened, 1)))
+  expect 500 < reads < 20_000
 }
 
 test "whatever the folders' shape, it takes a few reads for each path once they're remembered" (
@@ -345,7 +351,9 @@ test "whatever the folders' shape, it takes a few reads for each path once they'
   (depth, files, workers) = (1 + Int(more_depth), 300, 1 + Int(top) % 2)
   sketch =
     chain_sketch(depth, if is_circle { 1 + top % depth } else { 0 }, files, 1 + lowest % depth)
-  expect files < reads_to_check(sketch, workers) < 5 * files + 10_000 * workers
+  opened = sketch.open()
+  (_, reads) = counting_reads(() => faults_in(roomy(opened, workers)))
+  expect files < reads < 5 * files + 10_000 * workers
 }
 
 test "workers that stop for the memo to learn go on from where they stopped" {
@@ -488,16 +496,8 @@ test "a long chain or circle of folders isn't climbed again for each of them" {
   sketch.entries[depth - 1].folder = each(0, 1, depth / 2)
   opened = sketch.open()
   job = prepare(opened, budget.divide(each(2000, 1 << 20)), with_tree: true)
-  before = Disk.read_at_yielding.calls.size
-  _ = print_faults(job, () => {}, _ => {})
-  expect depth / 1000 < Disk.read_at_yielding.calls.size - before < 60 * depth
-}
-
-// Returns the report's lines, and how many reads it took.
-fn lines_and_reads(job: Job) -> (List<Text>, Int) {
-  before = Disk.read_at_yielding.calls.size
-  lines = faults_in(job)
-  (lines, Disk.read_at_yielding.calls.size - before)
+  (_, reads) = counting_reads(() => faults_in(job))
+  expect depth / 1000 < reads < 60 * depth
 }
 
 test "a path into any circle takes a few reads, though most folders can't be remembered" (
@@ -509,7 +509,7 @@ test "a path into any circle takes a few reads, though most folders can't be rem
   opened = sketch.open()
   job = prepare(opened, budget.divide(32 << 10).shared_by(1 + seed % 3), with_tree: true)
   expect job.budget.memo_bytes / memo.lesson_bytes < 100
-  (lines, reads) = lines_and_reads(job)
+  (lines, reads) = counting_reads(() => faults_in(job))
   paths = lines.filter(line => line.contains("/"))
   expect paths.size >= 240 and paths.all(line => line.count("/") == 1)
   expect paths.size < reads < 40 * paths.size
@@ -546,7 +546,8 @@ test "folders are remembered however far apart their numbers are" {
   }
 
   opened = sketch.open()
-  (lines, reads) = lines_and_reads(prepare(opened, allowed))
+  job = prepare(opened, allowed)
+  (lines, reads) = counting_reads(() => faults_in(job))
   expect lines.count(line => line == "  {"/d".repeat(depth)}/f") == files
   expect files < reads < 15 * files
 }
