@@ -117,3 +117,24 @@ pub fn two_circles() -> Sketch {
     [(3, "sub", 1), (3, "x", 2), (2, "y", 3), (1, "a.fits", 4), (5, "self", 5), (0, "ok.fits", 6)],
   )
 }
+
+// Returns a chain of folders, whose lowest few hold files with wrong link counts. The first folder
+// is in `top`, which makes a circle unless it's the root.
+pub fn chain_sketch(depth: Int, top: Int, files: Int, lowest: Int = 1) -> Sketch {
+  var sketch = Sketch { blocks: 1, free: [(0, 1)], files: [File { kind: :folder, links: 0 }] }
+  for home in 0..depth {
+    sketch.files.push(File { kind: :folder, home })
+    sketch.entries.push(Entry {
+      folder: if home == 0 { top } else { home },
+      name: "d",
+      target: home + 1,
+    })
+  }
+
+  for home in depth..depth + files {
+    sketch.files.push(File { links: 2, home })
+    sketch.entries.push(Entry { folder: depth - home % lowest, name: "f", target: home + 1 })
+  }
+
+  sketch
+}
