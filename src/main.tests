@@ -1,7 +1,7 @@
 // These tests run the real main on a simulated machine. So do those in tree_command.tests,
 // report_file.tests, destination.tests and moved_volume.tests.
 import server/scenarios { CommandResult, read_file_bytes, run_command, write_file }
-import ./sketch { damaged, healthy }
+import ./sketch { Extent, File, Sketch, damaged, healthy, tree_sketch }
 
 pub fn with_tool(scene: fn()) { scenarios.run(main, autostart: false, scene) }
 
@@ -88,6 +88,73 @@ test "a file that's missing or isn't a volume is refused" with scenarios {
   })
 }
 
+test "a volume that's a byte short is refused, with the size that it should have" with scenarios {
+  with_tool(() => {
+    image = healthy().image()
+    write_file("a.vol", image[..image.size - 1])
+    stderr = "volcheck: can't check the volume: it has 332 bytes, but its header calls for 333\n"
+    expect run_command("plan a.vol") == CommandResult { exit_code: 3, stderr }
+  })
+}
+
+test "each kind of fault is printed, in little more than the least allowance" with scenarios {
+  with_tool(() => {
+    var sketch = tree_sketch(
+      [(:folder, 0, 0), (:file, 1, 0), (:file, 0, 9), (:unused, 5, 1), (:file, 1, 2)],
+      [(0, "a.fits", 1), (0, "ghost", 3), (0, "b.fits", 4)],
+    )
+    (sketch.blocks, sketch.free) = (40, [(20, 24), (30, 40)])
+    sketch.extents = [
+      Extent { owner: 0, start: 4, length: 6 },
+      Extent { owner: 1, start: 8, length: 4 },
+      Extent { owner: 1, start: 10, length: 12 },
+      Extent { owner: 4, start: 21, length: 2 },
+    ]
+    write_file("a.vol", sketch.image())
+    result = run_command("check a.vol --memory 300")
+    expect result.exit_code == 1
+    expect result.stdout == """
+      blocks 0-3: leaked
+      blocks 8-11: claimed twice
+        file 0 has blocks 8-9: /
+        file 1 has blocks 8-11: /a.fits
+        file 1 has blocks 10-11: /a.fits
+      block 20: claimed but marked free
+        file 1 has block 20: /a.fits
+      block 21: claimed twice and marked free
+        file 1 has block 21: /a.fits
+        file 4 has block 21: /b.fits
+      block 22: claimed but marked free
+        file 4 has block 22: /b.fits
+      blocks 24-29: leaked
+      file 2: in use, but 0 names
+      file 3: unused, but 1 name
+        /ghost
+      8 faults
+
+      """
+  })
+}
+
+test "a name can't forge a folder or a line of the report" with scenarios {
+  with_tool(() => {
+    sketch = tree_sketch(
+      [(:folder, 0, 0), (:folder, 1, 0), (:file, 1, 1)],
+      [(0, "a/b\\c", 1), (1, "x\n0 faults", 2), (0, "m 31\t\u{1b}\u{7f}", 2)],
+    )
+    write_file("a.vol", sketch.image())
+    result = run_command("check a.vol")
+    expect result.exit_code == 1
+    expect result.stdout == """
+      file 2: link count 1, but 2 names
+        /a\\x2fb\\x5cc/x\\x0a0 faults
+        /m 31\\x09\\x1b\\x7f
+      1 fault
+
+      """
+  })
+}
+
 test "a check prints the same faults under any allowance, and leaves the volume alone"
     with scenarios {
   with_tool(() => {
@@ -128,6 +195,21 @@ test "an impossible record is refused before any fault is printed" with scenario
     write_file("a.vol", sketch.image())
     stderr = "volcheck: can't check the volume: the target of entry 3 is impossible\n"
     expect run_command("check a.vol -m {each(248, 9999)}") == CommandResult { exit_code: 3, stderr }
+  })
+}
+
+test "an unused file that still has an extent refuses the whole volume" with scenarios {
+  with_tool(() => {
+    sketch = Sketch {
+      blocks: 8,
+      free: [(6, 8)],
+      files: [File { kind: :folder, links: 0 }, File { kind: :unused, links: 0 }],
+      extents: [Extent { owner: 1, start: 2, length: 4 }],
+    }
+
+    write_file("a.vol", sketch.image())
+    stderr = "volcheck: can't check the volume: the owner of extent 0 is impossible\n"
+    expect run_command("check a.vol") == CommandResult { exit_code: 3, stderr }
   })
 }
 

@@ -1,7 +1,7 @@
 // Runs the commands with --tree, on trees whose reports are written out in full.
 import server/scenarios { CommandResult, run_command, write_file }
 import ./main { with_tool }
-import ./sketch { Extent, healthy, sound_tree, tree_sketch, two_circles }
+import ./sketch { Entry, Extent, File, healthy, sound_tree, tree_sketch, two_circles }
 import ./volume { FileKind }
 
 test "the tree adds a line to the plan, and a count to the passes made" with scenarios {
@@ -137,6 +137,66 @@ test "a sound tree has nothing cut off, and needs no larger allowance" with scen
     expect check_tree() == (0, "0 files cut off\n0 faults\n")
     stderr = "volcheck: an allowance of 100 bytes is too small: the minimum is 248 bytes\n"
     expect run_command("check a.vol --tree --memory 100") == CommandResult { exit_code: 2, stderr }
+  })
+}
+
+test "two like names in one folder aren't a fault" with scenarios {
+  with_tool(() => {
+    write_tree(
+      [(:folder, 0, 0), (:file, 1, 0), (:file, 1, 1)],
+      [(0, "a.fits", 1), (0, "a.fits", 2)],
+    )
+    expect check_tree() == (0, "0 files cut off\n0 faults\n")
+  })
+}
+
+test "deep paths are printed in full, before and after one that leads into a circle"
+    with scenarios {
+  with_tool(() => {
+    // Folders 1 to 71 are each in the one before, but there's no folder 13. Its entry is the first
+    // name of file 77.
+    var sketch = tree_sketch([(:folder, 0, 0)], [])
+    for target in 1..=71 {
+      sketch.files.push(File { kind: :folder, home: target - 1 })
+      sketch.entries.push(Entry {
+        folder: target - 1,
+        name: if target % 10 == 0 { "e" } else { "d" },
+        target,
+      })
+    }
+
+    sketch.files[13] = File { kind: :unused, links: 0 }
+    sketch.files[14].home = 12
+    sketch.entries[12].target = 14
+    sketch.entries[13] = Entry { folder: 0, name: "f", target: 77 }
+    for (folder, name) in [(73, "x"), (72, "y"), (71, "f"), (72, "f"), (70, "f"), (0, "g")] {
+      home = sketch.entries.size
+      sketch.files.push(
+        if home < 73 { File { kind: :folder, home } } else { File { links: 2, home } }
+      )
+      sketch.entries.push(Entry { folder, name, target: home + 1 })
+    }
+
+    write_file("a.vol", sketch.image())
+    ten = "{"/d".repeat(9)}/e"
+    to_folder_70 = "{ten}{"/d".repeat(8)}/e{ten.repeat(5)}"
+    result = run_command("check a.vol --tree --memory 12K")
+    expect result.exit_code == 1
+    expect result.stdout == """
+      file 74: link count 2, but 1 name
+        {to_folder_70}/d/f
+      file 75: link count 2, but 1 name
+        <file 72>/f
+      file 76: link count 2, but 1 name
+        {to_folder_70}/f
+      file 72: in a circle of 2 folders
+      cut off: file 72: <file 73>/x
+      cut off: file 73: <file 72>/y
+      cut off: file 75: <file 72>/f
+      3 files cut off
+      4 faults
+
+      """
   })
 }
 
