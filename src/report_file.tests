@@ -3,6 +3,7 @@ import server/scenarios {
   CommandResult, check_all_or_nothing, check_concurrent, main_host, read_file, run_command,
   write_file,
 }
+import system
 import ./main { with_tool }
 import ./random_sketches { random_sketch, tangled_sketch }
 import ./sketch { damaged, healthy, sound_tree, two_circles }
@@ -98,6 +99,31 @@ test "a place that can't take the report is named, before the volume is surveyed
       == CommandResult { exit_code: 3, stderr: "{cant_save} {why}\n" }
     expect read_file("locked/last.txt") == "0 faults\n"
     expect io.list_names(".") == names
+  })
+}
+
+test "a read-only file, or one in a folder that can't be entered, is refused" with scenarios {
+  with_tool(() => {
+    write_volume_and_report()
+    (path, mode) = each(("reports/last.txt", 0o444), ("reports", 0o666))
+    file_details.chmod(system.any_path(path), mode)
+    expect run_command("check a.vol --report reports/last.txt") == CommandResult {
+      exit_code: 3,
+      stderr: "{cant_save} \"reports/last.txt\": access is denied\n",
+    }
+
+    file_details.chmod("reports", 0o755)
+    expect read_file("reports/last.txt") == earlier_report
+    expect io.list_names("reports") == ["last.txt"]
+  })
+}
+
+test "a link that can't be followed is refused, with the save's own reason" with scenarios {
+  with_tool(() => {
+    write_file("a.vol", damaged().image())
+    file_details.make_symlink("/nowhere/faults.txt", "link")
+    stderr = "{cant_save} \"link (it's a link that this program can't follow)\": access is denied\n"
+    expect run_command("check a.vol --report link") == CommandResult { exit_code: 3, stderr }
   })
 }
 
