@@ -1,6 +1,5 @@
 // Finds a volume's faults, window by window, and prints them.
 
-import io
 import ./block_sweep { BlockSweep, Progress }
 import ./buffers { Buffers }
 import ./fault { Fault }
@@ -41,7 +40,7 @@ const max_passes_before_validation = 64
 // Calls `on_valid` once the whole volume is known to keep to the format, and prints nothing before.
 // While the faults fit the queue, that waits for the sweep of the files, which saves reading them
 // twice.
-pub fn print_faults(job: Job, on_valid: fn(), print: fn([u8]) fails io.Error) -> Outcome {
+pub fn print_faults<E>(job: Job, on_valid: fn(), print: fn([u8]) fails E) -> Outcome {
   claim if succeeds { result.block_passes <= job.blocks.outline.passes }
   claim if succeeds { result.file_passes <= job.files.outline.passes }
   claim if succeeds and job.tree is some(planned) {
@@ -82,11 +81,7 @@ pub fn print_faults(job: Job, on_valid: fn(), print: fn([u8]) fails io.Error) ->
 }
 
 // The report's queue has to be empty, since these faults' numbers begin again from 0.
-fn check_tree(
-  take folders: Tree,
-  edit report: Report,
-  print: fn([u8]) fails io.Error,
-) -> TreeOutcome {
+fn check_tree<E>(take folders: Tree, edit report: Report, print: fn([u8]) fails E) -> TreeOutcome {
   claim if succeeds { result.passes <= (old folders).plan.passes() }
 
   fault_passes = folders.find_faults(fault => report.add(fault, () => {}, print))

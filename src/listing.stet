@@ -2,7 +2,6 @@
 // takes several small reads, so the workers write parts of the list side by side, each into a
 // buffer. Those are then printed in order.
 
-import io
 import ./buffers { with_buffer }
 import ./crew { part }
 import ./fault { Fault, PackedFault, describe_blocks }
@@ -54,7 +53,7 @@ fn part_size_after(items: Int, line_bytes: Int, homes_read: Int, room: Size) -> 
   max(fitting * 7 / 8, 1)
 }
 
-pub fn Lines.print(self, job: Job, edit memo: Memo, print: fn([u8]) fails io.Error) {
+pub fn Lines.print<E>(self, job: Job, edit memo: Memo, print: fn([u8]) fails E) {
   (workers, room) = (job.crew.size, line_room(job.budget.buffer_bytes))
   var left = Span { start: 0, end: @size() }
   var part_size = part_size_after(1, usual_line_bytes, 0, room)

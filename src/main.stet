@@ -110,11 +110,11 @@ fn check(path: Path, options: Options, report: Path?) -> u8 {
 }
 
 // Prints all of the report but its counts.
-fn examine(
+fn examine<E>(
   opened: Volume,
   allowed: Budget,
   with_tree: Bool,
-  print: fn([u8]) fails io.Error,
+  print: fn([u8]) fails E,
 ) -> Outcome {
   claim never uses files except [files.read, print]
 

@@ -3,7 +3,6 @@
 //
 // It takes another pass to find those, so faults wait in a queue, and one pass serves them all.
 
-import io
 import ./fault { Fault, PackedFault }
 import ./job { Job }
 import ./listing { CutOff, Lines, Listing, print_fault }
@@ -45,7 +44,7 @@ pub fn Report.set_valid(edit self, on_valid: fn()) {
 }
 
 // Takes the next fault. Call `flush` after the last one.
-pub fn Report.add(edit self, fault: Fault, on_valid: fn(), print: fn([u8]) fails io.Error) {
+pub fn Report.add<E>(edit self, fault: Fault, on_valid: fn(), print: fn([u8]) fails E) {
   @faults += 1
   if @queue.size == @job.budget.faults
       or @expected_mentions + fault.least_mentions() > @mentions.room() {
@@ -63,7 +62,7 @@ pub fn Report.add(edit self, fault: Fault, on_valid: fn(), print: fn([u8]) fails
 }
 
 // Prints all the faults in the queue.
-pub fn Report.flush(edit self, print: fn([u8]) fails io.Error) {
+pub fn Report.flush<E>(edit self, print: fn([u8]) fails E) {
   require @is_valid
   claim if succeeds { @queue.is_empty() }
 
@@ -75,7 +74,7 @@ pub fn Report.flush(edit self, print: fn([u8]) fails io.Error) {
 }
 
 // Prints the next files that are cut off. They come after all the faults.
-pub fn Report.add_cut_off(edit self, files: [CutOff], print: fn([u8]) fails io.Error) {
+pub fn Report.add_cut_off<E>(edit self, files: [CutOff], print: fn([u8]) fails E) {
   require @queue.is_empty()
 
   @cut_off += files.size
@@ -84,7 +83,7 @@ pub fn Report.add_cut_off(edit self, files: [CutOff], print: fn([u8]) fails io.E
 
 // Prints a part of the queue that's all about one subject. If the mentions don't all fit, each pass
 // finds the lowest of those that are left.
-fn Report.print_part(edit self, part: Span, print: fn([u8]) fails io.Error) {
+fn Report.print_part<E>(edit self, part: Span, print: fn([u8]) fails E) {
   job = @job
   faults = @queue[part.start..part.end]
   var described = 0, lowest = u64(0)

@@ -22,7 +22,11 @@ NotSaved is Shown {
 
 // Replaces `file` with what `fill` adds, unless that fails or the volume is in the way. A place
 // that can't take the report is refused before `fill` is called.
-pub fn save<E>(file: Path, volume: Volume, fill: fn(fn([u8]) fails io.Error) fails E | io.Error) {
+pub fn save<E>(
+  file: Path,
+  volume: Volume,
+  fill: fn(fn([u8]) fails WriteError) fails E | WriteError | io.Error,
+) {
   claim if succeeds { io.save_with(file) returned _ }
   claim if succeeds { last Destination.would_replace returned false }
 
@@ -31,29 +35,40 @@ pub fn save<E>(file: Path, volume: Volume, fill: fn(fn([u8]) fails io.Error) fai
   place = destination.find(file) catch e { fail not_saved(file, :failed(e)) }
   refuse_if(file, :would_remove_the_volume, () => place?.could_remove(identity) == true)
 
-  // An io.Error that doesn't come from saving is about the volume, and is passed on as it is.
-  var is_about_volume = false
-  io.save_with(file, add => {
-    var has_add_failed = false
-    fill(bytes => add(bytes) catch e {
-      has_add_failed = true
-      fail e
-    }) catch io.Error(error) {
-      is_about_volume = not has_add_failed
-      fail error
-    }
+  write_whole(file, add => {
+    fill(add)
 
     // The volume may have been moved since the start.
     refuse_if(file, :is_the_volume, () => {
       (place else fail io.error(file, :denied)).would_replace(identity)
     })
-  }) catch io.Error(error) {
-    if is_about_volume { fail error }
+  }) catch WriteError { error } {
     clear_up(place, identity)  // A disk's error can strand this save's own hidden file.
     fail not_saved(file, :failed(error))
   }
 
   clear_up(place, identity)
+}
+
+// An error in writing the report. Any plain io.Error that comes out of a save is about the volume.
+pub data WriteError { error: io.Error }
+
+// This carries such a plain error past the library's save, whose own are of the same type.
+data FillError { error: io.Error }
+
+// Does what io.save_with does, but its own errors, and those of `add`, are WriteErrors.
+fn write_whole<E>(file: Path, fill: fn(fn([u8]) fails WriteError) fails E | WriteError | io.Error) {
+  io.save_with(file, add => {
+    fill(bytes => add(bytes) catch error { fail WriteError { error } }) catch io.Error(error) {
+      fail FillError { error }
+    }
+  }) catch e {
+    match e {
+      io.Error(error) => fail WriteError { error }
+      FillError { error } => fail error
+      else => fail e
+    }
+  }
 }
 
 // The library's save only removes a leftover that has the name that it wants. Whether the report
