@@ -32,22 +32,28 @@ pub fn save<E>(
 
   refuse_if(file, :is_the_volume, () => io.is_same_file(file, volume.path))
   identity = file_details.metadata_of(volume.file)
-  place = destination.find(file) catch e { fail not_saved(file, :failed(e)) }
-  refuse_if(file, :would_remove_the_volume, () => place?.could_remove(identity) == true)
+  place = find_place(file) catch e { fail not_saved(file, :failed(e)) }
+  refuse_if(file, :would_remove_the_volume, () => place.could_remove(identity))
 
   write_whole(file, add => {
     fill(add)
 
     // The volume may have been moved since the start.
-    refuse_if(file, :is_the_volume, () => {
-      (place else fail io.error(file, :denied)).would_replace(identity)
-    })
+    refuse_if(file, :is_the_volume, () => place.would_replace(identity))
   }) catch WriteError { error } {
     clear_up(place, identity)  // A disk's error can strand this save's own hidden file.
     fail not_saved(file, :failed(error))
   }
 
   clear_up(place, identity)
+}
+
+// Where the place is denied, a save is begun all the same, since its refusal says more about why.
+fn find_place(file: Path) -> Destination {
+  destination.find(file) else {
+    io.save_with(file, _ => fail io.error(file, :denied))
+    panic("a save fails if filling it does")
+  }
 }
 
 // An error in writing the report. Any plain io.Error that comes out of a save is about the volume.
@@ -73,10 +79,8 @@ fn write_whole<E>(file: Path, fill: fn(fn([u8]) fails WriteError) fails E | Writ
 
 // The library's save only removes a leftover that has the name that it wants. Whether the report
 // was saved is settled by now, so what can't be removed is left for the next check.
-fn clear_up(place: Destination?, volume: Metadata) {
-  if place is some(found) {
-    found.remove_leftovers(volume) catch _ {}
-  }
+fn clear_up(place: Destination, volume: Metadata) {
+  place.remove_leftovers(volume) catch _ {}
 }
 
 inline fn refuse_if(file: Path, cause: Cause, is_so: fn() -> Bool fails io.Error) {
