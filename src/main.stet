@@ -92,16 +92,10 @@ fn check(path: Path, options: Options, report: Path?) -> u8 {
 
   allowed = budget.divide(options.memory.bytes)
   opened = volume.open(path)
-  var outcome = Outcome {}
-  if report is some(file) {
-    report_file.save(file, opened, add => {
-      outcome = examine(opened, allowed, options.tree, add)
-      add(outcome.describe_counts())
-      opened.confirm_path()
-    })
+  outcome = if report is some(file) {
+    report_file.save(file, opened, add => examine(opened, allowed, options.tree, add))
   } else {
-    io.with_stdout(print => { outcome = examine(opened, allowed, options.tree, print) })
-    opened.confirm_path()
+    print_report(opened, allowed, options.tree)
   }
 
   io.write_stdout(outcome.describe_counts())
@@ -109,7 +103,18 @@ fn check(path: Path, options: Options, report: Path?) -> u8 {
   if outcome.faults > 0 { exit_faults } else { 0 }
 }
 
-// Prints all of the report but its counts.
+// Prints all of the report but its counts, on standard output.
+fn print_report(opened: Volume, allowed: Budget, with_tree: Bool) -> Outcome {
+  var outcome = Outcome {}
+  io.with_stdout(print => {
+    outcome = opened.fail_if_changed(() => examine(opened, allowed, with_tree, print))
+  })
+
+  opened.confirm_path()
+  outcome
+}
+
+// Gives `print` all of the report but its counts.
 fn examine<E>(
   opened: Volume,
   allowed: Budget,
@@ -118,13 +123,8 @@ fn examine<E>(
 ) -> Outcome {
   claim never uses files except [files.read, print]
 
-  opened.file.fail_if_changed(() => {
-    prepared = prepare(opened, allowed, with_tree)
-    print_faults(prepared, () => io.print_error(prepared.describe()), print)
-  }) catch volume.Damage(damage) {
-    opened.confirm_path()
-    fail damage
-  }
+  prepared = prepare(opened, allowed, with_tree)
+  print_faults(prepared, () => io.print_error(prepared.describe()), print)
 }
 
 fn plan(path: Path, options: Options) -> u8 {

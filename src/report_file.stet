@@ -3,8 +3,9 @@
 import file_details
 import io
 import unix { Metadata }
+import ./check { Outcome }
 import ./destination { Destination }
-import ./volume { Volume }
+import ./volume { Damage, Volume }
 
 pub data NotSaved { file: Text, cause: Cause }
 pub type Cause = is_the_volume | would_remove_the_volume | failed(io.Error)
@@ -20,25 +21,29 @@ NotSaved is Shown {
   }
 }
 
-// Replaces `file` with what `fill` adds, unless that fails or the volume is in the way. A place
-// that can't take the report is refused before `fill` is called.
+// Replaces `file` with what `examine` prints and then its counts, unless that fails or the volume
+// is in the way. Every look that protects the volume is here, in the order that it's made.
 pub fn save<E>(
   file: Path,
   volume: Volume,
-  fill: fn(fn([u8]) fails WriteError) fails E | WriteError | io.Error,
-) {
+  examine: fn(fn([u8]) fails WriteError) -> Outcome fails E | WriteError | io.Error | Damage,
+) -> Outcome {
   claim if succeeds { io.save_with(file) returned _ }
   claim if succeeds { last Destination.would_replace returned false }
 
+  // These come first, since just beginning a save removes a hidden file that's in its way.
   refuse_if(file, :is_the_volume, () => io.is_same_file(file, volume.path))
   identity = file_details.metadata_of(volume.file)
   place = find_place(file) catch e { fail not_saved(file, :failed(e)) }
   refuse_if(file, :would_remove_the_volume, () => place.could_remove(identity))
 
+  var outcome = Outcome {}
   write_whole(file, add => {
-    fill(add)
+    outcome = volume.fail_if_changed(() => examine(add))
+    add(outcome.describe_counts())
 
-    // The volume may have been moved since the start.
+    // These come last before the report is put in place, since the volume may have been moved.
+    volume.confirm_path()
     refuse_if(file, :is_the_volume, () => place.would_replace(identity))
   }) catch WriteError { error } {
     clear_up(place, identity)  // A disk's error can strand this save's own hidden file.
@@ -46,6 +51,7 @@ pub fn save<E>(
   }
 
   clear_up(place, identity)
+  outcome
 }
 
 // Where the place is denied, a save is begun all the same, since its refusal says more about why.

@@ -209,6 +209,15 @@ pub fn Volume.confirm_path(self) {
   if not found.is_same_file(opened) { fail @file.error(:changed) }
 }
 
+// Runs some work that reads the volume, and fails if its size or modification time changes. An
+// impossible record isn't blamed on another volume that has taken its name meanwhile.
+pub fn Volume.fail_if_changed<R: Owned, E>(self, work: fn() -> R fails E | Damage | io.Error) -> R {
+  @file.fail_if_changed(work) catch Damage(damage) {
+    @confirm_path()
+    fail damage
+  }
+}
+
 // Fills `into` from a section, beginning with the record at `index`.
 pub fn Volume.read(self, section: Section, index: Int, edit into: [u8]) {
   at = @counts.place(section).start + index * section.record_bytes
