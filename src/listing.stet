@@ -34,11 +34,11 @@ fn Lines.size(self) -> Size {
 
 // A worker has left `line_bytes` of lines at the start of its main buffer, for the items from
 // the start of its part up to `end`. The last eighth of that buffer has `lessons` for the memo.
-data Draft { line_bytes: Size, end: Size, lessons: Size, homes_read: Size }
+// `new_folders` is how many folders all of its lessons were about, even those that didn't fit.
+data Draft { line_bytes: Size, end: Size, lessons: Size, new_folders: Size }
 
-// The memo only learns between rounds, so a draft stops once it has read this many homes, or
-// climbed past that many that are to be marked.
-const max_homes_read = 1024
+// The memo only learns between rounds, so a draft stops once it has this much to teach.
+const max_new_folders = 1024
 
 fn line_room(buffer_bytes: Size) -> Size { buffer_bytes - buffer_bytes / 8 }
 
@@ -48,8 +48,8 @@ type BufferFull {}
 const usual_line_bytes = 128
 
 // Returns how many items a draft can be expected to get through, going by what some have taken.
-fn part_size_after(items: Int, line_bytes: Int, homes_read: Int, room: Size) -> Int {
-  fitting = min(room * items / line_bytes, max_homes_read * items / max(homes_read, 1))
+fn part_size_after(items: Int, line_bytes: Int, new_folders: Int, room: Size) -> Int {
+  fitting = min(room * items / line_bytes, max_new_folders * items / max(new_folders, 1))
   max(fitting * 7 / 8, 1)
 }
 
@@ -77,17 +77,17 @@ pub fn Lines.print<E>(self, job: Job, edit memo: Memo, print: fn([u8]) fails E) 
       })
     }
 
-    var printed_bytes = 0, homes_read = 0
+    var printed_bytes = 0, new_folders = 0
     for worker, draft in drafts {
       with_buffer(worker, :main, (edit buffer) => print(buffer[..draft.line_bytes]))
       printed_bytes += draft.line_bytes
-      homes_read += draft.homes_read
+      new_folders += draft.new_folders
       left.start = draft.end
       if draft.end < part(round, worker, workers).end { break }
     }
 
     if left.start > round.start {
-      part_size = part_size_after(left.start - round.start, printed_bytes, homes_read, room)
+      part_size = part_size_after(left.start - round.start, printed_bytes, new_folders, room)
     } else {
       // This item's lines don't fit a buffer, so they're printed as they're found.
       @print_one(Finder { volume: job.crew.volume, memo }, left.start, print, _ => {})
@@ -98,9 +98,9 @@ pub fn Lines.print<E>(self, job: Job, edit memo: Memo, print: fn([u8]) fails E) 
 
 // Writes the lines for as many of some items as fit.
 fn Lines.draft(self, finder: Finder, positions: Span, edit lines: [u8], edit notes: [u8]) -> Draft {
-  var line_bytes: Size = 0, lessons: Size = 0, homes_read: Size = 0
+  var line_bytes: Size = 0, lessons: Size = 0, new_folders: Size = 0
   var position = positions.start
-  while position < positions.end and homes_read < max_homes_read {
+  while position < positions.end and new_folders < max_new_folders {
     complete = line_bytes
     @print_one(
       finder,
@@ -114,7 +114,7 @@ fn Lines.draft(self, finder: Finder, positions: Span, edit lines: [u8], edit not
         // When there's no more room, the latest takes the last place, since a circle comes last.
         lessons = min(lessons + 1, notes.size / lesson_bytes)
         if lessons > 0 { store_lesson(edit notes, lessons - 1, lesson) }
-        homes_read += if lesson is :circle(_, reach) { reach } else { 1 }
+        new_folders += lesson.folders()
       },
     ) catch BufferFull(_) {
       line_bytes = complete
@@ -124,7 +124,7 @@ fn Lines.draft(self, finder: Finder, positions: Span, edit lines: [u8], edit not
     position += 1
   }
 
-  Draft { line_bytes, end: position, lessons, homes_read }
+  Draft { line_bytes, end: position, lessons, new_folders }
 }
 
 fn Lines.print_one<E>(

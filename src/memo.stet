@@ -16,6 +16,14 @@ pub data Home { folder: u32, parent: u32, name_start: u32, name_size: u8, is_hig
 // takes, from `start` up, to cover those that could be marked.
 pub type Lesson = home(Home) | circle(start: Size, reach: Size)
 
+// Returns how many folders it's about.
+pub fn Lesson.folders(self) -> Size {
+  match self {
+    :home(_) => 1
+    :circle(_, reach) => reach
+  }
+}
+
 pub const lesson_bytes = 16
 
 // `is_high` says that the folder was above a path's last one, so more paths are likely to need it.
@@ -107,7 +115,7 @@ inline fn Memo.second_slot(self, folder: Size) -> Size {
   Int(splitmix.mix(u64(folder)) % u64(@slots))
 }
 
-pub fn Memo.home_of(self, folder: Size) -> Label? {
+pub fn Memo.recall_home(self, folder: Size) -> Label? {
   if @slots == 0 or folder == root { return none }
   var found = load_home(@room, @first_slot(folder))
   if found.folder != folder { found = load_home(@room, @second_slot(folder)) }
@@ -118,7 +126,7 @@ pub fn Memo.home_of(self, folder: Size) -> Label? {
 
 pub fn Memo.learn_home(edit self, found: Home) {
   folder = Int(found.folder)
-  if @slots == 0 or @home_of(folder) is not none { return }
+  if @slots == 0 or @recall_home(folder) is not none { return }
   first = load_home(@room, @first_slot(folder))
   is_taken = first.folder != root and (first.is_high or not found.is_high)
   slot = if is_taken { @second_slot(folder) } else { @first_slot(folder) }

@@ -36,6 +36,6 @@ test "a memo only knows what it was told, since homes and marks keep apart" (
 
   for folder in 0..files {
     expect memo.is_circling(folder) != not marked.has(folder)
-    expect (memo.home_of(folder) else label) == label
+    expect (memo.recall_home(folder) else label) == label
   }
 }

@@ -8,7 +8,7 @@ import ./span { Span }
 import ./volume { FileRecord, Label, Volume, parse_file, root }
 
 // Returns the label of a file's home, or none if that isn't an entry that names the file.
-pub fn home_of(volume: Volume, file: Int) -> Label? {
+pub fn read_home(volume: Volume, file: Int) -> Label? {
   if file == root { return none }
   home_in(volume, file, parse_file(file, volume.pair(:files, file)))
 }
@@ -28,7 +28,7 @@ fn label_of(volume: Volume, entry: Int) -> Label {
 pub data Finder { volume: read Volume, memo: read Memo }
 
 pub fn Finder.print_file_path<E>(self, file: Int, print: fn([u8]) fails E, learn: fn(Lesson)) {
-  match home_of(@volume, file) {
+  match read_home(@volume, file) {
     some(label) => @print_path(label, print, learn)
     none => print(if file == root { "/" } else { "<file {file}>" })
   }
@@ -37,7 +37,7 @@ pub fn Finder.print_file_path<E>(self, file: Int, print: fn([u8]) fails E, learn
 // The same, for a file whose home is wrong or is known to lead into a circle, which saves going
 // round it.
 pub fn Finder.print_circling_path<E>(self, file: Int, print: fn([u8]) fails E) {
-  label = home_of(@volume, file) else return print("<file {file}>")
+  label = read_home(@volume, file) else return print("<file {file}>")
   @print_last_name(label, print)
 }
 
@@ -59,7 +59,7 @@ fn Finder.print_path<E>(self, label: Label, print: fn([u8]) fails E, learn: fn(L
       reach = depth
     }
 
-    home = @home_of(folder, is_high: depth > 1, learn: learn) else {
+    home = @find_home(folder, is_high: depth > 1, learn: learn) else {
       if folder != root { print("<file {folder}>") }
       if depth > short_path_names { return @print_names(label, depth, print, learn) }
       for name in reverse names[..depth] { @print_name(name, print) }
@@ -82,9 +82,9 @@ fn Finder.print_last_name<E>(self, label: Label, print: fn([u8]) fails E) {
   @print_name(label.name, print)
 }
 
-fn Finder.home_of(self, folder: Size, is_high: Bool, learn: fn(Lesson)) -> Label? {
-  if @memo.home_of(folder) is some(label) { return label }
-  label = try home_of(@volume, folder)
+fn Finder.find_home(self, folder: Size, is_high: Bool, learn: fn(Lesson)) -> Label? {
+  if @memo.recall_home(folder) is some(label) { return label }
+  label = try read_home(@volume, folder)
   if memo.home(folder, label, is_high) is some(home) { learn(:home(home)) }
 
   label
@@ -99,7 +99,7 @@ pub fn teach(edit taught: Memo, volume: Volume, lesson: Lesson) {
       for _ in 0..reach {
         if taught.is_circling(folder) == true { break }  // Another climb has been this way.
         taught.mark_circling(folder)
-        home = (taught.home_of(folder) else home_of(volume, folder))
+        home = (taught.recall_home(folder) else read_home(volume, folder))
           else fail volume.file.error(:changed)
         folder = home.folder
       }
@@ -123,7 +123,7 @@ fn Finder.print_names<E>(
   var upper = label
   for _ in 0..lower_count {
     upper =
-      @home_of(upper.folder, is_high: true, learn: learn) else fail @volume.file.error(:changed)
+      @find_home(upper.folder, is_high: true, learn: learn) else fail @volume.file.error(:changed)
   }
 
   @print_names(upper, count - lower_count, print, learn)

@@ -5,7 +5,7 @@ import ./buffers { with_buffer, with_reader }
 import ./fault { Fault }
 import ./job { Job }
 import ./listing { CutOff }
-import ./paths { home_in, home_of }
+import ./paths { home_in, read_home }
 import ./reader { pair_bytes }
 import ./sample { place_in_sample }
 import ./span { Span }
@@ -75,7 +75,7 @@ inline fn Tree.parent(self, file: Size, tally: Tally) -> Size? {
   match tally.note {
     :home(_) => none
     :parent(folder) => folder
-    :count(_) => home_of(@job.crew.volume, file)?.folder
+    :count(_) => read_home(@job.crew.volume, file)?.folder
   }
 }
 
