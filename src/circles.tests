@@ -2,8 +2,8 @@
 import system { FakeDisk }
 import ./budget
 import ./check { counting_reads, faults_in, is_fault, tree_report }
+import ./homes { home_bytes }
 import ./job { prepare }
-import ./memo
 import ./model { fault_lines, tree_lines }
 import ./random_sketches { circling_sketch, ringed_sketch }
 import ./sketch { chain_sketch }
@@ -62,7 +62,7 @@ test "a path into any circle takes a few reads, though most folders can't be rem
   sketch = ringed_sketch(seed, 120 + seed % 200, 1 + step % 4)
   opened = sketch.open()
   job = prepare(opened, budget.divide(32 << 10).shared_by(1 + seed % 3), with_tree: true)
-  expect job.budget.memo_bytes / memo.lesson_bytes < 100
+  expect job.budget.memo_bytes / home_bytes < 100
   (lines, reads) = counting_reads(() => faults_in(job))
   paths = lines.filter(line => line.contains("/"))
   expect paths.size >= 240 and paths.all(line => line.count("/") == 1)

@@ -6,7 +6,8 @@ import ./buffers { with_buffer }
 import ./crew { part }
 import ./fault { Fault, PackedFault, describe_blocks }
 import ./job { Job }
-import ./memo { Lesson, Memo, lesson_bytes, load_lesson, store_lesson }
+import ./lesson { Lesson, lesson_bytes, load_lesson, store_lesson }
+import ./memo { Memo }
 import ./mentions { Mention, mention_in }
 import ./paths { Finder, teach }
 import ./span { Span }

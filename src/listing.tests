@@ -4,8 +4,8 @@ import system { FakeDisk }
 import ./archive { Archive }
 import ./budget
 import ./check { Outcome, counting_reads, crowded, faults_in, print_faults, tree_report }
+import ./homes { home_bytes }
 import ./job { prepare }
-import ./memo
 import ./model { fault_lines, tree_lines }
 import ./random_sketches { nearly_sound_sketch, random_sketch, tangled_sketch }
 import ./sketch { Entry, Extent, File, chain_sketch, healthy }
@@ -91,7 +91,7 @@ test "whatever the folders' shape, it takes a few reads for each path once they'
 test "folders are remembered however far apart their numbers are" {
   set_time_limit(120s)
   (depth, files, allowed) = (12, 300, budget.divide(128 << 10))
-  slots = allowed.memo_bytes / memo.lesson_bytes
+  slots = allowed.memo_bytes / home_bytes
 
   // Some of the memo's room goes to the names.
   step = each(slots - 24..slots + 1)

@@ -30,7 +30,7 @@ test "a memo only knows what it was told, since homes and marks keep apart" (
       memo.mark_circling(folder)
       marked.add(folder)
     } else {
-      memo.learn_home(home(folder, label, true) else panic("the numbers are small"))
+      memo.learn_home(homes.home_from(folder, label, true) else panic("the numbers are small"))
     }
   }
 

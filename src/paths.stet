@@ -3,7 +3,9 @@
 //
 // If the way up is broken, the path begins with the file where it broke, as in `<file 7>/a.fits`.
 
-import ./memo { Lesson, Memo }
+import ./homes { home_from }
+import ./lesson { Lesson }
+import ./memo { Memo }
 import ./span { Span }
 import ./volume { FileRecord, Label, Volume, parse_file, root }
 
@@ -85,7 +87,7 @@ fn Finder.print_last_name<E>(self, label: Label, print: fn([u8]) fails E) {
 fn Finder.find_home(self, folder: Size, is_high: Bool, learn: fn(Lesson)) -> Label? {
   if @memo.recall_home(folder) is some(label) { return label }
   label = try read_home(@volume, folder)
-  if memo.home(folder, label, is_high) is some(home) { learn(:home(home)) }
+  if home_from(folder, label, is_high) is some(home) { learn(:home(home)) }
 
   label
 }
