@@ -5,18 +5,15 @@
 // room goes to marks, a bit each, on the folders that lead into a circle, or on a sample of them.
 
 import ./homes { Home, home_bytes }
-import ./sample { place_in_sample }
+import ./marks { Marks }
 import ./span { Span }
 import ./volume { Label, Volume }
 
 pub type Memo {
   files: Size,
   names: List<u8>,
-
-  // The slots for homes, and then any marks.
-  room: List<u8>,
-  slots: Size,
-  spacing: Size = 0,  // one folder in this many has a mark, once there are any
+  room: List<u8>,  // the slots for homes, and then any marks
+  marks: Marks? = none,
 }
   claim every method { @bytes() == (old self).bytes() }
 
@@ -31,39 +28,39 @@ pub fn Memo.new(volume: Volume, bytes: Size) -> Memo {
   )
   volume.read(:names, 0, edit names)
   slots = min((bytes - names.size) / home_bytes, volume.counts.files)
-  Memo { files: volume.counts.files, names, room: List.filled(slots * home_bytes, u8(0)), slots }
+  Memo { files: volume.counts.files, names, room: List.filled(slots * home_bytes, u8(0)) }
 }
 
 pub fn Memo.name(self, place: Span) -> [u8]? { @names.slice(place.start, place.end) }
 
+inline fn Memo.homes_end(self) -> Size { @marks?.start else @room.size }
+
 pub fn Memo.recall_home(self, folder: Size) -> Label? {
-  homes.recall(@room[..@slots * home_bytes], folder)
+  homes.recall(@room[..@homes_end()], folder)
 }
 
-pub fn Memo.learn_home(edit self, home: Home) {
-  homes.remember(edit @room[..@slots * home_bytes], home)
+pub fn Memo.learn_home(edit self, home: Home) { homes.remember(edit @room[..@homes_end()], home) }
+
+// The first call gives the marks up to half of the slots. It forgets every home, since a home's
+// slot depends on how many there are.
+pub fn Memo.make_room_for_marks(edit self) {
+  if @marks is not none or @room.is_empty() { return }
+  slots = min((@room.size / home_bytes).ceil_div(2), @files.ceil_div(8 * home_bytes))
+  @marks = Marks(Span { start: @room.size - slots * home_bytes, end: @room.size }, @files)
+  @room.fill(0)
 }
 
-// Returns which bit of the room is a folder's mark, if it has one.
-inline fn Memo.mark_of(self, folder: Size) -> Size? {
-  if @spacing == 0 { return none }
-  8 * @slots * home_bytes + try place_in_sample(folder, @spacing)
+// Whether a folder could get a mark. Any might, until the sample has been chosen.
+pub inline fn Memo.can_mark(self, folder: Size) -> Bool {
+  if @marks is some(marks) { marks.covers(folder) } else { not @room.is_empty() }
 }
 
-// Whether a folder is known to lead into a circle, or none if that can't be remembered.
-pub inline fn Memo.is_circling(self, folder: Size) -> Bool? {
-  if @spacing == 0 and not @room.is_empty() { return false }
-  bit = try @mark_of(folder)
-  (@room[bit / 8] >> (bit % 8)) & 1 == 1
+// Whether a folder is known to lead into a circle.
+pub inline fn Memo.is_circling(self, folder: Size) -> Bool {
+  @marks is some(marks) and marks.has(@room, folder)
 }
 
+// Call `make_room_for_marks` first. This does nothing for a folder that can't be marked.
 pub fn Memo.mark_circling(edit self, folder: Size) {
-  if @spacing == 0 and not @room.is_empty() {
-    given_up = min(@slots.ceil_div(2), @files.ceil_div(8 * home_bytes))
-    @slots -= given_up
-    @spacing = @files.ceil_div(8 * home_bytes * given_up)
-    @room.fill(0)
-  }
-
-  if @mark_of(folder) is some(bit) { @room[bit / 8] |= u8(1) << (bit % 8) }
+  if @marks is some(marks) { marks.add(edit @room, folder) }
 }

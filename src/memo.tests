@@ -13,6 +13,7 @@ test "a memo takes no more room than it's given, and none as it learns" {
   var memo = Memo(opened, 0)
   reading = sim.bytes_allocated(() => { memo = Memo(opened, 0) })
   expect sim.bytes_allocated(() => { memo = Memo(opened, 1024) }) == reading + 1024
+  expect sim.bytes_allocated(() => memo.make_room_for_marks()) == 0
   expect sim.bytes_allocated(() => memo.mark_circling(7)) == 0
 }
 
@@ -27,6 +28,7 @@ test "a memo only knows what it was told, since homes and marks keep apart" (
   for (number, is_circling) in told {
     folder = Int(number) % files
     if is_circling {
+      memo.make_room_for_marks()
       memo.mark_circling(folder)
       marked.add(folder)
     } else {
@@ -35,7 +37,7 @@ test "a memo only knows what it was told, since homes and marks keep apart" (
   }
 
   for folder in 0..files {
-    expect memo.is_circling(folder) != not marked.has(folder)
+    expect memo.is_circling(folder) == (memo.can_mark(folder) and marked.has(folder))
     expect (memo.recall_home(folder) else label) == label
   }
 }

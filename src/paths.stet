@@ -56,8 +56,8 @@ fn Finder.print_path<E>(self, label: Label, print: fn([u8]) fails E, learn: fn(L
   var names = [label.name; short_path_names], folder = label.folder, landmark = label.folder
   var depth: Size = 1, reach: Size = 0
   loop {
-    if @memo.is_circling(folder) is some(is_known) {
-      if is_known { break }
+    if @memo.can_mark(folder) {
+      if @memo.is_circling(folder) { break }
       reach = depth
     }
 
@@ -97,9 +97,10 @@ pub fn teach(edit taught: Memo, volume: Volume, lesson: Lesson) {
   match lesson {
     :home(home) => taught.learn_home(home)
     :circle(start, reach) => {
+      taught.make_room_for_marks()
       var folder = start
       for _ in 0..reach {
-        if taught.is_circling(folder) == true { break }  // Another climb has been this way.
+        if taught.is_circling(folder) { break }  // Another climb has been this way.
         taught.mark_circling(folder)
         home = (taught.recall_home(folder) else read_home(volume, folder))
           else fail volume.file.error(:changed)
