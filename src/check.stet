@@ -10,6 +10,7 @@ import ./plan { Planner }
 import ./report { Report }
 import ./tree { Tree }
 import ./validate { naming_first_damage }
+import ./validity { Validity }
 import ./window { Window, numbers_of }
 
 pub data Outcome {
@@ -34,36 +35,31 @@ pub fn Outcome.describe_passes(self) -> Text {
   "passes made: {@block_passes} for blocks, {@file_passes} for files, {for_tree}{@path_passes} for paths"
 }
 
-// With more passes than this, one more read of the files matters less than an early refusal.
-const max_passes_before_validation = 64
-
-// Calls `on_valid` once the whole volume is known to keep to the format, and prints nothing before.
-// While the faults fit the queue, that waits for the sweep of the files, which saves reading them
-// twice.
-pub fn print_faults<E>(job: Job, on_valid: fn(), print: fn([u8]) fails E) -> Outcome {
+// Prints the plan and then the faults, but only once the volume is known to be valid. validity.stet
+// says when that is.
+pub fn print_faults<E>(job: Job, print_plan: fn(), print: fn([u8]) fails E) -> Outcome {
   claim if succeeds { result.block_passes <= job.blocks.outline.passes }
   claim if succeeds { result.file_passes <= job.files.outline.passes }
   claim if succeeds and job.tree is some(planned) {
     result.tree is some(checked) and checked.passes <= planned.passes()
   }
 
-  is_valid =
-    job.blocks.outline.passes > max_passes_before_validation or job.budget.inbox_bytes() == 0
-  if is_valid {
-    job.validate_files()
-    on_valid()
-  }
-
+  var validity = Validity.unknown
+  validity.screen_if_urgent(job, print_plan)
   naming_first_damage(job.crew.volume, job.budget, () => with Buffers = job.budget.pool() {
     var memory =
       List.filled_by(job.blocks.room.shelves, _ => List.filled(job.shelf_words(), u64(0)))
-    var report = Report(job, is_valid)
-    block_passes = find_block_faults(job, edit memory, fault => report.add(fault, on_valid, print))
-    if report.is_valid { report.flush(print) }
-    is_screening = not report.is_valid
-    file_passes =
-      find_link_faults(job, is_screening, edit memory, fault => report.add(fault, on_valid, print))
-    report.set_valid(on_valid)
+    var report = Report(job, validity)
+    block_passes = find_block_faults(job, edit memory, fault => {
+      screen_and_add(job, edit report, fault, print_plan, print)
+    })
+
+    if report.validity is :valid { report.flush(print) }
+    file_passes = find_link_faults(job, report.validity, edit memory, fault => {
+      screen_and_add(job, edit report, fault, print_plan, print)
+    })
+
+    report.validity.confirm(print_plan)  // If nothing had screened the files, their sweep has.
     report.flush(print)
     var checked: TreeOutcome? = none
     if job.tree is some(planned) {
@@ -80,11 +76,23 @@ pub fn print_faults<E>(job: Job, on_valid: fn(), print: fn([u8]) fails E) -> Out
   })
 }
 
+// Adds a fault that may have been found before the volume is known to be valid.
+fn screen_and_add<E>(
+  job: Job,
+  edit report: Report,
+  fault: Fault,
+  print_plan: fn(),
+  print: fn([u8]) fails E,
+) {
+  if not report.has_room_for(fault) { report.validity.screen_now(job, print_plan) }
+  report.add(fault, print)
+}
+
 // The report's queue has to be empty, since these faults' numbers begin again from 0.
 fn check_tree<E>(take folders: Tree, edit report: Report, print: fn([u8]) fails E) -> TreeOutcome {
   claim if succeeds { result.passes <= (old folders).plan.passes() }
 
-  fault_passes = folders.find_faults(fault => report.add(fault, () => {}, print))
+  fault_passes = folders.find_faults(fault => report.add(fault, print))
   report.flush(print)
   listing_passes = folders.find_cut_off(files => report.add_cut_off(files, print))
   TreeOutcome { cut_off: report.cut_off, passes: fault_passes + listing_passes }
@@ -103,11 +111,11 @@ fn find_block_faults<E>(job: Job, edit memory: [List<u64>], report: fn(Fault) fa
 
 fn find_link_faults<E>(
   job: Job,
-  is_screening: Bool,
+  validity: Validity,
   edit memory: [List<u64>],
   report: fn(Fault) fails E,
 ) -> Int {
-  var sweep = LinkSweep(job, is_screening)
+  var sweep = LinkSweep(job, validity)
   each_pass(
     job,
     job.files,

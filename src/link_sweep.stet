@@ -14,14 +14,15 @@ import ./reader { Reader, eight_pairs, pair_bytes }
 import ./run_list
 import ./screen { Owners }
 import ./span { Span }
+import ./validity { Validity }
 import ./volume { FileKind, FileRecord, Volume, parse_file, root, word_bytes, words_in }
 import ./window { Window, numbers_of }
 
-// If `is_screening`, it also screens all the files and the owners.
-pub type LinkSweep { job: read Job, is_screening: Bool, part_size: Size }
+// If the volume's validity is unknown as it begins, it also screens all the files and the owners.
+pub type LinkSweep { job: read Job, validity: Validity, part_size: Size }
 
-pub fn LinkSweep.new(job: Job, is_screening: Bool) -> LinkSweep {
-  LinkSweep { job, is_screening, part_size: job.files.survey.total }
+pub fn LinkSweep.new(job: Job, validity: Validity) -> LinkSweep {
+  LinkSweep { job, validity, part_size: job.files.survey.total }
 }
 
 // How many faults a worker has left in its side buffer, for the files from its part's start to
@@ -36,13 +37,18 @@ pub fn LinkSweep.add_pass<E>(
 ) {
   crew = @job.crew
   room = @job.budget.side_bytes() / fault_bytes
-  (is_screening, owner_bytes) = (@is_screening, @job.budget.owner_buffer_bytes())
+  (validity, owner_bytes) = (@validity, @job.budget.owner_buffer_bytes())
   var left = numbers_of(windows)
   while left.size() > 0 {
     round = Span { ..left, end: min(left.end, left.start + crew.size * @part_size) }
     parts = crew.map((worker, volume) => with_reader(worker, :main, (edit reader) => {
       own = part(round, worker, crew.size)
-      var owners: Owners? = if is_screening { Owners(volume, own, owner_bytes) } else { none }
+      var owners: Owners? = if validity is :unknown {
+        Owners(volume, own, owner_bytes)
+      } else {
+        none
+      }
+
       findings = with_buffer(worker, :side, (edit found) => {
         compare_part(volume, windows, shelves, own, edit reader, edit owners, edit found)
       })

@@ -9,7 +9,7 @@ import ./listing { CutOff, Lines, Listing, print_fault }
 import ./memo { Memo }
 import ./mentions { Mentions, find_mentions }
 import ./span { Span }
-import ./validate { screen_files_and_owners }
+import ./validity { Validity }
 
 pub type Report {
   job: read Job,
@@ -17,43 +17,39 @@ pub type Report {
   mentions: Mentions,
   memo: Memo,
   expected_mentions: Size = 0,  // the queue's faults have at least this many
-  pub readonly is_valid: Bool,  // whether the volume is known to keep to the format
+  pub validity: Validity,       // nothing is printed while it's unknown
   pub readonly faults: Size = 0,
   pub readonly cut_off: Size = 0,
   pub readonly passes: Size = 0,
 }
   claim @queue.size <= @job.budget.faults
 
-pub fn Report.new(job: Job, is_valid: Bool) -> Report {
+pub fn Report.new(job: Job, validity: Validity) -> Report {
   claim if succeeds { result.mentions.budget == job.budget }
 
   var queue = List<PackedFault>()
   queue.reserve_exact(job.budget.faults)
   Report {
     job,
-    is_valid,
+    validity,
     queue,
     mentions: Mentions(job.budget),
     memo: Memo(job.crew.volume, job.budget.memo_bytes),
   }
 }
 
-// Call this when the files and the owners have been screened, as all the other records have.
-pub fn Report.set_valid(edit self, on_valid: fn()) {
-  if not replace(edit @is_valid, true) { on_valid() }
+pub fn Report.has_room_for(self, fault: Fault) -> Bool {
+  @queue.size < @job.budget.faults
+    and @expected_mentions + fault.least_mentions() <= @mentions.room()
 }
 
-// Takes the next fault. Call `flush` after the last one.
-pub fn Report.add<E>(edit self, fault: Fault, on_valid: fn(), print: fn([u8]) fails E) {
-  @faults += 1
-  if @queue.size == @job.budget.faults
-      or @expected_mentions + fault.least_mentions() > @mentions.room() {
-    if not @is_valid { screen_files_and_owners(@job.crew, @job.budget) }
-    @set_valid(on_valid)
-    @flush(print)
-  }
+// Takes the next fault, after printing the queue if that has no room. Call `flush` after the last.
+pub fn Report.add<E>(edit self, fault: Fault, print: fn([u8]) fails E) {
+  require @validity is :valid or @has_room_for(fault)
 
-  if @is_valid and @queue.is_empty() and fault.least_mentions() == 0 {
+  @faults += 1
+  if not @has_room_for(fault) { @flush(print) }
+  if @validity is :valid and @queue.is_empty() and fault.least_mentions() == 0 {
     print_fault(fault, print)
   } else {
     @queue.push(fault.packed())
@@ -63,7 +59,7 @@ pub fn Report.add<E>(edit self, fault: Fault, on_valid: fn(), print: fn([u8]) fa
 
 // Prints all the faults in the queue.
 pub fn Report.flush<E>(edit self, print: fn([u8]) fails E) {
-  require @is_valid
+  require @validity is :valid
   claim if succeeds { @queue.is_empty() }
 
   middle = @queue.partition_point(fault => fault.unpacked().subject() is :blocks)

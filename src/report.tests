@@ -18,11 +18,9 @@ test "each of a file's faults in the tree is followed by its own entries" {
     :tree(:not_a_folder, 2, 2),
     :tree(:wrong_home, 2, 0),
   ]
-  var report = Report(job, true), printed = List<u8>()
+  var report = Report(job, :valid), printed = List<u8>()
   with Buffers = job.budget.pool() {
-    for fault in faults {
-      report.add(fault, () => {}, bytes => printed.extend(bytes))
-    }
+    for fault in faults { report.add(fault, bytes => printed.extend(bytes)) }
 
     report.flush(bytes => printed.extend(bytes))
   }
