@@ -3,7 +3,6 @@
 // Each window gives the sweep its claims as runs, in order of their starts. The sweep knows nothing
 // else about windows, so a fault that crosses from one to the next is still found as one fault.
 
-import ./bitmaps
 import ./buffers { Buffers }
 import ./fault { BlockProblem, Fault, block_problem }
 import ./packed_list
@@ -49,23 +48,18 @@ pub fn BlockSweep.add_window<E>(
   table: [u64],
   report: fn(Fault) fails E,
 ) {
-  match window.kind {
+  match window.layout() {
     :empty => {}
-    :bitmaps(grain) => {
-      layout = bitmaps.Layout { grain, mapped: window.occupied }
-      layout.each_run(table, run => @add_run(run, report))
-    }
-    :run_list => {
+    :bitmaps(layout) => layout.each_run(table, run => @add_run(run, report))
+    :run_list(_) => {
       for extent in run_list.first_number_highest(table) { @add_run(extent_blocks(extent), report) }
       listed = run_list.listed(table)
       count = listed.partition_point(extent => extent_blocks(extent).start < window.numbers.end)
       @add_runs(count, position => extent_blocks(listed[position]), report)
     }
-    :packed_list(length_bits) => {
-      layout = packed_list.Layout { start: window.occupied.start, length_bits }
+    :packed_list(layout) =>
       @add_runs(packed_list.count(table), position => layout.get(table, position), report)
-    }
-    :counters(_) => panic("only files have counters")
+    :counters(_, _) => panic("only files have counters")
   }
 }
 

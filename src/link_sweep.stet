@@ -16,7 +16,7 @@ import ./screen { Owners }
 import ./span { Span }
 import ./validity { Validity }
 import ./volume { FileKind, FileRecord, Volume, parse_file, root, word_bytes, words_in }
-import ./window { Window, numbers_of }
+import ./window { Layout, Window, numbers_of }
 
 // If the volume's validity is unknown as it begins, it also screens all the files and the owners.
 pub type LinkSweep { job: read Job, validity: Validity, part_size: Size }
@@ -247,14 +247,14 @@ fn fault_of(file: Size, record: [u8], names: Size) -> Fault? {
 
 // Reads a finished table's counts of names, file by file.
 type Names {
-  window: Window,
+  layout: Layout,
   table: [u64],
   next: Size,    // the first file that hasn't been counted
   listed: Size,  // how much of the table's list is about earlier files
 }
 
 fn Names.new(window: Window, table: [u64], next: Size) -> Names {
-  var names = Names { window, table, next, listed: 0 }, high = names.list_size()
+  var names = Names { layout: window.layout(), table, next, listed: 0 }, high = names.list_size()
   while names.listed < high {
     middle = (names.listed + high) / 2
     if names.listed_file(middle) < next { names.listed = middle + 1 } else { high = middle }
@@ -265,23 +265,20 @@ fn Names.new(window: Window, table: [u64], next: Size) -> Names {
 
 // Every kind of table has a sorted list of files. For counters, those are the overflows.
 fn Names.list_size(self) -> Size {
-  match @window.kind {
+  match @layout {
     :empty => 0
-    :run_list => run_list.listed(@table).size
+    :run_list(_) => run_list.listed(@table).size
     :packed_list(_) => packed_list.count(@table)
-    :counters(_) => counters.overflow_count(@table)
+    :counters(_, _) => counters.overflow_count(@table)
     :bitmaps(_) => panic("only blocks have bitmaps")
   }
 }
 
 inline fn Names.listed_file(self, position: Size) -> Int {
-  start = @window.occupied.start
-  match @window.kind {
-    :run_list => Int(run_list.listed(@table)[position])
-    :packed_list(length_bits) =>
-      packed_list.Layout { start, length_bits }.get(@table, position).start
-    :counters(bits) =>
-      start + counters.Layout { bits, count: @window.occupied.size() }.overflow(@table, position)
+  match @layout {
+    :run_list(_) => Int(run_list.listed(@table)[position])
+    :packed_list(layout) => layout.get(@table, position).start
+    :counters(layout, first) => first + layout.overflow(@table, position)
     :empty | :bitmaps(_) => panic("its list is empty")
   }
 }
@@ -291,17 +288,20 @@ fn Names.count_next(edit self, edit counts: [u64]) {
   claim never allocates
 
   files = Span { start: @next, end: @next + counts.size }
-  counted = files.overlap(@window.occupied)
-  var weight = u64(1)
-  if @window.kind is not :counters(_) or counted != files { counts.fill(0) }
-  if @window.kind is :counters(bits) and counted.size() > 0 {
-    layout = counters.Layout { bits, count: @window.occupied.size() }
-    edit own = counts[counted.start - files.start..counted.end - files.start]
-    layout.read(@table, counted.start - @window.occupied.start, edit own)
-    weight <<= bits
+  var weight = u64(1)  // how many names each item of the list stands for
+  if @layout is :counters(layout, first) {
+    counted = files.overlap(Span { start: first, end: first + layout.count })
+    if counted != files { counts.fill(0) }
+    if counted.size() > 0 {
+      edit own = counts[counted.start - files.start..counted.end - files.start]
+      layout.read(@table, counted.start - first, edit own)
+      weight <<= layout.bits
+    }
+  } else {
+    counts.fill(0)
   }
 
-  if @window.kind is :run_list and files.start == @window.numbers.start {
+  if @layout is :run_list(first) and files.start == first {
     counts[0] = u64(run_list.first_number_count(@table))
   }
 

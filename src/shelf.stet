@@ -2,9 +2,7 @@
 // that it stays in that core's cache, but any worker may add to it.
 
 import ./bitmaps
-import ./counters
 import ./grain { Grain }
-import ./packed_list
 import ./pick { group_bytes }
 import ./run_list
 import ./span { Span }
@@ -142,6 +140,7 @@ simd fn Claims.work_out(edit self, group: [u8], survey: Survey, windows: [Window
 
 // Finds the words of the simple claims that fall in bitmaps of the usual grain, and starts to fetch
 // them. Returns a bit for each of the other extents, which then claim nothing here.
+// This is a shortcut past `Window.layout`, and has to find the word that its bitmap's `add` would.
 simd fn Claims.locate(edit self, words: [u64], windows: [Window], grain: Grain) -> u64 {
   var others = u64(0)
   for k in 0..64 {
@@ -171,15 +170,14 @@ inline fn add_extent(edit words: [u64], survey: Survey, windows: [Window], exten
   window = window_for(windows, survey, blocks.start) else return false
   if blocks.end > survey.total { return false }
   edit table = words[window.table.start..window.table.end]
-  match window.kind {
-    :bitmaps(grain) => bitmaps.Layout { grain, mapped: window.occupied }.add(edit table, extent)
-    :run_list => {
-      run_list.add(edit table, extent, blocks.start == window.numbers.start)
+  match window.layout() {
+    :bitmaps(layout) => layout.add(edit table, extent)
+    :run_list(first) => {
+      run_list.add(edit table, extent, blocks.start == first)
       true
     }
-    :packed_list(length_bits) =>
-      packed_list.Layout { start: window.occupied.start, length_bits }.add(edit table, blocks)
-    :empty | :counters(_) => false
+    :packed_list(layout) => layout.add(edit table, blocks)
+    :empty | :counters(_, _) => false
   }
 }
 
@@ -197,14 +195,10 @@ simd fn add_targets(
     window = window_for(windows, survey, file) else return false
     edit table = words[window.table.start..window.table.end]
     var added = 1
-    match window.kind {
-      :counters(bits) => {
-        layout = counters.Layout { bits, count: window.occupied.size() }
-        added = layout.add_row(edit table, window.occupied.start, rest) else return false
-      }
-      :run_list => run_list.add(edit table, u64(file), file == window.numbers.start)
-      :packed_list(length_bits) => {
-        layout = packed_list.Layout { start: window.occupied.start, length_bits }
+    match window.layout() {
+      :counters(layout, first) => added = layout.add_row(edit table, first, rest) else return false
+      :run_list(first) => run_list.add(edit table, u64(file), file == first)
+      :packed_list(layout) => {
         if not layout.add(edit table, Span { start: file, end: file + 1 }) { return false }
       }
       :empty | :bitmaps(_) => return false
@@ -220,15 +214,12 @@ simd fn add_targets(
 fn finish_table(window: Window, edit table: [u64], edit scratch: [u8]) -> u64? {
   claim never allocates
 
-  match window.kind {
+  match window.layout() {
     :empty => {}
-    :packed_list(length_bits) => packed_list.Layout {
-      start: window.occupied.start,
-      length_bits,
-    }.finish(edit table, edit scratch)
-    :bitmaps(grain) => bitmaps.Layout { grain, mapped: window.occupied }.finish(edit table)
-    :run_list => return run_list.finish(edit table)
-    :counters(bits) => counters.Layout { bits, count: window.occupied.size() }.finish(edit table)
+    :packed_list(layout) => layout.finish(edit table, edit scratch)
+    :bitmaps(layout) => layout.finish(edit table)
+    :run_list(_) => return run_list.finish(edit table)
+    :counters(layout, _) => layout.finish(edit table)
   }
 
   none

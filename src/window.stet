@@ -39,6 +39,28 @@ pub fn Window.table_in(self, shelves: [List<u64>]) -> [u64] {
   shelves[@shelf][@table.start..@table.end]
 }
 
+// How a window's table is laid out. `first` is the number that a run list keeps apart from the
+// others, or the file that has the first counter.
+pub type Layout =
+  | empty
+  | run_list(first: Size)
+  | packed_list(packed_list.Layout)
+  | bitmaps(bitmaps.Layout)
+  | counters(counters.Layout, first: Size)
+
+// A table doesn't record its layout, so the code that fills it and the code that reads it have to
+// agree. They do by getting it from here.
+pub inline fn Window.layout(self) -> Layout {
+  match @kind {
+    :empty => :empty
+    :run_list => :run_list(@numbers.start)
+    :packed_list(length_bits) =>
+      :packed_list(packed_list.Layout { start: @occupied.start, length_bits })
+    :bitmaps(grain) => :bitmaps(bitmaps.Layout { grain, mapped: @occupied })
+    :counters(bits) => :counters(counters.Layout { bits, count: @occupied.size() }, @occupied.start)
+  }
+}
+
 // A table has some fixed words, and each further word holds `word_items` references if it's a run
 // list, and that many numbers otherwise.
 pub data Shape { fixed_words: Int, word_items: Int }
