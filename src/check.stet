@@ -77,14 +77,17 @@ pub fn print_faults<E>(job: Job, print_plan: fn(), print: fn([u8]) fails E) -> O
 }
 
 // Adds a fault that may have been found before the volume is known to be valid.
-fn screen_and_add<E>(
+inline fn screen_and_add<E>(
   job: Job,
   edit report: Report,
   fault: Fault,
   print_plan: fn(),
   print: fn([u8]) fails E,
 ) {
-  if not report.has_room_for(fault) { report.validity.screen_now(job, print_plan) }
+  if report.validity is :unknown and not report.has_room_for(fault) {
+    report.validity.screen_now(job, print_plan)
+  }
+
   report.add(fault, print)
 }
 

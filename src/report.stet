@@ -38,15 +38,14 @@ pub fn Report.new(job: Job, validity: Validity) -> Report {
   }
 }
 
-pub fn Report.has_room_for(self, fault: Fault) -> Bool {
+pub inline fn Report.has_room_for(self, fault: Fault) -> Bool {
   @queue.size < @job.budget.faults
     and @expected_mentions + fault.least_mentions() <= @mentions.room()
 }
 
-// Takes the next fault, after printing the queue if that has no room. Call `flush` after the last.
+// Takes the next fault. If there's no room, it first prints the queue, for which the volume has to
+// be known to be valid. Call `flush` after the last one.
 pub fn Report.add<E>(edit self, fault: Fault, print: fn([u8]) fails E) {
-  require @validity is :valid or @has_room_for(fault)
-
   @faults += 1
   if not @has_room_for(fault) { @flush(print) }
   if @validity is :valid and @queue.is_empty() and fault.least_mentions() == 0 {

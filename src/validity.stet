@@ -23,7 +23,7 @@ pub fn Validity.screen_if_urgent(edit self, job: Job, print_plan: fn()) {
 }
 
 pub fn Validity.screen_now(edit self, job: Job, print_plan: fn()) {
-  if self is :unknown { screen_files_and_owners(job.crew, job.budget) }
+  screen_files_and_owners(job.crew, job.budget)
   @confirm(print_plan)
 }
 
