@@ -2,7 +2,7 @@
 // from its number, so a volume of any size is written in a fixed amount of memory.
 //
 // An item is a file or a folder that's in use. The items form a tree, and each claims one slot of
-// blocks, in a scattered order. References are dense in some places and sparse in others: each zone
+// blocks, in a scattered order. References are dense in some places and sparse in others: each band
 // of the volume has small slots that are packed together and then large ones with gaps, and the
 // last file numbers are mostly unused.
 
@@ -12,7 +12,7 @@ import ./span { Span }
 import ./volume { Counts, FileRecord, Label, extent_word, root }
 
 const folder_size = 100
-const zones = 4
+const bands = 4
 const small_slot_blocks = 4
 const large_slot_blocks = 1024
 const large_slot_share = 16   // One slot in this many is large.
@@ -87,12 +87,12 @@ fn Archive.slot_of(self, item: Int) -> Int { Int(i128(item) * @slot_step % @item
 
 // Returns the blocks that are set aside for a slot. The slots follow each other with no gaps.
 fn Archive.slot_room(self, slot: Int) -> Span {
-  zone_slots = @items.ceil_div(zones)
-  large_slots = zone_slots / large_slot_share
-  small_slots = zone_slots - large_slots
-  large_before = slot / zone_slots * large_slots + max(slot % zone_slots - small_slots, 0)
+  band_slots = @items.ceil_div(bands)
+  large_slots = band_slots / large_slot_share
+  small_slots = band_slots - large_slots
+  large_before = slot / band_slots * large_slots + max(slot % band_slots - small_slots, 0)
   start = large_before * large_slot_blocks + (slot - large_before) * small_slot_blocks
-  is_small = slot % zone_slots < small_slots
+  is_small = slot % band_slots < small_slots
   Span { start, end: start + if is_small { small_slot_blocks } else { large_slot_blocks } }
 }
 
@@ -196,19 +196,19 @@ pub fn Archive.counts(self) -> Counts {
 pub fn Archive.save(self, path: Path) {
   io.save_with(path, add => {
     add(@counts().header())
-    @each_free_run(run => add(pair_bytes([u64(run.start), u64(run.end)])))
-    @each_file(file => add(pair_bytes(file.words())))
+    @each_free_run(run => add(encode_pair([u64(run.start), u64(run.end)])))
+    @each_file(file => add(encode_pair(file.words())))
     @each_extent((_, blocks) => add(extent_word(blocks).le_bytes()))
     @each_extent((owner, _) => add(u64(owner).le_bytes()))
     @each_entry((target, _) => add(u64(target).le_bytes()))
-    @each_entry((_, label) => add(pair_bytes(label.words())))
+    @each_entry((_, label) => add(encode_pair(label.words())))
     for style in NameStyle.all {
       for position in 0..folder_size { add(style.name_for(position).pad_end(name_room)) }
     }
   })
 }
 
-fn pair_bytes(words: [u64; 2]) -> [u8; 16] {
+fn encode_pair(words: [u64; 2]) -> [u8; 16] {
   var bytes = [u8(0); 16]
   bytes.store_le64(0, words[0])
   bytes.store_le64(8, words[1])

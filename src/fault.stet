@@ -81,12 +81,20 @@ pub fn Fault.least_mentions(self) -> Size {
 pub data PackedFault { head: u64, rest: u64 }
 
 const tag_bits = 16
-const first_link_tag = 4  // the tags before it are the block problems
-const tree_tag = 7
+
+// The tag's lowest bits are its kind: one of the four block problems, one of the three link
+// problems, or any fault in the tree.
+const kind_bits = 3
+const kind_mask = (1 << kind_bits) - 1
+const first_link_kind = 4
+const tree_kind = first_link_kind + 3
+
+const tree_problem_bits = 2
+const tree_problem_mask = (1 << tree_problem_bits) - 1
 
 // A link fault's second word has the recorded count, and the lower half of the count of names. The
-// upper half is in the tag, above the three bits of the problem. A tree fault's second word has its
-// count above two bits for the problem.
+// upper half is in the tag, above the kind. A tree fault's second word has its count above its
+// problem.
 pub fn Fault.packed(self) -> PackedFault {
   match self {
     :blocks(problem, blocks) => PackedFault {
@@ -94,20 +102,20 @@ pub fn Fault.packed(self) -> PackedFault {
       rest: u64(blocks.end),
     }
     :links(problem, file, names) => {
-      (tag, recorded) = match problem {
-        :wrong_count(recorded) => (first_link_tag, recorded)
-        :no_name => (first_link_tag + 1, 0)
-        :unused => (first_link_tag + 2, 0)
+      (kind, recorded) = match problem {
+        :wrong_count(recorded) => (first_link_kind, recorded)
+        :no_name => (first_link_kind + 1, 0)
+        :unused => (first_link_kind + 2, 0)
       }
 
       PackedFault {
-        head: (u64(file) << tag_bits) | u64(u16(((names >> 32) << 3) | tag)),
+        head: (u64(file) << tag_bits) | u64(u16(((names >> 32) << kind_bits) | kind)),
         rest: (u64(recorded) << 32) | u64(u32.wrap(names)),
       }
     }
     :tree(problem, file, count) => PackedFault {
-      head: (u64(file) << tag_bits) | tree_tag,
-      rest: (u64(count) << 2) | u64(Int(problem)),
+      head: (u64(file) << tag_bits) | tree_kind,
+      rest: (u64(count) << tree_problem_bits) | u64(Int(problem)),
     }
   }
 }
@@ -116,7 +124,7 @@ pub fn Fault.packed(self) -> PackedFault {
 pub spec fn start_of(fault: PackedFault) -> Int { fault.head >> tag_bits }
 
 pub spec fn end_of(fault: PackedFault) -> Int {
-  if fault.head & 7 < first_link_tag { fault.rest } else { start_of(fault) + 1 }
+  if fault.head & kind_mask < first_link_kind { fault.rest } else { start_of(fault) + 1 }
 }
 
 pub inline fn PackedFault.start(self) -> Size { Int(@head >> tag_bits) }
@@ -125,11 +133,11 @@ pub inline fn PackedFault.numbers(self) -> Span {
   claim result.start == start_of(self) and result.end == end_of(self)
 
   start = @start()
-  Span { start, end: if @head & 7 < first_link_tag { Int(@rest) } else { start + 1 } }
+  Span { start, end: if @head & kind_mask < first_link_kind { Int(@rest) } else { start + 1 } }
 }
 
 inline fn PackedFault.tree_problem(self) -> TreeProblem? {
-  if @head & 7 == tree_tag { TreeProblem.all[@rest & 3] } else { none }
+  if @head & kind_mask == tree_kind { TreeProblem.all[@rest & tree_problem_mask] } else { none }
 }
 
 // Whether it's followed by the entries that are in its file.
@@ -141,16 +149,23 @@ pub inline fn PackedFault.lists_references(self) -> Bool {
 }
 
 pub fn PackedFault.unpacked(self) -> Fault {
-  if @tree_problem() is some(problem) { return :tree(problem, @start(), Int(@rest >> 2)) }
-  tag = Int(@head & 7)
-  if tag < first_link_tag { return :blocks(BlockProblem.all[tag], @numbers()) }
-  problem: LinkProblem = match tag - first_link_tag {
+  if @tree_problem() is some(problem) {
+    return :tree(problem, @start(), Int(@rest >> tree_problem_bits))
+  }
+
+  kind = Int(@head & kind_mask)
+  if kind < first_link_kind { return :blocks(BlockProblem.all[kind], @numbers()) }
+  problem: LinkProblem = match kind - first_link_kind {
     0 => :wrong_count(u32(@rest >> 32))
     1 => :no_name
     else => :unused
   }
 
-  :links(problem, @numbers().start, (Int(u16.wrap(@head) >> 3) << 32) | Int(u32.wrap(@rest)))
+  :links(
+    problem,
+    @numbers().start,
+    (Int(u16.wrap(@head) >> kind_bits) << 32) | Int(u32.wrap(@rest)),
+  )
 }
 
 test "a fault is unpacked as it was, at the limits of its numbers" (

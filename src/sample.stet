@@ -1,7 +1,7 @@
 // Where there's no room to remember something of every file, it's kept for a sample: one file in
 // each run of `spacing` numbers. That's scattered, since folders may be numbered at even steps.
 
-import ./sieve { scattered }
+import ./scatter { scattered }
 
 // Returns the number of a file's run, if it's the one that stands for it.
 pub inline fn place_in_sample(file: Size, spacing: Size) -> Size? {

@@ -4,6 +4,7 @@
 // cells where a reference to it could start. A cell has two bits, and the first is quick to find.
 
 import ./fault { PackedFault, end_of, start_of }
+import ./scatter { scattered }
 import ./span { Span }
 import ./survey { Region, RegionBits, Survey }
 import ./volume { word_bytes, words_in }
@@ -141,8 +142,6 @@ inline fn set_bit(edit words: [u64], bit: u64) {
 
   words[word_of(words, bit)] |= u64(1) << Int(bit & 63)
 }
-
-pub fn scattered(cell: u64) -> u64 { (cell *% 0x9e37_79b9_7f4a_7c15) >> 32 }
 
 inline fn word_of(words: [u64], bit: u64) -> Size { Int(bit >> 6) & (words.size - 1) }
 
