@@ -5,7 +5,7 @@
 part of tree
 
 // Where a folder's homes lead: into a circle, to a wrong home or a file that isn't a folder, or to
-// the root. They're in order from worst to best.
+// the root.
 type Standing = unknown | circling | stranded | attached
 
 // Returns the file that a folder's home is in, or none if it isn't a folder or its home is wrong.

@@ -1,7 +1,21 @@
 // Lists the files that are cut off from the root. In a pass, each of a window's files gets a
-// verdict: a folder's is its own standing, and a plain file's is the best of its names' folders'.
+// verdict: a folder's comes from its own standing, and a plain file's from the best of its names'
+// folders'.
 
 part of tree
+
+// Whether a file is cut off, and why. They're in order from worst to best, and the first is where
+// each file begins.
+type Verdict = nameless | circling | stranded | not_cut_off
+
+inline fn verdict_for(standing: Standing) -> Verdict {
+  match standing {
+    :unknown => panic("a climb always finds a standing")
+    :circling => :circling
+    :stranded => :stranded
+    :attached => :not_cut_off
+  }
+}
 
 // Files are listed this many at a time, so that the workers can find their paths side by side.
 const batch_size = 512
@@ -19,7 +33,7 @@ pub fn Tree.find_cut_off<E>(edit self, list: fn([CutOff]) fails E) -> Int {
     passes += 1
     for file in files.start..files.end {
       verdict = @verdict(file - files.start)
-      if verdict is :attached { continue }
+      if verdict is :not_cut_off { continue }
       if size == batch_size { list(batch[..replace(edit size, 0)]) }
       batch[size] = CutOff { file, is_circling: verdict is :circling }
       size += 1
@@ -36,16 +50,18 @@ fn Tree.doubt(edit self, file: Size) {
   @plan.doubts.set(edit @shelves, file / @plan.spacing, 1)
 }
 
-// Returns the standing of a folder, or of a file that holds names. Few have to be climbed again.
-inline fn Tree.settled_standing(edit self, file: Size) -> Standing {
-  if @plan.doubts.get(@shelves, file / @plan.spacing) == 0 { :attached } else { @standing(file) }
+// Returns the verdict on what's in a folder, or in a file that holds names. Few have to be climbed
+// again.
+inline fn Tree.verdict_within(edit self, file: Size) -> Verdict {
+  is_doubted = @plan.doubts.get(@shelves, file / @plan.spacing) != 0
+  if is_doubted { verdict_for(@standing(file)) } else { :not_cut_off }
 }
 
-inline fn Tree.verdict(self, index: Size) -> Standing {
-  Standing.all[@plan.verdicts.get(@shelves, index)]
+inline fn Tree.verdict(self, index: Size) -> Verdict {
+  Verdict.all[@plan.verdicts.get(@shelves, index)]
 }
 
-inline fn Tree.set_verdict(edit self, index: Size, verdict: Standing) {
+inline fn Tree.set_verdict(edit self, index: Size, verdict: Verdict) {
   @plan.verdicts.set(edit @shelves, index, u64(Int(verdict)))
 }
 
@@ -53,21 +69,21 @@ fn Tree.give_verdicts(edit self, files: Span) {
   job = @job
   volume = job.crew.volume
   @plan.verdicts.clear(edit @shelves)
-  var latest: Size = root, standing = Standing.attached
+  var latest: Size = root, verdict = Verdict.not_cut_off
   survey = job.files.survey
   for zone in 0..survey.zones.size {
     if not survey.zone_numbers(zone).meets(files) { continue }
     each_entry(volume, survey.zone_records(zone), (_, target, folder) => {
       if not files.has(target) { return }
-      if folder != latest { (latest, standing) = (folder, @settled_standing(folder)) }
+      if folder != latest { (latest, verdict) = (folder, @verdict_within(folder)) }
       index = target - files.start
-      if Int(standing) > Int(@verdict(index)) { @set_verdict(index, standing) }
+      if Int(verdict) > Int(@verdict(index)) { @set_verdict(index, verdict) }
     })
   }
 
   each_file(volume, files, (file, record) => match record.kind {
-    :unused => @set_verdict(file - files.start, :attached)
-    :folder => @set_verdict(file - files.start, @settled_standing(file))
+    :unused => @set_verdict(file - files.start, :not_cut_off)
+    :folder => @set_verdict(file - files.start, @verdict_within(file))
     :file => {}
   })
 }

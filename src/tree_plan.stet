@@ -11,7 +11,16 @@ import ./volume { Counts }
 // A file's tally has this many bits, and then an entry's number, a folder's or a count.
 pub const tally_flag_bits = 6
 
-pub const standing_bits = 2
+const standing_bits = 2
+const doubt_bits = 1
+const verdict_bits = 2
+
+// The standings and their doubts get up to one word in this many. They only save climbing, while
+// the room that's left for the tallies sets the number of passes.
+const standings_share = 4
+
+// The zones' folders only save reading, so they're left out if they'd take over one in this many.
+const zones_share = 8
 
 pub type TreePlan {
   pub readonly files: Size,
@@ -39,10 +48,10 @@ pub fn TreePlan.new(counts: Counts, zone_count: Size, words: Int) -> TreePlan {
   claim result.words() <= words
 
   files = counts.files
-  spacing = files.ceil_div(fitting(words / 4, standing_bits + 1, files))
+  spacing = files.ceil_div(fitting(words / standings_share, standing_bits + doubt_bits, files))
   standings = Row { start: 0, bits: standing_bits, size: files.ceil_div(spacing) }
-  doubts = Row { start: standings.end(), bits: 1, size: standings.size }
-  zone_items = if 2 * zone_count <= words / 8 { 2 * zone_count } else { 0 }
+  doubts = Row { start: standings.end(), bits: doubt_bits, size: standings.size }
+  zone_items = if 2 * zone_count <= words / zones_share { 2 * zone_count } else { 0 }
   zones = Row { start: doubts.end(), bits: files.bit_width(), size: zone_items }
   start = zones.end()
   bits = tally_flag_bits + max(files, counts.entries).bit_width()
@@ -55,8 +64,8 @@ pub fn TreePlan.new(counts: Counts, zone_count: Size, words: Int) -> TreePlan {
     tallies: Row { start, bits, size: window_size(words - start, bits, files) },
     verdicts: Row {
       start,
-      bits: standing_bits,
-      size: window_size(words - start, standing_bits, files),
+      bits: verdict_bits,
+      size: window_size(words - start, verdict_bits, files),
     },
   }
 }
