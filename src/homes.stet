@@ -41,29 +41,32 @@ pub inline fn load_home(bytes: [u8], index: Size) -> Home {
   }
 }
 
+// The table is the first slots of some room.
+pub data Homes { slots: Size }
+
 // A home has two slots that it can be in. The first keeps most folders apart, and the second is
 // scattered, for those whose numbers are a multiple of the count of slots apart.
-inline fn first_slot(table: [u8], folder: Size) -> Size { folder % (table.size / home_bytes) }
+inline fn Homes.first_slot(self, folder: Size) -> Size { folder % @slots }
 
-inline fn second_slot(table: [u8], folder: Size) -> Size {
-  Int(splitmix.mix(u64(folder)) % u64(table.size / home_bytes))
+inline fn Homes.second_slot(self, folder: Size) -> Size {
+  Int(splitmix.mix(u64(folder)) % u64(@slots))
 }
 
-pub fn recall(table: [u8], folder: Size) -> Label? {
-  if table.is_empty() or folder == root { return none }
-  var found = load_home(table, first_slot(table, folder))
-  if found.folder != folder { found = load_home(table, second_slot(table, folder)) }
+pub fn Homes.recall(self, room: [u8], folder: Size) -> Label? {
+  if @slots == 0 or folder == root { return none }
+  var found = load_home(room, @first_slot(folder))
+  if found.folder != folder { found = load_home(room, @second_slot(folder)) }
   if found.folder != folder { return none }
   start = Int(found.name_start)
   Label { folder: Int(found.parent), name: Span { start, end: start + found.name_size } }
 }
 
 // Only a high home takes another's slot.
-pub fn remember(edit table: [u8], home: Home) {
+pub fn Homes.remember(self, edit room: [u8], home: Home) {
   folder = Int(home.folder)
-  if table.is_empty() or recall(table, folder) is not none { return }
-  first = load_home(table, first_slot(table, folder))
+  if @slots == 0 or @recall(room, folder) is not none { return }
+  first = load_home(room, @first_slot(folder))
   is_taken = first.folder != root and (first.is_high or not home.is_high)
-  slot = if is_taken { second_slot(table, folder) } else { first_slot(table, folder) }
-  if home.is_high or load_home(table, slot).folder == root { store_home(edit table, slot, home) }
+  slot = if is_taken { @second_slot(folder) } else { @first_slot(folder) }
+  if home.is_high or load_home(room, slot).folder == root { store_home(edit room, slot, home) }
 }

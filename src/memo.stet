@@ -4,7 +4,7 @@
 // A circle can have more folders than that. So once one has been found, up to half of the homes'
 // room goes to marks, a bit each, on the folders that lead into a circle, or on a sample of them.
 
-import ./homes { Home, home_bytes }
+import ./homes { Home, Homes, home_bytes }
 import ./marks { Marks }
 import ./span { Span }
 import ./volume { Label, Volume }
@@ -13,6 +13,7 @@ pub type Memo {
   files: Size,
   names: List<u8>,
   room: List<u8>,  // the slots for homes, and then any marks
+  homes: Homes,
   marks: Marks? = none,
 }
   claim every method { @bytes() == (old self).bytes() }
@@ -28,25 +29,26 @@ pub fn Memo.new(volume: Volume, bytes: Size) -> Memo {
   )
   volume.read(:names, 0, edit names)
   slots = min((bytes - names.size) / home_bytes, volume.counts.files)
-  Memo { files: volume.counts.files, names, room: List.filled(slots * home_bytes, u8(0)) }
+  Memo {
+    files: volume.counts.files,
+    names,
+    room: List.filled(slots * home_bytes, u8(0)),
+    homes: Homes { slots },
+  }
 }
 
 pub fn Memo.name(self, place: Span) -> [u8]? { @names.slice(place.start, place.end) }
 
-inline fn Memo.homes_end(self) -> Size { @marks?.start else @room.size }
+pub fn Memo.recall_home(self, folder: Size) -> Label? { @homes.recall(@room, folder) }
 
-pub fn Memo.recall_home(self, folder: Size) -> Label? {
-  homes.recall(@room[..@homes_end()], folder)
-}
-
-pub fn Memo.learn_home(edit self, home: Home) { homes.remember(edit @room[..@homes_end()], home) }
+pub fn Memo.learn_home(edit self, home: Home) { @homes.remember(edit @room, home) }
 
 // The first call gives the marks up to half of the slots. It forgets every home, since a home's
 // slot depends on how many there are.
 pub fn Memo.make_room_for_marks(edit self) {
   if @marks is not none or @room.is_empty() { return }
-  slots = min((@room.size / home_bytes).ceil_div(2), @files.ceil_div(8 * home_bytes))
-  @marks = Marks(Span { start: @room.size - slots * home_bytes, end: @room.size }, @files)
+  @homes.slots -= min(@homes.slots.ceil_div(2), @files.ceil_div(8 * home_bytes))
+  @marks = Marks(Span { start: @homes.slots * home_bytes, end: @room.size }, @files)
   @room.fill(0)
 }
 
