@@ -1,14 +1,18 @@
 # volcheck
-Checks a huge simulated volume within a fixed allowance of memory. It finds blocks that are claimed
-twice, leaked space and wrong link counts, and prints them with their paths. With `--tree` it also
-checks the folder tree, and lists the files that are cut off from the root.
+volcheck checks a file system's volume that has more files than the machine can keep counters for.
+It finds blocks that are claimed twice, leaked space and wrong link counts, and prints them with
+their paths. You give it an allowance of memory. With less, it makes more passes over the volume,
+but it prints the same report.
+
+The volumes are simulated. Each is one file, whose format is described at the top of
+src/volume.stet. In a volume, an *extent* gives a run of blocks to a file, and an *entry* gives a
+file a name in a folder. A file's *home* is the one of its entries by which its path is found.
+
+## Checking a volume
+These commands build the program, make a volume with five faults in it, and check that in 512K.
 
     $ stet build -o volcheck
     $ ./volcheck simulate sky.vol --files 1000000 --faults 5
-    $ ./volcheck plan sky.vol --memory 512K
-    memory: 524283 of 524288 bytes
-    67,750,000 blocks: at most 2 passes (windows: run lists 241, bitmaps 22, counters 0, empty 0)
-    1,484,375 files: at most 3 passes (windows: run lists 30, bitmaps 0, counters 66, empty 0)
     $ ./volcheck check sky.vol --memory 512K 2> /dev/null
     blocks 799992-799995: claimed twice
       file 582039 has blocks 799992-799995: /field-57/field-19/frame-38.fits
@@ -21,56 +25,44 @@ checks the folder tree, and lists the files that are cut off from the root.
     file 1484215: link count 1, but 0 names
     5 faults
 
-`check` prints the faults on standard output, and its plan and the passes that it made on standard
-error. The allowance is 64M by default, and can be as little as 248 bytes. The volume's format is at
-the top of src/volume.stet.
+The allowance is 64M by default, and can be as little as 248 bytes. The report goes to standard
+output. The plan and the passes that were made go to standard error, which is hidden above because
+they depend on the number of cores. The program uses up to 8 cores, or as many as `STET_CORES` says.
+`volcheck plan` takes a volume and an allowance too, and prints only the plan.
 
 | Exit code | Meaning |
 |-|-|
 | 0 | There are no faults. |
-| 1 | There are some. |
+| 1 | There are some faults. |
 | 2 | An option is wrong, or the allowance is too small. |
 | 3 | The volume can't be checked, the report can't be saved, or the output was lost. |
 | 101 | The program has a bug, and panicked. |
 | 102 | The system wouldn't give it enough memory or address space (see Memory). |
 | 141 | The output was a pipe that was closed among the faults, as by `head`. Elsewhere that's 3. |
 
-It uses up to 8 cores, or as many as `STET_CORES` says. The plan depends on how many, and the one
-above is for 4. The faults that are printed don't.
-
-## Saving the report
+### Saving the report
 `check --report FILE` saves all that would have been printed on standard output, and then prints
-only the counts. Unlike `> FILE`, it keeps the earlier report until the new one is complete.
+only the counts. Unlike `> FILE`, it keeps the earlier report until the new one is complete, so a
+check that's refused or doesn't finish leaves FILE as it was.
 
     $ ./volcheck check sky.vol --report faults.txt 2> /dev/null
     5 faults
     $ tail -n 2 faults.txt
     file 1484215: link count 1, but 0 names
     5 faults
-    $ ./volcheck check sky.vol --report nowhere/faults.txt
-    volcheck: can't save the report to "nowhere/faults.txt": no such file or folder
 
-FILE is replaced without asking, unless it's the volume. A check that's refused or doesn't finish
-leaves it as it was. The new report is written to a hidden file beside it, so the folder has to be
-there, be writable and have room for both. A check that's killed or crashes (exit codes 101 and 102)
-may leave that hidden file. The next one that saves to FILE removes all such files, as far as its
-user may, and leaves those of checks that are still running.
+The new report is first written to a hidden file beside FILE. Its name is like
+`.faults.txt.HASH.saving~`, with `-2` or so after the hash if other checks are saving there too. A
+check that's killed or crashes may leave that file, and the next one that saves to FILE removes it.
+To find such leftovers, it lists FILE's folder, which is why package.stet lets it read anything.
 
-The hidden file's name is like `.faults.txt.HASH.saving~`, with `-2` or so after the hash if other
-checks are saving there too. FILE is refused if the volume has one of those names, or is moved onto
-FILE before the check's last look (see the end of this page). To find the hidden files, the program
-lists FILE's folder, which is why package.stet lets it read anything.
-
-**Any other file with one of FILE's hidden names is taken for a leftover, and removed,** even if it's
-another volume. Only the volume that's being checked is protected.
-
-## The folder tree
+### Checking the folder tree
 Without `--tree`, a volume whose files can't be reached from the root has "0 faults" if its link
-counts agree. With it, `check` finds four more kinds of fault, and then lists the files to restore.
-`plan` takes it too, and the least allowance is the same.
+counts agree. With it, `check` finds four more kinds of fault, and then lists the files that are cut
+off. `simulate --tree-faults` plants each kind in turn.
 
-    $ ./volcheck simulate sky.vol --files 1000000 --tree-faults 4
-    $ ./volcheck check sky.vol --tree 2> /dev/null
+    $ ./volcheck simulate tree.vol --files 1000000 --tree-faults 4
+    $ ./volcheck check tree.vol --tree 2> /dev/null
     file 10000: not a folder, but holds 1 name
       /field-98/frame-99.fits/frame-00.fits
     file 257501: folder, but 2 names
@@ -87,101 +79,99 @@ counts agree. With it, `check` finds four more kinds of fault, and then lists th
 
 The root is attached, and so is a folder whose home names it and is in an attached folder. Any other
 folder is cut off, and so is a plain file with no name in an attached folder. Being cut off isn't
-one more fault.
+one more fault. `plan` takes `--tree` too, and the least allowance is the same.
 
-**A folder is only attached by its home.** If that's wrong or is in a folder that's cut off, the
-folder is listed whatever other names it has, and so is everything that has no name outside it. So
-the list may have files that can still be reached by another name.
+## Limits
+### What the report can't tell you
+- **One impossible record refuses the whole volume.** An unused file that still has an extent is an
+  example. The record is named, no faults are printed, and the exit code is 3.
+- Two like names in one folder aren't a fault, though a path can only lead to one of them.
+- The list of what's cut off may have files that can still be reached. A folder whose home is wrong,
+  or is in a folder that's cut off, is listed whatever other names it has. So is everything that has
+  no name outside it.
 
-`simulate --tree-faults` plants each kind in turn, in up to about a third of the files.
+### A volume that changes
+- A volume mustn't be in use while it's checked, but nothing locks it. The check fails if the
+  volume's size or modification time changes, or if at the end its name no longer leads to it. It
+  then names the volume, prints no counts, leaves a saved report as it was, and exits with 3.
+- A write that changes neither the size nor the time, as one through a memory mapping may, can go
+  unnoticed and make the report wrong.
+- **A change after the check's last look can't be noticed.** That look comes just before the counts
+  are printed, or with `--report`, before the report is synced and put in place, which can take
+  seconds. A volume that's replaced after it gets the old one's answer, and one that's moved onto
+  FILE after it is lost.
 
-## How it works
-1. **Survey.** It reads all the references once, and counts them in each of up to 4,096 regions of
-   block numbers, and of file numbers. It also notes which numbers each zone of the volume refers
-   to, so that a pass can skip the zones that it doesn't need.
-2. **Plan.** Each region gets the table that's smallest for it: bitmaps or a run list for blocks,
-   and counters of 1 to 32 bits or a run list for files. A bitmap has a cell for each cluster of
-   blocks, if most extents keep to clusters, and a run list is packed into half words if it can be.
-   Each pass takes as many of these windows, in order, as fit, and fills what's left with a piece of
-   the next. The tables are on shelves, usually one for each core.
-3. **Check.** In a pass, each core reads a share of the extents, or of the folders' entries, and
-   mails each to the core whose shelf it belongs on. The tables are then compared with the free
-   runs, or with the link counts. Records are screened in groups, by vector code, and only a group
-   that's in doubt is looked at one by one.
-4. **Find paths.** Faults are queued, and one more pass finds the files behind a whole queue. The
-   queue and the records that are found for it have an eighth of a small allowance or a
-   thirty-second of a large one, and whatever the tables don't need. So with very many faults or
-   names in little memory, most passes are for paths, and the plan can't foresee those. Up to about
-   8,000 folders are remembered, and a path of more than that is read again for each file. Circles
-   are remembered in another way (see Circles).
-5. **Check the tree,** with `--tree`. This comes after the other faults, and uses the same shelves.
-   A pass reads the entries on one core, and keeps a tally of about 4 bytes for each file in a
-   window. Each folder's homes are then climbed, as far as one whose standing is remembered. That's
-   every folder if the allowance has about 2 bytes for each file number, and otherwise a sample, so
-   deep folders take longer in less. The single records that a climb reads aren't counted as passes.
-   If anything may be cut off, more passes find it, with 2 bits for each file.
+### The report's file
+- FILE is replaced without asking. If two checks save to it at once, the last to finish wins.
+- **Any other file with one of FILE's hidden names is taken for a leftover, and removed,** even if
+  it's another volume. Only the volume that's being checked is protected: FILE is refused if that
+  volume is FILE or has one of those names, even by a link.
+- FILE's folder has to be there, be writable and have room for both reports. A read-only FILE is
+  refused, and so may be one whose group you aren't in. So is a pipe, or any device but /dev/null.
+- FILE's place and permissions are settled at the start. A `chmod` of FILE during a check is undone,
+  and a folder that's moved takes the report with it.
+- A leftover that you may not remove stays, and the check still succeeds. In a folder that can't be
+  listed, only the first 1,000 hidden names are tried.
+- Exit code 3 can come with the whole new report in FILE, if the counts can't be printed or the
+  folder can't be synced.
 
-These are on 4 cores, with the volume cached:
+### Time
+On 4 cores, with the volume cached, 100 million files with 1,000 faults take about half a second in
+64M, and a second in 2M. With `--tree`, 20 million files take a second or two. These are slower:
 
-| Volume | Allowance | Passes for blocks, files and paths | Time | Peak memory of the process |
+- **One distant extent, a mostly empty volume or a ruined free list can cost many passes in a small
+  allowance.** The first two make crowded blocks look sparse. With 10 million files in 1M, one
+  distant extent took the passes for blocks from 5 to 63.
+- Very many faults or names take passes to find their paths, which the plan can't foresee. With a
+  ruined free list, 20 million files took 9 such passes in 64M, and 3,224 in 1M.
+- More cores take up to half again as many passes.
+- A tree that's shuffled or deep takes longer with `--tree`. In 64M, 20 million files take 4 s if
+  they're shuffled, and 41 s as one chain of folders.
+- Up to about 8,000 folders are remembered, so a deeper path is read again for each file.
+- Many paths into circles of folders are slow if the volume has far more file numbers than there's
+  room to mark. That's 390,000 from 32M up, 130,000 in 1M, 8,000 in 64K and none under 8K. With 2
+  million numbers, 100,000 such paths take 0.4 s in 64M and 25 s in 64K.
+
+### Memory
+The allowance covers all that a check keeps: its buffers, its survey, its plan, its tables and the
+faults that wait for their paths. The plan's first line says how much of it is set aside. The
+process takes more, for its code, its output buffer, and its threads' stacks and heaps. This is the
+most by which its peak was seen to exceed the allowance:
+
+| Beyond the allowance | 1 core | 2 cores | 4 cores | 8 cores |
 |-|-|-|-|-|
-| 100 million files, 1,000 faults, 6.8 GB | 2M | 35, 79 and 2 | 1.0 s | 5.5M |
-| | 16M | 4, 6 and 2 | 0.54 s | 20M |
-| | 64M | 1, 2 and 2 | 0.50 s | 54M |
-| 20 million files, 200,000 faults, 1.4 GB | 1M | 17, 34 and 40 | 0.55 s | 4.5M |
-| | 64M | 1, 1 and 2 | 0.32 s | 27M |
+| Without `--report` | 2.9M | 3.6M | 4.2M | 5.6M |
+| With `--report` | 3.2M | 4.0M | 4.7M | 6.0M |
 
-And these are with `--tree`, for 20 million files:
+Those come from one machine, with allowances from 512K to 16M, up to 20 million files and up to a
+million faults. Runs differ by up to 0.5M, so leave that much to spare. Where the system uses huge
+pages, it may also round each core's tables up to a multiple of 2M.
 
-| Volume | Allowance | Passes for the tree | Time |
-|-|-|-|-|
-| A simulated archive, healthy | 64M | 3 | 0.8 s |
-| The same with 2,000 faults, half of them in the tree | 64M | 4 | 1.8 s |
-| | 4M | 55 | 2.1 s |
-| Healthy, with its entries and numbers shuffled | 64M | 2 | 4 s |
-| The same, all folders, each in a random other | 64M | 2 | 13 s |
-| The same, as one chain 20 million deep | 64M | 2 | 41 s |
-
-## Circles
-A path that leads into a circle only shows its last name, but it takes a climb to find that out. So
-once a circle has been found, up to half of the room for remembered folders goes to marks, a bit
-each, on those that lead into one. A later climb stops at the first mark. A circle of 200,000
-folders then takes under a second, wherever the files are.
-
-If there are more file numbers than marks, only a sample of the folders is marked. **A check is
-slower when the volume has many times more file numbers than this,** and many paths into circles:
-
-| Allowance | 32M or more | 1M | 64K | Under 8K |
-|-|-|-|-|-|
-| Marks, at least | 390,000 | 130,000 | 8,000 | none |
-
-Each such path climbs about as many folders as there are file numbers to a mark. With 2 million
-numbers, 100,000 paths into a circle of 20,000 take 0.4 s in 64M, 1.4 s in 1M and 25 s in 64K. With
-20 million they take 6 s in 64M. With no marks, each path goes right round its circle.
-
-## Memory
-The allowance is for the working tables. The process also takes about 2.3M for its code, and its
-threads' stacks and the slack in their heaps take up to 0.3M on one core, 1M on two, 1.5M on four
-and 2.5M on eight. Where the system uses huge pages, it may also round each core's shelf up to a
-multiple of 2M. The plan's first line says how much is set aside, which allows for the worst damage.
-A volume with few faults may touch little of it.
-
-It reserves far more address space than it uses, even on one core, so `ulimit -v` is no way to hold
-it to its allowance. Under too low a limit it ends with exit code 102, perhaps partway through, and
-says "stopped: Memory" or "The program ran out of memory". These are about the lowest limits that
-worked on one machine, in KB as `ulimit -v` takes them. Others may need more. Where the limit can't
-be raised, `STET_CORES=1` needs the least.
+The program reserves far more address space than it uses, so `ulimit -v` is no way to hold it to its
+allowance. Under too low a limit it ends with exit code 102, perhaps partway through. These are
+about the lowest limits that worked on that machine, in KB, with `--report` or without. Others may
+need more.
 
 | Allowance | 1 core | 2 cores | 4 cores | 8 cores |
 |-|-|-|-|-|
-| 1M | 65,000 | 80,000 | 115,000 | 200,000 |
-| 64M | 135,000 | 155,000 | 190,000 | 260,000 |
+| 1M | 65,000 | 80,000 | 115,000 | 210,000 |
+| 64M | 140,000 | 155,000 | 190,000 | 275,000 |
+
+## How it works
+A *reference* is an extent or an entry. src/job.stet takes the first two of these steps, and
+src/check.stet takes the rest.
+
+1. A survey reads all the references once. It counts them in each *region* of block or file numbers,
+   and notes which numbers each *zone* of the volume refers to, so that a pass can skip zones.
+2. The plan gives each region the table that's smallest for it: a bitmap, a run list or small
+   counters. The numbers that share a table are a *window*, and each pass takes as many as fit.
+3. A pass fills those tables, and compares them with the free runs or the link counts.
+4. Faults wait in a queue, and one more pass finds the paths for a whole queue.
+5. With `--tree`, more passes keep a tally of each file's names, and climb each folder's homes.
 
 ## What's proved
 Each proof is about one part of the check, and assumes that the part is given the right input.
 **That the whole report is right is only tested.**
-
-A *reference* here is an extent, which claims blocks, or a folder's entry, which names a file.
 
 **Your volume and your report**
 - `plan` only reads files, and so does `check` without `--report`.
@@ -303,16 +293,5 @@ window. That the planner leaves enough room is tested, and checked at run time.
   test or proof says that another way of dividing the numbers couldn't take fewer.
 
 ## What's checked at run time
-That the volume keeps to its format, that each reference that's picked has a place in its table, and
-that the sweep of the blocks gets its runs in order.
-
-A check fails if the volume's size or modification time changes while it runs. A write that changes
-neither, as one through a memory mapping may, can go unnoticed and make the report wrong.
-
-It fails in the same way if, at its end, the name that you gave no longer leads to the file that was
-checked. It names the volume, prints no counts, leaves the saved report as it was, and exits with 3.
-
-**A change after the check's last look can't be noticed.** That look comes just before the counts
-are printed, or with `--report`, before the report is synced and put in place, which can take
-seconds. A volume that's replaced after it gets the old one's answer, and one that's moved onto FILE
-after it is lost.
+Every run checks that the volume keeps to its format, that each reference has a place in its table,
+and that the sweep of the blocks gets its runs in order.
