@@ -170,128 +170,68 @@ src/check.stet takes the rest.
 5. With `--tree`, more passes keep a tally of each file's names, and climb each folder's homes.
 
 ## What's proved
-Each proof is about one part of the check, and assumes that the part is given the right input.
-**That the whole report is right is only tested.**
+**That the whole report is right is only tested.** Each proof is about one part of the check, and
+assumes that the part is given the right input. `stet prove --list-claims` prints them all.
 
-**Your volume and your report**
-- `plan` only reads files, and so does `check` without `--report`.
-- With `--report`, `check` only changes files by the library's all-or-nothing save, and by clearing
-  up afterward. Before it begins a save, it finds that FILE isn't the volume, and looks for the
-  volume among FILE's hidden files, unless the place is denied to it. No save succeeds without one
-  more look at FILE. That those two looks find the volume, that the last comes at the end, and that
-  a denied place is denied to the save too, is only tested.
-- Clearing up only removes a name that was just found to lead to another file than the one that it's
-  told to spare, and only after it has found no other lock. That it's told to spare the volume, that
-  it asks about the right lock, and that the names are FILE's hidden ones, is only tested.
-- With `--report`, it prints nothing on standard output until a save has succeeded. What goes into
-  the file is only tested.
-- The counts are only printed after another look for the volume under its name. That this notices
-  another file, and comes after the check but before the report is put in place, is only tested.
-
-**What counts as a fault,** given the right counts
-- A block passes exactly when it has one use: it's free and in no extent, or in one and not free.
-- A file in use only passes if its link count is its number of names, and it has a name or is the
-  root. An unused file passes exactly when it has no names. The quick test that comes first passes
-  no file that these rules wouldn't.
-- Comparing files with their counts of names gives as many faults as there are files that break
-  those rules, up to where the buffer for faults is full.
-
-**The plan**
-- Every block and file number is in exactly one window, even when a window ends early. Each pass
-  makes progress, and passes are planned until no number is left.
-- A check makes no more passes over the windows than its plan says. That leaves out those for paths.
-- Each region gets the kind of table that the planner reckons is smallest. A region is only split
-  where that fills a shelf.
-
-**Memory.** These count what's planned and stored. What the process really takes is only tested.
-- An allowance is refused exactly when it's below the minimum, and the refusal has that minimum.
-- The shares that the allowance is divided into add up to no more than it, on any number of cores.
-- The tables that are planned for a pass, or for the tree, fit in their share, and those in use
-  together don't overlap.
-- The survey, the list of windows, the queue of faults and the records that are found for them keep
-  to their shares. The buffers, the filter for paths and the remembered folders are made no larger
-  than they're told to be.
-- The tables are offered at least 17/32 of what's allowed beyond the minimum, or 21/32 on one core.
-  From 16M up, they're offered 25/32 of the allowance.
-- Either the whole allowance is set aside, or a pass for paths has room for all the volume's names,
-  up to about ten million.
-- No memory is allocated while a buffer of references is counted, filtered or added to the tables,
-  while the tables are sorted, or while link counts are compared.
-
-**The tables,** if each begins empty, has enough room, and is given references that start in its
-window. That the planner leaves enough room is tested, and checked at run time.
-- Counters count each file's names exactly, however often they overflow. Sorting the overflows puts
-  them in order and changes no count, and each counter is read back as it is.
-- A bitmap has each block's number of claims, up to two, even where an extent doesn't keep to
-  clusters or runs past the window's end. But most extents take a shortcut. It's proved to choose
-  the right bits of a word, and only tested to choose the right word.
-- A run list has each reference as often as it was added, up to where it says that it ran out of
-  room. Of the references to its first number, it keeps only the count and the two longest.
-- A run list that's packed into half words has each reference that it accepts. Sorting it loses
-  none, and puts them in order.
-
-**Skipping what isn't needed**
-- The survey's notes on a zone and a region allow for each reference that's counted for them.
-- If a zone may have a reference for a shelf, it's chosen for reading in exactly one way. If it may
-  have one for a queued fault, it's chosen too, provided that the queue is in order.
-- Filtering a buffer for a pass keeps exactly the references that start among the pass's numbers, in
-  order.
-- The filter for paths lets through every surveyed reference to a fault whose paths are wanted.
-
-**Refusing a damaged volume,** one buffer of records at a time
-- Free runs pass exactly when they're in order, don't overlap and aren't empty. That they end within
-  the volume is only tested.
-- The entries' labels pass exactly when each is valid. Extents and the entries' targets only pass if
-  each is.
-- The tests of the files' kinds and of the owners' order leave no record out.
-
-**The tree**
-- Every file is in exactly one of the windows for faults, and one of those for what's cut off. A
-  check goes through no more windows than its plan has passes.
-- If a file's tally is given each entry once, it knows whether the file has a name. It finds "not a
-  folder, but holds names" and "folder, but too many names" exactly when they're true, and with the
-  right count.
-- For a file with neither fault, other than the root, the tally has the folder that its home is in
-  exactly when that entry names it. A tally is read back as it was stored.
+- **Your files.** `plan` only reads files, and so does `check` without `--report`. With it, `check`
+  only changes files by the library's all-or-nothing save and by removing leftovers, and prints
+  nothing on standard output until the save has succeeded.
+- **Your volume.** Before a save begins, the check finds that FILE isn't the volume, and looks for
+  the volume among FILE's hidden files, unless the place is denied to it. No save succeeds without
+  one more look at FILE, and no counts are printed without another look for the volume under its
+  name. That these looks notice what they should, and that the last two come at the end, is only
+  tested. So is that a denied place is denied to the save too.
+- **Leftovers.** A name is only removed if it was just found to be unlocked, and to lead to another
+  file than the one that's to be spared. That the volume is the one that's spared, that the lock is
+  the right one, and that the names are FILE's hidden ones, is only tested.
+- **What counts as a fault.** Given the right counts, a block passes exactly when it has one use. A
+  file in use only passes if its link count is its number of names, and it has a name or is the
+  root. An unused file passes exactly when it has no names.
+- **The plan.** Every block and file number is in exactly one window. A check makes no more passes
+  over the windows than its plan says, which leaves out those for paths. Each region gets the kind
+  of table that the planner reckons is smallest.
+- **The allowance.** It's refused exactly when it's below the minimum, and the refusal has that
+  minimum. Its shares add up to no more than it, on any number of cores. The planned tables, the
+  survey, the queue of faults and the remembered folders keep to the room that they're given. What
+  the process really takes is only tested.
+- **The tables.** If one begins empty, has enough room and is given its own window's references, it
+  keeps count of them. Counters are exact however often they overflow, a bitmap has each block's
+  claims up to two, and a run list has each reference up to where it says that it ran out of room,
+  though of its first number's it keeps only the count and the two longest. Most extents take a
+  shortcut into a bitmap, and that this chooses the right word is only tested.
+- **Skipping.** A zone that may have a reference for a window is chosen for reading, and so is one
+  that may have a reference to a fault, if the queue is in order. The filters that follow drop no
+  surveyed reference that's wanted.
+- **Impossible records.** Within one buffer, free runs only pass if they're in order and not empty,
+  and extents and entries only pass if each is valid. That the free runs end within the volume is
+  only tested.
+- **The tree.** Every file is in exactly one window for its faults, and one for what's cut off. A
+  tally that's given each entry once finds "not a folder, but holds names" and "folder, but too many
+  names" exactly when they're true, and with the right count.
 
 ## What's only tested
-- That those parts are put together rightly, and so that the faults and their paths are right and
-  are the same under every allowance. Random volumes are compared with a plain checker that has no
-  windows. This is all that covers:
-  - reading each chosen zone whole, and taking each reference to its window's table
-  - the order of a run list, and of a bitmap's extents that don't keep to clusters, which a library
-    sorts
-  - reading a bitmap back as runs, and adding a table's list to its counts of names
-  - the sweep of the blocks, with its quick way past sound ones
-  - looking up mentions, and finding paths
-- That with `--tree`, "0 faults" means that every file in use can be reached from the root, and that
-  each one that can't is listed as cut off. Random trees are searched from the root to see. They're
-  also compared with the plain checker, which is all that covers packing the rows, skipping zones,
-  climbing, circles, and deciding what's cut off.
-- That no printed path has `.` or `..` as a name. Those are printed as `\x2e` and `\x2e\x2e`.
-- That a long chain or circle isn't climbed again for each of its folders, and that 20 million files
-  with scattered entries take under a minute in 64M, which is test/shuffled.stet.
-- That a path into a circle takes a few reads, however large that is and however it's numbered.
-  test/circles.stet gives the built program circles of up to 200,000 folders.
-- That a saved report is the one that would be printed, and that FILE has either that or what it had
-  before. That's tried with refusals, kills, power cuts, a full or failing disk and two checks at
-  once. test/report.sh does it for a large report and a volume that changes.
-- That a bad place for the report is refused before the survey, and that no other file is left,
-  whichever checks were killed or are running.
-- That the volume stays, under any of the hidden names or if it's moved during a check, and that a
-  replaced one gets no answer. The moves are tried before each of a check's file operations.
-- That the cores lose nothing, in whatever order they run.
-- That screening passes exactly the volumes that are valid record by record, across the ends of
-  buffers and of the workers' jobs, and where owners are matched with their files.
-- That what's really allocated is what the budget says. Whole checks with 1 to 8 workers, who take
-  turns, are run in a heap that's limited to the allowance and a few K. test/large.sh measures the
-  built program on 1, 2, 4 and 8 cores. The limits on address space were only measured by hand.
-- That with room for everything, one pass finds the blocks' paths and one the files', and that
-  remembered folders aren't read again for each path.
-- That a change doesn't cost over 5% more passes, on simulated archives and 1, 2, 4 and 8 cores.
-  That's test/passes.sh, and slow/passes.sh does it for 50 million files when it's run by hand. No
-  test or proof says that another way of dividing the numbers couldn't take fewer.
+- The faults and their paths are right, and are the same under every allowance and in whatever order
+  the cores run. Random volumes are compared with a plain checker that has no windows. That's all
+  that covers taking each reference to its table, reading the tables back, the sweep of the blocks
+  and finding paths.
+- With `--tree`, every file in use that can't be reached from the root is listed as cut off, and
+  there's then a fault. Random trees are searched from the root to see. Climbing, circles and
+  deciding what's cut off are only covered by that and by the plain checker.
+- A volume is refused exactly when it has an impossible record, and before any fault is printed.
+- No printed path has `.` or `..` as a name.
+- A saved report is the one that would be printed, and FILE has either that or what it had before.
+  That's tried with refusals, kills, power cuts, a full or failing disk and two checks at once.
+- A bad place for the report is refused before the survey, and a save leaves no killed check's file.
+- The volume stays if it has a hidden name or is moved during a check, and a replaced one gets no
+  answer. The moves are tried before each of a check's file operations.
+- The memory that's really allocated keeps to the allowance. Whole checks run in a heap that's
+  limited to it and a few K more, and test/large.sh measures the built program on 1 to 8 cores.
+- Long chains and circles of folders aren't climbed again for each path, and a change costs no more
+  than 5% more passes. Nothing shows that another plan couldn't take fewer. The figures under Time
+  and Memory were measured by hand.
 
-## What's checked at run time
-Every run checks that the volume keeps to its format, that each reference has a place in its table,
-and that the sweep of the blocks gets its runs in order.
+Every run also checks that the volume keeps to its format, that each reference has a place in its
+table, and that the sweep of the blocks gets its runs in order.
+
+`stet prove --thorough` runs the proofs, and `stet test --thorough --scripts` runs the tests.
+slow/passes.sh counts the passes for 50 million files, and has to be run by hand.
