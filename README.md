@@ -116,8 +116,9 @@ one more fault. `plan` takes `--tree` too, and the least allowance is the same.
   folder can't be synced.
 
 ### Time
-On 4 cores, with the volume cached, 100 million files with 1,000 faults take about half a second in
-64M, and a second in 2M. With `--tree`, 20 million files take a second or two. These are slower:
+On a quick machine with 4 cores and the volume cached, 100 million files with 1,000 faults took half
+a second in 64M, and a second in 2M. With `--tree`, 20 million files took a second or two. Some
+checks are much slower:
 
 - **One distant extent, a mostly empty volume or a ruined free list can cost many passes in a small
   allowance.** The first two make crowded blocks look sparse. With 10 million files in 1M, one
